@@ -21,8 +21,14 @@
 .inline-form > div { flex: 0 1 9rem }
 
 /* The catalog */
+.tones { display: grid; grid-template-columns: repeat(auto-fill, minmax(8.5rem, 1fr)); gap: 0.5rem }
+.tones label { display: flex; align-items: center; gap: 0.4rem; margin: 0 }
 .size-chips { display: flex; flex-wrap: wrap; gap: 0.5rem; padding: 0; list-style: none }
 .size-chips li { display: flex; align-items: center; gap: 0.25rem; margin: 0; padding: 0.125rem 0.25rem 0.125rem 0.75rem; border: 1px solid var(--border); border-radius: var(--radius); background: var(--card) }
+
+/* Drawings */
+.swatch { display: inline-block; flex: none; width: 1em; height: 1em; border-radius: 0.25em; box-shadow: inset 0 0 0 1px rgb(60 40 20 / 0.35); print-color-adjust: exact }
+.coat-name { display: inline-flex; align-items: center; gap: 0.5em }
 
 /* Signing in */
 .welcome { display: grid; place-items: center; min-height: 100dvh; padding: 1rem }

@@ -3,9 +3,10 @@ import server/backend
 import server/http
 import ./account
 import ./account_mail
-import ./sizes
+import ./kinds
 import ./people
 import ./reset
+import ./sizes
 import ./state { database }
 
 // To keep one user from filling the server, add `calls_per_tenant` (`stet doc OVERLOAD`).
@@ -18,6 +19,7 @@ pub fn config() -> http.Config {
 // A file's add_routes serves its queries and mutations.
 pub fn add(edit router: backend.Router) {
   account.add_routes(edit router)
+  kinds.add_routes(edit router)
   people.add_routes(edit router)
   reset.add_routes(edit router)
   sizes.add_routes(edit router)
