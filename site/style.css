@@ -15,18 +15,40 @@
 .me a .wide-only { overflow: hidden; text-overflow: ellipsis; white-space: nowrap }
 .me button { flex: none }
 
+/* Cards */
+.cards { display: grid; grid-template-columns: repeat(auto-fill, minmax(min(19rem, 100%), 1fr)); gap: 1rem; padding: 0; list-style: none }
+.cards > li { margin: 0 }
+.pictured { display: flex; align-items: start; gap: 1rem }
+.pictured > :last-child { display: grid; gap: 0.2rem; flex: 1; min-width: 0; overflow-wrap: anywhere }
+.pictured :is(h2, h3, p) { margin: 0 }
+
 /* Forms */
 .form-card { max-width: 30rem }
 .inline-form { align-items: end }
 .inline-form > div { flex: 0 1 9rem }
 
 /* The catalog */
+.offer { justify-items: start; align-items: start }
+.finish { display: flex; flex-direction: column; gap: 1rem }
+.recipe { margin: 0; padding: 0; list-style: none }
+.recipe li { display: flex; justify-content: space-between; gap: 1rem; margin: 0; padding-block: 0.3rem; border-top: 1px solid var(--border) }
+.recipe small { color: var(--muted-foreground); white-space: nowrap }
 .tones { display: grid; grid-template-columns: repeat(auto-fill, minmax(8.5rem, 1fr)); gap: 0.5rem }
 .tones label { display: flex; align-items: center; gap: 0.4rem; margin: 0 }
 .size-chips { display: flex; flex-wrap: wrap; gap: 0.5rem; padding: 0; list-style: none }
 .size-chips li { display: flex; align-items: center; gap: 0.25rem; margin: 0; padding: 0.125rem 0.25rem 0.125rem 0.75rem; border: 1px solid var(--border); border-radius: var(--radius); background: var(--card) }
 
 /* Drawings */
+.panel-picture { display: flex; justify-content: center; flex: none; width: var(--picture, 5rem); height: var(--picture, 5rem); print-color-adjust: exact }
+.wood {
+  position: relative;
+  overflow: hidden;
+  min-width: 25%;
+  border-radius: 2px;
+  background: repeating-linear-gradient(92deg, #b9884f 0 3px, #c4955c 3px 7px, #ab7a44 7px 8px, #bf8f56 8px 13px);
+  box-shadow: 0 0 0 1px rgb(60 40 20 / 0.35), 2px 2px 0 #8a6035, 3px 4px 6px rgb(40 20 0 / 0.25);
+}
+.wood span { position: absolute; inset: 0 0 auto; box-shadow: 0 1px 1px rgb(60 40 20 / 0.35) }
 .swatch { display: inline-block; flex: none; width: 1em; height: 1em; border-radius: 0.25em; box-shadow: inset 0 0 0 1px rgb(60 40 20 / 0.35); print-color-adjust: exact }
 .coat-name { display: inline-flex; align-items: center; gap: 0.5em }
 

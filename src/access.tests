@@ -13,6 +13,7 @@ test "each route keeps users apart" with scenarios {
     :shared("/_calls/account/join"),
     :shared("/_calls/reset/*"),
     :shared("/_calls/sizes/list"),
+    :shared("/_calls/finishes/list"),
   ])
 }
 
@@ -33,6 +34,11 @@ test "only staff can tell what a member's email address is" with scenarios {
 }
 
 // List what a lower role may use after `except`, so that a route that's added later is refused too.
+const only_for_assistants = """
+  /_calls/* except /_calls/account/* /_calls/reset/* /_calls/sign_out /_calls/session
+  /_calls/sizes/list /_calls/finishes/list
+  """
+
 const only_for_admins = """
   /_calls/people/* except /_calls/people/list /_calls/people/invite /_calls/people/withdraw
   /_calls/people/set_disabled
@@ -48,11 +54,7 @@ fn set_up_users(name: Str) -> Customer {
   Customer {
     people: [user],
     staff: [copy admin, copy clerk],  // They may see every user's data.
-    staff_only: [
-      "/_calls/people/*",
-      "/_calls/kinds/*",
-      "/_calls/sizes/* except /_calls/sizes/list",
-    ],
+    staff_only: [only_for_assistants],
     refused: [(signed_out, "/_calls/account/my_name"), (clerk, only_for_admins)],
     leavers: [(leaver, admin.new_call(Server.people.set_disabled(leaver_id, true)))],
   }

@@ -10,3 +10,10 @@ pub type DryingDays = Int where 0 <= it <= 365, "Enter a whole number from 0 to 
 pub type KindId = Text
 
 pub data CoatKind { name: Name, drying_days: DryingDays, tone: Tone }
+
+pub type Description = Text where it.char_count() <= 300, "Keep it to 300 characters."
+
+// A finish's coats, from the wood outward.
+pub type Recipe = List<KindId> where 1 <= it.size <= 60, "A finish takes from 1 to 60 coats."
+
+pub data Finish { name: Name, description: Description, recipe: Recipe }

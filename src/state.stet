@@ -4,7 +4,7 @@ import server/members
 import server/saved_state
 import server/store
 import ../share/panel_size { PanelSize }
-import ./recipes { CoatKind, KindId }
+import ./recipes { CoatKind, Finish, KindId }
 import ./roles { Role }
 
 // A form shows the message that follows each `where`.
@@ -16,6 +16,7 @@ pub type State {
   pub names: store.Table<Text, UserName> = store.Table(),
   pub sizes: store.Table<PanelSize, ()> = store.Table(),  // those that can be ordered
   pub kinds: store.Table<KindId, CoatKind> = store.Table(),
+  pub finishes: store.Table<Text, Finish> = store.Table(),
 }
 
 pub State is store.Tables
@@ -41,7 +42,7 @@ pub State is saved_state.Stored {
   // This runs after every change, whichever mutation, job or sign-up made it. If a rule is broken,
   // nothing is saved.
   fn rules(before: State, after: State, edit tx: saved_state.Tx) {
-    State { names, sizes, kinds } = after
+    State { names, sizes, kinds, finishes } = after
     is_assistant = tx.role >= Role.assistant.rank()
 
     only_own_name = names.all_changes(before.names, (member_id, _, _) => member_id == tx.user_id)
@@ -49,6 +50,7 @@ pub State is saved_state.Stored {
 
     is_catalog_unchanged = sizes.all_changes(before.sizes, (_, _, _) => false)
       and kinds.all_changes(before.kinds, (_, _, _) => false)
+      and finishes.all_changes(before.finishes, (_, _, _) => false)
     tx.guard_rule("only assistants change the catalog", is_assistant or is_catalog_unchanged)
   }
 }

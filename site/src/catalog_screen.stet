@@ -2,6 +2,7 @@
 import icons { Icon }
 import extra/data_table
 import ../../share/panel_size { PanelSize }
+import ../../src/classics
 import ../../src/kinds { Kind }
 import ../../src/sizes
 import ./drawings { CoatName }
@@ -16,11 +17,24 @@ view CatalogScreen() at "/catalog" in Shell {
   <header>
     <hgroup><h1>"Catalog"</h1><p>"What the studio's panels are made of."</p></hgroup>
   </header>
+  if @all_kinds.is_empty() { <ClassicsOffer/> }
   <Coats all_kinds={@all_kinds}/>
   <Sizes offered={@offered}/>
 }
 
 view Home() at "/" in Shell { <h1>"Bottega"</h1> }
+
+view ClassicsOffer() {
+  <div class="card stack offer">
+    <h2>"A head start"</h2>
+    <p>
+      "Begin with six traditional finishes, their coats and three sizes. You can change them afterward."
+    </p>
+    <button class="primary" on.click={await Server.classics.load()}>
+      "Start with the classic recipes"
+    </button>
+  </div>
+}
 
 view Coats(all_kinds: List<Kind>) {
   var is_adding = false

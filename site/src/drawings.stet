@@ -1,4 +1,5 @@
 // Pictures of coats and panels.
+import ../../share/panel_size { PanelSize }
 import ../../share/tone { Tone }
 
 pub view Swatch(tone: Tone) {
@@ -7,4 +8,19 @@ pub view Swatch(tone: Tone) {
 
 pub view CoatName(name: Str, tone: Tone) {
   <span class="coat-name"><Swatch tone={tone}/>{name}</span>
+}
+
+// A panel as a restorer would show it, with each coat set back to reveal the one beneath. It only
+// repeats what's written beside it, so screen readers skip it.
+pub view PanelPicture(tones: [Tone], size: PanelSize = PanelSize(3, 4)) {
+  <div class="panel-picture" aria-hidden="true">
+    <div class="wood" style.width="{100 * size.short / size.long}%">
+      for i, tone in tones key i {
+        <span
+          style.height="{100 - 64 * (i + 1) / max(tones.size, 4)}%"
+          style.background-color={tone.color}
+        ></span>
+      }
+    </div>
+  </div>
 }

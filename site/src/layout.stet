@@ -34,6 +34,7 @@ pub view Shell(children: view()) in Layout {
     <header>
       <a class="brand" href="/"><Icon name={icons.layers}/>"Bottega"</a>
       <nav>
+        <NavLink section="finishes"><Icon name={icons.book_open}/>"Finishes"</NavLink>
         if @is_assistant {
           <NavLink section="catalog"><Icon name={icons.paint_bucket}/>"Catalog"</NavLink>
           <NavLink section="people"><Icon name={icons.users}/>"People"</NavLink>
