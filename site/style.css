@@ -30,6 +30,9 @@
 /* The catalog */
 .offer { justify-items: start; align-items: start }
 .finish { display: flex; flex-direction: column; gap: 1rem }
+.finish footer { margin-top: auto }
+.coat-choices { display: flex; flex-wrap: wrap; gap: 0.5rem }
+.coat-row { flex: 1; flex-wrap: nowrap }
 .recipe { margin: 0; padding: 0; list-style: none }
 .recipe li { display: flex; justify-content: space-between; gap: 1rem; margin: 0; padding-block: 0.3rem; border-top: 1px solid var(--border) }
 .recipe small { color: var(--muted-foreground); white-space: nowrap }

@@ -4,6 +4,7 @@ import calls { CallError }
 import site
 import ./account_screen
 import ./catalog_screen
+import ./finish_editor
 import ./finishes_screen
 import ./layout { Layout }
 import ./people_screen

@@ -1,25 +1,31 @@
 // The studio's recipe book, which everyone can read.
-import ../../src/finishes { ListedFinish }
+import calls
+import icons { Icon }
+import widgets/dialog
+import ../../src/account
+import ../../src/finishes { FinishChoice, ListedFinish }
 import ./drawings { CoatName, PanelPicture }
 import ./layout { Shell }
 import ./words
 
 view FinishesScreen() at "/finishes" in Shell {
   live all_finishes = await Server.finishes.list()
+  live is_assistant = await Server.account.is_assistant()
 
   <title>"Finishes"</title>
   <header>
     <hgroup><h1>"Finishes"</h1><p>"Each is a sequence of coats, from the wood outward."</p></hgroup>
+    if @is_assistant { <a class="button primary" href="/finishes/new"><Icon name={icons.plus}/>"New finish"</a> }
   </header>
   if @all_finishes.is_empty() {
     <p class="empty">"The studio hasn't added any finishes yet."</p>
   }
   <ul class="cards">
-    for finish in @all_finishes key finish.choice.id { <FinishCard finish={finish}/> }
+    for finish in @all_finishes key finish.choice.id { <FinishCard finish={finish} may_edit={@is_assistant}/> }
   </ul>
 }
 
-view FinishCard(finish: ListedFinish) {
+view FinishCard(finish: ListedFinish, may_edit: Bool) {
   live drying_days = finish.coats.sum(kind => Int(kind.drying_days))
 
   <li class="card finish">
@@ -41,5 +47,27 @@ view FinishCard(finish: ListedFinish) {
         </li>
       }
     </ol>
+    <footer class="row">
+      if may_edit { <FinishButtons choice={finish.choice}/> }
+    </footer>
   </li>
+}
+
+view FinishButtons(choice: FinishChoice) {
+  live decision = calls.deciding_on(choice)
+
+  action remove() {
+    skip if running
+
+    is_sure = await dialog.confirm(
+      "Remove {choice.name}?",
+      detail: "Orders that have been placed for it will still be filled.",
+      accept: "Remove finish",
+      is_destructive: true,
+    )
+    if is_sure { await Server.finishes.remove(@decision.seen) }
+  }
+
+  <a class="button ghost small end" href="/finishes/{choice.id}/edit" aria-label="Edit {choice.name}">"Edit"</a>
+  <button class="ghost small" aria-label="Remove {choice.name}" on.click={remove()}>"Remove"</button>
 }

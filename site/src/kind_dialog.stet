@@ -4,7 +4,7 @@ import widgets/dialog
 import ../../share/tone { Tone }
 import ../../src/kinds { Kind, KindDetails }
 import ./drawings { Swatch }
-import ./layout { DialogButtons, Field }
+import ./layout { Field, FormButtons }
 
 pub view NewKindDialog(on.close) {
   var draft = Draft<KindDetails>.blank().preset((edit new) => new.tone.set(:chalk))
@@ -20,7 +20,7 @@ pub view NewKindDialog(on.close) {
     >
       <h2>"New coat"</h2>
       <KindFields draft={edit @draft}/>
-      <DialogButtons accept="Add coat" on.cancel={on.close()}/>
+      <FormButtons accept="Add coat" on.cancel={on.close()}/>
     </form>
   </dialog.Dialog>
 }
@@ -41,7 +41,7 @@ pub view EditKindDialog(kind: Kind, on.close) {
       <h2>"Edit a coat"</h2>
       <KindFields draft={edit @draft}/>
       <p class="muted">"Coats that are already on a panel keep the drying days that they had."</p>
-      <DialogButtons accept="Save" on.cancel={on.close()}/>
+      <FormButtons accept="Save" on.cancel={on.close()}/>
     </form>
   </dialog.Dialog>
 }

@@ -1,0 +1,74 @@
+import calls { Edit, Seen }
+import test_tabs { css }
+import server/scenarios { TestClient }
+import ./account { signed_in }
+import ./classics
+import ./main { play }
+
+// Returns the admin of a studio that has the classic recipes.
+pub fn open_studio() -> TestClient {
+  admin = signed_in("admin")
+  admin.send(Server.classics.load())
+  admin
+}
+
+pub fn finish_named(client: TestClient, name: Str) -> FinishChoice {
+  all_finishes = client.send(Server.finishes.list())
+  copy (all_finishes.first_where(it => it.choice.name == name) else panic("not listed")).choice
+}
+
+test "an assistant writes a finish, reorders its coats and removes it" with scenarios, test_tabs {
+  play(() => {
+    tab = open_studio().open_tab("/finishes")
+    tab.click("New finish")
+    tab.type("Name", "Red ground")
+    tab.click("Add finish")
+    expect tab.is_visible("A finish takes from 1 to 60 coats.")
+    for coat in ["Red bole", "Linen", "Glue size", "Red bole"] { tab.click("Add {coat}") }
+    tab.click("Remove coat 2")
+    tab.click("Add finish")
+    expect tab.texts(css(".finish:last-child .coat-name")) == ["Red bole", "Glue size", "Red bole"]
+
+    tab.click("Edit Red ground")
+    tab.focus(css(".sortable li:first-child button:not(.ghost)"))
+    for key in ["space", "arrowdown", "space"] { tab.press(key) }
+    tab.click("Save")
+    expect tab.texts(css(".finish:last-child .coat-name")) == ["Glue size", "Red bole", "Red bole"]
+
+    tab.click("Remove Red ground")
+    tab.click("Remove finish")
+    expect tab.count(css(".finish")) == 6
+  })
+}
+
+test "a finish needs a name of its own, and coats from the catalog" with scenarios {
+  play(() => {
+    admin = open_studio()
+    recipe = Recipe.of(finish_named(admin, "Verdaccio").recipe) else panic("it was saved")
+    twin = FinishDetails { name: "verdaccio", description: "", recipe }
+    expect admin.send(Server.finishes.add(twin)) fails e
+      and e.message == "There's already a finish with that name."
+    unknown = FinishDetails { name: "Odd", description: "", recipe: ["tar"] }
+    expect admin.send(Server.finishes.add(unknown)) fails e
+      and e.message == "That coat isn't in the catalog."
+  })
+}
+
+test "a screen that's out of date can't overwrite or remove a finish" with scenarios {
+  play(() => {
+    admin = open_studio()
+    seen = finish_named(admin, "Verdaccio")
+    was = admin.send(Server.finishes.details(seen.id))
+    _ = admin.send(Server.finishes.update(seen.id, Edit.of(was, FinishDetails {
+      ..was,
+      name: "Green",
+    })))
+
+    late_edit = Edit.of(was, FinishDetails { ..was, name: "Gray" })
+    expect admin.send(Server.finishes.update(seen.id, late_edit)) fails e
+      and e.code == "changed_elsewhere"
+    expect admin.send(Server.finishes.remove(Seen.of(seen))) fails e
+      and e.code == "changed_elsewhere"
+    expect finish_named(admin, "Green").id == seen.id
+  })
+}
