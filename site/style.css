@@ -24,6 +24,9 @@
 
 /* Forms */
 .form-card { max-width: 30rem }
+.size-picker { display: flex; flex-wrap: wrap; gap: 0.5rem }
+.choice { display: flex; align-items: center; gap: 0.6rem; margin: 0; padding: 0.5rem 0.8rem; border: 1px solid var(--border); border-radius: var(--radius); background: var(--card); cursor: pointer }
+.choice:has(:checked) { border-color: var(--primary); box-shadow: 0 0 0 1px var(--primary) }
 .inline-form { align-items: end }
 .inline-form > div { flex: 0 1 9rem }
 

@@ -6,6 +6,7 @@ import ./account_mail
 import ./classics
 import ./finishes
 import ./kinds
+import ./panels
 import ./people
 import ./reset
 import ./sizes
@@ -24,6 +25,7 @@ pub fn add(edit router: backend.Router) {
   classics.add_routes(edit router)
   finishes.add_routes(edit router)
   kinds.add_routes(edit router)
+  panels.add_routes(edit router)
   people.add_routes(edit router)
   reset.add_routes(edit router)
   sizes.add_routes(edit router)

@@ -6,6 +6,7 @@ import server/store
 import ../share/panel_size { PanelSize }
 import ./recipes { CoatKind, Finish, KindId }
 import ./roles { Role }
+import ./stock { Panel, PanelNumber }
 
 // A form shows the message that follows each `where`.
 pub type UserName = Text
@@ -17,6 +18,7 @@ pub type State {
   pub sizes: store.Table<PanelSize, ()> = store.Table(),  // those that can be ordered
   pub kinds: store.Table<KindId, CoatKind> = store.Table(),
   pub finishes: store.Table<Text, Finish> = store.Table(),
+  pub panels: store.Table<PanelNumber, Panel> = store.Table(),
 }
 
 pub State is store.Tables
@@ -42,7 +44,7 @@ pub State is saved_state.Stored {
   // This runs after every change, whichever mutation, job or sign-up made it. If a rule is broken,
   // nothing is saved.
   fn rules(before: State, after: State, edit tx: saved_state.Tx) {
-    State { names, sizes, kinds, finishes } = after
+    State { names, sizes, kinds, finishes, panels } = after
     is_assistant = tx.role >= Role.assistant.rank()
 
     only_own_name = names.all_changes(before.names, (member_id, _, _) => member_id == tx.user_id)
@@ -52,5 +54,8 @@ pub State is saved_state.Stored {
       and kinds.all_changes(before.kinds, (_, _, _) => false)
       and finishes.all_changes(before.finishes, (_, _, _) => false)
     tx.guard_rule("only assistants change the catalog", is_assistant or is_catalog_unchanged)
+
+    are_panels_unchanged = panels.all_changes(before.panels, (_, _, _) => false)
+    tx.guard_rule("only assistants work on panels", is_assistant or are_panels_unchanged)
   }
 }

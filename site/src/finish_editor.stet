@@ -1,8 +1,8 @@
 // Where assistants write a finish, by choosing its coats and putting them in order.
 import editing { Draft }
-import extra/sortable { Sortable }
 import icons { Icon }
 import router
+import extra/sortable { Sortable }
 import ../../src/finishes { FinishDetails }
 import ../../src/kinds { Kind }
 import ./drawings { CoatName, PanelPicture }
@@ -80,9 +80,15 @@ view FinishFields(edit draft: Draft<FinishDetails>, all_kinds: [Kind]) {
       <label>"What it's for" <textarea value={edit @draft.description}></textarea></label>
       <fieldset class="coat-choices">
         <legend>"Add a coat"</legend>
-        if all_kinds.is_empty() { <a href="/catalog">"First add some coats to the catalog."</a> }
+        if all_kinds.is_empty() {
+          <a href="/catalog">"First add some coats to the catalog."</a>
+        }
         for kind in all_kinds {
-          <button type="button" aria-label="Add {kind.name}" on.click={@draft.recipe.add().set(kind.id)}>
+          <button
+            type="button"
+            aria-label="Add {kind.name}"
+            on.click={@draft.recipe.add().set(kind.id)}
+          >
             <CoatName name={kind.name} tone={kind.tone}/>
           </button>
         }
@@ -93,11 +99,21 @@ view FinishFields(edit draft: Draft<FinishDetails>, all_kinds: [Kind]) {
         <PanelPicture tones={@rows.map(row => row.kind.tone)}/>
         <div>
           <h2>"Coats, from the wood outward"</h2>
-          <p class="total">"{words.coats(@rows.size)}, {words.days(@drying_days)} from bare wood"</p>
+          <p class="total">
+            "{words.coats(@rows.size)}, {words.days(@drying_days)} from bare wood"
+          </p>
         </div>
       </div>
-      <Sortable items={@rows} id={row => row.id} name={row => row.kind.name} label="Coats" on.move={move_coat(value)}>
-        view row(row) { <CoatRow row={row} on.remove={_ = @draft.recipe.remove(row.position)}/> }
+      <Sortable
+        items={@rows}
+        id={row => row.id}
+        name={row => row.kind.name}
+        label="Coats"
+        on.move={move_coat(value)}
+      >
+        view row(row) {
+          <CoatRow row={row} on.remove={_ = @draft.recipe.remove(row.position)}/>
+        }
       </Sortable>
     </div>
   </div>
@@ -107,7 +123,12 @@ view CoatRow(row: Row, on.remove) {
   <div class="row coat-row">
     <CoatName name={row.kind.name} tone={row.kind.tone}/>
     <small class="muted end">{words.drying_time(row.kind.drying_days)}</small>
-    <button type="button" class="ghost icon small" aria-label="Remove coat {row.position + 1}" on.click={on.remove()}>
+    <button
+      type="button"
+      class="ghost icon small"
+      aria-label="Remove coat {row.position + 1}"
+      on.click={on.remove()}
+    >
       <Icon name={icons.x}/>
     </button>
   </div>

@@ -15,13 +15,17 @@ view FinishesScreen() at "/finishes" in Shell {
   <title>"Finishes"</title>
   <header>
     <hgroup><h1>"Finishes"</h1><p>"Each is a sequence of coats, from the wood outward."</p></hgroup>
-    if @is_assistant { <a class="button primary" href="/finishes/new"><Icon name={icons.plus}/>"New finish"</a> }
+    if @is_assistant {
+      <a class="button primary" href="/finishes/new"><Icon name={icons.plus}/>"New finish"</a>
+    }
   </header>
   if @all_finishes.is_empty() {
     <p class="empty">"The studio hasn't added any finishes yet."</p>
   }
   <ul class="cards">
-    for finish in @all_finishes key finish.choice.id { <FinishCard finish={finish} may_edit={@is_assistant}/> }
+    for finish in @all_finishes key finish.choice.id {
+      <FinishCard finish={finish} may_edit={@is_assistant}/>
+    }
   </ul>
 }
 
@@ -68,6 +72,14 @@ view FinishButtons(choice: FinishChoice) {
     if is_sure { await Server.finishes.remove(@decision.seen) }
   }
 
-  <a class="button ghost small end" href="/finishes/{choice.id}/edit" aria-label="Edit {choice.name}">"Edit"</a>
-  <button class="ghost small" aria-label="Remove {choice.name}" on.click={remove()}>"Remove"</button>
+  <a
+    class="button ghost small end"
+    href="/finishes/{choice.id}/edit"
+    aria-label="Edit {choice.name}"
+  >
+    "Edit"
+  </a>
+  <button class="ghost small" aria-label="Remove {choice.name}" on.click={remove()}>
+    "Remove"
+  </button>
 }

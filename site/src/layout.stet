@@ -34,6 +34,9 @@ pub view Shell(children: view()) in Layout {
     <header>
       <a class="brand" href="/"><Icon name={icons.layers}/>"Bottega"</a>
       <nav>
+        if @is_assistant {
+          <NavLink section="panels"><Icon name={icons.gallery_vertical_end}/>"Panels"</NavLink>
+        }
         <NavLink section="finishes"><Icon name={icons.book_open}/>"Finishes"</NavLink>
         if @is_assistant {
           <NavLink section="catalog"><Icon name={icons.paint_bucket}/>"Catalog"</NavLink>

@@ -1,0 +1,45 @@
+// The form that brings bare panels into the studio.
+import widgets/dialog
+import widgets/toasts
+import ../../share/panel_size { PanelSize }
+import ../../src/panels
+import ./layout { Field, FormButtons }
+import ./size_picker { SizePicker }
+
+pub view NewPanelsDialog(offered: [PanelSize], on.close) {
+  var picked: PanelSize? = none
+
+  <dialog.Dialog aria-label="Add bare panels" on.close={on.close()}>
+    if (@picked else offered.first()) is some(size) {
+      <form
+        on.submit={
+          announce(await Server.panels.add(size, form))
+          on.close()
+        }
+      >
+        <h2>"Add bare panels"</h2>
+        <SizePicker offered={offered} chosen={size} on.pick={@picked = value}/>
+        <Field label="How many" name="count" inputmode="numeric" value="1" required/>
+        <Field label="In the studio since" name="added_on" type="date"/>
+        <p class="muted">
+          "Leave the date blank for today. If they already have coats, give an earlier one, and then record those."
+        </p>
+        <FormButtons accept="Add" on.cancel={on.close()}/>
+      </form>
+    } else {
+      <p>"First " <a href="/catalog">"add a size to the catalog"</a> "."</p>
+    }
+  </dialog.Dialog>
+}
+
+// The notice stays up while the assistant finds a pencil.
+pub fn announce(numbers: [Int]) {
+  (first, last) = (numbers.first() else return, numbers.last() else return)
+  text = if first == last {
+    "Added panel {first}. Write its number on the back."
+  } else {
+    "Added panels {first} to {last}. Write their numbers on the back."
+  }
+
+  toasts.show(text, kind: :success, duration: 15s)
+}
