@@ -1,11 +1,19 @@
 // The studio's days, which begin at midnight in Florence wherever the server or the reader is.
 import time { Date }
 import tzdata
+import zone
 
 pub fn today(now: Moment) -> Date {
   florence = tzdata.load("Europe/Rome") else panic("the zone is built in")
   florence.to_local(now).date
 }
+
+pub fn after(day: Date, days: Int) -> Date {
+  day.plus_days(days) else panic("no finish takes until the year 10000")
+}
+
+// For the server's refusals. The page writes dates in the reader's own way.
+pub fn in_words(day: Date) -> Text { zone.format("%B %-d, %Y", day.start_of_day()) }
 
 test "a day begins at midnight in Florence, in winter and in summer" {
   for (moment, day) in [

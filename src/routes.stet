@@ -4,6 +4,7 @@ import server/http
 import ./account
 import ./account_mail
 import ./classics
+import ./coats
 import ./finishes
 import ./kinds
 import ./panels
@@ -23,6 +24,7 @@ pub fn config() -> http.Config {
 pub fn add(edit router: backend.Router) {
   account.add_routes(edit router)
   classics.add_routes(edit router)
+  coats.add_routes(edit router)
   finishes.add_routes(edit router)
   kinds.add_routes(edit router)
   panels.add_routes(edit router)

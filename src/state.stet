@@ -4,8 +4,10 @@ import server/members
 import server/saved_state
 import server/store
 import ../share/panel_size { PanelSize }
+import ./calendar
 import ./recipes { CoatKind, Finish, KindId }
 import ./roles { Role }
+import ./rules { adds_only_over_dry_coat, coats_of, keeps_coats }
 import ./stock { Panel, PanelNumber }
 
 // A form shows the message that follows each `where`.
@@ -57,5 +59,18 @@ pub State is saved_state.Stored {
 
     are_panels_unchanged = panels.all_changes(before.panels, (_, _, _) => false)
     tx.guard_rule("only assistants work on panels", is_assistant or are_panels_unchanged)
+
+    today = calendar.today(tx.now)
+    only_over_dry_coats = panels.all_changes(
+      before.panels,
+      (_, was, now) => adds_only_over_dry_coat(coats_of(was), coats_of(now), today),
+    )
+    tx.guard_rule("no coat is recorded before the last has dried", only_over_dry_coats)
+
+    are_coats_kept = panels.all_changes(
+      before.panels,
+      (_, was, now) => keeps_coats(coats_of(was), coats_of(now), today),
+    )
+    tx.guard_rule("a recorded coat is never changed", are_coats_kept)
   }
 }

@@ -1,10 +1,39 @@
-// What's saved about each panel.
+// What's saved about each panel, and how its coats dry.
 import time { Date }
 import ../share/panel_size { PanelSize }
+import ./recipes { DryingDays, KindId }
 
 // The assistant writes this on the panel's back. It's never used again.
 pub type PanelNumber = Int
 
+// A coat keeps the drying days that its kind had when it was recorded.
+pub data Coat {
+  kind_id: KindId,
+  applied_on: Date,
+  drying_days: DryingDays,
+  recorded_on: Date,
+  recorded_by: Text,
+}
+
 pub type PanelStatus = free | discarded
 
-pub data Panel { size: PanelSize, added_on: Date, status: PanelStatus = :free }
+pub data Panel {
+  size: PanelSize,
+  added_on: Date,
+  coats: List<Coat> = [],
+  status: PanelStatus = :free,
+}
+
+pub fn Panel.kind_ids(self) -> List<KindId> { @coats.map(coat => copy coat.kind_id) }
+
+// Returns 0 if the panel is bare, or its last coat is dry on that day.
+pub fn Panel.days_until_dry(self, day: Date) -> Int {
+  claim result >= 0
+  claim (result == 0)
+    == (@coats.is_empty()
+      or (@coats.last() is some(top)
+        and day.day_number() >= top.applied_on.day_number() + top.drying_days))
+
+  last = @coats.last() else return 0
+  max(0, last.applied_on.day_number() + last.drying_days - day.day_number())
+}

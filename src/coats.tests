@@ -1,0 +1,99 @@
+import calls { Seen }
+import time
+import server/scenarios { TestClient, day, move_clock }
+import ../share/panel_size { PanelSize }
+import ./finishes { open_studio }
+import ./main { play }
+
+pub const small = PanelSize(18, 24)
+
+pub fn date(text: Str) -> Date { time.Date.parse(text) else panic("not a date") }
+
+pub fn kind_named(staff: TestClient, name: Str) -> KindId {
+  all_kinds = staff.send(Server.kinds.list())
+  copy (all_kinds.first_where(kind => kind.name == name) else panic("not listed")).id
+}
+
+pub fn seen_panel(staff: TestClient, number: Int) -> Seen<SeenPanel> {
+  Seen.of(staff.send(Server.panels.one(number)).seen)
+}
+
+// Each scene starts on March 1.
+pub fn add_panel(staff: TestClient, size: PanelSize = small) -> Int {
+  staff.send(Server.panels.add(size, 1, date("2027-02-01")))[0]
+}
+
+pub fn put_coat(staff: TestClient, number: Int, name: Str, on: Str? = none) {
+  kind_id = kind_named(staff, name)
+  staff.send(Server.coats.record(seen_panel(staff, number), kind_id, on.map(date)))
+}
+
+pub fn coat_names(staff: TestClient, number: Int) -> List<Text> {
+  staff.send(Server.panels.one(number)).coats.map(coat => Text(coat.kind.name))
+}
+
+test "a coat is refused until midnight in Florence on the day the last is dry" with scenarios {
+  play(() => {
+    admin = open_studio()
+    number = add_panel(admin)
+    put_coat(admin, number, "Linen")
+
+    move_clock(day + 13h + 55m)  // It's five to midnight on Tuesday.
+    expect put_coat(admin, number, "Glue size") fails e
+      and e.message == "The last coat isn't dry until March 3, 2027."
+    move_clock(10m)
+    put_coat(admin, number, "Glue size")
+    expect coat_names(admin, number) == ["Linen", "Glue size"]
+  })
+}
+
+test "a coat can be recorded late, but only for a day when it could have gone on" with scenarios {
+  play(() => {
+    admin = open_studio()
+    number = add_panel(admin)
+    expect put_coat(admin, number, "Linen", on: "2027-01-31") fails e
+      and e.message == "The panel only came to the studio on February 1, 2027."
+    put_coat(admin, number, "Linen", on: "2027-02-10")
+    for too_early in ["2027-02-02", "2027-02-11"] {
+      expect put_coat(admin, number, "Linen", on: too_early) fails e
+        and e.message == "The last coat isn't dry until February 12, 2027."
+    }
+
+    expect put_coat(admin, number, "Linen", on: "9999-12-31") fails e
+      and e.message == "That day hasn't come yet."
+    put_coat(admin, number, "Linen", on: "2027-02-12")
+  })
+}
+
+test "a coat keeps its drying days when the catalog's are changed" with scenarios {
+  play(() => {
+    admin = open_studio()
+    number = add_panel(admin)
+    put_coat(admin, number, "Linen")
+    was = kinds.KindDetails { name: "Linen", drying_days: 2, tone: :linen }
+    change = calls.Edit.of(was, kinds.KindDetails { ..was, drying_days: 0 })
+    _ = admin.send(Server.kinds.update(kind_named(admin, "Linen"), change))
+    expect put_coat(admin, number, "Linen") fails e and e.message.contains("isn't dry")
+
+    move_clock(day * 2)
+    for _ in 0..2 { put_coat(admin, number, "Linen") }
+    expect coat_names(admin, number).size == 3
+  })
+}
+
+test "a coat can be taken back on the day that it was recorded, and no later" with scenarios {
+  play(() => {
+    admin = open_studio()
+    number = add_panel(admin)
+    expect admin.send(Server.coats.take_back(seen_panel(admin, number))) fails e
+      and e.message == "That panel has no coats."
+    put_coat(admin, number, "Glue size", on: "2027-02-10")
+    put_coat(admin, number, "Linen", on: "2027-02-11")
+    admin.send(Server.coats.take_back(seen_panel(admin, number)))
+
+    move_clock(day)
+    expect admin.send(Server.coats.take_back(seen_panel(admin, number))) fails e
+      and e.message == "A coat can only be taken back on the day that it was recorded."
+    expect coat_names(admin, number) == ["Glue size"]
+  })
+}
