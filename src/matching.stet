@@ -1,0 +1,40 @@
+// Chooses the panel for an order. Nothing here reads the store or the clock.
+import time { Date }
+import ../share/panel_size { PanelSize }
+import ./recipes { DryingDays, KindId }
+import ./stock { Panel, PanelNumber }
+
+// What an order asks for. `drying_days` has the days for each coat of the recipe.
+pub data Wanted { size: PanelSize, recipe: List<KindId>, drying_days: List<DryingDays> }
+  where recipe.size == drying_days.size
+
+// The better match is the lesser, since these are compared field by field.
+pub data Match { days_left: Int, coats_left: Int, number: PanelNumber }
+
+pub Match is Ordered
+
+pub fn fits(panel: Panel, size: PanelSize, recipe: [KindId]) -> Bool {
+  claim result
+    == (panel.size == size
+      and panel.coats.size <= recipe.size
+      and every i in 0..panel.coats.size { panel.coats[i].kind_id == recipe[i] })
+
+  if panel.size != size or panel.coats.size > recipe.size { return false }
+  for i, coat in panel.coats {
+    if coat.kind_id != recipe[i] { return false }
+  }
+
+  true
+}
+
+// Says how much this panel has left to do, or none if it doesn't fit.
+pub fn measure(number: PanelNumber, panel: Panel, wanted: Wanted, today: Date) -> Match? {
+  if not fits(panel, wanted.size, wanted.recipe) { return none }
+  to_come = wanted.drying_days[panel.coats.size..]
+  days_left = panel.days_until_dry(today) + to_come.sum(days => Int(days))
+  Match { days_left, coats_left: to_come.size, number }
+}
+
+pub fn soonest(free: [(PanelNumber, Panel)], wanted: Wanted, today: Date) -> Match? {
+  free.filter_map(((number, panel)) => measure(number, panel, wanted, today)).min()
+}
