@@ -1,6 +1,33 @@
 // Who may see and do what. An export that's only for assistants takes `Staff`. The others get
 // their rows from these functions, and don't test the user themselves.
+import calls
 import server/backend { User }
+import server/private_rows
+import ./ledger { Order, OrderId }
 import ./roles { Role }
+import ./state { State }
 
 pub fn is_assistant(user: User) -> Bool { user.role >= Role.assistant.rank() }
+
+// Whoever may see an order may cancel it. Anyone else can't tell that it exists.
+pub fn order(db: State, user: User, id: OrderId) -> Order {
+  claim succeeds
+    == (db.orders.row(id) is some(saved)
+      and (saved.student_id == user.id or user.role >= Role.assistant.rank()))
+
+  if db.orders.get(id) is some(found) and (found.student_id == user.id or is_assistant(user)) {
+    return found
+  }
+
+  fail calls.not_found("There's no such order.")
+}
+
+pub fn note(db: State, user: User, id: OrderId) -> Text? {
+  claim if result is not none {
+    db.notes.row(id)?.owner == user.id or user.role >= Role.assistant.rank()
+  }
+
+  stored = try db.notes.get(id)
+  reader = private_rows.read_as(if is_assistant(user) { stored.owner } else { user.id })
+  Text(try stored.read(reader))
+}

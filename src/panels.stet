@@ -7,7 +7,9 @@ import ../share/panel_size { PanelSize }
 import ./account
 import ./calendar
 import ./kinds { Kind }
+import ./ledger { OrderId }
 import ./recipes { KindId }
+import ./reservations
 import ./state { State }
 import ./stock { Coat, Panel, PanelNumber }
 
@@ -19,7 +21,7 @@ pub PanelRow is fields.Fields
 
 // What an assistant goes by when they work on a panel. If it has changed since, they're stopped,
 // so two people can't both record the same coat.
-pub data SeenPanel { number: PanelNumber, kind_ids: List<KindId> }
+pub data SeenPanel { number: PanelNumber, kind_ids: List<KindId>, order_id: OrderId? }
 
 pub data ShownCoat { kind: Kind, applied_on: Date, dry_on: Date, recorded_by: Text }
 
@@ -30,7 +32,7 @@ fn find(db: State, number: PanelNumber) -> Panel {
 }
 
 pub fn as_seen(number: PanelNumber, panel: Panel) -> SeenPanel {
-  SeenPanel { number, kind_ids: panel.kind_ids() }
+  SeenPanel { number, kind_ids: panel.kind_ids(), order_id: panel.order_id() }
 }
 
 // Returns the panel, unless it has changed since the assistant saw it.
@@ -95,5 +97,6 @@ export mutation add(
     numbers.push(number)
   }
 
+  reservations.match_waiting(edit db, today)
   numbers
 }

@@ -7,6 +7,7 @@ import ./classics
 import ./coats
 import ./finishes
 import ./kinds
+import ./orders
 import ./panels
 import ./people
 import ./reset
@@ -27,6 +28,7 @@ pub fn add(edit router: backend.Router) {
   coats.add_routes(edit router)
   finishes.add_routes(edit router)
   kinds.add_routes(edit router)
+  orders.add_routes(edit router)
   panels.add_routes(edit router)
   people.add_routes(edit router)
   reset.add_routes(edit router)

@@ -19,3 +19,8 @@ pub fn adds_only_over_dry_coat(was: [Coat], now: [Coat], today: Date) -> Bool {
 }
 
 pub fn coats_of(panel: Panel?) -> List<Coat> { panel?.coats else [] }
+
+pub fn is_only_reserved_or_freed(was: Panel?, now: Panel?) -> Bool {
+  (some(before), some(after)) = (was, now) else return false
+  after.coats == before.coats and after.status is :free | :reserved(_)
+}

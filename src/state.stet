@@ -1,14 +1,16 @@
 // What the server saves, and the rules that it follows. Rows are held in memory, and each change is
 // synced to a log on disk before the reply is sent.
 import server/members
+import server/private_rows { Private }
 import server/saved_state
 import server/store
 import ../share/panel_size { PanelSize }
 import ./calendar
+import ./ledger { Note, Order, OrderId, OrderIndexes }
 import ./recipes { CoatKind, Finish, KindId }
 import ./roles { Role }
 import ./rules { adds_only_over_dry_coat, coats_of, keeps_coats }
-import ./stock { Panel, PanelNumber }
+import ./stock { Panel, PanelIndexes, PanelNumber }
 
 // A form shows the message that follows each `where`.
 pub type UserName = Text
@@ -20,7 +22,10 @@ pub type State {
   pub sizes: store.Table<PanelSize, ()> = store.Table(),  // those that can be ordered
   pub kinds: store.Table<KindId, CoatKind> = store.Table(),
   pub finishes: store.Table<Text, Finish> = store.Table(),
-  pub panels: store.Table<PanelNumber, Panel> = store.Table(),
+  pub panels: store.Table<PanelNumber, Panel, store.InMemory, PanelIndexes> = store.Table(),
+  pub orders: store.Table<OrderId, Order, store.InMemory, OrderIndexes> = store.Table(),
+  // owned by the student
+  pub notes: store.Table<OrderId, Private<Note>> = store.Table(),
 }
 
 pub State is store.Tables
@@ -46,7 +51,7 @@ pub State is saved_state.Stored {
   // This runs after every change, whichever mutation, job or sign-up made it. If a rule is broken,
   // nothing is saved.
   fn rules(before: State, after: State, edit tx: saved_state.Tx) {
-    State { names, sizes, kinds, finishes, panels } = after
+    State { names, sizes, kinds, finishes, panels, orders: _, notes: _ } = after
     is_assistant = tx.role >= Role.assistant.rank()
 
     only_own_name = names.all_changes(before.names, (member_id, _, _) => member_id == tx.user_id)
@@ -57,7 +62,9 @@ pub State is saved_state.Stored {
       and finishes.all_changes(before.finishes, (_, _, _) => false)
     tx.guard_rule("only assistants change the catalog", is_assistant or is_catalog_unchanged)
 
-    are_panels_unchanged = panels.all_changes(before.panels, (_, _, _) => false)
+    // A student's order may reserve a panel or free it, and that's all.
+    are_panels_unchanged =
+      panels.all_changes(before.panels, (_, was, now) => rules.is_only_reserved_or_freed(was, now))
     tx.guard_rule("only assistants work on panels", is_assistant or are_panels_unchanged)
 
     today = calendar.today(tx.now)

@@ -1,6 +1,8 @@
 // What's saved about each panel, and how its coats dry.
 import time { Date }
+import server/store
 import ../share/panel_size { PanelSize }
+import ./ledger { OrderId }
 import ./recipes { DryingDays, KindId }
 
 // The assistant writes this on the panel's back. It's never used again.
@@ -15,7 +17,7 @@ pub data Coat {
   recorded_by: Text,
 }
 
-pub type PanelStatus = free | discarded
+pub type PanelStatus = free | reserved(OrderId) | discarded
 
 pub data Panel {
   size: PanelSize,
@@ -25,6 +27,10 @@ pub data Panel {
 }
 
 pub fn Panel.kind_ids(self) -> List<KindId> { @coats.map(coat => copy coat.kind_id) }
+
+pub fn Panel.order_id(self) -> OrderId? {
+  if @status is :reserved(id) { id } else { none }
+}
 
 // Returns 0 if the panel is bare, or its last coat is dry on that day.
 pub fn Panel.days_until_dry(self, day: Date) -> Int {
@@ -36,4 +42,12 @@ pub fn Panel.days_until_dry(self, day: Date) -> Int {
 
   last = @coats.last() else return 0
   max(0, last.applied_on.day_number() + last.drying_days - day.day_number())
+}
+
+pub data PanelIndexes { free: store.Index<PanelSize> }
+
+pub PanelIndexes is store.Indexes<PanelNumber, Panel> {
+  fn add_keys(edit self, _number: PanelNumber, panel: Panel) {
+    if panel.status is :free { @free.add(panel.size) }
+  }
 }

@@ -1,0 +1,35 @@
+// What's saved about each order.
+import time { Date }
+import server/store
+import ../share/panel_size { PanelSize }
+import ./recipes { Name, Recipe }
+import ./stock { PanelNumber }
+
+// These sort in the order that they were placed.
+pub type OrderId = Text
+
+pub type Note = Text where it.char_count() <= 500, "Keep the note to 500 characters."
+
+pub type OrderStatus = waiting | matched(PanelNumber) | canceled(on: Date)
+
+// The finish's name and recipe are copied here, so that the catalog can change.
+pub data Order {
+  student_id: Text,
+  size: PanelSize,
+  finish_name: Name,
+  recipe: Recipe,
+  placed_on: Date,
+  needed_by: Date? = none,
+  status: OrderStatus = :waiting,
+}
+
+pub fn Order.is_open(self) -> Bool { @status is :waiting | :matched(_) }
+
+pub data OrderIndexes { student: store.Index<Text>, is_open: store.Index<Bool> }
+
+pub OrderIndexes is store.Indexes<OrderId, Order> {
+  fn add_keys(edit self, _id: OrderId, order: Order) {
+    @student.add(order.student_id)
+    @is_open.add(order.is_open())
+  }
+}
