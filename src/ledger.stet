@@ -10,7 +10,11 @@ pub type OrderId = Text
 
 pub type Note = Text where it.char_count() <= 500, "Keep the note to 500 characters."
 
-pub type OrderStatus = waiting | matched(PanelNumber) | canceled(on: Date)
+pub type OrderStatus =
+  | waiting
+  | matched(PanelNumber)
+  | collected(PanelNumber, on: Date)
+  | canceled(on: Date)
 
 // The finish's name and recipe are copied here, so that the catalog can change.
 pub data Order {

@@ -1,7 +1,7 @@
 // Placing orders, following them and canceling them.
 import calls { Seen }
 import time { Date }
-import server/backend { Now, Tx, User }
+import server/backend { Now, Staff, Tx, User }
 import server/private_rows { Private }
 import ../share/panel_size { PanelSize }
 import ./access
@@ -11,6 +11,7 @@ import ./ledger { Note, Order, OrderId }
 import ./progress { ShownOrder }
 import ./reservations
 import ./state { State }
+import ./stock { PanelNumber }
 
 // allow(mass-assignment): The size has to be one of those that are offered.
 export mutation place(
@@ -54,12 +55,35 @@ export mutation cancel(user: User, edit db: State, edit tx: Tx, id: OrderId) {
   match order.status {
     :waiting => {}
     :matched(number) => reservations.release(edit db, number)
+    :collected(_, _) => fail calls.invalid("That panel has already been collected.")
     :canceled(_) => fail calls.invalid("That order has already been canceled.")
   }
 
   order.status = :canceled(today)
   db.orders.put(id, order)
   reservations.match_waiting(edit db, today)
+}
+
+// `number` is the panel that the assistant has in their hand.
+export mutation hand_over(_: Staff, edit db: State, edit tx: Tx, id: OrderId, number: PanelNumber) {
+  today = calendar.today(tx.now)
+  var order = db.orders.get(id) else fail calls.not_found("There's no such order.")
+  match order.status {
+    :matched(its_panel) if its_panel == number => {}
+    :matched(_) | :waiting => fail calls.invalid("That order no longer has panel {number}.")
+    :collected(_, _) => fail calls.invalid("That panel has already been collected.")
+    :canceled(_) => fail calls.invalid("That order has been canceled.")
+  }
+
+  var panel = db.panels.get(number) else panic("panels are never removed")
+  if panel.coats.size < order.recipe.size or panel.days_until_dry(today) > 0 {
+    fail calls.invalid("Panel {number} isn't ready yet.")
+  }
+
+  panel.status = :collected(id)
+  order.status = :collected(number, today)
+  db.panels.put(number, panel)
+  db.orders.put(id, order)
 }
 
 export query one(user: User, db: State, now: Now, id: OrderId) -> ShownOrder {

@@ -1,9 +1,10 @@
-import server/scenarios { TestClient }
+import server/scenarios { TestClient, day, move_clock }
 import ./account { joined }
 import ./coats { add_panel, coat_names, date, kind_named, put_coat, seen_panel, small }
 import ./finishes { finish_named, open_studio }
 import ./main { play }
 import ./sizes
+import ./panels
 
 pub fn order(
   student: TestClient,
@@ -122,5 +123,44 @@ test "only its student and the assistants can see an order or cancel it" with sc
     expect admin.send(Server.orders.one(id)).note == "For my exam"
     admin.send(Server.orders.cancel(id))
     expect ann.send(Server.orders.one(id)).standing is :canceled
+  })
+}
+
+test "a panel is handed over once its last coat has dried, and then it's gone" with scenarios {
+  play(() => {
+    (admin, ann) = (open_studio(), joined("ann"))
+    number = stock_panel(admin, ["Glue size", "Chalk ground"])
+    id = order(ann, "Silverpoint")
+    handing_over = Server.orders.hand_over(id, number)
+    expect admin.send(handing_over) fails e and e.message == "Panel 1 isn't ready yet."
+    put_coat(admin, number, "Bone ash")
+    expect admin.send(handing_over) fails e and e.message == "Panel 1 isn't ready yet."
+
+    move_clock(day)
+    expect ann.send(Server.orders.one(id)).standing is :ready
+    expect ann.send(handing_over) fails e and e.kind is :forbidden
+    admin.send(handing_over)
+    for call in [copy handing_over, Server.orders.cancel(id)] {
+      expect admin.send(call) fails e and e.message == "That panel has already been collected."
+    }
+
+    expect put_coat(admin, number, "Linen") fails e and e.message == "Panel 1 has left the studio."
+    expect panel_of(ann, order(ann, "Silverpoint")) is none
+  })
+}
+
+test "the order of a discarded panel gets another, or waits for one" with scenarios {
+  play(() => {
+    (admin, ann) = (open_studio(), joined("ann"))
+    (cracked, spare) =
+      (stock_panel(admin, ["Glue size", "Chalk ground", "Bone ash"]), add_panel(admin))
+    id = order(ann, "Silverpoint")
+    admin.send(Server.panels.discard(seen_panel(admin, cracked)))
+    expect panel_of(ann, id) == spare
+    expect admin.send(Server.orders.hand_over(id, cracked)) fails e
+      and e.message == "That order no longer has panel 1."
+
+    admin.send(Server.panels.discard(seen_panel(admin, spare)))
+    expect ann.send(Server.orders.one(id)).standing is :waiting
   })
 }

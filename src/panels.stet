@@ -39,6 +39,7 @@ pub fn as_seen(number: PanelNumber, panel: Panel) -> SeenPanel {
 pub fn to_work_on(db: State, seen: Seen<SeenPanel>) -> Panel {
   number = seen.value.number
   panel = find(db, number)
+  if not panel.is_in_studio() { fail calls.invalid("Panel {number} has left the studio.") }
   seen.check_unchanged(
     as_seen(number, panel),
     message: "Panel {number} has changed since you saw it. Check it, and try again.",
@@ -99,4 +100,14 @@ export mutation add(
 
   reservations.match_waiting(edit db, today)
   numbers
+}
+
+// For a panel that has cracked, warped or been lost.
+export mutation discard(_: Staff, edit db: State, edit tx: Tx, seen: Seen<SeenPanel>) {
+  number = seen.value.number
+  var panel = to_work_on(db, seen)
+  reservations.release(edit db, number)
+  panel.status = :discarded
+  db.panels.put(number, panel)
+  reservations.match_waiting(edit db, calendar.today(tx.now))
 }

@@ -11,7 +11,7 @@ import ./reservations
 import ./state { State }
 import ./stock { PanelNumber }
 
-pub type Standing = waiting | in_progress | ready | canceled
+pub type Standing = waiting | in_progress | ready | collected | canceled
 
 pub data ShownOrder {
   key id: OrderId,
@@ -44,6 +44,10 @@ pub fn shown_order(db: State, user: User, id: OrderId, today: Date) -> ShownOrde
   match order.status {
     :waiting => {}
     :canceled(_) => shown.standing = :canceled
+    :collected(number, _) => {
+      shown.standing = :collected
+      shown.panel = number
+    }
     :matched(number) => {
       panel = db.panels.get(number) else panic("panels are never removed")
       wanted = reservations.wanted(db, order.size, order.recipe)

@@ -22,5 +22,5 @@ pub fn coats_of(panel: Panel?) -> List<Coat> { panel?.coats else [] }
 
 pub fn is_only_reserved_or_freed(was: Panel?, now: Panel?) -> Bool {
   (some(before), some(after)) = (was, now) else return false
-  after.coats == before.coats and after.status is :free | :reserved(_)
+  after.coats == before.coats and after.is_in_studio()
 }

@@ -17,7 +17,7 @@ pub data Coat {
   recorded_by: Text,
 }
 
-pub type PanelStatus = free | reserved(OrderId) | discarded
+pub type PanelStatus = free | reserved(OrderId) | collected(OrderId) | discarded
 
 pub data Panel {
   size: PanelSize,
@@ -29,8 +29,10 @@ pub data Panel {
 pub fn Panel.kind_ids(self) -> List<KindId> { @coats.map(coat => copy coat.kind_id) }
 
 pub fn Panel.order_id(self) -> OrderId? {
-  if @status is :reserved(id) { id } else { none }
+  if @status is :reserved(id) | :collected(id) { id } else { none }
 }
+
+pub fn Panel.is_in_studio(self) -> Bool { @status is :free | :reserved(_) }
 
 // Returns 0 if the panel is bare, or its last coat is dry on that day.
 pub fn Panel.days_until_dry(self, day: Date) -> Int {
