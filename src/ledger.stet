@@ -29,6 +29,10 @@ pub data Order {
 
 pub fn Order.is_open(self) -> Bool { @status is :waiting | :matched(_) }
 
+pub fn Order.panel_number(self) -> PanelNumber? {
+  if @status is :matched(number) | :collected(number, _) { number } else { none }
+}
+
 pub data OrderIndexes { student: store.Index<Text>, is_open: store.Index<Bool> }
 
 pub OrderIndexes is store.Indexes<OrderId, Order> {

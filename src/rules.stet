@@ -1,26 +1,148 @@
-// The tests behind `State.rules`. They're written apart from the code that they check, so that one
-// slip can't change both.
+// The tests behind `State.rules` and `State.invariants`. They're written apart from the code that
+// they check, so that one slip can't change both. Most are about one row, as it `was` before a
+// change and as it is `now`, either of which is none if the row isn't there.
 import time { Date }
-import ./stock { Coat, Panel }
+import ./ledger { Order, OrderId }
+import ./state { State }
+import ./stock { Coat, Panel, PanelNumber }
+
+// ## Coats
 
 // The coats that were there still are, unless the latest was recorded today and is taken back.
-pub fn keeps_coats(was: [Coat], now: [Coat], today: Date) -> Bool {
-  if now.size >= was.size { return now[..was.size] == was }
-  now == was[..was.size - 1] and was[was.size - 1].recorded_on == today
+pub fn keeps_coats(was: Panel?, now: Panel?, today: Date) -> Bool {
+  before = was else return true
+  after = now else return false
+  count = before.coats.size
+  if after.coats.size >= count { return after.coats[..count] == before.coats }
+  after.coats == before.coats[..count - 1] and before.coats[count - 1].recorded_on == today
 }
 
 // At most one coat is added, for a day that has come and on which the one beneath it was dry.
-pub fn adds_only_over_dry_coat(was: [Coat], now: [Coat], today: Date) -> Bool {
-  if now.size <= was.size { return true }
-  added = now[now.size - 1]
-  if now.size > was.size + 1 or added.applied_on > today { return false }
-  beneath = was.last() else return true
-  added.applied_on.day_number() - beneath.applied_on.day_number() >= beneath.drying_days
+pub fn coats_only_when_dry(was: Panel?, now: Panel?, today: Date) -> Bool {
+  after = now else return true
+  before = was else return after.coats.is_empty()
+  if after.coats.size <= before.coats.size { return true }
+  added = after.coats[after.coats.size - 1]
+  after.coats.size == before.coats.size + 1
+    and added.applied_on.day_number() <= today.day_number()
+    and is_dry(before.coats, added.applied_on)
 }
 
-pub fn coats_of(panel: Panel?) -> List<Coat> { panel?.coats else [] }
+fn is_dry(coats: [Coat], day: Date) -> Bool {
+  top = coats.last() else return true
+  day.day_number() - top.applied_on.day_number() >= top.drying_days
+}
 
-pub fn is_only_reserved_or_freed(was: Panel?, now: Panel?) -> Bool {
+// ## Ties between panels and orders
+
+// If the panel names an order, that order names the panel.
+pub fn is_panel_tied(db: State, number: PanelNumber) -> Bool {
+  panel = db.panels.get(number) else return true
+  match panel.status {
+    :reserved(id) => db.orders.get(id)?.status == :matched(number)
+    :collected(id) =>
+      db.orders.get(id)?.status is some(:collected(its_panel, _)) and its_panel == number
+    :free | :discarded => true
+  }
+}
+
+// If the order names a panel, that panel names the order.
+pub fn is_order_tied(db: State, id: OrderId) -> Bool {
+  order = db.orders.get(id) else return true
+  match order.status {
+    :matched(number) => db.panels.get(number)?.status == :reserved(id)
+    :collected(number, _) => db.panels.get(number)?.status == :collected(id)
+    :waiting | :canceled(_) => true
+  }
+}
+
+// If the order has a panel, that panel fits it.
+pub fn has_fitting_panel(db: State, id: OrderId) -> Bool {
+  order = db.orders.get(id) else return true
+  number = order.panel_number() else return true
+  db.panels.get(number) is some(panel) and fits(panel, order)
+}
+
+fn fits(panel: Panel, order: Order) -> Bool {
+  count = panel.coats.size
+  panel.size == order.size
+    and count <= order.recipe.size
+    and panel.kind_ids() == order.recipe[..count]
+}
+
+// ## Matching
+
+// An order that has just been given a panel couldn't be ready sooner with one that's still free.
+pub fn got_soonest_panel(db: State, was: Order?, now: Order?, today: Date) -> Bool {
+  order = now else return true
+  :matched(number) = order.status else return true
+  if was?.status == order.status { return true }
+  chosen = db.panels.get(number) else return false
+  day = ready_day(db, chosen, order, today)
+  free_fits(db, order).all(other => ready_day(db, other, order, today) >= day)
+}
+
+pub fn waits_only_if_it_must(db: State, order: Order) -> Bool {
+  order.status is not :waiting or free_fits(db, order).is_empty()
+}
+
+fn free_fits(db: State, order: Order) -> List<Panel> {
+  db.panels.all_with_key(it => it.free, order.size).values().filter(panel => fits(panel, order))
+}
+
+fn ready_day(db: State, panel: Panel, order: Order, today: Date) -> Int {
+  var day: Int = today.day_number()
+  if panel.coats.last() is some(top) {
+    day = max(day, top.applied_on.day_number() + top.drying_days)
+  }
+
+  for i in panel.coats.size..order.recipe.size {
+    day += db.kinds.get(order.recipe[i])?.drying_days else panic("kinds are never removed")
+  }
+
+  day
+}
+
+// ## How orders and panels end
+
+pub fn cancels_with_coats_intact(before: State, after: State, was: Order?, now: Order?) -> Bool {
+  (some(:matched(number)), some(:canceled(_))) = (was?.status, now?.status) else return true
+  panel = after.panels.get(number) else return false
+  panel.is_in_studio() and before.panels.get(number)?.coats == panel.coats
+}
+
+pub fn hands_over_only_when_ready(db: State, now: Order?, today: Date) -> Bool {
+  order = now else return true
+  :collected(number, _) = order.status else return true
+  panel = db.panels.get(number) else return false
+  panel.coats.size == order.recipe.size and is_dry(panel.coats, today)
+}
+
+// Only an order's status changes, and only while it's open.
+pub fn keeps_order(was: Order?, now: Order?) -> Bool {
+  before = was else return true
+  after = now else return false
+  before.is_open() and after == Order { ..before, status: after.status }
+}
+
+// A panel keeps its size, and doesn't change at all once it has left the studio.
+pub fn keeps_panel(was: Panel?, now: Panel?) -> Bool {
+  before = was else return true
+  after = now else return false
+  before.is_in_studio() and after.size == before.size
+}
+
+// ## What a student can do
+
+// Placing or canceling an order may reserve a panel or free it.
+pub fn may_student_change_panel(was: Panel?, now: Panel?) -> Bool {
   (some(before), some(after)) = (was, now) else return false
   after.coats == before.coats and after.is_in_studio()
+}
+
+// Canceling may also pass the panel on to someone else's order.
+pub fn may_student_change_order(student_id: Str, was: Order?, now: Order?) -> Bool {
+  order = now else return false
+  if order.student_id == student_id { return order.status is not :collected(_, _) }
+  was?.status == :waiting and order.status is :matched(_)
 }

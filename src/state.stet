@@ -9,7 +9,7 @@ import ./calendar
 import ./ledger { Note, Order, OrderId, OrderIndexes }
 import ./recipes { CoatKind, Finish, KindId }
 import ./roles { Role }
-import ./rules { adds_only_over_dry_coat, coats_of, keeps_coats }
+import ./rules
 import ./stock { Panel, PanelIndexes, PanelNumber }
 
 // A form shows the message that follows each `where`.
@@ -24,7 +24,7 @@ pub type State {
   pub finishes: store.Table<Text, Finish> = store.Table(),
   pub panels: store.Table<PanelNumber, Panel, store.InMemory, PanelIndexes> = store.Table(),
   pub orders: store.Table<OrderId, Order, store.InMemory, OrderIndexes> = store.Table(),
-  // owned by the student
+  // What the student wrote on each order, which is theirs.
   pub notes: store.Table<OrderId, Private<Note>> = store.Table(),
 }
 
@@ -51,33 +51,94 @@ pub State is saved_state.Stored {
   // This runs after every change, whichever mutation, job or sign-up made it. If a rule is broken,
   // nothing is saved.
   fn rules(before: State, after: State, edit tx: saved_state.Tx) {
-    State { names, sizes, kinds, finishes, panels, orders: _, notes: _ } = after
+    State { names, sizes, kinds, finishes, panels, orders, notes } = after
     is_assistant = tx.role >= Role.assistant.rank()
+    today = calendar.today(tx.now)
 
     only_own_name = names.all_changes(before.names, (member_id, _, _) => member_id == tx.user_id)
     tx.guard_rule("only assistants set someone else's name", is_assistant or only_own_name)
 
-    is_catalog_unchanged = sizes.all_changes(before.sizes, (_, _, _) => false)
+    same_catalog = sizes.all_changes(before.sizes, (_, _, _) => false)
       and kinds.all_changes(before.kinds, (_, _, _) => false)
       and finishes.all_changes(before.finishes, (_, _, _) => false)
-    tx.guard_rule("only assistants change the catalog", is_assistant or is_catalog_unchanged)
+    tx.guard_rule("only assistants change the catalog", is_assistant or same_catalog)
 
-    // A student's order may reserve a panel or free it, and that's all.
-    are_panels_unchanged =
-      panels.all_changes(before.panels, (_, was, now) => rules.is_only_reserved_or_freed(was, now))
-    tx.guard_rule("only assistants work on panels", is_assistant or are_panels_unchanged)
+    kinds_stay = kinds.all_changes(before.kinds, (_, _, now) => now is not none)
+    tx.guard_rule("a kind of coat is never removed", kinds_stay)
 
-    today = calendar.today(tx.now)
-    only_over_dry_coats = panels.all_changes(
-      before.panels,
-      (_, was, now) => adds_only_over_dry_coat(coats_of(was), coats_of(now), today),
+    only_reserving =
+      panels.all_changes(before.panels, (_, was, now) => rules.may_student_change_panel(was, now))
+    tx.guard_rule("only assistants work on panels", is_assistant or only_reserving)
+
+    only_own_orders = orders.all_changes(
+      before.orders,
+      (_, was, now) => rules.may_student_change_order(tx.user_id, was, now),
     )
-    tx.guard_rule("no coat is recorded before the last has dried", only_over_dry_coats)
-
-    are_coats_kept = panels.all_changes(
-      before.panels,
-      (_, was, now) => keeps_coats(coats_of(was), coats_of(now), today),
+    tx.guard_rule(
+      "a student only places and cancels their own orders",
+      is_assistant or only_own_orders,
     )
-    tx.guard_rule("a recorded coat is never changed", are_coats_kept)
+
+    only_own_notes =
+      notes.all_changes(before.notes, (_, was, now) => was is none and now?.owner == tx.user_id)
+    tx.guard_rule("a note stays as its student wrote it", only_own_notes)
+
+    only_when_dry =
+      panels.all_changes(before.panels, (_, was, now) => rules.coats_only_when_dry(was, now, today))
+    tx.guard_rule("no coat is recorded before the last has dried", only_when_dry)
+
+    coats_stay =
+      panels.all_changes(before.panels, (_, was, now) => rules.keeps_coats(was, now, today))
+    tx.guard_rule("a recorded coat is never changed", coats_stay)
+
+    coats_intact = orders.all_changes(
+      before.orders,
+      (_, was, now) => rules.cancels_with_coats_intact(before, after, was, now),
+    )
+    tx.guard_rule("canceling frees the panel with its coats intact", coats_intact)
+
+    only_when_ready = orders.all_changes(
+      before.orders,
+      (_, _, now) => rules.hands_over_only_when_ready(after, now, today),
+    )
+    tx.guard_rule("a panel is only handed over when it's ready", only_when_ready)
+
+    past_stays = orders.all_changes(before.orders, (_, was, now) => rules.keeps_order(was, now))
+      and panels.all_changes(before.panels, (_, was, now) => rules.keeps_panel(was, now))
+    tx.guard_rule("what was ordered, and what has ended, never changes", past_stays)
+
+    soonest = orders.all_changes(
+      before.orders,
+      (_, was, now) => rules.got_soonest_panel(after, was, now, today),
+    )
+    tx.guard_rule("an order gets the free panel that can be ready soonest", soonest)
+
+    open_orders = orders.all_with_key(it => it.is_open, true).values()
+    nobody_waits = open_orders.all(order => rules.waits_only_if_it_must(after, order))
+    tx.guard_rule("no order waits while a free panel fits it", nobody_waits)
+  }
+
+  // These hold of all the rows, and a new release tests them on the rows that it starts with.
+  fn invariants(before: State, after: State, edit checks: saved_state.Checks) {
+    State { panels, orders, .. } = after
+
+    // A tie can be broken from either end, so each change is also tested from the end that it left.
+    are_tied = panels.all_changes(before.panels, (number, was, _) => {
+      rules.is_panel_tied(after, number)
+        and (was?.order_id() is not some(id) or rules.is_order_tied(after, id))
+    })
+      and orders.all_changes(before.orders, (id, was, _) => {
+        rules.is_order_tied(after, id)
+          and (was?.panel_number() is not some(number) or rules.is_panel_tied(after, number))
+      })
+
+    checks.guard_rule("a panel serves one order at a time", are_tied)
+
+    all_fit = orders.all_changes(before.orders, (id, _, _) => rules.has_fitting_panel(after, id))
+      and panels.all_changes(
+        before.panels,
+        (_, _, now) => now?.order_id() is not some(id) or rules.has_fitting_panel(after, id),
+      )
+    checks.guard_rule("an order's panel has exactly the beginning of its finish", all_fit)
   }
 }

@@ -1,24 +1,200 @@
-// These tests break each rule in `State.rules` on purpose. The mutations never do, so nothing else
-// would notice if a rule were weakened or removed.
+// These tests break each rule on purpose. The mutations never do, so nothing else would notice if a
+// rule were weakened or removed.
+import time { Date }
+import ./ledger { OrderStatus }
+import ./stock { Coat, PanelStatus }
 
-// Returns the name of the rule that this edit breaks, if there is one.
-fn broken_rule(user_id: Str, role: Role, make_edit: fn(edit State)) -> Text? {
-  before = State {}
-  var after = copy before, tx = saved_state.fake_tx(user_id, Moment.epoch(), role.rank())
+const small = PanelSize(18, 24)
+
+// Each change is made on March 10.
+fn march(day: Int) -> Date { Date.of(2027, 3, day) else panic("not in March") }
+
+fn coat(kind_id: Str, day: Int) -> Coat {
+  Coat {
+    kind_id,
+    applied_on: march(day),
+    drying_days: 2,
+    recorded_on: march(day),
+    recorded_by: "ada",
+  }
+}
+
+fn panel(coats: [Coat], status: PanelStatus = :free) -> Panel {
+  Panel { size: small, added_on: march(1), coats, status }
+}
+
+fn gesso_for(student_id: Str, status: OrderStatus) -> Order {
+  Order {
+    student_id,
+    size: small,
+    finish_name: "Gesso",
+    recipe: ["glue", "chalk"],
+    placed_on: march(1),
+    status,
+  }
+}
+
+// Ann's order has panel 1, which is dry, and Bo's has panel 2, which is finished but wet. Panel 3
+// is free and bare, and panel 4 is free and was glued today. Cy's order was canceled.
+fn studio() -> State {
+  var db = State {}
+  for id in ["glue", "chalk"] {
+    db.kinds.put(id, CoatKind { name: "A coat", drying_days: 2, tone: :chalk })
+  }
+
+  db.panels.put(1, panel([coat("glue", 8)], :reserved("a")))
+  db.panels.put(2, panel([coat("glue", 7), coat("chalk", 9)], :reserved("b")))
+  db.panels.put(3, panel([]))
+  db.panels.put(4, panel([coat("glue", 10)]))
+  db.orders.put("a", gesso_for("ann", :matched(1)))
+  db.orders.put("b", gesso_for("bo", :matched(2)))
+  db.orders.put("c", gesso_for("cy", :canceled(march(2))))
+  db
+}
+
+// Returns the name of the rule that this edit breaks, or "" if it breaks none.
+fn broken_rule(by: Str = "ada", make_edit: fn(edit State)) -> Text {
+  before = studio()
+  role = if by == "ada" { Role.assistant } else { Role.student }
+  var after = copy before, tx = saved_state.fake_tx(by, march(10).start_of_day(), role.rank())
   make_edit(edit after)
   saved_state.run_rules(before, after, edit tx)
-  tx.broken_rule.map(rule => "{rule.text()}")
+  tx.broken_rule.map(rule => "{rule.text()}") else ""
+}
+
+fn State.add_coat(edit self, number: Int, added: Coat) {
+  _ = @panels.update(number, it => { it.coats.push(added) })
+}
+
+fn State.set_panel(edit self, number: Int, status: PanelStatus) {
+  _ = @panels.update(number, it => { it.status = status })
+}
+
+fn State.set_order(edit self, id: Str, status: OrderStatus) {
+  _ = @orders.update(id, it => { it.status = status })
+}
+
+fn State.place(edit self, student_id: Str, number: Int) {
+  @orders.put("new", gesso_for(student_id, :matched(number)))
+  @set_panel(number, :reserved("new"))
+}
+
+fn State.cancel_anns(edit self) {
+  @set_order("a", :canceled(march(10)))
+  @set_panel(1, :free)
 }
 
 test "only assistants set someone else's name" {
-  expect broken_rule("ann", :student, db => db.names.put("ann", "Ann")) is none
-  expect broken_rule("bo", :assistant, db => db.names.put("ann", "Ann")) is none
-  expect broken_rule("bo", :student, db => db.names.put("ann", "Ann"))
+  expect broken_rule(by: each("ann", "ada"), db => db.names.put("ann", "Ann")) == ""
+  expect broken_rule(by: "bo", db => db.names.put("ann", "Ann"))
     == "only assistants set someone else's name"
 }
 
-test "only assistants change the catalog" {
-  expect broken_rule("bo", :assistant, db => db.sizes.put(PanelSize(1, 2), ())) is none
-  expect broken_rule("ann", :student, db => db.sizes.put(PanelSize(1, 2), ()))
-    == "only assistants change the catalog"
+test "only assistants change the catalog, and they can't remove a kind of coat" {
+  rule = "only assistants change the catalog"
+  finish = Finish { name: "Glued", description: "", recipe: ["glue"] }
+  expect broken_rule(db => db.sizes.put(small, ())) == ""
+  expect broken_rule(by: "ann", db => db.sizes.put(small, ())) == rule
+  expect broken_rule(by: "ann", db => db.finishes.put("f", finish)) == rule
+  expect broken_rule(by: "ann", db => db.kinds.remove("glue")) == rule
+  expect broken_rule(db => db.kinds.remove("glue")) == "a kind of coat is never removed"
+}
+
+test "only assistants work on panels" {
+  rule = "only assistants work on panels"
+  expect broken_rule(by: "ann", db => db.add_coat(1, coat("chalk", 10))) == rule
+  expect broken_rule(by: "ann", db => db.set_panel(3, :discarded)) == rule
+  expect broken_rule(by: "ann", db => db.panels.put(5, panel([]))) == rule
+}
+
+test "a student only places and cancels their own orders" {
+  rule = "a student only places and cancels their own orders"
+  expect broken_rule(by: "ann", db => db.place("ann", 4)) == ""
+  expect broken_rule(by: "bo", db => db.place("ann", 4)) == rule
+  expect broken_rule(by: each("ann", "ada"), db => db.cancel_anns()) == ""
+  expect broken_rule(by: "bo", db => db.cancel_anns()) == rule
+  expect broken_rule(by: "bo", db => db.notes.put("a", Private("ann", "")))
+    == "a note stays as its student wrote it"
+}
+
+test "no coat is recorded before the last has dried" {
+  rule = "no coat is recorded before the last has dried"
+  expect broken_rule(db => db.add_coat(1, coat("chalk", 10))) == ""
+  expect broken_rule(db => db.add_coat(1, coat("chalk", each(7, 9, 11)))) == rule
+  expect broken_rule(db => db.panels.put(each(3, 5), panel([coat("glue", 9), coat("glue", 9)])))
+    == rule
+}
+
+test "a recorded coat is never changed" {
+  rule = "a recorded coat is never changed"
+  expect broken_rule(db => db.panels.put(4, panel([]))) == ""
+  expect broken_rule(db => db.panels.put(4, panel([coat("glue", 2)]))) == rule
+  expect broken_rule(db => db.panels.put(1, panel([], :reserved("a")))) == rule
+  expect broken_rule(db => db.panels.remove(4)) == rule
+}
+
+test "canceling frees the panel with its coats intact" {
+  rule = "canceling frees the panel with its coats intact"
+  expect broken_rule(db => {
+    db.cancel_anns()
+    db.add_coat(1, coat("chalk", 10))
+  }) == rule
+
+  expect broken_rule(db => {
+    db.cancel_anns()
+    db.set_panel(1, :discarded)
+  }) == rule
+}
+
+test "a panel isn't handed over if it's unfinished or wet" {
+  (id, number) = each(("a", 1), ("b", 2))
+  broken = broken_rule(db => {
+    db.set_order(id, :collected(number, march(10)))
+    db.set_panel(number, :collected(id))
+  })
+
+  expect broken == "a panel is only handed over when it's ready"
+}
+
+test "what was ordered, and what has ended, never changes" {
+  rule = "what was ordered, and what has ended, never changes"
+  expect broken_rule(db => db.orders.put("a", gesso_for("bo", :matched(1)))) == rule
+  expect broken_rule(db => db.set_order("c", :waiting)) == rule
+  expect broken_rule(db => db.orders.remove("c")) == rule
+  expect broken_rule(db => db.panels.put(3, Panel { ..panel([]), size: PanelSize(1, 1) })) == rule
+  expect not rules.keeps_panel(panel([], :discarded), panel([]))
+}
+
+test "an order gets the soonest panel, and doesn't wait while there's one" {
+  var gesso = gesso_for("ann", :waiting)
+  expect broken_rule(db => db.orders.put("new", gesso))
+    == "no order waits while a free panel fits it"
+  gesso.size = PanelSize(1, 1)
+  expect broken_rule(db => db.orders.put("new", gesso)) == ""
+  expect broken_rule(db => {
+    db.cancel_anns()
+    db.place("ann", 4)
+  }) == "an order gets the free panel that can be ready soonest"
+}
+
+test "a panel serves one order at a time" {
+  rule = "a panel serves one order at a time"
+  expect broken_rule(db => db.place("cy", 1)) == rule
+  expect broken_rule(db => db.orders.put("new", gesso_for("cy", :matched(1)))) == rule
+  expect broken_rule(db => db.set_panel(3, :reserved("a"))) == rule
+  expect broken_rule(db => db.set_panel(1, :free)) == rule
+  expect broken_rule(db => db.set_order("a", :canceled(march(10)))) == rule
+}
+
+test "an order's panel has exactly the beginning of its finish" {
+  rule = "an order's panel has exactly the beginning of its finish"
+  expect broken_rule(db => db.add_coat(1, coat("glue", 10))) == rule
+
+  gesso = gesso_for("cy", :matched(4))
+  misfit =
+    each(Order { ..gesso, size: PanelSize(1, 1) }, Order { ..gesso, recipe: ["chalk", "glue"] })
+  expect broken_rule(db => {
+    db.place("cy", 4)
+    db.orders.put("new", misfit)
+  }) == rule
 }
