@@ -45,6 +45,10 @@
 .size-chips li { display: flex; align-items: center; gap: 0.25rem; margin: 0; padding: 0.125rem 0.25rem 0.125rem 0.75rem; border: 1px solid var(--border); border-radius: var(--radius); background: var(--card) }
 
 /* Drawings */
+.strip { display: flex; gap: 3px; height: 0.8rem; print-color-adjust: exact }
+.strip span { flex: 1; border: 1px solid rgb(60 40 20 / 0.4); border-radius: 3px; background: currentColor }
+.strip .coat-drying { background: repeating-linear-gradient(135deg, currentColor 0 4px, color-mix(in srgb, currentColor 60%, #5a4630) 4px 6px) }
+.strip .coat-to_come { border: 1px dashed var(--input); background: color-mix(in srgb, currentColor 15%, transparent) }
 .panel-picture { display: flex; justify-content: center; flex: none; width: var(--picture, 5rem); height: var(--picture, 5rem); print-color-adjust: exact }
 .wood {
   position: relative;
@@ -54,9 +58,23 @@
   background: repeating-linear-gradient(92deg, #b9884f 0 3px, #c4955c 3px 7px, #ab7a44 7px 8px, #bf8f56 8px 13px);
   box-shadow: 0 0 0 1px rgb(60 40 20 / 0.35), 2px 2px 0 #8a6035, 3px 4px 6px rgb(40 20 0 / 0.25);
 }
+.wood.missing { border: 1px dashed var(--input); background: none; box-shadow: none }
 .wood span { position: absolute; inset: 0 0 auto; box-shadow: 0 1px 1px rgb(60 40 20 / 0.35) }
 .swatch { display: inline-block; flex: none; width: 1em; height: 1em; border-radius: 0.25em; box-shadow: inset 0 0 0 1px rgb(60 40 20 / 0.35); print-color-adjust: exact }
 .coat-name { display: inline-flex; align-items: center; gap: 0.5em }
+
+/* Orders and panels */
+.overview { --picture: 9rem; align-self: start }
+.note { margin: 0; white-space: pre-wrap; overflow-wrap: anywhere }
+.timeline { margin: 0; padding: 0; list-style: none }
+.timeline li { position: relative; display: flex; align-items: start; gap: 0.9rem; margin: 0; padding-bottom: 1.1rem }
+.timeline li:last-child { padding-bottom: 0 }
+.timeline li:not(:last-child)::before { content: ""; position: absolute; inset: 1.7rem auto 0.2rem 0.7rem; border-left: 2px solid var(--border) }
+.timeline .swatch { font-size: 1.5rem }
+.timeline li > div { display: grid; flex: 1 }
+.timeline small { color: var(--muted-foreground) }
+.timeline .coat-to_come .swatch { opacity: 0.55 }
+.timeline .coat-to_come strong { font-weight: normal }
 
 /* Signing in */
 .welcome { display: grid; place-items: center; min-height: 100dvh; padding: 1rem }

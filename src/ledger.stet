@@ -33,6 +33,10 @@ pub fn Order.panel_number(self) -> PanelNumber? {
   if @status is :matched(number) | :collected(number, _) { number } else { none }
 }
 
+pub fn Order.closed_on(self) -> Date? {
+  if @status is :collected(_, day) | :canceled(day) { day } else { none }
+}
+
 pub data OrderIndexes { student: store.Index<Text>, is_open: store.Index<Bool> }
 
 pub OrderIndexes is store.Indexes<OrderId, Order> {

@@ -8,8 +8,9 @@ import ./access
 import ./calendar
 import ./finishes { FinishChoice }
 import ./ledger { Note, Order, OrderId }
-import ./progress { ShownOrder }
+import ./progress { OrderSummary }
 import ./reservations
+import ./stages { Stage }
 import ./state { State }
 import ./stock { PanelNumber }
 
@@ -86,6 +87,15 @@ export mutation hand_over(_: Staff, edit db: State, edit tx: Tx, id: OrderId, nu
   db.orders.put(id, order)
 }
 
-export query one(user: User, db: State, now: Now, id: OrderId) -> ShownOrder {
-  progress.shown_order(db, user, id, calendar.today(now))
+pub data OrderDetails { summary: OrderSummary, note: Text, stages: List<Stage>, today: Date }
+
+export query one(user: User, db: State, now: Now, id: OrderId) -> OrderDetails {
+  today = calendar.today(now)
+  order = access.order(db, user, id)
+  OrderDetails {
+    summary: progress.summary(db, id, order, today),
+    note: access.note(db, user, id) else "",
+    stages: progress.stages_of(db, order, today),
+    today,
+  }
 }

@@ -18,7 +18,7 @@ pub fn order(
 }
 
 pub fn panel_of(student: TestClient, id: OrderId) -> Int? {
-  student.send(Server.orders.one(id)).panel
+  student.send(Server.orders.one(id)).summary.panel
 }
 
 // Adds a small panel whose coats have all dried.
@@ -41,7 +41,7 @@ test "each order gets the soonest panel that's still free, and then they wait" w
       (stock_panel(admin, ["Glue size"]), stock_panel(admin, ["Glue size", "Chalk ground"]))
     put_coat(admin, wet, "Chalk ground", on: "2027-02-28")
 
-    placed = [1, 2, 3, 4].map(_ => ann.send(Server.orders.one(order(ann, "Verdaccio"))))
+    placed = [1, 2, 3, 4].map(_ => ann.send(Server.orders.one(order(ann, "Verdaccio"))).summary)
     expect placed.map(it => it.panel) == [some(dry), some(wet), some(bare), none]
     expect placed.filter_map(it => it.ready_on)
       == ["2027-03-06", "2027-03-07", "2027-03-09"].map(date)
@@ -59,7 +59,7 @@ test "canceling passes the panel, coats and all, to the oldest order that it fit
     ann.send(Server.orders.cancel(anns))
     expect waiting.map(id => panel_of(bo, id)) == [none, some(number), none]
     expect coat_names(admin, number) == ["Glue size", "Chalk ground"]
-    expect bo.send(Server.orders.one(waiting[1])).ready_on == date("2027-03-04")
+    expect bo.send(Server.orders.one(waiting[1])).summary.ready_on == date("2027-03-04")
 
     expect ann.send(Server.orders.cancel(anns)) fails e
       and e.message == "That order has already been canceled."
@@ -110,7 +110,7 @@ test "an order is refused if the catalog has changed, or its day has passed" wit
     admin.send(Server.sizes.remove(small))
     expect order(ann, "Silverpoint") fails e
       and e.message == "The studio no longer offers 18 × 24 cm."
-    expect ann.send(Server.orders.one(placed)).ready_on == date("2027-03-09")
+    expect ann.send(Server.orders.one(placed)).summary.ready_on == date("2027-03-09")
   })
 }
 
@@ -122,7 +122,7 @@ test "only its student and the assistants can see an order or cancel it" with sc
     expect bo.send(Server.orders.cancel(id)) fails e and e.kind is :not_found
     expect admin.send(Server.orders.one(id)).note == "For my exam"
     admin.send(Server.orders.cancel(id))
-    expect ann.send(Server.orders.one(id)).standing is :canceled
+    expect ann.send(Server.orders.one(id)).summary.standing is :canceled
   })
 }
 
@@ -137,7 +137,7 @@ test "a panel is handed over once its last coat has dried, and then it's gone" w
     expect admin.send(handing_over) fails e and e.message == "Panel 1 isn't ready yet."
 
     move_clock(day)
-    expect ann.send(Server.orders.one(id)).standing is :ready
+    expect ann.send(Server.orders.one(id)).summary.standing is :ready
     expect ann.send(handing_over) fails e and e.kind is :forbidden
     admin.send(handing_over)
     for call in [copy handing_over, Server.orders.cancel(id)] {
@@ -161,6 +161,6 @@ test "the order of a discarded panel gets another, or waits for one" with scenar
       and e.message == "That order no longer has panel 1."
 
     admin.send(Server.panels.discard(seen_panel(admin, spare)))
-    expect ann.send(Server.orders.one(id)).standing is :waiting
+    expect ann.send(Server.orders.one(id)).summary.standing is :waiting
   })
 }

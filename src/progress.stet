@@ -1,67 +1,79 @@
 // How far along an order is, as the screens show it.
 import time { Date }
-import server/backend { User }
+import ../share/layer { Layer }
 import ../share/panel_size { PanelSize }
-import ./access
 import ./account
 import ./calendar
-import ./ledger { OrderId }
-import ./matching
+import ./ledger { Order, OrderId }
+import ./matching { Match }
 import ./reservations
+import ./stages { Stage }
 import ./state { State }
 import ./stock { PanelNumber }
 
 pub type Standing = waiting | in_progress | ready | collected | canceled
 
-pub data ShownOrder {
+pub data OrderSummary {
   key id: OrderId,
   student: Text,
   finish_name: Text,
   size: PanelSize,
   placed_on: Date,
   needed_by: Date?,
-  note: Text,
   standing: Standing,
   panel: PanelNumber?,
-  ready_on: Date?,  // for an order that's in progress or ready
+  layers: List<Layer>,
+  ready_on: Date?,  // while it has a panel in the studio
+  closed_on: Date?,
+  is_late: Bool,
 }
 
-pub fn shown_order(db: State, user: User, id: OrderId, today: Date) -> ShownOrder {
-  order = access.order(db, user, id)
-  var shown = ShownOrder {
+pub fn summary(db: State, id: OrderId, order: Order, today: Date) -> OrderSummary {
+  left = work_left(db, order, today)
+  standing = standing_of(order, left)
+  OrderSummary {
     id,
     student: account.name_of(db, order.student_id),
     finish_name: order.finish_name,
     size: order.size,
     placed_on: order.placed_on,
     needed_by: order.needed_by,
-    note: access.note(db, user, id) else "",
-    standing: :waiting,
-    panel: none,
-    ready_on: none,
+    standing,
+    panel: order.panel_number(),
+    layers: stages.layers(stages_of(db, order, today)),
+    ready_on: left.map(it => calendar.after(today, it.days_left)),
+    closed_on: order.closed_on(),
+    is_late: standing is :waiting | :in_progress and would_be_late(db, order, left, today),
   }
+}
 
+pub fn stages_of(db: State, order: Order, today: Date) -> List<Stage> {
+  number = order.panel_number() else return stages.without_panel(db, order.recipe)
+  panel = db.panels.get(number) else panic("panels are never removed")
+  stages.of_panel(db, panel, order.recipe, today)
+}
+
+fn work_left(db: State, order: Order, today: Date) -> Match? {
+  :matched(number) = order.status else return none
+  panel = db.panels.get(number) else panic("panels are never removed")
+  wanted = reservations.wanted(db, order.size, order.recipe)
+  matching.measure(number, panel, wanted, today) else panic("an order's panel fits it")
+}
+
+fn standing_of(order: Order, left: Match?) -> Standing {
   match order.status {
-    :waiting => {}
-    :canceled(_) => shown.standing = :canceled
-    :collected(number, _) => {
-      shown.standing = :collected
-      shown.panel = number
-    }
-    :matched(number) => {
-      panel = db.panels.get(number) else panic("panels are never removed")
-      wanted = reservations.wanted(db, order.size, order.recipe)
-      left = matching.measure(number, panel, wanted, today) else panic("an order's panel fits it")
-      shown.standing = if left.coats_left == 0 and left.days_left == 0 {
-        :ready
-      } else {
-        :in_progress
-      }
-
-      shown.panel = number
-      shown.ready_on = calendar.after(today, left.days_left)
-    }
+    :waiting => :waiting
+    :matched(_) if left?.coats_left == 0 and left?.days_left == 0 => :ready
+    :matched(_) => :in_progress
+    :collected(_, _) => :collected
+    :canceled(_) => :canceled
   }
+}
 
-  shown
+// An order that's waiting is judged as if it got a bare panel today.
+fn would_be_late(db: State, order: Order, left: Match?, today: Date) -> Bool {
+  needed_by = order.needed_by else return false
+  days_left = left?.days_left
+    else reservations.wanted(db, order.size, order.recipe).drying_days.sum(days => Int(days))
+  calendar.after(today, days_left) > needed_by
 }

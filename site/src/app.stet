@@ -7,6 +7,7 @@ import ./catalog_screen
 import ./finish_editor
 import ./finishes_screen
 import ./layout { Layout }
+import ./order_screen
 import ./panels_screen
 import ./people_screen
 import ./reset_screens

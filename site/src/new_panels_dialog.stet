@@ -11,6 +11,7 @@ pub view NewPanelsDialog(offered: [PanelSize], on.close) {
 
   <dialog.Dialog aria-label="Add bare panels" on.close={on.close()}>
     if (@picked else offered.first()) is some(size) {
+      // allow(unchecked-edit): The form only adds, and suggests a count of 1.
       <form
         on.submit={
           announce(await Server.panels.add(size, form))

@@ -1,4 +1,6 @@
 // Phrases that several screens use.
+import locale
+import time { Date }
 
 pub fn days(count: Int) -> Text { count.with_noun("day", "days") }
 
@@ -7,3 +9,14 @@ pub fn drying_time(count: Int) -> Text {
 }
 
 pub fn coats(count: Int) -> Text { count.with_noun("coat", "coats") }
+
+// `today` is the studio's, which may not be the reader's.
+pub fn day(date: Date, today: Date) -> Text {
+  match date.day_number() - today.day_number() {
+    -1 => "yesterday"
+    0 => "today"
+    1 => "tomorrow"
+    -180..=180 => "{locale.date(date, :short_weekday)}, {locale.date(date, :month_and_day)}"
+    else => locale.date(date)
+  }
+}

@@ -1,0 +1,81 @@
+// One order, with the day of each of its coats.
+import widgets/dialog
+import ../../share/layer
+import ../../src/orders { OrderDetails }
+import ../../src/progress { OrderSummary }
+import ./drawings { CoatStrip, PanelPicture }
+import ./layout { Shell }
+import ./order_parts { NeededBy, StandingBadge, outlook }
+import ./timeline { Timeline }
+import ./words
+
+view OrderScreen(id: Text) at "/orders/{id}" in Shell {
+  live details = await Server.orders.one(id)
+  live order = @details.summary
+
+  <title>"{@order.finish_name}, {@order.size.label()}"</title>
+  <header>
+    <hgroup>
+      <h1>"{@order.finish_name}, {@order.size.label()}"</h1>
+      <p>"Ordered by {@order.student}, {words.day(@order.placed_on, @details.today)}"</p>
+    </hgroup>
+    if @order.closed_on is none { <CancelButton order={@order}/> }
+  </header>
+  <div class="columns">
+    <Overview details={@details}/>
+    <div class="card stack">
+      <h2>"Coats"</h2>
+      <Timeline stages={@details.stages} today={@details.today}/>
+    </div>
+  </div>
+}
+
+view Overview(details: OrderDetails) {
+  live order = details.summary
+
+  <div class="card stack overview">
+    <div class="pictured">
+      <PanelPicture
+        tones={layer.tones_on(@order.layers)}
+        size={@order.size}
+        is_missing={@order.panel is none}
+      />
+      <div>
+        <p><StandingBadge standing={@order.standing}/></p>
+        <h2 class="outlook">{outlook(@order, details.today)}</h2>
+        if @order.panel is some(number) { <p>"Panel {number}"</p> }
+        <p><NeededBy order={@order} today={details.today}/></p>
+      </div>
+    </div>
+    <CoatStrip layers={@order.layers}/>
+    match @order.standing {
+      :waiting => <p class="muted">
+        "No free panel fits this order yet. Orders get panels in the order that they were placed."
+      </p>
+      :in_progress => <p class="muted">"That's if each coat goes on the first day it can."</p>
+      else => {}
+    }
+    if not details.note.is_blank() { <blockquote class="note">{details.note}</blockquote> }
+  </div>
+}
+
+view CancelButton(order: OrderSummary) {
+  action cancel() {
+    skip if running
+
+    is_sure = await dialog.confirm(
+      "Cancel this order?",
+      detail: if order.panel is none {
+        "It will lose its place in line."
+      } else {
+        "Its panel keeps its coats, and may go straight to someone else."
+      },
+      accept: "Yes, cancel it",
+      decline: "Keep it",
+      is_destructive: true,
+    )
+    if is_sure { await Server.orders.cancel(order.id) }
+  }
+
+  <button on.click={cancel()}>"Cancel order"</button>
+}

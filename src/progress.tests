@@ -1,0 +1,59 @@
+import test_tabs { css }
+import server/scenarios { day, move_clock }
+import ./account { joined }
+import ./coats { coat_names, put_coat }
+import ./finishes { open_studio }
+import ./main { play }
+import ./orders { order, stock_panel }
+
+test "an order shows the day of each coat, which slips if the studio does"
+    with scenarios, test_tabs {
+  play(() => {
+    (admin, ann) = (open_studio(), joined("ann"))
+    number = stock_panel(admin, ["Glue size"])
+    put_coat(admin, number, "Chalk ground", on: "2027-02-28")
+    tab = ann.open_tab("/orders/{order(ann, "Verdaccio", needed_by: "2027-03-07")}")
+    expect tab.texts(css(".timeline small")) == [
+      "Put on Mon, Feb 1, dry Tue, Feb 2 · Admin",
+      "Put on yesterday, dry tomorrow · Admin",
+      "Planned for tomorrow, dry Thu, Mar 4",
+      "Planned for Thu, Mar 4, dry Sun, Mar 7",
+    ]
+    expect tab.texts(css(".timeline .badge")) == ["Dry", "Drying"]
+    expect tab.attribute(css(".strip"), "aria-label") == "2 of 4 coats"
+    expect tab.is_visible("Can be ready Sun, Mar 7") and tab.is_visible("Needed by Sun, Mar 7")
+
+    move_clock(day * 2)
+    tab.reload()
+    expect tab.texts(css(".timeline .badge")) == ["Dry", "Dry"]
+    expect tab.is_visible("Can be ready Mon, Mar 8")
+    expect tab.is_visible("Running late: needed by Sun, Mar 7")
+  })
+}
+
+test "a student is asked before canceling, and the panel keeps its coats"
+    with scenarios, test_tabs {
+  play(() => {
+    (admin, ann) = (open_studio(), joined("ann"))
+    number = stock_panel(admin, ["Glue size"])
+    tab = ann.open_tab("/orders/{order(ann, "Verdaccio")}")
+    tab.click("Cancel order")
+    tab.click("Keep it")
+    expect tab.is_visible("Panel 1")
+    tab.click("Cancel order")
+    tab.click("Yes, cancel it")
+    expect tab.is_visible("Canceled today")
+    expect not tab.is_visible("Panel 1") and not tab.is_visible("Cancel order")
+    expect coat_names(admin, number) == ["Glue size"]
+  })
+}
+
+test "a waiting order is late if even a bare panel couldn't be ready in time" with scenarios {
+  play(() => {
+    (_, ann) = (open_studio(), joined("ann"))
+    for (needed_by, is_late) in [("2027-03-08", true), ("2027-03-09", false)] {
+      id = order(ann, "Verdaccio", needed_by: needed_by)
+      expect ann.send(Server.orders.one(id)).summary.is_late == is_late
+    }
+  })
+}

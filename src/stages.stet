@@ -1,0 +1,51 @@
+// A panel's coats as the screens show them: those that are on it, and then those to come.
+import time { Date }
+import ../share/layer { CoatState, Layer }
+import ./account
+import ./calendar
+import ./kinds { Kind }
+import ./recipes { KindId }
+import ./state { State }
+import ./stock { Coat, Panel }
+
+// A coat that's to come has the first day that it could go on, or none if there's no panel yet.
+pub data Stage {
+  kind: Kind,
+  state: CoatState,
+  on: Date? = none,
+  dry_on: Date? = none,
+  recorded_by: Text? = none,
+}
+
+// `recipe` is the order's, and is empty for a panel that has none.
+pub fn of_panel(db: State, panel: Panel, recipe: [KindId], today: Date) -> List<Stage> {
+  var stages = panel.coats.map(coat => recorded(db, coat, today))
+  var day = calendar.after(today, panel.days_until_dry(today))
+  for i in panel.coats.size..recipe.size {
+    kind = kinds.shown(db, recipe[i])
+    dry_on = calendar.after(day, kind.drying_days)
+    stages.push(Stage { kind, state: :to_come, on: day, dry_on })
+    day = dry_on
+  }
+
+  stages
+}
+
+pub fn without_panel(db: State, recipe: [KindId]) -> List<Stage> {
+  recipe.map(id => Stage { kind: kinds.shown(db, id), state: :to_come })
+}
+
+fn recorded(db: State, coat: Coat, today: Date) -> Stage {
+  dry_on = calendar.after(coat.applied_on, coat.drying_days)
+  Stage {
+    kind: kinds.shown(db, coat.kind_id),
+    state: if dry_on <= today { :dry } else { :drying },
+    on: coat.applied_on,
+    dry_on,
+    recorded_by: account.name_of(db, coat.recorded_by),
+  }
+}
+
+pub fn layers(stages: [Stage]) -> List<Layer> {
+  stages.map(stage => Layer { tone: stage.kind.tone, state: stage.state })
+}
