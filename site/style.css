@@ -64,6 +64,12 @@
 .coat-name { display: inline-flex; align-items: center; gap: 0.5em }
 
 /* Orders and panels */
+.finish-option { align-items: start; gap: 1rem; padding: 1rem }
+.finish-option > span { display: grid; gap: 0.2rem; flex: 1; min-width: 0; overflow-wrap: anywhere }
+.finish-option strong { font-family: var(--font-heading); font-size: 1.1rem }
+.quote { font-size: 0.875rem; font-weight: 500 }
+.order-extras { display: grid; grid-template-columns: minmax(0, 1fr); gap: 1rem }
+@media (width > 48rem) { .order-extras { grid-template-columns: 14rem minmax(0, 1fr) } }
 .overview { --picture: 9rem; align-self: start }
 .note { margin: 0; white-space: pre-wrap; overflow-wrap: anywhere }
 .timeline { margin: 0; padding: 0; list-style: none }

@@ -14,6 +14,7 @@ test "each route keeps users apart" with scenarios {
     :shared("/_calls/reset/*"),
     :shared("/_calls/sizes/list"),
     :shared("/_calls/finishes/list"),
+    :shared("/_calls/quotes/list"),
   ])
 }
 
@@ -36,7 +37,7 @@ test "only staff can tell what a member's email address is" with scenarios {
 // List what a lower role may use after `except`, so that a route that's added later is refused too.
 const only_for_assistants = """
   /_calls/* except /_calls/account/* /_calls/reset/* /_calls/sign_out /_calls/session
-  /_calls/sizes/list /_calls/finishes/list
+  /_calls/sizes/list /_calls/finishes/list /_calls/quotes/list
   /_calls/orders/place /_calls/orders/cancel /_calls/orders/one
   """
 

@@ -10,6 +10,7 @@ import ./kinds
 import ./orders
 import ./panels
 import ./people
+import ./quotes
 import ./reset
 import ./sizes
 import ./state { database }
@@ -31,6 +32,7 @@ pub fn add(edit router: backend.Router) {
   orders.add_routes(edit router)
   panels.add_routes(edit router)
   people.add_routes(edit router)
+  quotes.add_routes(edit router)
   reset.add_routes(edit router)
   sizes.add_routes(edit router)
   backend.add_sign_out(edit router, database)

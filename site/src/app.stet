@@ -7,6 +7,7 @@ import ./catalog_screen
 import ./finish_editor
 import ./finishes_screen
 import ./layout { Layout }
+import ./new_order_screen
 import ./order_screen
 import ./panels_screen
 import ./people_screen

@@ -52,6 +52,13 @@ view FinishCard(finish: ListedFinish, may_edit: Bool) {
       }
     </ol>
     <footer class="row">
+      <a
+        class="button small"
+        href="/orders/new?finish={finish.choice.id}"
+        aria-label="Order {finish.choice.name}"
+      >
+        "Order"
+      </a>
       if may_edit { <FinishButtons choice={finish.choice}/> }
     </footer>
   </li>

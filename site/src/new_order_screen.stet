@@ -1,0 +1,106 @@
+// Where a student chooses a size and a finish, and sees how soon each could be ready.
+import calls { Seen }
+import router
+import time { Date }
+import ../../share/panel_size { PanelSize }
+import ../../src/finishes { ListedFinish }
+import ../../src/orders
+import ../../src/quotes { Quote }
+import ../../src/sizes
+import ./drawings { PanelPicture }
+import ./layout { Field, FormButtons, Shell }
+import ./size_picker { SizePicker }
+import ./words
+
+view NewOrderScreen(edit finish: Text = "") at "/orders/new" in Shell {
+  live offered = await Server.sizes.list()
+  live all_finishes = await Server.finishes.list()
+  live quoted = await Server.quotes.list()
+  var picked_size: PanelSize? = none
+  live chosen = @all_finishes.first_where(it => it.choice.id == @finish)
+
+  <title>"Order a panel"</title>
+  <hgroup>
+    <h1>"Order a panel"</h1>
+    <p>"You'll get the free panel that can be ready soonest."</p>
+  </hgroup>
+  if (@picked_size else @offered.first()) is some(size) and not @all_finishes.is_empty() {
+    <form
+      on.submit={
+        listed = @chosen else fail calls.invalid("Choose a finish.")
+        id = await Server.orders.place(size, Seen.of(listed.choice), form)
+        router.replace("/orders/{id}")
+      }
+    >
+      <SizePicker offered={@offered} chosen={size} on.pick={@picked_size = value}/>
+      <fieldset class="cards">
+        <legend>"Finish"</legend>
+        for listed in @all_finishes key listed.choice.id {
+          <FinishOption
+            finish={listed}
+            size={size}
+            quote={@quoted.quotes.first_where(
+              it => it.size == size and it.finish_id == listed.choice.id
+            )}
+            today={@quoted.today}
+            is_chosen={listed.choice.id == @finish}
+            on.pick={@finish = listed.choice.id}
+          />
+        }
+      </fieldset>
+      <div class="order-extras">
+        <Field label="Needed by (optional)" name="needed_by" type="date"/>
+        <div>
+          <label>
+            "Note for the assistant (optional)" <textarea name="note" rows="1"></textarea>
+          </label>
+        </div>
+      </div>
+      <FormButtons accept="Place order" on.cancel={router.push("/orders")}/>
+    </form>
+  } else {
+    <p class="empty">"The studio isn't offering any panels yet."</p>
+  }
+}
+
+view FinishOption(
+  finish: ListedFinish,
+  size: PanelSize,
+  quote: Quote?,
+  today: Date,
+  is_chosen: Bool,
+  on.pick,
+) {
+  <label class="choice finish-option">
+    <PanelPicture tones={finish.coats.map(kind => kind.tone)} size={size}/>
+    <span>
+      <strong>{finish.choice.name}</strong>
+      <small class="muted">{finish.description}</small>
+      <span class="quote" class.success={quote is not none} class.warning={quote is none}>
+        if quote is some(it) {
+          {promise(it, finish.coats.size, today)}
+        } else {
+          "No panel is free, so you'd wait for one"
+        }
+      </span>
+    </span>
+    <input
+      type="radio"
+      name="finish_choice"
+      aria-label={finish.choice.name}
+      checked={is_chosen}
+      on.change={on.pick()}
+    />
+  </label>
+}
+
+fn promise(quote: Quote, coat_count: Int, today: Date) -> Text {
+  if quote.coats_left == 0 and quote.ready_on == today { return "Ready now" }
+  head_start = if quote.coats_left == coat_count {
+    "from bare wood"
+  } else {
+    "{coat_count - quote.coats_left} of {words.coats(coat_count)} on"
+  }
+
+  "Ready {words.day(quote.ready_on, today)} · {head_start}"
+}

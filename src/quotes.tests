@@ -1,0 +1,56 @@
+import test_tabs { css }
+import server/scenarios
+import ./account { joined }
+import ./coats { add_panel }
+import ./finishes { open_studio }
+import ./main { play }
+import ./orders { order, stock_panel }
+
+test "a student sees how soon each finish can be ready, and gets just that"
+    with scenarios, test_tabs {
+  play(() => {
+    (admin, ann) = (open_studio(), joined("ann"))
+    _ = stock_panel(admin, ["Glue size", "Chalk ground", "Chalk ground"])
+    _ = add_panel(admin, PanelSize(30, 40))
+    tab = ann.open_tab("/orders/new")
+    none_free = "No panel is free, so you'd wait for one"
+    expect tab.texts(css(".quote")) == [
+      "Ready now",
+      "Ready Thu, Mar 4 · 3 of 4 coats on",
+      "Ready Sat, Mar 6 · 3 of 5 coats on",
+      none_free,
+      none_free,
+      none_free,
+    ]
+
+    tab.click("30 × 40 cm")
+    expect tab.texts(css(".quote"))[1] == "Ready Tue, Mar 9 · from bare wood"
+    tab.type("Note for the assistant (optional)", "For my exam")
+    tab.click("Place order")
+    expect tab.is_visible("Choose a finish.")
+    tab.click("Verdaccio")
+    tab.click("Place order")
+    expect tab.is_visible("Verdaccio, 30 × 40 cm") and tab.is_visible("For my exam")
+    expect tab.is_visible("Can be ready Tue, Mar 9") and tab.is_visible("Panel 2")
+  })
+}
+
+test "a quote goes when someone else takes the panel" with scenarios, test_tabs {
+  play(() => {
+    (admin, ann, bo) = (open_studio(), joined("ann"), joined("bo"))
+    _ = add_panel(admin)
+    tab = ann.open_tab("/orders/new")
+    expect tab.count(css(".quote.success")) == 6
+    _ = order(bo, "Silverpoint")
+    scenarios.wait(3s)
+    expect tab.count(css(".quote.success")) == 0
+  })
+}
+
+test "there's no order form until the studio offers something" with scenarios, test_tabs {
+  play(() => {
+    expect joined("ann")
+      .open_tab("/orders/new")
+      .is_visible("The studio isn't offering any panels yet.")
+  })
+}
