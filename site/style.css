@@ -64,6 +64,12 @@
 .coat-name { display: inline-flex; align-items: center; gap: 0.5em }
 
 /* Orders and panels */
+.order-card { position: relative; display: flex; flex-direction: column }
+.order-card:hover { border-color: var(--primary) }
+.order-card h2 a { color: inherit; text-decoration: none }
+.order-card h2 a::after { content: ""; position: absolute; inset: 0; z-index: 1 }
+.order-card .strip { margin-top: auto }
+td .strip { width: 6rem }
 .finish-option { align-items: start; gap: 1rem; padding: 1rem }
 .finish-option > span { display: grid; gap: 0.2rem; flex: 1; min-width: 0; overflow-wrap: anywhere }
 .finish-option strong { font-family: var(--font-heading); font-size: 1.1rem }

@@ -22,6 +22,20 @@ pub fn order(db: State, user: User, id: OrderId) -> Order {
   fail calls.not_found("There's no such order.")
 }
 
+// Returns the open orders that the user may see, or the closed ones, oldest first.
+pub fn orders(db: State, user: User, is_open: Bool) -> List<(OrderId, Order)> {
+  claim every entry in result {
+    entry.1.student_id == user.id or user.role >= Role.assistant.rank()
+  }
+
+  if is_assistant(user) {
+    return db.orders.all_with_key(it => it.is_open, is_open).to_list()
+  }
+
+  own = db.orders.all_with_key(it => it.student, user.id).to_list()
+  own.filter(((_, it)) => it.is_open() == is_open)
+}
+
 pub fn note(db: State, user: User, id: OrderId) -> Text? {
   claim if result is not none {
     db.notes.row(id)?.owner == user.id or user.role >= Role.assistant.rank()

@@ -38,7 +38,7 @@ test "only staff can tell what a member's email address is" with scenarios {
 const only_for_assistants = """
   /_calls/* except /_calls/account/* /_calls/reset/* /_calls/sign_out /_calls/session
   /_calls/sizes/list /_calls/finishes/list /_calls/quotes/list
-  /_calls/orders/place /_calls/orders/cancel /_calls/orders/one
+  /_calls/orders/place /_calls/orders/cancel /_calls/orders/one /_calls/orders/list
   """
 
 const only_for_admins = """

@@ -99,3 +99,14 @@ export query one(user: User, db: State, now: Now, id: OrderId) -> OrderDetails {
     today,
   }
 }
+
+pub data OrderList { orders: List<OrderSummary>, today: Date }
+
+// Open orders come oldest first, which is their place in line, and closed ones newest first.
+export query list(user: User, db: State, now: Now, is_open: Bool) -> OrderList {
+  today = calendar.today(now)
+  var orders =
+    access.orders(db, user, is_open).map(((id, order)) => progress.summary(db, id, order, today))
+  if not is_open { orders.reverse() }
+  OrderList { orders, today }
+}

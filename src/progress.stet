@@ -1,4 +1,5 @@
 // How far along an order is, as the screens show it.
+import fields
 import time { Date }
 import ../share/layer { Layer }
 import ../share/panel_size { PanelSize }
@@ -27,6 +28,8 @@ pub data OrderSummary {
   closed_on: Date?,
   is_late: Bool,
 }
+
+pub OrderSummary is fields.Fields
 
 pub fn summary(db: State, id: OrderId, order: Order, today: Date) -> OrderSummary {
   left = work_left(db, order, today)

@@ -57,3 +57,30 @@ test "a waiting order is late if even a bare panel couldn't be ready in time" wi
     }
   })
 }
+
+test "a student's list has just their own orders, and an assistant's has all"
+    with scenarios, test_tabs {
+  play(() => {
+    (admin, ann, bo) = (open_studio(), joined("ann"), joined("bo"))
+    tab = ann.open_tab("/orders")
+    expect tab.is_visible("There are no open orders.")
+    _ = stock_panel(admin, ["Glue size", "Chalk ground", "Bone ash"])
+    for _ in 0..2 { _ = stock_panel(admin, ["Glue size"]) }
+    _ = order(bo, "Oil primed", needed_by: "2027-03-05")
+    for finish in ["Silverpoint", "Verdaccio", "White gesso"] { _ = order(ann, finish) }
+    ann.send(Server.orders.cancel(order(ann, "Oil primed")))
+
+    tab.reload()
+    expect tab.texts(css(".order-card h2")) == ["Silverpoint", "Verdaccio", "White gesso"]
+    expect tab.texts(css(".outlook"))
+      == ["Ready to collect", "Can be ready Mon, Mar 8", "Waiting for a panel"]
+    tab.click("Past")
+    expect tab.texts(css(".outlook")) == ["Canceled today"]
+
+    office = admin.open_tab("/orders")
+    expect office.texts(css("tbody tr:has(.danger) td")) == [
+      "bo", "Oil primed", "18 × 24 cm", "2", "", "In progress", "Fri, Mar 12", "Fri, Mar 5 (late)",
+    ]
+    expect office.texts(css("tbody .badge")) == ["In progress", "Ready", "In progress", "Waiting"]
+  })
+}

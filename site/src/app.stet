@@ -9,6 +9,7 @@ import ./finishes_screen
 import ./layout { Layout }
 import ./new_order_screen
 import ./order_screen
+import ./orders_screen
 import ./panels_screen
 import ./people_screen
 import ./reset_screens

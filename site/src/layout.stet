@@ -34,6 +34,10 @@ pub view Shell(children: view()) in Layout {
     <header>
       <a class="brand" href="/"><Icon name={icons.layers}/>"Bottega"</a>
       <nav>
+        <NavLink section="orders">
+          <Icon name={icons.clipboard_list}/>
+          if @is_assistant { "Orders" } else { "My orders" }
+        </NavLink>
         if @is_assistant {
           <NavLink section="panels"><Icon name={icons.gallery_vertical_end}/>"Panels"</NavLink>
         }
