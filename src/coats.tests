@@ -4,6 +4,7 @@ import server/scenarios { TestClient, day, move_clock }
 import ../share/panel_size { PanelSize }
 import ./finishes { open_studio }
 import ./main { play }
+import ./inventory
 
 pub const small = PanelSize(18, 24)
 
@@ -15,7 +16,7 @@ pub fn kind_named(staff: TestClient, name: Str) -> KindId {
 }
 
 pub fn seen_panel(staff: TestClient, number: Int) -> Seen<SeenPanel> {
-  Seen.of(staff.send(Server.panels.one(number)).seen)
+  Seen.of(staff.send(Server.inventory.one(number)).summary.seen)
 }
 
 // Each scene starts on March 1.
@@ -29,7 +30,8 @@ pub fn put_coat(staff: TestClient, number: Int, name: Str, on: Str? = none) {
 }
 
 pub fn coat_names(staff: TestClient, number: Int) -> List<Text> {
-  staff.send(Server.panels.one(number)).coats.map(coat => Text(coat.kind.name))
+  stages = staff.send(Server.inventory.one(number)).stages
+  stages.filter(stage => stage.state is not :to_come).map(stage => Text(stage.kind.name))
 }
 
 test "a coat is refused until midnight in Florence on the day the last is dry" with scenarios {

@@ -1,33 +1,22 @@
-// The studio's panels, which only assistants see.
+// Bringing panels into the studio, and discarding them.
 import calls { Seen }
-import fields
 import time { Date }
 import server/backend { Staff, Tx }
 import ../share/panel_size { PanelSize }
-import ./account
 import ./calendar
-import ./kinds { Kind }
 import ./ledger { OrderId }
 import ./recipes { KindId }
 import ./reservations
 import ./state { State }
-import ./stock { Coat, Panel, PanelNumber }
+import ./stock { Panel, PanelNumber }
 
 pub type BatchSize = Int where 1 <= it <= 50, "Add from 1 to 50 panels at a time."
-
-pub data PanelRow { number: PanelNumber, size: Text, added_on: Date }
-
-pub PanelRow is fields.Fields
 
 // What an assistant goes by when they work on a panel. If it has changed since, they're stopped,
 // so two people can't both record the same coat.
 pub data SeenPanel { number: PanelNumber, kind_ids: List<KindId>, order_id: OrderId? }
 
-pub data ShownCoat { kind: Kind, applied_on: Date, dry_on: Date, recorded_by: Text }
-
-pub data PanelDetails { seen: SeenPanel, size: PanelSize, added_on: Date, coats: List<ShownCoat> }
-
-fn find(db: State, number: PanelNumber) -> Panel {
+pub fn find(db: State, number: PanelNumber) -> Panel {
   db.panels.get(number) else fail calls.not_found("There's no panel {number}.")
 }
 
@@ -45,33 +34,6 @@ pub fn to_work_on(db: State, seen: Seen<SeenPanel>) -> Panel {
     message: "Panel {number} has changed since you saw it. Check it, and try again.",
   )
   panel
-}
-
-fn shown_coat(db: State, coat: Coat) -> ShownCoat {
-  ShownCoat {
-    kind: kinds.shown(db, coat.kind_id),
-    applied_on: coat.applied_on,
-    dry_on: calendar.after(coat.applied_on, coat.drying_days),
-    recorded_by: account.name_of(db, coat.recorded_by),
-  }
-}
-
-export query one(_: Staff, db: State, number: PanelNumber) -> PanelDetails {
-  panel = find(db, number)
-  PanelDetails {
-    seen: as_seen(number, panel),
-    size: panel.size,
-    added_on: panel.added_on,
-    coats: panel.coats.map(coat => shown_coat(db, coat)),
-  }
-}
-
-export query list(_: Staff, db: State) -> List<PanelRow> {
-  db.panels.all().to_list().map(((number, panel)) => PanelRow {
-    number,
-    size: panel.size.label(),
-    added_on: panel.added_on,
-  })
 }
 
 // Returns the new panels' numbers. An earlier `added_on` lets the coats that they already have be

@@ -6,6 +6,7 @@ import ./account_mail
 import ./classics
 import ./coats
 import ./finishes
+import ./inventory
 import ./kinds
 import ./orders
 import ./panels
@@ -28,6 +29,7 @@ pub fn add(edit router: backend.Router) {
   classics.add_routes(edit router)
   coats.add_routes(edit router)
   finishes.add_routes(edit router)
+  inventory.add_routes(edit router)
   kinds.add_routes(edit router)
   orders.add_routes(edit router)
   panels.add_routes(edit router)

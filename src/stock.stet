@@ -46,10 +46,11 @@ pub fn Panel.days_until_dry(self, day: Date) -> Int {
   max(0, last.applied_on.day_number() + last.drying_days - day.day_number())
 }
 
-pub data PanelIndexes { free: store.Index<PanelSize> }
+pub data PanelIndexes { free: store.Index<PanelSize>, is_in_studio: store.Index<Bool> }
 
 pub PanelIndexes is store.Indexes<PanelNumber, Panel> {
   fn add_keys(edit self, _number: PanelNumber, panel: Panel) {
     if panel.status is :free { @free.add(panel.size) }
+    @is_in_studio.add(panel.is_in_studio())
   }
 }

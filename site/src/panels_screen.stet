@@ -1,31 +1,84 @@
 // The assistants' table of panels.
+import fields
 import icons { Icon }
+import time { Date }
 import extra/data_table { DataTable }
-import ../../src/panels
+import widgets/tabs
+import ../../src/inventory { PanelSummary }
 import ../../src/sizes
+import ./drawings { CoatStrip }
 import ./layout { Shell }
 import ./new_panels_dialog { NewPanelsDialog }
+import ./panel_parts { UseBadge, purpose, surface, use_label }
 
-view PanelsScreen() at "/panels" in Shell {
-  live rows = await Server.panels.list()
+view PanelsScreen(edit gone: Bool = false) at "/panels" in Shell {
+  live list = await Server.inventory.list(is_in_studio: not @gone)
   live offered = await Server.sizes.list()
   var is_adding = false
-  live columns = [
-    data_table.column("number", "Panel"),
-    data_table.column("size", "Size", filter: true),
-    data_table.column("added_on", "Added"),
-  ]
-  live table = data_table.table(@rows, row => "{row.number}", @columns)
 
   <title>"Panels"</title>
   <header>
-    <hgroup><h1>"Panels"</h1><p>"Every panel, and how far along it is."</p></hgroup>
+    <h1>"Panels"</h1>
     <button class="primary" on.click={@is_adding = true}>
       <Icon name={icons.plus}/>"Add panels"
     </button>
   </header>
-  <DataTable table={@table} label="Panels" empty="There are no panels here."/>
+  <tabs.Tabs
+    id="panels"
+    aria-label="Which panels"
+    items={[false, true]}
+    selected={@gone}
+    on.select={@gone = value}
+  >
+    view label(is_gone) {
+      if is_gone { "Gone" } else { "In the studio" }
+    }
+  </tabs.Tabs>
+  <tabs.Panel id="panels" class="stack">
+    if @list.panels.is_empty() {
+      <p class="empty">"There are no panels here."</p>
+    } else {
+      <PanelsTable key={@gone} panels={@list.panels} today={@list.today}/>
+    }
+  </tabs.Panel>
   if @is_adding {
     <NewPanelsDialog offered={@offered} on.close={@is_adding = false}/>
   }
+}
+
+// The table searches and filters by the words that it shows.
+data Row { panel: PanelSummary, size: Text, surface: Text, status: Text, purpose: Text }
+
+Row is fields.Fields
+
+view PanelsTable(panels: [PanelSummary], today: Date) {
+  live rows = panels.map(panel => Row {
+    panel,
+    size: panel.size.label(),
+    surface: surface(panel, today),
+    status: use_label(panel.use),
+    purpose: purpose(panel),
+  })
+
+  live columns = [
+    data_table.column("panel.seen.number", "Panel"),
+    data_table.column("size", "Size", filter: true),
+    data_table.column("coats", "Coats", cell_class: "wide-only", has_data: false),
+    data_table.column("surface", "Surface"),
+    data_table.column("status", "Status", filter: true, cell_class: "card-top"),
+    data_table.column("purpose", "Order"),
+  ]
+  live table = data_table.table(@rows, row => "{row.panel.seen.number}", @columns)
+
+  <DataTable table={@table} label="Panels">
+    view cell(row, field) {
+      number = row.panel.seen.number
+      match field {
+        "panel.seen.number" => <a class="row-link" href="/panels/{number}">"Panel {number}"</a>
+        "coats" => <CoatStrip layers={row.panel.layers}/>
+        "status" => <UseBadge use={row.panel.use}/>
+        else => "{@table.cell_text(row, field)}"
+      }
+    }
+  </DataTable>
 }

@@ -1,0 +1,113 @@
+// The studio's panels as assistants see them, with what each is for or could become.
+import fields
+import time { Date }
+import server/backend { Now, Staff }
+import ../share/layer { Layer }
+import ../share/panel_size { PanelSize }
+import ./account
+import ./calendar
+import ./kinds { Kind }
+import ./ledger { Order }
+import ./matching
+import ./panels { SeenPanel }
+import ./reservations
+import ./stages { Stage }
+import ./state { State }
+import ./stock { Panel, PanelNumber }
+
+pub type Use = free | reserved | collected | discarded
+
+pub data Holder { order_id: Text, student: Text, finish_name: Text }
+
+pub data PanelSummary {
+  seen: SeenPanel,
+  size: PanelSize,
+  use: Use,
+  holder: Holder?,
+  layers: List<Layer>,
+  top_coat: Text,  // This is blank for bare wood.
+  wet_until: Date?,
+}
+
+pub PanelSummary is fields.Fields
+
+// A finish that a free panel is on the way to. `next` is none if it has all of the coats.
+pub data Prospect { finish_name: Text, next: Kind?, ready_on: Date }
+
+pub data PanelDetails {
+  summary: PanelSummary,
+  added_on: Date,
+  stages: List<Stage>,
+  prospects: List<Prospect>,
+  may_take_back: Bool,
+  today: Date,
+}
+
+pub data PanelList { panels: List<PanelSummary>, today: Date }
+
+export query list(_: Staff, db: State, now: Now, is_in_studio: Bool) -> PanelList {
+  today = calendar.today(now)
+  rows = db.panels.all_with_key(it => it.is_in_studio, is_in_studio).to_list()
+  PanelList { panels: rows.map(((number, panel)) => summary(db, number, panel, today)), today }
+}
+
+export query one(_: Staff, db: State, now: Now, number: PanelNumber) -> PanelDetails {
+  today = calendar.today(now)
+  panel = panels.find(db, number)
+  PanelDetails {
+    summary: summary(db, number, panel, today),
+    added_on: panel.added_on,
+    stages: stages_of(db, panel, today),
+    prospects: prospects(db, number, panel, today),
+    may_take_back: panel.is_in_studio() and panel.coats.last()?.recorded_on == today,
+    today,
+  }
+}
+
+pub fn summary(db: State, number: PanelNumber, panel: Panel, today: Date) -> PanelSummary {
+  wait = panel.days_until_dry(today)
+  PanelSummary {
+    seen: panels.as_seen(number, panel),
+    size: panel.size,
+    use: use_of(panel),
+    holder: holder_of(db, panel),
+    layers: stages.layers(stages_of(db, panel, today)),
+    top_coat: panel.coats.last().map(coat => Text(kinds.shown(db, coat.kind_id).name)) else "",
+    wet_until: if wait > 0 { calendar.after(today, wait) } else { none },
+  }
+}
+
+pub fn prospects(db: State, number: PanelNumber, panel: Panel, today: Date) -> List<Prospect> {
+  if panel.status is not :free { return [] }
+  db.finishes.all().values().filter_map(finish => {
+    wanted = reservations.wanted(db, panel.size, finish.recipe)
+    left = try matching.measure(number, panel, wanted, today)
+    some(Prospect {
+      finish_name: finish.name,
+      next: finish.recipe.get(panel.coats.size).map(id => kinds.shown(db, id)),
+      ready_on: calendar.after(today, left.days_left),
+    })
+  })
+}
+
+fn order_of(db: State, panel: Panel) -> Order? { db.orders.get(try panel.order_id()) }
+
+fn stages_of(db: State, panel: Panel, today: Date) -> List<Stage> {
+  order = order_of(db, panel) else return stages.of_panel(db, panel, [], today)
+  stages.of_panel(db, panel, order.recipe, today)
+}
+
+fn holder_of(db: State, panel: Panel) -> Holder? {
+  order = try order_of(db, panel)
+  student = account.name_of(db, order.student_id)
+  Holder { order_id: try panel.order_id(), student, finish_name: order.finish_name }
+}
+
+fn use_of(panel: Panel) -> Use {
+  match panel.status {
+    :free => :free
+    :reserved(_) => :reserved
+    :collected(_) => :collected
+    :discarded => :discarded
+  }
+}
