@@ -76,7 +76,8 @@ td .strip { width: 6rem }
 .quote { font-size: 0.875rem; font-weight: 500 }
 .order-extras { display: grid; grid-template-columns: minmax(0, 1fr); gap: 1rem }
 @media (width > 48rem) { .order-extras { grid-template-columns: 14rem minmax(0, 1fr) } }
-.overview { --picture: 9rem; align-self: start }
+.overview { --picture: 9rem }
+.columns { align-items: start }
 .note { margin: 0; white-space: pre-wrap; overflow-wrap: anywhere }
 .timeline { margin: 0; padding: 0; list-style: none }
 .timeline li { position: relative; display: flex; align-items: start; gap: 0.9rem; margin: 0; padding-bottom: 1.1rem }

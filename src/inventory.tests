@@ -23,3 +23,49 @@ test "the table says what's on each panel, and whom it's for" with scenarios, te
     expect tab.texts(css("tbody td")) == ["Panel 3", "18 × 24 cm", "", "Bare wood", "Discarded", ""]
   })
 }
+
+test "an assistant records a free panel's coats, and takes one back" with scenarios, test_tabs {
+  play(() => {
+    admin = open_studio()
+    tab = admin.open_tab("/panels/{add_panel(admin)}")
+    tab.type("Day, if it wasn't today", "2027-02-27")
+    tab.click("Record coat")
+    expect tab.texts(css(".timeline small")) == ["Put on Sat, Feb 27, dry yesterday · Admin"]
+
+    tab.type("Coat", "Red bole")
+    expect tab.is_visible("No finish goes on with this coat, so no order could have the panel.")
+    tab.type("Coat", "Linen")
+    tab.type("Day, if it wasn't today", "2027-02-27")
+    tab.click("Record coat")
+    expect tab.is_visible("The last coat isn't dry until February 28, 2027.")
+    tab.type("Day, if it wasn't today", "")
+    tab.click("Record coat")
+    expect tab.is_visible("Linen, dry Wed, Mar 3") and not tab.is_visible("Record coat")
+    expect tab.texts(css(".prospects li > *")) == ["Gilder's bole", "Ready Tue, Mar 9"]
+
+    tab.click("Take back the last coat")
+    tab.click("Take it back")
+    expect tab.texts(css(".timeline strong")) == ["Glue size"]
+    expect tab.count(css(".prospects li")) == 6
+  })
+}
+
+test "a wrong coat takes the order off a panel, which is then discarded" with scenarios, test_tabs {
+  play(() => {
+    (admin, ann) = (open_studio(), joined("ann"))
+    tab = admin.open_tab("/panels/{stock_panel(admin, ["Glue size"])}")
+    id = order(ann, "Verdaccio")
+    tab.reload()
+    tab.type("Coat", "Red bole")
+    tab.click("Record coat")
+    expect tab.is_visible("Verdaccio for ann")
+    tab.click("Take the order off this panel")
+    tab.click("Record coat")
+    expect ann.send(Server.orders.one(id)).summary.standing is :waiting
+    expect tab.is_visible("No finish begins with these coats, so no order can have this panel.")
+
+    tab.click("Discard panel")
+    tab.click("Discard it")
+    expect tab.is_visible("Discarded") and not tab.is_visible("Take back the last coat")
+  })
+}

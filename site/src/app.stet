@@ -10,6 +10,7 @@ import ./layout { Layout }
 import ./new_order_screen
 import ./order_screen
 import ./orders_screen
+import ./panel_screen
 import ./panels_screen
 import ./people_screen
 import ./reset_screens
