@@ -89,6 +89,18 @@ td .strip { width: 6rem }
 .timeline .coat-to_come .swatch { opacity: 0.55 }
 .timeline .coat-to_come strong { font-weight: normal }
 
+/* Today */
+.bench > .stack { --gap: 2rem }
+.bench section.stack { --gap: 0.75rem }
+.batch { padding-bottom: 0.25rem }
+.batch h3 { margin: 0 }
+.job { --picture: 3rem; flex-wrap: nowrap }
+.job > .panel-picture { flex: none; align-self: start }
+.job > div:not(.panel-picture) { display: grid; flex: 1; min-width: 0 }
+.job a { font-weight: 600 }
+.branches { display: flex; flex-wrap: wrap; gap: 0.4rem; margin-top: 0.4rem }
+.branches .muted { font-weight: normal }
+
 /* Signing in */
 .welcome { display: grid; place-items: center; min-height: 100dvh; padding: 1rem }
 .sign-in { width: 100%; max-width: 24rem; margin-inline: auto }

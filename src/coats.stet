@@ -9,7 +9,7 @@ import ./panels { SeenPanel }
 import ./recipes { KindId }
 import ./reservations
 import ./state { State }
-import ./stock { Coat, Panel }
+import ./stock { Coat, Panel, PanelNumber }
 
 // `applied_on` is none for today. If the wrong coat has gone on an ordered panel, it still has to
 // be recorded, and `releases_order` confirms that the order will need another panel.
@@ -23,26 +23,73 @@ export mutation record(
   releases_order: Bool = false,
 ) {
   today = calendar.today(tx.now)
-  var panel = panels.to_work_on(db, seen)
-  day = applied_on else today
-  check_day(panel, day, today)
-  panel.coats.push(Coat {
-    kind_id,
-    applied_on: day,
-    drying_days: kinds.find(db, kind_id).drying_days,
-    recorded_on: today,
-    recorded_by: tx.user_id,
-  })
-
   number = seen.value.number
-  is_astray = not fits_its_order(db, panel)
-  if is_astray and not releases_order {
-    fail calls.invalid("The order for panel {number} doesn't call for that coat.")
+  panel = with_coat(db, seen.value, new_coat(db, tx, kind_id, applied_on else today))
+  if fits_its_order(db, panel) { return db.panels.put(number, panel) }
+  if not releases_order { fail not_called_for(number) }
+
+  reservations.release(edit db, number)
+  db.panels.put(number, Panel { ..panel, status: :free })
+  reservations.match_waiting(edit db, today)
+}
+
+// Records today's coat on all of the panels, or on none. Returns them as they are now, for Undo.
+export mutation record_all(
+  _: Staff,
+  edit db: State,
+  edit tx: Tx,
+  seen: Seen<List<SeenPanel>>,
+  kind_id: KindId,
+) -> List<SeenPanel> {
+  coat = new_coat(db, tx, kind_id, calendar.today(tx.now))
+  before = copy db
+  var recorded = List<SeenPanel>()
+  for as_seen in seen.value {
+    panel = with_coat(before, as_seen, coat)
+    if not fits_its_order(before, panel) { fail not_called_for(as_seen.number) }
+    recorded.push(panels.as_seen(as_seen.number, panel))
+    db.panels.put(as_seen.number, panel)
   }
 
-  db.panels.put(number, panel)
-  if is_astray { reservations.release(edit db, number) }
+  recorded
+}
+
+// Takes back each panel's last coat, which was recorded by mistake.
+export mutation take_back(_: Staff, edit db: State, edit tx: Tx, seen: Seen<List<SeenPanel>>) {
+  today = calendar.today(tx.now)
+  before = copy db
+  for as_seen in seen.value {
+    var panel = panels.to_work_on(before, as_seen)
+    coat = panel.coats.pop() else fail calls.invalid("That panel has no coats.")
+    if coat.recorded_on != today {
+      fail calls.invalid("A coat can only be taken back on the day that it was recorded.")
+    }
+
+    db.panels.put(as_seen.number, panel)
+  }
+
   reservations.match_waiting(edit db, today)
+}
+
+fn new_coat(db: State, tx: Tx, kind_id: KindId, applied_on: Date) -> Coat {
+  Coat {
+    kind_id,
+    applied_on,
+    drying_days: kinds.find(db, kind_id).drying_days,
+    recorded_on: calendar.today(tx.now),
+    recorded_by: tx.user_id,
+  }
+}
+
+fn with_coat(db: State, seen: SeenPanel, coat: Coat) -> Panel {
+  var panel = panels.to_work_on(db, seen)
+  check_day(panel, coat.applied_on, coat.recorded_on)
+  panel.coats.push(coat)
+  panel
+}
+
+fn not_called_for(number: PanelNumber) -> calls.CallError {
+  calls.invalid("The order for panel {number} doesn't call for that coat.")
 }
 
 // True of a panel that has no order.
@@ -68,16 +115,3 @@ fn check_day(panel: Panel, day: Date, today: Date) {
 }
 
 fn refusal(why: Str) -> calls.CallError { calls.invalid(why, field: "applied_on") }
-
-// For a coat that was recorded by mistake.
-export mutation take_back(_: Staff, edit db: State, edit tx: Tx, seen: Seen<SeenPanel>) {
-  today = calendar.today(tx.now)
-  var panel = panels.to_work_on(db, seen)
-  coat = panel.coats.pop() else fail calls.invalid("That panel has no coats.")
-  if coat.recorded_on != today {
-    fail calls.invalid("A coat can only be taken back on the day that it was recorded.")
-  }
-
-  db.panels.put(seen.value.number, panel)
-  reservations.match_waiting(edit db, today)
-}

@@ -29,6 +29,12 @@ pub fn put_coat(staff: TestClient, number: Int, name: Str, on: Str? = none) {
   staff.send(Server.coats.record(seen_panel(staff, number), kind_id, on.map(date)))
 }
 
+pub fn take_back_coat(staff: TestClient, number: Int) {
+  staff.send(Server.coats.take_back(Seen<List<SeenPanel>>.of([
+    copy seen_panel(staff, number).value,
+  ])))
+}
+
 pub fn coat_names(staff: TestClient, number: Int) -> List<Text> {
   stages = staff.send(Server.inventory.one(number)).stages
   stages.filter(stage => stage.state is not :to_come).map(stage => Text(stage.kind.name))
@@ -87,14 +93,13 @@ test "a coat can be taken back on the day that it was recorded, and no later" wi
   play(() => {
     admin = open_studio()
     number = add_panel(admin)
-    expect admin.send(Server.coats.take_back(seen_panel(admin, number))) fails e
-      and e.message == "That panel has no coats."
+    expect take_back_coat(admin, number) fails e and e.message == "That panel has no coats."
     put_coat(admin, number, "Glue size", on: "2027-02-10")
     put_coat(admin, number, "Linen", on: "2027-02-11")
-    admin.send(Server.coats.take_back(seen_panel(admin, number)))
+    take_back_coat(admin, number)
 
     move_clock(day)
-    expect admin.send(Server.coats.take_back(seen_panel(admin, number))) fails e
+    expect take_back_coat(admin, number) fails e
       and e.message == "A coat can only be taken back on the day that it was recorded."
     expect coat_names(admin, number) == ["Glue size"]
   })

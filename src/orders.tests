@@ -1,6 +1,8 @@
 import server/scenarios { TestClient, day, move_clock }
 import ./account { joined }
-import ./coats { add_panel, coat_names, date, kind_named, put_coat, seen_panel, small }
+import ./coats {
+  add_panel, coat_names, date, kind_named, put_coat, seen_panel, small, take_back_coat,
+}
 import ./finishes { finish_named, open_studio }
 import ./main { play }
 import ./sizes
@@ -74,7 +76,7 @@ test "a waiting order gets a new panel, or one whose wrong coat is taken back" w
     (first, second) = (order(ann, "Verdaccio"), order(ann, "Verdaccio"))
     added = add_panel(admin)
     expect panel_of(ann, first) == added and panel_of(ann, second) is none
-    admin.send(Server.coats.take_back(seen_panel(admin, mistaken)))
+    take_back_coat(admin, mistaken)
     expect panel_of(ann, second) == mistaken
   })
 }

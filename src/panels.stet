@@ -25,11 +25,11 @@ pub fn as_seen(number: PanelNumber, panel: Panel) -> SeenPanel {
 }
 
 // Returns the panel, unless it has changed since the assistant saw it.
-pub fn to_work_on(db: State, seen: Seen<SeenPanel>) -> Panel {
-  number = seen.value.number
+pub fn to_work_on(db: State, seen: SeenPanel) -> Panel {
+  number = seen.number
   panel = find(db, number)
   if not panel.is_in_studio() { fail calls.invalid("Panel {number} has left the studio.") }
-  seen.check_unchanged(
+  Seen.of(seen).check_unchanged(
     as_seen(number, panel),
     message: "Panel {number} has changed since you saw it. Check it, and try again.",
   )
@@ -67,7 +67,7 @@ export mutation add(
 // For a panel that has cracked, warped or been lost.
 export mutation discard(_: Staff, edit db: State, edit tx: Tx, seen: Seen<SeenPanel>) {
   number = seen.value.number
-  var panel = to_work_on(db, seen)
+  var panel = to_work_on(db, seen.value)
   reservations.release(edit db, number)
   panel.status = :discarded
   db.panels.put(number, panel)

@@ -3,6 +3,7 @@ import server/backend
 import server/http
 import ./account
 import ./account_mail
+import ./bench
 import ./classics
 import ./coats
 import ./finishes
@@ -26,6 +27,7 @@ pub fn config() -> http.Config {
 // A file's add_routes serves its queries and mutations.
 pub fn add(edit router: backend.Router) {
   account.add_routes(edit router)
+  bench.add_routes(edit router)
   classics.add_routes(edit router)
   coats.add_routes(edit router)
   finishes.add_routes(edit router)

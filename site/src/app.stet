@@ -15,6 +15,7 @@ import ./panels_screen
 import ./people_screen
 import ./reset_screens
 import ./sign_in { SignInForm }
+import ./today_screen
 
 // The page's settings, which an ordinary app leaves as they are.
 const config = site.Config {}

@@ -22,8 +22,6 @@ view CatalogScreen() at "/catalog" in Shell {
   <Sizes offered={@offered}/>
 }
 
-view Home() at "/" in Shell { <h1>"Bottega"</h1> }
-
 view ClassicsOffer() {
   <div class="card stack offer">
     <h2>"A head start"</h2>

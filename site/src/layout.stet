@@ -34,6 +34,9 @@ pub view Shell(children: view()) in Layout {
     <header>
       <a class="brand" href="/"><Icon name={icons.layers}/>"Bottega"</a>
       <nav>
+        if @is_assistant {
+          <NavLink section="today"><Icon name={icons.paintbrush}/>"Today"</NavLink>
+        }
         <NavLink section="orders">
           <Icon name={icons.clipboard_list}/>
           if @is_assistant { "Orders" } else { "My orders" }

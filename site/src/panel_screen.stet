@@ -5,7 +5,7 @@ import ../../share/layer
 import ../../src/coats
 import ../../src/inventory { PanelDetails, PanelSummary }
 import ../../src/kinds
-import ../../src/panels
+import ../../src/panels { SeenPanel }
 import ./coat_form { CoatForm }
 import ./drawings { CoatStrip, PanelPicture }
 import ./layout { Shell }
@@ -84,7 +84,7 @@ view Prospects(details: PanelDetails) {
 }
 
 view TakeBackButton(panel: PanelSummary) {
-  live decision = calls.deciding_on(panel.seen)
+  live decision = calls.deciding_on<List<SeenPanel>>([panel.seen])
 
   action take_back() {
     skip if running

@@ -1,0 +1,63 @@
+// The assistant's first screen: which panels can take a coat today, and what else needs doing.
+import locale
+import router
+import ../../src/account
+import ../../src/bench { Bench }
+import ./layout { Shell }
+import ./today_coats { BatchCard, SpareRow }
+import ./today_lists { DryingList, ReadyList, WaitingList }
+
+view Home() at "/" in Shell {
+  live is_assistant = await Server.account.is_assistant()
+
+  task go_to_first_screen {
+    router.replace(if @is_assistant { "/today" } else { "/orders" })
+  }
+}
+
+view TodayScreen() at "/today" in Shell {
+  live work = await Server.bench.today()
+
+  <title>"Today"</title>
+  <hgroup><h1>"Today at the bench"</h1><p>{locale.date(@work.today, :full)}</p></hgroup>
+  <dl class="stats">
+    <div><dt>"Coats due"</dt><dd>{@work.batches.sum(batch => batch.jobs.size)}</dd></div>
+    <div><dt>"Drying"</dt><dd>{@work.drying.size}</dd></div>
+    <div><dt>"To hand over"</dt><dd>{@work.ready.size}</dd></div>
+    <div><dt>"Need a panel"</dt><dd>{@work.waiting.size}</dd></div>
+  </dl>
+  <div class="columns bench">
+    <div class="wide stack"><Coats work={@work}/></div>
+    <div class="stack">
+      if not @work.ready.is_empty() { <ReadyList orders={@work.ready}/> }
+      if not @work.waiting.is_empty() {
+        <WaitingList orders={@work.waiting} today={@work.today}/>
+      }
+      <DryingList panels={@work.drying} today={@work.today}/>
+    </div>
+  </div>
+}
+
+view Coats(work: Bench) {
+  <section class="stack">
+    <h2>"Coats due on orders"</h2>
+    if work.batches.is_empty() {
+      <p class="empty">"No ordered panel can take a coat today."</p>
+    }
+    for batch in work.batches key batch.kind.id { <BatchCard batch={batch} today={work.today}/> }
+  </section>
+  <section class="stack">
+    <hgroup>
+      <h2>"Free panels that can take a coat"</h2>
+      <p>"Working ahead shortens the next student's wait. Press a coat once it's on."</p>
+    </hgroup>
+    if work.spares.is_empty() {
+      <p class="empty">
+        <span>"There are none today. " <a href="/panels">"See all panels"</a></span>
+      </p>
+    }
+    <ul class="list spares">
+      for spare in work.spares key spare.panel.seen.number { <SpareRow spare={spare}/> }
+    </ul>
+  </section>
+}

@@ -1,0 +1,94 @@
+import test_tabs { css }
+import server/scenarios { TestClient, move_clock, wait }
+import ./account { joined }
+import ./coats { add_panel, coat_names, put_coat }
+import ./finishes { open_studio }
+import ./main { play }
+import ./orders { order, stock_panel }
+import ../share/panel_size { PanelSize }
+
+// Panels 1 and 2 are due chalk, 3 is due a tint, 4 is ready, and 5 and 6 are wet. Panel 7 is free
+// and glued, 8 is free and finished, and one order is waiting.
+fn busy_studio() -> TestClient {
+  (admin, ann) = (open_studio(), joined("ann"))
+  for (finish, coats) in [
+    ("White gesso", ["Glue size"][..]),
+    ("Silverpoint", ["Glue size"][..]),
+    ("Verdaccio", ["Glue size", "Chalk ground", "Chalk ground"][..]),
+    ("Silverpoint", ["Glue size", "Chalk ground", "Bone ash"][..]),
+    ("Gilder's bole", ["Glue size"][..]),
+  ] {
+    _ = stock_panel(admin, coats)
+    _ = order(ann, finish)
+  }
+
+  put_coat(admin, 5, "Linen")
+  put_coat(admin, add_panel(admin), "Glue size")
+  _ = stock_panel(admin, ["Glue size"])
+  _ = stock_panel(admin, ["Glue size", "Chalk ground", "Bone ash"])
+  _ = order(ann, "Oil primed", PanelSize(30, 40))
+  admin
+}
+
+test "today's screen lists just the panels that can take a coat" with scenarios, test_tabs {
+  play(() => {
+    tab = busy_studio().open_tab("/")
+    expect tab.texts(css(".stats dd")) == ["3", "2", "1", "1"]
+    expect tab.texts(css(".batch h3, .batch a"))
+      == ["Chalk ground", "Panel 1", "Panel 2", "Verdaccio tint", "Panel 3"]
+    expect tab.texts(css(".purpose"))[2] == "Coat 4 of 4 · Verdaccio for ann"
+    expect tab.texts(css(".spares a, .branches button > *")) == [
+      "Panel 7",
+      "Chalk ground", "for 4 finishes",
+      "Linen", "for Gilder's bole",
+      "Glue size", "for Oil primed",
+    ]
+    expect tab.texts(css(".drying a, .drying .badge"))
+      == ["Panel 6", "Dry tomorrow", "Panel 5", "Dry Wed, Mar 3"]
+    expect tab.texts(css(".ready small")) == ["Panel 4 · Silverpoint, 18 × 24 cm"]
+    expect tab.texts(css(".waiting small")) == ["Oil primed, 30 × 40 cm"]
+  })
+}
+
+test "an assistant works through the day's list" with scenarios, test_tabs {
+  play(() => {
+    admin = busy_studio()
+    tab = admin.open_tab("/today")
+    tab.click("Record Chalk ground on all 2")
+    expect tab.is_visible("Recorded Chalk ground on panels 1 and 2.")
+    expect tab.texts(css(".batch a")) == ["Panel 3"]
+    tab.click("Undo")
+    expect tab.texts(css(".batch a")) == ["Panel 1", "Panel 2", "Panel 3"]
+
+    tab.click("Record Verdaccio tint on panel 3")
+    tab.click("Record Linen on panel 7")
+    expect coat_names(admin, 7) == ["Glue size", "Linen"]
+    tab.click("Hand over panel 4")
+    tab.click("Hand it over")
+    tab.click("Add a bare panel of 30 × 40 cm")
+    expect tab.texts(css(".batch a")) == ["Panel 1", "Panel 2", "Panel 9"]
+    expect tab.texts(css(".stats dd")) == ["3", "4", "0", "0"]
+  })
+}
+
+test "a screen that's left open shows the new day's work at midnight" with scenarios, test_tabs {
+  play(() => {
+    (admin, ann) = (open_studio(), joined("ann"))
+    put_coat(admin, add_panel(admin), "Glue size")
+    _ = order(ann, "Verdaccio")
+    tab = admin.open_tab("/today")
+    expect tab.is_visible("No ordered panel can take a coat today.")
+    move_clock(14h)
+    wait(5s)
+    expect tab.is_visible("Tuesday, March 2, 2027") and tab.texts(css(".batch a")) == ["Panel 1"]
+  })
+}
+
+test "a student starts at their orders, and can't open the bench" with scenarios, test_tabs {
+  play(() => {
+    tab = joined("ann").open_tab("/")
+    expect tab.texts(css("nav a")) == ["My orders", "Finishes"] and tab.title() == "My orders"
+    tab.visit("/today")
+    expect tab.is_visible("Back to the studio") and not tab.is_visible("Today at the bench")
+  })
+}
