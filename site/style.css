@@ -36,6 +36,8 @@
 .finish footer { margin-top: auto }
 .coat-choices { display: flex; flex-wrap: wrap; gap: 0.5rem }
 .coat-row { flex: 1; flex-wrap: nowrap }
+.finish-tree { max-height: 36rem }
+.finish-tree .badge { margin-inline-start: 0.75rem }
 .recipe { margin: 0; padding: 0; list-style: none }
 .recipe li { display: flex; justify-content: space-between; gap: 1rem; margin: 0; padding-block: 0.3rem; border-top: 1px solid var(--border) }
 .recipe small { color: var(--muted-foreground); white-space: nowrap }

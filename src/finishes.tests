@@ -72,3 +72,19 @@ test "a screen that's out of date can't overwrite or remove a finish" with scena
     expect finish_named(admin, "Green").id == seen.id
   })
 }
+
+test "the tree shows each shared coat once, and each finish at its last" with scenarios, test_tabs {
+  play(() => {
+    tab = open_studio().open_tab("/finishes")
+    tab.resize(1280, 2000)
+    expect tab.texts(css(".finish-tree .coat-name, .finish-tree .badge")).join(", ")
+      == [
+        "Glue size, Chalk ground, Chalk ground, White gesso, Verdaccio tint, Verdaccio",
+        "Glue size, Umber tint, Warm imprimatura",
+        "Bone ash, Silverpoint",
+        "Linen, Chalk ground, Chalk ground, Red bole, Red bole, Gilder's bole",
+        "Glue size, Oil ground, Oil primed",
+      ].join(", ")
+    expect tab.count(css(".finish-tree [aria-level='2']")) == 3
+  })
+}

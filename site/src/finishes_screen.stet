@@ -5,6 +5,7 @@ import widgets/dialog
 import ../../src/account
 import ../../src/finishes { FinishChoice, ListedFinish }
 import ./drawings { CoatName, PanelPicture }
+import ./finish_tree { FinishTree }
 import ./layout { Shell }
 import ./words
 
@@ -27,6 +28,15 @@ view FinishesScreen() at "/finishes" in Shell {
       <FinishCard finish={finish} may_edit={@is_assistant}/>
     }
   </ul>
+  if @all_finishes.size > 1 {
+    <section>
+      <hgroup>
+        <h2>"Where they part ways"</h2>
+        <p>"A panel can become any finish that lies further along its branch."</p>
+      </hgroup>
+      <FinishTree finishes={@all_finishes}/>
+    </section>
+  }
 }
 
 view FinishCard(finish: ListedFinish, may_edit: Bool) {
