@@ -8,6 +8,8 @@
   --radius: 0.5rem;
 }
 
+h2 { font-family: var(--font-heading); font-size: 1.2rem }
+
 /* The frame */
 .brand { font-family: var(--font-heading); font-size: 1.25rem }
 .me { justify-content: space-between; flex-wrap: nowrap }
@@ -27,8 +29,9 @@
 .size-picker { display: flex; flex-wrap: wrap; gap: 0.5rem }
 .choice { display: flex; align-items: center; gap: 0.6rem; margin: 0; padding: 0.5rem 0.8rem; border: 1px solid var(--border); border-radius: var(--radius); background: var(--card); cursor: pointer }
 .choice:has(:checked) { border-color: var(--primary); box-shadow: 0 0 0 1px var(--primary) }
-.inline-form { align-items: end }
-.inline-form > div { flex: 0 1 9rem }
+.wide-form { max-width: none }
+.inline-form > button { margin-top: 1.65rem }
+.inline-form > div { flex: 0 1 7rem }
 
 /* The catalog */
 .offer { justify-items: start; align-items: start }
@@ -39,7 +42,7 @@
 .finish-tree { max-height: 36rem }
 .finish-tree .badge { margin-inline-start: 0.75rem }
 .recipe { margin: 0; padding: 0; list-style: none }
-.recipe li { display: flex; justify-content: space-between; gap: 1rem; margin: 0; padding-block: 0.3rem; border-top: 1px solid var(--border) }
+.recipe li { display: flex; align-items: center; justify-content: space-between; gap: 1rem; margin: 0; padding-block: 0.3rem; border-top: 1px solid var(--border) }
 .recipe small { color: var(--muted-foreground); white-space: nowrap }
 .tones { display: grid; grid-template-columns: repeat(auto-fill, minmax(8.5rem, 1fr)); gap: 0.5rem }
 .tones label { display: flex; align-items: center; gap: 0.4rem; margin: 0 }
@@ -71,16 +74,20 @@
 .order-card h2 a { color: inherit; text-decoration: none }
 .order-card h2 a::after { content: ""; position: absolute; inset: 0; z-index: 1 }
 .order-card .strip { margin-top: auto }
-td .strip { width: 6rem }
-.finish-option { align-items: start; gap: 1rem; padding: 1rem }
-.finish-option > span { display: grid; gap: 0.2rem; flex: 1; min-width: 0; overflow-wrap: anywhere }
+td .strip { width: 7rem }
+td .strip span { max-width: 1.1rem }
+.finish-option { --picture: 4rem; align-items: start; gap: 0.6rem; padding: 1rem }
+.finish-option > .about { display: grid; gap: 0.2rem; flex: 1; min-width: 0; overflow-wrap: anywhere }
 .finish-option strong { font-family: var(--font-heading); font-size: 1.1rem }
 .quote { font-size: 0.875rem; font-weight: 500 }
 .order-extras { display: grid; grid-template-columns: minmax(0, 1fr); gap: 1rem }
 @media (width > 48rem) { .order-extras { grid-template-columns: 14rem minmax(0, 1fr) } }
 .overview { --picture: 9rem }
-.columns { align-items: start }
-.note { margin: 0; white-space: pre-wrap; overflow-wrap: anywhere }
+.columns { --column-width: 20rem; align-items: start }
+.overview h2 { font-size: 1.4rem }
+.badge.underway { color: light-dark(#2c4f7c, #b5cdf0); background: light-dark(#e4edf8, #22334a) }
+.note { font-style: italic; white-space: pre-wrap; overflow-wrap: anywhere }
+blockquote.note { margin: 0; padding: 0.75rem 1rem; border-radius: var(--radius); background: var(--muted) }
 .timeline { margin: 0; padding: 0; list-style: none }
 .timeline li { position: relative; display: flex; align-items: start; gap: 0.9rem; margin: 0; padding-bottom: 1.1rem }
 .timeline li:last-child { padding-bottom: 0 }
@@ -92,19 +99,29 @@ td .strip { width: 6rem }
 .timeline .coat-to_come strong { font-weight: normal }
 
 /* Today */
-.bench > .stack { --gap: 2rem }
-.bench section.stack { --gap: 0.75rem }
+.day-stats { grid-template-columns: repeat(4, minmax(0, 1fr)); column-gap: 1rem }
+.bench { display: grid; grid-template-columns: minmax(0, 1fr); gap: 2rem; align-items: start; margin-top: 1rem }
+@media (width > 68rem) { .bench { grid-template-columns: minmax(0, 3fr) minmax(0, 2fr) } }
+.bench > .stack { gap: 1.75rem }
+.bench section { display: grid; grid-template-columns: minmax(0, 1fr); gap: 0.6rem; margin: 0; padding: 0; border: 0 }
+.bench section > * { margin: 0 }
+.bench .list small { overflow: visible; white-space: pre-wrap; overflow-wrap: anywhere }
+.bench ul.card { padding-block: 0.25rem }
+.bench ul:empty { display: none }
+.bench .empty { padding-block: 1.5rem; border: 1px dashed var(--border); border-radius: var(--radius) }
+.first-steps ol { display: grid; gap: 0.5rem; margin: 0 }
 .batch { padding-bottom: 0.25rem }
 .batch h3 { margin: 0 }
 .job { --picture: 3rem; flex-wrap: nowrap }
-.job > .panel-picture { flex: none; align-self: start }
-.job > div:not(.panel-picture) { display: grid; flex: 1; min-width: 0 }
+.job > .panel-picture { align-self: start }
+.job > div { display: grid; flex: 1; min-width: 0 }
 .job a { font-weight: 600 }
 .branches { display: flex; flex-wrap: wrap; gap: 0.4rem; margin-top: 0.4rem }
 .branches .muted { font-weight: normal }
 
 /* Signing in */
-.welcome { display: grid; place-items: center; min-height: 100dvh; padding: 1rem }
+.rack { --picture: min(5rem, 17vw); display: flex; justify-content: center }
+.welcome { display: flex; flex-direction: column; justify-content: center; gap: 1.5rem; min-height: 100dvh; padding: 1rem }
 .sign-in { width: 100%; max-width: 24rem; margin-inline: auto }
 .signed-out { visibility: hidden }
 .sign-in-again { width: 26rem; border: 0; background: none; box-shadow: none }

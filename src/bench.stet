@@ -24,6 +24,7 @@ pub data Spare { panel: PanelSummary, branches: List<Branch> }
 
 pub data Bench {
   today: Date,
+  is_new_studio: Bool,
   batches: List<Batch> = [],
   spares: List<Spare> = [],
   drying: List<PanelSummary> = [],
@@ -32,7 +33,7 @@ pub data Bench {
 }
 
 export query today(staff: Staff, db: State, now: Now) -> Bench {
-  var bench = Bench { today: calendar.today(now) }
+  var bench = Bench { today: calendar.today(now), is_new_studio: db.panels.size() == 0 }
   for row in db.orders.all_with_key(it => it.is_open, true) {
     bench.add_order(db, User.of_staff(staff), row.key())
   }

@@ -92,3 +92,15 @@ test "a student starts at their orders, and can't open the bench" with scenarios
     expect tab.is_visible("Back to the studio") and not tab.is_visible("Today at the bench")
   })
 }
+
+test "a new studio is told how to begin, until it has a panel" with scenarios, test_tabs {
+  play(() => {
+    admin = open_studio()
+    tab = admin.open_tab("/")
+    expect tab.is_visible("Setting up the studio")
+    expect tab.texts(css(".stats dd")) == ["0", "0", "0", "0"]
+    _ = add_panel(admin)
+    tab.reload()
+    expect not tab.is_visible("Setting up the studio")
+  })
+}

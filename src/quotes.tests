@@ -14,17 +14,13 @@ test "a student sees how soon each finish can be ready, and gets just that"
     _ = add_panel(admin, PanelSize(30, 40))
     tab = ann.open_tab("/orders/new")
     none_free = "No panel is free, so you'd wait for one"
-    expect tab.texts(css(".quote")) == [
-      "Ready now",
-      "Ready Thu, Mar 4 · 3 of 4 coats on",
-      "Ready Sat, Mar 6 · 3 of 5 coats on",
-      none_free,
-      none_free,
-      none_free,
-    ]
+    expect tab.texts(css(".quote"))
+      == ["Ready now", "Ready Thu, Mar 4", "Ready Sat, Mar 6", none_free, none_free, none_free]
+    expect tab.texts(css(".head-start")) == [3, 4, 5].map(count => "3 of {count} coats already on")
 
     tab.click("30 × 40 cm")
-    expect tab.texts(css(".quote"))[1] == "Ready Tue, Mar 9 · from bare wood"
+    expect tab.texts(css(".quote"))[1] == "Ready Tue, Mar 9"
+    expect tab.texts(css(".head-start"))[1] == "From bare wood"
     tab.type("Note for the assistant (optional)", "For my exam")
     tab.click("Place order")
     expect tab.is_visible("Choose a finish.")

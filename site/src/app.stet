@@ -4,6 +4,7 @@ import calls { CallError }
 import site
 import ./account_screen
 import ./catalog_screen
+import ./drawings { PanelRack }
 import ./finish_editor
 import ./finishes_screen
 import ./layout { Layout }
@@ -25,7 +26,10 @@ const config = site.Config {}
 view ErrorPage(error: CallError) at else in Layout {
   // If a session has just ended, the layout is already offering a sign-in.
   if error.kind is :signed_out and not Server.session_ended {
-    <main class="welcome"><SignInForm/></main>
+    <main class="welcome">
+      <PanelRack/>
+      <SignInForm/>
+    </main>
   } else {
     <main class="flow narrow">
       <h1>{error.message}</h1>

@@ -18,8 +18,10 @@ view CatalogScreen() at "/catalog" in Shell {
     <hgroup><h1>"Catalog"</h1><p>"What the studio's panels are made of."</p></hgroup>
   </header>
   if @all_kinds.is_empty() { <ClassicsOffer/> }
-  <Coats all_kinds={@all_kinds}/>
-  <Sizes offered={@offered}/>
+  <div class="columns">
+    <Coats all_kinds={@all_kinds}/>
+    <Sizes offered={@offered}/>
+  </div>
 }
 
 view ClassicsOffer() {
@@ -44,7 +46,7 @@ view Coats(all_kinds: List<Kind>) {
   ]
   live table = data_table.table(all_kinds, kind => kind.id, @columns, is_paged: false)
 
-  <section>
+  <section class="stack">
     <header>
       <h2>"Coats"</h2>
       <button on.click={@is_adding = true}><Icon name={icons.plus}/>"New coat"</button>
@@ -72,7 +74,7 @@ view Coats(all_kinds: List<Kind>) {
 }
 
 view Sizes(offered: [PanelSize]) {
-  <section>
+  <section class="stack">
     <h2>"Sizes"</h2>
     if offered.is_empty() {
       <p class="empty">"Add a size, so that students can order it."</p>

@@ -16,6 +16,7 @@ view NewFinish() at "/finishes/new" in Shell {
   <title>"New finish"</title>
   <h1>"New finish"</h1>
   <form
+    class="wide-form"
     edits={edit @draft}
     key="new"
     on.submit={
@@ -39,6 +40,7 @@ view EditFinish(id: Text) at "/finishes/{id}/edit" in Shell {
     <p>"Orders that have been placed keep the coats that they asked for."</p>
   </hgroup>
   <form
+    class="wide-form"
     edits={edit @draft}
     key={id}
     on.submit={

@@ -26,6 +26,7 @@ view NewOrderScreen(edit finish: Text = "") at "/orders/new" in Shell {
   </hgroup>
   if (@picked_size else @offered.first()) is some(size) and not @all_finishes.is_empty() {
     <form
+      class="wide-form"
       on.submit={
         listed = @chosen else fail calls.invalid("Choose a finish.")
         id = await Server.orders.place(size, Seen.of(listed.choice), form)
@@ -73,16 +74,15 @@ view FinishOption(
 ) {
   <label class="choice finish-option">
     <PanelPicture tones={finish.coats.map(kind => kind.tone)} size={size}/>
-    <span>
+    <span class="about">
       <strong>{finish.choice.name}</strong>
       <small class="muted">{finish.description}</small>
-      <span class="quote" class.success={quote is not none} class.warning={quote is none}>
-        if quote is some(it) {
-          {promise(it, finish.coats.size, today)}
-        } else {
-          "No panel is free, so you'd wait for one"
-        }
-      </span>
+      if quote is some(it) {
+        <span class="quote success">{promise(it, today)}</span>
+        <small class="head-start muted">{head_start(it, finish.coats.size)}</small>
+      } else {
+        <span class="quote warning">"No panel is free, so you'd wait for one"</span>
+      }
     </span>
     <input
       type="radio"
@@ -94,13 +94,12 @@ view FinishOption(
   </label>
 }
 
-fn promise(quote: Quote, coat_count: Int, today: Date) -> Text {
+fn promise(quote: Quote, today: Date) -> Text {
   if quote.coats_left == 0 and quote.ready_on == today { return "Ready now" }
-  head_start = if quote.coats_left == coat_count {
-    "from bare wood"
-  } else {
-    "{coat_count - quote.coats_left} of {words.coats(coat_count)} on"
-  }
+  "Ready {words.day(quote.ready_on, today)}"
+}
 
-  "Ready {words.day(quote.ready_on, today)} · {head_start}"
+fn head_start(quote: Quote, coat_count: Int) -> Text {
+  if quote.coats_left == coat_count { return "From bare wood" }
+  "{coat_count - quote.coats_left} of {words.coats(coat_count)} already on"
 }

@@ -15,7 +15,7 @@ pub view StandingBadge(standing: Standing) {
   <span
     class="badge"
     class.warning={standing is :waiting}
-    class.primary={standing is :in_progress}
+    class.underway={standing is :in_progress}
     class.success={standing is :ready}
   >
     {standing_label(standing)}

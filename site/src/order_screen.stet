@@ -1,6 +1,7 @@
 // One order, with the day of each of its coats.
 import widgets/dialog
 import ../../share/layer
+import ../../src/account
 import ../../src/orders { OrderDetails }
 import ../../src/progress { OrderSummary }
 import ./drawings { CoatStrip, PanelPicture }
@@ -11,6 +12,7 @@ import ./words
 
 view OrderScreen(id: Text) at "/orders/{id}" in Shell {
   live details = await Server.orders.one(id)
+  live is_assistant = await Server.account.is_assistant()
   live order = @details.summary
 
   <title>"{@order.finish_name}, {@order.size.label()}"</title>
@@ -19,18 +21,18 @@ view OrderScreen(id: Text) at "/orders/{id}" in Shell {
       <h1>"{@order.finish_name}, {@order.size.label()}"</h1>
       <p>"Ordered by {@order.student}, {words.day(@order.placed_on, @details.today)}"</p>
     </hgroup>
-    if @order.closed_on is none { <CancelButton order={@order}/> }
   </header>
   <div class="columns">
-    <Overview details={@details}/>
+    <Overview details={@details} is_assistant={@is_assistant}/>
     <div class="card stack">
       <h2>"Coats"</h2>
       <Timeline stages={@details.stages} today={@details.today}/>
     </div>
   </div>
+  if @order.closed_on is none { <div><CancelButton order={@order}/></div> }
 }
 
-view Overview(details: OrderDetails) {
+view Overview(details: OrderDetails, is_assistant: Bool) {
   live order = details.summary
 
   <div class="card stack overview">
@@ -43,7 +45,15 @@ view Overview(details: OrderDetails) {
       <div>
         <p><StandingBadge standing={@order.standing}/></p>
         <h2 class="outlook">{outlook(@order, details.today)}</h2>
-        if @order.panel is some(number) { <p>"Panel {number}"</p> }
+        if @order.panel is some(number) {
+          <p>
+            if is_assistant {
+              <a href="/panels/{number}">"Panel {number}"</a>
+            } else {
+              "Panel {number}"
+            }
+          </p>
+        }
         <p><NeededBy order={@order} today={details.today}/></p>
       </div>
     </div>
@@ -52,7 +62,10 @@ view Overview(details: OrderDetails) {
       :waiting => <p class="muted">
         "No free panel fits this order yet. Orders get panels in the order that they were placed."
       </p>
-      :in_progress => <p class="muted">"That's if each coat goes on the first day it can."</p>
+      :in_progress => <p class="muted">
+        "That date holds if each coat goes on the first day it can."
+      </p>
+      :ready => <p class="muted">"The studio assistant will hand it over."</p>
       else => {}
     }
     if not details.note.is_blank() { <blockquote class="note">{details.note}</blockquote> }

@@ -45,7 +45,7 @@ pub view OrdersTable(orders: [OrderSummary], today: Date) {
         "status" => <StandingBadge standing={order.standing}/>
         "order.ready_on" => <Day date={order.ready_on} today={today}/>
         "order.closed_on" => <Day date={order.closed_on} today={today}/>
-        "order.needed_by" => <span class.danger={order.is_late}>
+        "order.needed_by" if order.needed_by is not none => <span class.danger={order.is_late}>
           <Day date={order.needed_by} today={today}/>
           if order.is_late { " (late)" }
         </span>

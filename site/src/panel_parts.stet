@@ -11,7 +11,7 @@ pub table use_label(use: Use) -> Str {
 }
 
 pub view UseBadge(use: Use) {
-  <span class="badge" class.success={use is :free} class.primary={use is :reserved}>
+  <span class="badge" class.success={use is :free} class.underway={use is :reserved}>
     {use_label(use)}
   </span>
 }

@@ -25,21 +25,25 @@ view PanelScreen(number: Int) at "/panels/{number}" in Shell {
       <h1>"Panel {number}"</h1>
       <p>"{@panel.size.label()}, added {words.day(@details.added_on, @details.today)}"</p>
     </hgroup>
-    if @is_in_studio { <DiscardButton panel={@panel}/> }
   </header>
   <div class="columns">
+    <Overview details={@details}/>
     <div class="stack">
-      <Overview details={@details}/>
       if @is_in_studio and @panel.wet_until is none {
         <CoatForm key={@panel.seen.kind_ids.size} details={@details} all_kinds={@all_kinds}/>
       }
+      <History details={@details}/>
     </div>
-    <div class="card stack">
-      <h2>"Coats"</h2>
-      if @details.stages.is_empty() { <p class="muted">"No coats have been recorded."</p> }
-      <Timeline stages={@details.stages} today={@details.today}/>
-      if @details.may_take_back { <div><TakeBackButton panel={@panel}/></div> }
-    </div>
+  </div>
+  if @is_in_studio { <div><DiscardButton panel={@panel}/></div> }
+}
+
+view History(details: PanelDetails) {
+  <div class="card stack">
+    <h2>"Coats"</h2>
+    if details.stages.is_empty() { <p class="muted">"No coats have been recorded."</p> }
+    <Timeline stages={details.stages} today={details.today}/>
+    if details.may_take_back { <div><TakeBackButton panel={details.summary}/></div> }
   </div>
 }
 

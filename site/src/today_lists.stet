@@ -13,7 +13,7 @@ import ./words
 pub view ReadyList(orders: [OrderSummary]) {
   <section class="ready">
     <h2>"Ready to hand over"</h2>
-    <ul class="list">
+    <ul class="list card">
       for order in orders {
         number = order.panel else continue
         <li>
@@ -48,7 +48,7 @@ action hand_over(order: OrderSummary, number: Int) {
 pub view WaitingList(orders: [OrderSummary], today: Date) {
   <section class="waiting">
     <h2>"Waiting for a panel"</h2>
-    <ul class="list">
+    <ul class="list card">
       for order in orders {
         <li>
           <div>
@@ -78,7 +78,7 @@ pub view DryingList(panels: [PanelSummary], today: Date) {
   <section class="drying">
     <h2>"On the drying rack"</h2>
     if panels.is_empty() { <p class="empty">"Nothing is drying."</p> }
-    <ul class="list">
+    <ul class="list card">
       for panel in panels key panel.seen.number {
         dry_on = panel.wet_until else continue
         <li>

@@ -20,14 +20,15 @@ view TodayScreen() at "/today" in Shell {
 
   <title>"Today"</title>
   <hgroup><h1>"Today at the bench"</h1><p>{locale.date(@work.today, :full)}</p></hgroup>
-  <dl class="stats">
+  if @work.is_new_studio { <FirstSteps/> }
+  <dl class="stats day-stats">
     <div><dt>"Coats due"</dt><dd>{@work.batches.sum(batch => batch.jobs.size)}</dd></div>
     <div><dt>"Drying"</dt><dd>{@work.drying.size}</dd></div>
     <div><dt>"To hand over"</dt><dd>{@work.ready.size}</dd></div>
     <div><dt>"Need a panel"</dt><dd>{@work.waiting.size}</dd></div>
   </dl>
-  <div class="columns bench">
-    <div class="wide stack"><Coats work={@work}/></div>
+  <div class="bench">
+    <div class="stack"><Coats work={@work}/></div>
     <div class="stack">
       if not @work.ready.is_empty() { <ReadyList orders={@work.ready}/> }
       if not @work.waiting.is_empty() {
@@ -38,15 +39,32 @@ view TodayScreen() at "/today" in Shell {
   </div>
 }
 
+view FirstSteps() {
+  <div class="card stack first-steps">
+    <h2>"Setting up the studio"</h2>
+    <ol>
+      <li>
+        <a href="/catalog">"Fill the catalog"</a>
+        " with coats and sizes, or start from the classic recipes."
+      </li>
+      <li><a href="/finishes">"Check the finishes"</a> " that students can order."</li>
+      <li>
+        <a href="/panels">"Add your panels"</a> ", and record the coats that they already have."
+      </li>
+      <li><a href="/people">"Invite the students"</a> "."</li>
+    </ol>
+  </div>
+}
+
 view Coats(work: Bench) {
-  <section class="stack">
+  <section>
     <h2>"Coats due on orders"</h2>
     if work.batches.is_empty() {
       <p class="empty">"No ordered panel can take a coat today."</p>
     }
     for batch in work.batches key batch.kind.id { <BatchCard batch={batch} today={work.today}/> }
   </section>
-  <section class="stack">
+  <section>
     <hgroup>
       <h2>"Free panels that can take a coat"</h2>
       <p>"Working ahead shortens the next student's wait. Press a coat once it's on."</p>
@@ -56,7 +74,7 @@ view Coats(work: Bench) {
         <span>"There are none today. " <a href="/panels">"See all panels"</a></span>
       </p>
     }
-    <ul class="list spares">
+    <ul class="list card spares">
       for spare in work.spares key spare.panel.seen.number { <SpareRow spare={spare}/> }
     </ul>
   </section>
