@@ -10,7 +10,7 @@ import ./state { State }
 pub fn is_assistant(user: User) -> Bool { user.role >= Role.assistant.rank() }
 
 // Whoever may see an order may cancel it. Anyone else can't tell that it exists.
-pub fn order(db: State, user: User, id: OrderId) -> Order {
+pub fn find_order(db: State, user: User, id: OrderId) -> Order {
   claim succeeds
     == (db.orders.row(id) is some(saved)
       and (saved.student_id == user.id or user.role >= Role.assistant.rank()))
@@ -23,7 +23,7 @@ pub fn order(db: State, user: User, id: OrderId) -> Order {
 }
 
 // Returns the open orders that the user may see, or the closed ones, oldest first.
-pub fn orders(db: State, user: User, is_open: Bool) -> List<(OrderId, Order)> {
+pub fn list_orders(db: State, user: User, is_open: Bool) -> List<(OrderId, Order)> {
   claim every entry in result {
     entry.1.student_id == user.id or user.role >= Role.assistant.rank()
   }
@@ -36,7 +36,7 @@ pub fn orders(db: State, user: User, is_open: Bool) -> List<(OrderId, Order)> {
   own.filter(((_, it)) => it.is_open() == is_open)
 }
 
-pub fn note(db: State, user: User, id: OrderId) -> Text? {
+pub fn read_note(db: State, user: User, id: OrderId) -> Text? {
   claim if result is not none {
     db.notes.row(id)?.owner == user.id or user.role >= Role.assistant.rank()
   }

@@ -1,15 +1,19 @@
+import calls { Seen }
 import server/access_test { Customer }
-import server/scenarios { anonymous }
+import server/scenarios { TestClient, anonymous }
 import server/two_worlds
 import ./account { joined, signed_in }
+import ./coats { add_panel, kind_named, seen_panel, small }
+import ./finishes { finish_named, open_studio }
 import ./main { play }
+import ./orders { order }
 import ./people { invited }
 
 // This fails if a user can see or change what's another's, or use what's only for staff. It finds
 // each export by itself. If the app is meant to share something, list that here.
 test "each route keeps users apart" with scenarios {
   set_time_limit(5m)
-  access_test.run(play, set_up_users, [
+  access_test.run(play_in_open_studio, set_up_users, [
     :shared("/_calls/account/join"),
     :shared("/_calls/reset/*"),
     :shared("/_calls/sizes/list"),
@@ -19,12 +23,12 @@ test "each route keeps users apart" with scenarios {
 }
 
 // The test above lets a `:shared` route send anything. This one plays a scene twice, changing only
-// a secret, and fails if any route then sends an outsider something different. Copy it for each
-// thing that your app hides, such as a private title or a bid.
+// a secret, and fails if any route then sends an outsider something different.
 test "only staff can tell what a member's email address is" with scenarios {
   set_time_limit(5m)
   two_worlds.run(play, worlds => {
-    (admin, (bo, _)) = (signed_in("admin"), invited("bo"))
+    (admin, bo) = (open_studio(), joined("bo"))
+    try_the_writes(bo, admin)
     _ = worlds.secretly_either(
       owner: admin,
       outsiders: [bo, anonymous()],
@@ -32,6 +36,45 @@ test "only staff can tell what a member's email address is" with scenarios {
       () => admin.post_call(Server.people.invite("Ann", "amy@example.com", :student)),
     )
   })
+}
+
+test "a student can't tell what another wrote on an order" with scenarios {
+  set_time_limit(5m)
+  two_worlds.run(play, worlds => {
+    (admin, ann, bo) = (open_studio(), joined("ann"), joined("bo"))
+    try_the_writes(bo, admin)
+    choice = Seen.of(finish_named(ann, "Verdaccio"))
+    _ = worlds.secretly_either(
+      owner: ann,
+      outsiders: [bo, anonymous()],
+      () => ann.post_call(Server.orders.place(small, choice, none, "For my exam")),
+      () => ann.post_call(Server.orders.place(small, choice, none, "For my aunt")),
+    )
+  })
+}
+
+test "a student can't tell who took a panel" with scenarios {
+  set_time_limit(5m)
+  two_worlds.run(play, worlds => {
+    (admin, ann, bo, cy) = (open_studio(), joined("ann"), joined("bo"), joined("cy"))
+    try_the_writes(bo, admin)
+    _ = add_panel(admin)
+    placing = Server.orders.place(small, Seen.of(finish_named(ann, "Verdaccio")), none, "")
+    _ = worlds.secretly_either(
+      owner: admin,
+      outsiders: [bo, anonymous()],
+      () => ann.post_call(placing),
+      () => cy.post_call(placing),
+    )
+  })
+}
+
+// Shows `two_worlds` the calls whose arguments it can't make up.
+fn try_the_writes(student: TestClient, admin: TestClient) {
+  number = add_panel(admin)
+  _ = order(student, "Silverpoint")
+  recording = Server.coats.record(seen_panel(admin, number), kind_named(admin, "Glue size"), none)
+  expect student.send(recording) fails e and e.kind is :forbidden
 }
 
 // List what a lower role may use after `except`, so that a route that's added later is refused too.
@@ -46,6 +89,13 @@ const only_for_admins = """
   /_calls/people/set_disabled
   """
 
+fn play_in_open_studio(scene: fn()) {
+  play(() => {
+    _ = open_studio()
+    scene()
+  })
+}
+
 // This is called for each of two users, on one server. If the test can't make an export work, it
 // prints a line to add here, and a release waits for that.
 fn set_up_users(name: Str) -> Customer {
@@ -53,6 +103,9 @@ fn set_up_users(name: Str) -> Customer {
   expect signed_out.post("/_calls/sign_out", "").status() == 204
   ((clerk, _), (leaver, leaver_id)) =
     (invited("clerk-{name}", :assistant), invited("left-{name}", :assistant))
+  _ = order(user, "Verdaccio", needed_by: "2027-04-01", note: "{name}'s note")
+  user.send(Server.orders.cancel(order(user, "Silverpoint")))
+  _ = order(leaver, "Verdaccio")
   Customer {
     people: [user],
     staff: [copy admin, copy clerk],  // They may see every user's data.

@@ -47,7 +47,7 @@ export query today(staff: Staff, db: State, now: Now) -> Bench {
 }
 
 fn Bench.add_order(edit self, db: State, user: User, id: OrderId) {
-  order = access.order(db, user, id)
+  order = access.find_order(db, user, id)
   summary = progress.summary(db, id, order, @today)
   number = summary.panel else return @waiting.push(summary)
   if summary.standing is :ready { return @ready.push(summary) }
@@ -57,7 +57,7 @@ fn Bench.add_order(edit self, db: State, user: User, id: OrderId) {
   job = Job {
     panel: panels.as_seen(number, panel),
     order: summary,
-    note: access.note(db, user, id) else "",
+    note: access.read_note(db, user, id) else "",
   }
 
   kind = kinds.shown(db, order.recipe[panel.coats.size])

@@ -17,8 +17,8 @@ import ./people
 import ./routes
 import ./state { database }
 
-// Only access.note can read what a student wrote on an order.
-claim never uses private_rows.read_as except [access.note]
+// Only access.read_note can read what a student wrote on an order.
+claim never uses private_rows.read_as except [access.read_note]
 
 fn main() {
   system.private_file_modes()  // so that this machine's other users can't read what it saves

@@ -52,7 +52,7 @@ export mutation place(
 // An order can be canceled at any stage, so it doesn't matter if it has moved on since it was seen.
 export mutation cancel(user: User, edit db: State, edit tx: Tx, id: OrderId) {
   today = calendar.today(tx.now)
-  var order = access.order(db, user, id)
+  var order = access.find_order(db, user, id)
   match order.status {
     :waiting => {}
     :matched(number) => reservations.release(edit db, number)
@@ -91,10 +91,10 @@ pub data OrderDetails { summary: OrderSummary, note: Text, stages: List<Stage>, 
 
 export query one(user: User, db: State, now: Now, id: OrderId) -> OrderDetails {
   today = calendar.today(now)
-  order = access.order(db, user, id)
+  order = access.find_order(db, user, id)
   OrderDetails {
     summary: progress.summary(db, id, order, today),
-    note: access.note(db, user, id) else "",
+    note: access.read_note(db, user, id) else "",
     stages: progress.stages_of(db, order, today),
     today,
   }
@@ -105,8 +105,8 @@ pub data OrderList { orders: List<OrderSummary>, today: Date }
 // Open orders come oldest first, which is their place in line, and closed ones newest first.
 export query list(user: User, db: State, now: Now, is_open: Bool) -> OrderList {
   today = calendar.today(now)
-  var orders =
-    access.orders(db, user, is_open).map(((id, order)) => progress.summary(db, id, order, today))
+  var orders = access.list_orders(db, user, is_open)
+    .map(((id, order)) => progress.summary(db, id, order, today))
   if not is_open { orders.reverse() }
   OrderList { orders, today }
 }

@@ -24,8 +24,8 @@ view TodayScreen() at "/today" in Shell {
   <dl class="stats day-stats">
     <div><dt>"Coats due"</dt><dd>{@work.batches.sum(batch => batch.jobs.size)}</dd></div>
     <div><dt>"Drying"</dt><dd>{@work.drying.size}</dd></div>
-    <div><dt>"To hand over"</dt><dd>{@work.ready.size}</dd></div>
-    <div><dt>"Need a panel"</dt><dd>{@work.waiting.size}</dd></div>
+    <div><dt>"Ready"</dt><dd>{@work.ready.size}</dd></div>
+    <div><dt>"Waiting"</dt><dd>{@work.waiting.size}</dd></div>
   </dl>
   <div class="bench">
     <div class="stack"><Coats work={@work}/></div>

@@ -1,0 +1,135 @@
+// What happens between people: acting at once, screens that are out of date, lost replies and
+// restarts.
+import calls { Seen }
+import tasks
+import test_tabs { css }
+import server/scenarios { power_loss, start, wait }
+import ./account { joined }
+import ./coats { add_panel, coat_names, kind_named, put_coat, seen_panel, small }
+import ./finishes { finish_named, open_studio }
+import ./main { play }
+import ./orders { order, panel_of, stock_panel }
+import ./people { invited }
+
+test "of three students who order at once, two get a panel each and one waits" with scenarios {
+  play(() => {
+    admin = open_studio()
+    students = ["ann", "bo", "cy"].map(name => joined(name))
+    _ = (add_panel(admin), stock_panel(admin, ["Glue size"]))
+    placing = Server.orders.place(small, Seen.of(finish_named(admin, "Verdaccio")), none, "")
+    simulate(only: [], () => {
+      _ = tasks.map(students, student => student.post_call(placing))
+    })
+
+    expect admin.send(Server.orders.list(true)).orders.map(it => it.panel)
+      == [some(2), some(1), none]
+  })
+}
+
+test "if two assistants record a coat at once, it's only saved once" with scenarios {
+  play(() => {
+    (admin, (ada, _)) = (open_studio(), invited("ada", :assistant))
+
+    // This coat needs no drying, so only the check of what was seen stops the second.
+    admin.send(Server.kinds.add(kinds.KindDetails { name: "Wash", drying_days: 0, tone: :gray }))
+    recording =
+      Server.coats.record(seen_panel(admin, add_panel(admin)), kind_named(admin, "Wash"), none)
+    simulate(only: [], () => {
+      replies = tasks.map([copy admin, copy ada], staff => staff.post_call(recording))
+      expect replies.count(reply => reply.contains("Panel 1 has changed since you saw it.")) == 1
+    })
+
+    expect coat_names(admin, 1) == ["Wash"]
+  })
+}
+
+test "a panel that's canceled as it's handed over goes to just one student" with scenarios {
+  play(() => {
+    (admin, ann, bo) = (open_studio(), joined("ann"), joined("bo"))
+    number = stock_panel(admin, ["Glue size", "Chalk ground", "Bone ash"])
+    (anns, bos) = (order(ann, "Silverpoint"), order(bo, "Silverpoint"))
+    simulate(only: [], () => {
+      _ = tasks.all(
+        () => ann.post_call(Server.orders.cancel(anns)),
+        () => admin.post_call(Server.orders.hand_over(anns, number)),
+      )
+    })
+
+    standings = [anns, bos].map(id => admin.send(Server.orders.one(id)).summary.standing)
+    expect standings is [:canceled, :ready] | [:collected, :waiting]
+  })
+}
+
+test "a batch is refused whole if one of its panels has changed hands" with scenarios {
+  play(() => {
+    (admin, ann) = (open_studio(), joined("ann"))
+    _ = (add_panel(admin), add_panel(admin))
+    (_, second) = (order(ann, "Verdaccio"), order(ann, "Verdaccio"))
+    batch = copy admin.send(Server.bench.today()).batches[0]
+    ann.send(Server.orders.cancel(second))
+
+    recording =
+      Server.coats.record_all(Seen.of(batch.jobs.map(job => copy job.panel)), batch.kind.id)
+    expect admin.send(recording) fails e and e.message.starts_with("Panel 2 has changed")
+    expect coat_names(admin, 1).is_empty()
+  })
+}
+
+test "a batch can't coat a panel twice, or give an order the wrong coat" with scenarios {
+  play(() => {
+    (admin, ann) = (open_studio(), joined("ann"))
+    number = add_panel(admin)
+    _ = order(ann, "Verdaccio")
+    twice = Seen.of(List.filled(2, copy seen_panel(admin, number).value))
+    expect admin.send(Server.coats.record_all(twice, kind_named(admin, "Linen"))) fails e
+      and e.message == "The order for panel 1 doesn't call for that coat."
+    _ = admin.send(Server.coats.record_all(twice, kind_named(admin, "Glue size")))
+    expect coat_names(admin, number) == ["Glue size"]
+  })
+}
+
+test "Record all stops once if a panel has just joined the batch" with scenarios, test_tabs {
+  play(() => {
+    (admin, ann) = (open_studio(), joined("ann"))
+    for _ in 0..3 { _ = add_panel(admin) }
+    for _ in 0..2 { _ = order(ann, "Verdaccio") }
+    tab = admin.open_tab("/today")
+    _ = order(ann, "Verdaccio")
+    wait(5s)
+
+    tab.click(css(".batch .end"))
+    expect coat_names(admin, 3).is_empty()
+    tab.click(css(".batch .end"))
+    expect coat_names(admin, 3) == ["Glue size"]
+  })
+}
+
+test "an order whose reply is lost is placed once" with scenarios, test_tabs {
+  play(() => {
+    (admin, ann) = (open_studio(), joined("ann"))
+    _ = (add_panel(admin), add_panel(admin))
+    tab = ann.open_tab("/finishes")
+    tab.click("Order Verdaccio")
+    tab.set_network(:lost_reply(1), only: "/_calls/orders/place")
+    tab.click("Place order")
+    wait(20s)
+    expect tab.is_visible("Panel 1")
+    expect ann.send(Server.orders.list(true)).orders.size == 1
+  })
+}
+
+test "orders, their places in line and wet coats outlast a power failure" with scenarios {
+  play(() => {
+    (admin, ann) = (open_studio(), joined("ann"))
+    number = add_panel(admin)
+    (first, second) = (order(ann, "Verdaccio"), order(ann, "Verdaccio"))
+    put_coat(admin, number, "Glue size")
+    power_loss()
+    start([])
+
+    third = order(ann, "Verdaccio")
+    expect put_coat(admin, number, "Chalk ground") fails e and e.message.contains("isn't dry")
+    ann.send(Server.orders.cancel(first))
+    expect panel_of(ann, second) == number and panel_of(ann, third) is none
+  })
+}
