@@ -1,3 +1,4 @@
+import calls
 import test_tabs { css }
 import server/scenarios
 import ./account { joined }
@@ -21,9 +22,9 @@ test "a student sees how soon each finish can be ready, and gets just that"
     tab.click("30 × 40 cm")
     expect tab.texts(css(".quote"))[1] == "Ready Tue, Mar 9"
     expect tab.texts(css(".head-start"))[1] == "From bare wood"
+    expect not tab.is_visible("Place order")
+    tab.click("Silverpoint")
     tab.type("Note for the assistant (optional)", "For my exam")
-    tab.click("Place order")
-    expect tab.is_visible("Choose a finish.")
     tab.click("Verdaccio")
     tab.click("Place order")
     expect tab.is_visible("Verdaccio, 30 × 40 cm") and tab.is_visible("For my exam")
@@ -48,5 +49,23 @@ test "there's no order form until the studio offers something" with scenarios, t
     expect joined("ann")
       .open_tab("/orders/new")
       .is_visible("The studio isn't offering any panels yet.")
+  })
+}
+
+test "a student is stopped once if the finish changes while they're ordering"
+    with scenarios, test_tabs {
+  play(() => {
+    (admin, ann) = (open_studio(), joined("ann"))
+    id = finishes.finish_named(admin, "Verdaccio").id
+    tab = ann.open_tab("/orders/new?finish={id}")
+    was = admin.send(Server.finishes.details(id))
+    shorter = finishes.FinishDetails { ..was, recipe: [copy was.recipe[0]] }
+    _ = admin.send(Server.finishes.update(id, calls.Edit.of(was, shorter)))
+    scenarios.wait(3s)
+
+    for order_count in [0, 1] {
+      tab.click("Place order")
+      expect ann.send(Server.orders.list(true)).orders.size == order_count
+    }
   })
 }

@@ -1,9 +1,9 @@
 // Where a student chooses a size and a finish, and sees how soon each could be ready.
-import calls { Seen }
+import calls
 import router
 import time { Date }
 import ../../share/panel_size { PanelSize }
-import ../../src/finishes { ListedFinish }
+import ../../src/finishes { FinishChoice, ListedFinish }
 import ../../src/orders
 import ../../src/quotes { Quote }
 import ../../src/sizes
@@ -22,46 +22,52 @@ view NewOrderScreen(edit finish: Text = "") at "/orders/new" in Shell {
   <title>"Order a panel"</title>
   <hgroup>
     <h1>"Order a panel"</h1>
-    <p>"You'll get the free panel that can be ready soonest."</p>
+    <p>"Choose a size and a finish, and you'll get the free panel that can be ready soonest."</p>
   </hgroup>
   if (@picked_size else @offered.first()) is some(size) and not @all_finishes.is_empty() {
-    <form
-      class="wide-form"
-      on.submit={
-        listed = @chosen else fail calls.invalid("Choose a finish.")
-        id = await Server.orders.place(size, Seen.of(listed.choice), form)
-        router.replace("/orders/{id}")
+    <SizePicker offered={@offered} chosen={size} on.pick={@picked_size = value}/>
+    <fieldset class="cards">
+      <legend>"Finish"</legend>
+      for listed in @all_finishes key listed.choice.id {
+        <FinishOption
+          finish={listed}
+          size={size}
+          quote={@quoted.quotes.first_where(
+            it => it.size == size and it.finish_id == listed.choice.id
+          )}
+          today={@quoted.today}
+          is_chosen={listed.choice.id == @finish}
+          on.pick={@finish = listed.choice.id}
+        />
       }
-    >
-      <SizePicker offered={@offered} chosen={size} on.pick={@picked_size = value}/>
-      <fieldset class="cards">
-        <legend>"Finish"</legend>
-        for listed in @all_finishes key listed.choice.id {
-          <FinishOption
-            finish={listed}
-            size={size}
-            quote={@quoted.quotes.first_where(
-              it => it.size == size and it.finish_id == listed.choice.id
-            )}
-            today={@quoted.today}
-            is_chosen={listed.choice.id == @finish}
-            on.pick={@finish = listed.choice.id}
-          />
-        }
-      </fieldset>
-      <div class="order-extras">
-        <Field label="Needed by (optional)" name="needed_by" type="date"/>
-        <div>
-          <label>
-            "Note for the assistant (optional)" <textarea name="note" rows="1"></textarea>
-          </label>
-        </div>
-      </div>
-      <FormButtons accept="Place order" on.cancel={router.push("/orders")}/>
-    </form>
+    </fieldset>
+    if @chosen is some(listed) { <OrderForm size={size} choice={listed.choice}/> }
   } else {
     <p class="empty">"The studio isn't offering any panels yet."</p>
   }
+}
+
+view OrderForm(size: PanelSize, choice: FinishChoice) {
+  live decision = calls.deciding_on(choice)
+
+  <form
+    class="card wide-form"
+    on.submit={
+      id = await Server.orders.place(size, @decision.seen, form)
+      router.replace("/orders/{id}")
+    }
+  >
+    <h2>"{choice.name}, {size.label()}"</h2>
+    <div class="order-extras">
+      <Field label="Needed by (optional)" name="needed_by" type="date"/>
+      <div>
+        <label>
+          "Note for the assistant (optional)" <textarea name="note" rows="1"></textarea>
+        </label>
+      </div>
+    </div>
+    <FormButtons accept="Place order" on.cancel={router.push("/orders")}/>
+  </form>
 }
 
 view FinishOption(

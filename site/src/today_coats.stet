@@ -29,6 +29,7 @@ action offer_undo(recorded: List<SeenPanel>, kind: Kind) {
     "Undo",
     kind: :success,
   ) {
+    // allow(unchecked-edit): These are the panels as the save left them, and no refresh changes that.
     await Server.coats.take_back(Seen.of(recorded))
   }
 }
