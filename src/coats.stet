@@ -59,6 +59,11 @@ export mutation take_back(_: Staff, edit db: State, edit tx: Tx, seen: Seen<List
   today = calendar.today(tx.now)
   before = copy db
   for as_seen in seen.value {
+    invariant if before.is_valid() { db.is_valid() }
+    invariant every number: PanelNumber {
+      db.panels.row(number)?.status == before.panels.row(number)?.status
+    }
+
     var panel = panels.to_work_on(before, as_seen)
     coat = panel.coats.pop() else fail calls.invalid("That panel has no coats.")
     if coat.recorded_on != today {

@@ -29,6 +29,14 @@ pub fn fits(panel: Panel, size: PanelSize, recipe: [KindId]) -> Bool {
 
 // Says how much this panel has left to do, or none if it doesn't fit.
 pub fn measure(number: PanelNumber, panel: Panel, wanted: Wanted, today: Date) -> Match? {
+  claim (result is not none) == fits(panel, wanted.size, wanted.recipe)
+  claim if result is some(left) {
+    left.number == number and left.coats_left == wanted.recipe.size - panel.coats.size
+  }
+
+  // Nobody is told that their panel will be ready before its last coat is dry.
+  claim if result is some(left) { left.days_left >= panel.days_until_dry(today) }
+
   if not fits(panel, wanted.size, wanted.recipe) { return none }
   to_come = wanted.drying_days[panel.coats.size..]
   days_left = panel.days_until_dry(today) + to_come.sum(days => Int(days))
@@ -36,5 +44,15 @@ pub fn measure(number: PanelNumber, panel: Panel, wanted: Wanted, today: Date) -
 }
 
 pub fn soonest(free: [(PanelNumber, Panel)], wanted: Wanted, today: Date) -> Match? {
+  claim if result is some(best) {
+    any entry in free { measure(entry.0, entry.1, wanted, today) == best }
+  }
+
+  claim every entry in free {
+    if measure(entry.0, entry.1, wanted, today) is some(other) {
+      result is some(best) and best <= other
+    }
+  }
+
   free.filter_map(((number, panel)) => measure(number, panel, wanted, today)).min()
 }

@@ -2,11 +2,11 @@
 // panels are free, ends with `match_waiting`.
 import time { Date }
 import ../share/panel_size { PanelSize }
-import ./ledger { OrderId }
+import ./ledger { Order, OrderId }
 import ./matching { Match, Wanted }
 import ./recipes { KindId }
 import ./state { State }
-import ./stock { PanelNumber }
+import ./stock { Panel, PanelNumber }
 
 pub fn wanted(db: State, size: PanelSize, recipe: [KindId]) -> Wanted {
   drying_days =
@@ -15,18 +15,43 @@ pub fn wanted(db: State, size: PanelSize, recipe: [KindId]) -> Wanted {
 }
 
 pub fn best_free_panel(db: State, size: PanelSize, recipe: [KindId], today: Date) -> Match? {
+  claim if result is some(best) {
+    db.panels.row(best.number) is some(panel)
+      and panel.status is :free
+      and matching.fits(panel, size, recipe)
+      and matching.measure(best.number, panel, wanted(db, size, recipe), today) == best
+  }
+
+  // No free panel that fits is passed over, or could be ready in fewer days.
+  claim every number: PanelNumber {
+    if db.panels.row(number) is some(panel)
+        and panel.status is :free
+        and matching.measure(number, panel, wanted(db, size, recipe), today) is some(other) {
+      result is some(best) and best.days_left <= other.days_left and best <= other
+    }
+  }
+
   free = db.panels.all_with_key(it => it.free, size).to_list()
   matching.soonest(free, wanted(db, size, recipe), today)
 }
 
 // The oldest order chooses first.
 pub fn match_waiting(edit db: State, today: Date) {
+  claim only_matches(old db, db)
+  claim if (old db).is_valid() { db.is_valid() }
+
   for id in db.orders.all_with_key(it => it.is_open, true).keys() {
+    invariant only_matches(old db, db)
+    invariant if (old db).is_valid() { db.is_valid() }
+
     match_order(edit db, id, today)
   }
 }
 
 fn match_order(edit db: State, id: OrderId, today: Date) {
+  claim only_matches(old db, db)
+  claim if (old db).is_valid() { db.is_valid() }
+
   var order = db.orders.get(id) else return
   if order.status is not :waiting { return }
   best = best_free_panel(db, order.size, order.recipe, today) else return
@@ -35,6 +60,27 @@ fn match_order(edit db: State, id: OrderId, today: Date) {
   order.status = :matched(best.number)
   db.panels.put(best.number, panel)
   db.orders.put(id, order)
+}
+
+// Free panels may be reserved and waiting orders matched, and nothing else changes.
+spec fn only_matches(before: State, after: State) -> Bool {
+  identical(after, State { ..before, panels: after.panels, orders: after.orders })
+    and every number: PanelNumber {
+      identical(after.panels.row(number), before.panels.row(number))
+        or (before.panels.row(number) is some(was)
+          and after.panels.row(number) is some(now)
+          and was.status is :free
+          and now.status is :reserved(_)
+          and identical(now, Panel { ..was, status: now.status }))
+    }
+    and every id: OrderId {
+      identical(after.orders.row(id), before.orders.row(id))
+        or (before.orders.row(id) is some(was)
+          and after.orders.row(id) is some(now)
+          and was.status is :waiting
+          and now.status is :matched(_)
+          and identical(now, Order { ..was, status: now.status }))
+    }
 }
 
 // Frees the panel, and leaves its order waiting, if it has one.

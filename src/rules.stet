@@ -64,10 +64,15 @@ pub fn has_fitting_panel(db: State, id: OrderId) -> Bool {
 }
 
 fn fits(panel: Panel, order: Order) -> Bool {
-  count = panel.coats.size
+  claim result
+    == (panel.size == order.size
+      and every i, coat in panel.coats { order.recipe.get(i) == coat.kind_id })
+
+  for i, coat in panel.coats {
+    if order.recipe.get(i) != coat.kind_id { return false }
+  }
+
   panel.size == order.size
-    and count <= order.recipe.size
-    and panel.kind_ids() == order.recipe[..count]
 }
 
 // ## Matching

@@ -56,19 +56,23 @@ pub State is saved_state.Stored {
     today = calendar.today(tx.now)
 
     only_own_name = names.all_changes(before.names, (member_id, _, _) => member_id == tx.user_id)
-    tx.guard_rule("only assistants set someone else's name", is_assistant or only_own_name)
+    kept_2 = tx.keeps_rule("only assistants set someone else's name", is_assistant or only_own_name)
+    proved require kept_2
 
     same_catalog = sizes.all_changes(before.sizes, (_, _, _) => false)
       and kinds.all_changes(before.kinds, (_, _, _) => false)
       and finishes.all_changes(before.finishes, (_, _, _) => false)
-    tx.guard_rule("only assistants change the catalog", is_assistant or same_catalog)
+    kept = tx.keeps_rule("only assistants change the catalog", is_assistant or same_catalog)
+    proved require kept
 
     kinds_stay = kinds.all_changes(before.kinds, (_, _, now) => now is not none)
-    tx.guard_rule("a kind of coat is never removed", kinds_stay)
+    kept_kinds_stay = tx.keeps_rule("a kind of coat is never removed", kinds_stay)
+    proved require kept_kinds_stay
 
     only_reserving =
       panels.all_changes(before.panels, (_, was, now) => rules.may_student_change_panel(was, now))
-    tx.guard_rule("only assistants work on panels", is_assistant or only_reserving)
+    kept_3 = tx.keeps_rule("only assistants work on panels", is_assistant or only_reserving)
+    proved require kept_3
 
     only_own_orders = orders.all_changes(
       before.orders,
@@ -81,15 +85,19 @@ pub State is saved_state.Stored {
 
     only_own_notes =
       notes.all_changes(before.notes, (_, was, now) => was is none and now?.owner == tx.user_id)
-    tx.guard_rule("a note stays as its student wrote it", only_own_notes)
+    kept_only_own_notes = tx.keeps_rule("a note stays as its student wrote it", only_own_notes)
+    proved require kept_only_own_notes
 
     only_when_dry =
       panels.all_changes(before.panels, (_, was, now) => rules.coats_only_when_dry(was, now, today))
-    tx.guard_rule("no coat is recorded before the last has dried", only_when_dry)
+    kept_only_when_dry =
+      tx.keeps_rule("no coat is recorded before the last has dried", only_when_dry)
+    proved require kept_only_when_dry
 
     coats_stay =
       panels.all_changes(before.panels, (_, was, now) => rules.keeps_coats(was, now, today))
-    tx.guard_rule("a recorded coat is never changed", coats_stay)
+    kept_coats_stay = tx.keeps_rule("a recorded coat is never changed", coats_stay)
+    proved require kept_coats_stay
 
     coats_intact = orders.all_changes(
       before.orders,
@@ -106,6 +114,15 @@ pub State is saved_state.Stored {
     past_stays = orders.all_changes(before.orders, (_, was, now) => rules.keeps_order(was, now))
       and panels.all_changes(before.panels, (_, was, now) => rules.keeps_panel(was, now))
     tx.guard_rule("what was ordered, and what has ended, never changes", past_stays)
+
+    // These rest on the invariants below. Tests that break a rule on purpose skip the proofs.
+    if not tx.skips_proof {
+      proved require if before.is_valid() { is_assistant or only_own_orders }
+      proved require if before.is_valid() { coats_intact }
+      proved require if before.is_valid() { only_when_ready }
+      proved require if before.is_valid() { past_stays }
+      proved require if before.is_valid() { after.is_valid() }
+    }
 
     soonest = orders.all_changes(
       before.orders,
@@ -137,8 +154,30 @@ pub State is saved_state.Stored {
     all_fit = orders.all_changes(before.orders, (id, _, _) => rules.has_fitting_panel(after, id))
       and panels.all_changes(
         before.panels,
-        (_, _, now) => now?.order_id() is not some(id) or rules.has_fitting_panel(after, id),
+        (_, was, _) => was?.order_id() is not some(id) or rules.has_fitting_panel(after, id),
       )
     checks.guard_rule("an order's panel has exactly the beginning of its finish", all_fit)
+    prove if before.is_valid() and checks.have_passed() {
+      every number: PanelNumber { rules.is_panel_tied(after, number) }
+    }
+
+    prove if before.is_valid() and checks.have_passed() {
+      every id: OrderId { rules.is_order_tied(after, id) }
+    }
+
+    prove if before.is_valid() and checks.have_passed() {
+      every id: OrderId { rules.has_fitting_panel(after, id) }
+    }
+
+    proved require if before.is_valid() and checks.have_passed() { after.is_valid() }
   }
 }
+
+// Each panel and its order name one another, and the panel fits the order.
+pub spec fn State.is_valid(self) -> Bool {
+  (every number: PanelNumber { rules.is_panel_tied(self, number) }) and every id: OrderId {
+    rules.is_order_tied(self, id) and rules.has_fitting_panel(self, id)
+  }
+}
+
+pub proof fn new_state_is_valid() { claim State {}.is_valid() }
