@@ -41,9 +41,6 @@ pub fn match_waiting(edit db: State, today: Date) {
   claim if (old db).is_valid() { db.is_valid() }
 
   for id in db.orders.all_with_key(it => it.is_open, true).keys() {
-    invariant only_matches(old db, db)
-    invariant if (old db).is_valid() { db.is_valid() }
-
     match_order(edit db, id, today)
   }
 }

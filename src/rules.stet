@@ -1,4 +1,4 @@
-// The tests behind `State.rules` and `State.invariants`. They're written apart from the code that
+// The tests behind the rules in guards.stet. They're written apart from the code that
 // they check, so that one slip can't change both. Most are about one row, as it `was` before a
 // change and as it is `now`, either of which is none if the row isn't there.
 import time { Date }

@@ -1,0 +1,108 @@
+// The rules that every change to the saved data has to pass. rules.stet has their tests.
+// A `proved require` shows that no mutation can break its rule, even one that's added later.
+import server/saved_state { Tx }
+import ./calendar
+import ./roles { Role }
+import ./rules
+import ./state { State }
+
+pub fn who_changes_what(before: State, after: State, edit tx: Tx) {
+  // A new table won't compile until it's listed here.
+  State { names, sizes, kinds, finishes, panels, orders, notes } = after
+  is_assistant = tx.role >= Role.assistant.rank()
+
+  own_name = names.all_changes(before.names, (member_id, _, _) => member_id == tx.user_id)
+  kept_names = tx.keeps_rule("only assistants set someone else's name", is_assistant or own_name)
+  proved require kept_names
+
+  same_catalog = sizes.all_changes(before.sizes, (_, _, _) => false)
+    and kinds.all_changes(before.kinds, (_, _, _) => false)
+    and finishes.all_changes(before.finishes, (_, _, _) => false)
+  kept_catalog = tx.keeps_rule("only assistants change the catalog", is_assistant or same_catalog)
+  proved require kept_catalog
+
+  only_reserving =
+    panels.all_changes(before.panels, (_, was, now) => rules.may_student_change_panel(was, now))
+  kept_panels = tx.keeps_rule("only assistants work on panels", is_assistant or only_reserving)
+  proved require kept_panels
+
+  own_notes =
+    notes.all_changes(before.notes, (_, was, now) => was is none and now?.owner == tx.user_id)
+  kept_notes = tx.keeps_rule("a note stays as its student wrote it", own_notes)
+  proved require kept_notes
+
+  own_orders = is_assistant
+    or orders.all_changes(
+      before.orders,
+      (_, was, now) => rules.may_student_change_order(tx.user_id, was, now),
+    )
+  tx.guard_rule("a student only places and cancels their own orders", own_orders)
+
+  // This proof rests on the invariants. A test that breaks a rule on purpose skips it.
+  if not tx.skips_proof {
+    proved require if before.is_valid() { own_orders }
+  }
+}
+
+pub fn coats(before: State, after: State, edit tx: Tx) {
+  today = calendar.today(tx.now)
+
+  kinds_stay = after.kinds.all_changes(before.kinds, (_, _, now) => now is not none)
+  kept_kinds = tx.keeps_rule("a kind of coat is never removed", kinds_stay)
+  proved require kept_kinds
+
+  when_dry = after.panels.all_changes(
+    before.panels,
+    (_, was, now) => rules.coats_only_when_dry(was, now, today),
+  )
+  kept_drying = tx.keeps_rule("no coat is recorded before the last has dried", when_dry)
+  proved require kept_drying
+
+  coats_stay =
+    after.panels.all_changes(before.panels, (_, was, now) => rules.keeps_coats(was, now, today))
+  kept_coats = tx.keeps_rule("a recorded coat is never changed", coats_stay)
+  proved require kept_coats
+}
+
+pub fn endings(before: State, after: State, edit tx: Tx) {
+  State { panels, orders, .. } = after
+  today = calendar.today(tx.now)
+
+  coats_intact = orders.all_changes(
+    before.orders,
+    (_, was, now) => rules.cancels_with_coats_intact(before, after, was, now),
+  )
+  tx.guard_rule("canceling frees the panel with its coats intact", coats_intact)
+
+  when_ready = orders.all_changes(
+    before.orders,
+    (_, _, now) => rules.hands_over_only_when_ready(after, now, today),
+  )
+  tx.guard_rule("a panel is only handed over when it's ready", when_ready)
+
+  past_stays = orders.all_changes(before.orders, (_, was, now) => rules.keeps_order(was, now))
+    and panels.all_changes(before.panels, (_, was, now) => rules.keeps_panel(was, now))
+  tx.guard_rule("what was ordered, and what has ended, never changes", past_stays)
+
+  if not tx.skips_proof {
+    proved require if before.is_valid() { coats_intact }
+    proved require if before.is_valid() { when_ready }
+    proved require if before.is_valid() { past_stays }
+  }
+}
+
+// These two are only guarded. What's proved is the choice that `reservations.best_free_panel`
+// makes.
+pub fn matches(before: State, after: State, edit tx: Tx) {
+  today = calendar.today(tx.now)
+
+  soonest = after.orders.all_changes(
+    before.orders,
+    (_, was, now) => rules.got_soonest_panel(after, was, now, today),
+  )
+  tx.guard_rule("an order gets the free panel that can be ready soonest", soonest)
+
+  open_orders = after.orders.all_with_key(it => it.is_open, true).values()
+  nobody_waits = open_orders.all(order => rules.waits_only_if_it_must(after, order))
+  tx.guard_rule("no order waits while a free panel fits it", nobody_waits)
+}
