@@ -104,3 +104,17 @@ test "a new studio is told how to begin, until it has a panel" with scenarios, t
     expect not tab.is_visible("Setting up the studio")
   })
 }
+
+test "the bench shows notes, and offers a bare panel to the first in line"
+    with scenarios, test_tabs {
+  play(() => {
+    (admin, ann, bo) = (open_studio(), joined("ann"), joined("bo"))
+    _ = add_panel(admin)
+    _ = order(ann, "Verdaccio", note: "Thinly, please")
+    _ = (order(bo, "Silverpoint"), order(ann, "White gesso"))
+    tab = admin.open_tab("/today")
+    expect tab.texts(css(".stats dd")) == ["1", "0", "0", "2"]
+    expect tab.texts(css(".job .note")) == ["“Thinly, please”"]
+    expect tab.texts(css(".waiting li:has(button) a")) == ["bo"]
+  })
+}

@@ -12,6 +12,7 @@ test "a new studio starts from the classic recipes, but only once" with scenario
       and e.message == "The catalog has already been started."
 
     student.reload()
+    expect student.texts(css(".finish:first-child footer > *")) == ["Order"]
     expect student.texts(css(".finish .total")) == [
       "3 coats, 5 days from bare wood",
       "4 coats, 8 days from bare wood",

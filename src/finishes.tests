@@ -25,6 +25,7 @@ test "an assistant writes a finish, reorders its coats and removes it" with scen
     tab.click("Add finish")
     expect tab.is_visible("A finish takes from 1 to 60 coats.")
     for coat in ["Red bole", "Linen", "Glue size", "Red bole"] { tab.click("Add {coat}") }
+    expect tab.is_visible("4 coats, 5 days from bare wood")
     tab.click("Remove coat 2")
     tab.click("Add finish")
     expect tab.texts(css(".finish:last-child .coat-name")) == ["Red bole", "Glue size", "Red bole"]

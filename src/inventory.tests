@@ -47,6 +47,10 @@ test "an assistant records a free panel's coats, and takes one back" with scenar
     tab.click("Take it back")
     expect tab.texts(css(".timeline strong")) == ["Glue size"]
     expect tab.count(css(".prospects li")) == 6
+
+    scenarios.move_clock(24h)
+    tab.reload()
+    expect not tab.is_visible("Take back the last coat")
   })
 }
 

@@ -1,4 +1,4 @@
-import test_tabs { css }
+import test_tabs { BrowserTab, css }
 import server/scenarios { day, move_clock }
 import ./account { joined }
 import ./coats { coat_names, put_coat }
@@ -82,5 +82,43 @@ test "a student's list has just their own orders, and an assistant's has all"
       "bo", "Oil primed", "18 × 24 cm", "2", "", "In progress", "Fri, Mar 12", "Fri, Mar 5 (late)",
     ]
     expect office.texts(css("tbody .badge")) == ["In progress", "Ready", "In progress", "Waiting"]
+  })
+}
+
+test "past orders come newest first, with the day each closed, and aren't late"
+    with scenarios, test_tabs {
+  play(() => {
+    (admin, ann) = (open_studio(), joined("ann"))
+    number = stock_panel(admin, ["Glue size", "Chalk ground", "Bone ash"])
+    admin.send(Server.orders.hand_over(order(ann, "Silverpoint", needed_by: "2027-03-01"), number))
+    unwanted = order(ann, "Verdaccio", needed_by: "2027-03-01")
+    move_clock(day)
+    ann.send(Server.orders.cancel(unwanted))
+    move_clock(day)
+
+    tab = ann.open_tab("/orders?past=true")
+    expect tab.texts(css(".outlook")) == ["Canceled yesterday", "Collected Mon, Mar 1"]
+    expect tab.count(css(".order-card .danger")) == 0
+  })
+}
+
+fn strip_counts(tab: BrowserTab) -> List<Int> {
+  ["dry", "drying", "to_come"].map(state => Int(tab.count(css(".strip .coat-{state}"))))
+}
+
+test "the pictures show the coats that are on, and which are still wet" with scenarios, test_tabs {
+  play(() => {
+    (admin, ann) = (open_studio(), joined("ann"))
+    put_coat(admin, stock_panel(admin, ["Glue size"]), "Linen")
+    tab = ann.open_tab("/orders/{order(ann, "Gilder's bole")}")
+    expect strip_counts(tab) == [1, 1, 4]
+    expect tab.count(css(".wood span")) == 2
+    expect tab.attribute(css(".wood span:last-child"), "style") is some(style)
+      and style.contains("68%")
+      and (style.contains("#c9b794") or style.contains("201, 183, 148"))
+
+    move_clock(day * 2)
+    tab.reload()
+    expect strip_counts(tab) == [2, 0, 4]
   })
 }
