@@ -45,12 +45,14 @@ Each has the answer that the app gives today.
 - A panel is ready when its last coat has dried. A ready date assumes that each coat goes on the
   first day it can, weekends included, so it moves if the studio falls behind.
 - A coat with no drying days can take the next on the same day.
-- When several waiting orders fit a panel, the oldest gets it. A "needed by" date only warns.
+- When several waiting orders fit a panel, the oldest gets it. A "needed by" date can't be in the
+  past, and only warns. A waiting order is late if a bare panel begun today wouldn't be ready in time.
 - A coat can be recorded late, for any day since the last one dried and the panel came in.
 - A free panel can take any coat. If an ordered panel is given a coat that its order doesn't call
   for, the assistant has to confirm it, and the order is matched afresh. So is the order of a panel
   that's discarded.
 - Changing a coat's drying days affects only the coats that are recorded afterward. Changing or
   removing a finish or a size doesn't affect the orders that have been placed.
+- Two coats can't share a name, and nor can two finishes.
 - A kind of coat can be changed but not removed, since panels carry it.
 - Disabling a student leaves their orders open, for an assistant to cancel.
