@@ -76,6 +76,8 @@ h2 { font-family: var(--font-heading); font-size: 1.2rem }
 .order-card .strip { margin-top: auto }
 td .strip { width: 7rem }
 td .strip span { max-width: 1.1rem }
+.finish-options { margin-block: 1.25rem }
+#order-form { scroll-margin-block: 5rem }
 .finish-option { --picture: 4rem; align-items: start; gap: 0.6rem; padding: 1rem }
 .finish-option > .about { display: grid; gap: 0.2rem; flex: 1; min-width: 0; overflow-wrap: anywhere }
 .finish-option strong { font-family: var(--font-heading); font-size: 1.1rem }

@@ -19,6 +19,12 @@ view NewOrderScreen(edit finish: Text = "") at "/orders/new" in Shell {
   var picked_size: PanelSize? = none
   live chosen = @all_finishes.first_where(it => it.choice.id == @finish)
 
+  // On a phone, the form that this brings up would be out of sight.
+  fn pick_finish(id: Text) {
+    @finish = id
+    Window.scroll_into_view("order-form")
+  }
+
   <title>"Order a panel"</title>
   <hgroup>
     <h1>"Order a panel"</h1>
@@ -26,7 +32,7 @@ view NewOrderScreen(edit finish: Text = "") at "/orders/new" in Shell {
   </hgroup>
   if (@picked_size else @offered.first()) is some(size) and not @all_finishes.is_empty() {
     <SizePicker offered={@offered} chosen={size} on.pick={@picked_size = value}/>
-    <fieldset class="cards">
+    <fieldset class="cards finish-options">
       <legend>"Finish"</legend>
       for listed in @all_finishes key listed.choice.id {
         <FinishOption
@@ -37,7 +43,7 @@ view NewOrderScreen(edit finish: Text = "") at "/orders/new" in Shell {
           )}
           today={@quoted.today}
           is_chosen={listed.choice.id == @finish}
-          on.pick={@finish = listed.choice.id}
+          on.pick={pick_finish(listed.choice.id)}
         />
       }
     </fieldset>
@@ -51,6 +57,7 @@ view OrderForm(size: PanelSize, choice: FinishChoice) {
   live decision = calls.deciding_on(choice)
 
   <form
+    id="order-form"
     class="card wide-form"
     on.submit={
       id = await Server.orders.place(size, @decision.seen, form)
