@@ -1,13 +1,15 @@
 // Plays weeks of random studio life against the real server, and compares it with a plain model.
+import calls { Seen }
 import random
 import server/scenarios { TestClient, day, move_clock }
 import ./account { joined }
 import ./coats { add_panel, date, put_coat, seen_panel }
-import ./finishes { open_studio }
+import ./finishes { finish_named, open_studio }
 import ./main { play }
 import ./orders { order }
 import ./panels
-import ./bench
+import ./bench { Bench }
+import ./quotes
 
 const sizes = [PanelSize(18, 24), PanelSize(30, 40)]
 
@@ -57,25 +59,35 @@ fn days_to_finish(panel: ModelPanel, coats: [Text]) -> Int {
   days
 }
 
+fn Model.is_free(self, number: Int) -> Bool {
+  not @panels[number - 1].is_gone and not @orders.any(it => it.panel == number)
+}
+
+// Returns the days left, the coats left and the number of the best free panel.
+fn Model.best(self, size: PanelSize, coats: [Text]) -> (Int, Int, Int)? {
+  var options = List<(Int, Int, Int)>()
+  for at, panel in @panels {
+    if @is_free(at + 1) and panel.size == size and coats.starts_with(panel.coats) {
+      options.push((days_to_finish(panel, coats), coats.size - panel.coats.size, at + 1))
+    }
+  }
+
+  options.min()
+}
+
 fn Model.match_all(edit self) {
   for i in 0..@orders.size {
-    if @orders[i].panel is not none { continue }
-    (size, coats) = (@orders[i].size, copy @orders[i].coats)
-    var options = List<(Int, Int, Int)>()
-    for at, panel in @panels {
-      is_free = not panel.is_gone and not @orders.any(it => it.panel == at + 1)
-      if is_free and panel.size == size and coats.starts_with(panel.coats) {
-        options.push((days_to_finish(panel, coats), -panel.coats.size, at + 1))
-      }
+    if @orders[i].panel is none {
+      @orders[i].panel = @best(@orders[i].size, @orders[i].coats)?.2
     }
-
-    @orders[i].panel = options.min()?.2
   }
 }
 
+fn Model.in_days(self, days: Int) -> Date { @today.plus_days(days) else panic("it's 2027") }
+
 fn Model.pass_day(edit self) {
   move_clock(day)
-  @today = @today.plus_days(1) else panic("it's 2027")
+  @today = @in_days(1)
   for edit panel in @panels { panel.wet_days = max(0, panel.wet_days - 1) }
 }
 
@@ -112,27 +124,97 @@ fn Model.discard(edit self, admin: TestClient, number: Int) {
 fn Model.compare(self, admin: TestClient) {
   listed = admin.send(Server.orders.list(true)).orders
   expect listed.map(it => (copy it.id, it.panel)) == @orders.map(it => (copy it.id, it.panel))
-
-  var due = List<(Int, Text)>()
   for i, it in @orders {
+    days = it.panel.map(number => days_to_finish(@panels[number - 1], it.coats))
+    expect listed[i].ready_on == days.map(count => @in_days(count))
+  }
+
+  work = admin.send(Server.bench.today())
+  @compare_ordered(work)
+  @compare_spares(work)
+  @compare_drying(work)
+  @compare_quotes(admin)
+}
+
+fn Model.compare_ordered(self, work: Bench) {
+  var due = List<(Int, Text)>(), ready = List<Text>()
+  for it in @orders {
     number = it.panel else continue
     panel = @panels[number - 1]
-    expect listed[i].ready_on == @today.plus_days(days_to_finish(panel, it.coats))
-    if panel.wet_days == 0 and it.coats.get(panel.coats.size) is some(next) {
+    if panel.wet_days > 0 { continue }
+    if it.coats.get(panel.coats.size) is some(next) {
       due.push((number, next))
+    } else {
+      ready.push(it.id)
     }
   }
 
-  batches = admin.send(Server.bench.today()).batches
-  jobs = batches.flat_map(batch => batch.jobs.map(job => (job.panel.number, Text(batch.kind.name))))
+  jobs =
+    work.batches.flat_map(batch => batch.jobs.map(job => (job.panel.number, Text(batch.kind.name))))
   expect jobs.sorted() == due.sorted()
+  expect work.batches.size == Set.of(due.map(it => copy it.1)).size
+  expect work.ready.map(it => copy it.id) == ready
+  expect work.waiting.map(it => copy it.id)
+    == @orders.filter(it => it.panel is none).map(it => copy it.id)
 }
 
-test "matches, ready days and the day's coats agree with a plain model" with scenarios {
+// Each entry has a free panel, a coat that it can take, and a finish that the coat leads to.
+fn Model.compare_spares(self, work: Bench) {
+  var expected = List<(Int, Text, Text)>(), listed = List<(Int, Text, Text)>()
+  for at, panel in @panels {
+    if not @is_free(at + 1) or panel.wet_days > 0 { continue }
+    for finish in model_finishes {
+      if finish.coats.starts_with(panel.coats)
+          and finish.coats.get(panel.coats.size) is some(next) {
+        expected.push((at + 1, next, finish.name))
+      }
+    }
+  }
+
+  for spare in work.spares {
+    expect Set.of(spare.branches.map(it => copy it.kind.id)).size == spare.branches.size
+    for branch in spare.branches {
+      for name in branch.finish_names {
+        listed.push((spare.panel.seen.number, Text(branch.kind.name), name))
+      }
+    }
+  }
+
+  expect listed.sorted() == expected.sorted()
+  expect work.spares.size == Set.of(expected.map(it => it.0)).size
+}
+
+fn Model.compare_drying(self, work: Bench) {
+  var wet = List<(Date, Int)>()
+  for at, panel in @panels {
+    if not panel.is_gone and panel.wet_days > 0 { wet.push((@in_days(panel.wet_days), at + 1)) }
+  }
+
+  expect work.drying.map(it => (it.wet_until else @today, it.seen.number)) == wet.sorted()
+}
+
+fn Model.compare_quotes(self, admin: TestClient) {
+  var expected = List<(PanelSize, Text, Date, Int)>()
+  for size in sizes {
+    for finish in model_finishes {
+      (days, coats_left, _) = @best(size, finish.coats) else continue
+      expected.push((size, finish_named(admin, finish.name).id, @in_days(days), coats_left))
+    }
+  }
+
+  quoted = admin.send(Server.quotes.list()).quotes
+  expect quoted.map(it => (it.size, copy it.finish_id, it.ready_on, it.coats_left)) == expected
+}
+
+test "matches, quotes, ready days and the day's bench agree with a plain model" with scenarios {
   set_time_limit(2m)
   var rng = random.new(each(1, 2, 3, 4, 5, 6))
   play(() => {
     (admin, ann) = (open_studio(), joined("ann"))
+    for name in ["Warm imprimatura", "Gilder's bole", "Oil primed"] {
+      admin.send(Server.finishes.remove(Seen.of(finish_named(admin, name))))
+    }
+
     var model = Model { today: date("2027-03-01") }
     for _ in 0..160 {
       (size, finish) = (sizes[rng.below(2)], model_finishes[rng.below(3)])
