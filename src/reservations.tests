@@ -1,74 +1,90 @@
 // Plays weeks of random studio life against the real server, and compares it with a plain model.
-import calls { Seen }
+import calls { Edit, Seen }
 import random
 import server/scenarios { TestClient, day, move_clock }
-import ./account { joined }
-import ./coats { add_panel, date, put_coat, seen_panel }
-import ./finishes { finish_named, open_studio }
+import ./account { joined, signed_in }
+import ./bench { Bench }
+import ./coats { date, kind_named, seen_panel }
+import ./finishes { FinishDetails, finish_named }
+import ./kinds { KindDetails }
 import ./main { play }
 import ./orders { order }
-import ./panels
-import ./bench { Bench }
+import ./panels { SeenPanel }
 import ./quotes
+import ./recipes { Recipe }
+import ./sizes
+import ./inventory
 
-const sizes = [PanelSize(18, 24), PanelSize(30, 40)]
+// ## The model
+
+const both_sizes = [PanelSize(18, 24), PanelSize(30, 40)]
+const coat_names: List<Text> = ["Glue", "Chalk", "Wash", "Tint"]
 
 data ModelFinish { name: Text, coats: List<Text> }
 
-const model_finishes: List<ModelFinish> = [
-  ModelFinish { name: "White gesso", coats: ["Glue size", "Chalk ground", "Chalk ground"] },
-  ModelFinish {
-    name: "Verdaccio",
-    coats: ["Glue size", "Chalk ground", "Chalk ground", "Verdaccio tint"],
-  },
-  ModelFinish { name: "Silverpoint", coats: ["Glue size", "Chalk ground", "Bone ash"] },
+const first_finishes: List<ModelFinish> = [
+  ModelFinish { name: "Gesso", coats: ["Glue", "Chalk", "Chalk"] },
+  ModelFinish { name: "Toned", coats: ["Glue", "Chalk", "Chalk", "Tint"] },
+  ModelFinish { name: "Washed", coats: ["Glue", "Wash", "Wash"] },
 ]
 
-table drying_days(coat: Str) -> Int {
-  "Verdaccio tint" => 3
-  "Chalk ground"   => 2
-  else             => 1
-}
+data ModelCoat { name: Text, on: Date, dry_on: Date, recorded_on: Date }
 
-// Panel n is at index n - 1. `wet_days` counts down as the days pass.
 data ModelPanel {
   size: PanelSize,
-  coats: List<Text> = [],
-  wet_days: Int = 0,
+  added_on: Date,
+  coats: List<ModelCoat> = [],
   is_gone: Bool = false,
 }
 
+fn ModelPanel.names(self) -> List<Text> { @coats.map(coat => copy coat.name) }
+
+fn ModelPanel.is_dry(self, on: Date) -> Bool { @coats.all(coat => coat.dry_on <= on) }
+
 data ModelOrder { id: Text, size: PanelSize, coats: List<Text>, panel: Int? = none }
 
-// `orders` has only the open ones.
-data Model { today: Date, panels: List<ModelPanel> = [], orders: List<ModelOrder> = [] }
-
-// Lives through each day until the panel is finished and dry.
-fn days_to_finish(panel: ModelPanel, coats: [Text]) -> Int {
-  var done = panel.coats.size, wet_days = panel.wet_days, days = 0
-  while done < coats.size or wet_days > 0 {
-    if wet_days == 0 {
-      wet_days = drying_days(coats[done])
-      done += 1
-    }
-
-    wet_days -= 1
-    days += 1
-  }
-
-  days
+data Model {
+  today: Date,
+  drying_days: Map<Text, Int>,
+  finishes: List<ModelFinish>,
+  panels: List<ModelPanel> = [],  // Panel n is at index n - 1.
+  orders: List<ModelOrder> = [],  // only the open ones
+  seen_cases: Set<Text> = Set(),  // so that the test can tell if a kind of step never came up
 }
 
+fn Model.in_days(self, days: Int) -> Date { @today.plus_days(days) else panic("it's 2027") }
+
+fn Model.new_coat(self, name: Str, on: Date) -> ModelCoat {
+  dry_on = on.plus_days(@drying_days.get(name) else panic("not a coat")) else panic("it's 2027")
+  ModelCoat { name, on, dry_on, recorded_on: @today }
+}
+
+// Lives through each day until the panel is finished and dry.
+fn Model.days_to_finish(self, take panel: ModelPanel, coats: [Text]) -> Int {
+  var days = 0
+  loop {
+    if not panel.is_dry(@in_days(days)) {
+      days += 1
+      continue
+    }
+
+    next = coats.get(panel.coats.size) else return days
+    panel.coats.push(@new_coat(next, @in_days(days)))
+  }
+}
+
+fn Model.order_on(self, number: Int) -> Int? { @orders.find_where(it => it.panel == number) }
+
 fn Model.is_free(self, number: Int) -> Bool {
-  not @panels[number - 1].is_gone and not @orders.any(it => it.panel == number)
+  not @panels[number - 1].is_gone and @order_on(number) is none
 }
 
 // Returns the days left, the coats left and the number of the best free panel.
 fn Model.best(self, size: PanelSize, coats: [Text]) -> (Int, Int, Int)? {
   var options = List<(Int, Int, Int)>()
   for at, panel in @panels {
-    if @is_free(at + 1) and panel.size == size and coats.starts_with(panel.coats) {
-      options.push((days_to_finish(panel, coats), coats.size - panel.coats.size, at + 1))
+    if @is_free(at + 1) and panel.size == size and coats.starts_with(panel.names()) {
+      options.push((@days_to_finish(panel, coats), coats.size - panel.coats.size, at + 1))
     }
   }
 
@@ -77,55 +93,222 @@ fn Model.best(self, size: PanelSize, coats: [Text]) -> (Int, Int, Int)? {
 
 fn Model.match_all(edit self) {
   for i in 0..@orders.size {
-    if @orders[i].panel is none {
-      @orders[i].panel = @best(@orders[i].size, @orders[i].coats)?.2
+    if @orders[i].panel is not none { continue }
+    (size, coats) = (@orders[i].size, copy @orders[i].coats)
+    (days, coats_left, number) = @best(size, coats) else continue
+    @orders[i].panel = number
+
+    if @best(size, coats) is some(second) and second.0 == days {
+      @seen_cases.add(
+        if second.1 == coats_left { "a tie in days and coats" } else { "a tie in days" }
+      )
+    }
+
+    names = @panels[number - 1].names()
+    if @orders[i..].any(
+      it => it.panel is none and it.size == size and it.coats.starts_with(names)
+    ) {
+      @seen_cases.add("two orders for one panel")
     }
   }
 }
 
-fn Model.in_days(self, days: Int) -> Date { @today.plus_days(days) else panic("it's 2027") }
+fn Model.can_coat(self, number: Int, on: Date) -> Bool {
+  panel = @panels[number - 1]
+  not panel.is_gone and panel.added_on <= on <= @today and panel.is_dry(on)
+}
+
+// The next coat of the panel's order, or else of `finish`.
+fn Model.next_coat(self, number: Int, finish: ModelFinish) -> Text? {
+  coats = if @order_on(number) is some(at) { @orders[at].coats } else { finish.coats }
+  coats.get(@panels[number - 1].coats.size).map(name => copy name)
+}
+
+// A panel with no order has more left than any other.
+fn Model.coats_left(self, number: Int) -> Int {
+  at = @order_on(number) else return Int.max_value()
+  @orders[at].coats.size - @panels[number - 1].coats.size
+}
+
+fn Model.spoils_order(self, number: Int, name: Str) -> Bool {
+  at = @order_on(number) else return false
+  @orders[at].coats.get(@panels[number - 1].coats.size) != name
+}
+
+// ## Steps, each of which is taken on the server and in the model
+
+fn start_studio(admin: TestClient) -> Model {
+  drying_days =
+    Map.of([("Glue", 1), ("Chalk", 2), ("Wash", 0), ("Tint", 3)], it => (Text(it.0), it.1))
+  for name, days in drying_days { admin.send(Server.kinds.add(kind_details(name, days))) }
+  for finish in first_finishes {
+    admin.send(Server.finishes.add(finish_details(admin, finish)))
+  }
+
+  for size in both_sizes { admin.send(Server.sizes.add(size.short, size.long)) }
+  Model { today: date("2027-03-01"), drying_days, finishes: first_finishes }
+}
+
+fn kind_details(name: Str, drying_days: Int) -> KindDetails {
+  KindDetails { name: Text(name), drying_days, tone: :chalk }
+}
+
+fn finish_details(admin: TestClient, finish: ModelFinish) -> FinishDetails {
+  recipe = Recipe.of(finish.coats.map(name => kind_named(admin, name))) else panic("not a recipe")
+  FinishDetails { name: finish.name, description: "", recipe }
+}
+
+fn seen_panels(admin: TestClient, numbers: [Int]) -> Seen<List<SeenPanel>> {
+  Seen.of(numbers.map(number => copy seen_panel(admin, number).value))
+}
+
+fn Model.add_panels(edit self, admin: TestClient, size: PanelSize, count: Int, added_on: Date) {
+  _ = admin.send(Server.panels.add(size, count, added_on))
+  for _ in 0..count { @panels.push(ModelPanel { size, added_on }) }
+}
+
+fn Model.place(edit self, student: TestClient, size: PanelSize, finish: ModelFinish) {
+  @orders.push(ModelOrder { id: order(student, finish.name, size), size, coats: finish.coats })
+}
 
 fn Model.pass_day(edit self) {
   move_clock(day)
   @today = @in_days(1)
-  for edit panel in @panels { panel.wet_days = max(0, panel.wet_days - 1) }
 }
 
-// Tries the next coat of the panel's order, or else of `finish`. It's refused if the panel is wet.
-fn Model.try_coat(edit self, admin: TestClient, number: Int, finish: ModelFinish) {
-  coats = copy (@orders.first_where(it => it.panel == number)?.coats else finish.coats)
-  edit panel = @panels[number - 1]
-  coat = coats.get(panel.coats.size) else return
-  is_refused = put_coat(admin, number, coat) fails _
-  expect is_refused == (panel.is_gone or panel.wet_days > 0)
+fn Model.try_coat(edit self, admin: TestClient, number: Int, name: Str, on: Date, confirms: Bool) {
+  is_wrong = @spoils_order(number, name)
+  call = Server.coats.record(seen_panel(admin, number), kind_named(admin, name), on, confirms)
+  is_refused = admin.send(call) fails _
+  expect is_refused == (not @can_coat(number, on) or (is_wrong and not confirms))
   if is_refused { return }
-  panel.coats.push(coat)
-  panel.wet_days = drying_days(coat)
+
+  if on < @today { @seen_cases.add("a late coat") }
+  if @panels[number - 1].coats.last()?.on == on { @seen_cases.add("two coats in a day") }
+
+  coat = @new_coat(name, on)
+  @panels[number - 1].coats.push(coat)
+  if is_wrong and @order_on(number) is some(at) {
+    @orders[at].panel = none
+    @seen_cases.add("a wrong coat")
+  }
+}
+
+fn Model.try_batch(edit self, admin: TestClient, numbers: [Int], name: Str) {
+  call = Server.coats.record_all(seen_panels(admin, numbers), kind_named(admin, name))
+  is_refused = admin.send(call) fails _
+  expect is_refused == numbers.any(it => not @can_coat(it, @today) or @spoils_order(it, name))
+  if numbers.size > 1 {
+    @seen_cases.add(if is_refused { "a refused batch" } else { "a batch" })
+  }
+
+  if is_refused { return }
+  coat = @new_coat(name, @today)
+  for number in numbers { @panels[number - 1].coats.push(coat) }
+}
+
+fn Model.try_take_back(edit self, admin: TestClient, numbers: [Int]) {
+  is_refused = admin.send(Server.coats.take_back(seen_panels(admin, numbers))) fails _
+  expect is_refused == numbers.any(
+    it => @panels[it - 1].is_gone or @panels[it - 1].coats.last()?.recorded_on != @today
+  )
+  if is_refused { return }
+  if numbers.size > 1 { @seen_cases.add("a batch taken back") }
+  for number in numbers { _ = @panels[number - 1].coats.pop() }
 }
 
 fn Model.try_hand_over(edit self, admin: TestClient, number: Int) {
-  at = @orders.find_where(it => it.panel == number) else return
+  at = @order_on(number) else return
+  panel = @panels[number - 1]
   is_refused = admin.send(Server.orders.hand_over(@orders[at].id, number)) fails _
-  expect is_refused == (days_to_finish(@panels[number - 1], @orders[at].coats) > 0)
+  expect is_refused == not (panel.names() == @orders[at].coats and panel.is_dry(@today))
   if is_refused { return }
   @panels[number - 1].is_gone = true
   _ = @orders.remove(at)
+  @seen_cases.add("a hand-over")
 }
 
 fn Model.discard(edit self, admin: TestClient, number: Int) {
   if @panels[number - 1].is_gone { return }
   admin.send(Server.panels.discard(seen_panel(admin, number)))
   @panels[number - 1].is_gone = true
-  for edit it in @orders {
-    if it.panel == number { it.panel = none }
+  if @order_on(number) is some(at) { @orders[at].panel = none }
+}
+
+fn Model.set_drying_days(edit self, admin: TestClient, name: Str, days: Int) {
+  was = @drying_days.get(name) else panic("not a coat")
+  change = Edit.of(kind_details(name, was), kind_details(name, days))
+  _ = admin.send(Server.kinds.update(kind_named(admin, name), change))
+  @drying_days[name] = days
+  if days != was and @panels.any(it => not it.is_dry(@today) and it.coats.last()?.name == name) {
+    @seen_cases.add("new drying days for a wet coat")
   }
 }
+
+// Keeps the first coats of a finish, and ends it with another.
+fn Model.change_recipe(edit self, admin: TestClient, at: Int, kept: Int, last: Str) {
+  was = copy @finishes[at]
+  @finishes[at].coats.truncate(min(kept, was.coats.size))
+  @finishes[at].coats.push(last)
+  change = Edit.of(finish_details(admin, was), finish_details(admin, @finishes[at]))
+  _ = admin.send(Server.finishes.update(finish_named(admin, was.name).id, change))
+  if @finishes[at] != was and @orders.any(it => it.coats == was.coats) {
+    @seen_cases.add("a new recipe for an ordered finish")
+  }
+}
+
+fn Model.take_random_step(edit self, admin: TestClient, student: TestClient, edit rng: random.Rng) {
+  (size, finish) = (both_sizes[rng.below(2)], copy @finishes[rng.below(3)])
+  (any_coat, some_day) = (coat_names[rng.below(4)], @in_days(1 - rng.below(6)))
+  if @panels.count(it => not it.is_gone) < 2 { return @add_panels(admin, size, 2, @in_days(-3)) }
+
+  // A panel that has left the studio is tried now and then, and so is a batch that has one bad
+  // panel.
+  var numbers = List.filled_by(@panels.size, at => at + 1)
+  rng.shuffle(edit numbers)
+  if rng.below(8) > 0 { numbers.retain(it => not @panels[it - 1].is_gone) }
+  number = numbers[0]
+  next = @next_coat(number, finish) else any_coat
+  top_coat = copy (@panels[number - 1].coats.last()?.name else any_coat)
+  due = numbers.filter(
+    it => it == number or (@can_coat(it, @today) and @next_coat(it, finish) == next)
+  )
+  furthest = numbers.min_by(it => @coats_left(it)) else number
+  fresh = numbers.filter(it => it == number or @panels[it - 1].coats.last()?.recorded_on == @today)
+
+  // Orders outnumber panels in one week, and panels outnumber orders in the next.
+  surplus = if @today.day_number() / 7 % 2 == 0 { 4 } else { -4 }
+  is_crowded = @orders.size > @panels.count(it => not it.is_gone) + surplus
+  match rng.below(44) {
+    0 => @add_panels(admin, size, 1 + rng.below(3), @in_days(-rng.below(5)))
+    1..=6 if not is_crowded => @place(student, size, finish)
+    1..=8 if not @orders.is_empty() =>
+      student.send(Server.orders.cancel(@orders.remove(rng.below(@orders.size)).id))
+    9..=13 => @pass_day()
+    14 => @try_hand_over(admin, number)
+    15..=17 => @try_hand_over(admin, furthest)
+    18 => @discard(admin, number)
+    19..=20 => @set_drying_days(admin, top_coat, rng.below(4))
+    21..=24 => @try_coat(admin, number, next, some_day, rng.below(2) == 0)
+    25 => @try_batch(admin, due, next)
+    26 => @try_batch(admin, numbers[..2], next)
+    27..=28 => @try_take_back(admin, [number])
+    29 => @try_take_back(admin, fresh)
+    30..=31 => @change_recipe(admin, rng.below(3), rng.below(4), any_coat)
+    32..=35 => @try_coat(admin, number, any_coat, @today, rng.below(4) > 0)
+    36..=37 => @try_batch(admin, due, next)
+    38..=39 => @try_coat(admin, furthest, @next_coat(furthest, finish) else next, @today, false)
+    else => @try_coat(admin, number, next, @today, false)
+  }
+}
+
+// ## Comparing
 
 fn Model.compare(self, admin: TestClient) {
   listed = admin.send(Server.orders.list(true)).orders
   expect listed.map(it => (copy it.id, it.panel)) == @orders.map(it => (copy it.id, it.panel))
   for i, it in @orders {
-    days = it.panel.map(number => days_to_finish(@panels[number - 1], it.coats))
+    days = it.panel.map(number => @days_to_finish(@panels[number - 1], it.coats))
     expect listed[i].ready_on == days.map(count => @in_days(count))
   }
 
@@ -136,12 +319,20 @@ fn Model.compare(self, admin: TestClient) {
   @compare_quotes(admin)
 }
 
+fn Model.compare_coats(self, admin: TestClient) {
+  for at, panel in @panels {
+    stages = admin.send(Server.inventory.one(at + 1)).stages.filter(it => it.state is not :to_come)
+    expect stages.map(it => (Text(it.kind.name), it.dry_on))
+      == panel.coats.map(it => (copy it.name, some(it.dry_on)))
+  }
+}
+
 fn Model.compare_ordered(self, work: Bench) {
   var due = List<(Int, Text)>(), ready = List<Text>()
   for it in @orders {
     number = it.panel else continue
     panel = @panels[number - 1]
-    if panel.wet_days > 0 { continue }
+    if not panel.is_dry(@today) { continue }
     if it.coats.get(panel.coats.size) is some(next) {
       due.push((number, next))
     } else {
@@ -162,9 +353,9 @@ fn Model.compare_ordered(self, work: Bench) {
 fn Model.compare_spares(self, work: Bench) {
   var expected = List<(Int, Text, Text)>(), listed = List<(Int, Text, Text)>()
   for at, panel in @panels {
-    if not @is_free(at + 1) or panel.wet_days > 0 { continue }
-    for finish in model_finishes {
-      if finish.coats.starts_with(panel.coats)
+    if not @is_free(at + 1) or not panel.is_dry(@today) { continue }
+    for finish in @finishes {
+      if finish.coats.starts_with(panel.names())
           and finish.coats.get(panel.coats.size) is some(next) {
         expected.push((at + 1, next, finish.name))
       }
@@ -187,7 +378,8 @@ fn Model.compare_spares(self, work: Bench) {
 fn Model.compare_drying(self, work: Bench) {
   var wet = List<(Date, Int)>()
   for at, panel in @panels {
-    if not panel.is_gone and panel.wet_days > 0 { wet.push((@in_days(panel.wet_days), at + 1)) }
+    top = panel.coats.last() else continue
+    if not panel.is_gone and top.dry_on > @today { wet.push((top.dry_on, at + 1)) }
   }
 
   expect work.drying.map(it => (it.wet_until else @today, it.seen.number)) == wet.sorted()
@@ -195,8 +387,8 @@ fn Model.compare_drying(self, work: Bench) {
 
 fn Model.compare_quotes(self, admin: TestClient) {
   var expected = List<(PanelSize, Text, Date, Int)>()
-  for size in sizes {
-    for finish in model_finishes {
+  for size in both_sizes {
+    for finish in @finishes {
       (days, coats_left, _) = @best(size, finish.coats) else continue
       expected.push((size, finish_named(admin, finish.name).id, @in_days(days), coats_left))
     }
@@ -206,40 +398,54 @@ fn Model.compare_quotes(self, admin: TestClient) {
   expect quoted.map(it => (it.size, copy it.finish_id, it.ready_on, it.coats_left)) == expected
 }
 
-test "matches, quotes, ready days and the day's bench agree with a plain model" with scenarios {
-  set_time_limit(2m)
-  var rng = random.new(each(1, 2, 3, 4, 5, 6))
+fn play_weeks(seed: Int, steps: Int) -> Set<Text> {
+  var rng = random.new(seed), seen_cases = Set<Text>()
   play(() => {
-    (admin, ann) = (open_studio(), joined("ann"))
-    for name in ["Warm imprimatura", "Gilder's bole", "Oil primed"] {
-      admin.send(Server.finishes.remove(Seen.of(finish_named(admin, name))))
-    }
-
-    var model = Model { today: date("2027-03-01") }
-    for _ in 0..160 {
-      (size, finish) = (sizes[rng.below(2)], model_finishes[rng.below(3)])
-      step = if model.panels.is_empty() { 0 } else { rng.below(30) }
-      number = 1 + rng.below(max(1, model.panels.size))
-      match step {
-        0..=1 => {
-          _ = add_panel(admin, size)
-          model.panels.push(ModelPanel { size })
-        }
-        2..=4 => model.orders.push(ModelOrder {
-          id: order(ann, finish.name, size),
-          size,
-          coats: finish.coats,
-        })
-        5..=6 if not model.orders.is_empty() =>
-          ann.send(Server.orders.cancel(model.orders.remove(rng.below(model.orders.size)).id))
-        7..=10 => model.pass_day()
-        11..=14 => model.try_hand_over(admin, number)
-        15 => model.discard(admin, number)
-        else => model.try_coat(admin, number, finish)
+    var admin = signed_in("admin"), ann = joined("ann"), model = start_studio(admin)
+    for step in 1..=steps {
+      // A session only lasts for 30 days.
+      if step % 100 == 0 {
+        admin = signed_in("admin")
+        ann = signed_in("ann")
       }
 
+      model.take_random_step(admin, ann, edit rng)
       model.match_all()
       model.compare(admin)
     }
+
+    model.compare_coats(admin)
+    seen_cases = model.seen_cases
   })
+
+  seen_cases
+}
+
+test "matches, quotes, ready days and the day's bench agree with a plain model" with scenarios {
+  set_time_limit(2m)
+  var seen_cases = Set<Text>()
+  for seed in 1..=6 {
+    for case in play_weeks(seed, 300) { seen_cases.add(case) }
+  }
+
+  // The weeks have to meet all of these, or they show less than they seem to.
+  expect seen_cases.keys().sorted() == [
+    "a batch",
+    "a batch taken back",
+    "a hand-over",
+    "a late coat",
+    "a new recipe for an ordered finish",
+    "a refused batch",
+    "a tie in days",
+    "a tie in days and coats",
+    "a wrong coat",
+    "new drying days for a wet coat",
+    "two coats in a day",
+    "two orders for one panel",
+  ]
+}
+
+test "so do the first days of any other studio" (seed: u32) with scenarios {
+  set_time_limit(2m)
+  _ = play_weeks(seed, 60)
 }
