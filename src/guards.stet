@@ -62,6 +62,14 @@ pub fn coats(before: State, after: State, edit tx: Tx) {
     after.panels.all_changes(before.panels, (_, was, now) => rules.keeps_coats(was, now, today))
   kept_coats = tx.keeps_rule("a recorded coat is never changed", coats_stay)
   proved require kept_coats
+
+  // This goes by the catalog as it was, so a change can't shorten a kind's days for its own coat.
+  truthful = after.panels.all_changes(
+    before.panels,
+    (_, was, now) => rules.coat_is_truthful(before, was, now, tx.user_id, today),
+  )
+  kept_truth = tx.keeps_rule("a coat is saved with its kind's days, today and its recorder", truthful)
+  proved require kept_truth
 }
 
 pub fn endings(before: State, after: State, edit tx: Tx) {

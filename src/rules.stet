@@ -28,6 +28,17 @@ pub fn coats_only_when_dry(was: Panel?, now: Panel?, today: Date) -> Bool {
     and is_dry(before.coats, added.applied_on)
 }
 
+// A new coat has its kind's drying days, which the rule above goes by, and says who recorded it
+// and when, which decides whether it can be taken back.
+pub fn coat_is_truthful(db: State, was: Panel?, now: Panel?, user_id: Str, today: Date) -> Bool {
+  (some(before), some(after)) = (was, now) else return true
+  if after.coats.size <= before.coats.size { return true }
+  added = after.coats[after.coats.size - 1]
+  db.kinds.get(added.kind_id)?.drying_days == added.drying_days
+    and added.recorded_on == today
+    and added.recorded_by == user_id
+}
+
 fn is_dry(coats: [Coat], day: Date) -> Bool {
   top = coats.last() else return true
   day.day_number() - top.applied_on.day_number() >= top.drying_days

@@ -125,6 +125,27 @@ test "no coat is recorded before the last has dried" {
     == rule
 }
 
+test "a coat is saved with its kind's days, today and its recorder" {
+  rule = "a coat is saved with its kind's days, today and its recorder"
+  late = Coat { ..coat("glue", 10), applied_on: march(3) }
+  expect broken_rule(db => db.add_coat(3, late)) == ""
+
+  untrue = each(
+    Coat { ..late, drying_days: 0 },
+    Coat { ..late, drying_days: 3 },
+    Coat { ..late, kind_id: "varnish" },
+    Coat { ..late, recorded_on: march(9) },
+    Coat { ..late, recorded_on: march(11) },
+    Coat { ..late, recorded_by: "ann" },
+  )
+  expect broken_rule(db => db.add_coat(3, untrue)) == rule
+
+  expect broken_rule(db => {
+    db.kinds.put("glue", CoatKind { name: "A coat", drying_days: 0, tone: :chalk })
+    db.add_coat(3, Coat { ..late, drying_days: 0 })
+  }) == rule
+}
+
 test "a recorded coat is never changed" {
   rule = "a recorded coat is never changed"
   expect broken_rule(db => db.panels.put(4, panel([]))) == ""
