@@ -68,7 +68,8 @@ pub fn coats(before: State, after: State, edit tx: Tx) {
     before.panels,
     (_, was, now) => rules.coat_is_truthful(before, was, now, tx.user_id, today),
   )
-  kept_truth = tx.keeps_rule("a coat is saved with its kind's days, today and its recorder", truthful)
+  kept_truth =
+    tx.keeps_rule("a coat is saved with its kind's days, today and its recorder", truthful)
   proved require kept_truth
 }
 

@@ -3,6 +3,7 @@ import time { Date }
 import ../share/panel_size { PanelSize }
 import ./recipes { DryingDays, KindId }
 import ./stock { Panel, PanelNumber }
+import ./terms
 
 // What an order asks for. `drying_days` has the days for each coat of the recipe.
 pub data Wanted { size: PanelSize, recipe: List<KindId>, drying_days: List<DryingDays> }
@@ -32,6 +33,13 @@ pub fn measure(number: PanelNumber, panel: Panel, wanted: Wanted, today: Date) -
   claim (result is not none) == fits(panel, wanted.size, wanted.recipe)
   claim if result is some(left) {
     left.number == number and left.coats_left == wanted.recipe.size - panel.coats.size
+  }
+
+  // The wet coat's days, plus those of the coats to come.
+  claim if result is some(left) {
+    left.days_left
+      == terms.wet_days(panel, today)
+        + wanted.drying_days[panel.coats.size..].sum(days => Int(days))
   }
 
   // Nobody is told that their panel will be ready before its last coat is dry.

@@ -11,6 +11,7 @@ import ./reservations
 import ./stages { Stage }
 import ./state { State }
 import ./stock { PanelNumber }
+import ./terms
 
 pub type Standing = waiting | in_progress | ready | collected | canceled
 
@@ -32,6 +33,22 @@ pub data OrderSummary {
 pub OrderSummary is fields.Fields
 
 pub fn summary(db: State, id: OrderId, order: Order, today: Date) -> OrderSummary {
+  claim result.id == id and result.panel == order.panel_number()
+  claim (result.ready_on is not none) == (order.status is :matched(_))
+  claim if result.ready_on is some(day) {
+    order.status is :matched(number)
+      and db.panels.row(number) is some(panel)
+      and day.day_number() - today.day_number()
+        == terms.days_left(db.kinds, panel, order.recipe, today)
+  }
+
+  // Nobody is called to collect a panel that's unfinished or wet, or kept from one that's done.
+  claim (result.standing is :ready)
+    == (order.status is :matched(number)
+      and db.panels.row(number) is some(panel)
+      and panel.coats.size == order.recipe.size
+      and terms.wet_days(panel, today) == 0)
+
   left = work_left(db, order, today)
   standing = standing_of(order, left)
   OrderSummary {

@@ -7,8 +7,12 @@ import ./matching { Match, Wanted }
 import ./recipes { KindId }
 import ./state { State }
 import ./stock { Panel, PanelNumber }
+import ./terms
 
 pub fn wanted(db: State, size: PanelSize, recipe: [KindId]) -> Wanted {
+  claim result.size == size and result.recipe == recipe
+  claim every i, id in recipe { db.kinds.row(id)?.drying_days == result.drying_days[i] }
+
   drying_days =
     recipe.map(id => db.kinds.get(id)?.drying_days else panic("kinds are never removed"))
   Wanted { size, recipe, drying_days }
@@ -17,22 +21,32 @@ pub fn wanted(db: State, size: PanelSize, recipe: [KindId]) -> Wanted {
 pub fn best_free_panel(db: State, size: PanelSize, recipe: [KindId], today: Date) -> Match? {
   claim if result is some(best) {
     db.panels.row(best.number) is some(panel)
-      and panel.status is :free
-      and matching.fits(panel, size, recipe)
-      and matching.measure(best.number, panel, wanted(db, size, recipe), today) == best
+      and terms.is_on_offer(panel, size, recipe)
+      and (best.days_left, best.coats_left, best.number)
+        == terms.rank(db.kinds, best.number, panel, recipe, today)
   }
 
-  // No free panel that fits is passed over, or could be ready in fewer days.
+  // No free panel that fits is passed over, or would be a better choice.
   claim every number: PanelNumber {
-    if db.panels.row(number) is some(panel)
-        and panel.status is :free
-        and matching.measure(number, panel, wanted(db, size, recipe), today) is some(other) {
-      result is some(best) and best.days_left <= other.days_left and best <= other
+    if db.panels.row(number) is some(panel) and terms.is_on_offer(panel, size, recipe) {
+      result is some(best)
+        and (best.days_left, best.coats_left, best.number)
+          <= terms.rank(db.kinds, number, panel, recipe, today)
     }
   }
 
   free = db.panels.all_with_key(it => it.free, size).to_list()
-  matching.soonest(free, wanted(db, size, recipe), today)
+  asked = wanted(db, size, recipe)
+  found = matching.soonest(free, asked, today)
+  prove every entry in free {
+    if terms.is_on_offer(entry.1, size, recipe) {
+      matching.measure(entry.0, entry.1, asked, today) is some(other)
+        and (other.days_left, other.coats_left, other.number)
+          == terms.rank(db.kinds, entry.0, entry.1, recipe, today)
+    }
+  }
+
+  found
 }
 
 // The oldest order chooses first.
