@@ -88,22 +88,45 @@ fn fits(panel: Panel, order: Order) -> Bool {
 
 // ## Matching
 
-// An order that has just been given a panel couldn't be ready sooner with one that's still free.
+// An order that has just been given a panel wouldn't do better with one that's still free.
 pub fn got_soonest_panel(db: State, was: Order?, now: Order?, today: Date) -> Bool {
   order = now else return true
-  :matched(number) = order.status else return true
-  if was?.status == order.status { return true }
-  chosen = db.panels.get(number) else return false
-  day = ready_day(db, chosen, order, today)
-  free_fits(db, order).all(other => ready_day(db, other, order, today) >= day)
+  number = new_match(was, order) else return true
+  free_fits(db, order).all(other => is_no_worse(db, order, number, other, today))
+}
+
+// An order that has just been given a panel didn't take it from an older one that was choosing too.
+pub fn took_its_turn(before: State, after: State, id: OrderId, today: Date) -> Bool {
+  order = after.orders.get(id) else return true
+  number = new_match(before.orders.get(id), order) else return true
+  panel = after.panels.get(number) else return false
+  after.orders.all_with_key(it => it.is_open, true).to_list().all(((older_id, older)) => {
+    if older_id >= id or not fits(panel, older) { return true }
+    if older.status is :waiting { return false }
+    its_panel = new_match(before.orders.get(older_id), older) else return true
+    is_no_worse(after, older, its_panel, number, today)
+  })
 }
 
 pub fn waits_only_if_it_must(db: State, order: Order) -> Bool {
   order.status is not :waiting or free_fits(db, order).is_empty()
 }
 
-fn free_fits(db: State, order: Order) -> List<Panel> {
-  db.panels.all_with_key(it => it.free, order.size).values().filter(panel => fits(panel, order))
+// The panel that the order has just been given, if any.
+fn new_match(was: Order?, now: Order) -> PanelNumber? {
+  if now.status is :matched(number) and was?.status != now.status { number } else { none }
+}
+
+fn free_fits(db: State, order: Order) -> List<PanelNumber> {
+  db.panels.all_with_key(it => it.free, order.size).keys().filter(number => db.panels.get(number) is some(panel) and fits(panel, order))
+}
+
+// Of panels that would be ready on the same day, the one with more coats on wins, and then the one
+// with the lower number.
+fn is_no_worse(db: State, order: Order, chosen: PanelNumber, other: PanelNumber, today: Date) -> Bool {
+  (some(mine), some(theirs)) = (db.panels.get(chosen), db.panels.get(other)) else return false
+  (ready_day(db, mine, order, today), theirs.coats.size, chosen)
+    <= (ready_day(db, theirs, order, today), mine.coats.size, other)
 }
 
 fn ready_day(db: State, panel: Panel, order: Order, today: Date) -> Int {

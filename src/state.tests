@@ -53,8 +53,7 @@ fn studio() -> State {
 }
 
 // Returns the name of the rule that this edit breaks, or "" if it breaks none.
-fn broken_rule(by: Str = "ada", make_edit: fn(edit State)) -> Text {
-  before = studio()
+fn broken_rule(by: Str = "ada", before: State = studio(), make_edit: fn(edit State)) -> Text {
   role = if by == "ada" { Role.assistant } else { Role.student }
   var after = copy before, tx = saved_state.fake_tx(by, march(10).start_of_day(), role.rank())
   make_edit(edit after)
@@ -74,9 +73,9 @@ fn State.set_order(edit self, id: Str, status: OrderStatus) {
   _ = @orders.update(id, it => { it.status = status })
 }
 
-fn State.place(edit self, student_id: Str, number: Int) {
-  @orders.put("new", gesso_for(student_id, :matched(number)))
-  @set_panel(number, :reserved("new"))
+fn State.place(edit self, student_id: Str, number: Int, id: Str = "new") {
+  @orders.put(id, gesso_for(student_id, :matched(number)))
+  @set_panel(number, :reserved(id))
 }
 
 fn State.cancel_anns(edit self) {
@@ -196,6 +195,41 @@ test "an order gets the soonest panel, and doesn't wait while there's one" {
     db.cancel_anns()
     db.place("ann", 4)
   }) == "an order gets the free panel that can be ready soonest"
+}
+
+test "a tie goes to the panel with fewer coats left, and then to the lower number" {
+  rule = "an order gets the free panel that can be ready soonest"
+
+  // Panels 3 and 4 would both be ready in four days, and so would this twin of panel 4.
+  var twins = studio()
+  twins.panels.put(5, panel([coat("glue", 10)]))
+  expect broken_rule(before: twins, db => db.place("cy", 4)) == ""
+  expect broken_rule(before: twins, db => db.place("cy", each(3, 5))) == rule
+}
+
+test "the oldest waiting order chooses first" {
+  rule = "the oldest waiting order chooses first"
+
+  // Di has waited longer than Ed, and a panel comes free.
+  var queue = studio()
+  for number in [3, 4] { queue.set_panel(number, :discarded) }
+  for id in ["di", "ed"] { queue.orders.put(id, gesso_for(id, :waiting)) }
+  for (id, broken) in [("di", ""), ("ed", rule)] {
+    expect broken_rule(before: queue, db => {
+      db.cancel_anns()
+      db.place(id, 1, id: id)
+    }) == broken
+  }
+
+  // If two come at once, the better is Di's.
+  for (dis, eds, broken) in [(1, 5, ""), (5, 1, rule)] {
+    expect broken_rule(before: queue, db => {
+      db.cancel_anns()
+      db.panels.put(5, panel([]))
+      db.place("di", dis, id: "di")
+      db.place("ed", eds, id: "ed")
+    }) == broken
+  }
 }
 
 test "a panel serves one order at a time" {
