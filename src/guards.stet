@@ -111,7 +111,10 @@ pub fn matches(before: State, after: State, edit tx: Tx) {
   )
   tx.guard_rule("an order gets the free panel that can be ready soonest", soonest)
 
-  in_turn = after.orders.all_changes(before.orders, (id, _, _) => rules.took_its_turn(before, after, id, today))
+  in_turn = after.orders.all_changes(
+    before.orders,
+    (id, _, _) => rules.took_its_turn(before, after, id, today),
+  )
   tx.guard_rule("the oldest waiting order chooses first", in_turn)
 
   open_orders = after.orders.all_with_key(it => it.is_open, true).values()

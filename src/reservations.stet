@@ -8,6 +8,7 @@ import ./recipes { KindId }
 import ./state { State }
 import ./stock { Panel, PanelNumber }
 import ./terms
+import ./turns
 
 pub fn wanted(db: State, size: PanelSize, recipe: [KindId]) -> Wanted {
   claim result.size == size and result.recipe == recipe
@@ -53,8 +54,28 @@ pub fn best_free_panel(db: State, size: PanelSize, recipe: [KindId], today: Date
 pub fn match_waiting(edit db: State, today: Date) {
   claim only_matches(old db, db)
   claim if (old db).is_valid() { db.is_valid() }
+  claim turns.all_had_their_turn(old db, db, today)
+  claim turns.nobody_waits_needlessly(db)
 
-  for id in db.orders.all_with_key(it => it.is_open, true).keys() {
+  queue = db.orders.all_with_key(it => it.is_open, true).keys()
+  prove every i in 0..queue.size {
+    every j in 0..i { queue[j] < queue[i] }
+  }
+
+  for done, id in queue {
+    invariant only_matches(old db, db)
+    invariant every i in 0..done { turns.had_its_turn(old db, db, queue[i], today) }
+    invariant every i in done..queue.size {
+      identical(db.orders.row(queue[i]), (old db).orders.row(queue[i]))
+    }
+
+    invariant every number: PanelNumber {
+      if db.panels.row(number)?.status is some(:reserved(taker))
+          and (old db).panels.row(number)?.status == :free {
+        every i in done..queue.size { taker < queue[i] }
+      }
+    }
+
     match_order(edit db, id, today)
   }
 }
@@ -62,6 +83,13 @@ pub fn match_waiting(edit db: State, today: Date) {
 fn match_order(edit db: State, id: OrderId, today: Date) {
   claim only_matches(old db, db)
   claim if (old db).is_valid() { db.is_valid() }
+  claim db.orders.differs_only_at((old db).orders, id)
+  claim every number: PanelNumber {
+    identical(db.panels.row(number), (old db).panels.row(number))
+      or db.panels.row(number)?.status == :reserved(id)
+  }
+
+  claim turns.had_its_turn(old db, db, id, today)
 
   var order = db.orders.get(id) else return
   if order.status is not :waiting { return }

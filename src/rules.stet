@@ -118,12 +118,21 @@ fn new_match(was: Order?, now: Order) -> PanelNumber? {
 }
 
 fn free_fits(db: State, order: Order) -> List<PanelNumber> {
-  db.panels.all_with_key(it => it.free, order.size).keys().filter(number => db.panels.get(number) is some(panel) and fits(panel, order))
+  db.panels
+    .all_with_key(it => it.free, order.size)
+    .keys()
+    .filter(number => db.panels.get(number) is some(panel) and fits(panel, order))
 }
 
 // Of panels that would be ready on the same day, the one with more coats on wins, and then the one
 // with the lower number.
-fn is_no_worse(db: State, order: Order, chosen: PanelNumber, other: PanelNumber, today: Date) -> Bool {
+fn is_no_worse(
+  db: State,
+  order: Order,
+  chosen: PanelNumber,
+  other: PanelNumber,
+  today: Date,
+) -> Bool {
   (some(mine), some(theirs)) = (db.panels.get(chosen), db.panels.get(other)) else return false
   (ready_day(db, mine, order, today), theirs.coats.size, chosen)
     <= (ready_day(db, theirs, order, today), mine.coats.size, other)

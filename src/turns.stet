@@ -1,0 +1,50 @@
+// What it means for orders to be matched fairly. guards.stet proves it of every mutation.
+import time { Date }
+import ./ledger { OrderId }
+import ./state { State }
+import ./stock { PanelNumber }
+import ./terms
+
+pub spec fn nobody_waits_needlessly(db: State) -> Bool {
+  every id: OrderId {
+    every number: PanelNumber {
+      if db.orders.row(id) is some(order)
+          and order.status is :waiting
+          and db.panels.row(number) is some(panel) {
+        not terms.is_on_offer(panel, order.size, order.recipe)
+      }
+    }
+  }
+}
+
+pub spec fn all_had_their_turn(before: State, after: State, today: Date) -> Bool {
+  every id: OrderId { had_its_turn(before, after, id, today) }
+}
+
+// If an order could have had a panel in this change, it got one that's at least as good.
+pub spec fn had_its_turn(before: State, after: State, id: OrderId, today: Date) -> Bool {
+  order = after.orders.row(id) else return true
+  every number: PanelNumber {
+    if could_have_had(before, after, id, number) and after.panels.row(number) is some(other) {
+      order.status is :matched(chosen)
+        and after.panels.row(chosen) is some(panel)
+        and terms.begins(panel, order.recipe)
+        and terms.rank(after.kinds, chosen, panel, order.recipe, today)
+          <= terms.rank(after.kinds, number, other, order.recipe, today)
+    }
+  }
+}
+
+// The order is waiting or has just been matched. The panel fits it, and is free or has just gone to
+// a later order.
+spec fn could_have_had(before: State, after: State, id: OrderId, number: PanelNumber) -> Bool {
+  order = after.orders.row(id) else return false
+  panel = after.panels.row(number) else return false
+  was_choosing = order.status is :waiting
+    or (order.status is :matched(_) and before.orders.row(id)?.status != order.status)
+  was_there = panel.status is :free
+    or (panel.status is :reserved(taker)
+      and taker > id
+      and before.panels.row(number)?.status != panel.status)
+  was_choosing and was_there and panel.size == order.size and terms.begins(panel, order.recipe)
+}
