@@ -5,6 +5,7 @@ import ./calendar
 import ./roles { Role }
 import ./rules
 import ./state { State }
+import ./turns
 
 pub fn who_changes_what(before: State, after: State, edit tx: Tx) {
   // A new table won't compile until it's listed here.
@@ -100,8 +101,6 @@ pub fn endings(before: State, after: State, edit tx: Tx) {
   }
 }
 
-// These two are only guarded. What's proved is the choice that `reservations.best_free_panel`
-// makes.
 pub fn matches(before: State, after: State, edit tx: Tx) {
   today = calendar.today(tx.now)
 
@@ -117,7 +116,9 @@ pub fn matches(before: State, after: State, edit tx: Tx) {
   )
   tx.guard_rule("the oldest waiting order chooses first", in_turn)
 
-  open_orders = after.orders.all_with_key(it => it.is_open, true).values()
-  nobody_waits = open_orders.all(order => rules.waits_only_if_it_must(after, order))
-  tx.guard_rule("no order waits while a free panel fits it", nobody_waits)
+  if not tx.skips_proof {
+    proved require if before.is_valid() and turns.nobody_waits_needlessly(before) {
+      turns.all_had_their_turn(before, after, today)
+    }
+  }
 }

@@ -5,6 +5,8 @@ import time { Date }
 import ./ledger { Order, OrderId }
 import ./state { State }
 import ./stock { Coat, Panel, PanelNumber }
+import ./terms
+import ./turns
 
 // ## Coats
 
@@ -108,8 +110,11 @@ pub fn took_its_turn(before: State, after: State, id: OrderId, today: Date) -> B
   })
 }
 
-pub fn waits_only_if_it_must(db: State, order: Order) -> Bool {
-  order.status is not :waiting or free_fits(db, order).is_empty()
+pub fn all_wait_only_if_they_must(db: State) -> Bool {
+  claim result == turns.nobody_waits_needlessly(db)
+
+  open_orders = db.orders.all_with_key(it => it.is_open, true).values()
+  open_orders.all(order => order.status is not :waiting or free_fits(db, order).is_empty())
 }
 
 // The panel that the order has just been given, if any.
@@ -118,6 +123,12 @@ fn new_match(was: Order?, now: Order) -> PanelNumber? {
 }
 
 fn free_fits(db: State, order: Order) -> List<PanelNumber> {
+  claim every number: PanelNumber {
+    result.has(number)
+      == (db.panels.row(number) is some(panel)
+        and terms.is_on_offer(panel, order.size, order.recipe))
+  }
+
   db.panels
     .all_with_key(it => it.free, order.size)
     .keys()

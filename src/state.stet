@@ -11,6 +11,7 @@ import ./recipes { CoatKind, Finish, KindId }
 import ./roles { Role }
 import ./rules
 import ./stock { Panel, PanelIndexes, PanelNumber }
+import ./turns
 
 // A form shows the message that follows each `where`.
 pub type UserName = Text
@@ -86,6 +87,9 @@ pub State is saved_state.Stored {
       )
     checks.guard_rule("an order's panel has exactly the beginning of its finish", all_fit)
 
+    nobody_waits = rules.all_wait_only_if_they_must(after)
+    checks.guard_rule("no order waits while a free panel fits it", nobody_waits)
+
     // The guards are enough to show that stored rows are valid. The prover takes a part at a time.
     spec has_passed = before.is_valid() and checks.have_passed()
     prove if has_passed {
@@ -101,6 +105,9 @@ pub State is saved_state.Stored {
     }
 
     proved require if has_passed { after.is_valid() }
+    proved require if has_passed and turns.nobody_waits_needlessly(before) {
+      turns.nobody_waits_needlessly(after)
+    }
   }
 }
 
@@ -111,4 +118,6 @@ pub spec fn State.is_valid(self) -> Bool {
   are_panels_tied and are_orders_tied and every id: OrderId { rules.has_fitting_panel(self, id) }
 }
 
-pub proof fn new_state_is_valid() { claim State {}.is_valid() }
+pub proof fn new_state_is_valid() {
+  claim State {}.is_valid() and turns.nobody_waits_needlessly(State {})
+}
