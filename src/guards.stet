@@ -106,7 +106,7 @@ pub fn matches(before: State, after: State, edit tx: Tx) {
 
   soonest = after.orders.all_changes(
     before.orders,
-    (_, was, now) => rules.got_soonest_panel(after, was, now, today),
+    (id, _, _) => rules.got_soonest_panel(before, after, id, today),
   )
   tx.guard_rule("an order gets the free panel that can be ready soonest", soonest)
 
@@ -117,8 +117,8 @@ pub fn matches(before: State, after: State, edit tx: Tx) {
   tx.guard_rule("the oldest waiting order chooses first", in_turn)
 
   if not tx.skips_proof {
-    proved require if before.is_valid() and turns.nobody_waits_needlessly(before) {
-      turns.all_had_their_turn(before, after, today)
-    }
+    spec was_fair = before.is_valid() and turns.nobody_waits_needlessly(before)
+    proved require if was_fair { turns.all_had_their_turn(before, after, today) }
+    proved require if was_fair { soonest and in_turn }
   }
 }

@@ -91,14 +91,22 @@ fn fits(panel: Panel, order: Order) -> Bool {
 // ## Matching
 
 // An order that has just been given a panel wouldn't do better with one that's still free.
-pub fn got_soonest_panel(db: State, was: Order?, now: Order?, today: Date) -> Bool {
-  order = now else return true
-  number = new_match(was, order) else return true
-  free_fits(db, order).all(other => is_no_worse(db, order, number, other, today))
+pub fn got_soonest_panel(before: State, after: State, id: OrderId, today: Date) -> Bool {
+  claim if turns.had_its_turn(before, after, id, today) { result }
+
+  order = after.orders.get(id) else return true
+  number = new_match(before.orders.get(id), order) else return true
+  free_fits(after, order).all(other => is_no_worse(after, order, number, other, today))
 }
 
 // An order that has just been given a panel didn't take it from an older one that was choosing too.
 pub fn took_its_turn(before: State, after: State, id: OrderId, today: Date) -> Bool {
+  claim if before.is_valid()
+      and after.is_valid()
+      and turns.all_had_their_turn(before, after, today) {
+    result
+  }
+
   order = after.orders.get(id) else return true
   number = new_match(before.orders.get(id), order) else return true
   panel = after.panels.get(number) else return false
@@ -144,18 +152,35 @@ fn is_no_worse(
   other: PanelNumber,
   today: Date,
 ) -> Bool {
+  claim if db.panels.row(chosen) is some(a)
+      and db.panels.row(other) is some(b)
+      and terms.begins(a, order.recipe)
+      and terms.begins(b, order.recipe) {
+    result
+      == (terms.rank(db.kinds, chosen, a, order.recipe, today)
+        <= terms.rank(db.kinds, other, b, order.recipe, today))
+  }
+
   (some(mine), some(theirs)) = (db.panels.get(chosen), db.panels.get(other)) else return false
   (ready_day(db, mine, order, today), theirs.coats.size, chosen)
     <= (ready_day(db, theirs, order, today), mine.coats.size, other)
 }
 
 fn ready_day(db: State, panel: Panel, order: Order, today: Date) -> Int {
+  claim if terms.begins(panel, order.recipe) {
+    result == today.day_number() + terms.days_left(db.kinds, panel, order.recipe, today)
+  }
+
   var day: Int = today.day_number()
   if panel.coats.last() is some(top) {
     day = max(day, top.applied_on.day_number() + top.drying_days)
   }
 
   for i in panel.coats.size..order.recipe.size {
+    invariant if terms.begins(panel, order.recipe) {
+      day - today.day_number() == terms.days_left(db.kinds, panel, order.recipe[..i], today)
+    }
+
     day += db.kinds.get(order.recipe[i])?.drying_days else panic("kinds are never removed")
   }
 
