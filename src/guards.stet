@@ -116,9 +116,13 @@ pub fn matches(before: State, after: State, edit tx: Tx) {
   )
   tx.guard_rule("the oldest waiting order chooses first", in_turn)
 
+  stays = after.orders.all_changes(before.orders, (_, was, now) => rules.keeps_its_panel(after, was, now))
+  tx.guard_rule("an order keeps its panel unless that's spoiled", stays)
+
   if not tx.skips_proof {
     spec was_fair = before.is_valid() and turns.nobody_waits_needlessly(before)
     proved require if was_fair { turns.all_had_their_turn(before, after, today) }
     proved require if was_fair { soonest and in_turn }
+    proved require if before.is_valid() { stays }
   }
 }

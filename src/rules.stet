@@ -118,6 +118,14 @@ pub fn took_its_turn(before: State, after: State, id: OrderId, today: Date) -> B
   })
 }
 
+// An open order only loses its panel if that's discarded, or gets a coat that the order doesn't
+// call for.
+pub fn keeps_its_panel(db: State, was: Order?, now: Order?) -> Bool {
+  (some(:matched(number)), some(order)) = (was?.status, now) else return true
+  if order.status is :canceled(_) or order.panel_number() == number { return true }
+  db.panels.get(number) is some(panel) and (panel.status is :discarded or not fits(panel, order))
+}
+
 pub fn all_wait_only_if_they_must(db: State) -> Bool {
   claim result == turns.nobody_waits_needlessly(db)
 

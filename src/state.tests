@@ -232,6 +232,22 @@ test "the oldest waiting order chooses first" {
   }
 }
 
+test "an order keeps its panel unless that's spoiled" {
+  // Panel 5 is further along than Ann's.
+  var stocked = studio()
+  stocked.panels.put(5, panel([coat("glue", 2), coat("chalk", 4)]))
+  for (status, coats, broken) in [
+    (PanelStatus.free, [coat("glue", 8)][..], "an order keeps its panel unless that's spoiled"),
+    (PanelStatus.discarded, [coat("glue", 8)][..], ""),
+    (PanelStatus.free, [coat("glue", 8), coat("glue", 10)][..], ""),
+  ] {
+    expect broken_rule(before: stocked, db => {
+      db.panels.put(1, panel(coats, status))
+      db.place("ann", 5, id: "a")
+    }) == broken
+  }
+}
+
 test "a panel serves one order at a time" {
   rule = "a panel serves one order at a time"
   expect broken_rule(db => db.place("cy", 1)) == rule
