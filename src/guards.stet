@@ -116,7 +116,8 @@ pub fn matches(before: State, after: State, edit tx: Tx) {
   )
   tx.guard_rule("the oldest waiting order chooses first", in_turn)
 
-  stays = after.orders.all_changes(before.orders, (_, was, now) => rules.keeps_its_panel(after, was, now))
+  stays =
+    after.orders.all_changes(before.orders, (_, was, now) => rules.keeps_its_panel(after, was, now))
   tx.guard_rule("an order keeps its panel unless that's spoiled", stays)
 
   if not tx.skips_proof {
