@@ -3,7 +3,7 @@ import time { Date }
 import server/backend { Now, Staff, User }
 import ./access
 import ./calendar
-import ./inventory { PanelSummary }
+import ./inventory { PanelSummary, Prospect }
 import ./kinds { Kind }
 import ./ledger { OrderId }
 import ./panels { SeenPanel }
@@ -27,118 +27,141 @@ pub data Spare { panel: PanelSummary, branches: List<Branch> }
 pub data Bench {
   today: Date,
   is_new_studio: Bool,
-  batches: List<Batch> = [],
-  spares: List<Spare> = [],
-  drying: List<PanelSummary> = [],
-  ready: List<OrderSummary> = [],
-  waiting: List<OrderSummary> = [],
+  batches: List<Batch>,
+  spares: List<Spare>,
+  drying: List<PanelSummary>,
+  ready: List<OrderSummary>,
+  waiting: List<OrderSummary>,
 }
 
 export query today(staff: Staff, db: State, now: Now) -> Bench {
   claim if succeeds { result.today == calendar.today(now) }
-  claim if succeeds and db.is_valid() {
+  claim if succeeds and db.is_valid() { has_right_jobs(db, result.batches, result.today) }
+  claim if succeeds { has_right_spares(db, result.spares, result.today) }
+  claim if succeeds { has_right_rack(db, result.drying, result.today) }
+
+  day = calendar.today(now)
+  orders = open_orders(db, day)
+  Bench {
+    today: day,
+    is_new_studio: db.panels.size() == 0,
+    batches: coats_due(db, User.of_staff(staff), orders, day),
+    spares: spare_panels(db, day),
+    drying: drying_rack(db, day),
+    ready: orders.filter(order => order.standing is :ready),
+    waiting: orders.filter(order => order.standing is :waiting),
+  }
+}
+
+fn open_orders(db: State, today: Date) -> List<OrderSummary> {
+  claim has_open_orders(db, result)
+
+  rows = db.orders.all_with_key(it => it.is_open, true).to_list()
+  rows.map(((id, order)) => progress.summary(db, id, order, today))
+}
+
+fn coats_due(db: State, user: User, orders: [OrderSummary], today: Date) -> List<Batch> {
+  claim if db.is_valid() and has_open_orders(db, orders) { has_right_jobs(db, result, today) }
+
+  batches_of(orders.filter_map(order => job_for(db, user, order, today)))
+}
+
+// The order's next coat, if it can go on today.
+fn job_for(db: State, user: User, summary: OrderSummary, today: Date) -> (Kind, Job)? {
+  claim if db.is_valid() {
     every number: PanelNumber {
       every kind_id: KindId {
-        lists_job(result.batches, number, kind_id) == is_due(db, number, kind_id, result.today)
+        (result is some((kind, job)) and kind.id == kind_id and job.panel.number == number)
+          == (is_due(db, number, kind_id, today)
+            and db.panels.row(number)?.status == :reserved(summary.id))
       }
     }
   }
 
-  var bench = Bench { today: calendar.today(now), is_new_studio: db.panels.size() == 0 }
-  bench.add_orders(db, User.of_staff(staff))
-  bench.add_panels(db)
-  bench.drying.sort_by(panel => panel.wet_until?.day_number() else 0)
-  bench
+  order = db.orders.get(summary.id) else return none
+  :matched(its_number) = order.status else return none
+  panel = db.panels.get(its_number) else panic("panels are never removed")
+  if panel.days_until_dry(today) > 0 { return none }
+  next = kinds.shown(db, try order.recipe.get(panel.coats.size))
+  note = access.read_note(db, user, summary.id) else ""
+  (next, Job { panel: panels.as_seen(its_number, panel), order: summary, note })
 }
 
-fn Bench.add_orders(edit self, db: State, user: User) {
-  proved require @batches.is_empty()
-  claim @today == old @today
-  claim if succeeds and db.is_valid() {
-    every number: PanelNumber {
-      every kind_id: KindId {
-        lists_job(@batches, number, kind_id) == is_due(db, number, kind_id, @today)
-      }
-    }
-  }
-
-  ids = db.orders.all_with_key(it => it.is_open, true).keys()
-  for done, id in ids {
-    invariant @today == old @today
-    invariant if db.is_valid() {
-      every number: PanelNumber {
-        every kind_id: KindId {
-          lists_job(@batches, number, kind_id)
-            == (is_due(db, number, kind_id, @today)
-              and any i in 0..done { db.panels.row(number)?.status == :reserved(ids[i]) })
-        }
-      }
-    }
-
-    @add_order(db, user, id)
-  }
-}
-
-fn Bench.add_panels(edit self, db: State) {
-  claim @today == old @today and identical(@batches, old @batches)
-
-  for row in db.panels.all_with_key(it => it.is_in_studio, true) {
-    @add_panel(db, row.key(), row.value())
-  }
-}
-
-fn Bench.add_order(edit self, db: State, user: User, id: OrderId) {
-  proved require db.orders.row(id)?.is_open() == true
-  claim @today == old @today
-  claim if succeeds and db.is_valid() {
-    every listed: PanelNumber {
-      every kind_id: KindId {
-        lists_job(@batches, listed, kind_id)
-          == (lists_job(old @batches, listed, kind_id)
-            or (is_due(db, listed, kind_id, @today)
-              and db.panels.row(listed)?.status == :reserved(id)))
-      }
-    }
-  }
-
-  order = access.find_order(db, user, id)
-  summary = progress.summary(db, id, order, @today)
-  number = summary.panel else return @waiting.push(summary)
-  if summary.standing is :ready { return @ready.push(summary) }
-
-  panel = panels.find(db, number)
-  if panel.days_until_dry(@today) > 0 { return }
-  job = Job {
-    panel: panels.as_seen(number, panel),
-    order: summary,
-    note: access.read_note(db, user, id) else "",
-  }
-
-  add_job(edit @batches, kinds.shown(db, order.recipe[panel.coats.size]), job)
-}
-
-fn add_job(edit batches: List<Batch>, take kind: Kind, take job: Job) {
+fn batches_of(jobs: [(Kind, Job)]) -> List<Batch> {
   claim every number: PanelNumber {
     every kind_id: KindId {
-      lists_job(batches, number, kind_id)
-        == (lists_job(old batches, number, kind_id)
-          or (number == (old job).panel.number and kind_id == (old kind).id))
+      lists_job(result, number, kind_id)
+        == any it in jobs { it.0.id == kind_id and it.1.panel.number == number }
     }
   }
 
-  if batches.find_where(it => it.kind.id == kind.id) is some(at) {
-    batches[at].jobs.push(job)
-  } else {
-    batches.push(Batch { kind, jobs: [job] })
+  var batches = List<Batch>()
+  for done, (kind, job) in jobs {
+    invariant every number: PanelNumber {
+      every kind_id: KindId {
+        lists_job(batches, number, kind_id)
+          == any it in jobs[..done] { it.0.id == kind_id and it.1.panel.number == number }
+      }
+    }
+
+    if batches.find_where(it => it.kind.id == kind.id) is some(at) {
+      batches[at].jobs.push(job)
+    } else {
+      batches.push(Batch { kind, jobs: [job] })
+    }
   }
+
+  batches
 }
 
-fn Bench.add_panel(edit self, db: State, number: PanelNumber, panel: Panel) {
-  summary = inventory.summary(db, number, panel, @today)
-  if summary.wet_until is not none { return @drying.push(summary) }
+fn panels_in_studio(db: State) -> List<(PanelNumber, Panel)> {
+  claim every entry in result {
+    db.panels.row(entry.0) is some(panel)
+      and identical(panel, entry.1)
+      and panel.status is :free | :reserved(_)
+  }
+
+  claim every number: PanelNumber {
+    if db.panels.row(number)?.status is some(:free | :reserved(_)) {
+      any entry in result { entry.0 == number }
+    }
+  }
+
+  db.panels.all_with_key(it => it.is_in_studio, true).to_list()
+}
+
+fn spare_panels(db: State, today: Date) -> List<Spare> {
+  claim has_right_spares(db, result, today)
+
+  panels_in_studio(db).filter_map(((number, panel)) => spare_of(db, number, panel, today))
+}
+
+fn spare_of(db: State, number: PanelNumber, panel: Panel, today: Date) -> Spare? {
+  claim if result is some(spare) { spare.panel.seen.number == number }
+  claim every kind_id: KindId {
+    (result is some(spare) and any branch in spare.branches { branch.kind.id == kind_id })
+      == can_advance(db, panel, kind_id, today)
+  }
+
+  if panel.days_until_dry(today) > 0 { return none }
+  branches = branches_of(inventory.prospects(db, number, panel, today))
+  if branches.is_empty() { return none }
+  Spare { panel: inventory.summary(db, number, panel, today), branches }
+}
+
+fn branches_of(prospects: [Prospect]) -> List<Branch> {
+  claim every kind_id: KindId {
+    (any branch in result { branch.kind.id == kind_id })
+      == (any it in prospects { it.next?.id == kind_id })
+  }
 
   var branches = List<Branch>()
-  for prospect in inventory.prospects(db, number, panel, @today) {
+  for done, prospect in prospects {
+    invariant every kind_id: KindId {
+      (any branch in branches { branch.kind.id == kind_id })
+        == (any it in prospects[..done] { it.next?.id == kind_id })
+    }
+
     kind = prospect.next else continue
     if edit branches.first_where(it => it.kind.id == kind.id) is some(branch) {
       branch.finish_names.push(prospect.finish_name)
@@ -147,10 +170,41 @@ fn Bench.add_panel(edit self, db: State, number: PanelNumber, panel: Panel) {
     }
   }
 
-  if not branches.is_empty() { @spares.push(Spare { panel: summary, branches }) }
+  branches
+}
+
+// The first to dry comes first.
+fn drying_rack(db: State, today: Date) -> List<PanelSummary> {
+  claim has_right_rack(db, result, today)
+
+  panels_in_studio(db)
+    .filter(((_, panel)) => panel.days_until_dry(today) > 0)
+    .map(((number, panel)) => inventory.summary(db, number, panel, today))
+    .sorted_by(panel => panel.wet_until?.day_number() else 0)
 }
 
 // ## What the claims mean
+
+spec fn has_right_jobs(db: State, batches: [Batch], today: Date) -> Bool {
+  every number: PanelNumber {
+    every kind_id: KindId {
+      lists_job(batches, number, kind_id) == is_due(db, number, kind_id, today)
+    }
+  }
+}
+
+spec fn has_right_spares(db: State, spares: [Spare], today: Date) -> Bool {
+  every number: PanelNumber {
+    every kind_id: KindId {
+      lists_spare(spares, number, kind_id)
+        == (db.panels.row(number) is some(panel) and can_advance(db, panel, kind_id, today))
+    }
+  }
+}
+
+spec fn has_right_rack(db: State, drying: [PanelSummary], today: Date) -> Bool {
+  every number: PanelNumber { lists_panel(drying, number) == is_drying(db, number, today) }
+}
 
 // The panel is on order and dry, and this is the coat that its order calls for next.
 spec fn is_due(db: State, number: PanelNumber, kind_id: KindId, today: Date) -> Bool {
@@ -158,11 +212,41 @@ spec fn is_due(db: State, number: PanelNumber, kind_id: KindId, today: Date) -> 
     and panel.status is :reserved(id)
     and terms.wet_days(panel, today) == 0
     and db.orders.row(id) is some(order)
-    and order.recipe.get(panel.coats.size) == kind_id
+    and terms.comes_next(panel, order.recipe, kind_id)
+}
+
+// The panel is free and dry, and this coat would take it further toward a finish in the catalog.
+spec fn can_advance(db: State, panel: Panel, kind_id: KindId, today: Date) -> Bool {
+  panel.status is :free
+    and terms.wet_days(panel, today) == 0
+    and any entry in db.finishes.entries() { terms.comes_next(panel, entry.1.recipe, kind_id) }
+}
+
+spec fn is_drying(db: State, number: PanelNumber, today: Date) -> Bool {
+  db.panels.row(number) is some(panel)
+    and panel.status is :free | :reserved(_)
+    and terms.wet_days(panel, today) > 0
 }
 
 spec fn lists_job(batches: [Batch], number: PanelNumber, kind_id: KindId) -> Bool {
   any batch in batches {
     batch.kind.id == kind_id and any job in batch.jobs { job.panel.number == number }
+  }
+}
+
+spec fn lists_spare(spares: [Spare], number: PanelNumber, kind_id: KindId) -> Bool {
+  any spare in spares {
+    spare.panel.seen.number == number and any branch in spare.branches { branch.kind.id == kind_id }
+  }
+}
+
+spec fn lists_panel(summaries: [PanelSummary], number: PanelNumber) -> Bool {
+  any summary in summaries { summary.seen.number == number }
+}
+
+spec fn has_open_orders(db: State, summaries: [OrderSummary]) -> Bool {
+  every id: OrderId {
+    (any it in summaries { it.id == id })
+      == (db.orders.row(id)?.status is some(:waiting | :matched(_)))
   }
 }

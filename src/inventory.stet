@@ -10,10 +10,12 @@ import ./kinds { Kind }
 import ./ledger { Order }
 import ./matching
 import ./panels { SeenPanel }
+import ./recipes { Finish, KindId }
 import ./reservations
 import ./stages { Stage }
 import ./state { State }
 import ./stock { Panel, PanelNumber }
+import ./terms
 
 pub type Use = free | reserved | collected | discarded
 
@@ -65,6 +67,12 @@ export query one(_: Staff, db: State, now: Now, number: PanelNumber) -> PanelDet
 }
 
 pub fn summary(db: State, number: PanelNumber, panel: Panel, today: Date) -> PanelSummary {
+  claim result.seen.number == number
+  claim (result.wet_until is none) == (terms.wet_days(panel, today) == 0)
+  claim if result.wet_until is some(day) {
+    day.day_number() - today.day_number() == terms.wet_days(panel, today)
+  }
+
   wait = panel.days_until_dry(today)
   PanelSummary {
     seen: panels.as_seen(number, panel),
@@ -78,16 +86,37 @@ pub fn summary(db: State, number: PanelNumber, panel: Panel, today: Date) -> Pan
 }
 
 pub fn prospects(db: State, number: PanelNumber, panel: Panel, today: Date) -> List<Prospect> {
+  claim every kind_id: KindId {
+    (any it in result { it.next?.id == kind_id })
+      == (panel.status is :free
+        and any entry in db.finishes.entries() { terms.comes_next(panel, entry.1.recipe, kind_id) })
+  }
+
   if panel.status is not :free { return [] }
-  db.finishes.all().values().filter_map(finish => {
-    wanted = reservations.wanted(db, panel.size, finish.recipe)
-    left = try matching.measure(number, panel, wanted, today)
-    some(Prospect {
-      finish_name: finish.name,
-      next: finish.recipe.get(panel.coats.size).map(id => kinds.shown(db, id)),
-      ready_on: calendar.after(today, left.days_left),
-    })
-  })
+  db.finishes.all().values().filter_map(finish => prospect(db, number, panel, finish, today))
+}
+
+fn prospect(
+  db: State,
+  number: PanelNumber,
+  panel: Panel,
+  finish: Finish,
+  today: Date,
+) -> Prospect? {
+  claim (result is not none) == terms.begins(panel, finish.recipe)
+  claim if result is some(it) {
+    it.next?.id == finish.recipe.get(panel.coats.size)
+      and it.ready_on.day_number() - today.day_number()
+        == terms.days_left(db.kinds, panel, finish.recipe, today)
+  }
+
+  wanted = reservations.wanted(db, panel.size, finish.recipe)
+  left = try matching.measure(number, panel, wanted, today)
+  Prospect {
+    finish_name: finish.name,
+    next: finish.recipe.get(panel.coats.size).map(id => kinds.shown(db, id)),
+    ready_on: calendar.after(today, left.days_left),
+  }
 }
 
 fn order_of(db: State, panel: Panel) -> Order? { db.orders.get(try panel.order_id()) }

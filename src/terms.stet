@@ -14,6 +14,10 @@ pub spec fn begins(panel: Panel, recipe: [KindId]) -> Bool {
     and every i in 0..panel.coats.size { panel.coats[i].kind_id == recipe[i] }
 }
 
+pub spec fn comes_next(panel: Panel, recipe: [KindId], kind_id: KindId) -> Bool {
+  begins(panel, recipe) and recipe.get(panel.coats.size) == kind_id
+}
+
 pub spec fn is_on_offer(panel: Panel, size: PanelSize, recipe: [KindId]) -> Bool {
   panel.status is :free and panel.size == size and begins(panel, recipe)
 }
