@@ -35,7 +35,7 @@ pub data Bench {
 }
 
 export query today(staff: Staff, db: State, now: Now) -> Bench {
-  claim if succeeds { result.today == calendar.today(now) }
+  claim succeeds and result.today == calendar.today(now)
   claim if succeeds and db.is_valid() { has_right_jobs(db, result.batches, result.today) }
   claim if succeeds { has_right_spares(db, result.spares, result.today) }
   claim if succeeds { has_right_rack(db, result.drying, result.today) }

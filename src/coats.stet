@@ -10,6 +10,7 @@ import ./recipes { KindId }
 import ./reservations
 import ./state { State }
 import ./stock { Coat, Panel, PanelNumber }
+import ./terms
 
 // `applied_on` is none for today. If the wrong coat has gone on an ordered panel, it still has to
 // be recorded, and `releases_order` confirms that the order will need another panel.
@@ -22,6 +23,23 @@ export mutation record(
   applied_on: Date?,
   releases_order: Bool = false,
 ) {
+  claim if (old db).is_valid() {
+    succeeds
+      == may_record(old db, seen.value, kind_id, applied_on, releases_order, calendar.today(tx.now))
+  }
+
+  // The coat that's saved is the one that was asked for.
+  claim if succeeds {
+    (old db).panels.row(seen.value.number) is some(was)
+      and db.panels.row(seen.value.number) is some(now)
+      and now.coats.size == was.coats.size + 1
+      and now.coats[was.coats.size].kind_id == kind_id
+      and now.coats[was.coats.size].applied_on == (applied_on else calendar.today(tx.now))
+  }
+
+  // No order loses its panel without the assistant's say-so.
+  claim if succeeds and not releases_order { identical(db.orders, (old db).orders) }
+
   today = calendar.today(tx.now)
   number = seen.value.number
   panel = with_coat(db, seen.value, new_coat(db, tx, kind_id, applied_on else today))
@@ -31,6 +49,30 @@ export mutation record(
   reservations.release(edit db, number)
   db.panels.put(number, Panel { ..panel, status: :free })
   reservations.match_waiting(edit db, today)
+}
+
+spec fn may_record(
+  db: State,
+  seen: SeenPanel,
+  kind_id: KindId,
+  applied_on: Date?,
+  releases_order: Bool,
+  today: Date,
+) -> Bool {
+  panel = db.panels.row(seen.number) else return false
+  day = applied_on else today
+  is_allowed = match panel.status {
+    :free => true
+    :reserved(id) => releases_order
+      or (db.orders.row(id) is some(order) and terms.comes_next(panel, order.recipe, kind_id))
+    :collected(_) | :discarded => false
+  }
+
+  is_allowed
+    and seen == panels.as_seen(seen.number, panel)
+    and db.kinds.row(kind_id) is not none
+    and panel.added_on <= day <= today
+    and terms.wet_days(panel, day) == 0
 }
 
 // Records today's coat on all of the panels, or on none. Returns them as they are now, for Undo.

@@ -10,9 +10,11 @@ import ./finishes { FinishChoice }
 import ./ledger { Note, Order, OrderId }
 import ./progress { OrderSummary }
 import ./reservations
+import ./roles { Role }
 import ./stages { Stage }
 import ./state { State }
 import ./stock { PanelNumber }
+import ./terms
 
 // allow(mass-assignment): The size has to be one of those that are offered.
 export mutation place(
@@ -24,6 +26,15 @@ export mutation place(
   needed_by: Date?,
   note: Note,
 ) -> OrderId {
+  // The order that's saved is the one that was asked for.
+  claim if succeeds {
+    db.orders.row(result) is some(order)
+      and order.student_id == user.id
+      and order.size == size
+      and (old db).finishes.row(seen.value.id)?.recipe == order.recipe
+      and order.is_open()
+  }
+
   today = calendar.today(tx.now)
   finish = finishes.chosen(db, seen)
   if not db.sizes.has(size) {
@@ -51,6 +62,12 @@ export mutation place(
 
 // An order can be canceled at any stage, so it doesn't matter if it has moved on since it was seen.
 export mutation cancel(user: User, edit db: State, edit tx: Tx, id: OrderId) {
+  claim succeeds
+    == ((old db).orders.row(id) is some(was)
+      and was.status is :waiting | :matched(_)
+      and (was.student_id == user.id or user.role >= Role.assistant.rank()))
+  claim if succeeds { db.orders.row(id)?.status is some(:canceled(_)) }
+
   today = calendar.today(tx.now)
   var order = access.find_order(db, user, id)
   match order.status {
@@ -67,6 +84,15 @@ export mutation cancel(user: User, edit db: State, edit tx: Tx, id: OrderId) {
 
 // `number` is the panel that the assistant has in their hand.
 export mutation hand_over(_: Staff, edit db: State, edit tx: Tx, id: OrderId, number: PanelNumber) {
+  claim if (old db).is_valid() {
+    succeeds
+      == ((old db).orders.row(id) is some(was)
+        and was.status == :matched(number)
+        and (old db).panels.row(number) is some(its_panel)
+        and its_panel.coats.size == was.recipe.size
+        and terms.wet_days(its_panel, calendar.today(tx.now)) == 0)
+  }
+
   today = calendar.today(tx.now)
   var order = db.orders.get(id) else fail calls.not_found("There's no such order.")
   match order.status {
