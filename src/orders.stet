@@ -130,6 +130,12 @@ pub data OrderList { orders: List<OrderSummary>, today: Date }
 
 // Open orders come oldest first, which is their place in line, and closed ones newest first.
 export query list(user: User, db: State, now: Now, is_open: Bool) -> OrderList {
+  claim if succeeds and user.role < Role.assistant.rank() {
+    every it in result.orders {
+      db.orders.row(it.id)?.student_id == user.id and it.student == (db.names.row(user.id) else "")
+    }
+  }
+
   today = calendar.today(now)
   var orders = access.list_orders(db, user, is_open)
     .map(((id, order)) => progress.summary(db, id, order, today))
