@@ -55,6 +55,16 @@ export mutation add(
 
   var numbers = List<PanelNumber>()
   for _ in 0..count {
+    // Without these, the search for a proof of the store's rules is too long to rely on.
+    invariant if (old db).is_valid() { db.is_valid() }
+    invariant every other: PanelNumber {
+      identical(db.panels.row(other), (old db).panels.row(other))
+        or ((old db).panels.row(other) is none
+          and db.panels.row(other) is some(added)
+          and added.status is :free
+          and added.coats.is_empty())
+    }
+
     number = db.panels.size() + 1
     db.panels.insert(number, Panel { size, added_on: day })
     numbers.push(number)
