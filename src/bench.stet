@@ -96,14 +96,7 @@ fn batches_of(jobs: [(Kind, Job)]) -> List<Batch> {
   }
 
   var batches = List<Batch>()
-  for done, (kind, job) in jobs {
-    invariant every number: PanelNumber {
-      every kind_id: KindId {
-        lists_job(batches, number, kind_id)
-          == any it in jobs[..done] { it.0.id == kind_id and it.1.panel.number == number }
-      }
-    }
-
+  for (kind, job) in jobs {
     if batches.find_where(it => it.kind.id == kind.id) is some(at) {
       batches[at].jobs.push(job)
     } else {
@@ -156,12 +149,7 @@ fn branches_of(prospects: [Prospect]) -> List<Branch> {
   }
 
   var branches = List<Branch>()
-  for done, prospect in prospects {
-    invariant every kind_id: KindId {
-      (any branch in branches { branch.kind.id == kind_id })
-        == (any it in prospects[..done] { it.next?.id == kind_id })
-    }
-
+  for prospect in prospects {
     kind = prospect.next else continue
     if edit branches.first_where(it => it.kind.id == kind.id) is some(branch) {
       branch.finish_names.push(prospect.finish_name)

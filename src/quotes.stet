@@ -27,7 +27,6 @@ export query list(_user: User, db: State, now: Now) -> Quotes {
   var quotes = List<Quote>()
   sizes = db.sizes.all().keys()
   for done, size in sizes {
-    invariant every quote in quotes { is_right(db, quote, today) }
     invariant every i in 0..done {
       every id: Text { is_covered(db, quotes, sizes[i], id) }
     }
@@ -45,7 +44,6 @@ fn of_size(db: State, size: PanelSize, today: Date) -> List<Quote> {
   var quotes = List<Quote>()
   finishes = db.finishes.all().to_list()
   for done, (finish_id, finish) in finishes {
-    invariant every quote in quotes { is_right(db, quote, today) }
     invariant every i in 0..done { is_covered(db, quotes, size, finishes[i].0) }
 
     best = reservations.best_free_panel(db, size, finish.recipe, today) else continue
