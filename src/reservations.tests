@@ -312,11 +312,24 @@ fn Model.compare(self, admin: TestClient) {
     expect listed[i].ready_on == days.map(count => @in_days(count))
   }
 
+  @compare_timeline(admin)
   work = admin.send(Server.bench.today())
   @compare_ordered(work)
   @compare_spares(work)
   @compare_drying(work)
   @compare_quotes(admin)
+}
+
+// The day of each coat to come is worked out apart from the ready day, so it could disagree.
+fn Model.compare_timeline(self, admin: TestClient) {
+  newest = @orders.last_where(it => it.panel is not none) else return
+  panel = @panels[(newest.panel else panic("it has one")) - 1]
+  stages = admin.send(Server.orders.one(newest.id)).stages
+  expect stages.map(it => Text(it.kind.name)) == newest.coats
+  for i in panel.coats.size..newest.coats.size {
+    expect stages[i].on == @in_days(@days_to_finish(panel, newest.coats[..i]))
+    expect stages[i].dry_on == @in_days(@days_to_finish(panel, newest.coats[..i + 1]))
+  }
 }
 
 fn Model.compare_coats(self, admin: TestClient) {
