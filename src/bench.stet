@@ -130,7 +130,10 @@ fn spare_panels(db: State, today: Date) -> List<Spare> {
 }
 
 fn spare_of(db: State, number: PanelNumber, panel: Panel, today: Date) -> Spare? {
-  claim if result is some(spare) { spare.panel.seen.number == number }
+  claim if result is some(spare) {
+    spare.panel.seen.number == number and not spare.branches.is_empty()
+  }
+
   claim every kind_id: KindId {
     (result is some(spare) and any branch in spare.branches { branch.kind.id == kind_id })
       == can_advance(db, panel, kind_id, today)
@@ -182,7 +185,7 @@ spec fn has_right_jobs(db: State, batches: [Batch], today: Date) -> Bool {
 }
 
 spec fn has_right_spares(db: State, spares: [Spare], today: Date) -> Bool {
-  every number: PanelNumber {
+  spares.all(spare => not spare.branches.is_empty()) and every number: PanelNumber {
     every kind_id: KindId {
       lists_spare(spares, number, kind_id)
         == (db.panels.row(number) is some(panel) and can_advance(db, panel, kind_id, today))
