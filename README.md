@@ -18,10 +18,17 @@ Chromium.
 
 ## What's proved
 
-No mutation can break these rules, and each is also checked before a change is saved:
+### Of every mutation
+No mutation can break these rules, even one that's added later. Each is also checked before a change
+is saved.
 - An order's panel is of its size, and its coats are exactly the beginning of the ordered finish.
+- An order gets the free panel that can be ready soonest. Ties go to the fewest coats left, and then
+  to the lowest number.
+- No order waits while a free panel fits it, and older orders choose first.
+- An open order keeps its panel, unless that's discarded or given a coat that it doesn't call for.
 - A panel serves one order at a time, and an order has one panel at a time.
-- No coat is dated before the last one's recorded drying days are over, or after today.
+- A coat is saved with the drying days that its kind had then, and with who recorded it and when.
+- No coat is dated before the last one's drying days are over, or after today.
 - A recorded coat never changes, except that the latest can be taken back on the day it was recorded.
 - A canceled order's panel stays in the studio with its coats intact, and no longer serves that order.
 - A panel is only handed over with all of its coats, and dry.
@@ -29,25 +36,45 @@ No mutation can break these rules, and each is also checked before a change is s
 - A student can't change the catalog, add a panel, record a coat or hand a panel over, and can't
   place or cancel an order for someone else.
 
-These are proved of single functions. That the exports use them is only tested.
-- The search for a panel finds a free one that fits whenever there is one, and none that fits has
-  fewer days left. Counting those days is only tested.
-- Looking up an order, a list of orders or an order's note gives a student only their own. No other
-  code can read a saved note.
+### Of single calls
+- **Ready dates.** A panel's days left are its wet coat's, plus the catalog's for each coat to come.
+  While the catalog stays the same, that date holds if the next coat goes on as soon as it may, and
+  slips a day for each day that it's late.
+- **Quotes.** Each offered size and finish is quoted just if a free panel fits, with the soonest date.
+- **An order's summary** has that date for its panel, and says "ready" just when the panel has all of
+  its coats and is dry. That each screen is sent the right orders' summaries is only tested.
+- **Today's bench** lists an ordered panel just if it's dry and lacks a coat, under the coat that
+  comes next. It lists a free panel just if it's dry and a coat would take it further toward a
+  finish, with exactly those coats. The drying rack has exactly the studio's wet panels.
+- **Good requests are accepted.** Recording one coat, canceling an order and handing one over are
+  refused only for the reasons in NOTES.md, or if they name something that's missing or has changed.
+  The coat that's saved has the kind and day that were asked for, and a new order has the caller,
+  the size and the finish's recipe.
+- **Privacy.** What a student gets from looking up an order, listing orders or asking for quotes
+  doesn't depend on anyone else's note, even in a refusal. A look-up or a quote doesn't depend on
+  anyone else's order either, apart from its having taken a panel, and the list has only their own.
+  No code but `access.read_note` can read a saved note.
 
-## What's only checked or tested
+### Where the proofs stop
+- They trust Stet's store, and say nothing of a call that panics, which saves nothing.
+- They take today's date from `calendar.today`, and "older" from the order of the store's ids. Both
+  are only tested.
+- A release tests the rows that it starts with for three rules: the panel fits, one order to a
+  panel, and no needless wait. The other rules are about changes, so they don't cover older rows.
+- The privacy proofs cover the three queries in src/privacy.stet, and not mutations or timing.
+- Nothing about the page is proved.
 
-- That an order really gets the soonest panel, and that none waits while a free panel fits it, is
-  checked on every change, by code that's separate from the search.
-- Matches, ready dates and the ordered panels that are due a coat are compared with a plain model,
-  over random weeks of work. That also tests that the oldest waiting order goes first.
-- Scenes test what each screen shows, which day it is in Florence, that a coat is saved with its
-  kind's drying days, people acting at once, screens that are out of date, a lost reply and a power
-  failure.
-- Two tests look for any reply that tells a student who else ordered, or what they wrote. A student
-  can tell that someone has taken a panel, since the quoted dates change.
+## What's only tested
 
-Nothing about the page is proved.
+- Random weeks of work are compared with a plain model. They add and discard panels, place, cancel
+  and hand over orders, record coats late, wrongly and in batches, take them back, and change drying
+  days and recipes. That's what tests when a batch or a take-back is accepted, the day shown for
+  each coat, and the rest of the bench: its ready and waiting lists, its grouping and order, the
+  finishes that it names, and that nothing is listed twice.
+- Scenes test what each screen shows, when an order is accepted or late, the catalog, accounts and
+  roles, people acting at once, screens that are out of date, a lost reply and a power failure.
+- Two tests look for any reply, to any call, that tells a student who else ordered, or what they
+  wrote. A student can tell that someone has taken a panel, since the quoted dates change.
 
 ## Finding your way
 
@@ -56,7 +83,8 @@ Nothing about the page is proved.
 | src/recipes, stock and ledger.stet | The saved catalog, panels and orders |
 | src/state, guards and rules.stet | The tables, and the rules that every change has to pass |
 | src/matching and reservations.stet | Choosing a panel, and tying it to an order |
-| src/access.stet | Who may see an order |
+| src/terms and turns.stet | What the claims mean by "fits", "soonest" and "in turn" |
+| src/access and privacy.stet | Who may see an order, and the proof that others learn nothing of it |
 | The rest of src/ | What the page calls, with each file's tests beside it |
 | site/src/ | The screens, starting from app.stet |
 | share/ | What both the server and the page use |
