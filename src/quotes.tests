@@ -6,6 +6,7 @@ import ./coats { add_panel }
 import ./finishes { open_studio }
 import ./main { play }
 import ./orders { order, stock_panel }
+import ./sizes
 
 test "a student sees how soon each finish can be ready, and gets just that"
     with scenarios, test_tabs {
@@ -67,5 +68,18 @@ test "a student is stopped once if the finish changes while they're ordering"
       tab.click("Place order")
       expect ann.send(Server.orders.list(true)).orders.size == order_count
     }
+  })
+}
+
+test "a new size in the catalog doesn't change the one that's being ordered"
+    with scenarios, test_tabs {
+  play(() => {
+    (admin, ann) = (open_studio(), joined("ann"))
+    tab = ann.open_tab("/orders/new")
+    tab.click("Verdaccio")
+    admin.send(Server.sizes.add(9, 12))
+    scenarios.wait(3s)
+    tab.click("Place order")
+    expect ann.send(Server.orders.list(true)).orders.map(it => it.size) == [PanelSize(18, 24)]
   })
 }
