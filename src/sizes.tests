@@ -1,7 +1,10 @@
 import test_tabs { css }
-import server/scenarios
+import server/scenarios { TestClient, wait }
 import ./account { joined, signed_in }
+import ./finishes { open_studio }
+import ./inventory
 import ./main { play }
+import ./orders
 
 test "sizes are listed smallest first, and each only once" with scenarios, test_tabs {
   play(() => {
@@ -16,5 +19,56 @@ test "sizes are listed smallest first, and each only once" with scenarios, test_
     expect tab.texts(css(".size-chips li")) == ["9 × 12 cm", "30 × 40 cm"]
     tab.click("Stop offering 9 × 12 cm")
     expect joined("ann").send(Server.sizes.list()) == [PanelSize(30, 40)]
+  })
+}
+
+// The classic catalog offers these, and a form starts with the first selected.
+const small = PanelSize(18, 24)
+const medium = PanelSize(30, 40)
+
+// Adds a size that would come first or last, or removes one that's offered.
+fn change_the_sizes(admin: TestClient) {
+  size = each(PanelSize(9, 12), PanelSize(90, 120), small, medium)
+  if admin.send(Server.sizes.list()).has(size) {
+    admin.send(Server.sizes.remove(size))
+  } else {
+    admin.send(Server.sizes.add(size.short, size.long))
+  }
+
+  wait(3s)
+}
+
+test "however the sizes change, an order is for the one that was selected, or is refused"
+    with scenarios, test_tabs {
+  play(() => {
+    (admin, ann, size) = (open_studio(), joined("ann"), each(small, medium))
+    tab = ann.open_tab("/orders/new")
+    if size != small { tab.click(size.label()) }
+    tab.click("Verdaccio")
+    change_the_sizes(admin)
+    tab.click("Place order")
+
+    ordered = ann.send(Server.orders.list(true)).orders.map(it => it.size)
+    if admin.send(Server.sizes.list()).has(size) {
+      expect ordered == [size]
+    } else {
+      expect ordered.is_empty() and tab.is_visible("The studio no longer offers {size.label()}.")
+    }
+  })
+}
+
+test "however the sizes change, new panels are of the one that was selected"
+    with scenarios, test_tabs {
+  play(() => {
+    (admin, size) = (open_studio(), each(small, medium))
+    tab = admin.open_tab("/panels")
+    tab.click("Add panels")
+    if size != small { tab.click(size.label()) }
+    change_the_sizes(admin)
+    expect tab.texts(css(".size-picker label:has(:checked)")) is [label]
+      and label.starts_with(size.label())
+
+    tab.click("Add")
+    expect admin.send(Server.inventory.one(1)).summary.size == size
   })
 }
