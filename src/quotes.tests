@@ -47,9 +47,13 @@ test "a quote goes when someone else takes the panel" with scenarios, test_tabs 
 
 test "there's no order form until the studio offers something" with scenarios, test_tabs {
   play(() => {
-    expect joined("ann")
-      .open_tab("/orders/new")
-      .is_visible("The studio isn't offering any panels yet.")
+    tab = joined("ann").open_tab("/orders/new")
+    expect tab.is_visible("The studio isn't offering any panels yet.")
+
+    _ = open_studio()
+    scenarios.wait(3s)
+    for choice in ["30 × 40 cm", "Verdaccio"] { tab.click(choice) }
+    expect tab.is_visible("Verdaccio, 30 × 40 cm")
   })
 }
 
@@ -81,5 +85,17 @@ test "a new size in the catalog doesn't change the one that's being ordered"
     scenarios.wait(3s)
     tab.click("Place order")
     expect ann.send(Server.orders.list(true)).orders.map(it => it.size) == [PanelSize(18, 24)]
+  })
+}
+
+test "a reload brings back the size, the finish and the note" with scenarios, test_tabs {
+  play(() => {
+    _ = open_studio()
+    tab = joined("ann").open_tab("/orders/new")
+    for choice in ["50 × 70 cm", "Verdaccio"] { tab.click(choice) }
+    tab.type("Note for the assistant (optional)", "For my exam")
+    tab.reload()
+    tab.click("Place order")
+    expect tab.is_visible("Verdaccio, 50 × 70 cm") and tab.is_visible("For my exam")
   })
 }

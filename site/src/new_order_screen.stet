@@ -16,7 +16,9 @@ view NewOrderScreen(edit finish: Text = "") at "/orders/new" in Shell {
   live offered = await Server.sizes.list()
   live all_finishes = await Server.finishes.list()
   live quoted = await Server.quotes.list()
+  var default_size: PanelSize? = @offered.first()
   var picked_size: PanelSize? = none
+  live chosen_size = @picked_size else @default_size
   live chosen = @all_finishes.first_where(it => it.choice.id == @finish)
 
   // On a phone, the form that this brings up would be out of sight.
@@ -30,8 +32,12 @@ view NewOrderScreen(edit finish: Text = "") at "/orders/new" in Shell {
     <h1>"Order a panel"</h1>
     <p>"Choose a size and a finish, and you'll get the free panel that can be ready soonest."</p>
   </hgroup>
-  if (@picked_size else @offered.first()) is some(size) and not @all_finishes.is_empty() {
-    <SizePicker offered={@offered} chosen={size} on.pick={@picked_size = value}/>
+  if @offered.is_empty() or @all_finishes.is_empty() {
+    <p class="empty">"The studio isn't offering any panels yet."</p>
+    return
+  }
+  <SizePicker offered={@offered} chosen={@chosen_size} on.pick={@picked_size = value}/>
+  if @chosen_size is some(size) {
     <fieldset class="cards finish-options">
       <legend>"Finish"</legend>
       for listed in @all_finishes key listed.choice.id {
@@ -48,8 +54,6 @@ view NewOrderScreen(edit finish: Text = "") at "/orders/new" in Shell {
       }
     </fieldset>
     if @chosen is some(listed) { <OrderForm size={size} choice={listed.choice}/> }
-  } else {
-    <p class="empty">"The studio isn't offering any panels yet."</p>
   }
 }
 

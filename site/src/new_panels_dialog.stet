@@ -7,10 +7,11 @@ import ./layout { Field, FormButtons }
 import ./size_picker { SizePicker }
 
 pub view NewPanelsDialog(offered: [PanelSize], on.close) {
+  var default_size: PanelSize? = offered.first()
   var picked: PanelSize? = none
 
   <dialog.Dialog aria-label="Add bare panels" on.close={on.close()}>
-    if (@picked else offered.first()) is some(size) {
+    if (@picked else @default_size) is some(size) {
       // allow(unchecked-edit): The form only adds, and suggests a count of 1.
       <form
         on.submit={
