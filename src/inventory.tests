@@ -1,7 +1,7 @@
 import test_tabs { css }
 import server/scenarios
 import ./account { joined }
-import ./coats { add_panel, put_coat, seen_panel }
+import ./coats { add_panel, coat_names, put_coat, seen_panel }
 import ./finishes { open_studio }
 import ./main { play }
 import ./orders { order, stock_panel }
@@ -71,5 +71,18 @@ test "a wrong coat takes the order off a panel, which is then discarded" with sc
     tab.click("Discard panel")
     tab.click("Discard it")
     expect tab.is_visible("Discarded") and not tab.is_visible("Take back the last coat")
+  })
+}
+
+test "a coat that someone else has just recorded isn't followed by one that never went on"
+    with scenarios, test_tabs {
+  play(() => {
+    admin = open_studio()
+    tab = admin.open_tab("/panels/{add_panel(admin)}")
+    tab.type("Coat", "Glue size")
+    put_coat(admin, 1, "Glue size", on: "2027-02-27")
+    scenarios.wait(3s)
+    tab.click("Record coat")
+    expect coat_names(admin, 1) == ["Glue size"]
   })
 }
