@@ -1,7 +1,7 @@
 import test_tabs { css }
-import server/scenarios
+import server/scenarios { TestClient }
 import ./account { joined }
-import ./coats { add_panel, coat_names, put_coat, seen_panel }
+import ./coats { add_panel, coat_names, put_coat, seen_panel, take_back_coat }
 import ./finishes { open_studio }
 import ./main { play }
 import ./orders { order, stock_panel }
@@ -84,5 +84,38 @@ test "a coat that someone else has just recorded isn't followed by one that neve
     scenarios.wait(3s)
     tab.click("Record coat")
     expect coat_names(admin, 1) == ["Glue size"]
+  })
+}
+
+// What someone else may do to panel 1, which is glued and dry.
+type Meddling = dry_coat | wet_coat_taken_back | take_back | order
+
+fn meddle(admin: TestClient, meddling: Meddling) {
+  match meddling {
+    :dry_coat => put_coat(admin, 1, "Chalk ground", on: "2027-02-20")
+    :wet_coat_taken_back => {
+      put_coat(admin, 1, "Chalk ground")
+      scenarios.wait(3s)
+      take_back_coat(admin, 1)
+    }
+    :take_back => take_back_coat(admin, 1)
+    :order => _ = order(admin, "Oil primed")
+  }
+
+  scenarios.wait(3s)
+}
+
+test "whatever happens to a panel, a press records the coat that was chosen, or none"
+    with scenarios, test_tabs {
+  play(() => {
+    (admin, chosen) = (open_studio(), each("Chalk ground", "Linen"))
+    tab = admin.open_tab("/panels/{stock_panel(admin, ["Glue size"])}")
+    tab.type("Coat", chosen)
+    meddle(admin, each(Meddling.all))
+
+    before = coat_names(admin, 1)
+    tab.click("Record coat")
+    after = coat_names(admin, 1)
+    expect after == before or (before == ["Glue size"] and after == ["Glue size", chosen])
   })
 }
