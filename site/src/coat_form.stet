@@ -1,8 +1,9 @@
 // The form that records any coat on a dry panel, for today or an earlier day.
-import calls
+import calls { Seen }
 import ../../src/coats
 import ../../src/inventory { PanelDetails }
 import ../../src/kinds { Kind }
+import ../../src/panels { SeenPanel }
 import ./layout { Field }
 
 // The coats that would keep the panel on the way to its order's finish, or else to any finish.
@@ -14,13 +15,12 @@ fn expected_ids(details: PanelDetails) -> List<Text> {
   details.prospects.filter_map(prospect => prospect.next?.id)
 }
 
-pub view CoatForm(details: PanelDetails, all_kinds: [Kind]) {
-  live decision = calls.deciding_on(details.summary.seen)
+pub view CoatForm(details: PanelDetails, all_kinds: [Kind], seen: Seen<SeenPanel>) {
   live expected = expected_ids(details)
   var kind_id = expected_ids(details).first() else ""
   live is_astray = not @kind_id.is_empty() and not @expected.has(@kind_id)
 
-  <form class="card" on.submit={await Server.coats.record(@decision.seen, @kind_id, form)}>
+  <form class="card" on.submit={await Server.coats.record(seen, @kind_id, form)}>
     <h2>"Record a coat"</h2>
     <label>
       "Coat"

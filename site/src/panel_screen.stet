@@ -19,6 +19,9 @@ view PanelScreen(number: Int) at "/panels/{number}" in Shell {
   live panel = @details.summary
   live is_in_studio = @panel.use is :free | :reserved
 
+  // The coat form starts over when the coats change, so it couldn't notice that they had.
+  live decision = calls.deciding_on(@panel.seen)
+
   <title>"Panel {number}"</title>
   <header>
     <hgroup>
@@ -30,7 +33,7 @@ view PanelScreen(number: Int) at "/panels/{number}" in Shell {
     <Overview details={@details}/>
     <div class="stack">
       if @is_in_studio and @panel.wet_until is none {
-        <CoatForm key={@panel.seen.kind_ids.size} details={@details} all_kinds={@all_kinds}/>
+        <CoatForm key={@panel.seen.kind_ids.size} details={@details} all_kinds={@all_kinds} seen={@decision.seen}/>
       }
       <History details={@details}/>
     </div>
