@@ -104,3 +104,17 @@ test "a coat can be taken back on the day that it was recorded, and no later" wi
     expect coat_names(admin, number) == ["Glue size"]
   })
 }
+
+test "a late Undo doesn't take back a coat that has been corrected since" with scenarios {
+  play(() => {
+    admin = open_studio()
+    seen = Seen<List<SeenPanel>>.of([copy seen_panel(admin, add_panel(admin)).value])
+    recorded = admin.send(Server.coats.record_all(seen, kind_named(admin, "Glue size")))
+    take_back_coat(admin, 1)
+    put_coat(admin, 1, "Glue size", on: "2027-02-27")
+
+    expect admin.send(Server.coats.take_back(Seen.of(recorded))) fails e
+      and e.message.starts_with("Panel 1 has changed")
+    expect coat_names(admin, 1) == ["Glue size"]
+  })
+}
