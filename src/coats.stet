@@ -98,9 +98,14 @@ export mutation record_all(
 
 // Takes back each panel's last coat, which was recorded by mistake.
 export mutation take_back(_: Staff, edit db: State, edit tx: Tx, seen: Seen<List<SeenPanel>>) {
+  claim if succeeds {
+    every it in seen.value { lost_its_top_coat(old db, db, it) }
+  }
+
   today = calendar.today(tx.now)
   before = copy db
-  for as_seen in seen.value {
+  for done, as_seen in seen.value {
+    invariant every i in 0..done { lost_its_top_coat(before, db, seen.value[i]) }
     invariant if before.is_valid() { db.is_valid() }
     invariant every number: PanelNumber {
       db.panels.row(number)?.status == before.panels.row(number)?.status
@@ -116,6 +121,14 @@ export mutation take_back(_: Staff, edit db: State, edit tx: Tx, seen: Seen<List
   }
 
   reservations.match_waiting(edit db, today)
+}
+
+// The panel was as the assistant saw it, and only its last coat has gone.
+spec fn lost_its_top_coat(before: State, after: State, seen: SeenPanel) -> Bool {
+  before.panels.row(seen.number) is some(was)
+    and seen == panels.as_seen(seen.number, was)
+    and not was.coats.is_empty()
+    and after.panels.row(seen.number)?.coats == was.coats[..was.coats.size - 1]
 }
 
 fn new_coat(db: State, tx: Tx, kind_id: KindId, applied_on: Date) -> Coat {

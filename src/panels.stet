@@ -24,6 +24,11 @@ pub fn as_seen(number: PanelNumber, panel: Panel) -> SeenPanel {
   SeenPanel { number, kind_ids: panel.kind_ids(), order_id: panel.order_id() }
 }
 
+// If a panel looks as it did, it has the very same coats, with the same days and recorders.
+pub proof fn seen_coats_are_the_saved_ones(number: PanelNumber, was: Panel, now: Panel) {
+  claim if as_seen(number, was) == as_seen(number, now) { was.coats == now.coats }
+}
+
 // Returns the panel, unless it has changed since the assistant saw it.
 pub fn to_work_on(db: State, seen: SeenPanel) -> Panel {
   number = seen.number
