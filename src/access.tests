@@ -7,6 +7,7 @@ import ./coats { add_panel, kind_named, seen_panel, small }
 import ./finishes { finish_named, open_studio }
 import ./main { play }
 import ./orders { order }
+import ./panels { SeenPanel }
 import ./people { invited }
 
 // This fails if a user can see or change what's another's, or use what's only for staff. It finds
@@ -75,6 +76,8 @@ fn try_the_writes(student: TestClient, admin: TestClient) {
   _ = order(student, "Silverpoint")
   recording = Server.coats.record(seen_panel(admin, number), kind_named(admin, "Glue size"), none)
   expect student.send(recording) fails e and e.kind is :forbidden
+  batch = Seen<List<SeenPanel>>.of([copy seen_panel(admin, number).value])
+  expect student.send(Server.coats.take_back(batch)) fails e and e.kind is :forbidden
 }
 
 // List what a lower role may use after `except`, so that a route that's added later is refused too.

@@ -5,23 +5,22 @@ import server/backend { Staff, Tx }
 import ../share/panel_size { PanelSize }
 import ./calendar
 import ./ledger { OrderId }
-import ./recipes { KindId }
 import ./reservations
 import ./state { State }
-import ./stock { Panel, PanelNumber }
+import ./stock { Coat, Panel, PanelNumber }
 
 pub type BatchSize = Int where 1 <= it <= 50, "Add from 1 to 50 panels at a time."
 
 // What an assistant goes by when they work on a panel. If it has changed since, they're stopped,
-// so two people can't both record the same coat.
-pub data SeenPanel { number: PanelNumber, kind_ids: List<KindId>, order_id: OrderId? }
+// so two people can't both record the same coat, and nobody takes back one that they haven't seen.
+pub data SeenPanel { number: PanelNumber, coats: List<Coat>, order_id: OrderId? }
 
 pub fn find(db: State, number: PanelNumber) -> Panel {
   db.panels.get(number) else fail calls.not_found("There's no panel {number}.")
 }
 
 pub fn as_seen(number: PanelNumber, panel: Panel) -> SeenPanel {
-  SeenPanel { number, kind_ids: panel.kind_ids(), order_id: panel.order_id() }
+  SeenPanel { number, coats: panel.coats, order_id: panel.order_id() }
 }
 
 // If a panel looks as it did, it has the very same coats, with the same days and recorders.

@@ -26,8 +26,6 @@ pub data Panel {
   status: PanelStatus = :free,
 }
 
-pub fn Panel.kind_ids(self) -> List<KindId> { @coats.map(coat => copy coat.kind_id) }
-
 pub fn Panel.order_id(self) -> OrderId? {
   if @status is :reserved(id) | :collected(id) { id } else { none }
 }

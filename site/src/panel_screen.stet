@@ -33,7 +33,12 @@ view PanelScreen(number: Int) at "/panels/{number}" in Shell {
     <Overview details={@details}/>
     <div class="stack">
       if @is_in_studio and @panel.wet_until is none {
-        <CoatForm key={@panel.seen.kind_ids.size} details={@details} all_kinds={@all_kinds} seen={@decision.seen}/>
+        <CoatForm
+          key={@panel.seen.coats.size}
+          details={@details}
+          all_kinds={@all_kinds}
+          seen={@decision.seen}
+        />
       }
       <History details={@details}/>
     </div>

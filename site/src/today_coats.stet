@@ -71,7 +71,7 @@ view JobRow(job: Job, kind: Kind, today: Date) {
         " · {@order.size.label()}"
       </span>
       <small class="purpose">
-        "Coat {job.panel.kind_ids.size + 1} of {@order.layers.size} · {@order.finish_name} for {@order.student}"
+        "Coat {job.panel.coats.size + 1} of {@order.layers.size} · {@order.finish_name} for {@order.student}"
       </small>
       if @order.needed_by is not none { <small><NeededBy order={@order} today={today}/></small> }
       if not job.note.is_blank() { <small class="note">"“{job.note}”"</small> }
