@@ -2,6 +2,7 @@ import calls { Edit }
 import test_tabs { css }
 import server/scenarios
 import ./account { signed_in }
+import ./finishes { open_studio }
 import ./main { play }
 
 test "an assistant adds a coat, and then changes its drying days" with scenarios, test_tabs {
@@ -39,5 +40,13 @@ test "two coats can't have the same name, however it's typed" with scenarios {
     expect admin.send(Server.kinds.add(same)) fails e and e.message == refusal
     expect admin.send(Server.kinds.update(chalk_id, Edit.of(chalk, same))) fails e
       and e.message == refusal
+  })
+}
+
+test "a second space doesn't make a new name" with scenarios {
+  play(() => {
+    twin = KindDetails { name: "Glue  size", drying_days: 1, tone: :amber }
+    expect open_studio().send(Server.kinds.add(twin)) fails e
+      and e.message == "There's already a coat with that name."
   })
 }
