@@ -1,7 +1,6 @@
 // The finishes that students can order. An order keeps its own copy of the recipe, so nothing here
 // affects one that has been placed.
 import calls { Edit, Seen }
-import unicode
 import server/backend { Staff, Tx, User }
 import ./kinds { Kind }
 import ./recipes { Description, Finish, Name, Recipe }
@@ -66,9 +65,9 @@ export mutation remove(_: Staff, edit db: State, seen: Seen<FinishChoice>) {
 fn save(edit db: State, id: Str, finish: FinishDetails) {
   for kind_id in finish.recipe { _ = kinds.find(db, kind_id) }
 
-  name_key = unicode.name_key(finish.name)
+  name_key = recipes.name_key(finish.name)
   for row in db.finishes.all() {
-    if row.key() != id and unicode.name_key(row.value().name) == name_key {
+    if row.key() != id and recipes.name_key(row.value().name) == name_key {
       fail calls.invalid("There's already a finish with that name.", field: "name")
     }
   }

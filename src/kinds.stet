@@ -1,7 +1,6 @@
 // The kinds of coat that the studio puts on panels, such as glue or chalk ground.
 import calls { Edit }
 import fields
-import unicode
 import server/backend { Staff, Tx }
 import ../share/tone { Tone }
 import ./recipes { CoatKind, DryingDays, KindId, Name }
@@ -48,9 +47,9 @@ export mutation update(
 
 // Two coats with one name would look alike to people, and yet never match.
 fn save(edit db: State, id: Str, details: KindDetails) {
-  name_key = unicode.name_key(details.name)
+  name_key = recipes.name_key(details.name)
   for row in db.kinds.all() {
-    if row.key() != id and unicode.name_key(row.value().name) == name_key {
+    if row.key() != id and recipes.name_key(row.value().name) == name_key {
       fail calls.invalid("There's already a coat with that name.", field: "name")
     }
   }
