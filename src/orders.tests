@@ -166,3 +166,23 @@ test "the order of a discarded panel gets another, or waits for one" with scenar
     expect ann.send(Server.orders.one(id)).summary.standing is :waiting
   })
 }
+
+test "a student can't pile up open orders, though an assistant can order for a class"
+    with scenarios {
+  set_time_limit(2m)
+  play(() => {
+    (admin, ann, bo) = (open_studio(), joined("ann"), joined("bo"))
+    number = stock_panel(admin, ["Glue size", "Chalk ground", "Bone ash"])
+    anns = List.filled_by(100, _ => order(ann, "Silverpoint"))
+    refusal = "You already have 100 open orders. Collect or cancel one first."
+    expect order(ann, "Silverpoint") fails e and e.message == refusal
+
+    _ = order(bo, "Silverpoint")
+    for _ in 0..101 { _ = order(admin, "Silverpoint") }
+
+    admin.send(Server.orders.hand_over(anns[0], number))
+    ann.send(Server.orders.cancel(anns[1]))
+    for _ in 0..2 { _ = order(ann, "Silverpoint") }
+    expect order(ann, "Silverpoint") fails e and e.message == refusal
+  })
+}
