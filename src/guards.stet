@@ -45,6 +45,15 @@ pub fn who_changes_what(before: State, after: State, edit tx: Tx) {
   }
 }
 
+pub fn limits(before: State, after: State, edit tx: Tx) {
+  within_limit = tx.role >= Role.assistant.rank() or rules.has_few_orders(before, after, tx.user_id)
+  tx.guard_rule("a student has a limited number of open orders", within_limit)
+
+  if not tx.skips_proof {
+    proved require if before.is_valid() { within_limit }
+  }
+}
+
 pub fn coats(before: State, after: State, edit tx: Tx) {
   today = calendar.today(tx.now)
 

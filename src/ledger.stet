@@ -37,11 +37,19 @@ pub fn Order.closed_on(self) -> Date? {
   if @status is :collected(_, day) | :canceled(day) { day } else { none }
 }
 
-pub data OrderIndexes { student: store.Index<Text>, is_open: store.Index<Bool> }
+// Every change goes through the open orders, so a student who had no limit could slow them all.
+pub const max_open_orders = 100
+
+pub data OrderIndexes {
+  student: store.Index<Text>,
+  is_open: store.Index<Bool>,
+  open_for: store.Index<Text>,  // by student
+}
 
 pub OrderIndexes is store.Indexes<OrderId, Order> {
   fn add_keys(edit self, _id: OrderId, order: Order) {
     @student.add(order.student_id)
     @is_open.add(order.is_open())
+    if order.is_open() { @open_for.add(order.student_id) }
   }
 }

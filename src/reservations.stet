@@ -56,6 +56,7 @@ pub fn match_waiting(edit db: State, today: Date) {
   claim if (old db).is_valid() { db.is_valid() }
   claim turns.all_had_their_turn(old db, db, today)
   claim turns.nobody_waits_needlessly(db)
+  claim has_as_many_open(old db, db)
 
   queue = db.orders.all_with_key(it => it.is_open, true).keys()
   prove every i in 0..queue.size {
@@ -64,6 +65,7 @@ pub fn match_waiting(edit db: State, today: Date) {
 
   for done, id in queue {
     invariant only_matches(old db, db)
+    invariant has_as_many_open(old db, db)
     invariant every i in 0..done { turns.had_its_turn(old db, db, queue[i], today) }
     invariant every i in done..queue.size {
       identical(db.orders.row(queue[i]), (old db).orders.row(queue[i]))
@@ -90,6 +92,7 @@ fn match_order(edit db: State, id: OrderId, today: Date) {
   }
 
   claim turns.had_its_turn(old db, db, id, today)
+  claim has_as_many_open(old db, db)
 
   var order = db.orders.get(id) else return
   if order.status is not :waiting { return }
@@ -120,6 +123,13 @@ spec fn only_matches(before: State, after: State) -> Bool {
           and now.status is :matched(_)
           and identical(now, Order { ..was, status: now.status }))
     }
+}
+
+spec fn has_as_many_open(before: State, after: State) -> Bool {
+  every student_id: Text {
+    after.orders.rows_with(it => it.open_for, student_id).size()
+      == before.orders.rows_with(it => it.open_for, student_id).size()
+  }
 }
 
 // Frees the panel, and leaves its order waiting, if it has one.

@@ -2,7 +2,7 @@
 // they check, so that one slip can't change both. Most are about one row, as it `was` before a
 // change and as it is `now`, either of which is none if the row isn't there.
 import time { Date }
-import ./ledger { Order, OrderId }
+import ./ledger { Order, OrderId, max_open_orders }
 import ./state { State }
 import ./stock { Coat, Panel, PanelNumber }
 import ./terms
@@ -237,4 +237,10 @@ pub fn may_student_change_order(student_id: Str, was: Order?, now: Order?) -> Bo
   order = now else return false
   if order.student_id == student_id { return order.status is not :collected(_, _) }
   was?.status == :waiting and order.status is :matched(_)
+}
+
+// Someone who is already over the limit, as a former assistant may be, can still cancel.
+pub fn has_few_orders(before: State, after: State, student_id: Text) -> Bool {
+  had = before.orders.count_by(it => it.open_for, student_id)
+  after.orders.count_by(it => it.open_for, student_id) <= max(had, max_open_orders)
 }

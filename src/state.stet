@@ -53,6 +53,7 @@ pub State is saved_state.Stored {
   // nothing is saved.
   fn rules(before: State, after: State, edit tx: saved_state.Tx) {
     guards.who_changes_what(before, after, edit tx)
+    guards.limits(before, after, edit tx)
     guards.coats(before, after, edit tx)
     guards.endings(before, after, edit tx)
     guards.matches(before, after, edit tx)

@@ -116,6 +116,19 @@ test "a student only places and cancels their own orders" {
     == "a note stays as its student wrote it"
 }
 
+test "a student has a limited number of open orders" {
+  // No panel is of this size, so these all wait. Ann also has the order in `studio`.
+  waiting = Order { ..gesso_for("ann", :waiting), size: PanelSize(1, 1) }
+  rule = "a student has a limited number of open orders"
+  for (count, broken) in [(99, ""), (100, rule), (150, rule)] {
+    var busy = studio()
+    for i in 1..count { busy.orders.put("w{i}", waiting) }
+    expect broken_rule(by: "ann", before: busy, db => db.orders.put("new", waiting)) == broken
+    expect broken_rule(by: "ann", before: busy, db => db.cancel_anns()) == ""
+    expect broken_rule(before: busy, db => db.orders.put("new", waiting)) == ""
+  }
+}
+
 test "no coat is recorded before the last has dried" {
   rule = "no coat is recorded before the last has dried"
   expect broken_rule(db => db.add_coat(1, coat("chalk", 10))) == ""
