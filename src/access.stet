@@ -3,11 +3,15 @@
 import calls
 import server/backend { User }
 import server/private_rows
-import ./ledger { Order, OrderId }
+import ./ledger { Order, OrderId, max_open_orders }
 import ./roles { Role }
 import ./state { State }
 
 pub fn is_assistant(user: User) -> Bool { user.role >= Role.assistant.rank() }
+
+pub fn may_place_order(db: State, user: User) -> Bool {
+  is_assistant(user) or db.orders.count_by(it => it.open_for, user.id) < max_open_orders
+}
 
 // Whoever may see an order may cancel it. Anyone else can't tell that it exists.
 pub fn find_order(db: State, user: User, id: OrderId) -> Order {

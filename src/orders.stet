@@ -7,7 +7,7 @@ import ../share/panel_size { PanelSize }
 import ./access
 import ./calendar
 import ./finishes { FinishChoice }
-import ./ledger { Note, Order, OrderId }
+import ./ledger { Note, Order, OrderId, max_open_orders }
 import ./progress { OrderSummary }
 import ./reservations
 import ./roles { Role }
@@ -43,6 +43,12 @@ export mutation place(
 
   if needed_by is some(day) and day < today {
     fail calls.invalid("That day has already passed.", field: "needed_by")
+  }
+
+  if not access.may_place_order(db, user) {
+    fail calls.invalid(
+      "You already have {max_open_orders} open orders. Collect or cancel one first."
+    )
   }
 
   id = tx.new_id()

@@ -26,6 +26,22 @@ test "of three students who order at once, two get a panel each and one waits" w
   })
 }
 
+test "of three orders that a student sends at once, only one takes their last place"
+    with scenarios {
+  set_time_limit(2m)
+  play(() => {
+    (admin, ann) = (open_studio(), joined("ann"))
+    placing = Server.orders.place(small, Seen.of(finish_named(admin, "Verdaccio")), none, "")
+    for _ in 0..99 { _ = ann.send(placing) }
+    simulate(only: [], () => {
+      replies = tasks.map([1, 2, 3], _ => ann.post_call(placing))
+      expect replies.count(reply => reply.contains("You already have 100 open orders.")) == 2
+    })
+
+    expect ann.send(Server.orders.list(true)).orders.size == 100
+  })
+}
+
 test "if two assistants record a coat at once, it's only saved once" with scenarios {
   play(() => {
     (admin, (ada, _)) = (open_studio(), invited("ada", :assistant))
