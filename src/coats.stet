@@ -83,10 +83,20 @@ export mutation record_all(
   seen: Seen<List<SeenPanel>>,
   kind_id: KindId,
 ) -> List<SeenPanel> {
+  claim if succeeds {
+    every it in seen.value {
+      gained_a_coat(old db, db, it, kind_id, calendar.today(tx.now))
+    }
+  }
+
   coat = new_coat(db, tx, kind_id, calendar.today(tx.now))
   before = copy db
   var recorded = List<SeenPanel>()
-  for as_seen in seen.value {
+  for done, as_seen in seen.value {
+    invariant every i in 0..done {
+      gained_a_coat(before, db, seen.value[i], kind_id, coat.applied_on)
+    }
+
     panel = with_coat(before, as_seen, coat)
     if not fits_its_order(before, panel) { fail not_called_for(as_seen.number) }
     recorded.push(panels.as_seen(as_seen.number, panel))
@@ -94,6 +104,22 @@ export mutation record_all(
   }
 
   recorded
+}
+
+// The panel was as the assistant saw it, and has one more coat, of this kind and day.
+spec fn gained_a_coat(
+  before: State,
+  after: State,
+  seen: SeenPanel,
+  kind_id: KindId,
+  day: Date,
+) -> Bool {
+  before.panels.row(seen.number) is some(was)
+    and seen == panels.as_seen(seen.number, was)
+    and after.panels.row(seen.number) is some(now)
+    and now.coats.size == was.coats.size + 1
+    and now.coats[was.coats.size].kind_id == kind_id
+    and now.coats[was.coats.size].applied_on == day
 }
 
 // Takes back each panel's last coat, which was recorded by mistake.

@@ -99,6 +99,10 @@ export mutation hand_over(_: Staff, edit db: State, edit tx: Tx, id: OrderId, nu
         and terms.wet_days(its_panel, calendar.today(tx.now)) == 0)
   }
 
+  claim if succeeds {
+    db.orders.row(id)?.status == :collected(number, calendar.today(tx.now))
+  }
+
   today = calendar.today(tx.now)
   var order = db.orders.get(id) else fail calls.not_found("There's no such order.")
   match order.status {
