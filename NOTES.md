@@ -7,11 +7,25 @@ Each has the answer that the app gives today.
   finish as in another. That lets a half-made panel serve any finish that begins the same way. For a
   longer cure, add another kind of coat.
 - **Is a drying day a calendar day or 24 hours?** A calendar day in Florence. A coat with two drying
-  days that goes on at any time on Monday is dry on Wednesday.
+  days that goes on at any time on Monday is dry on Wednesday. So a one-day coat that goes on at 23:59
+  can be covered two minutes later. The alternative is to record times, and count hours.
 - **"Fewest coats and drying days left", or "ready soonest"?** Soonest. Of panels that would be ready
   on the same day, the one with the fewest coats left wins, and then the one with the lowest number.
 - **What if no free panel fits an order?** The order waits, and gets the first panel that does.
-- **Should an order move if a panel that's further along comes free?** It doesn't. It keeps its panel.
+- **Should an order move if a panel that's further along comes free?** It doesn't. It keeps its panel,
+  even a bare one. Nor does it move back if the wrong coat that cost it a panel is taken back. The
+  alternative is to match again, at least until the order's own work has begun.
+- **How many panels may one student hold?** Up to 100 open orders, which is only to keep the server
+  quick. So one student can reserve every free panel. `max_open_orders` in src/ledger.stet lowers it.
+- **Should a panel that comes in partly prepared be matched before its coats are recorded?** It is, as
+  bare wood, and an order that its real coats don't suit then has to be taken off it. The alternative
+  is to enter its coats as it's added.
+- **May a coat be renamed once it's in use?** Yes, and every panel and order that has it shows the new
+  name, even if that's another material. The alternative is to keep the old name on those.
+- **Can a mistake be corrected after the day it was recorded?** No. The panel can only be discarded
+  and added again. The alternative is to let an admin take back an older coat.
+- **Should a disabled student's orders keep their places?** They do, and get panels ahead of later
+  orders, until an assistant cancels them. The alternative is to cancel them with the account.
 - **Who may have an account?** Only people whom the studio invites, since any account can reserve
   panels. share/joining.stet changes that.
 
@@ -44,6 +58,7 @@ Each has the answer that the app gives today.
 10. Today's bench lists exactly the panels that can take their next coat. That's each dry ordered
     panel that lacks a coat, and each dry free panel that a coat would take further toward a finish
     in the catalog. Every wet panel in the studio is on the drying rack instead.
+11. A student can't place an order while they have 100 open. Assistants have no limit.
 
 ## Other rules that a user would notice
 - A size has no direction, so 30 × 40 cm and 40 × 30 cm are the same.
@@ -58,6 +73,10 @@ Each has the answer that the app gives today.
   that's discarded.
 - Changing a coat's drying days affects only the coats that are recorded afterward. Changing or
   removing a finish or a size doesn't affect the orders that have been placed.
-- Two coats can't share a name, and nor can two finishes.
+- Recording a coat, taking one back or discarding a panel is stopped once if someone else has changed
+  the panel's coats or its order since it was shown. But Today's lists move a panel to its next coat
+  as soon as it can take one, and the button there records the coat that it's listed under.
+- A form keeps its selected size when the catalog's sizes change.
+- Two coats can't share a name, and nor can two finishes. Capitals, extra spaces and invisible
+  characters don't make a name different.
 - A kind of coat can be changed but not removed, since panels carry it.
-- Disabling a student leaves their orders open, for an assistant to cancel.

@@ -35,6 +35,7 @@ is saved.
 - What was ordered never changes, nor does a closed order or a panel that has left the studio.
 - A student can't change the catalog, add a panel, record a coat or hand a panel over, and can't
   place or cancel an order for someone else.
+- A student can't take themselves past 100 open orders.
 
 ### Of single calls
 - **Ready dates.** A panel's days left are its wet coat's, plus the catalog's for each coat to come.
@@ -48,8 +49,10 @@ is saved.
   finish, with exactly those coats. The drying rack has exactly the studio's wet panels.
 - **Good requests are accepted.** Recording one coat, canceling an order and handing one over are
   refused only for the reasons in NOTES.md, or if they name something that's missing or has changed.
-  The coat that's saved has the kind and day that were asked for, and a new order has the caller,
-  the size and the finish's recipe.
+- **What's saved.** A coat has the kind and day that were asked for, on each panel of a batch too. A
+  take-back removes just the last coat of each panel. Those panels had exactly the coats that the call
+  said it had seen. A new order has the caller, the size and the finish's recipe, and a hand-over or a
+  cancellation closes its order.
 - **Privacy.** What a student gets from looking up an order, listing orders or asking for quotes
   doesn't depend on anyone else's note, even in a refusal. A look-up or a quote doesn't depend on
   anyone else's order either, apart from its having taken a panel, and the list has only their own.
@@ -59,6 +62,8 @@ is saved.
 - They trust Stet's store, and say nothing of a call that panics, which saves nothing.
 - They take today's date from `calendar.today`, and "older" from the order of the store's ids. Both
   are only tested.
+- They know a coat by its kind's id, so renaming a kind changes what its panels and orders show. And
+  "dry" goes by calendar days, from the day that the assistant gave.
 - A release tests the rows that it starts with for three rules: the panel fits, one order to a
   panel, and no needless wait. The other rules are about changes, so they don't cover older rows.
 - The privacy proofs cover the three queries in src/privacy.stet, and not mutations or timing.
@@ -73,8 +78,12 @@ is saved.
   finishes that it names, and that nothing is listed twice.
 - Scenes test what each screen shows, when an order is accepted or late, the catalog, accounts and
   roles, people acting at once, screens that are out of date, a lost reply and a power failure.
+- Open forms are tried against each change that someone else can make to the sizes or to a panel's
+  coats, and the catalog against names that only look different.
 - Two tests look for any reply, to any call, that tells a student who else ordered, or what they
   wrote. A student can tell that someone has taken a panel, since the quoted dates change.
+
+Past orders and panels are never removed, and their lists are sent whole, at about 300 bytes an order.
 
 ## Finding your way
 
