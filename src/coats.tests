@@ -2,8 +2,10 @@ import calls { Seen }
 import time
 import server/scenarios { TestClient, day, move_clock }
 import ../share/panel_size { PanelSize }
+import ./account { joined }
 import ./finishes { open_studio }
 import ./main { play }
+import ./orders { order, stock_panel }
 import ./inventory
 
 pub const small = PanelSize(18, 24)
@@ -116,5 +118,40 @@ test "a late Undo doesn't take back a coat that has been corrected since" with s
     expect admin.send(Server.coats.take_back(Seen.of(recorded))) fails e
       and e.message.starts_with("Panel 1 has changed")
     expect coat_names(admin, 1) == ["Glue size"]
+  })
+}
+
+// ## Taking back a coat that cost an order its panel
+
+// Records a coat that the panel's order doesn't call for, and confirms it.
+pub fn put_wrong_coat(staff: TestClient, number: Int, name: Str) {
+  staff.send(Server.coats.record(seen_panel(staff, number), kind_named(staff, name), none, true))
+}
+
+// What the student is told of their order.
+pub fn promise(student: TestClient, id: Str) -> Text {
+  summary = student.send(Server.orders.one(id)).summary
+  (some(number), some(ready_on)) = (summary.panel, summary.ready_on) else return "no panel"
+  "panel {number} for {ready_on}"
+}
+
+pub fn is_free(staff: TestClient, number: Int) -> Bool {
+  staff.send(Server.inventory.one(number)).summary.use is :free
+}
+
+const gesso: List<Str> = ["Glue size", "Chalk ground", "Chalk ground"]
+
+test "an order gets its panel back when the wrong coat is taken back" with scenarios {
+  play(() => {
+    (admin, ann) = (open_studio(), joined("ann"))
+    _ = (stock_panel(admin, gesso), add_panel(admin))
+    id = order(ann, "Verdaccio")
+    expect promise(ann, id) == "panel 1 for 2027-03-04"
+    put_wrong_coat(admin, 1, "Umber tint")
+    expect promise(ann, id) == "panel 2 for 2027-03-09"
+
+    take_back_coat(admin, 1)
+    expect promise(ann, id) == "panel 1 for 2027-03-04"
+    expect is_free(admin, 2)
   })
 }
