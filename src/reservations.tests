@@ -28,7 +28,7 @@ const first_finishes: List<ModelFinish> = [
   ModelFinish { name: "Washed", coats: ["Glue", "Wash", "Wash"] },
 ]
 
-data ModelCoat { name: Text, on: Date, dry_on: Date, recorded_on: Date }
+data ModelCoat { name: Text, on: Date, dry_on: Date, recorded_on: Date, victim: Text? = none }
 
 data ModelPanel {
   size: PanelSize,
@@ -113,6 +113,39 @@ fn Model.match_all(edit self) {
   }
 }
 
+// Rehearses the queue, oldest first. Returns the first of these orders that would find a sooner
+// panel than its own when its turn came.
+fn Model.first_to_leave(self, victims: [Text]) -> Int? {
+  var rehearsal = copy self
+  for at, it in @orders {
+    (days, _, best) = rehearsal.best(it.size, it.coats) else continue
+    if it.panel is some(own) {
+      if victims.has(it.id) and days < @days_to_finish(@panels[own - 1], it.coats) { return at }
+    } else {
+      rehearsal.orders[at].panel = best
+    }
+  }
+
+  none
+}
+
+// Each order that would do better gives up its panel, and is then matched with those that wait.
+fn Model.choose_again(edit self, victims: [Text]) {
+  var left = List<Int>()
+  while @first_to_leave(victims) is some(at) {
+    left.push(@orders[at].panel.take() else panic("it has one"))
+  }
+
+  if @orders.any(it => victims.has(it.id) and it.panel is not none) {
+    @seen_cases.add("an order that stays")
+  }
+
+  if not left.is_empty() { @seen_cases.add("an order that moves") }
+  if left.size > 1 { @seen_cases.add("two orders that move at once") }
+  @match_all()
+  if left.any(it => not @is_free(it)) { @seen_cases.add("a panel that's passed on") }
+}
+
 fn Model.can_coat(self, number: Int, on: Date) -> Bool {
   panel = @panels[number - 1]
   not panel.is_gone and panel.added_on <= on <= @today and panel.is_dry(on)
@@ -186,12 +219,14 @@ fn Model.try_coat(edit self, admin: TestClient, number: Int, name: Str, on: Date
   if on < @today { @seen_cases.add("a late coat") }
   if @panels[number - 1].coats.last()?.on == on { @seen_cases.add("two coats in a day") }
 
-  coat = @new_coat(name, on)
-  @panels[number - 1].coats.push(coat)
+  var coat = @new_coat(name, on)
   if is_wrong and @order_on(number) is some(at) {
+    coat.victim = @orders[at].id
     @orders[at].panel = none
     @seen_cases.add("a wrong coat")
   }
+
+  @panels[number - 1].coats.push(coat)
 }
 
 fn Model.try_batch(edit self, admin: TestClient, numbers: [Int], name: Str) {
@@ -214,7 +249,12 @@ fn Model.try_take_back(edit self, admin: TestClient, numbers: [Int]) {
   )
   if is_refused { return }
   if numbers.size > 1 { @seen_cases.add("a batch taken back") }
-  for number in numbers { _ = @panels[number - 1].coats.pop() }
+  var victims = List<Text>()
+  for number in numbers {
+    if @panels[number - 1].coats.pop()?.victim is some(id) { victims.push(id) }
+  }
+
+  @choose_again(victims)
 }
 
 fn Model.try_hand_over(edit self, admin: TestClient, number: Int) {
@@ -299,6 +339,35 @@ fn Model.take_random_step(edit self, admin: TestClient, student: TestClient, edi
     36..=37 => @try_batch(admin, due, next)
     38..=39 => @try_coat(admin, furthest, @next_coat(furthest, finish) else next, @today, false)
     else => @try_coat(admin, number, next, @today, false)
+  }
+}
+
+// One day's work on a few panels of one size, with many wrong coats, so that orders are often
+// displaced, and compete for the panels that come back.
+fn Model.take_careless_step(
+  edit self,
+  admin: TestClient,
+  student: TestClient,
+  edit rng: random.Rng,
+) {
+  (size, finish) = (both_sizes[0], copy @finishes[rng.below(3)])
+  var numbers = List.filled_by(@panels.size, at => at + 1).filter(it => not @panels[it - 1].is_gone)
+  if numbers.size < 6 { return @add_panels(admin, size, 1, @in_days(-20)) }
+
+  rng.shuffle(edit numbers)
+  number = numbers[0]
+  dry_on = @panels[number - 1].coats.last()?.dry_on else @in_days(-20)
+  spoiled = numbers.filter(it => @panels[it - 1].coats.last()?.victim is not none)
+  ordered = numbers.first_where(it => @order_on(it) is not none) else number
+  match rng.below(20) {
+    0..=2 if @orders.size < 5 => @place(student, size, finish)
+    0 => student.send(Server.orders.cancel(@orders.remove(rng.below(@orders.size)).id))
+    1 => @discard(admin, number)
+    2..=7 => @try_coat(admin, ordered, coat_names[rng.below(4)], @today, true)
+    8..=9 if not spoiled.is_empty() => @try_take_back(admin, spoiled[..1])
+    10 if not spoiled.is_empty() => @try_take_back(admin, spoiled)
+    11 => @try_take_back(admin, [number])
+    else => @try_coat(admin, number, @next_coat(number, finish) else "Wash", dry_on, false)
   }
 }
 
@@ -411,7 +480,7 @@ fn Model.compare_quotes(self, admin: TestClient) {
   expect quoted.map(it => (it.size, copy it.finish_id, it.ready_on, it.coats_left)) == expected
 }
 
-fn play_weeks(seed: Int, steps: Int) -> Set<Text> {
+fn play_weeks(seed: Int, steps: Int, is_careless: Bool = false) -> Set<Text> {
   var rng = random.new(seed), seen_cases = Set<Text>()
   play(() => {
     var admin = signed_in("admin"), ann = joined("ann"), model = start_studio(admin)
@@ -422,7 +491,12 @@ fn play_weeks(seed: Int, steps: Int) -> Set<Text> {
         ann = signed_in("ann")
       }
 
-      model.take_random_step(admin, ann, edit rng)
+      if is_careless {
+        model.take_careless_step(admin, ann, edit rng)
+      } else {
+        model.take_random_step(admin, ann, edit rng)
+      }
+
       model.match_all()
       model.compare(admin)
     }
@@ -442,7 +516,7 @@ test "matches, quotes, ready days and the day's bench agree with a plain model" 
   }
 
   // The weeks have to meet all of these, or they show less than they seem to.
-  expect seen_cases.keys().sorted() == [
+  expect missing(seen_cases, [
     "a batch",
     "a batch taken back",
     "a hand-over",
@@ -455,10 +529,29 @@ test "matches, quotes, ready days and the day's bench agree with a plain model" 
     "new drying days for a wet coat",
     "two coats in a day",
     "two orders for one panel",
-  ]
+  ]) == []
+}
+
+fn missing(seen_cases: Set<Text>, cases: List<Text>) -> List<Text> {
+  cases.filter(it => not seen_cases.has(it))
+}
+
+test "so do days on which many wrong coats are recorded and taken back" with scenarios {
+  set_time_limit(2m)
+  var seen_cases = Set<Text>()
+  for seed in 1..=6 {
+    for case in play_weeks(seed, 250, is_careless: true) { seen_cases.add(case) }
+  }
+
+  expect missing(seen_cases, [
+    "a panel that's passed on",
+    "an order that moves",
+    "an order that stays",
+    "two orders that move at once",
+  ]) == []
 }
 
 test "so do the first days of any other studio" (seed: u32) with scenarios {
   set_time_limit(2m)
-  _ = play_weeks(seed, 60)
+  _ = play_weeks(seed, 60, is_careless: each(false, true))
 }
