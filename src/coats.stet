@@ -42,10 +42,11 @@ export mutation record(
 
   today = calendar.today(tx.now)
   number = seen.value.number
-  panel = with_coat(db, seen.value, new_coat(db, tx, kind_id, applied_on else today))
+  var panel = with_coat(db, seen.value, new_coat(db, tx, kind_id, applied_on else today))
   if fits_its_order(db, panel) { return db.panels.put(number, panel) }
   if not releases_order { fail not_called_for(number) }
 
+  panel.coats[panel.coats.size - 1].displaced = panel.order_id()
   reservations.release(edit db, number)
   db.panels.put(number, Panel { ..panel, status: :free })
   reservations.match_waiting(edit db, today)

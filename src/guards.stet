@@ -81,6 +81,16 @@ pub fn coats(before: State, after: State, edit tx: Tx) {
   kept_truth =
     tx.keeps_rule("a coat is saved with its kind's days, today and its recorder", truthful)
   proved require kept_truth
+
+  names_order = after.panels.all_changes(
+    before.panels,
+    (_, was, now) => rules.coat_names_whom_it_displaced(before, was, now),
+  )
+  tx.guard_rule("a coat is saved with the order that it displaced", names_order)
+
+  if not tx.skips_proof {
+    proved require if before.is_valid() { names_order }
+  }
 }
 
 pub fn endings(before: State, after: State, edit tx: Tx) {

@@ -41,6 +41,21 @@ pub fn coat_is_truthful(db: State, was: Panel?, now: Panel?, user_id: Str, today
     and added.recorded_by == user_id
 }
 
+// A new coat names the order that no longer fits the panel and has lost it, and no other.
+pub fn coat_names_whom_it_displaced(db: State, was: Panel?, now: Panel?) -> Bool {
+  after = now else return true
+  is_spoiled = was?.order_id() is some(id)
+    and after.order_id() != id
+    and db.orders.get(id) is some(order)
+    and not fits(after, order)
+  displaced = if is_spoiled { was?.order_id() } else { none }
+  new_coats(was, after).all(coat => coat.displaced == displaced)
+}
+
+fn new_coats(was: Panel?, now: Panel) -> [Coat] {
+  now.coats[min(was?.coats.size else 0, now.coats.size)..]
+}
+
 fn is_dry(coats: [Coat], day: Date) -> Bool {
   top = coats.last() else return true
   day.day_number() - top.applied_on.day_number() >= top.drying_days

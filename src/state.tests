@@ -158,6 +158,26 @@ test "a coat is saved with its kind's days, today and its recorder" {
   }) == rule
 }
 
+test "a coat is saved with the order that it displaced" {
+  rule = "a coat is saved with the order that it displaced"
+  wrong = coat("glue", 10)
+  for (added, broken) in [
+    (Coat { ..wrong, displaced: "a" }, ""),
+    (Coat { ..wrong, displaced: "b" }, rule),
+    (copy wrong, rule),
+  ] {
+    expect broken_rule(db => {
+      db.add_coat(1, added)
+      db.set_panel(1, :free)
+      db.place("ann", 4, id: "a")
+    }) == broken
+  }
+
+  // Ann's order calls for this coat, and panel 3 has no order.
+  expect broken_rule(db => db.add_coat(each(1, 3), Coat { ..coat("chalk", 10), displaced: "a" }))
+    == rule
+}
+
 test "a recorded coat is never changed" {
   rule = "a recorded coat is never changed"
   expect broken_rule(db => db.panels.put(4, panel([]))) == ""
@@ -249,10 +269,11 @@ test "an order keeps its panel unless that's spoiled" {
   // Panel 5 is further along than Ann's.
   var stocked = studio()
   stocked.panels.put(5, panel([coat("glue", 2), coat("chalk", 4)]))
+  wrong = Coat { ..coat("glue", 10), displaced: "a" }
   for (status, coats, broken) in [
     (PanelStatus.free, [coat("glue", 8)][..], "an order keeps its panel unless that's spoiled"),
     (PanelStatus.discarded, [coat("glue", 8)][..], ""),
-    (PanelStatus.free, [coat("glue", 8), coat("glue", 10)][..], ""),
+    (PanelStatus.free, [coat("glue", 8), wrong][..], ""),
   ] {
     expect broken_rule(before: stocked, db => {
       db.panels.put(1, panel(coats, status))

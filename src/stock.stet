@@ -15,6 +15,7 @@ pub data Coat {
   drying_days: DryingDays,
   recorded_on: Date,
   recorded_by: Text,
+  displaced: OrderId? = none,  // the order that lost the panel because of this coat
 }
 
 pub type PanelStatus = free | reserved(OrderId) | collected(OrderId) | discarded
