@@ -139,10 +139,17 @@ pub fn matches(before: State, after: State, edit tx: Tx) {
     after.orders.all_changes(before.orders, (_, was, now) => rules.keeps_its_panel(after, was, now))
   tx.guard_rule("an order keeps its panel unless that's spoiled", stays)
 
+  chose_again = after.panels.all_changes(
+    before.panels,
+    (_, was, now) => rules.displaced_order_chose_again(before, after, was, now, today),
+  )
+  tx.guard_rule("an order chooses again when the coat that displaced it is taken back", chose_again)
+
   if not tx.skips_proof {
     spec was_fair = before.is_valid() and turns.nobody_waits_needlessly(before)
     proved require if was_fair { turns.all_had_their_turn(before, after, today) }
     proved require if was_fair { soonest and in_turn }
     proved require if before.is_valid() { stays }
+    proved require if before.is_valid() { chose_again }
   }
 }

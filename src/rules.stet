@@ -141,6 +141,34 @@ pub fn keeps_its_panel(db: State, was: Order?, now: Order?) -> Bool {
   db.panels.get(number) is some(panel) and (panel.status is :discarded or not fits(panel, order))
 }
 
+// If a panel has lost the coat that displaced an order, that order isn't left with a later panel
+// than one that's free, or that a later order has just been given.
+pub fn displaced_order_chose_again(
+  before: State,
+  after: State,
+  was: Panel?,
+  now: Panel?,
+  today: Date,
+) -> Bool {
+  id = displaced_by_lost_coat(was, now) else return true
+  order = after.orders.get(id) else return true
+  :matched(own) = order.status else return true
+  if free_fits(after, order).any(other => is_sooner(after, order, other, own, today)) {
+    return false
+  }
+
+  after.orders.all_with_key(it => it.is_open, true).to_list().all(((later_id, later)) => {
+    if later_id <= id { return true }
+    its_panel = new_match(before.orders.get(later_id), later) else return true
+    not is_sooner(after, order, its_panel, own, today)
+  })
+}
+
+fn displaced_by_lost_coat(was: Panel?, now: Panel?) -> OrderId? {
+  (before, after) = (try was, try now)
+  if after.coats.size < before.coats.size { before.coats.last()?.displaced } else { none }
+}
+
 pub fn all_wait_only_if_they_must(db: State) -> Bool {
   claim result == turns.nobody_waits_needlessly(db)
 
@@ -187,6 +215,15 @@ fn is_no_worse(
   (some(mine), some(theirs)) = (db.panels.get(chosen), db.panels.get(other)) else return false
   (ready_day(db, mine, order, today), theirs.coats.size, chosen)
     <= (ready_day(db, theirs, order, today), mine.coats.size, other)
+}
+
+fn is_sooner(db: State, order: Order, number: PanelNumber, than: PanelNumber, today: Date) -> Bool {
+  claim if result { turns.is_sooner(db, order, number, than, today) }
+
+  (some(panel), some(other)) = (db.panels.get(number), db.panels.get(than)) else return false
+  fits(panel, order)
+    and fits(other, order)
+    and ready_day(db, panel, order, today) < ready_day(db, other, order, today)
 }
 
 fn ready_day(db: State, panel: Panel, order: Order, today: Date) -> Int {

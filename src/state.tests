@@ -282,6 +282,32 @@ test "an order keeps its panel unless that's spoiled" {
   }
 }
 
+// Panel 5 would be ready two days before Ann's, but has a wrong coat that displaced this order.
+fn spoiled_for(id: Str) -> State {
+  var db = studio()
+  wrong = Coat { ..coat("glue", 10), displaced: Text(id) }
+  db.panels.put(5, panel([coat("glue", 2), coat("chalk", 4), wrong]))
+  db
+}
+
+fn State.take_back(edit self, number: Int) {
+  _ = @panels.update(number, it => { _ = it.coats.pop() })
+}
+
+test "an order chooses again when the coat that displaced it is taken back" {
+  rule = "an order chooses again when the coat that displaced it is taken back"
+  expect broken_rule(before: spoiled_for("a"), db => db.take_back(5)) == rule
+  expect broken_rule(before: spoiled_for("c"), db => db.take_back(5)) == ""
+
+  // An older order may take the panel first, but not a later one.
+  for (id, broken) in [("0", ""), ("z", rule)] {
+    expect broken_rule(before: spoiled_for("a"), db => {
+      db.take_back(5)
+      db.place("di", 5, id: id)
+    }) == broken
+  }
+}
+
 test "a panel serves one order at a time" {
   rule = "a panel serves one order at a time"
   expect broken_rule(db => db.place("cy", 1)) == rule

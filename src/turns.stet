@@ -1,6 +1,6 @@
 // What it means for orders to be matched fairly. guards.stet proves it of every mutation.
 import time { Date }
-import ./ledger { OrderId }
+import ./ledger { Order, OrderId }
 import ./state { State }
 import ./stock { PanelNumber }
 import ./terms
@@ -35,16 +35,49 @@ pub spec fn had_its_turn(before: State, after: State, id: OrderId, today: Date) 
   }
 }
 
-// The order is waiting or has just been matched. The panel fits it, and is free or has just gone to
-// a later order.
+// The order is waiting or has just been matched, and the panel fits it and was there for it.
 spec fn could_have_had(before: State, after: State, id: OrderId, number: PanelNumber) -> Bool {
   order = after.orders.row(id) else return false
   panel = after.panels.row(number) else return false
   was_choosing = order.status is :waiting
     or (order.status is :matched(_) and before.orders.row(id)?.status != order.status)
-  was_there = panel.status is :free
+  was_choosing
+    and was_there(before, after, id, number)
+    and panel.size == order.size
+    and terms.begins(panel, order.recipe)
+}
+
+// The panel is free, or has just gone to an order that's later than this one.
+spec fn was_there(before: State, after: State, id: OrderId, number: PanelNumber) -> Bool {
+  panel = after.panels.row(number) else return false
+  panel.status is :free
     or (panel.status is :reserved(taker)
       and taker > id
       and before.panels.row(number)?.status != panel.status)
-  was_choosing and was_there and panel.size == order.size and terms.begins(panel, order.recipe)
+}
+
+// No panel that the order could have had in this change would be ready on an earlier day than its
+// own.
+pub spec fn missed_nothing_sooner(before: State, after: State, id: OrderId, today: Date) -> Bool {
+  order = after.orders.row(id) else return true
+  :matched(own) = order.status else return true
+  every number: PanelNumber {
+    if was_there(before, after, id, number) { not is_sooner(after, order, number, own, today) }
+  }
+}
+
+// Both panels fit the order, and the first would be ready on an earlier day.
+pub spec fn is_sooner(
+  db: State,
+  order: Order,
+  number: PanelNumber,
+  than: PanelNumber,
+  today: Date,
+) -> Bool {
+  (some(panel), some(other)) = (db.panels.row(number), db.panels.row(than)) else return false
+  panel.size == order.size
+    and terms.begins(panel, order.recipe)
+    and terms.begins(other, order.recipe)
+    and terms.days_left(db.kinds, panel, order.recipe, today)
+      < terms.days_left(db.kinds, other, order.recipe, today)
 }
