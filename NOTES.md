@@ -12,9 +12,6 @@ Each has the answer that the app gives today.
 - **"Fewest coats and drying days left", or "ready soonest"?** Soonest. Of panels that would be ready
   on the same day, the one with the fewest coats left wins, and then the one with the lowest number.
 - **What if no free panel fits an order?** The order waits, and gets the first panel that does.
-- **Should an order move if a panel that's further along comes free?** It doesn't. It keeps its panel,
-  even a bare one. Nor does it move back if the wrong coat that cost it a panel is taken back. The
-  alternative is to match again, at least until the order's own work has begun.
 - **How many panels may one student hold?** Up to 100 open orders, which is only to keep the server
   quick. So one student can reserve every free panel. `max_open_orders` in src/ledger.stet lowers it.
 - **Should a panel that comes in partly prepared be matched before its coats are recorded?** It is, as
@@ -45,8 +42,12 @@ Each has the answer that the app gives today.
 1. An order is only matched to a panel of its size whose coats so far are exactly the beginning of
    the ordered finish, and that stays true for as long as it has the panel.
 2. An order gets the free panel that can be ready soonest, counting its wet coat's days and those of
-   the coats to come. It keeps that panel unless it's discarded or wrongly coated.
-3. No order waits while a free panel fits it, and the oldest waiting order chooses first.
+   the coats to come. It keeps that panel unless it's discarded, is given a wrong coat, or is left
+   for a strictly sooner one when the coat that displaced this order is taken back.
+3. No order waits while a free panel fits it, and the oldest waiting order chooses first. When a coat
+   that displaced an open order is taken back, that order takes its turn by age among the waiting
+   ones. It moves to the best free panel if that can be ready on an earlier day than its own, and
+   never takes one from another order. The panel that it leaves is freed with its coats intact.
 4. A panel serves one order at a time, and an order has one panel at a time.
 5. No coat is recorded before the last has dried, or for a day that hasn't come. A coat is saved with
    its kind's drying days, and with who recorded it and when.
@@ -71,6 +72,10 @@ Each has the answer that the app gives today.
 - A free panel can take any coat. If an ordered panel is given a coat that its order doesn't call
   for, the assistant has to confirm it, and the order is matched afresh. So is the order of a panel
   that's discarded.
+- An order doesn't move just because a panel that's further along comes free.
+- A take-back is one change, so the panel that an order leaves is offered to every order that's
+  choosing in it, oldest first, even one whose turn came before the move.
+- A wrong coat that was recorded before the app saved whom it displaced gives no second choice.
 - Changing a coat's drying days affects only the coats that are recorded afterward. Changing or
   removing a finish or a size doesn't affect the orders that have been placed.
 - Recording a coat, taking one back or discarding a panel is stopped once if someone else has changed

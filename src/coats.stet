@@ -4,6 +4,7 @@ import time { Date }
 import server/backend { Staff, Tx }
 import ./calendar
 import ./kinds
+import ./ledger { OrderId }
 import ./matching
 import ./panels { SeenPanel }
 import ./recipes { KindId }
@@ -123,7 +124,8 @@ spec fn gained_a_coat(
     and now.coats[was.coats.size].applied_on == day
 }
 
-// Takes back each panel's last coat, which was recorded by mistake.
+// Takes back each panel's last coat, which was recorded by mistake. An order that one of them
+// displaced chooses again.
 export mutation take_back(_: Staff, edit db: State, edit tx: Tx, seen: Seen<List<SeenPanel>>) {
   claim if succeeds {
     every it in seen.value { lost_its_top_coat(old db, db, it) }
@@ -131,6 +133,7 @@ export mutation take_back(_: Staff, edit db: State, edit tx: Tx, seen: Seen<List
 
   today = calendar.today(tx.now)
   before = copy db
+  var displaced = List<OrderId>()
   for done, as_seen in seen.value {
     invariant every i in 0..done { lost_its_top_coat(before, db, seen.value[i]) }
     invariant if before.is_valid() { db.is_valid() }
@@ -144,10 +147,11 @@ export mutation take_back(_: Staff, edit db: State, edit tx: Tx, seen: Seen<List
       fail calls.invalid("A coat can only be taken back on the day that it was recorded.")
     }
 
+    if coat.displaced is some(id) { displaced.push(id) }
     db.panels.put(as_seen.number, panel)
   }
 
-  reservations.match_waiting(edit db, today)
+  reservations.match_waiting(edit db, today, displaced)
 }
 
 // The panel was as the assistant saw it, and only its last coat has gone.

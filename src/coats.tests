@@ -155,3 +155,93 @@ test "an order gets its panel back when the wrong coat is taken back" with scena
     expect is_free(admin, 2)
   })
 }
+
+test "the panel that it leaves goes to a waiting order, coats and all" with scenarios {
+  play(() => {
+    (admin, ann, bo) = (open_studio(), joined("ann"), joined("bo"))
+    _ = (stock_panel(admin, gesso), add_panel(admin))
+    anns = order(ann, "Verdaccio")
+    put_wrong_coat(admin, 1, "Umber tint")
+    put_coat(admin, 2, "Glue size")
+    bos = order(bo, "White gesso")
+    expect promise(bo, bos) == "no panel"
+
+    take_back_coat(admin, 1)
+    expect promise(ann, anns) == "panel 1 for 2027-03-04"
+    expect promise(bo, bos) == "panel 2 for 2027-03-06" and coat_names(admin, 2) == ["Glue size"]
+  })
+}
+
+test "it stays if its old panel would be no sooner" with scenarios {
+  play(() => {
+    (admin, ann) = (open_studio(), joined("ann"))
+    _ = (add_panel(admin), add_panel(admin))
+    id = order(ann, "Silverpoint")
+    expect promise(ann, id) == "panel 1 for 2027-03-05"
+    put_wrong_coat(admin, 1, "Linen")
+    take_back_coat(admin, 1)
+    expect promise(ann, id) == "panel 2 for 2027-03-05" and is_free(admin, 1)
+  })
+}
+
+test "it never takes its old panel from another order" with scenarios {
+  play(() => {
+    (admin, ann, bo) = (open_studio(), joined("ann"), joined("bo"))
+    _ = (stock_panel(admin, ["Glue size"]), add_panel(admin))
+    anns = order(ann, "White gesso")
+    put_wrong_coat(admin, 1, "Linen")
+    expect promise(ann, anns) == "panel 2 for 2027-03-06"
+    bos = order(bo, "Gilder's bole")
+
+    take_back_coat(admin, 1)
+    expect promise(ann, anns) == "panel 2 for 2027-03-06"
+    expect promise(bo, bos) == "panel 1 for 2027-03-09"
+  })
+}
+
+test "it takes the best free panel, and an order that wasn't displaced doesn't" with scenarios {
+  play(() => {
+    (admin, ann, bo) = (open_studio(), joined("ann"), joined("bo"))
+    _ = add_panel(admin)
+    bos = order(bo, "Verdaccio")
+    _ = (stock_panel(admin, ["Glue size"]), add_panel(admin))
+    anns = order(ann, "Verdaccio")
+    put_wrong_coat(admin, 2, "Red bole")
+    _ = stock_panel(admin, gesso)
+
+    take_back_coat(admin, 2)
+    expect promise(ann, anns) == "panel 4 for 2027-03-04"
+    expect promise(bo, bos) == "panel 1 for 2027-03-09"
+  })
+}
+
+test "a canceled order doesn't choose again" with scenarios {
+  play(() => {
+    (admin, ann) = (open_studio(), joined("ann"))
+    _ = (stock_panel(admin, gesso), add_panel(admin))
+    id = order(ann, "Verdaccio")
+    put_wrong_coat(admin, 1, "Umber tint")
+    ann.send(Server.orders.cancel(id))
+    take_back_coat(admin, 1)
+    expect promise(ann, id) == "no panel" and is_free(admin, 1) and is_free(admin, 2)
+  })
+}
+
+test "an older waiting order gets the better of the panels that a move frees" with scenarios {
+  play(() => {
+    (admin, ann, bo, cy) = (open_studio(), joined("ann"), joined("bo"), joined("cy"))
+    for _ in 0..3 { _ = add_panel(admin) }
+    (bos, anns) = (order(bo, "Oil primed"), order(ann, "Verdaccio"))
+    put_wrong_coat(admin, 2, "Linen")
+    put_coat(admin, 3, "Glue size", on: "2027-02-01")
+    _ = stock_panel(admin, gesso)
+    admin.send(Server.panels.discard(seen_panel(admin, 1)))
+    cys = order(cy, "Oil primed")
+
+    // Bo chooses first, but Ann then leaves panel 3, which is a day ahead of panel 2.
+    take_back_coat(admin, 2)
+    expect promise(ann, anns) == "panel 4 for 2027-03-04"
+    expect promise(bo, bos) == "panel 3 for 2027-03-12"
+    expect promise(cy, cys) == "panel 2 for 2027-03-13"
+  })
+}

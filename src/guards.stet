@@ -135,8 +135,10 @@ pub fn matches(before: State, after: State, edit tx: Tx) {
   )
   tx.guard_rule("the oldest waiting order chooses first", in_turn)
 
-  stays =
-    after.orders.all_changes(before.orders, (_, was, now) => rules.keeps_its_panel(after, was, now))
+  stays = after.orders.all_changes(
+    before.orders,
+    (id, _, _) => rules.keeps_its_panel(before, after, id, today),
+  )
   tx.guard_rule("an order keeps its panel unless that's spoiled", stays)
 
   chose_again = after.panels.all_changes(

@@ -49,7 +49,7 @@ pub fn summary(db: State, id: OrderId, order: Order, today: Date) -> OrderSummar
       and panel.coats.size == order.recipe.size
       and terms.wet_days(panel, today) == 0)
 
-  left = work_left(db, order, today)
+  left = reservations.work_left(db, order, today)
   standing = standing_of(order, left)
   OrderSummary {
     id,
@@ -71,13 +71,6 @@ pub fn stages_of(db: State, order: Order, today: Date) -> List<Stage> {
   number = order.panel_number() else return stages.without_panel(db, order.recipe)
   panel = db.panels.get(number) else panic("panels are never removed")
   stages.of_panel(db, panel, order.recipe, today)
-}
-
-fn work_left(db: State, order: Order, today: Date) -> Match? {
-  :matched(number) = order.status else return none
-  panel = db.panels.get(number) else panic("panels are never removed")
-  wanted = reservations.wanted(db, order.size, order.recipe)
-  matching.measure(number, panel, wanted, today) else panic("an order's panel fits it")
 }
 
 fn standing_of(order: Order, left: Match?) -> Standing {

@@ -50,78 +50,88 @@ pub fn best_free_panel(db: State, size: PanelSize, recipe: [KindId], today: Date
   found
 }
 
-// The oldest order chooses first.
-pub fn match_waiting(edit db: State, today: Date) {
-  claim only_matches(old db, db)
+// The oldest order chooses first. The `displaced` orders take their turns among those that wait,
+// even if they have panels.
+pub fn match_waiting(edit db: State, today: Date, displaced: [OrderId] = []) {
+  claim only_matches(old db, db, displaced, today)
   claim if (old db).is_valid() { db.is_valid() }
   claim turns.all_had_their_turn(old db, db, today)
+  claim every id in displaced { turns.missed_nothing_sooner(old db, db, id, today) }
   claim turns.nobody_waits_needlessly(db)
   claim has_as_many_open(old db, db)
 
-  queue = db.orders.all_with_key(it => it.is_open, true).keys()
-  prove every i in 0..queue.size {
-    every j in 0..i { queue[j] < queue[i] }
-  }
+  before = copy db
+  queue = db.orders
+    .all_with_key(it => it.is_open, true)
+    .keys()
+    .filter(id => db.orders.get(id)?.status == :waiting or displaced.has(id))
 
-  for done, id in queue {
-    invariant only_matches(old db, db)
-    invariant has_as_many_open(old db, db)
-    invariant every i in 0..done { turns.had_its_turn(old db, db, queue[i], today) }
-    invariant every i in done..queue.size {
-      identical(db.orders.row(queue[i]), (old db).orders.row(queue[i]))
+  var turn = 0
+  while turn < queue.size {
+    id = queue[turn]
+    turn += 1
+    number = better_panel(before, db, id, today) else continue
+
+    // The panel that it leaves is offered to the whole queue, since it may suit an older order.
+    if db.orders.get(id)?.status is some(:matched(left)) {
+      release(edit db, left)
+      turn = 0
     }
 
-    invariant every number: PanelNumber {
-      if db.panels.row(number)?.status is some(:reserved(taker))
-          and (old db).panels.row(number)?.status == :free {
-        every i in done..queue.size { taker < queue[i] }
-      }
-    }
-
-    match_order(edit db, id, today)
+    reserve(edit db, number, id)
   }
 }
 
-fn match_order(edit db: State, id: OrderId, today: Date) {
-  claim only_matches(old db, db)
-  claim if (old db).is_valid() { db.is_valid() }
-  claim db.orders.differs_only_at((old db).orders, id)
-  claim every number: PanelNumber {
-    identical(db.panels.row(number), (old db).panels.row(number))
-      or db.panels.row(number)?.status == :reserved(id)
-  }
+// Returns the best free panel, if the order would rather have that than what it has. It only gives
+// up the panel that it had `before` for an earlier day. One that it has picked since isn't final.
+fn better_panel(before: State, db: State, id: OrderId, today: Date) -> PanelNumber? {
+  order = db.orders.get(id) else panic("orders are never removed")
+  best = try best_free_panel(db, order.size, order.recipe, today)
+  own = work_left(db, order, today) else return best.number
+  is_kept = before.orders.get(id)?.status == order.status
+  is_better = if is_kept { best.days_left < own.days_left } else { best < own }
+  if is_better { best.number } else { none }
+}
 
-  claim turns.had_its_turn(old db, db, id, today)
-  claim has_as_many_open(old db, db)
+// Returns none if the order has no panel in the studio.
+pub fn work_left(db: State, order: Order, today: Date) -> Match? {
+  :matched(number) = order.status else return none
+  panel = db.panels.get(number) else panic("panels are never removed")
+  asked = wanted(db, order.size, order.recipe)
+  matching.measure(number, panel, asked, today) else panic("an order's panel fits it")
+}
 
-  var order = db.orders.get(id) else return
-  if order.status is not :waiting { return }
-  best = best_free_panel(db, order.size, order.recipe, today) else return
-  var panel = db.panels.get(best.number) else panic("it was just found")
+fn reserve(edit db: State, number: PanelNumber, id: OrderId) {
+  var panel = db.panels.get(number) else panic("panels are never removed")
+  var order = db.orders.get(id) else panic("orders are never removed")
   panel.status = :reserved(id)
-  order.status = :matched(best.number)
-  db.panels.put(best.number, panel)
+  order.status = :matched(number)
+  db.panels.put(number, panel)
   db.orders.put(id, order)
 }
 
-// Free panels may be reserved and waiting orders matched, and nothing else changes.
-spec fn only_matches(before: State, after: State) -> Bool {
+// Waiting orders may be matched, and displaced ones moved to sooner panels. Nothing else changes,
+// apart from whom those panels serve.
+spec fn only_matches(before: State, after: State, displaced: [OrderId], today: Date) -> Bool {
   identical(after, State { ..before, panels: after.panels, orders: after.orders })
     and every number: PanelNumber {
       identical(after.panels.row(number), before.panels.row(number))
         or (before.panels.row(number) is some(was)
           and after.panels.row(number) is some(now)
-          and was.status is :free
-          and now.status is :reserved(_)
+          and (was.status is :free or (was.status is :reserved(id) and displaced.has(id)))
+          and now.is_in_studio()
           and identical(now, Panel { ..was, status: now.status }))
     }
     and every id: OrderId {
       identical(after.orders.row(id), before.orders.row(id))
         or (before.orders.row(id) is some(was)
           and after.orders.row(id) is some(now)
-          and was.status is :waiting
-          and now.status is :matched(_)
-          and identical(now, Order { ..was, status: now.status }))
+          and now.status is :matched(number)
+          and identical(now, Order { ..was, status: now.status })
+          and (was.status is :waiting
+            or (was.status is :matched(left)
+              and displaced.has(id)
+              and turns.is_sooner(before, was, number, left, today))))
     }
 }
 

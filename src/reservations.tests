@@ -352,20 +352,20 @@ fn Model.take_careless_step(
 ) {
   (size, finish) = (both_sizes[0], copy @finishes[rng.below(3)])
   var numbers = List.filled_by(@panels.size, at => at + 1).filter(it => not @panels[it - 1].is_gone)
-  if numbers.size < 6 { return @add_panels(admin, size, 1, @in_days(-20)) }
+  if numbers.size < 7 { return @add_panels(admin, size, 1, @in_days(-20)) }
 
   rng.shuffle(edit numbers)
   number = numbers[0]
   dry_on = @panels[number - 1].coats.last()?.dry_on else @in_days(-20)
   spoiled = numbers.filter(it => @panels[it - 1].coats.last()?.victim is not none)
-  ordered = numbers.first_where(it => @order_on(it) is not none) else number
+  furthest = numbers.min_by(it => @coats_left(it)) else number
   match rng.below(20) {
     0..=2 if @orders.size < 5 => @place(student, size, finish)
     0 => student.send(Server.orders.cancel(@orders.remove(rng.below(@orders.size)).id))
     1 => @discard(admin, number)
-    2..=7 => @try_coat(admin, ordered, coat_names[rng.below(4)], @today, true)
-    8..=9 if not spoiled.is_empty() => @try_take_back(admin, spoiled[..1])
-    10 if not spoiled.is_empty() => @try_take_back(admin, spoiled)
+    2..=7 => @try_coat(admin, furthest, coat_names[rng.below(4)], @today, true)
+    8 if not spoiled.is_empty() => @try_take_back(admin, spoiled[..1])
+    9..=10 if spoiled.size > 1 => @try_take_back(admin, spoiled)
     11 => @try_take_back(admin, [number])
     else => @try_coat(admin, number, @next_coat(number, finish) else "Wash", dry_on, false)
   }

@@ -134,11 +134,20 @@ pub fn took_its_turn(before: State, after: State, id: OrderId, today: Date) -> B
 }
 
 // An open order only loses its panel if that's discarded, or gets a coat that the order doesn't
-// call for.
-pub fn keeps_its_panel(db: State, was: Order?, now: Order?) -> Bool {
-  (some(:matched(number)), some(order)) = (was?.status, now) else return true
+// call for. It only leaves it for a sooner one, as a coat that displaced it is taken back.
+pub fn keeps_its_panel(before: State, after: State, id: OrderId, today: Date) -> Bool {
+  :matched(number) = (before.orders.get(id) else return true).status else return true
+  order = after.orders.get(id) else return true
   if order.status is :canceled(_) or order.panel_number() == number { return true }
-  db.panels.get(number) is some(panel) and (panel.status is :discarded or not fits(panel, order))
+  panel = after.panels.get(number) else return false
+  if panel.status is :discarded or not fits(panel, order) { return true }
+
+  :matched(chosen) = order.status else return false
+  is_sooner(after, order, chosen, number, today)
+    and not after.panels.all_changes(
+      before.panels,
+      (_, was, now) => displaced_by_lost_coat(was, now) != id,
+    )
 }
 
 // If a panel has lost the coat that displaced an order, that order isn't left with a later panel
@@ -218,6 +227,7 @@ fn is_no_worse(
 }
 
 fn is_sooner(db: State, order: Order, number: PanelNumber, than: PanelNumber, today: Date) -> Bool {
+  claim if turns.is_sooner(db, order, number, than, today) { result }
   claim if result { turns.is_sooner(db, order, number, than, today) }
 
   (some(panel), some(other)) = (db.panels.get(number), db.panels.get(than)) else return false

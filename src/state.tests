@@ -308,6 +308,29 @@ test "an order chooses again when the coat that displaced it is taken back" {
   }
 }
 
+test "only that order moves, only then, and only to a strictly sooner panel" {
+  rule = "an order keeps its panel unless that's spoiled"
+  for (displaced, taken_back, broken) in [("a", 5, ""), ("b", 5, rule), ("a", 4, rule)] {
+    var stocked = spoiled_for(displaced)
+    stocked.panels.put(6, panel([coat("glue", 2), coat("chalk", 4)]))
+    expect broken_rule(before: stocked, db => {
+      db.take_back(taken_back)
+      db.set_panel(1, :free)
+      db.place("ann", if taken_back == 5 { 5 } else { 6 }, id: "a")
+    }) == broken
+  }
+
+  // Without its wrong coat, this one would be ready on the same day as Ann's.
+  var tied = studio()
+  tied.panels.put(0, panel([coat("glue", 2), Coat { ..coat("glue", 10), displaced: "a" }]))
+  expect broken_rule(before: tied, db => db.take_back(0)) == ""
+  expect broken_rule(before: tied, db => {
+    db.take_back(0)
+    db.set_panel(1, :free)
+    db.place("ann", 0, id: "a")
+  }) == rule
+}
+
 test "a panel serves one order at a time" {
   rule = "a panel serves one order at a time"
   expect broken_rule(db => db.place("cy", 1)) == rule
