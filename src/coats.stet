@@ -2,6 +2,7 @@
 import calls { Seen }
 import time { Date }
 import server/backend { Staff, Tx }
+import ./account
 import ./calendar
 import ./kinds
 import ./ledger { OrderId }
@@ -124,9 +125,17 @@ spec fn gained_a_coat(
     and now.coats[was.coats.size].applied_on == day
 }
 
+// An order that a take-back has given another panel.
+pub data Move { student: Text, finish_name: Text, panel: PanelNumber }
+
 // Takes back each panel's last coat, which was recorded by mistake. An order that one of them
-// displaced chooses again.
-export mutation take_back(_: Staff, edit db: State, edit tx: Tx, seen: Seen<List<SeenPanel>>) {
+// displaced chooses again, and is in the result if it moves.
+export mutation take_back(
+  _: Staff,
+  edit db: State,
+  edit tx: Tx,
+  seen: Seen<List<SeenPanel>>,
+) -> List<Move> {
   claim if succeeds {
     every it in seen.value { lost_its_top_coat(old db, db, it) }
   }
@@ -147,11 +156,19 @@ export mutation take_back(_: Staff, edit db: State, edit tx: Tx, seen: Seen<List
       fail calls.invalid("A coat can only be taken back on the day that it was recorded.")
     }
 
-    if coat.displaced is some(id) { displaced.push(id) }
+    if coat.displaced is some(id) and not displaced.has(id) { displaced.push(id) }
     db.panels.put(as_seen.number, panel)
   }
 
   reservations.match_waiting(edit db, today, displaced)
+  displaced.filter_map(id => move_of(before, db, id))
+}
+
+fn move_of(before: State, after: State, id: OrderId) -> Move? {
+  order = try after.orders.get(id)
+  if before.orders.get(id)?.status == order.status { return none }
+  student = account.name_of(after, order.student_id)
+  Move { student, finish_name: order.finish_name, panel: try order.panel_number() }
 }
 
 // The panel was as the assistant saw it, and only its last coat has gone.

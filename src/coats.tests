@@ -1,4 +1,5 @@
 import calls { Seen }
+import test_tabs
 import time
 import server/scenarios { TestClient, day, move_clock }
 import ../share/panel_size { PanelSize }
@@ -32,7 +33,7 @@ pub fn put_coat(staff: TestClient, number: Int, name: Str, on: Str? = none) {
 }
 
 pub fn take_back_coat(staff: TestClient, number: Int) {
-  staff.send(Server.coats.take_back(Seen<List<SeenPanel>>.of([
+  _ = staff.send(Server.coats.take_back(Seen<List<SeenPanel>>.of([
     copy seen_panel(staff, number).value,
   ])))
 }
@@ -243,5 +244,26 @@ test "an older waiting order gets the better of the panels that a move frees" wi
     expect promise(ann, anns) == "panel 4 for 2027-03-04"
     expect promise(bo, bos) == "panel 3 for 2027-03-12"
     expect promise(cy, cys) == "panel 2 for 2027-03-13"
+  })
+}
+
+test "the assistant is told just when the order has moved, and to which panel"
+    with scenarios, test_tabs {
+  play(() => {
+    (admin, ann) = (open_studio(), joined("ann"))
+    _ = stock_panel(admin, ["Glue size"])
+    _ = order(ann, "Verdaccio")
+    move_clock(day)  // so that the button goes away with the wrong coat
+    put_wrong_coat(admin, 1, "Umber tint")
+
+    // The order is waiting, or has a worse panel, or has one that's as good.
+    spare = each(0, 1, 2)
+    if spare > 0 { _ = stock_panel(admin, gesso[..spare - 1]) }
+
+    tab = admin.open_tab("/panels/1")
+    tab.click("Take back the last coat")
+    tab.click("Take it back")
+    expect tab.is_visible("ann's Verdaccio order has moved to panel 1.") == (spare < 2)
+    expect tab.screen().contains("has moved") == (spare < 2)
   })
 }

@@ -243,18 +243,21 @@ fn Model.try_batch(edit self, admin: TestClient, numbers: [Int], name: Str) {
 }
 
 fn Model.try_take_back(edit self, admin: TestClient, numbers: [Int]) {
-  is_refused = admin.send(Server.coats.take_back(seen_panels(admin, numbers))) fails _
-  expect is_refused == numbers.any(
+  reply = some(admin.send(Server.coats.take_back(seen_panels(admin, numbers)))) catch _ { none }
+  expect (reply is none) == numbers.any(
     it => @panels[it - 1].is_gone or @panels[it - 1].coats.last()?.recorded_on != @today
   )
-  if is_refused { return }
+  moves = reply else return
   if numbers.size > 1 { @seen_cases.add("a batch taken back") }
   var victims = List<Text>()
   for number in numbers {
     if @panels[number - 1].coats.pop()?.victim is some(id) { victims.push(id) }
   }
 
+  had = copy @orders
   @choose_again(victims)
+  moved = @orders.filter(it => victims.has(it.id) and not had.has(it))
+  expect moves.map(it => it.panel).sorted() == moved.filter_map(it => it.panel).sorted()
 }
 
 fn Model.try_hand_over(edit self, admin: TestClient, number: Int) {

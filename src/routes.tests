@@ -5,7 +5,7 @@ import tasks
 import test_tabs { css }
 import server/scenarios { power_loss, start, wait }
 import ./account { joined }
-import ./coats { add_panel, coat_names, kind_named, put_coat, seen_panel, small }
+import ./coats { add_panel, coat_names, kind_named, put_coat, put_wrong_coat, seen_panel, small }
 import ./finishes { finish_named, open_studio }
 import ./main { play }
 import ./orders { order, panel_of, stock_panel }
@@ -147,5 +147,25 @@ test "orders, their places in line and wet coats outlast a power failure" with s
     expect put_coat(admin, number, "Chalk ground") fails e and e.message.contains("isn't dry")
     ann.send(Server.orders.cancel(first))
     expect panel_of(ann, second) == number and panel_of(ann, third) is none
+  })
+}
+
+test "a panel that's ordered as its wrong coat is taken back goes to the displaced order"
+    with scenarios {
+  play(() => {
+    (admin, ann, bo) = (open_studio(), joined("ann"), joined("bo"))
+    _ = (stock_panel(admin, ["Glue size"]), add_panel(admin))
+    anns = order(ann, "Verdaccio")
+    put_wrong_coat(admin, 1, "Red bole")
+    taking_back = Server.coats.take_back(Seen.of([copy seen_panel(admin, 1).value]))
+    placing = Server.orders.place(small, Seen.of(finish_named(bo, "Verdaccio")), none, "")
+    power_loss()  // The coat still knows whom it displaced.
+    start([])
+    simulate(only: [], () => {
+      _ = tasks.all(() => admin.post_call(taking_back), () => bo.post_call(placing))
+    })
+
+    expect panel_of(ann, anns) == 1
+    expect bo.send(Server.orders.list(true)).orders.map(it => it.panel) == [some(2)]
   })
 }

@@ -1,6 +1,7 @@
 // One panel, where an assistant records its coats.
 import calls
 import widgets/dialog
+import widgets/toasts
 import ../../share/layer
 import ../../src/coats
 import ../../src/inventory { PanelDetails, PanelSummary }
@@ -106,7 +107,11 @@ view TakeBackButton(panel: PanelSummary) {
       detail: "Do this only if {panel.top_coat} was recorded by mistake.",
       accept: "Take it back",
     )
-    if is_sure { await Server.coats.take_back(@decision.seen) }
+    if not is_sure { return }
+    for move in await Server.coats.take_back(@decision.seen) {
+      text = "{move.student}'s {move.finish_name} order has moved to panel {move.panel}."
+      toasts.show(text, kind: :success, duration: 15s)
+    }
   }
 
   <button class="small" on.click={take_back()}>"Take back the last coat"</button>

@@ -29,8 +29,9 @@ action offer_undo(recorded: List<SeenPanel>, kind: Kind) {
     "Undo",
     kind: :success,
   ) {
+    // These buttons can't record a coat that displaces an order, so Undo has no move to report.
     // allow(unchecked-edit): These are the panels as the save left them, and no refresh changes that.
-    await Server.coats.take_back(Seen.of(recorded))
+    _ = await Server.coats.take_back(Seen.of(recorded))
   }
 }
 
