@@ -32,8 +32,15 @@ test "new panels are numbered in turn, and can't come from the future" with scen
 // ## Panels that already have coats
 
 // Each coat is a name and a day. This follows the setup advice: add the panels, and then record.
-fn add_coated(staff: TestClient, coats: [(Str, Str)], count: BatchSize = 1) -> List<PanelNumber> {
-  numbers = staff.send(Server.panels.add(small, count, date(coats[0].1)))
+pub fn add_coated(
+  staff: TestClient,
+  coats: [(Str, Str)],
+  count: BatchSize = 1,
+  size: PanelSize = small,
+  since: Date? = none,
+) -> List<PanelNumber> {
+  added_on = if since is none { coats.first().map(it => date(it.1)) } else { since }
+  numbers = staff.send(Server.panels.add(size, count, added_on))
   for number in numbers {
     for (name, day) in coats { put_coat(staff, number, name, on: day) }
   }

@@ -9,7 +9,7 @@ import ./finishes { FinishDetails, finish_named }
 import ./kinds { KindDetails }
 import ./main { play }
 import ./orders { order }
-import ./panels { SeenPanel }
+import ./panels { SeenPanel, add_coated }
 import ./quotes
 import ./recipes { Recipe }
 import ./sizes
@@ -200,6 +200,47 @@ fn Model.add_panels(edit self, admin: TestClient, size: PanelSize, count: Int, a
   for _ in 0..count { @panels.push(ModelPanel { size, added_on }) }
 }
 
+// The panels come in with these coats, each of which went on some days after the last had dried.
+fn Model.try_add_coated(
+  edit self,
+  admin: TestClient,
+  size: PanelSize,
+  names: [Text],
+  edit rng: random.Rng,
+) {
+  first_day = @in_days(1 - rng.below(14))
+  since = if rng.below(2) == 0 { none } else { first_day.plus_days(1 - rng.below(6)) }
+  var panel = ModelPanel {
+    size,
+    added_on: since else if names.is_empty() { @today } else { first_day },
+  }
+
+  var is_allowed = panel.added_on <= @today
+  for name in names {
+    gap = if rng.below(12) == 0 { -1 } else { rng.below(2) }
+    on = panel.coats.last()?.dry_on.plus_days(gap) else first_day
+    is_allowed = is_allowed and panel.added_on <= on <= @today and panel.is_dry(on)
+    panel.coats.push(@new_coat(name, on))
+  }
+
+  (count, days) = (1 + rng.below(2), panel.coats.map(it => "{it.on}"))
+  coats = List.filled_by(names.size, i => (names[i][..], days[i][..]))
+  reply = some(add_coated(admin, coats, count: count, size: size, since: since)) catch _ { none }
+  expect (reply is not none) == is_allowed
+  numbers = reply else return @seen_cases.add("refused panels")
+  expect numbers == List.filled_by(count, at => @panels.size + 1 + at)
+
+  for it in @orders {
+    if it.panel is none and it.size == size and not names.is_empty() {
+      @seen_cases.add(
+        if it.coats.starts_with(names) { "new panels that suit" } else { "new panels that don't" }
+      )
+    }
+  }
+
+  for _ in 0..count { @panels.push(panel) }
+}
+
 fn Model.place(edit self, student: TestClient, size: PanelSize, finish: ModelFinish) {
   @orders.push(ModelOrder { id: order(student, finish.name, size), size, coats: finish.coats })
 }
@@ -322,7 +363,7 @@ fn Model.take_random_step(edit self, admin: TestClient, student: TestClient, edi
   // Orders outnumber panels in one week, and panels outnumber orders in the next.
   surplus = if @today.day_number() / 7 % 2 == 0 { 4 } else { -4 }
   is_crowded = @orders.size > @panels.count(it => not it.is_gone) + surplus
-  match rng.below(44) {
+  match rng.below(46) {
     0 => @add_panels(admin, size, 1 + rng.below(3), @in_days(-rng.below(5)))
     1..=6 if not is_crowded => @place(student, size, finish)
     1..=8 if not @orders.is_empty() =>
@@ -341,6 +382,8 @@ fn Model.take_random_step(edit self, admin: TestClient, student: TestClient, edi
     32..=35 => @try_coat(admin, number, any_coat, @today, rng.below(4) > 0)
     36..=37 => @try_batch(admin, due, next)
     38..=39 => @try_coat(admin, furthest, @next_coat(furthest, finish) else next, @today, false)
+    44 => @try_add_coated(admin, size, finish.coats[..rng.below(finish.coats.size + 1)], edit rng)
+    45 => @try_add_coated(admin, size, [any_coat, top_coat], edit rng)
     else => @try_coat(admin, number, next, @today, false)
   }
 }
@@ -530,6 +573,9 @@ test "matches, quotes, ready days and the day's bench agree with a plain model" 
     "a tie in days and coats",
     "a wrong coat",
     "new drying days for a wet coat",
+    "new panels that don't",
+    "new panels that suit",
+    "refused panels",
     "two coats in a day",
     "two orders for one panel",
   ]) == []
