@@ -14,9 +14,6 @@ Each has the answer that the app gives today.
 - **What if no free panel fits an order?** The order waits, and gets the first panel that does.
 - **How many panels may one student hold?** Up to 100 open orders, which is only to keep the server
   quick. So one student can reserve every free panel. `max_open_orders` in src/ledger.stet lowers it.
-- **Should a panel that comes in partly prepared be matched before its coats are recorded?** It is, as
-  bare wood, and an order that its real coats don't suit then has to be taken off it. The alternative
-  is to enter its coats as it's added.
 - **May a coat be renamed once it's in use?** Yes, and every panel and order that has it shows the new
   name, even if that's another material. The alternative is to keep the old name on those.
 - **Can a mistake be corrected after the day it was recorded?** No. The panel can only be discarded
@@ -40,7 +37,8 @@ Each has the answer that the app gives today.
 
 ### Panels and orders
 1. An order is only matched to a panel of its size whose coats so far are exactly the beginning of
-   the ordered finish, and that stays true for as long as it has the panel.
+   the ordered finish, counting every coat that the panel was added with. That stays true for as
+   long as it has the panel.
 2. An order gets the free panel that can be ready soonest, counting its wet coat's days and those of
    the coats to come. It keeps that panel unless it's discarded, is given a wrong coat, or is left
    for a strictly sooner one when the coat that displaced this order is taken back.
@@ -68,6 +66,11 @@ Each has the answer that the app gives today.
 - A coat with no drying days can take the next on the same day.
 - A "needed by" date can't be in the past, and only warns. A waiting order is late if a bare panel
   begun today wouldn't be ready in time.
+- Panels are added with the coats that they already have, up to 60 of any kinds, and only then are
+  waiting orders matched. Each panel of a batch gets the same ones, as ordinary coats that were
+  recorded today. If one is dated after today, before the previous one had dried or before "In the
+  studio since", no panel is added. A blank "In the studio since" is the first coat's day, or today
+  for bare panels.
 - A coat can be recorded late, for any day since the last one dried and the panel came in.
 - A free panel can take any coat. If an ordered panel is given a coat that its order doesn't call
   for, the assistant has to confirm it, and the order is matched afresh. So is the order of a panel

@@ -7,7 +7,7 @@ import ./coats { add_panel, kind_named, seen_panel, small }
 import ./finishes { finish_named, open_studio }
 import ./main { play }
 import ./orders { order }
-import ./panels { SeenPanel }
+import ./panels { SeenPanel, add_coated }
 import ./people { invited }
 
 // This fails if a user can see or change what's another's, or use what's only for staff. It finds
@@ -109,6 +109,7 @@ fn set_up_users(name: Str) -> Customer {
   _ = order(user, "Verdaccio", needed_by: "2027-04-01", note: "{name}'s note")
   user.send(Server.orders.cancel(order(user, "Silverpoint")))
   _ = order(leaver, "Verdaccio")
+  _ = add_coated(clerk, [("Red bole", "2027-02-01")])
   Customer {
     people: [user],
     staff: [copy admin, copy clerk],  // They may see every user's data.

@@ -179,7 +179,7 @@ spec fn lost_its_top_coat(before: State, after: State, seen: SeenPanel) -> Bool 
     and after.panels.row(seen.number)?.coats == was.coats[..was.coats.size - 1]
 }
 
-fn new_coat(db: State, tx: Tx, kind_id: KindId, applied_on: Date) -> Coat {
+pub fn new_coat(db: State, tx: Tx, kind_id: KindId, applied_on: Date) -> Coat {
   Coat {
     kind_id,
     applied_on,

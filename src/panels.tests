@@ -1,11 +1,13 @@
 import test_tabs { css }
-import server/scenarios { TestClient }
+import server/scenarios { TestClient, move_clock }
 import ./account { joined }
-import ./coats { date, is_free, promise, put_coat, small }
+import ./bench
+import ./coats { coat_names, date, is_free, kind_named, promise, small, take_back_coat }
 import ./finishes { finish_named, open_studio }
 import ./inventory
 import ./main { play }
 import ./orders { order }
+import ./people { invited }
 import ./quotes
 
 test "new panels are numbered in turn, and can't come from the future" with scenarios, test_tabs {
@@ -31,21 +33,20 @@ test "new panels are numbered in turn, and can't come from the future" with scen
 
 // ## Panels that already have coats
 
-// Each coat is a name and a day. This follows the setup advice: add the panels, and then record.
+// Each coat is a name and a day.
 pub fn add_coated(
   staff: TestClient,
-  coats: [(Str, Str)],
+  history: [(Str, Str)],
   count: BatchSize = 1,
   size: PanelSize = small,
   since: Date? = none,
 ) -> List<PanelNumber> {
-  added_on = if since is none { coats.first().map(it => date(it.1)) } else { since }
-  numbers = staff.send(Server.panels.add(size, count, added_on))
-  for number in numbers {
-    for (name, day) in coats { put_coat(staff, number, name, on: day) }
-  }
+  prior = history.map(((name, day)) => PriorCoat {
+    kind_id: kind_named(staff, name),
+    applied_on: date(day),
+  })
 
-  numbers
+  staff.send(Server.panels.add(size, count, since, prior))
 }
 
 test "a waiting order doesn't take a new panel whose coats don't suit it" with scenarios {
@@ -62,5 +63,59 @@ test "a waiting order doesn't take a new panel whose coats don't suit it" with s
     expect promise(ann, id) == "no panel"
     expect ann.send(Server.quotes.list()).quotes.map(it => (copy it.finish_id, it.ready_on))
       == [(copy finish_named(ann, "Oil primed").id, date("2027-03-01"))]
+  })
+}
+
+test "waiting orders are matched by the coats that a batch comes with" with scenarios {
+  play(() => {
+    (admin, ann, bo) = (open_studio(), joined("ann"), joined("bo"))
+    (anns, bos) = (order(ann, "Verdaccio"), order(bo, "Silverpoint"))
+    _ = add_coated(admin, [("Glue size", "2027-02-25"), ("Chalk ground", "2027-02-28")], count: 2)
+    expect promise(ann, anns) == "panel 1 for 2027-03-07"
+    expect promise(bo, bos) == "panel 2 for 2027-03-03"
+    expect admin.send(Server.bench.today()).drying.map(it => (it.seen.number, it.wet_until))
+      == [(1, some(date("2027-03-02"))), (2, some(date("2027-03-02")))]
+  })
+}
+
+test "no panel is added if a coat couldn't have gone on that day" with scenarios {
+  play(() => {
+    admin = open_studio()
+    expect add_coated(admin, [
+      ("Chalk ground", "2027-02-25"), ("Chalk ground", "2027-02-26"),
+    ]) fails e and e.message == "Coat 2 (Chalk ground): Coat 1 isn't dry until February 27, 2027."
+    for day in ["2027-03-02", "9999-12-31"] {
+      expect add_coated(admin, [("Glue size", day)]) fails e
+        and e.message == "Coat 1 (Glue size): That day hasn't come yet."
+    }
+
+    expect add_coated(admin, [("Glue size", "2027-02-25")], since: date("2027-02-26")) fails e
+      and e.message == "Coat 1 (Glue size): The panel only came to the studio on February 26, 2027."
+    expect add_coated(admin, [("Chalk ground", "2027-02-25"), ("Chalk ground", "2027-02-27")])
+      == [1]
+  })
+}
+
+test "coats that are out of order are blamed on each other, if no day was given for the panel"
+    with scenarios {
+  play(() => {
+    expect add_coated(open_studio(), [("Linen", "2027-02-25"), ("Linen", "2027-02-20")]) fails e
+      and e.message == "Coat 2 (Linen): Coat 1 isn't dry until February 27, 2027."
+  })
+}
+
+test "they're ordinary coats, which that assistant recorded today" with scenarios {
+  play(() => {
+    (admin, (ada, _)) = (open_studio(), invited("ada", :assistant))
+    _ = add_coated(ada, [("Glue size", "2027-02-01"), ("Oil ground", "2027-03-01")], count: 2)
+    stages = admin.send(Server.inventory.one(2)).stages
+    expect stages.map(it => "{it.state.name} {it.recorded_by else ""}") == ["dry ada", "drying ada"]
+    expect stages.filter_map(it => it.dry_on) == ["2027-02-02", "2027-03-11"].map(date)
+
+    take_back_coat(admin, 1)
+    expect coat_names(admin, 1) == ["Glue size"] and coat_names(admin, 2).size == 2
+    move_clock(24h)
+    expect take_back_coat(admin, 2) fails e
+      and e.message.starts_with("A coat can only be taken back")
   })
 }

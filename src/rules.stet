@@ -19,26 +19,29 @@ pub fn keeps_coats(was: Panel?, now: Panel?, today: Date) -> Bool {
   after.coats == before.coats[..count - 1] and before.coats[count - 1].recorded_on == today
 }
 
-// At most one coat is added, for a day that has come and on which the one beneath it was dry.
+// Each new coat is for a day that has come, and on which the one beneath it was dry. Only a new
+// panel gets several at once.
 pub fn coats_only_when_dry(was: Panel?, now: Panel?, today: Date) -> Bool {
   after = now else return true
-  before = was else return after.coats.is_empty()
-  if after.coats.size <= before.coats.size { return true }
-  added = after.coats[after.coats.size - 1]
-  after.coats.size == before.coats.size + 1
-    and added.applied_on.day_number() <= today.day_number()
-    and is_dry(before.coats, added.applied_on)
+  had = was?.coats.size else 0
+  if was is not none and after.coats.size > had + 1 { return false }
+  for i in had..after.coats.size {
+    day = after.coats[i].applied_on
+    if day.day_number() > today.day_number() or not is_dry(after.coats[..i], day) { return false }
+  }
+
+  true
 }
 
 // A new coat has its kind's drying days, which the rule above goes by, and says who recorded it
 // and when, which decides whether it can be taken back.
 pub fn coat_is_truthful(db: State, was: Panel?, now: Panel?, user_id: Str, today: Date) -> Bool {
-  (some(before), some(after)) = (was, now) else return true
-  if after.coats.size <= before.coats.size { return true }
-  added = after.coats[after.coats.size - 1]
-  db.kinds.get(added.kind_id)?.drying_days == added.drying_days
-    and added.recorded_on == today
-    and added.recorded_by == user_id
+  after = now else return true
+  new_coats(was, after).all(added => {
+    db.kinds.get(added.kind_id)?.drying_days == added.drying_days
+      and added.recorded_on == today
+      and added.recorded_by == user_id
+  })
 }
 
 // A new coat names the order that no longer fits the panel and has lost it, and no other.

@@ -137,6 +137,30 @@ test "no coat is recorded before the last has dried" {
     == rule
 }
 
+test "a new panel may come with coats, and each has to pass the rules" {
+  first = Coat { ..coat("glue", 10), applied_on: march(2) }
+  (second, third) =
+    (Coat { ..first, applied_on: march(4) }, Coat { ..first, applied_on: march(10) })
+  expect broken_rule(db => db.panels.put(5, panel([first, second, third]))) == ""
+
+  too_soon = "no coat is recorded before the last has dried"
+  expect broken_rule(db => db.panels.put(3, panel([first, second]))) == too_soon
+  for (middle, rule) in [
+    (Coat { ..second, applied_on: march(3) }, too_soon),
+    (Coat { ..second, applied_on: march(9) }, too_soon),
+    (
+      Coat { ..second, drying_days: 0 },
+      "a coat is saved with its kind's days, today and its recorder",
+    ),
+    (Coat { ..second, displaced: "a" }, "a coat is saved with the order that it displaced"),
+  ] {
+    expect broken_rule(db => db.panels.put(5, panel([first, middle, third]))) == rule
+  }
+
+  expect broken_rule(db => db.panels.put(5, panel([Coat { ..first, applied_on: march(11) }])))
+    == too_soon
+}
+
 test "a coat is saved with its kind's days, today and its recorder" {
   rule = "a coat is saved with its kind's days, today and its recorder"
   late = Coat { ..coat("glue", 10), applied_on: march(3) }
