@@ -32,6 +32,10 @@ h2 { font-family: var(--font-heading); font-size: 1.2rem }
 .wide-form { max-width: none }
 .inline-form > button { margin-top: 1.65rem }
 .inline-form > div { flex: 0 1 7rem }
+.prior-coats > button { justify-self: start }
+.prior-coat { display: flex; align-items: start; gap: 0.5rem; flex: 1; min-width: 0; padding-block: 0.25rem }
+.prior-coat > div { display: grid; grid-template-columns: repeat(auto-fit, minmax(8.75rem, 1fr)); gap: 0.5rem; flex: 1; min-width: 0 }
+.prior-coat > button { margin-top: 1.65rem }
 
 /* The catalog */
 .offer { justify-items: start; align-items: start }

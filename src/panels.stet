@@ -3,6 +3,7 @@ import calls { Seen }
 import time { Date }
 import server/backend { Staff, Tx }
 import ../share/panel_size { PanelSize }
+import ../share/prior_coats { max_prior_coats }
 import ./calendar
 import ./coats
 import ./kinds
@@ -17,7 +18,7 @@ pub type BatchSize = Int where 1 <= it <= 50, "Add from 1 to 50 panels at a time
 // A coat that a panel already has when it's added.
 pub data PriorCoat { kind_id: KindId, applied_on: Date }
 
-pub type PriorCoats = List<PriorCoat> where it.size <= 60, "Enter up to 60 coats."
+pub type PriorCoats = List<PriorCoat> where it.size <= max_prior_coats, "Enter up to 60 coats."
 
 // What an assistant goes by when they work on a panel. If it has changed since, they're stopped,
 // so two people can't both record the same coat, and nobody takes back one that they haven't seen.

@@ -1,4 +1,4 @@
-import test_tabs { css }
+import test_tabs { BrowserTab, css }
 import server/scenarios { TestClient, move_clock }
 import ./account { joined }
 import ./bench
@@ -117,5 +117,87 @@ test "they're ordinary coats, which that assistant recorded today" with scenario
     move_clock(24h)
     expect take_back_coat(admin, 2) fails e
       and e.message.starts_with("A coat can only be taken back")
+  })
+}
+
+fn enter_coat(tab: BrowserTab, position: Int, name: Str, day: Str) {
+  tab.click("Add a coat")
+  tab.type("Coat {position}", name)
+  tab.type("Day of coat {position}", day)
+}
+
+test "the form says which coat is at fault, and keeps what was entered" with scenarios, test_tabs {
+  play(() => {
+    admin = open_studio()
+    tab = admin.open_tab("/panels")
+    tab.click("Add panels")
+    tab.type("How many", "2")
+    enter_coat(tab, 1, "Linen", "2027-02-01")
+    enter_coat(tab, 2, "Chalk ground", "2027-02-25")
+    enter_coat(tab, 3, "Chalk ground", "2027-02-26")
+    tab.click("Remove coat 1")
+    tab.click("Add")
+    expect tab.texts(css(".prior-coats li:nth-child(2) .field-error"))
+      == ["Coat 2 (Chalk ground): Coat 1 isn't dry until February 27, 2027."]
+    expect tab.value("Day of coat 1") == "2027-02-25" and tab.value("Day of coat 2") == "2027-02-26"
+
+    // A refusal can be met by changing another field than the one that it's shown at.
+    tab.type("Day of coat 1", "2027-02-24")
+    tab.type("In the studio since", "2027-02-25")
+    tab.click("Add")
+    expect tab.texts(css(".field-error"))
+      == ["Coat 1 (Chalk ground): The panel only came to the studio on February 25, 2027."]
+    tab.type("In the studio since", "")
+    tab.click("Add")
+    expect tab.is_visible("Added panels 1 to 2. Write their numbers on the back.")
+    expect coat_names(admin, 2) == ["Chalk ground", "Chalk ground"]
+
+    // The next batch starts bare.
+    tab.click("Add panels")
+    tab.click("Add")
+    expect coat_names(admin, 3).is_empty()
+  })
+}
+
+test "a coat that's only half entered stops the form" with scenarios, test_tabs {
+  play(() => {
+    admin = open_studio()
+    tab = admin.open_tab("/panels")
+    tab.click("Add panels")
+    (name, day) = each(("Linen", ""), ("Choose a coat", "2027-02-01"), ("Choose a coat", ""))
+    enter_coat(tab, 1, name, day)
+    tab.click("Add")
+    expect tab.count(css(".prior-coat .field-error")) > 0
+    expect admin.send(Server.inventory.list(true)).panels.is_empty()
+  })
+}
+
+test "coats are saved in the order that they're dragged to" with scenarios, test_tabs {
+  play(() => {
+    admin = open_studio()
+    tab = admin.open_tab("/panels")
+    tab.click("Add panels")
+    enter_coat(tab, 1, "Linen", "2027-02-10")
+    enter_coat(tab, 2, "Glue size", "2027-02-01")
+    tab.focus(css(".sortable li:first-child button:not(.ghost)"))
+    for key in ["space", "arrowdown", "space"] { tab.press(key) }
+    tab.click("Add")
+    expect coat_names(admin, 1) == ["Glue size", "Linen"]
+  })
+}
+
+test "a panel can come with 60 coats, and no more" with scenarios, test_tabs {
+  play(() => {
+    admin = open_studio()
+    days = List.filled_by(60, i => "{calendar.after(date("2026-12-01"), i)}")
+    expect add_coated(admin, days.map(day => ("Glue size", day[..])), count: 50).size == 50
+    expect coat_names(admin, 50).size == 60
+    expect PriorCoats.of(List.filled(61, PriorCoat { kind_id: "", applied_on: date(days[0]) }))
+      is none
+
+    tab = admin.open_tab("/panels")
+    tab.click("Add panels")
+    for _ in 0..60 { tab.click("Add a coat") }
+    expect tab.is_disabled("Add a coat")
   })
 }

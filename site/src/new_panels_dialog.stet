@@ -1,16 +1,18 @@
-// The form that brings bare panels into the studio.
+// The form that brings panels into the studio, with any coats that they have.
 import widgets/dialog
 import widgets/toasts
 import ../../share/panel_size { PanelSize }
+import ../../src/kinds { Kind }
 import ../../src/panels
 import ./layout { Field, FormButtons }
+import ./prior_coat_fields { PriorCoatFields }
 import ./size_picker { SizePicker }
 
-pub view NewPanelsDialog(offered: [PanelSize], on.close) {
+pub view NewPanelsDialog(offered: [PanelSize], all_kinds: [Kind], on.close) {
   var default_size: PanelSize? = offered.first()
   var picked: PanelSize? = none
 
-  <dialog.Dialog aria-label="Add bare panels" on.close={on.close()}>
+  <dialog.Dialog aria-label="New panels" on.close={on.close()}>
     if (@picked else @default_size) is some(size) {
       // allow(unchecked-edit): The form only adds, and suggests a count of 1.
       <form
@@ -19,12 +21,13 @@ pub view NewPanelsDialog(offered: [PanelSize], on.close) {
           on.close()
         }
       >
-        <h2>"Add bare panels"</h2>
+        <h2>"New panels"</h2>
         <SizePicker offered={offered} chosen={size} on.pick={@picked = value}/>
         <Field label="How many" name="count" inputmode="numeric" value="1" required/>
+        <PriorCoatFields all_kinds={all_kinds}/>
         <Field label="In the studio since" name="added_on" type="date"/>
         <p class="muted">
-          "Leave the date blank for today. If they already have coats, give an earlier one, and then record those."
+          "Leave it blank for the first coat's day, or for today if they're bare."
         </p>
         <FormButtons accept="Add" on.cancel={on.close()}/>
       </form>

@@ -5,6 +5,7 @@ import time { Date }
 import extra/data_table { DataTable }
 import widgets/tabs
 import ../../src/inventory { PanelSummary }
+import ../../src/kinds
 import ../../src/sizes
 import ./drawings { CoatStrip }
 import ./layout { Shell }
@@ -14,6 +15,7 @@ import ./panel_parts { UseBadge, purpose, surface, use_label }
 view PanelsScreen(edit gone: Bool = false) at "/panels" in Shell {
   live list = await Server.inventory.list(is_in_studio: not @gone)
   live offered = await Server.sizes.list()
+  live all_kinds = await Server.kinds.list()
   var is_adding = false
 
   <title>"Panels"</title>
@@ -42,7 +44,7 @@ view PanelsScreen(edit gone: Bool = false) at "/panels" in Shell {
     }
   </tabs.Panel>
   if @is_adding {
-    <NewPanelsDialog offered={@offered} on.close={@is_adding = false}/>
+    <NewPanelsDialog offered={@offered} all_kinds={@all_kinds} on.close={@is_adding = false}/>
   }
 }
 

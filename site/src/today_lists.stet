@@ -65,7 +65,7 @@ pub view WaitingList(orders: [OrderSummary], today: Date) {
               aria-label="Add a bare panel of {order.size.label()}"
               on.click={announce(await Server.panels.add(order.size, 1, none))}
             >
-              "Add a panel"
+              "Add a bare panel"
             </button>
           }
         </li>

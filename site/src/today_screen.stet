@@ -49,7 +49,8 @@ view FirstSteps() {
       </li>
       <li><a href="/finishes">"Check the finishes"</a> " that students can order."</li>
       <li>
-        <a href="/panels">"Add your panels"</a> ", and record the coats that they already have."
+        <a href="/panels">"Add your panels"</a>
+        ", entering any coats that they already have in the same form."
       </li>
       <li><a href="/people">"Invite the students"</a> "."</li>
     </ol>
