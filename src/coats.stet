@@ -13,6 +13,7 @@ import ./reservations
 import ./state { State }
 import ./stock { Coat, Panel, PanelNumber }
 import ./terms
+import ./turns
 
 // `applied_on` is none for today. If the wrong coat has gone on an ordered panel, it still has to
 // be recorded, and `releases_order` confirms that the order will need another panel.
@@ -140,6 +141,24 @@ export mutation take_back(
     every it in seen.value { lost_its_top_coat(old db, db, it) }
   }
 
+  // No order is left without a panel, or with a later one.
+  claim if succeeds {
+    every id: OrderId {
+      turns.stayed_or_moved_up(old db, db, id, calendar.today(tx.now))
+    }
+  }
+
+  // Nobody whom a lost coat displaced is kept from a sooner panel that was there for them.
+  claim if succeeds {
+    every number: PanelNumber {
+      every id: OrderId {
+        if turns.gave_back(old db, db, number, id) {
+          turns.missed_nothing_sooner(old db, db, id, calendar.today(tx.now))
+        }
+      }
+    }
+  }
+
   today = calendar.today(tx.now)
   before = copy db
   var displaced = List<OrderId>()
@@ -147,7 +166,25 @@ export mutation take_back(
     invariant every i in 0..done { lost_its_top_coat(before, db, seen.value[i]) }
     invariant if before.is_valid() { db.is_valid() }
     invariant every number: PanelNumber {
-      db.panels.row(number)?.status == before.panels.row(number)?.status
+      identical(db.panels.row(number), before.panels.row(number))
+        or (before.panels.row(number) is some(was)
+          and was.is_in_studio()
+          and was.coats.last()?.recorded_on == today
+          and identical(
+            db.panels.row(number),
+            some(Panel { ..was, coats: was.coats[..was.coats.size - 1] }),
+          ))
+    }
+
+    // These are exactly the orders that the lost coats displaced.
+    invariant every it in displaced {
+      any number: PanelNumber { turns.gave_back(before, db, number, it) }
+    }
+
+    invariant every number: PanelNumber {
+      every it: OrderId {
+        if turns.gave_back(before, db, number, it) { displaced.has(it) }
+      }
     }
 
     var panel = panels.to_work_on(before, as_seen)
@@ -160,7 +197,16 @@ export mutation take_back(
     db.panels.put(as_seen.number, panel)
   }
 
+  spec stripped = db
   reservations.match_waiting(edit db, today, displaced)
+  prove identical(stripped.orders, before.orders)
+  prove every number: PanelNumber {
+    every id: OrderId {
+      turns.gave_back(before, db, number, id) == turns.gave_back(before, stripped, number, id)
+    }
+  }
+
+  prove every id in displaced { turns.missed_nothing_sooner(before, db, id, today) }
   displaced.filter_map(id => move_of(before, db, id))
 }
 

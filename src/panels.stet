@@ -12,6 +12,7 @@ import ./recipes { KindId }
 import ./reservations
 import ./state { State }
 import ./stock { Coat, Panel, PanelNumber }
+import ./terms
 
 pub type BatchSize = Int where 1 <= it <= 50, "Add from 1 to 50 panels at a time."
 
@@ -61,15 +62,35 @@ export mutation add(
   added_on: Date?,
   prior_coats: PriorCoats = [],
 ) -> List<PanelNumber> {
+  spec now = calendar.today((old tx).now)
+  spec first = first_day(added_on, prior_coats, now)
+  claim succeeds == (first <= now and could_have_had((old db).kinds, prior_coats, first, now))
+
+  // Each panel is saved as it was described, so that's what orders are matched by.
+  claim if succeeds {
+    result.size == count and every number in result {
+      (old db).panels.row(number) is none
+        and db.panels.row(number) is some(saved)
+        and saved.size == size
+        and saved.added_on == first
+        and has_just(saved, prior_coats)
+    }
+  }
+
   today = calendar.today(tx.now)
   if added_on is some(day) and day > today {
     fail calls.invalid("That day hasn't come yet.", field: "added_on")
   }
 
   since = added_on else (prior_coats.first()?.applied_on else today)
-  panel = with_prior_coats(db, tx, Panel { size, added_on: since }, prior_coats)
+  panel = new_panel(db, tx, size, since, prior_coats)
   var numbers = List<PanelNumber>()
-  for _ in 0..count {
+  for done in 0..count {
+    invariant numbers.size == done
+    invariant every it in numbers {
+      (old db).panels.row(it) is none and db.panels.row(it) is not none
+    }
+
     // Without these, the search for a proof of the store's rules is too long to rely on.
     invariant if (old db).is_valid() { db.is_valid() }
     invariant every other: PanelNumber {
@@ -86,8 +107,60 @@ export mutation add(
   numbers
 }
 
-fn with_prior_coats(db: State, tx: Tx, take panel: Panel, prior_coats: [PriorCoat]) -> Panel {
+spec fn first_day(added_on: Date?, prior_coats: [PriorCoat], today: Date) -> Date {
+  if added_on is some(day) {
+    day
+  } else if prior_coats.is_empty() {
+    today
+  } else {
+    prior_coats[0].applied_on
+  }
+}
+
+// Each coat is in the catalog, and went on between these days, once the one before it had dried.
+spec fn could_have_had(
+  catalog: terms.Kinds,
+  prior_coats: [PriorCoat],
+  first: Date,
+  last: Date,
+) -> Bool {
+  every i, prior in prior_coats {
+    catalog.row(prior.kind_id) is not none
+      and first <= prior.applied_on <= last
+      and (i == 0
+        or prior.applied_on.day_number() - prior_coats[i - 1].applied_on.day_number()
+          >= terms.drying_days(catalog, prior_coats[i - 1].kind_id))
+  }
+}
+
+// The panel has these coats, and no others.
+spec fn has_just(panel: Panel, prior_coats: [PriorCoat]) -> Bool {
+  panel.coats.size == prior_coats.size and every i, coat in panel.coats {
+    coat.kind_id == prior_coats[i].kind_id and coat.applied_on == prior_coats[i].applied_on
+  }
+}
+
+fn new_panel(
+  db: State,
+  tx: Tx,
+  size: PanelSize,
+  added_on: Date,
+  prior_coats: [PriorCoat],
+) -> Panel {
+  spec today = calendar.today(tx.now)
+  claim succeeds == could_have_had(db.kinds, prior_coats, added_on, today)
+  claim if succeeds {
+    identical(result, Panel { size, added_on, coats: result.coats })
+      and has_just(result, prior_coats)
+      and are_ordinary(db, result.coats, tx.user_id, today)
+  }
+
+  var panel = Panel { size, added_on }
   for i, prior in prior_coats {
+    invariant identical(panel, Panel { size, added_on, coats: panel.coats })
+    invariant has_just(panel, prior_coats[..i]) and are_ordinary(db, panel.coats, tx.user_id, today)
+    invariant could_have_had(db.kinds, prior_coats[..i], added_on, today)
+
     coat = coats.new_coat(db, tx, prior.kind_id, prior.applied_on)
     if objection(panel, coat.applied_on, coat.recorded_on) is some(why) {
       fail calls.invalid(
@@ -100,6 +173,15 @@ fn with_prior_coats(db: State, tx: Tx, take panel: Panel, prior_coats: [PriorCoa
   }
 
   panel
+}
+
+spec fn are_ordinary(db: State, recorded: [Coat], user_id: Str, today: Date) -> Bool {
+  every coat in recorded {
+    db.kinds.row(coat.kind_id)?.drying_days == coat.drying_days
+      and coat.recorded_on == today
+      and coat.recorded_by == user_id
+      and coat.displaced is none
+  }
 }
 
 // Says why the next of a new panel's coats can't have gone on that day. Drying comes before

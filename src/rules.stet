@@ -23,11 +23,17 @@ pub fn keeps_coats(was: Panel?, now: Panel?, today: Date) -> Bool {
 // panel gets several at once.
 pub fn coats_only_when_dry(was: Panel?, now: Panel?, today: Date) -> Bool {
   after = now else return true
-  had = was?.coats.size else 0
-  if was is not none and after.coats.size > had + 1 { return false }
-  for i in had..after.coats.size {
-    day = after.coats[i].applied_on
-    if day.day_number() > today.day_number() or not is_dry(after.coats[..i], day) { return false }
+  before = was else return all_went_on_dry(after.coats, today)
+  if after.coats.size <= before.coats.size { return true }
+  added = after.coats[after.coats.size - 1]
+  after.coats.size == before.coats.size + 1
+    and added.applied_on.day_number() <= today.day_number()
+    and is_dry(before.coats, added.applied_on)
+}
+
+fn all_went_on_dry(coats: [Coat], today: Date) -> Bool {
+  for i, coat in coats {
+    if coat.applied_on > today or not is_dry(coats[..i], coat.applied_on) { return false }
   }
 
   true
@@ -37,7 +43,7 @@ pub fn coats_only_when_dry(was: Panel?, now: Panel?, today: Date) -> Bool {
 // and when, which decides whether it can be taken back.
 pub fn coat_is_truthful(db: State, was: Panel?, now: Panel?, user_id: Str, today: Date) -> Bool {
   after = now else return true
-  new_coats(was, after).all(added => {
+  all_new_coats(was, after, added => {
     db.kinds.get(added.kind_id)?.drying_days == added.drying_days
       and added.recorded_on == today
       and added.recorded_by == user_id
@@ -52,11 +58,13 @@ pub fn coat_names_whom_it_displaced(db: State, was: Panel?, now: Panel?) -> Bool
     and db.orders.get(id) is some(order)
     and not fits(after, order)
   displaced = if is_spoiled { was?.order_id() } else { none }
-  new_coats(was, after).all(coat => coat.displaced == displaced)
+  all_new_coats(was, after, coat => coat.displaced == displaced)
 }
 
-fn new_coats(was: Panel?, now: Panel) -> [Coat] {
-  now.coats[min(was?.coats.size else 0, now.coats.size)..]
+// Only a new panel has more than one, as `coats_only_when_dry` checks.
+fn all_new_coats(was: Panel?, now: Panel, test: fn(Coat) -> Bool) -> Bool {
+  before = was else return now.coats.all(test)
+  now.coats.size <= before.coats.size or test(now.coats[now.coats.size - 1])
 }
 
 fn is_dry(coats: [Coat], day: Date) -> Bool {
@@ -139,17 +147,24 @@ pub fn took_its_turn(before: State, after: State, id: OrderId, today: Date) -> B
 // An open order only loses its panel if that's discarded, or gets a coat that the order doesn't
 // call for. It only leaves it for a sooner one, as a coat that displaced it is taken back.
 pub fn keeps_its_panel(before: State, after: State, id: OrderId, today: Date) -> Bool {
-  :matched(number) = (before.orders.get(id) else return true).status else return true
+  some(:matched(number)) = before.orders.get(id)?.status else return true
   order = after.orders.get(id) else return true
   if order.status is :canceled(_) or order.panel_number() == number { return true }
   panel = after.panels.get(number) else return false
   if panel.status is :discarded or not fits(panel, order) { return true }
 
   :matched(chosen) = order.status else return false
-  is_sooner(after, order, chosen, number, today)
-    and not after.panels.all_changes(
-      before.panels,
-      (_, was, now) => displaced_by_lost_coat(was, now) != id,
+  is_sooner(after, order, chosen, number, today) and was_given_back(before, after, id)
+}
+
+fn was_given_back(before: State, after: State, id: OrderId) -> Bool {
+  claim result == any number: PanelNumber { turns.gave_back(before, after, number, id) }
+
+  before.panels
+    .all_with_key(it => it.is_in_studio, true)
+    .keys()
+    .any(
+      number => displaced_by_lost_coat(before.panels.get(number), after.panels.get(number)) == id
     )
 }
 
@@ -163,6 +178,16 @@ pub fn displaced_order_chose_again(
   today: Date,
 ) -> Bool {
   id = displaced_by_lost_coat(was, now) else return true
+  has_nothing_sooner(before, after, id, today)
+}
+
+fn has_nothing_sooner(before: State, after: State, id: OrderId, today: Date) -> Bool {
+  claim if before.is_valid()
+      and after.is_valid()
+      and turns.missed_nothing_sooner(before, after, id, today) {
+    result
+  }
+
   order = after.orders.get(id) else return true
   :matched(own) = order.status else return true
   if free_fits(after, order).any(other => is_sooner(after, order, other, own, today)) {
@@ -230,8 +255,7 @@ fn is_no_worse(
 }
 
 fn is_sooner(db: State, order: Order, number: PanelNumber, than: PanelNumber, today: Date) -> Bool {
-  claim if turns.is_sooner(db, order, number, than, today) { result }
-  claim if result { turns.is_sooner(db, order, number, than, today) }
+  claim result == turns.is_sooner(db, order, number, than, today)
 
   (some(panel), some(other)) = (db.panels.get(number), db.panels.get(than)) else return false
   fits(panel, order)

@@ -56,6 +56,23 @@ spec fn was_there(before: State, after: State, id: OrderId, number: PanelNumber)
       and before.panels.row(number)?.status != panel.status)
 }
 
+// The panel has just lost the coat that displaced this order.
+pub spec fn gave_back(before: State, after: State, number: PanelNumber, id: OrderId) -> Bool {
+  (some(was), some(now)) = (before.panels.row(number), after.panels.row(number)) else return false
+  was.is_in_studio() and now.coats.size < was.coats.size and was.coats.last()?.displaced == id
+}
+
+// If the order had a panel, it still has that one, or else a sooner one now that a coat which
+// displaced it has gone.
+pub spec fn stayed_or_moved_up(before: State, after: State, id: OrderId, today: Date) -> Bool {
+  some(:matched(left)) = before.orders.row(id)?.status else return true
+  order = after.orders.row(id) else return false
+  :matched(own) = order.status else return false
+  own == left
+    or (is_sooner(after, order, own, left, today)
+      and any number: PanelNumber { gave_back(before, after, number, id) })
+}
+
 // No panel that the order could have had in this change would be ready on an earlier day than its
 // own.
 pub spec fn missed_nothing_sooner(before: State, after: State, id: OrderId, today: Date) -> Bool {
@@ -76,6 +93,7 @@ pub spec fn is_sooner(
 ) -> Bool {
   (some(panel), some(other)) = (db.panels.row(number), db.panels.row(than)) else return false
   panel.size == order.size
+    and other.size == order.size
     and terms.begins(panel, order.recipe)
     and terms.begins(other, order.recipe)
     and terms.days_left(db.kinds, panel, order.recipe, today)
