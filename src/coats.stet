@@ -101,6 +101,16 @@ export mutation record_all(
       gained_a_coat(before, db, seen.value[i], kind_id, coat.applied_on)
     }
 
+    invariant every number: PanelNumber {
+      identical(db.panels.row(number), before.panels.row(number))
+        or (before.panels.row(number) is some(was)
+          and db.panels.row(number) is some(now)
+          and was.is_in_studio()
+          and terms.wet_days(was, coat.applied_on) == 0
+          and identical(now, Panel { ..was, coats: now.coats })
+          and now.coats == was.coats + [coat])
+    }
+
     panel = with_coat(before, as_seen, coat)
     if not fits_its_order(before, panel) { fail not_called_for(as_seen.number) }
     recorded.push(panels.as_seen(as_seen.number, panel))
@@ -199,7 +209,6 @@ export mutation take_back(
 
   spec stripped = db
   reservations.match_waiting(edit db, today, displaced)
-  prove identical(stripped.orders, before.orders)
   prove every number: PanelNumber {
     every id: OrderId {
       turns.gave_back(before, db, number, id) == turns.gave_back(before, stripped, number, id)

@@ -157,7 +157,6 @@ fn new_panel(
 
   var panel = Panel { size, added_on }
   for i, prior in prior_coats {
-    invariant identical(panel, Panel { size, added_on, coats: panel.coats })
     invariant has_just(panel, prior_coats[..i]) and are_ordinary(db, panel.coats, tx.user_id, today)
     invariant could_have_had(db.kinds, prior_coats[..i], added_on, today)
 

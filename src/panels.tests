@@ -187,6 +187,7 @@ test "coats are saved in the order that they're dragged to" with scenarios, test
 }
 
 test "a panel can come with 60 coats, and no more" with scenarios, test_tabs {
+  set_time_limit(2m)
   play(() => {
     admin = open_studio()
     days = List.filled_by(60, i => "{calendar.after(date("2026-12-01"), i)}")

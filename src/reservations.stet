@@ -123,9 +123,7 @@ fn better_panel(before: State, db: State, id: OrderId, today: Date) -> PanelNumb
   claim if result is some(number) { is_its_choice(before, db, id, number, today) }
 
   order = db.orders.get(id) else panic("orders are never removed")
-  prove every number: PanelNumber { agrees(before, db, id, number, today) } by {
-    statuses_do_not_matter(before, db, id, number, today)
-  }
+  prove every number: PanelNumber { agrees(before, db, id, number, today) }
 
   best = try best_free_panel(db, order.size, order.recipe, today)
   own = work_left(db, order, today) else return best.number

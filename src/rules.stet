@@ -32,6 +32,13 @@ pub fn coats_only_when_dry(was: Panel?, now: Panel?, today: Date) -> Bool {
 }
 
 fn all_went_on_dry(coats: [Coat], today: Date) -> Bool {
+  claim result == every i, coat in coats {
+    coat.applied_on <= today
+      and (i == 0
+        or coat.applied_on.day_number() - coats[i - 1].applied_on.day_number()
+          >= coats[i - 1].drying_days)
+  }
+
   for i, coat in coats {
     if coat.applied_on > today or not is_dry(coats[..i], coat.applied_on) { return false }
   }

@@ -147,9 +147,6 @@ proof fn move_only_matches(
   claim only_matches(before, db, displaced, today)
 
   statuses_do_not_matter(before, before, id, number, today)
-  if before.orders.row(id)?.status is some(:matched(first)) {
-    statuses_do_not_matter(before, before, id, first, today)
-  }
 
   if last.orders.row(id)?.status is some(:matched(left)) {
     statuses_do_not_matter(before, before, id, left, today)
@@ -186,14 +183,6 @@ proof fn move_passes_nobody_over(
   require was_not_passed_over(before, last, other, today)
   require if other < id { wants_no_free_panel(before, last, other, today) }
   claim was_not_passed_over(before, db, other, today)
-
-  if before.orders.row(id)?.status is some(:matched(first)) {
-    statuses_do_not_matter(before, before, id, first, today)
-  }
-
-  if last.orders.row(id)?.status is some(:matched(left)) {
-    statuses_do_not_matter(before, before, id, left, today)
-  }
 }
 
 // An order that was waiting frees no panel, so it and the orders ahead of it are content.
@@ -240,7 +229,5 @@ proof fn all_turns_were_fair(
 
   claim was_treated_fairly(before, db, displaced, id, today)
 
-  prove every number: PanelNumber { agrees(before, db, id, number, today) } by {
-    statuses_do_not_matter(before, db, id, number, today)
-  }
+  prove every number: PanelNumber { agrees(before, db, id, number, today) }
 }
