@@ -1,32 +1,12 @@
 # Notes
 
 ## Open questions about the spec
-Each has the answer that the app gives today.
-
-- **Do drying days belong to a coat or to a finish?** To the kind of coat: glue dries as long in one
-  finish as in another. That lets a half-made panel serve any finish that begins the same way. For a
-  longer cure, add another kind of coat.
-- **Is a drying day a calendar day or 24 hours?** A calendar day in Florence. A coat with two drying
-  days that goes on at any time on Monday is dry on Wednesday. So a one-day coat that goes on at 23:59
-  can be covered two minutes later. The alternative is to record times, and count hours.
-- **"Fewest coats and drying days left", or "ready soonest"?** Soonest. Of panels that would be ready
-  on the same day, the one with the fewest coats left wins, and then the one with the lowest number.
-- **What if no free panel fits an order?** The order waits, and gets the first panel that does.
-- **How many panels may one student hold?** Up to 100 open orders, which is only to keep the server
-  quick. So one student can reserve every free panel. `max_open_orders` in src/ledger.stet lowers it.
-- **May a coat be renamed once it's in use?** Yes, and every panel and order that has it shows the new
-  name, even if that's another material. The alternative is to keep the old name on those.
-- **Can a mistake be corrected after the day it was recorded?** No. The panel can only be discarded
-  and added again. The alternative is to let an admin take back an older coat.
-- **Should a disabled student's orders keep their places?** They do, and get panels ahead of later
-  orders, until an assistant cancels them. The alternative is to cancel them with the account.
-- **Who may have an account?** Only people whom the studio invites, since any account can reserve
-  panels. share/joining.stet changes that.
+None.
 
 ## Rules that must always hold
 
 ### Who may see and do what
-- A **visitor** sees only the sign-in form.
+- A **visitor** sees only the sign-in form. Only people whom the studio invites may have an account.
 - A **student** sees the sizes, the finishes and how soon each could be ready. They place orders for
   themselves, and see and cancel only their own. They never learn who else has ordered, or what
   anyone else wrote on an order.
@@ -48,7 +28,7 @@ Each has the answer that the app gives today.
    never takes one from another order. The panel that it leaves is freed with its coats intact.
 4. A panel serves one order at a time, and an order has one panel at a time.
 5. No coat is recorded before the last has dried, or for a day that hasn't come. A coat is saved with
-   its kind's drying days, and with who recorded it and when.
+   its kind's drying days, who recorded it and when, and any order that it displaced.
 6. Canceling an order frees its panel with its coats intact.
 7. A recorded coat is never changed. Only the latest can be taken back, on the day it was recorded.
 8. A panel is only handed over when it has every coat of its order and the last has dried.
@@ -61,6 +41,13 @@ Each has the answer that the app gives today.
 
 ## Other rules that a user would notice
 - A size has no direction, so 30 × 40 cm and 40 × 30 cm are the same.
+- Drying days belong to the kind of coat, and are calendar days in Florence. A coat with two that
+  goes on at any time on Monday is dry on Wednesday.
+- Of panels that would be ready on the same day, an order gets the one with the fewest coats left,
+  and then the one with the lowest number.
+- An order that no free panel fits waits, and gets the first one that does.
+- Within their 100 open orders, one student may reserve every free panel.
+- A disabled student's orders keep their places, until an assistant cancels them.
 - A panel is ready when its last coat has dried. A ready date assumes that each coat goes on the
   first day it can, weekends included, so it moves if the studio falls behind.
 - A coat with no drying days can take the next on the same day.
@@ -76,9 +63,12 @@ Each has the answer that the app gives today.
   for, the assistant has to confirm it, and the order is matched afresh. So is the order of a panel
   that's discarded.
 - An order doesn't move just because a panel that's further along comes free.
+- The assistant who takes back a coat is told if the order that it displaced has moved, and to which
+  panel. That includes an order that was waiting.
 - A take-back is one change, so the panel that an order leaves is offered to every order that's
   choosing in it, oldest first, even one whose turn came before the move.
 - A wrong coat that was recorded before the app saved whom it displaced gives no second choice.
+- After the day that a wrong coat was recorded, its panel can only be discarded and added again.
 - Changing a coat's drying days affects only the coats that are recorded afterward. Changing or
   removing a finish or a size doesn't affect the orders that have been placed.
 - Recording a coat, taking one back or discarding a panel is stopped once if someone else has changed
@@ -87,4 +77,5 @@ Each has the answer that the app gives today.
 - A form keeps its selected size when the catalog's sizes change.
 - Two coats can't share a name, and nor can two finishes. Capitals, extra spaces and invisible
   characters don't make a name different.
-- A kind of coat can be changed but not removed, since panels carry it.
+- A kind of coat can be changed but not removed, since panels carry it. If it's renamed, every panel
+  and order that has it shows the new name.

@@ -2,7 +2,7 @@
 
 A web app for an atelier that prepares wooden painting panels. Students order a panel by size and
 finish, and get the free one that can be ready soonest. The studio assistant records every coat, and
-sees each day which panels can take their next. NOTES.md has the rules and the open questions.
+sees each day which panels can take their next. NOTES.md has the rules.
 
 ## Starting it
 
@@ -25,9 +25,13 @@ is saved.
 - An order gets the free panel that can be ready soonest. Ties go to the fewest coats left, and then
   to the lowest number.
 - No order waits while a free panel fits it, and older orders choose first.
-- An open order keeps its panel, unless that's discarded or given a coat that it doesn't call for.
+- An open order keeps its panel, unless that's discarded, is given a coat that it doesn't call for,
+  or is left for a strictly sooner one as a coat that displaced this order is taken back.
+- When such a coat is taken back, the order isn't left on a later panel than one that's free, or that
+  has just gone to a later order.
 - A panel serves one order at a time, and an order has one panel at a time.
-- A coat is saved with the drying days that its kind had then, and with who recorded it and when.
+- A coat is saved with the drying days that its kind had then, who recorded it and when, and any
+  order that it displaced. That includes the coats that a panel is added with.
 - No coat is dated before the last one's drying days are over, or after today.
 - A recorded coat never changes, except that the latest can be taken back on the day it was recorded.
 - A canceled order's panel stays in the studio with its coats intact, and no longer serves that order.
@@ -47,8 +51,12 @@ is saved.
 - **Today's bench** lists an ordered panel just if it's dry and lacks a coat, under the coat that
   comes next. It lists a free panel just if it's dry and a coat would take it further toward a
   finish, with exactly those coats. The drying rack has exactly the studio's wet panels.
-- **Good requests are accepted.** Recording one coat, canceling an order and handing one over are
-  refused only for the reasons in NOTES.md, or if they name something that's missing or has changed.
+- **Good requests are accepted.** Adding panels, recording one coat, canceling an order and handing
+  one over are refused just for the reasons in NOTES.md, or if they name something that's missing or
+  has changed.
+- **New panels** have the size, the first day and exactly the coats that were given, so those are the
+  coats that orders are matched by.
+- **A take-back** leaves no order without the panel that it had, unless it has a sooner one.
 - **What's saved.** A coat has the kind and day that were asked for, on each panel of a batch too. A
   take-back removes just the last coat of each panel. Those panels had exactly the coats that the call
   said it had seen. A new order has the caller, the size and the finish's recipe, and a hand-over or a
@@ -62,6 +70,8 @@ is saved.
 - They trust Stet's store, and say nothing of a call that panics, which saves nothing.
 - They take today's date from `calendar.today`, and "older" from the order of the store's ids. Both
   are only tested.
+- They don't show that matching ends. It starts over whenever an order leaves a panel, and each move
+  is to a better one.
 - They know a coat by its kind's id, so renaming a kind changes what its panels and orders show. And
   "dry" goes by calendar days, from the day that the assistant gave.
 - A release tests the rows that it starts with for three rules: the panel fits, one order to a
@@ -73,11 +83,13 @@ is saved.
 
 - Random weeks of work are compared with a plain model. They add and discard panels, place, cancel
   and hand over orders, record coats late, wrongly and in batches, take them back, and change drying
-  days and recipes. That's what tests when a batch or a take-back is accepted, the day shown for
+  days and recipes. New panels come with any coats, and some days are full of wrong ones. That's what
+  tests when a batch or a take-back is accepted, which moves a take-back reports, the day shown for
   each coat, and the rest of the bench: its ready and waiting lists, its grouping and order, the
   finishes that it names, and that nothing is listed twice.
-- Scenes test what each screen shows, when an order is accepted or late, the catalog, accounts and
-  roles, people acting at once, screens that are out of date, a lost reply and a power failure.
+- Scenes test what each screen shows, which coat a refusal of new panels names, when an order is
+  accepted or late, the catalog, accounts and roles, people acting at once, screens that are out of
+  date, a lost reply and a power failure.
 - Open forms are tried against each change that someone else can make to the sizes or to a panel's
   coats, and the catalog against names that only look different.
 - Two tests look for any reply, to any call, that tells a student who else ordered, or what they
@@ -93,6 +105,7 @@ Past orders and panels are never removed, and their lists are sent whole, at abo
 | src/state, guards and rules.stet | The tables, and the rules that every change has to pass |
 | src/matching and reservations.stet | Choosing a panel, and tying it to an order |
 | src/terms and turns.stet | What the claims mean by "fits", "soonest" and "in turn" |
+| src/proofs/ | The lemmas that show that the queue is fair |
 | src/access and privacy.stet | Who may see an order, and the proof that others learn nothing of it |
 | The rest of src/ | What the page calls, with each file's tests beside it |
 | site/src/ | The screens, starting from app.stet |

@@ -88,9 +88,9 @@ pub fn match_waiting(edit db: State, today: Date, displaced: [OrderId] = []) {
     id = queue[turn]
     turn += 1
     number = better_panel(before, db, id, today) else continue
+    spec last = db
 
     // A panel that it leaves is offered to the whole queue, since that may suit an older order.
-    spec last = db
     if db.orders.get(id)?.status is some(:matched(_)) { turn = 0 }
     move_order(edit db, id, number)
 
