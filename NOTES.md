@@ -1,27 +1,29 @@
 # Notes
 
 ## Open questions about the spec
-None.
+- **Should the order form warn of lateness?** The ticket on open days says that lateness follows the
+  calendar "on the order form too", but the form said nothing of lateness. It now warns if the order
+  would be late as soon as it was placed, and still accepts it.
 
 ## Rules that must always hold
 
 ### Who may see and do what
 - A **visitor** sees only the sign-in form. Only people whom the studio invites may have an account.
-- A **student** sees the sizes, the finishes and how soon each could be ready. They place orders for
-  themselves, and see and cancel only their own. They never learn who else has ordered, or what
-  anyone else wrote on an order.
-- An **assistant** can do all that, and sees every panel and order. Only assistants add panels,
-  record coats, hand panels over, discard them, cancel someone else's order, and change the sizes,
-  coats and finishes. They invite and disable students.
+- A **student** sees the sizes, the finishes, how soon each could be ready, and the calendar. They
+  place orders for themselves, and see and cancel only their own. They never learn who else has
+  ordered, or what anyone else wrote on an order.
+- An **assistant** can do all that, and sees every panel and order, and the plan. Only assistants add
+  panels, record coats, hand panels over, discard them, cancel someone else's order, and change the
+  sizes, coats, finishes and calendar. They invite and disable students.
 - An **admin** is an assistant who also gives out roles.
 
 ### Panels and orders
 1. An order is only matched to a panel of its size whose coats so far are exactly the beginning of
    the ordered finish, counting every coat that the panel was added with. That stays true for as
    long as it has the panel.
-2. An order gets the free panel that can be ready soonest, counting its wet coat's days and those of
-   the coats to come. It keeps that panel unless it's discarded, is given a wrong coat, or is left
-   for a strictly sooner one when the coat that displaced this order is taken back.
+2. An order gets the free panel with the earliest ready date. It keeps that panel unless it's
+   discarded, is given a wrong coat, or is left for one with a strictly earlier ready date when the
+   coat that displaced this order is taken back.
 3. No order waits while a free panel fits it, and the oldest waiting order chooses first. When a coat
    that displaced an open order is taken back, that order takes its turn by age among the waiting
    ones. It moves to the best free panel if that can be ready on an earlier day than its own, and
@@ -39,6 +41,20 @@ None.
     in the catalog. Every wet panel in the studio is on the drying rack instead.
 11. A student can't place an order while they have 100 open. Assistants have no limit.
 
+### Open days
+12. A day is open if its weekday is, and no closure covers it. At least one weekday is open, and at
+    most 100 closures are current or to come.
+13. Each coat to come is planned for the first open day, from today on, when the one beneath is dry.
+    The ready date is the first open day, from today on, when the last coat is dry. Drying goes on
+    through closed days.
+14. So no planned coat or ready date falls on a closed day, and a ready date is the earliest that work
+    on open days can meet. It holds if each coat goes on as planned, while the calendar and the
+    catalog stay the same.
+15. Changing the calendar changes no order's panel and no recorded coat.
+16. An order that has a panel, a coat to come and a "needed by" date, and isn't late, has a last day.
+    A next coat on that day keeps the order in time, and one on any later open day doesn't.
+17. A closed day refuses no coat, order or hand-over.
+
 ## Other rules that a user would notice
 - A size has no direction, so 30 × 40 cm and 40 × 30 cm are the same.
 - Drying days belong to the kind of coat, and are calendar days in Florence. A coat with two that
@@ -48,11 +64,12 @@ None.
 - An order that no free panel fits waits, and gets the first one that does.
 - Within their 100 open orders, one student may reserve every free panel.
 - A disabled student's orders keep their places, until an assistant cancels them.
-- A panel is ready when its last coat has dried. A ready date assumes that each coat goes on the
-  first day it can, weekends included, so it moves if the studio falls behind.
+- A panel is Ready when its last coat has dried, and is then never late. On a closed day, its ready
+  date is the next open one, and its student is told that it can be collected then.
+- A ready date moves if the studio falls behind, and at once if the calendar changes.
 - A coat with no drying days can take the next on the same day.
-- A "needed by" date can't be in the past, and only warns. A waiting order is late if a bare panel
-  begun today wouldn't be ready in time.
+- A "needed by" date can't be in the past, and only warns. An order is late if its ready date is
+  after it. A waiting order goes by the ready date that a bare panel would have.
 - Panels are added with the coats that they already have, up to 60 of any kinds, and only then are
   waiting orders matched. Each panel of a batch gets the same ones, as ordinary coats that were
   recorded today. If one is dated after today, before the previous one had dried or before "In the
@@ -79,3 +96,17 @@ None.
   characters don't make a name different.
 - A kind of coat can be changed but not removed, since panels carry it. If it's renamed, every panel
   and order that has it shows the new name.
+- A studio starts with all seven weekdays open, and no closures.
+- A closure has a name of up to 60 characters, which students can read, and includes its first and
+  last days. The last can't be before the first, before today, or more than 730 days ahead. Closures
+  may overlap or share a name. They're listed by their first days, and one that has ended is dropped.
+- The assistant who changes the calendar is told which orders weren't late before the change and are
+  now, including waiting ones.
+- Saving the weekdays is stopped once if someone else has changed them since they were shown.
+- On a closed day, Today says so and when the studio next opens, above its usual lists.
+- Under each coat, Today lists late orders, then those with a last day, earliest first, and then the
+  rest. Ties go to the older order. A last day stands out if it's today.
+- The plan covers today and the next 13 days. An open day has the coats planned on ordered panels, by
+  kind, and the orders with that ready date, so one that's already Ready is under the first open day.
+  A panel that's due two coats in a day is listed and counted for both. A closed day names each
+  closure that covers it. Free panels and waiting orders are left out.
