@@ -20,6 +20,7 @@ test "each route keeps users apart" with scenarios {
     :shared("/_calls/sizes/list"),
     :shared("/_calls/finishes/list"),
     :shared("/_calls/quotes/list"),
+    :shared("/_calls/open_days/list"),
   ])
 }
 
@@ -83,7 +84,7 @@ fn try_the_writes(student: TestClient, admin: TestClient) {
 // List what a lower role may use after `except`, so that a route that's added later is refused too.
 const only_for_assistants = """
   /_calls/* except /_calls/account/* /_calls/reset/* /_calls/sign_out /_calls/session
-  /_calls/sizes/list /_calls/finishes/list /_calls/quotes/list
+  /_calls/sizes/list /_calls/finishes/list /_calls/quotes/list /_calls/open_days/list
   /_calls/orders/place /_calls/orders/cancel /_calls/orders/one /_calls/orders/list
   """
 

@@ -9,7 +9,7 @@ import ./turns
 
 pub fn who_changes_what(before: State, after: State, edit tx: Tx) {
   // A new table won't compile until it's listed here.
-  State { names, sizes, kinds, finishes, panels, orders, notes } = after
+  State { names, sizes, kinds, finishes, panels, orders, notes, calendar: _ } = after
   is_assistant = tx.role >= Role.assistant.rank()
 
   own_name = names.all_changes(before.names, (member_id, _, _) => member_id == tx.user_id)
@@ -52,6 +52,18 @@ pub fn limits(before: State, after: State, edit tx: Tx) {
   if not tx.skips_proof {
     proved require if before.is_valid() { within_limit }
   }
+}
+
+pub fn open_days(before: State, after: State, edit tx: Tx) {
+  is_same = after.calendar == before.calendar
+  is_assistant = tx.role >= Role.assistant.rank()
+  kept_calendar = tx.keeps_rule("only assistants change the calendar", is_assistant or is_same)
+  proved require kept_calendar
+
+  same_work = after.panels.all_changes(before.panels, (_, _, _) => false)
+    and after.orders.all_changes(before.orders, (_, _, _) => false)
+  kept_work = tx.keeps_rule("changing the calendar changes no order or panel", is_same or same_work)
+  proved require kept_work
 }
 
 pub fn coats(before: State, after: State, edit tx: Tx) {

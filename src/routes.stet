@@ -9,6 +9,7 @@ import ./coats
 import ./finishes
 import ./inventory
 import ./kinds
+import ./open_days
 import ./orders
 import ./panels
 import ./people
@@ -33,6 +34,7 @@ pub fn add(edit router: backend.Router) {
   finishes.add_routes(edit router)
   inventory.add_routes(edit router)
   kinds.add_routes(edit router)
+  open_days.add_routes(edit router)
   orders.add_routes(edit router)
   panels.add_routes(edit router)
   people.add_routes(edit router)

@@ -10,6 +10,7 @@ import ./ledger { Note, Order, OrderId, OrderIndexes }
 import ./recipes { CoatKind, Finish, KindId }
 import ./roles { Role }
 import ./rules
+import ./schedule { Calendar }
 import ./stock { Panel, PanelIndexes, PanelNumber }
 import ./turns
 
@@ -27,6 +28,8 @@ pub type State {
   pub orders: store.Table<OrderId, Order, store.InMemory, OrderIndexes> = store.Table(),
   // What the student wrote on each order, which is theirs.
   pub notes: store.Table<OrderId, Private<Note>> = store.Table(),
+  // This is small, and every ready date reads all of it, so it isn't a table.
+  pub calendar: Calendar = Calendar {},
 }
 
 pub State is store.Tables
@@ -54,6 +57,7 @@ pub State is saved_state.Stored {
   fn rules(before: State, after: State, edit tx: saved_state.Tx) {
     guards.who_changes_what(before, after, edit tx)
     guards.limits(before, after, edit tx)
+    guards.open_days(before, after, edit tx)
     guards.coats(before, after, edit tx)
     guards.endings(before, after, edit tx)
     guards.matches(before, after, edit tx)

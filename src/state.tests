@@ -99,6 +99,24 @@ test "only assistants change the catalog, and they can't remove a kind of coat" 
   expect broken_rule(db => db.kinds.remove("glue")) == "a kind of coat is never removed"
 }
 
+test "only assistants change the calendar, and that changes no order or panel" {
+  mondays = Calendar { weekdays: [1] }
+  expect broken_rule(db => { db.calendar = mondays }) == ""
+  expect broken_rule(by: "ann", db => { db.calendar = mondays })
+    == "only assistants change the calendar"
+
+  rule = "changing the calendar changes no order or panel"
+  expect broken_rule(db => {
+    db.calendar = mondays
+    db.add_coat(1, coat("chalk", 10))
+  }) == rule
+
+  expect broken_rule(db => {
+    db.calendar = mondays
+    db.orders.put("new", gesso_for("cy", :canceled(march(10))))
+  }) == rule
+}
+
 test "only assistants work on panels" {
   rule = "only assistants work on panels"
   expect broken_rule(by: "ann", db => db.add_coat(1, coat("chalk", 10))) == rule
