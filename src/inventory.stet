@@ -107,11 +107,11 @@ fn prospect(
   claim if result is some(it) {
     it.next?.id == finish.recipe.get(panel.coats.size)
       and it.ready_on.day_number() - today.day_number()
-        == terms.days_left(db.kinds, panel, finish.recipe, today)
+        == terms.days_left(db.kinds, db.calendar, panel, finish.recipe, today)
   }
 
   wanted = reservations.wanted(db, panel.size, finish.recipe)
-  left = try matching.measure(number, panel, wanted, today)
+  left = try matching.measure(number, panel, wanted, db.calendar, today)
   Prospect {
     finish_name: finish.name,
     next: finish.recipe.get(panel.coats.size).map(id => kinds.shown(db, id)),

@@ -24,7 +24,7 @@ fn panel_with(kind_ids: [Text], last_on: Int = 1, last_dries: DryingDays = 0) ->
   Panel { size: small, added_on: march(1), coats }
 }
 
-fn best(free: [(PanelNumber, Panel)]) -> Match? { soonest(free, tinted, march(10)) }
+fn best(free: [(PanelNumber, Panel)]) -> Match? { soonest(free, tinted, Calendar {}, march(10)) }
 
 test "a panel fits only if its coats are exactly the beginning of the finish" {
   expect best([]) is none

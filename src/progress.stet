@@ -39,7 +39,7 @@ pub fn summary(db: State, id: OrderId, order: Order, today: Date) -> OrderSummar
     order.status is :matched(number)
       and db.panels.row(number) is some(panel)
       and day.day_number() - today.day_number()
-        == terms.days_left(db.kinds, panel, order.recipe, today)
+        == terms.days_left(db.kinds, db.calendar, panel, order.recipe, today)
   }
 
   // Nobody is called to collect a panel that's unfinished or wet, or kept from one that's done.
@@ -50,7 +50,7 @@ pub fn summary(db: State, id: OrderId, order: Order, today: Date) -> OrderSummar
       and terms.wet_days(panel, today) == 0)
 
   left = reservations.work_left(db, order, today)
-  standing = standing_of(order, left)
+  standing = standing_of(db, order, left, today)
   OrderSummary {
     id,
     student: account.name_of(db, order.student_id),
@@ -73,10 +73,10 @@ pub fn stages_of(db: State, order: Order, today: Date) -> List<Stage> {
   stages.of_panel(db, panel, order.recipe, today)
 }
 
-fn standing_of(order: Order, left: Match?) -> Standing {
+fn standing_of(db: State, order: Order, left: Match?, today: Date) -> Standing {
   match order.status {
     :waiting => :waiting
-    :matched(_) if left?.coats_left == 0 and left?.days_left == 0 => :ready
+    :matched(_) if left is some(it) and reservations.is_done(db, it, today) => :ready
     :matched(_) => :in_progress
     :collected(_, _) => :collected
     :canceled(_) => :canceled
@@ -86,7 +86,6 @@ fn standing_of(order: Order, left: Match?) -> Standing {
 // An order that's waiting is judged as if it got a bare panel today.
 fn would_be_late(db: State, order: Order, left: Match?, today: Date) -> Bool {
   needed_by = order.needed_by else return false
-  days_left = left?.days_left
-    else reservations.wanted(db, order.size, order.recipe).drying_days.sum(days => Int(days))
+  days_left = left?.days_left else reservations.days_from_bare(db, order.recipe, today)
   calendar.after(today, days_left) > needed_by
 }

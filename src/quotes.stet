@@ -70,14 +70,14 @@ spec fn is_right(db: State, quote: Quote, today: Date) -> Bool {
   can_be_met = any number: PanelNumber {
     db.panels.row(number) is some(panel)
       and terms.is_on_offer(panel, quote.size, finish.recipe)
-      and terms.days_left(db.kinds, panel, finish.recipe, today) == days
+      and terms.days_left(db.kinds, db.calendar, panel, finish.recipe, today) == days
       and finish.recipe.size - panel.coats.size == quote.coats_left
   }
 
   can_be_met and every number: PanelNumber {
     if db.panels.row(number) is some(panel)
         and terms.is_on_offer(panel, quote.size, finish.recipe) {
-      terms.days_left(db.kinds, panel, finish.recipe, today) >= days
+      terms.days_left(db.kinds, db.calendar, panel, finish.recipe, today) >= days
     }
   }
 }

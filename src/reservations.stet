@@ -4,7 +4,7 @@ import time { Date }
 import ../share/panel_size { PanelSize }
 import ./ledger { Order, OrderId }
 import ./matching { Match, Wanted }
-import ./recipes { KindId }
+import ./recipes { DryingDays, KindId }
 import ./state { State }
 import ./stock { Panel, PanelNumber }
 import ./terms
@@ -16,9 +16,16 @@ pub fn wanted(db: State, size: PanelSize, recipe: [KindId]) -> Wanted {
   claim result.size == size and result.recipe == recipe
   claim every i, id in recipe { db.kinds.row(id)?.drying_days == result.drying_days[i] }
 
-  drying_days =
-    recipe.map(id => db.kinds.get(id)?.drying_days else panic("kinds are never removed"))
-  Wanted { size, recipe, drying_days }
+  Wanted { size, recipe, drying_days: drying_days(db, recipe) }
+}
+
+pub fn drying_days(db: State, coats: [KindId]) -> List<DryingDays> {
+  coats.map(id => db.kinds.get(id)?.drying_days else panic("kinds are never removed"))
+}
+
+// The days until a bare panel would be ready.
+pub fn days_from_bare(db: State, recipe: [KindId], today: Date) -> Int {
+  db.calendar.ready_day(today.day_number(), drying_days(db, recipe)) - today.day_number()
 }
 
 pub fn best_free_panel(db: State, size: PanelSize, recipe: [KindId], today: Date) -> Match? {
@@ -26,7 +33,7 @@ pub fn best_free_panel(db: State, size: PanelSize, recipe: [KindId], today: Date
     db.panels.row(best.number) is some(panel)
       and terms.is_on_offer(panel, size, recipe)
       and (best.days_left, best.coats_left, best.number)
-        == terms.rank(db.kinds, best.number, panel, recipe, today)
+        == terms.rank(db.kinds, db.calendar, best.number, panel, recipe, today)
   }
 
   // No free panel that fits is passed over, or would be a better choice.
@@ -34,18 +41,18 @@ pub fn best_free_panel(db: State, size: PanelSize, recipe: [KindId], today: Date
     if db.panels.row(number) is some(panel) and terms.is_on_offer(panel, size, recipe) {
       result is some(best)
         and (best.days_left, best.coats_left, best.number)
-          <= terms.rank(db.kinds, number, panel, recipe, today)
+          <= terms.rank(db.kinds, db.calendar, number, panel, recipe, today)
     }
   }
 
   free = db.panels.all_with_key(it => it.free, size).to_list()
   asked = wanted(db, size, recipe)
-  found = matching.soonest(free, asked, today)
+  found = matching.soonest(free, asked, db.calendar, today)
   prove every entry in free {
     if terms.is_on_offer(entry.1, size, recipe) {
-      matching.measure(entry.0, entry.1, asked, today) is some(other)
+      matching.measure(entry.0, entry.1, asked, db.calendar, today) is some(other)
         and (other.days_left, other.coats_left, other.number)
-          == terms.rank(db.kinds, entry.0, entry.1, recipe, today)
+          == terms.rank(db.kinds, db.calendar, entry.0, entry.1, recipe, today)
     }
   }
 
@@ -140,13 +147,18 @@ pub fn work_left(db: State, order: Order, today: Date) -> Match? {
       and db.panels.row(left.number) is some(panel)
       and terms.begins(panel, order.recipe)
       and (left.days_left, left.coats_left, left.number)
-        == terms.rank(db.kinds, left.number, panel, order.recipe, today)
+        == terms.rank(db.kinds, db.calendar, left.number, panel, order.recipe, today)
   }
 
   :matched(number) = order.status else return none
   panel = db.panels.get(number) else panic("panels are never removed")
   asked = wanted(db, order.size, order.recipe)
-  matching.measure(number, panel, asked, today) else panic("an order's panel fits it")
+  matching.measure(number, panel, asked, db.calendar, today) else panic("an order's panel fits it")
+}
+
+// The panel has all of its coats, and is dry. It may still have days left, until the studio opens.
+pub fn is_done(db: State, left: Match, today: Date) -> Bool {
+  left.coats_left == 0 and db.panels.get(left.number)?.days_until_dry(today) == 0
 }
 
 // Gives the order this free panel, and frees the one that it had.

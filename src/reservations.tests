@@ -8,10 +8,12 @@ import ./coats { date, kind_named, seen_panel }
 import ./finishes { FinishDetails, finish_named }
 import ./kinds { KindDetails }
 import ./main { play }
+import ./open_days { close, open_on, reopen }
 import ./orders { order }
 import ./panels { SeenPanel, add_coated }
 import ./quotes
 import ./recipes { Recipe }
+import ./schedule { Weekdays }
 import ./sizes
 import ./inventory
 
@@ -19,6 +21,7 @@ import ./inventory
 
 const both_sizes = [PanelSize(18, 24), PanelSize(30, 40)]
 const coat_names: List<Text> = ["Glue", "Chalk", "Wash", "Tint"]
+const every_day: Weekdays = [1, 2, 3, 4, 5, 6, 7]
 
 data ModelFinish { name: Text, coats: List<Text> }
 
@@ -43,10 +46,14 @@ fn ModelPanel.is_dry(self, on: Date) -> Bool { @coats.all(coat => coat.dry_on <=
 
 data ModelOrder { id: Text, size: PanelSize, coats: List<Text>, panel: Int? = none }
 
+data ModelClosure { name: Text, first: Date, last: Date }
+
 data Model {
   today: Date,
   drying_days: Map<Text, Int>,
   finishes: List<ModelFinish>,
+  weekdays: Weekdays = every_day,
+  closures: List<ModelClosure> = [],
   panels: List<ModelPanel> = [],  // Panel n is at index n - 1.
   orders: List<ModelOrder> = [],  // only the open ones
   seen_cases: Set<Text> = Set(),  // so that the test can tell if a kind of step never came up
@@ -59,11 +66,15 @@ fn Model.new_coat(self, name: Str, on: Date) -> ModelCoat {
   ModelCoat { name, on, dry_on, recorded_on: @today }
 }
 
-// Lives through each day until the panel is finished and dry.
+fn Model.is_open(self, on: Date) -> Bool {
+  @weekdays.has(on.weekday()) and not @closures.any(it => it.first <= on <= it.last)
+}
+
+// Lives through each day until the panel is finished and dry, and the studio is open.
 fn Model.days_to_finish(self, take panel: ModelPanel, coats: [Text]) -> Int {
   var days = 0
   loop {
-    if not panel.is_dry(@in_days(days)) {
+    if not panel.is_dry(@in_days(days)) or not @is_open(@in_days(days)) {
       days += 1
       continue
     }
@@ -258,6 +269,7 @@ fn Model.try_coat(edit self, admin: TestClient, number: Int, name: Str, on: Date
   if is_refused { return }
 
   if on < @today { @seen_cases.add("a late coat") }
+  if not @is_open(@today) { @seen_cases.add("a coat on a closed day") }
   if @panels[number - 1].coats.last()?.on == on { @seen_cases.add("two coats in a day") }
 
   var coat = @new_coat(name, on)
@@ -338,6 +350,32 @@ fn Model.change_recipe(edit self, admin: TestClient, at: Int, kept: Int, last: S
   _ = admin.send(Server.finishes.update(finish_named(admin, was.name).id, change))
   if @finishes[at] != was and @orders.any(it => it.coats == was.coats) {
     @seen_cases.add("a new recipe for an ordered finish")
+  }
+}
+
+// Closures often overlap, touch or lie inside one another, and some have already begun.
+fn Model.change_calendar(edit self, admin: TestClient, edit rng: random.Rng) {
+  current = @closures.filter(it => it.last >= @today)
+  match rng.below(4) {
+    0 => {
+      @weekdays = Weekdays.of(every_day.filter(_ => rng.below(3) > 0)) else [3]
+      open_on(admin, @weekdays)
+    }
+    1 if not current.is_empty() => {
+      name = current[rng.below(current.size)].name
+      reopen(admin, name)
+      @closures.retain(it => it.name != name)
+    }
+    else => {
+      ahead = rng.below(16)
+      (first, last) = (@in_days(ahead - rng.below(5)), @in_days(ahead))
+      name = "Closure {rng.below(1 << 40)}"
+      close(admin, "{first}", "{last}", name: name)
+      @closures.push(ModelClosure { name, first, last })
+      if current.any(it => it.first < first and last < it.last) {
+        @seen_cases.add("a closure inside another")
+      }
+    }
   }
 }
 
@@ -442,8 +480,8 @@ fn Model.compare_timeline(self, admin: TestClient) {
   stages = admin.send(Server.orders.one(newest.id)).stages
   expect stages.map(it => Text(it.kind.name)) == newest.coats
   for i in panel.coats.size..newest.coats.size {
-    expect stages[i].on == @in_days(@days_to_finish(panel, newest.coats[..i]))
-    expect stages[i].dry_on == @in_days(@days_to_finish(panel, newest.coats[..i + 1]))
+    planned = @new_coat(newest.coats[i], @in_days(@days_to_finish(panel, newest.coats[..i])))
+    expect stages[i].on == planned.on and stages[i].dry_on == planned.dry_on
   }
 }
 
@@ -526,7 +564,7 @@ fn Model.compare_quotes(self, admin: TestClient) {
   expect quoted.map(it => (it.size, copy it.finish_id, it.ready_on, it.coats_left)) == expected
 }
 
-fn play_weeks(seed: Int, steps: Int, is_careless: Bool = false) -> Set<Text> {
+fn play_weeks(seed: Int, steps: Int, is_careless: Bool = false, closes: Bool = false) -> Set<Text> {
   var rng = random.new(seed), seen_cases = Set<Text>()
   play(() => {
     var admin = signed_in("admin"), ann = joined("ann"), model = start_studio(admin)
@@ -537,7 +575,9 @@ fn play_weeks(seed: Int, steps: Int, is_careless: Bool = false) -> Set<Text> {
         ann = signed_in("ann")
       }
 
-      if is_careless {
+      if closes and step % 6 == 1 {
+        model.change_calendar(admin, edit rng)
+      } else if is_careless {
         model.take_careless_step(admin, ann, edit rng)
       } else {
         model.take_random_step(admin, ann, edit rng)
@@ -600,7 +640,24 @@ test "so do days on which many wrong coats are recorded and taken back" with sce
   ]) == []
 }
 
+test "so do weeks in which the calendar keeps changing" with scenarios {
+  set_time_limit(2m)
+  var seen_cases = Set<Text>()
+  for seed in 1..=6 {
+    for case in play_weeks(seed, 250, is_careless: seed > 4, closes: true) { seen_cases.add(case) }
+  }
+
+  expect missing(seen_cases, [
+    "a closure inside another",
+    "a coat on a closed day",
+    "a hand-over",
+    "a tie in days",
+    "an order that moves",
+    "an order that stays",
+  ]) == []
+}
+
 test "so do the first days of any other studio" (seed: u32) with scenarios {
   set_time_limit(2m)
-  _ = play_weeks(seed, 60, is_careless: each(false, true))
+  _ = play_weeks(seed, 60, is_careless: each(false, true), closes: each(false, true))
 }

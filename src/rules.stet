@@ -3,6 +3,7 @@
 // change and as it is `now`, either of which is none if the row isn't there.
 import time { Date }
 import ./ledger { Order, OrderId, max_open_orders }
+import ./schedule { Calendar }
 import ./state { State }
 import ./stock { Coat, Panel, PanelNumber }
 import ./terms
@@ -252,8 +253,8 @@ fn is_no_worse(
       and terms.begins(a, order.recipe)
       and terms.begins(b, order.recipe) {
     result
-      == (terms.rank(db.kinds, chosen, a, order.recipe, today)
-        <= terms.rank(db.kinds, other, b, order.recipe, today))
+      == (terms.rank(db.kinds, db.calendar, chosen, a, order.recipe, today)
+        <= terms.rank(db.kinds, db.calendar, other, b, order.recipe, today))
   }
 
   (some(mine), some(theirs)) = (db.panels.get(chosen), db.panels.get(other)) else return false
@@ -272,7 +273,8 @@ fn is_sooner(db: State, order: Order, number: PanelNumber, than: PanelNumber, to
 
 fn ready_day(db: State, panel: Panel, order: Order, today: Date) -> Int {
   claim if terms.begins(panel, order.recipe) {
-    result == today.day_number() + terms.days_left(db.kinds, panel, order.recipe, today)
+    result
+      == today.day_number() + terms.days_left(db.kinds, db.calendar, panel, order.recipe, today)
   }
 
   var day: Int = today.day_number()
@@ -280,15 +282,35 @@ fn ready_day(db: State, panel: Panel, order: Order, today: Date) -> Int {
     day = max(day, top.applied_on.day_number() + top.drying_days)
   }
 
+  day = open_day_from(db.calendar, day)
   for i in panel.coats.size..order.recipe.size {
     invariant if terms.begins(panel, order.recipe) {
-      day - today.day_number() == terms.days_left(db.kinds, panel, order.recipe[..i], today)
+      day - today.day_number()
+        == terms.days_left(db.kinds, db.calendar, panel, order.recipe[..i], today)
     }
 
     day += db.kinds.get(order.recipe[i])?.drying_days else panic("kinds are never removed")
+    day = open_day_from(db.calendar, day)
   }
 
   day
+}
+
+fn open_day_from(calendar: Calendar, from: Int) -> Int {
+  claim result == terms.first_open(calendar, from)
+
+  // `passed` counts the closures that are known to end before the day.
+  var day = from, passed = 0
+  loop {
+    if calendar.closures.get(passed) is some(next) and next.first.day_number() <= day {
+      day = max(day, next.last.day_number() + 1)
+      passed += 1
+    } else if calendar.weekdays.has(Date.from_day_number(day).weekday()) {
+      return day
+    } else {
+      day += 1
+    }
+  }
 }
 
 // ## How orders and panels end

@@ -1,6 +1,8 @@
-// What's saved about the days that the studio is open.
+// What's saved about the days that the studio is open, and how work fits into them. A day that's an
+// Int here is a date's `day_number`.
 import time { Date }
-import ./recipes { Name }
+import ./recipes { DryingDays, Name }
+import ./terms
 
 // From 1 for Monday to 7 for Sunday.
 pub type Weekday = Int where 1 <= it <= 7
@@ -19,4 +21,42 @@ pub data Calendar { weekdays: Weekdays = [1, 2, 3, 4, 5, 6, 7], closures: List<C
 // Those that are current or to come.
 pub fn Calendar.closures_from(self, today: Date) -> List<Closure> {
   @closures.filter(it => it.last >= today)
+}
+
+fn Calendar.has_weekday_of(self, day: Int) -> Bool {
+  @weekdays.any(it => it == (day + 3).floor_mod(7) + 1)  // Day 0 was a Thursday.
+}
+
+// The first open day that's `from` or later.
+pub fn Calendar.first_open(self, from: Int) -> Int {
+  claim result == terms.first_open(self, from)
+
+  var day = @first_open_weekday(from)
+  for closure in @closures {
+    if closure.first.day_number() > day { break }
+    if closure.last.day_number() >= day { day = @first_open_weekday(closure.last.day_number() + 1) }
+  }
+
+  day
+}
+
+fn Calendar.first_open_weekday(self, from: Int) -> Int {
+  var day = from
+  while not @has_weekday_of(day) { day += 1 }
+  day
+}
+
+pub fn Calendar.first_open_date(self, from: Date) -> Date {
+  claim result.day_number() == terms.first_open(self, from.day_number())
+
+  Date.from_day_number(@first_open(from.day_number()))
+}
+
+// When a panel that's dry on `from` is ready, if it still needs coats with these drying days.
+pub fn Calendar.ready_day(self, from: Int, to_come: [DryingDays]) -> Int {
+  claim result == terms.ready_day(self, from, to_come)
+
+  var day = @first_open(from)
+  for days in to_come { day = @first_open(day + days) }
+  day
 }

@@ -8,7 +8,7 @@ import ./recipes { KindId }
 import ./state { State }
 import ./stock { Coat, Panel }
 
-// A coat that's to come has the first day that it could go on, or none if there's no panel yet.
+// A coat that's to come has the day that it's planned for, or none if there's no panel yet.
 pub data Stage {
   kind: Kind,
   state: CoatState,
@@ -20,12 +20,12 @@ pub data Stage {
 // `recipe` is the order's, and is empty for a panel that has none.
 pub fn of_panel(db: State, panel: Panel, recipe: [KindId], today: Date) -> List<Stage> {
   var stages = panel.coats.map(coat => recorded(db, coat, today))
-  var day = calendar.after(today, panel.days_until_dry(today))
+  var dry_on = calendar.after(today, panel.days_until_dry(today))
   for i in panel.coats.size..recipe.size {
     kind = kinds.shown(db, recipe[i])
+    day = db.calendar.first_open_date(dry_on)
     dry_on = calendar.after(day, kind.drying_days)
     stages.push(Stage { kind, state: :to_come, on: day, dry_on })
-    day = dry_on
   }
 
   stages

@@ -2,6 +2,7 @@
 // rule were weakened or removed.
 import time { Date }
 import ./ledger { OrderStatus }
+import ./schedule
 import ./stock { Coat, PanelStatus }
 
 const small = PanelSize(18, 24)
@@ -280,6 +281,24 @@ test "a tie goes to the panel with fewer coats left, and then to the lower numbe
   twins.panels.put(5, panel([coat("glue", 10)]))
   expect broken_rule(before: twins, db => db.place("cy", 4)) == ""
   expect broken_rule(before: twins, db => db.place("cy", each(3, 5))) == rule
+}
+
+test "soonest goes by the open days" {
+  rule = "an order gets the free panel that can be ready soonest"
+
+  // Panel 5 can take its chalk today, which is a Wednesday, and panel 4 on Friday.
+  var db = studio()
+  db.panels.put(5, panel([coat("glue", 8)]))
+  trip = schedule.Closure { id: "t", name: "Trip", first: march(10), last: march(11) }
+  for (calendar, best, other) in [
+    (Calendar {}, 5, 4),
+    (Calendar { weekdays: [1, 5] }, 4, 5),
+    (Calendar { closures: [trip] }, 4, 5),
+  ] {
+    db.calendar = calendar
+    expect broken_rule(before: db, it => it.place("cy", best)) == ""
+    expect broken_rule(before: db, it => it.place("cy", other)) == rule
+  }
 }
 
 test "the oldest waiting order chooses first" {

@@ -1,9 +1,10 @@
-// What the claims mean by "fits", "dry" and "soonest", in terms of the saved rows. None of this
-// runs, and it calls none of the code that it judges.
+// What the claims mean by "fits", "dry", "open" and "soonest", in terms of the saved rows. None of
+// this runs, and it calls none of the code that it judges.
 import time { Date }
 import server/store
 import ../share/panel_size { PanelSize }
-import ./recipes { CoatKind, KindId }
+import ./recipes { CoatKind, DryingDays, KindId }
+import ./schedule { Calendar }
 import ./stock { Coat, Panel, PanelNumber }
 
 pub type Kinds = store.Table<KindId, CoatKind>
@@ -28,28 +29,70 @@ pub spec fn wet_days(panel: Panel, today: Date) -> Int {
   max(0, top.applied_on.day_number() + top.drying_days - today.day_number())
 }
 
-// The wet coat's days, plus those that the catalog gives each coat to come.
-pub spec fn days_left(kinds: Kinds, panel: Panel, recipe: [KindId], today: Date) -> Int {
-  wet_days(panel, today) + recipe[panel.coats.size..].sum(id => drying_days(kinds, id))
+// Days are counted from January 1, 1970, which was a Thursday. Monday is weekday 1.
+pub spec fn weekday(day: Int) -> Int { (day + 3).floor_mod(7) + 1 }
+
+pub spec fn is_open(calendar: Calendar, day: Int) -> Bool {
+  (any it in calendar.weekdays { it == weekday(day) })
+    and every it in calendar.closures { day < it.first.day_number() or day > it.last.day_number() }
 }
 
-pub spec fn drying_days(kinds: Kinds, id: KindId) -> Int { kinds.row(id)?.drying_days else 0 }
+pub spec fn first_open(calendar: Calendar, from: Int) -> Int {
+  // No closure goes past the last date, and after that an open weekday comes around.
+  decreases (max(0, 2_932_897 - from), (calendar.weekdays[0] - weekday(from)).floor_mod(7))
+  claim result >= from and is_open(calendar, result)
+  claim every day in from..result { not is_open(calendar, day) }
+
+  if is_open(calendar, from) { from } else { first_open(calendar, from + 1) }
+}
+
+// The first open day when the last of these coats is dry, if each goes on the first open day when
+// the one beneath is dry. That's also the day that's planned for a coat that follows them.
+pub spec fn ready_day(calendar: Calendar, from: Int, to_come: [DryingDays]) -> Int {
+  claim result >= from and is_open(calendar, result)
+
+  last = to_come.last() else return first_open(calendar, from)
+  first_open(calendar, ready_day(calendar, from, to_come[..to_come.size - 1]) + last)
+}
+
+// The days until the panel's ready date. Each coat to come dries for as long as the catalog says.
+pub spec fn days_left(
+  kinds: Kinds,
+  calendar: Calendar,
+  panel: Panel,
+  recipe: [KindId],
+  today: Date,
+) -> Int {
+  dry_day = today.day_number() + wet_days(panel, today)
+  ready_day(calendar, dry_day, days_of(kinds, recipe[panel.coats.size..])) - today.day_number()
+}
+
+pub spec fn days_of(kinds: Kinds, coats: [KindId]) -> [DryingDays] {
+  coats.map(id => drying_days(kinds, id))
+}
+
+pub spec fn drying_days(kinds: Kinds, id: KindId) -> DryingDays {
+  kinds.row(id)?.drying_days else 0
+}
 
 // The lesser is the better choice: the soonest, then the fewest coats left, then the lowest number.
 pub spec fn rank(
   kinds: Kinds,
+  calendar: Calendar,
   number: PanelNumber,
   panel: Panel,
   recipe: [KindId],
   today: Date,
 ) -> (Int, Int, Int) {
-  (days_left(kinds, panel, recipe, today), recipe.size - panel.coats.size, number)
+  (days_left(kinds, calendar, panel, recipe, today), recipe.size - panel.coats.size, number)
 }
 
 // Nobody is promised a day that can't be met, or a later one than they need be. The day holds if
-// the next coat goes on as soon as it may, and slips by just as many days as that coat is late.
+// the next coat goes on as planned. If no day is closed, it slips by just as many days as that coat
+// is late.
 pub proof fn ready_day_can_be_met(
   kinds: Kinds,
+  calendar: Calendar,
   recipe: [KindId],
   panel: Panel,
   today: Date,
@@ -59,8 +102,11 @@ pub proof fn ready_day_can_be_met(
   require coated.coats == panel.coats + [coat] and begins(coated, recipe)
   require coat.drying_days == drying_days(kinds, coat.kind_id)
 
-  spec first_chance = today.day_number() + wet_days(panel, today)
-  spec delay = coat.applied_on.day_number() - first_chance
-  claim coat.applied_on.day_number() + days_left(kinds, coated, recipe, coat.applied_on)
-    == today.day_number() + days_left(kinds, panel, recipe, today) + delay
+  spec planned = first_open(calendar, today.day_number() + wet_days(panel, today))
+  spec delay = coat.applied_on.day_number() - planned
+  spec promised = today.day_number() + days_left(kinds, calendar, panel, recipe, today)
+  spec now =
+    coat.applied_on.day_number() + days_left(kinds, calendar, coated, recipe, coat.applied_on)
+  claim if delay == 0 { now == promised }
+  claim if calendar == Calendar {} { now == promised + delay }
 }

@@ -29,8 +29,8 @@ pub spec fn had_its_turn(before: State, after: State, id: OrderId, today: Date) 
       order.status is :matched(chosen)
         and after.panels.row(chosen) is some(panel)
         and terms.begins(panel, order.recipe)
-        and terms.rank(after.kinds, chosen, panel, order.recipe, today)
-          <= terms.rank(after.kinds, number, other, order.recipe, today)
+        and terms.rank(after.kinds, after.calendar, chosen, panel, order.recipe, today)
+          <= terms.rank(after.kinds, after.calendar, number, other, order.recipe, today)
     }
   }
 }
@@ -96,6 +96,6 @@ pub spec fn is_sooner(
     and other.size == order.size
     and terms.begins(panel, order.recipe)
     and terms.begins(other, order.recipe)
-    and terms.days_left(db.kinds, panel, order.recipe, today)
-      < terms.days_left(db.kinds, other, order.recipe, today)
+    and terms.days_left(db.kinds, db.calendar, panel, order.recipe, today)
+      < terms.days_left(db.kinds, db.calendar, other, order.recipe, today)
 }

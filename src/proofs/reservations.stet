@@ -22,7 +22,7 @@ spec fn rank(db: State, id: OrderId, number: PanelNumber, today: Date) -> (Int, 
 
   (some(order), some(panel)) = (db.orders.row(id), db.panels.row(number)) else return (0, 0, 0)
   if not terms.begins(panel, order.recipe) { return (0, 0, 0) }
-  terms.rank(db.kinds, number, panel, order.recipe, today)
+  terms.rank(db.kinds, db.calendar, number, panel, order.recipe, today)
 }
 
 spec fn would_rather(
@@ -75,6 +75,7 @@ spec fn is_its_choice(
 
 spec fn only_statuses_differ(before: State, db: State) -> Bool {
   identical(db.kinds, before.kinds)
+    and identical(db.calendar, before.calendar)
     and every number: PanelNumber {
       identical(db.panels.row(number), before.panels.row(number))
         or (before.panels.row(number) is some(was)
@@ -98,7 +99,8 @@ spec fn agrees(before: State, db: State, id: OrderId, number: PanelNumber, today
   }
 
   suits(before, id, number)
-    and rank(before, id, number, today) == terms.rank(db.kinds, number, panel, order.recipe, today)
+    and rank(before, id, number, today)
+      == terms.rank(db.kinds, db.calendar, number, panel, order.recipe, today)
 }
 
 proof fn statuses_do_not_matter(

@@ -1,0 +1,70 @@
+import server/scenarios { TestClient }
+import ./account { joined }
+import ./coats { add_panel, date, promise, put_coat, put_wrong_coat, take_back_coat }
+import ./main { play }
+import ./open_days { close, open_on, weekday_studio }
+import ./orders { order, stock_panel }
+import ./panels { add_coated }
+import ./quotes
+import ./inventory
+
+// In the catalog's order: White gesso, Verdaccio, Warm imprimatura, Silverpoint, Gilder's bole and
+// Oil primed.
+fn quoted(client: TestClient) -> List<Date> {
+  client.send(Server.quotes.list()).quotes.map(it => it.ready_on)
+}
+
+pub fn march(day: Int) -> Date { Date.of(2027, 3, day) else panic("not in March") }
+
+test "quotes count only the open days for work, and every day for drying" with scenarios {
+  play(() => {
+    admin = weekday_studio()
+    _ = add_panel(admin)
+    expect quoted(admin) == [8, 11, 15, 5, 12, 15].map(march)
+    expect admin.send(Server.inventory.one(1)).prospects.map(it => it.ready_on) == quoted(admin)
+    open_on(admin, [1, 2, 3, 4, 5, 6, 7])
+    expect quoted(admin) == [6, 9, 11, 5, 10, 13].map(march)
+  })
+}
+
+test "a weekend can make two panels tie, and opening it moves no order" with scenarios {
+  play(() => {
+    (admin, ann) = (weekday_studio(), joined("ann"))
+    for day in ["2027-02-25", "2027-02-24"] {
+      _ = add_coated(admin, [
+        ("Glue size", "2027-02-22"),
+        ("Glue size", "2027-02-23"),
+        ("Oil ground", day),
+      ])
+    }
+
+    id = order(ann, "Oil primed")
+    expect promise(ann, id) == "panel 1 for 2027-03-08"
+    open_on(admin, [1, 2, 3, 4, 5, 6, 7])
+    expect promise(ann, id) == "panel 1 for 2027-03-07" and quoted(ann) == [march(6)]
+  })
+}
+
+test "after a take-back, an order only moves for an earlier open day" with scenarios {
+  is_closed = each(true, false)
+  play(() => {
+    (admin, ann) = (weekday_studio(), joined("ann"))
+    if is_closed { close(admin, "2027-03-05", "2027-03-05") }
+    _ = (stock_panel(admin, ["Glue size"]), add_panel(admin))
+    id = order(ann, "White gesso")
+    expect promise(ann, id) == "panel 1 for {march(if is_closed { 8 } else { 5 })}"
+    put_wrong_coat(admin, 1, "Linen")
+    take_back_coat(admin, 1)
+    expect promise(ann, id)
+      == if is_closed { "panel 2 for 2027-03-08" } else { "panel 1 for 2027-03-05" }
+  })
+}
+
+test "a quote waits out the longest closure" with scenarios {
+  play(() => {
+    admin = weekday_studio()
+    _ = add_panel(admin)
+    close(admin, "2027-03-01", "2029-02-28")
+    expect quoted(admin)[3] == date("2029-03-06")
+  })
+}
