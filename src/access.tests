@@ -1,10 +1,11 @@
-import calls { Seen }
+import calls { Edit, Seen }
 import server/access_test { Customer }
 import server/scenarios { TestClient, anonymous }
 import server/two_worlds
 import ./account { joined, signed_in }
 import ./coats { add_panel, kind_named, seen_panel, small }
 import ./finishes { finish_named, open_studio }
+import ./kinds { KindDetails }
 import ./main { play }
 import ./orders { order }
 import ./panels { SeenPanel, add_coated }
@@ -110,7 +111,12 @@ fn set_up_users(name: Str) -> Customer {
   _ = order(user, "Verdaccio", needed_by: "2027-04-01", note: "{name}'s note")
   user.send(Server.orders.cancel(order(user, "Silverpoint")))
   _ = order(leaver, "Verdaccio")
-  _ = add_coated(clerk, [("Red bole", "2027-02-01")])
+  number = add_coated(clerk, [("Red bole", "2027-02-01")])[0]
+  batch = Seen<List<SeenPanel>>.of([copy seen_panel(clerk, number).value])
+  linen = kind_named(clerk, "Linen")
+  _ = clerk.send(Server.coats.take_back(Seen.of(clerk.send(Server.coats.record_all(batch, linen)))))
+  details = KindDetails { name: "Linen", drying_days: 2, tone: :linen }
+  _ = clerk.send(Server.kinds.update(linen, Edit.of(details, details)))
   Customer {
     people: [user],
     staff: [copy admin, copy clerk],  // They may see every user's data.

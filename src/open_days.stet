@@ -2,7 +2,10 @@
 import calls { Seen }
 import time { Date }
 import server/backend { Now, Staff, Tx, User }
+import ../share/panel_size { PanelSize }
 import ./calendar
+import ./ledger { OrderId }
+import ./progress
 import ./recipes { Name }
 import ./schedule { Calendar, Closure, Weekdays, max_closures }
 import ./state { State }
@@ -20,12 +23,20 @@ export query list(_user: User, db: State, now: Now) -> OpenDays {
   OpenDays { weekdays: db.calendar.weekdays, closures, today }
 }
 
-export mutation set_weekdays(_: Staff, edit db: State, seen: Seen<Weekdays>, weekdays: Weekdays) {
+pub data LateOrder { key id: OrderId, student: Text, finish_name: Text, size: PanelSize }
+
+export mutation set_weekdays(
+  _: Staff,
+  edit db: State,
+  edit tx: Tx,
+  seen: Seen<Weekdays>,
+  weekdays: Weekdays,
+) -> List<LateOrder> {
   seen.check_unchanged(
     db.calendar.weekdays,
     message: "The open weekdays have changed since you saw them. Check them, and try again.",
   )
-  db.calendar = Calendar { ..db.calendar, weekdays: weekdays.sorted() }
+  save(edit db, Calendar { ..db.calendar, weekdays: weekdays.sorted() }, calendar.today(tx.now))
 }
 
 export mutation add_closure(
@@ -35,7 +46,7 @@ export mutation add_closure(
   name: Name,
   first: Date,
   last: Date,
-) {
+) -> List<LateOrder> {
   today = calendar.today(tx.now)
   if last < first { fail bad_last_day("The last day can't be before the first.") }
   if last < today { fail bad_last_day("That day has already passed.") }
@@ -51,12 +62,29 @@ export mutation add_closure(
 
   closures.push(Closure { id: tx.new_id(), name, first, last })
   closures.sort_by(it => it.first.day_number())
-  db.calendar = Calendar { ..db.calendar, closures }
+  save(edit db, Calendar { ..db.calendar, closures }, today)
 }
 
 fn bad_last_day(why: Str) -> calls.CallError { calls.invalid(why, field: "last") }
 
-// A closure never changes, so its id says all that the assistant saw.
+// A closure never changes, so its id says all that the assistant saw. Opening a day makes no order
+// late.
 export mutation remove_closure(_: Staff, edit db: State, id: Text) {
   db.calendar = Calendar { ..db.calendar, closures: db.calendar.closures.filter(it => it.id != id) }
+}
+
+// Returns the orders that weren't late and now are, oldest first.
+fn save(edit db: State, changed: Calendar, today: Date) -> List<LateOrder> {
+  open_orders = db.orders.all_with_key(it => it.is_open, true).to_list()
+  in_time = open_orders.filter(((id, order)) => not progress.summary(db, id, order, today).is_late)
+  db.calendar = changed
+  in_time
+    .map(((id, order)) => progress.summary(db, id, order, today))
+    .filter(it => it.is_late)
+    .map(it => LateOrder {
+      id: it.id,
+      student: it.student,
+      finish_name: it.finish_name,
+      size: it.size,
+    })
 }

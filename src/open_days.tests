@@ -1,25 +1,28 @@
 import tasks
 import server/scenarios { TestClient, day, move_clock, power_loss, start }
 import ./account { joined }
-import ./coats { date }
+import ./coats { add_panel, date }
 import ./finishes { open_studio }
 import ./main { play }
+import ./orders { order }
 import ./people { invited }
+import ./schedule { march }
 
-pub fn open_on(staff: TestClient, weekdays: Weekdays) {
+// This and `close` return the orders that they've made late.
+pub fn open_on(staff: TestClient, weekdays: Weekdays) -> List<OrderId> {
   seen = Seen.of(staff.send(Server.open_days.list()).weekdays)
-  staff.send(Server.open_days.set_weekdays(seen, weekdays))
+  staff.send(Server.open_days.set_weekdays(seen, weekdays)).map(it => copy it.id)
 }
 
 // Has the classic catalog, and is open from Monday to Friday.
 pub fn weekday_studio() -> TestClient {
   admin = open_studio()
-  open_on(admin, [1, 2, 3, 4, 5])
+  _ = open_on(admin, [1, 2, 3, 4, 5])
   admin
 }
 
-pub fn close(staff: TestClient, first: Str, last: Str, name: Name = "Holiday") {
-  staff.send(Server.open_days.add_closure(name, date(first), date(last)))
+pub fn close(staff: TestClient, first: Str, last: Str, name: Name = "Holiday") -> List<OrderId> {
+  staff.send(Server.open_days.add_closure(name, date(first), date(last))).map(it => copy it.id)
 }
 
 pub fn reopen(staff: TestClient, name: Str) {
@@ -38,8 +41,8 @@ test "a studio starts open every day, and its calendar outlasts a power failure"
     expect ann.send(Server.open_days.list())
       == OpenDays { weekdays: [1, 2, 3, 4, 5, 6, 7], closures: [], today: date("2027-03-01") }
 
-    open_on(admin, [6, 2])
-    close(admin, "2027-03-26", "2027-03-29", name: "Easter")
+    _ = open_on(admin, [6, 2])
+    _ = close(admin, "2027-03-26", "2027-03-29", name: "Easter")
     power_loss()
     start([])
     expect ann.send(Server.open_days.list()).weekdays == [2, 6] and closure_names(ann) == ["Easter"]
@@ -49,9 +52,9 @@ test "a studio starts open every day, and its calendar outlasts a power failure"
 test "closures are listed by their first days, until they're removed or have ended" with scenarios {
   play(() => {
     admin = open_studio()
-    close(admin, "2027-03-02", "2027-03-02", name: "Feast")
-    close(admin, "2027-03-03", "2027-03-09", name: "Trip")
-    close(admin, "2027-02-20", "2027-03-05", name: "Repairs")
+    _ = close(admin, "2027-03-02", "2027-03-02", name: "Feast")
+    _ = close(admin, "2027-03-03", "2027-03-09", name: "Trip")
+    _ = close(admin, "2027-02-20", "2027-03-05", name: "Repairs")
     move_clock(day)
     expect closure_names(admin) == ["Repairs", "Feast", "Trip"]
     move_clock(day)
@@ -64,8 +67,8 @@ test "closures are listed by their first days, until they're removed or have end
 test "a bad calendar is refused, and so is a student's change" with scenarios {
   play(() => {
     (admin, ann) = (weekday_studio(), joined("ann"))
-    close(admin, "2027-03-01", "2027-03-01", name: "Today")
-    close(admin, "2027-03-01", "2029-02-28", name: "Longest")
+    _ = close(admin, "2027-03-01", "2027-03-01", name: "Today")
+    _ = close(admin, "2027-03-01", "2029-02-28", name: "Longest")
     was = admin.send(Server.open_days.list())
 
     for (first, last, why) in [
@@ -87,8 +90,8 @@ test "of three closures that are added at once, only one takes the last place" w
   set_time_limit(2m)
   play(() => {
     admin = open_studio()
-    close(admin, "2027-03-01", "2027-03-01")
-    for _ in 0..98 { close(admin, "2027-04-01", "2027-04-01") }
+    _ = close(admin, "2027-03-01", "2027-03-01")
+    for _ in 0..98 { _ = close(admin, "2027-04-01", "2027-04-01") }
     adding = Server.open_days.add_closure("Last", date("2027-03-20"), date("2027-03-20"))
     simulate(only: [], () => {
       replies = tasks.map([1, 2, 3], _ => admin.post_call(adding))
@@ -99,7 +102,7 @@ test "of three closures that are added at once, only one takes the last place" w
 
     // One that has ended doesn't count.
     move_clock(day)
-    close(admin, "2027-04-01", "2027-04-01")
+    _ = close(admin, "2027-04-01", "2027-04-01")
     expect closure_names(admin).size == 100
   })
 }
@@ -118,5 +121,32 @@ test "if two assistants choose weekdays at once, the second is stopped" with sce
       expect admin.send(Server.open_days.list()).weekdays[..]
         == [if first.contains(stopped) { 2 } else { 1 }]
     })
+  })
+}
+
+// The days of the order's coats, and then its ready date.
+fn dates_of(client: TestClient, id: OrderId) -> List<Date> {
+  details = client.send(Server.orders.one(id))
+  details.stages.filter_map(it => it.on) + [details.summary.ready_on else panic("it has a panel")]
+}
+
+fn lateness(client: TestClient) -> List<Bool> {
+  client.send(Server.orders.list(true)).orders.map(it => it.is_late)
+}
+
+test "a closure moves dates at once, and names just the orders that it makes late" with scenarios {
+  play(() => {
+    (admin, ann) = (weekday_studio(), joined("ann"))
+    _ = add_panel(admin)
+    toned = order(ann, "Verdaccio", needed_by: "2027-03-12")
+    waiting = order(ann, "White gesso", needed_by: "2027-03-08")
+    expect dates_of(ann, toned) == [1, 2, 4, 8, 11].map(march) and lateness(ann) == [false, false]
+
+    expect close(admin, "2027-03-08", "2027-03-09", name: "First") == [copy toned, waiting]
+    expect dates_of(ann, toned) == [1, 2, 4, 10, 15].map(march) and lateness(ann) == [true, true]
+    expect close(admin, "2027-03-09", "2027-03-10", name: "Second") == []
+    expect dates_of(ann, toned) == [1, 2, 4, 11, 15].map(march)
+    reopen(admin, "First")
+    expect dates_of(ann, toned) == [1, 2, 4, 8, 11].map(march) and lateness(ann) == [false, false]
   })
 }

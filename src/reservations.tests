@@ -44,7 +44,13 @@ fn ModelPanel.names(self) -> List<Text> { @coats.map(coat => copy coat.name) }
 
 fn ModelPanel.is_dry(self, on: Date) -> Bool { @coats.all(coat => coat.dry_on <= on) }
 
-data ModelOrder { id: Text, size: PanelSize, coats: List<Text>, panel: Int? = none }
+data ModelOrder {
+  id: Text,
+  size: PanelSize,
+  coats: List<Text>,
+  needed_by: Date?,
+  panel: Int? = none,
+}
 
 data ModelClosure { name: Text, first: Date, last: Date }
 
@@ -54,9 +60,10 @@ data Model {
   finishes: List<ModelFinish>,
   weekdays: Weekdays = every_day,
   closures: List<ModelClosure> = [],
-  panels: List<ModelPanel> = [],  // Panel n is at index n - 1.
-  orders: List<ModelOrder> = [],  // only the open ones
-  seen_cases: Set<Text> = Set(),  // so that the test can tell if a kind of step never came up
+  panels: List<ModelPanel> = [],      // Panel n is at index n - 1.
+  orders: List<ModelOrder> = [],      // only the open ones
+  dates: random.Rng = random.new(1),  // for the days that orders are needed by
+  seen_cases: Set<Text> = Set(),      // so that the test can tell if a kind of step never came up
 }
 
 fn Model.in_days(self, days: Int) -> Date { @today.plus_days(days) else panic("it's 2027") }
@@ -82,6 +89,14 @@ fn Model.days_to_finish(self, take panel: ModelPanel, coats: [Text]) -> Int {
     next = coats.get(panel.coats.size) else return days
     panel.coats.push(@new_coat(next, @in_days(days)))
   }
+}
+
+fn Model.is_late(self, wanted: ModelOrder) -> Bool {
+  needed_by = wanted.needed_by else return false
+  panel = wanted.panel.map(number => copy @panels[number - 1])
+    else ModelPanel { size: wanted.size, added_on: @today }
+  is_done = panel.names() == wanted.coats and panel.is_dry(@today)
+  not is_done and @in_days(@days_to_finish(panel, wanted.coats)) > needed_by
 }
 
 fn Model.order_on(self, number: Int) -> Int? { @orders.find_where(it => it.panel == number) }
@@ -252,8 +267,13 @@ fn Model.try_add_coated(
   for _ in 0..count { @panels.push(panel) }
 }
 
+// Three orders in four have a date.
 fn Model.place(edit self, student: TestClient, size: PanelSize, finish: ModelFinish) {
-  @orders.push(ModelOrder { id: order(student, finish.name, size), size, coats: finish.coats })
+  days = @dates.below(24)
+  needed_by = if days < 18 { @in_days(days) } else { none }
+  written = needed_by.map(it => "{it}")
+  id = order(student, finish.name, size, needed_by: written.map(it => it[..]))
+  @orders.push(ModelOrder { id, size, coats: finish.coats, needed_by })
 }
 
 fn Model.pass_day(edit self) {
@@ -356,10 +376,12 @@ fn Model.change_recipe(edit self, admin: TestClient, at: Int, kept: Int, last: S
 // Closures often overlap, touch or lie inside one another, and some have already begun.
 fn Model.change_calendar(edit self, admin: TestClient, edit rng: random.Rng) {
   current = @closures.filter(it => it.last >= @today)
+  in_time = @orders.filter(it => not @is_late(it))
+  var reported = List<Text>()
   match rng.below(4) {
     0 => {
       @weekdays = Weekdays.of(every_day.filter(_ => rng.below(3) > 0)) else [3]
-      open_on(admin, @weekdays)
+      reported = open_on(admin, @weekdays)
     }
     1 if not current.is_empty() => {
       name = current[rng.below(current.size)].name
@@ -370,13 +392,16 @@ fn Model.change_calendar(edit self, admin: TestClient, edit rng: random.Rng) {
       ahead = rng.below(16)
       (first, last) = (@in_days(ahead - rng.below(5)), @in_days(ahead))
       name = "Closure {rng.below(1 << 40)}"
-      close(admin, "{first}", "{last}", name: name)
+      reported = close(admin, "{first}", "{last}", name: name)
       @closures.push(ModelClosure { name, first, last })
       if current.any(it => it.first < first and last < it.last) {
         @seen_cases.add("a closure inside another")
       }
     }
   }
+
+  expect reported == in_time.filter(it => @is_late(it)).map(it => copy it.id)
+  if not reported.is_empty() { @seen_cases.add("an order that's made late") }
 }
 
 fn Model.take_random_step(edit self, admin: TestClient, student: TestClient, edit rng: random.Rng) {
@@ -463,6 +488,7 @@ fn Model.compare(self, admin: TestClient) {
   for i, it in @orders {
     days = it.panel.map(number => @days_to_finish(@panels[number - 1], it.coats))
     expect listed[i].ready_on == days.map(count => @in_days(count))
+    expect listed[i].is_late == @is_late(it)
   }
 
   @compare_timeline(admin)
@@ -654,6 +680,7 @@ test "so do weeks in which the calendar keeps changing" with scenarios {
     "a tie in days",
     "an order that moves",
     "an order that stays",
+    "an order that's made late",
   ]) == []
 }
 

@@ -22,7 +22,7 @@ test "quotes count only the open days for work, and every day for drying" with s
     _ = add_panel(admin)
     expect quoted(admin) == [8, 11, 15, 5, 12, 15].map(march)
     expect admin.send(Server.inventory.one(1)).prospects.map(it => it.ready_on) == quoted(admin)
-    open_on(admin, [1, 2, 3, 4, 5, 6, 7])
+    _ = open_on(admin, [1, 2, 3, 4, 5, 6, 7])
     expect quoted(admin) == [6, 9, 11, 5, 10, 13].map(march)
   })
 }
@@ -40,7 +40,7 @@ test "a weekend can make two panels tie, and opening it moves no order" with sce
 
     id = order(ann, "Oil primed")
     expect promise(ann, id) == "panel 1 for 2027-03-08"
-    open_on(admin, [1, 2, 3, 4, 5, 6, 7])
+    _ = open_on(admin, [1, 2, 3, 4, 5, 6, 7])
     expect promise(ann, id) == "panel 1 for 2027-03-07" and quoted(ann) == [march(6)]
   })
 }
@@ -49,7 +49,7 @@ test "after a take-back, an order only moves for an earlier open day" with scena
   is_closed = each(true, false)
   play(() => {
     (admin, ann) = (weekday_studio(), joined("ann"))
-    if is_closed { close(admin, "2027-03-05", "2027-03-05") }
+    if is_closed { _ = close(admin, "2027-03-05", "2027-03-05") }
     _ = (stock_panel(admin, ["Glue size"]), add_panel(admin))
     id = order(ann, "White gesso")
     expect promise(ann, id) == "panel 1 for {march(if is_closed { 8 } else { 5 })}"
@@ -64,7 +64,7 @@ test "a quote waits out the longest closure" with scenarios {
   play(() => {
     admin = weekday_studio()
     _ = add_panel(admin)
-    close(admin, "2027-03-01", "2029-02-28")
+    _ = close(admin, "2027-03-01", "2029-02-28")
     expect quoted(admin)[3] == date("2029-03-06")
   })
 }
