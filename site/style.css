@@ -125,6 +125,16 @@ blockquote.note { margin: 0; padding: 0.75rem 1rem; border-radius: var(--radius)
 .branches { display: flex; flex-wrap: wrap; gap: 0.4rem; margin-top: 0.4rem }
 .branches .muted { font-weight: normal }
 
+/* The calendar */
+.weekdays { display: grid; grid-template-columns: repeat(auto-fill, minmax(8.5rem, 1fr)); gap: 0.5rem }
+.weekdays .field-error { grid-column: 1 / -1 }
+.closure-days { display: grid; grid-template-columns: repeat(auto-fit, minmax(8.75rem, 1fr)); gap: 0.5rem }
+.closures { padding-block: 0.25rem }
+.closures li { flex-wrap: nowrap }
+.closures li > div, .closures small { min-width: 0; white-space: normal; overflow-wrap: anywhere }
+#made-late { display: block; overflow-wrap: anywhere; scroll-margin-block: 5rem }
+#made-late ul { max-height: 16rem; margin: 0.5rem 0 0; overflow-y: auto }
+
 /* Signing in */
 .rack { --picture: min(5rem, 17vw); display: flex; justify-content: center }
 .welcome { display: flex; flex-direction: column; justify-content: center; gap: 1.5rem; min-height: 100dvh; padding: 1rem }

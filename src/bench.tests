@@ -87,7 +87,8 @@ test "a screen that's left open shows the new day's work at midnight" with scena
 test "a student starts at their orders, and can't open the bench" with scenarios, test_tabs {
   play(() => {
     tab = joined("ann").open_tab("/")
-    expect tab.texts(css("nav a")) == ["My orders", "Finishes"] and tab.title() == "My orders"
+    expect tab.texts(css("nav a")) == ["My orders", "Finishes", "Calendar"]
+      and tab.title() == "My orders"
     tab.visit("/today")
     expect tab.is_visible("Back to the studio") and not tab.is_visible("Today at the bench")
   })

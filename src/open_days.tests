@@ -1,5 +1,6 @@
 import tasks
-import server/scenarios { TestClient, day, move_clock, power_loss, start }
+import test_tabs { BrowserTab, css }
+import server/scenarios { TestClient, day, move_clock, power_loss, start, wait }
 import ./account { joined }
 import ./coats { add_panel, date }
 import ./finishes { open_studio }
@@ -148,5 +149,92 @@ test "a closure moves dates at once, and names just the orders that it makes lat
     expect dates_of(ann, toned) == [1, 2, 4, 11, 15].map(march)
     reopen(admin, "First")
     expect dates_of(ann, toned) == [1, 2, 4, 8, 11].map(march) and lateness(ann) == [false, false]
+  })
+}
+
+fn enter_closure(tab: BrowserTab, name: Str, first: Str, last: Str) {
+  tab.type("Name, which students can see", name)
+  tab.type("First day", first)
+  tab.type("Last day", last)
+  tab.click("Add closure")
+}
+
+test "an assistant changes the calendar, and is told who's late, and a student reads it"
+    with scenarios, test_tabs {
+  play(() => {
+    (admin, ann) = (open_studio(), joined("ann"))
+    _ = add_panel(admin)
+    _ = order(ann, "Verdaccio", needed_by: "2027-03-12")
+    _ = order(ann, "White gesso", needed_by: "2027-03-06")
+    (tab, student) = (admin.open_tab("/calendar"), ann.open_tab("/calendar"))
+    expect student.is_visible("The studio is open every day.")
+    expect student.is_visible("No closures are coming up.")
+
+    for control in ["Saturday", "Sunday", "Save weekdays"] { tab.click(control) }
+    expect tab.texts(css("#made-late strong, #made-late li"))
+      == ["That change has made 1 order late.", "White gesso for ann, 18 × 24 cm"]
+    enter_closure(tab, "Feast", "2027-12-08", "2027-12-08")
+    expect tab.count(css("#made-late")) == 0 and tab.value("First day") == ""
+    enter_closure(tab, "Trip", "2027-03-08", "2027-03-09")
+    expect tab.texts(css("#made-late a")) == ["Verdaccio for ann"]
+
+    wait(5s)
+    expect student.is_visible(
+      "The studio is open on Monday, Tuesday, Wednesday, Thursday, and Friday."
+    )
+    expect student.texts(css(".closures span, .closures small"))
+      == ["Trip", "Mon, Mar 8 to Tue, Mar 9", "Feast", "Dec 8, 2027"]
+    expect student.count(css("main button, main input")) == 0
+
+    for control in ["Remove Trip", "Remove closure"] { tab.click(control) }
+    expect closure_names(ann) == ["Feast"] and tab.count(css("#made-late")) == 0
+  })
+}
+
+test "the calendar needs an open weekday, and a closure needs a name" with scenarios, test_tabs {
+  play(() => {
+    admin = open_studio()
+    _ = open_on(admin, [2])
+    was = admin.send(Server.open_days.list())
+    tab = admin.open_tab("/calendar")
+    for control in ["Tuesday", "Save weekdays"] { tab.click(control) }
+    expect tab.is_visible("Choose at least one day.")
+    for name in [" ", "x".repeat(61)] {
+      enter_closure(tab, name, "2027-03-10", "2027-03-10")
+      expect tab.is_visible("Enter a name of up to 60 characters.")
+    }
+
+    enter_closure(tab, "Trip", "2027-03-10", "2027-03-09")
+    expect tab.is_visible("The last day can't be before the first.")
+
+    // The server refuses them too.
+    for (call, body) in [
+      ("set_weekdays", `{"seen":[2],"weekdays":[]}`),
+      ("set_weekdays", `{"seen":[2],"weekdays":[8]}`),
+      ("add_closure", `{"name":" ","first":"2027-03-10","last":"2027-03-10"}`),
+    ] {
+      expect admin.post("/_calls/open_days/{call}", body).status() == 400
+    }
+
+    expect admin.send(Server.open_days.list()) == was
+    expect admin.post("/_calls/open_days/set_weekdays", `{"seen":[2],"weekdays":[7]}`).status()
+      == 200
+  })
+}
+
+test "saving the weekdays stops once if someone else has changed them" with scenarios, test_tabs {
+  play(() => {
+    (admin, (ada, _)) = (open_studio(), invited("ada", :assistant))
+    tab = admin.open_tab("/calendar")
+    tab.click("Sunday")
+    _ = open_on(ada, [2, 3, 4, 5, 6, 7])
+    wait(5s)
+    expect not tab.is_checked("Monday") and tab.is_checked("Sunday")
+
+    tab.click("Sunday")
+    for saved in [[2, 3, 4, 5, 6, 7][..], [2, 3, 4, 5, 6][..]] {
+      tab.click("Save weekdays")
+      expect admin.send(Server.open_days.list()).weekdays.map(it => Int(it)) == saved
+    }
   })
 }

@@ -3,6 +3,7 @@
 import calls { CallError }
 import site
 import ./account_screen
+import ./calendar_screen
 import ./catalog_screen
 import ./drawings { PanelRack }
 import ./finish_editor

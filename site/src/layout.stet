@@ -45,6 +45,7 @@ pub view Shell(children: view()) in Layout {
           <NavLink section="panels"><Icon name={icons.gallery_vertical_end}/>"Panels"</NavLink>
         }
         <NavLink section="finishes"><Icon name={icons.book_open}/>"Finishes"</NavLink>
+        <NavLink section="calendar"><Icon name={icons.calendar_days}/>"Calendar"</NavLink>
         if @is_assistant {
           <NavLink section="catalog"><Icon name={icons.paint_bucket}/>"Catalog"</NavLink>
           <NavLink section="people"><Icon name={icons.users}/>"People"</NavLink>

@@ -16,7 +16,12 @@ pub fn day(date: Date, today: Date) -> Text {
     -1 => "yesterday"
     0 => "today"
     1 => "tomorrow"
-    -180..=180 => "{locale.date(date, :short_weekday)}, {locale.date(date, :month_and_day)}"
-    else => locale.date(date)
+    else => full_day(date, today)
   }
+}
+
+// This writes out the date even if it's near.
+pub fn full_day(date: Date, today: Date) -> Text {
+  if (date.day_number() - today.day_number()).abs() > 180 { return locale.date(date) }
+  "{locale.date(date, :short_weekday)}, {locale.date(date, :month_and_day)}"
 }
