@@ -26,6 +26,7 @@ pub data Spare { panel: PanelSummary, branches: List<Branch> }
 
 pub data Bench {
   today: Date,
+  opens_on: Date,  // This is today, unless the studio is closed.
   is_new_studio: Bool,
   batches: List<Batch>,
   spares: List<Spare>,
@@ -44,6 +45,7 @@ export query today(staff: Staff, db: State, now: Now) -> Bench {
   orders = open_orders(db, day)
   Bench {
     today: day,
+    opens_on: db.calendar.first_open_date(day),
     is_new_studio: db.panels.size() == 0,
     batches: coats_due(db, User.of_staff(staff), orders, day),
     spares: spare_panels(db, day),

@@ -1,9 +1,11 @@
 import test_tabs { css }
-import server/scenarios { TestClient, move_clock, wait }
+import server/scenarios { TestClient, day, move_clock, wait }
 import ./account { joined }
-import ./coats { add_panel, coat_names, put_coat }
+import ./coats { add_panel, coat_names, promise, put_coat }
 import ./finishes { open_studio }
 import ./main { play }
+import ./open_days { weekday_studio }
+import ./panels { add_coated }
 import ./orders { order, stock_panel }
 import ../share/panel_size { PanelSize }
 
@@ -117,5 +119,47 @@ test "the bench shows notes, and offers a bare panel to the first in line"
     expect tab.texts(css(".stats dd")) == ["1", "0", "0", "2"]
     expect tab.texts(css(".job .note")) == ["“Thinly, please”"]
     expect tab.texts(css(".waiting li:has(button) a")) == ["bo"]
+  })
+}
+
+test "a closed day says when the studio opens, and refuses no work" with scenarios, test_tabs {
+  play(() => {
+    (admin, ann) = (weekday_studio(), joined("ann"))
+    tab = admin.open_tab("/today")
+    expect tab.count(css(".alert")) == 0
+    move_clock(day * 5)
+    _ = add_coated(
+      admin,
+      [
+        ("Glue size", "2027-03-01"),
+        ("Chalk ground", "2027-03-02"),
+        ("Chalk ground", "2027-03-04"),
+      ],
+      count: 2,
+    )
+    (white, toned) = (order(ann, "White gesso", needed_by: "2027-03-06"), order(ann, "Verdaccio"))
+    expect promise(ann, white) == "panel 1 for 2027-03-08"
+    expect promise(ann, toned) == "panel 2 for 2027-03-11"
+
+    student = ann.open_tab("/orders")
+    expect student.texts(css(".outlook"))
+      == ["Can be collected Mon, Mar 8", "Can be ready Thu, Mar 11"]
+    expect student.texts(css(".badge")) == ["Ready", "In progress"]
+    student.visit("/orders/{white}")
+    expect student.is_visible("Can be collected Mon, Mar 8")
+      and student.is_visible("Needed by today")
+    expect student.is_visible("The panel is finished and dry, but the studio is closed today.")
+
+    tab.reload()
+    expect tab.texts(css(".alert, .batch h3, .batch a"))
+      == ["The studio is closed today, and next opens on Mon, Mar 8.", "Verdaccio tint", "Panel 2"]
+    tab.click("Record Verdaccio tint on panel 2")
+    expect promise(ann, toned) == "panel 2 for 2027-03-09"
+    for control in ["Hand over panel 1", "Hand it over"] { tab.click(control) }
+    expect ann.send(Server.orders.one(white)).summary.standing is :collected
+
+    move_clock(day)
+    tab.reload()
+    expect tab.is_visible("The studio is closed today, and next opens tomorrow.")
   })
 }

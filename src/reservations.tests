@@ -493,6 +493,8 @@ fn Model.compare(self, admin: TestClient) {
 
   @compare_timeline(admin)
   work = admin.send(Server.bench.today())
+  expect work.opens_on
+    == @in_days(@days_to_finish(ModelPanel { size: both_sizes[0], added_on: @today }, []))
   @compare_ordered(work)
   @compare_spares(work)
   @compare_drying(work)

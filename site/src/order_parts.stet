@@ -28,7 +28,8 @@ pub fn outlook(order: OrderSummary, today: Date) -> Text {
   match order.standing {
     :waiting => "Waiting for a panel"
     :in_progress => "Can be ready {day}"
-    :ready => "Ready to collect"
+    :ready if order.ready_on == today => "Ready to collect"
+    :ready => "Can be collected {day}"
     :collected => "Collected {day}"
     :canceled => "Canceled {day}"
   }

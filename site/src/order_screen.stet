@@ -62,10 +62,14 @@ view Overview(details: OrderDetails, is_assistant: Bool) {
       :waiting => <p class="muted">
         "No free panel fits this order yet. Orders get panels in the order that they were placed."
       </p>
-      :in_progress => <p class="muted">
-        "That date holds if each coat goes on the first day it can."
+      :in_progress => <p class="muted">"That date holds if each coat goes on as planned."</p>
+      :ready => <p class="muted">
+        if @order.ready_on == details.today {
+          "The studio assistant will hand it over."
+        } else {
+          "The panel is finished and dry, but the studio is closed today."
+        }
       </p>
-      :ready => <p class="muted">"The studio assistant will hand it over."</p>
       else => {}
     }
     if not details.note.is_blank() { <blockquote class="note">{details.note}</blockquote> }

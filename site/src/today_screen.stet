@@ -6,6 +6,7 @@ import ../../src/bench { Bench }
 import ./layout { Shell }
 import ./today_coats { BatchCard, SpareRow }
 import ./today_lists { DryingList, ReadyList, WaitingList }
+import ./words
 
 view Home() at "/" in Shell {
   live is_assistant = await Server.account.is_assistant()
@@ -20,6 +21,11 @@ view TodayScreen() at "/today" in Shell {
 
   <title>"Today"</title>
   <hgroup><h1>"Today at the bench"</h1><p>{locale.date(@work.today, :full)}</p></hgroup>
+  if @work.opens_on != @work.today {
+    <p class="alert warning">
+      "The studio is closed today, and next opens {words.on_day(@work.opens_on, @work.today)}."
+    </p>
+  }
   if @work.is_new_studio { <FirstSteps/> }
   <dl class="stats day-stats">
     <div><dt>"Coats due"</dt><dd>{@work.batches.sum(batch => batch.jobs.size)}</dd></div>

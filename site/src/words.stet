@@ -20,6 +20,15 @@ pub fn day(date: Date, today: Date) -> Text {
   }
 }
 
+// For a day to come, as in "It opens tomorrow" or "It opens on Mon, Mar 8".
+pub fn on_day(date: Date, today: Date) -> Text {
+  if date.day_number() - today.day_number() > 1 {
+    "on {day(date, today)}"
+  } else {
+    day(date, today)
+  }
+}
+
 // This writes out the date even if it's near.
 pub fn full_day(date: Date, today: Date) -> Text {
   if (date.day_number() - today.day_number()).abs() > 180 { return locale.date(date) }
