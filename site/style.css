@@ -121,6 +121,8 @@ blockquote.note { margin: 0; padding: 0.75rem 1rem; border-radius: var(--radius)
 .job { --picture: 3rem; flex-wrap: nowrap }
 .job > .panel-picture { align-self: start }
 .job > div { display: grid; flex: 1; min-width: 0 }
+.last-day { justify-self: start; margin-block: 0.2rem }
+.last-day.warning { font-weight: 700; box-shadow: inset 0 0 0 1px currentColor }
 .job a { font-weight: 600 }
 .branches { display: flex; flex-wrap: wrap; gap: 0.4rem; margin-top: 0.4rem }
 .branches .muted { font-weight: normal }

@@ -14,7 +14,7 @@ import ./stock { Panel, PanelNumber }
 import ./terms
 
 // An ordered panel that can take its next coat.
-pub data Job { panel: SeenPanel, order: OrderSummary, note: Text }
+pub data Job { panel: SeenPanel, order: OrderSummary, note: Text, last_day: Date? }
 
 // Jobs are grouped by their coat, so that each pot is only warmed once.
 pub data Batch { kind: Kind, jobs: List<Job> }
@@ -86,7 +86,8 @@ fn job_for(db: State, user: User, summary: OrderSummary, today: Date) -> (Kind, 
   if panel.days_until_dry(today) > 0 { return none }
   next = kinds.shown(db, try order.recipe.get(panel.coats.size))
   note = access.read_note(db, user, summary.id) else ""
-  (next, Job { panel: panels.as_seen(its_number, panel), order: summary, note })
+  last_day = progress.last_day(db, order, panel, today)
+  (next, Job { panel: panels.as_seen(its_number, panel), order: summary, note, last_day })
 }
 
 fn batches_of(jobs: [(Kind, Job)]) -> List<Batch> {
@@ -106,7 +107,13 @@ fn batches_of(jobs: [(Kind, Job)]) -> List<Batch> {
     }
   }
 
-  batches
+  batches.map(it => Batch { kind: it.kind, jobs: it.jobs.sorted_by(urgency) })
+}
+
+// The lesser is the more urgent. Jobs that tie stay in their orders' order.
+fn urgency(job: Job) -> (Int, Int) {
+  if job.order.is_late { return (0, 0) }
+  if job.last_day is some(day) { (1, day.day_number()) } else { (2, 0) }
 }
 
 fn panels_in_studio(db: State) -> List<(PanelNumber, Panel)> {

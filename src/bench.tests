@@ -1,10 +1,10 @@
 import test_tabs { css }
 import server/scenarios { TestClient, day, move_clock, wait }
 import ./account { joined }
-import ./coats { add_panel, coat_names, promise, put_coat }
+import ./coats { add_panel, coat_names, date, promise, put_coat }
 import ./finishes { open_studio }
 import ./main { play }
-import ./open_days { weekday_studio }
+import ./open_days { close, weekday_studio }
 import ./panels { add_coated }
 import ./orders { order, stock_panel }
 import ../share/panel_size { PanelSize }
@@ -161,5 +161,58 @@ test "a closed day says when the studio opens, and refuses no work" with scenari
     move_clock(day)
     tab.reload()
     expect tab.is_visible("The studio is closed today, and next opens tomorrow.")
+  })
+}
+
+// Panels 1 to 4 are bare, and go to these orders in turn.
+pub fn studio_with_dates() -> TestClient {
+  (admin, ann) = (weekday_studio(), joined("ann"))
+  for _ in 0..4 { _ = add_panel(admin) }
+  _ = order(ann, "Silverpoint")
+  _ = order(ann, "Silverpoint", needed_by: "2027-03-14")
+  _ = order(ann, "Verdaccio", needed_by: "2027-03-11")
+  _ = order(ann, "White gesso", needed_by: "2027-03-06")
+  admin
+}
+
+test "late jobs come first, and then those with the earliest last day" with scenarios, test_tabs {
+  play(() => {
+    tab = studio_with_dates().open_tab("/today")
+    expect tab.texts(css(".batch a, .batch .danger, .last-day")) == [
+      "Panel 4", "Running late: needed by Sat, Mar 6",
+      "Panel 3", "Last day: tomorrow",
+      "Panel 2", "Last day: Mon, Mar 8",
+      "Panel 1",
+    ]
+    expect tab.count(css(".last-day.warning")) == 0
+
+    move_clock(day)
+    tab.reload()
+    expect tab.texts(css(".last-day.warning")) == ["Last day: today"]
+    move_clock(day)
+    tab.reload()
+    expect tab.texts(css(".batch a, .last-day"))
+      == ["Panel 3", "Panel 4", "Panel 2", "Last day: Mon, Mar 8", "Panel 1"]
+  })
+}
+
+test "Record all isn't stopped by a closure that only reorders its jobs" with scenarios, test_tabs {
+  play(() => {
+    admin = studio_with_dates()
+    tab = admin.open_tab("/today")
+    _ = close(admin, "2027-03-02", "2027-03-19")
+    wait(5s)
+    expect tab.texts(css(".batch a")) == ["Panel 2", "Panel 3", "Panel 4", "Panel 1"]
+    tab.click("Record Glue size on all 4")
+    expect tab.is_visible("Recorded Glue size on panels 1, 2, 3, and 4.")
+  })
+}
+
+test "an order that's needed on the last date there is has a last day" with scenarios {
+  play(() => {
+    admin = weekday_studio()
+    _ = add_panel(admin)
+    _ = order(admin, "Silverpoint", needed_by: "9999-12-31")  // a Friday
+    expect admin.send(Server.bench.today()).batches[0].jobs[0].last_day == date("9999-12-27")
   })
 }

@@ -10,7 +10,7 @@ import ./matching { Match }
 import ./reservations
 import ./stages { Stage }
 import ./state { State }
-import ./stock { PanelNumber }
+import ./stock { Panel, PanelNumber }
 import ./terms
 
 pub type Standing = waiting | in_progress | ready | collected | canceled
@@ -88,4 +88,15 @@ fn would_be_late(db: State, order: Order, left: Match?, today: Date) -> Bool {
   needed_by = order.needed_by else return false
   days_left = left?.days_left else reservations.days_from_bare(db, order.recipe, today)
   calendar.after(today, days_left) > needed_by
+}
+
+// The latest open day on which the next coat keeps the order in time. Returns none if the order has
+// no coat to come or no date, or is already late.
+pub fn last_day(db: State, order: Order, panel: Panel, today: Date) -> Date? {
+  needed_by = try order.needed_by
+  if panel.coats.size >= order.recipe.size { return none }
+  to_come = reservations.drying_days(db, order.recipe[panel.coats.size..])
+  last = db.calendar.last_start(needed_by.day_number(), to_come)
+  if last < today.day_number() + panel.days_until_dry(today) { return none }
+  Date.from_day_number(last)
 }

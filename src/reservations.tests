@@ -99,6 +99,18 @@ fn Model.is_late(self, wanted: ModelOrder) -> Bool {
   not is_done and @in_days(@days_to_finish(panel, wanted.coats)) > needed_by
 }
 
+// Tries the next coat of a dry panel on each open day until the order is needed.
+fn Model.last_day(self, wanted: ModelOrder, number: Int) -> Date? {
+  if @is_late(wanted) { return none }
+  @today.through(try wanted.needed_by).last_where(on => {
+    var panel = @panels[number - 1]
+    panel.coats.push(@new_coat(wanted.coats[panel.coats.size], on))
+    @is_open(on)
+      and wanted.needed_by is some(due)
+      and @in_days(@days_to_finish(panel, wanted.coats)) <= due
+  })
+}
+
 fn Model.order_on(self, number: Int) -> Int? { @orders.find_where(it => it.panel == number) }
 
 fn Model.is_free(self, number: Int) -> Bool {
@@ -496,6 +508,7 @@ fn Model.compare(self, admin: TestClient) {
   expect work.opens_on
     == @in_days(@days_to_finish(ModelPanel { size: both_sizes[0], added_on: @today }, []))
   @compare_ordered(work)
+  @compare_urgency(work)
   @compare_spares(work)
   @compare_drying(work)
   @compare_quotes(admin)
@@ -541,6 +554,26 @@ fn Model.compare_ordered(self, work: Bench) {
   expect work.ready.map(it => copy it.id) == ready
   expect work.waiting.map(it => copy it.id)
     == @orders.filter(it => it.panel is none).map(it => copy it.id)
+}
+
+fn Model.compare_urgency(self, work: Bench) {
+  for batch in work.batches {
+    var late = List<Int>(), dated = List<(Date, Int, Int)>(), rest = List<Int>()
+    for age, it in @orders {
+      job = batch.jobs.first_where(job => job.order.id == it.id) else continue
+      number = job.panel.number
+      expect job.last_day == @last_day(it, number)
+      if @is_late(it) {
+        late.push(number)
+      } else if job.last_day is some(last) {
+        dated.push((last, age, number))
+      } else {
+        rest.push(number)
+      }
+    }
+
+    expect batch.jobs.map(job => job.panel.number) == late + dated.sorted().map(it => it.2) + rest
+  }
 }
 
 // Each entry has a free panel, a coat that it can take, and a finish that the coat leads to.

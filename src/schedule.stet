@@ -60,3 +60,36 @@ pub fn Calendar.ready_day(self, from: Int, to_come: [DryingDays]) -> Int {
   for days in to_come { day = @first_open(day + days) }
   day
 }
+
+// The latest day on which the first of these coats can go on, for a ready date by `needed_by`.
+pub fn Calendar.last_start(self, needed_by: Int, to_come: [DryingDays]) -> Int {
+  claim terms.is_open(self, result)
+  claim every day: Int {
+    (terms.ready_day(self, day, to_come) <= needed_by) == (day <= result)
+  }
+
+  var last = @last_open(needed_by)
+  for days in reverse to_come { last = @last_open(last - days) }
+  last
+}
+
+// The last open day that's `until` or earlier.
+fn Calendar.last_open(self, until: Int) -> Int {
+  claim result <= until and terms.is_open(self, result)
+  claim every it in result + 1..until + 1 { not terms.is_open(self, it) }
+
+  var day = @last_open_weekday(until)
+  for closure in reverse @closures {
+    if closure.first.day_number() <= day <= closure.last.day_number() {
+      day = @last_open_weekday(closure.first.day_number() - 1)
+    }
+  }
+
+  day
+}
+
+fn Calendar.last_open_weekday(self, until: Int) -> Int {
+  var day = until
+  while not @has_weekday_of(day) { day -= 1 }
+  day
+}

@@ -36,7 +36,9 @@ action offer_undo(recorded: List<SeenPanel>, kind: Kind) {
 }
 
 pub view BatchCard(batch: Batch, today: Date) {
-  live decision = calls.deciding_on(batch.jobs.map(job => job.panel))
+  // A change in what's urgent reorders the jobs, which is no reason to stop the press.
+  live decision =
+    calls.deciding_on(batch.jobs.sorted_by(job => job.order.id[..]).map(job => job.panel))
 
   <div class="card batch">
     <div class="row">
@@ -75,6 +77,11 @@ view JobRow(job: Job, kind: Kind, today: Date) {
         "Coat {job.panel.coats.size + 1} of {@order.layers.size} · {@order.finish_name} for {@order.student}"
       </small>
       if @order.needed_by is not none { <small><NeededBy order={@order} today={today}/></small> }
+      if job.last_day is some(day) {
+        <span class="last-day badge" class.warning={day == today}>
+          "Last day: {words.day(day, today)}"
+        </span>
+      }
       if not job.note.is_blank() { <small class="note">"“{job.note}”"</small> }
     </div>
     <button
