@@ -16,6 +16,7 @@ h2 { font-family: var(--font-heading); font-size: 1.2rem }
 .me a { display: flex; align-items: center; gap: 0.5rem; min-width: 0; color: inherit; text-decoration: none }
 .me a .wide-only { overflow: hidden; text-overflow: ellipsis; white-space: nowrap }
 .me button { flex: none }
+@media (width < 24rem) { .shell nav a { font-size: 0.625rem } }
 
 /* Cards */
 .cards { display: grid; grid-template-columns: repeat(auto-fill, minmax(min(19rem, 100%), 1fr)); gap: 1rem; padding: 0; list-style: none }
@@ -136,6 +137,21 @@ blockquote.note { margin: 0; padding: 0.75rem 1rem; border-radius: var(--radius)
 .closures li > div, .closures small { min-width: 0; white-space: normal; overflow-wrap: anywhere }
 #made-late { display: block; overflow-wrap: anywhere; scroll-margin-block: 5rem }
 #made-late ul { max-height: 16rem; margin: 0.5rem 0 0; overflow-y: auto }
+
+/* The plan */
+.plan { padding: 0; list-style: none }
+.plan-day { display: grid; grid-template-columns: minmax(0, 1fr); gap: 0.6rem 1rem; margin: 0; padding: 0.8rem 0.75rem; border-top: 1px solid var(--border); overflow-wrap: anywhere }
+.plan-day.idle { grid-template-columns: auto minmax(0, 1fr); align-items: baseline }
+.plan-day.closed { background: var(--muted) }
+.plan-day :is(h2, h3, p, ul, li) { margin: 0 }
+.plan-day h2 { min-width: 7rem; font-size: 1.05rem }
+.plan-day h2 .badge { font-family: var(--font-sans) }
+.plan-day h3 { display: flex; align-items: center; gap: 0.5rem; font-size: 1em }
+.plan-day h3 .badge { flex: none }
+.plan-day > div { display: grid; grid-template-columns: repeat(auto-fit, minmax(min(16rem, 100%), 1fr)); gap: 0.8rem 1.5rem }
+.plan-day ul { display: grid; grid-template-columns: repeat(auto-fill, minmax(min(10rem, 100%), 1fr)); gap: 0.2rem 0.75rem; padding: 0.3rem 0 0; list-style: none }
+.planned-ready ul { grid-template-columns: repeat(auto-fill, minmax(min(16rem, 100%), 1fr)) }
+@media (width > 48rem) { .plan-day, .plan-day.idle { grid-template-columns: 11rem minmax(0, 1fr) } }
 
 /* Signing in */
 .rack { --picture: min(5rem, 17vw); display: flex; justify-content: center }

@@ -16,6 +16,7 @@ import ./recipes { Recipe }
 import ./schedule { Weekdays }
 import ./sizes
 import ./inventory
+import ./plan
 
 // ## The model
 
@@ -512,6 +513,7 @@ fn Model.compare(self, admin: TestClient) {
   @compare_spares(work)
   @compare_drying(work)
   @compare_quotes(admin)
+  @compare_plan(admin)
 }
 
 // The day of each coat to come is worked out apart from the ready day, so it could disagree.
@@ -623,6 +625,40 @@ fn Model.compare_quotes(self, admin: TestClient) {
 
   quoted = admin.send(Server.quotes.list()).quotes
   expect quoted.map(it => (it.size, copy it.finish_id, it.ready_on, it.coats_left)) == expected
+}
+
+// Lives through the two weeks, putting on every coat that can go on.
+fn Model.compare_plan(self, admin: TestClient) {
+  days = admin.send(Server.plan.ahead()).days
+  expect days.map(it => it.date) == @today.through(@in_days(13))
+  var panels = copy @panels, unfinished = @orders.filter(it => it.panel is not none)
+  for shown in days {
+    on = shown.date
+    var coats = List<(Text, Int, PanelSize)>(), ready = List<Text>()
+    for it in unfinished {
+      number = it.panel else continue
+      edit panel = panels[number - 1]
+      while @is_open(on) and panel.is_dry(on) {
+        name = it.coats.get(panel.coats.size) else {
+          ready.push(it.id)
+          break
+        }
+
+        coats.push((name, number, panel.size))
+        panel.coats.push(@new_coat(name, on))
+      }
+    }
+
+    unfinished.retain(it => not ready.has(it.id))
+    listed = shown.coats.flat_map(
+      group => group.panels.map(it => (Text(group.kind.name), it.number, it.size))
+    )
+    expect listed.sorted() == coats.sorted() and shown.ready.map(it => copy it.id) == ready
+    expect shown.coats.size == Set.of(coats.map(it => copy it.0)).size
+    expect shown.is_open == @is_open(on)
+    expect shown.closure_names.sorted()
+      == @closures.filter(it => it.first <= on <= it.last).map(it => copy it.name).sorted()
+  }
 }
 
 fn play_weeks(seed: Int, steps: Int, is_careless: Bool = false, closes: Bool = false) -> Set<Text> {

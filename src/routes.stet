@@ -13,6 +13,7 @@ import ./open_days
 import ./orders
 import ./panels
 import ./people
+import ./plan
 import ./quotes
 import ./reset
 import ./sizes
@@ -38,6 +39,7 @@ pub fn add(edit router: backend.Router) {
   orders.add_routes(edit router)
   panels.add_routes(edit router)
   people.add_routes(edit router)
+  plan.add_routes(edit router)
   quotes.add_routes(edit router)
   reset.add_routes(edit router)
   sizes.add_routes(edit router)

@@ -15,6 +15,7 @@ import ./orders_screen
 import ./panel_screen
 import ./panels_screen
 import ./people_screen
+import ./plan_screen
 import ./reset_screens
 import ./sign_in { SignInForm }
 import ./today_screen

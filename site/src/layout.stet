@@ -36,6 +36,7 @@ pub view Shell(children: view()) in Layout {
       <nav>
         if @is_assistant {
           <NavLink section="today"><Icon name={icons.paintbrush}/>"Today"</NavLink>
+          <NavLink section="plan"><Icon name={icons.list_todo}/>"Plan"</NavLink>
         }
         <NavLink section="orders">
           <Icon name={icons.clipboard_list}/>
