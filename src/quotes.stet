@@ -8,9 +8,13 @@ import ./state { State }
 import ./stock { PanelNumber }
 import ./terms
 
-pub data Quote { size: PanelSize, finish_id: Text, ready_on: Date, coats_left: Int }
+// A panel that `is_done` has all of its coats and is dry, though the studio may be closed today.
+pub data Quote { size: PanelSize, finish_id: Text, ready_on: Date, coats_left: Int, is_done: Bool }
 
-pub data Quotes { quotes: List<Quote>, today: Date }
+// An order that has to wait is late if it's needed before a bare panel would be ready.
+pub data FromBare { finish_id: Text, ready_on: Date }
+
+pub data Quotes { quotes: List<Quote>, from_bare: List<FromBare>, today: Date }
 
 // Leaves out each size and finish that no free panel fits.
 export query list(_user: User, db: State, now: Now) -> Quotes {
@@ -34,7 +38,14 @@ export query list(_user: User, db: State, now: Now) -> Quotes {
     quotes.append(of_size(db, size, today))
   }
 
-  Quotes { quotes, today }
+  Quotes { quotes, from_bare: from_bare(db, today), today }
+}
+
+fn from_bare(db: State, today: Date) -> List<FromBare> {
+  db.finishes.all().to_list().map(((finish_id, finish)) => FromBare {
+    finish_id,
+    ready_on: calendar.after(today, reservations.days_from_bare(db, finish.recipe, today)),
+  })
 }
 
 fn of_size(db: State, size: PanelSize, today: Date) -> List<Quote> {
@@ -48,7 +59,8 @@ fn of_size(db: State, size: PanelSize, today: Date) -> List<Quote> {
 
     best = reservations.best_free_panel(db, size, finish.recipe, today) else continue
     ready_on = calendar.after(today, best.days_left)
-    quotes.push(Quote { size, finish_id, ready_on, coats_left: best.coats_left })
+    is_done = reservations.is_done(db, best, today)
+    quotes.push(Quote { size, finish_id, ready_on, coats_left: best.coats_left, is_done })
   }
 
   quotes

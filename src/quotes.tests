@@ -5,6 +5,7 @@ import ./account { joined }
 import ./coats { add_panel }
 import ./finishes { open_studio }
 import ./main { play }
+import ./open_days { close, weekday_studio }
 import ./orders { order, stock_panel }
 import ./sizes
 
@@ -97,5 +98,40 @@ test "a reload brings back the size, the finish and the note" with scenarios, te
     tab.reload()
     tab.click("Place order")
     expect tab.is_visible("Verdaccio, 50 × 70 cm") and tab.is_visible("For my exam")
+  })
+}
+
+test "the order form warns just if the order would be late" with scenarios, test_tabs {
+  play(() => {
+    (admin, ann) = (weekday_studio(), joined("ann"))
+    _ = stock_panel(admin, ["Glue size", "Chalk ground", "Chalk ground"])
+    _ = close(admin, "2027-03-01", "2027-03-02")
+    tab = ann.open_tab("/orders/new")
+    expect tab.texts(css(".quote"))[..2] == ["Ready Wed, Mar 3", "Ready Mon, Mar 8"]
+
+    // The panel is done for White gesso, needs a tint for Verdaccio, and doesn't fit Silverpoint.
+    for (finish, needed_by, earliest) in [
+      ("White gesso", "2027-03-01", ""),
+      ("Verdaccio", "2027-03-08", ""),
+      ("Verdaccio", "2027-03-07", "Mon, Mar 8"),
+      ("Silverpoint", "2027-03-09", ""),
+      ("Silverpoint", "2027-03-08", "Tue, Mar 9"),
+    ] {
+      tab.click(finish)
+      tab.type("Needed by (optional)", needed_by)
+      warning = "This order would be late, since the earliest it can be ready is {earliest}. You can still place it."
+      expect tab.texts(css("form .alert")).join("")
+        == if earliest.is_empty() { "" } else { warning }
+    }
+
+    tab.click("Place order")
+    expect tab.is_visible("Running late: needed by Mon, Mar 8")
+
+    // A reload brings back the day, and its warning.
+    tab.visit("/orders/new")
+    tab.click("Verdaccio")
+    tab.type("Needed by (optional)", "2027-03-07")
+    tab.reload()
+    expect tab.count(css("form .alert")) == 1
   })
 }

@@ -5,7 +5,7 @@ import time { Date }
 import ../../share/panel_size { PanelSize }
 import ../../src/finishes { FinishChoice, ListedFinish }
 import ../../src/orders
-import ../../src/quotes { Quote }
+import ../../src/quotes { Quote, Quotes }
 import ../../src/sizes
 import ./drawings { PanelPicture }
 import ./layout { Field, FormButtons, Shell }
@@ -44,20 +44,34 @@ view NewOrderScreen(edit finish: Text = "") at "/orders/new" in Shell {
         <FinishOption
           finish={listed}
           size={size}
-          quote={@quoted.quotes.first_where(
-            it => it.size == size and it.finish_id == listed.choice.id
-          )}
+          quote={quote_for(@quoted, size, listed.choice.id)}
           today={@quoted.today}
           is_chosen={listed.choice.id == @finish}
           on.pick={pick_finish(listed.choice.id)}
         />
       }
     </fieldset>
-    if @chosen is some(listed) { <OrderForm size={size} choice={listed.choice}/> }
+    if @chosen is some(listed) {
+      <OrderForm size={size} choice={listed.choice} quoted={@quoted}/>
+    }
   }
 }
 
-view OrderForm(size: PanelSize, choice: FinishChoice) {
+fn quote_for(quoted: Quotes, size: PanelSize, finish_id: Str) -> Quote? {
+  quoted.quotes.first_where(it => it.size == size and it.finish_id == finish_id)
+}
+
+// An order that's needed before this day would be late. One whose panel is done never is.
+fn in_time_from(quoted: Quotes, size: PanelSize, finish_id: Str) -> Date? {
+  if quote_for(quoted, size, finish_id) is some(quote) {
+    return if quote.is_done { none } else { quote.ready_on }
+  }
+
+  quoted.from_bare.first_where(it => it.finish_id == finish_id)?.ready_on
+}
+
+view OrderForm(size: PanelSize, choice: FinishChoice, quoted: Quotes) {
+  var needed_by: Date? = none
   live decision = calls.deciding_on(choice)
 
   <form
@@ -70,13 +84,20 @@ view OrderForm(size: PanelSize, choice: FinishChoice) {
   >
     <h2>"{choice.name}, {size.label()}"</h2>
     <div class="order-extras">
-      <Field label="Needed by (optional)" name="needed_by" type="date"/>
+      <Field label="Needed by (optional)" name="needed_by" type="date" value={edit @needed_by}/>
       <div>
         <label>
           "Note for the assistant (optional)" <textarea name="note" rows="1"></textarea>
         </label>
       </div>
     </div>
+    if @needed_by is some(day)
+        and in_time_from(quoted, size, choice.id) is some(ready_on)
+        and quoted.today <= day < ready_on {
+      <p class="alert warning" role="status">
+        "This order would be late, since the earliest it can be ready is {words.day(ready_on, quoted.today)}. You can still place it."
+      </p>
+    }
     <FormButtons accept="Place order" on.cancel={router.push("/orders")}/>
   </form>
 }
