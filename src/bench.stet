@@ -45,7 +45,7 @@ export query today(staff: Staff, db: State, now: Now) -> Bench {
   orders = open_orders(db, day)
   Bench {
     today: day,
-    opens_on: db.calendar.first_open_date(day),
+    opens_on: db.calendar.first_open(day),
     is_new_studio: db.panels.size() == 0,
     batches: coats_due(db, User.of_staff(staff), orders, day),
     spares: spare_panels(db, day),

@@ -49,7 +49,7 @@ fn empty_day(db: State, date: Date) -> PlanDay {
   covering = db.calendar.closures.filter(it => it.first <= date <= it.last)
   PlanDay {
     date,
-    is_open: db.calendar.first_open_date(date) == date,
+    is_open: db.calendar.first_open(date) == date,
     closure_names: covering.map(it => Text(it.name)),
   }
 }

@@ -282,7 +282,8 @@ fn ready_day(db: State, panel: Panel, order: Order, today: Date) -> Int {
     day = max(day, top.applied_on.day_number() + top.drying_days)
   }
 
-  day = open_day_from(db.calendar, day)
+  var passed = 0
+  day = open_day_from(db.calendar, day, edit passed)
   for i in panel.coats.size..order.recipe.size {
     invariant if terms.begins(panel, order.recipe) {
       day - today.day_number()
@@ -290,17 +291,17 @@ fn ready_day(db: State, panel: Panel, order: Order, today: Date) -> Int {
     }
 
     day += db.kinds.get(order.recipe[i])?.drying_days else panic("kinds are never removed")
-    day = open_day_from(db.calendar, day)
+    day = open_day_from(db.calendar, day, edit passed)
   }
 
   day
 }
 
-fn open_day_from(calendar: Calendar, from: Int) -> Int {
+// `passed` counts the closures that are known to end before the day.
+fn open_day_from(calendar: Calendar, from: Int, edit passed: Int) -> Int {
   claim result == terms.first_open(calendar, from)
 
-  // `passed` counts the closures that are known to end before the day.
-  var day = from, passed = 0
+  var day = from
   loop {
     if calendar.closures.get(passed) is some(next) and next.first.day_number() <= day {
       day = max(day, next.last.day_number() + 1)

@@ -28,13 +28,36 @@ fn Calendar.has_weekday_of(self, day: Int) -> Bool {
 }
 
 // The first open day that's `from` or later.
-pub fn Calendar.first_open(self, from: Int) -> Int {
-  claim result == terms.first_open(self, from)
+pub fn Calendar.first_open(self, from: Date) -> Date {
+  claim result.day_number() == terms.first_open(self, from.day_number())
 
+  Date.from_day_number(@ready_day(from.day_number(), []))
+}
+
+// When a panel that's dry on `from` is ready, if it still needs coats with these drying days.
+pub fn Calendar.ready_day(self, from: Int, to_come: [DryingDays]) -> Int {
+  claim result == terms.ready_day(self, from, to_come)
+
+  @planned_days(from, to_come)[to_come.size]
+}
+
+// The day that's planned for each of those coats, and then the ready day.
+pub fn Calendar.planned_days(self, from: Int, to_come: [DryingDays]) -> List<Int> {
+  claim result.size == to_come.size + 1
+  claim every i, day in result { day == terms.ready_day(self, from, to_come[..i]) }
+
+  var passed = 0
+  var days: List<Int> = [@next_open(from, edit passed)]
+  for i, wait in to_come { days.push(@next_open(days[i] + wait, edit passed)) }
+  days
+}
+
+// The first `passed` closures end before `from`, and are skipped, so a recipe reads each just once.
+fn Calendar.next_open(self, from: Int, edit passed: Int) -> Int {
   var day = @first_open_weekday(from)
-  for closure in @closures {
-    if closure.first.day_number() > day { break }
-    if closure.last.day_number() >= day { day = @first_open_weekday(closure.last.day_number() + 1) }
+  while @closures.get(passed) is some(closure) and closure.first.day_number() <= day {
+    day = @first_open_weekday(max(day, closure.last.day_number() + 1))
+    passed += 1
   }
 
   day
@@ -43,21 +66,6 @@ pub fn Calendar.first_open(self, from: Int) -> Int {
 fn Calendar.first_open_weekday(self, from: Int) -> Int {
   var day = from
   while not @has_weekday_of(day) { day += 1 }
-  day
-}
-
-pub fn Calendar.first_open_date(self, from: Date) -> Date {
-  claim result.day_number() == terms.first_open(self, from.day_number())
-
-  Date.from_day_number(@first_open(from.day_number()))
-}
-
-// When a panel that's dry on `from` is ready, if it still needs coats with these drying days.
-pub fn Calendar.ready_day(self, from: Int, to_come: [DryingDays]) -> Int {
-  claim result == terms.ready_day(self, from, to_come)
-
-  var day = @first_open(from)
-  for days in to_come { day = @first_open(day + days) }
   day
 }
 

@@ -20,12 +20,14 @@ pub data Stage {
 // `recipe` is the order's, and is empty for a panel that has none.
 pub fn of_panel(db: State, panel: Panel, recipe: [KindId], today: Date) -> List<Stage> {
   var stages = panel.coats.map(coat => recorded(db, coat, today))
-  var dry_on = calendar.after(today, panel.days_until_dry(today))
-  for i in panel.coats.size..recipe.size {
-    kind = kinds.shown(db, recipe[i])
-    day = db.calendar.first_open_date(dry_on)
-    dry_on = calendar.after(day, kind.drying_days)
-    stages.push(Stage { kind, state: :to_come, on: day, dry_on })
+  if panel.coats.size >= recipe.size { return stages }
+
+  to_come = recipe[panel.coats.size..].map(id => kinds.shown(db, id))
+  dry_day = today.day_number() + panel.days_until_dry(today)
+  days = db.calendar.planned_days(dry_day, to_come.map(kind => kind.drying_days))
+  for i, kind in take to_come {
+    on = Date.from_day_number(days[i])
+    stages.push(Stage { kind, state: :to_come, on, dry_on: calendar.after(on, kind.drying_days) })
   }
 
   stages
