@@ -285,6 +285,7 @@ fn ready_day(db: State, panel: Panel, order: Order, today: Date) -> Int {
   var passed = 0
   day = open_day_from(db.calendar, day, edit passed)
   for i in panel.coats.size..order.recipe.size {
+    invariant terms.have_ended(db.calendar, passed, day)
     invariant if terms.begins(panel, order.recipe) {
       day - today.day_number()
         == terms.days_left(db.kinds, db.calendar, panel, order.recipe[..i], today)
@@ -299,10 +300,14 @@ fn ready_day(db: State, panel: Panel, order: Order, today: Date) -> Int {
 
 // `passed` counts the closures that are known to end before the day.
 fn open_day_from(calendar: Calendar, from: Int, edit passed: Int) -> Int {
-  claim result == terms.first_open(calendar, from)
+  proved require terms.have_ended(calendar, passed, from)
+  claim result == terms.first_open(calendar, from) and terms.have_ended(calendar, passed, result)
 
   var day = from
   loop {
+    invariant day >= from and terms.have_ended(calendar, passed, day)
+    invariant every it in from..day { not terms.is_open(calendar, it) }
+
     if calendar.closures.get(passed) is some(next) and next.first.day_number() <= day {
       day = max(day, next.last.day_number() + 1)
       passed += 1

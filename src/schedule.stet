@@ -48,14 +48,28 @@ pub fn Calendar.planned_days(self, from: Int, to_come: [DryingDays]) -> List<Int
 
   var passed = 0
   var days: List<Int> = [@next_open(from, edit passed)]
-  for i, wait in to_come { days.push(@next_open(days[i] + wait, edit passed)) }
+  for i, wait in to_come {
+    invariant days.size == i + 1 and terms.have_ended(self, passed, days[i])
+    invariant every j, day in days { day == terms.ready_day(self, from, to_come[..j]) }
+
+    days.push(@next_open(days[i] + wait, edit passed))
+  }
+
   days
 }
 
 // The first `passed` closures end before `from`, and are skipped, so a recipe reads each just once.
 fn Calendar.next_open(self, from: Int, edit passed: Int) -> Int {
+  proved require terms.have_ended(self, passed, from)
+  claim result == terms.first_open(self, from) and terms.have_ended(self, passed, result)
+
   var day = @first_open_weekday(from)
   while @closures.get(passed) is some(closure) and closure.first.day_number() <= day {
+    invariant day >= from
+      and terms.is_open_weekday(self, day)
+      and terms.have_ended(self, passed, day)
+    invariant every it in from..day { not terms.is_open(self, it) }
+
     day = @first_open_weekday(max(day, closure.last.day_number() + 1))
     passed += 1
   }
@@ -64,6 +78,9 @@ fn Calendar.next_open(self, from: Int, edit passed: Int) -> Int {
 }
 
 fn Calendar.first_open_weekday(self, from: Int) -> Int {
+  claim result >= from and terms.is_open_weekday(self, result)
+  claim every it in from..result { not terms.is_open_weekday(self, it) }
+
   var day = from
   while not @has_weekday_of(day) { day += 1 }
   day
@@ -77,7 +94,16 @@ pub fn Calendar.last_start(self, needed_by: Int, to_come: [DryingDays]) -> Int {
   }
 
   var last = @last_open(needed_by)
-  for days in reverse to_come { last = @last_open(last - days) }
+  for at, days in reverse to_come {
+    invariant terms.is_open(self, last)
+    invariant every day: Int {
+      (terms.ready_day(self, day, to_come) <= needed_by)
+        == (terms.ready_day(self, day, to_come[..at]) <= last)
+    }
+
+    last = @last_open(last - days)
+  }
+
   last
 }
 
@@ -87,7 +113,11 @@ fn Calendar.last_open(self, until: Int) -> Int {
   claim every it in result + 1..until + 1 { not terms.is_open(self, it) }
 
   var day = @last_open_weekday(until)
-  for closure in reverse @closures {
+  for at, closure in reverse @closures {
+    invariant day <= until and terms.is_open_weekday(self, day)
+    invariant every it in day + 1..until + 1 { not terms.is_open(self, it) }
+    invariant every i in at..@closures.size { not terms.covers(@closures[i], day) }
+
     if closure.first.day_number() <= day <= closure.last.day_number() {
       day = @last_open_weekday(closure.first.day_number() - 1)
     }
@@ -97,6 +127,9 @@ fn Calendar.last_open(self, until: Int) -> Int {
 }
 
 fn Calendar.last_open_weekday(self, until: Int) -> Int {
+  claim result <= until and terms.is_open_weekday(self, result)
+  claim every it in result + 1..until + 1 { not terms.is_open_weekday(self, it) }
+
   var day = until
   while not @has_weekday_of(day) { day -= 1 }
   day

@@ -4,7 +4,7 @@ import time { Date }
 import server/store
 import ../share/panel_size { PanelSize }
 import ./recipes { CoatKind, DryingDays, KindId }
-import ./schedule { Calendar }
+import ./schedule { Calendar, Closure }
 import ./stock { Coat, Panel, PanelNumber }
 
 pub type Kinds = store.Table<KindId, CoatKind>
@@ -32,9 +32,22 @@ pub spec fn wet_days(panel: Panel, today: Date) -> Int {
 // Days are counted from January 1, 1970, which was a Thursday. Monday is weekday 1.
 pub spec fn weekday(day: Int) -> Int { (day + 3).floor_mod(7) + 1 }
 
+pub spec fn is_open_weekday(calendar: Calendar, day: Int) -> Bool {
+  any it in calendar.weekdays { it == weekday(day) }
+}
+
+pub spec fn covers(closure: Closure, day: Int) -> Bool {
+  closure.first.day_number() <= day <= closure.last.day_number()
+}
+
 pub spec fn is_open(calendar: Calendar, day: Int) -> Bool {
-  (any it in calendar.weekdays { it == weekday(day) })
-    and every it in calendar.closures { day < it.first.day_number() or day > it.last.day_number() }
+  is_open_weekday(calendar, day) and every it in calendar.closures { not covers(it, day) }
+}
+
+// The first `count` closures all end before this day.
+pub spec fn have_ended(calendar: Calendar, count: Int, day: Int) -> Bool {
+  0 <= count <= calendar.closures.size
+    and every i in 0..count { calendar.closures[i].last.day_number() < day }
 }
 
 pub spec fn first_open(calendar: Calendar, from: Int) -> Int {
@@ -75,6 +88,18 @@ pub spec fn drying_days(kinds: Kinds, id: KindId) -> DryingDays {
   kinds.row(id)?.drying_days else 0
 }
 
+// The ready day that the panel would have if its next coat went on that day.
+pub spec fn ready_if_coated(
+  kinds: Kinds,
+  calendar: Calendar,
+  panel: Panel,
+  recipe: [KindId],
+  day: Int,
+) -> Int {
+  dry_day = day + drying_days(kinds, recipe[panel.coats.size])
+  ready_day(calendar, dry_day, days_of(kinds, recipe[panel.coats.size + 1..]))
+}
+
 // The lesser is the better choice: the soonest, then the fewest coats left, then the lowest number.
 pub spec fn rank(
   kinds: Kinds,
@@ -107,6 +132,42 @@ pub proof fn ready_day_can_be_met(
   spec promised = today.day_number() + days_left(kinds, calendar, panel, recipe, today)
   spec now =
     coat.applied_on.day_number() + days_left(kinds, calendar, coated, recipe, coat.applied_on)
+  claim now == ready_if_coated(kinds, calendar, panel, recipe, coat.applied_on.day_number())
   claim if delay == 0 { now == promised }
   claim if calendar == Calendar {} { now == promised + delay }
+}
+
+// Nor does it move while the panel waits for that coat's day, or for its ready day.
+pub proof fn ready_day_holds_meanwhile(
+  kinds: Kinds,
+  calendar: Calendar,
+  recipe: [KindId],
+  panel: Panel,
+  today: Date,
+  later: Date,
+) {
+  require begins(panel, recipe)
+  require today.day_number()
+    <= later.day_number()
+    <= first_open(calendar, today.day_number() + wet_days(panel, today))
+  claim later.day_number() + days_left(kinds, calendar, panel, recipe, later)
+    == today.day_number() + days_left(kinds, calendar, panel, recipe, today)
+}
+
+// No other way of working on open days is quicker. `days` has one for each coat, and then the day
+// that the panel is collected.
+pub proof fn ready_day_is_the_earliest(
+  calendar: Calendar,
+  from: Int,
+  to_come: [DryingDays],
+  days: [Int],
+) {
+  require days.size == to_come.size + 1 and days[0] >= from
+  require every day in days { is_open(calendar, day) }
+  require every i, wait in to_come { days[i + 1] >= days[i] + wait }
+  claim ready_day(calendar, from, to_come) <= days[to_come.size]
+
+  if to_come.size > 0 {
+    ready_day_is_the_earliest(calendar, from, to_come[..to_come.size - 1], days[..to_come.size])
+  }
 }
