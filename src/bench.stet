@@ -38,6 +38,7 @@ pub data Bench {
 export query today(staff: Staff, db: State, now: Now) -> Bench {
   claim succeeds and result.today == calendar.today(now)
   claim if succeeds and db.is_valid() { has_right_jobs(db, result.batches, result.today) }
+  claim if succeeds { has_right_last_days(db, result.batches, result.today) }
   claim if succeeds { has_right_spares(db, result.spares, result.today) }
   claim if succeeds { has_right_rack(db, result.drying, result.today) }
 
@@ -64,12 +65,14 @@ fn open_orders(db: State, today: Date) -> List<OrderSummary> {
 
 fn coats_due(db: State, user: User, orders: [OrderSummary], today: Date) -> List<Batch> {
   claim if db.is_valid() and has_open_orders(db, orders) { has_right_jobs(db, result, today) }
+  claim has_right_last_days(db, result, today)
 
   batches_of(orders.filter_map(order => job_for(db, user, order, today)))
 }
 
 // The order's next coat, if it can go on today.
 fn job_for(db: State, user: User, summary: OrderSummary, today: Date) -> (Kind, Job)? {
+  claim if result is some((_, job)) { has_right_last_day(db, job, today) }
   claim if db.is_valid() {
     every number: PanelNumber {
       every kind_id: KindId {
@@ -91,6 +94,12 @@ fn job_for(db: State, user: User, summary: OrderSummary, today: Date) -> (Kind, 
 }
 
 fn batches_of(jobs: [(Kind, Job)]) -> List<Batch> {
+  claim every batch in result {
+    every job in batch.jobs {
+      any it in jobs { identical(it.1, job) }
+    }
+  }
+
   claim every number: PanelNumber {
     every kind_id: KindId {
       lists_job(result, number, kind_id)
@@ -191,6 +200,18 @@ spec fn has_right_jobs(db: State, batches: [Batch], today: Date) -> Bool {
       lists_job(batches, number, kind_id) == is_due(db, number, kind_id, today)
     }
   }
+}
+
+spec fn has_right_last_days(db: State, batches: [Batch], today: Date) -> Bool {
+  every batch in batches {
+    every job in batch.jobs { has_right_last_day(db, job, today) }
+  }
+}
+
+spec fn has_right_last_day(db: State, job: Job, today: Date) -> Bool {
+  db.orders.row(job.order.id) is some(order)
+    and db.panels.row(job.panel.number) is some(panel)
+    and progress.is_last_day(db, order, panel, today, job.last_day)
 }
 
 spec fn has_right_spares(db: State, spares: [Spare], today: Date) -> Bool {

@@ -9,6 +9,7 @@ import ./progress
 import ./recipes { Name }
 import ./schedule { Calendar, Closure, Weekdays, max_closures }
 import ./state { State }
+import ./terms
 
 const max_days_ahead = 730
 
@@ -32,6 +33,16 @@ export mutation set_weekdays(
   seen: Seen<Weekdays>,
   weekdays: Weekdays,
 ) -> List<LateOrder> {
+  claim succeeds == (seen.value == (old db).calendar.weekdays)
+  claim if succeeds {
+    names_the_newly_late(old db, db, result, calendar.today(tx.now))
+  }
+
+  claim if succeeds {
+    db.calendar.closures == (old db).calendar.closures
+      and is_permutation(db.calendar.weekdays, weekdays)
+  }
+
   seen.check_unchanged(
     db.calendar.weekdays,
     message: "The open weekdays have changed since you saw them. Check them, and try again.",
@@ -47,6 +58,21 @@ export mutation add_closure(
   first: Date,
   last: Date,
 ) -> List<LateOrder> {
+  spec now = calendar.today((old tx).now)
+  claim succeeds == may_close((old db).calendar, first, last, now)
+  claim if succeeds { names_the_newly_late(old db, db, result, now) }
+
+  // From today on, just these days are newly closed, and none is newly open.
+  claim if succeeds {
+    every day: Int {
+      if day >= now.day_number() {
+        terms.is_open(db.calendar, day)
+          == (terms.is_open((old db).calendar, day)
+            and not (first.day_number() <= day <= last.day_number()))
+      }
+    }
+  }
+
   today = calendar.today(tx.now)
   if last < first { fail bad_last_day("The last day can't be before the first.") }
   if last < today { fail bad_last_day("That day has already passed.") }
@@ -75,16 +101,45 @@ export mutation remove_closure(_: Staff, edit db: State, id: Text) {
 
 // Returns the orders that weren't late and now are, oldest first.
 fn save(edit db: State, changed: Calendar, today: Date) -> List<LateOrder> {
-  open_orders = db.orders.all_with_key(it => it.is_open, true).to_list()
-  in_time = open_orders.filter(((id, order)) => not progress.summary(db, id, order, today).is_late)
+  claim identical(db, State { ..old db, calendar: changed })
+  claim names_the_newly_late(old db, db, result, today)
+
+  were_late = Set.of(late_orders(db, today).map(it => copy it.id))
   db.calendar = changed
-  in_time
-    .map(((id, order)) => progress.summary(db, id, order, today))
-    .filter(it => it.is_late)
-    .map(it => LateOrder {
-      id: it.id,
-      student: it.student,
-      finish_name: it.finish_name,
-      size: it.size,
+  late_orders(db, today).filter(it => not were_late.has(it.id))
+}
+
+fn late_orders(db: State, today: Date) -> List<LateOrder> {
+  claim every id: OrderId {
+    (any it in result { it.id == id })
+      == (db.orders.row(id) is some(order) and progress.is_late(db, order, today))
+  }
+
+  db.orders.all_with_key(it => it.is_open, true).to_list().filter_map(((id, order)) => {
+    summary = progress.summary(db, id, order, today)
+    if not summary.is_late { return none }
+    some(LateOrder {
+      id,
+      student: summary.student,
+      finish_name: order.finish_name,
+      size: order.size,
     })
+  })
+}
+
+// ## What the claims mean
+
+spec fn may_close(saved: Calendar, first: Date, last: Date, today: Date) -> Bool {
+  first <= last
+    and 0 <= last.day_number() - today.day_number() <= 730
+    and saved.closures.count(it => it.last >= today) < 100
+}
+
+spec fn names_the_newly_late(before: State, after: State, named: [LateOrder], today: Date) -> Bool {
+  every id: OrderId {
+    (any it in named { it.id == id })
+      == (before.orders.row(id) is some(order)
+        and not progress.is_late(before, order, today)
+        and progress.is_late(after, order, today))
+  }
 }

@@ -49,6 +49,13 @@ pub fn summary(db: State, id: OrderId, order: Order, today: Date) -> OrderSummar
       and panel.coats.size == order.recipe.size
       and terms.wet_days(panel, today) == 0)
 
+  // Nobody is sent to a closed studio.
+  claim if result.ready_on is some(day) {
+    day >= today and terms.is_open(db.calendar, day.day_number())
+  }
+
+  claim result.is_late == is_late(db, order, today)
+
   left = reservations.work_left(db, order, today)
   standing = standing_of(db, order, left, today)
   OrderSummary {
@@ -93,10 +100,67 @@ fn would_be_late(db: State, order: Order, left: Match?, today: Date) -> Bool {
 // The latest open day on which the next coat keeps the order in time. Returns none if the order has
 // no coat to come or no date, or is already late.
 pub fn last_day(db: State, order: Order, panel: Panel, today: Date) -> Date? {
+  claim is_last_day(db, order, panel, today, result)
+
   needed_by = try order.needed_by
   if panel.coats.size >= order.recipe.size { return none }
   to_come = reservations.drying_days(db, order.recipe[panel.coats.size..])
   last = db.calendar.last_start(needed_by.day_number(), to_come)
   if last < today.day_number() + panel.days_until_dry(today) { return none }
+
+  prove to_come[1..] == terms.days_of(db.kinds, order.recipe[panel.coats.size + 1..])
+  prove every day: Date {
+    if terms.is_open(db.calendar, day.day_number()) {
+      terms.ready_if_coated(db.kinds, db.calendar, panel, order.recipe, day.day_number())
+        == terms.ready_day(db.calendar, day.day_number(), to_come)
+    }
+  } by {
+    terms.first_coat_goes_on(db.calendar, day.day_number(), to_come)
+  }
+
   Date.from_day_number(last)
+}
+
+// ## What the claims mean
+
+pub spec fn is_late(db: State, order: Order, today: Date) -> Bool {
+  needed_by = order.needed_by else return false
+  if order.status is :waiting {
+    return terms.ready_day(db.calendar, today.day_number(), terms.days_of(db.kinds, order.recipe))
+      > needed_by.day_number()
+  }
+
+  :matched(number) = order.status else return false
+  panel = db.panels.row(number) else return false
+  terms.begins(panel, order.recipe)
+    and (panel.coats.size < order.recipe.size or terms.wet_days(panel, today) > 0)
+    and today.day_number() + terms.days_left(db.kinds, db.calendar, panel, order.recipe, today)
+      > needed_by.day_number()
+}
+
+// There's a last day just if the order has a date and a coat to come, and isn't late. The next coat
+// can go on then, and keeps the order in time on an open day just if that's no later.
+pub spec fn is_last_day(
+  db: State,
+  order: Order,
+  panel: Panel,
+  today: Date,
+  last_day: Date?,
+) -> Bool {
+  needed_by = order.needed_by else return last_day is none
+  if panel.coats.size >= order.recipe.size { return last_day is none }
+  ready_day =
+    today.day_number() + terms.days_left(db.kinds, db.calendar, panel, order.recipe, today)
+  if ready_day > needed_by.day_number() { return last_day is none }
+
+  last_day is some(last)
+    and last.day_number() >= today.day_number() + terms.wet_days(panel, today)
+    and terms.is_open(db.calendar, last.day_number())
+    and every day: Date {
+      if terms.is_open(db.calendar, day.day_number()) {
+        (terms.ready_if_coated(db.kinds, db.calendar, panel, order.recipe, day.day_number())
+            <= needed_by.day_number())
+          == (day.day_number() <= last.day_number())
+      }
+    }
 }

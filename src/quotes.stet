@@ -86,10 +86,12 @@ spec fn is_right(db: State, quote: Quote, today: Date) -> Bool {
       and finish.recipe.size - panel.coats.size == quote.coats_left
   }
 
-  can_be_met and every number: PanelNumber {
-    if db.panels.row(number) is some(panel)
-        and terms.is_on_offer(panel, quote.size, finish.recipe) {
-      terms.days_left(db.kinds, db.calendar, panel, finish.recipe, today) >= days
+  can_be_met
+    and terms.is_open(db.calendar, quote.ready_on.day_number())
+    and every number: PanelNumber {
+      if db.panels.row(number) is some(panel)
+          and terms.is_on_offer(panel, quote.size, finish.recipe) {
+        terms.days_left(db.kinds, db.calendar, panel, finish.recipe, today) >= days
+      }
     }
-  }
 }

@@ -171,3 +171,13 @@ pub proof fn ready_day_is_the_earliest(
     ready_day_is_the_earliest(calendar, from, to_come[..to_come.size - 1], days[..to_come.size])
   }
 }
+
+// A coat that goes on on an open day leaves the rest of the work to begin once it's dry.
+pub proof fn first_coat_goes_on(calendar: Calendar, day: Int, to_come: [DryingDays]) {
+  require is_open(calendar, day) and to_come.size > 0
+  claim ready_day(calendar, day, to_come) == ready_day(calendar, day + to_come[0], to_come[1..])
+
+  if to_come.size > 1 {
+    first_coat_goes_on(calendar, day, to_come[..to_come.size - 1])
+  }
+}
