@@ -96,6 +96,7 @@
   characters don't make a name different.
 - A kind of coat can be changed but not removed, since panels carry it. If it's renamed, every panel
   and order that has it shows the new name.
+- A finish's "days from bare wood" are just its drying days, whatever the calendar says.
 - A studio starts with all seven weekdays open, and no closures.
 - A closure has a name of up to 60 characters, which students can read, and includes its first and
   last days. The last can't be before the first, before today, or more than 730 days ahead. Closures

@@ -2,7 +2,8 @@
 
 A web app for an atelier that prepares wooden painting panels. Students order a panel by size and
 finish, and get the free one that can be ready soonest. The studio assistant records every coat, and
-sees each day which panels can take their next. NOTES.md has the rules.
+sees each day which panels can take their next, and which are urgent. Dates follow the studio's
+calendar of open days, and a plan shows the next two weeks. NOTES.md has the rules.
 
 ## Starting it
 
@@ -22,8 +23,8 @@ Chromium.
 No mutation can break these rules, even one that's added later. Each is also checked before a change
 is saved.
 - An order's panel is of its size, and its coats are exactly the beginning of the ordered finish.
-- An order gets the free panel that can be ready soonest. Ties go to the fewest coats left, and then
-  to the lowest number.
+- An order gets the free panel with the earliest ready date, going by the open days. Ties go to the
+  fewest coats left, and then to the lowest number.
 - No order waits while a free panel fits it, and older orders choose first.
 - An open order keeps its panel, unless that's discarded, is given a coat that it doesn't call for,
   or is left for a strictly sooner one as a coat that displaced this order is taken back.
@@ -37,17 +38,28 @@ is saved.
 - A canceled order's panel stays in the studio with its coats intact, and no longer serves that order.
 - A panel is only handed over with all of its coats, and dry.
 - What was ordered never changes, nor does a closed order or a panel that has left the studio.
-- A student can't change the catalog, add a panel, record a coat or hand a panel over, and can't
-  place or cancel an order for someone else.
+- Changing the calendar changes no order, panel or coat.
+- A student can't change the catalog or the calendar, add a panel, record a coat or hand a panel
+  over, and can't place or cancel an order for someone else.
 - A student can't take themselves past 100 open orders.
 
 ### Of single calls
-- **Ready dates.** A panel's days left are its wet coat's, plus the catalog's for each coat to come.
-  While the catalog stays the same, that date holds if the next coat goes on as soon as it may, and
-  slips a day for each day that it's late.
+- **Ready dates.** Each coat to come is planned for the first open day, from today on, when the one
+  beneath is dry, and the ready date is the first such day when the last is dry. So none is on a
+  closed day, and no other way of working on open days is quicker. While the calendar and the catalog
+  stay the same, that date holds if each coat goes on as planned. In a studio that never closes, it
+  slips a day for each day that a coat is late.
 - **Quotes.** Each offered size and finish is quoted just if a free panel fits, with the soonest date.
 - **An order's summary** has that date for its panel, and says "ready" just when the panel has all of
-  its coats and is dry. That each screen is sent the right orders' summaries is only tested.
+  its coats and is dry. It says "late" just when an open order isn't ready and that date is after it's
+  needed, going by a bare panel if it's waiting. That each screen is sent the right orders' summaries
+  is only tested.
+- **Last days.** A job on today's bench has one just if its order has a date and isn't late. It's an
+  open day on which the next coat may go on. That coat keeps the ready date in time if it goes on
+  then or on an earlier open day, and doesn't on any later one.
+- **The calendar.** A closure with a valid name is refused just for the reasons in NOTES.md. From
+  today on, it closes exactly its own days. The weekdays are saved as they were chosen. Both changes
+  report exactly the orders that they've made late. Removing a closure is only tested.
 - **Today's bench** lists an ordered panel just if it's dry and lacks a coat, under the coat that
   comes next. It lists a free panel just if it's dry and a coat would take it further toward a
   finish, with exactly those coats. The drying rack has exactly the studio's wet panels.
@@ -71,7 +83,7 @@ is saved.
 - They take today's date from `calendar.today`, and "older" from the order of the store's ids. Both
   are only tested.
 - They don't show that matching ends. It starts over whenever an order leaves a panel, and each move
-  is to a better one.
+  is to a better one. Nor do they show that the code's search for an open day ends.
 - They know a coat by its kind's id, so renaming a kind changes what its panels and orders show. And
   "dry" goes by calendar days, from the day that the assistant gave.
 - A release tests the rows that it starts with for three rules: the panel fits, one order to a
@@ -83,13 +95,14 @@ is saved.
 
 - Random weeks of work are compared with a plain model. They add and discard panels, place, cancel
   and hand over orders, record coats late, wrongly and in batches, take them back, and change drying
-  days and recipes. New panels come with any coats, and some days are full of wrong ones. That's what
-  tests when a batch or a take-back is accepted, which moves a take-back reports, the day shown for
-  each coat, and the rest of the bench: its ready and waiting lists, its grouping and order, the
-  finishes that it names, and that nothing is listed twice.
+  days, recipes, weekdays and closures. New panels come with any coats, and some days are full of
+  wrong ones. That's what tests when a batch or a take-back is accepted, which moves a take-back
+  reports, the day that each coat dries, what the plan lists under each day, and the rest of the
+  bench: when the studio next opens, its ready and waiting lists, its grouping and order of urgency,
+  the finishes that it names, and that nothing is listed twice.
 - Scenes test what each screen shows, which coat a refusal of new panels names, when an order is
-  accepted or late, the catalog, accounts and roles, people acting at once, screens that are out of
-  date, a lost reply and a power failure.
+  accepted, the order form's warning that it would be late, the catalog, the calendar, accounts and
+  roles, people acting at once, screens that are out of date, a lost reply and a power failure.
 - Open forms are tried against each change that someone else can make to the sizes or to a panel's
   coats, and the catalog against names that only look different.
 - Two tests look for any reply, to any call, that tells a student who else ordered, or what they
@@ -102,9 +115,10 @@ Past orders and panels are never removed, and their lists are sent whole, at abo
 | Where | What |
 |-|-|
 | src/recipes, stock and ledger.stet | The saved catalog, panels and orders |
+| src/schedule.stet | The saved calendar, and how work fits into its open days |
 | src/state, guards and rules.stet | The tables, and the rules that every change has to pass |
 | src/matching and reservations.stet | Choosing a panel, and tying it to an order |
-| src/terms and turns.stet | What the claims mean by "fits", "soonest" and "in turn" |
+| src/terms and turns.stet | What the claims mean by "fits", "open", "soonest" and "in turn" |
 | src/proofs/ | The lemmas that show that the queue is fair |
 | src/access and privacy.stet | Who may see an order, and the proof that others learn nothing of it |
 | The rest of src/ | What the page calls, with each file's tests beside it |
@@ -113,7 +127,8 @@ Past orders and panels are never removed, and their lists are sent whole, at abo
 
 The page uses Stet's data tables, sortable list, tree view, dialogs, toasts, tabs and icons. It
 leaves out the combobox and menus, since a studio has few enough coats and sizes to show them all,
-and tooltips, which an assistant with a tablet couldn't see.
+and tooltips, which an assistant with a tablet couldn't see. The plan and the closures are plain
+lists, since they have one order and no columns.
 
 ## Putting it online
 Stet's pages are experimental.
