@@ -24,7 +24,8 @@ pub fn Calendar.closures_from(self, today: Date) -> List<Closure> {
 }
 
 fn Calendar.has_weekday_of(self, day: Int) -> Bool {
-  @weekdays.any(it => it == (day + 3).floor_mod(7) + 1)  // Day 0 was a Thursday.
+  weekday = (day + 3).floor_mod(7) + 1  // Day 0 was a Thursday.
+  @weekdays.any(it => it == weekday)
 }
 
 // The first open day that's `from` or later.
@@ -38,7 +39,16 @@ pub fn Calendar.first_open(self, from: Date) -> Date {
 pub fn Calendar.ready_day(self, from: Int, to_come: [DryingDays]) -> Int {
   claim result == terms.ready_day(self, from, to_come)
 
-  @planned_days(from, to_come)[to_come.size]
+  var passed = 0
+  var day = @next_open(from, edit passed)
+  for i, wait in to_come {
+    invariant day == terms.ready_day(self, from, to_come[..i])
+      and terms.have_ended(self, passed, day)
+
+    day = @next_open(day + wait, edit passed)
+  }
+
+  day
 }
 
 // The day that's planned for each of those coats, and then the ready day.
@@ -70,7 +80,8 @@ fn Calendar.next_open(self, from: Int, edit passed: Int) -> Int {
       and terms.have_ended(self, passed, day)
     invariant every it in from..day { not terms.is_open(self, it) }
 
-    day = @first_open_weekday(max(day, closure.last.day_number() + 1))
+    last = closure.last.day_number()
+    if last >= day { day = @first_open_weekday(last + 1) }
     passed += 1
   }
 
