@@ -10,6 +10,7 @@ import ./matching
 import ./panels { SeenPanel }
 import ./recipes { KindId }
 import ./reservations
+import ./rules
 import ./state { State }
 import ./stock { Coat, Panel, PanelNumber }
 import ./terms
@@ -42,6 +43,21 @@ export mutation record(
 
   // No order loses its panel without the assistant's say-so.
   claim if succeeds and not releases_order { identical(db.orders, (old db).orders) }
+
+  // Without these, the search for a proof of the store's rules is too long to rely on.
+  spec was_accepted = succeeds and (old db).is_valid()
+  claim if was_accepted { db.is_valid() }
+  claim if was_accepted {
+    every it: PanelNumber {
+      rules.coat_names_whom_it_displaced(old db, (old db).panels.row(it), db.panels.row(it))
+    }
+  }
+
+  claim if was_accepted {
+    every id: OrderId {
+      rules.keeps_its_panel(old db, db, id, calendar.today(tx.now))
+    }
+  }
 
   today = calendar.today(tx.now)
   number = seen.value.number

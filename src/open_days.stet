@@ -88,6 +88,10 @@ export mutation add_closure(
 
   closures.push(Closure { id: tx.new_id(), name, first, last })
   closures.sort_by(it => it.first.day_number())
+  prove every it in db.calendar.closures {
+    it.last.day_number() < today.day_number() or any kept in closures { identical(kept, it) }
+  }
+
   save(edit db, Calendar { ..db.calendar, closures }, today)
 }
 
