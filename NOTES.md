@@ -1,20 +1,22 @@
 # Notes
 
 ## Open questions about the spec
-- **Should the order form warn of lateness?** The ticket on open days says that lateness follows the
-  calendar "on the order form too", but the form said nothing of lateness. It now warns if the order
-  would be late as soon as it was placed, and still accepts it.
+- **What if an order's panel can't take the new finish?** The ticket on changing a finish says that
+  the order keeps its panel. But a panel with Chalk ground on it can't become Oil primed, and by rule 1
+  an order's panel always has exactly the beginning of its finish. So that change is refused, and says
+  why. The order could instead give up its panel and be matched afresh from its place in line, but
+  that would need a new exception to rule 2, and the student could lose a nearly finished panel.
 
 ## Rules that must always hold
 
 ### Who may see and do what
 - A **visitor** sees only the sign-in form. Only people whom the studio invites may have an account.
 - A **student** sees the sizes, the finishes, how soon each could be ready, and the calendar. They
-  place orders for themselves, and see and cancel only their own. They never learn who else has
-  ordered, or what anyone else wrote on an order.
+  place orders for themselves, and see, change and cancel only their own. They never learn who else
+  has ordered, or what anyone else wrote on an order.
 - An **assistant** can do all that, and sees every panel and order, and the plan. Only assistants add
-  panels, record coats, hand panels over, discard them, cancel someone else's order, and change the
-  sizes, coats, finishes and calendar. They invite and disable students.
+  panels, record coats, hand panels over, discard them, change or cancel someone else's order, and
+  change the sizes, coats, finishes and calendar. They invite and disable students.
 - An **admin** is an assistant who also gives out roles.
 
 ### Panels and orders
@@ -34,8 +36,8 @@
 6. Canceling an order frees its panel with its coats intact.
 7. A recorded coat is never changed. Only the latest can be taken back, on the day it was recorded.
 8. A panel is only handed over when it has every coat of its order and the last has dried.
-9. What was ordered, and for whom, never changes. A collected or canceled order stays that way, and
-   so does a panel that has left the studio.
+9. What was ordered, and for whom, never changes, apart from a change of finish. A collected or
+   canceled order stays that way, and so does a panel that has left the studio.
 10. Today's bench lists exactly the panels that can take their next coat. That's each dry ordered
     panel that lacks a coat, and each dry free panel that a coat would take further toward a finish
     in the catalog. Every wet panel in the studio is on the drying rack instead.
@@ -55,6 +57,15 @@
     A next coat on that day keeps the order in time, and one on any later open day doesn't.
 17. A closed day refuses no coat, order or hand-over.
 
+### Changing an order's finish
+18. Only an order's own student or an assistant can change its finish, and only while it's open.
+19. The order takes the name and recipe that a finish in the catalog has then. Its student, size,
+    note, "needed by" date and day placed stay the same.
+20. A change of finish alters no recorded coat, takes no panel from another order, and never costs the
+    order its place in line.
+21. The order keeps its panel, even if a free one would be sooner. So a finish that doesn't begin with
+    that panel's coats is refused. A waiting order is matched at once, for its new finish.
+
 ## Other rules that a user would notice
 - A size has no direction, so 30 × 40 cm and 40 × 30 cm are the same.
 - Drying days belong to the kind of coat, and are calendar days in Florence. A coat with two that
@@ -70,6 +81,14 @@
 - A coat with no drying days can take the next on the same day.
 - A "needed by" date can't be in the past, and only warns. An order is late if its ready date is
   after it. A waiting order goes by the ready date that a bare panel would have.
+- The order form warns if the order would be late as soon as it was placed, and still accepts it.
+- A Waiting, In progress or Ready order can have its finish changed any number of times, even to the
+  one that it has, which gives it that finish's current recipe. Neither a size that's no longer
+  offered nor the limit of 100 open orders stands in the way.
+- A change of finish is stopped once if someone else has changed the order's finish, or the chosen
+  finish's name or recipe, since they were shown. One that's refused says why, and alters nothing.
+- If an order's finish is changed after a coat displaced it, and that coat is taken back, it chooses
+  again for its new finish.
 - Panels are added with the coats that they already have, up to 60 of any kinds, and only then are
   waiting orders matched. Each panel of a batch gets the same ones, as ordinary coats that were
   recorded today. If one is dated after today, before the previous one had dried or before "In the
@@ -89,8 +108,10 @@
 - Changing a coat's drying days affects only the coats that are recorded afterward. Changing or
   removing a finish or a size doesn't affect the orders that have been placed.
 - Recording a coat, taking one back or discarding a panel is stopped once if someone else has changed
-  the panel's coats or its order since it was shown. But Today's lists move a panel to its next coat
-  as soon as it can take one, and the button there records the coat that it's listed under.
+  the panel's coats, or which order it serves, since it was shown. But Today's lists move a panel to
+  its next coat as soon as it can take one, and the button there records the coat that it's listed
+  under.
+- If an order's finish changes as a coat is being recorded, the coat is judged by the new finish.
 - A form keeps its selected size when the catalog's sizes change.
 - Two coats can't share a name, and nor can two finishes. Capitals, extra spaces and invisible
   characters don't make a name different.
