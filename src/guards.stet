@@ -132,6 +132,34 @@ pub fn endings(before: State, after: State, edit tx: Tx) {
   }
 }
 
+// An order's place in line is its id, so `endings` and `matches` see that it keeps that.
+pub fn changes_of_finish(before: State, after: State, edit tx: Tx) {
+  State { orders, .. } = after
+
+  own_finish = tx.role >= Role.assistant.rank()
+    or orders.all_changes(
+      before.orders,
+      (_, was, now) => rules.keeps_finish(was, now) or was?.student_id == tx.user_id,
+    )
+  tx.guard_rule("only its student or an assistant changes an order's finish", own_finish)
+
+  from_catalog = orders.all_changes(
+    before.orders,
+    (_, was, now) => rules.keeps_finish(was, now) or rules.is_open_for_listed_finish(before, now),
+  )
+  tx.guard_rule("an order only changes to a finish in the catalog, and stays open", from_catalog)
+
+  same_finishes = orders.all_changes(before.orders, (_, was, now) => rules.keeps_finish(was, now))
+  work_stays = same_finishes or rules.leaves_work_alone(before, after)
+  tx.guard_rule("a change of finish alters no coat, and costs no order its panel", work_stays)
+
+  if not tx.skips_proof {
+    proved require if before.is_valid() { own_finish }
+    proved require if before.is_valid() { from_catalog }
+    proved require if before.is_valid() { work_stays }
+  }
+}
+
 pub fn matches(before: State, after: State, edit tx: Tx) {
   today = calendar.today(tx.now)
 

@@ -334,11 +334,17 @@ pub fn hands_over_only_when_ready(db: State, now: Order?, today: Date) -> Bool {
   panel.coats.size == order.recipe.size and is_dry(panel.coats, today)
 }
 
-// Only an order's status changes, and only while it's open.
+// Only an order's status and its finish change, and only while it's open.
 pub fn keeps_order(was: Order?, now: Order?) -> Bool {
   before = was else return true
   after = now else return false
-  before.is_open() and after == Order { ..before, status: after.status }
+  before.is_open()
+    and after == Order {
+      ..before,
+      status: after.status,
+      finish_name: after.finish_name,
+      recipe: after.recipe,
+    }
 }
 
 // A panel keeps its size, and doesn't change at all once it has left the studio.
@@ -346,6 +352,31 @@ pub fn keeps_panel(was: Panel?, now: Panel?) -> Bool {
   before = was else return true
   after = now else return false
   before.is_in_studio() and after.size == before.size
+}
+
+// ## Changes of finish
+
+pub fn keeps_finish(was: Order?, now: Order?) -> Bool {
+  (some(before), some(after)) = (was, now) else return true
+  after.finish_name == before.finish_name and after.recipe == before.recipe
+}
+
+// The order is still open, and has the name and recipe of one finish in the catalog.
+pub fn is_open_for_listed_finish(db: State, now: Order?) -> Bool {
+  order = now else return false
+  order.is_open()
+    and db.finishes.all()
+      .values()
+      .any(it => it.name == order.finish_name and it.recipe == order.recipe)
+}
+
+// No coat changes, and every order that had a panel still has it.
+pub fn leaves_work_alone(before: State, after: State) -> Bool {
+  after.panels.all_changes(before.panels, (_, was, now) => was?.coats == now?.coats)
+    and after.orders.all_changes(
+      before.orders,
+      (_, was, now) => was?.status is not some(:matched(_)) or now?.status == was?.status,
+    )
 }
 
 // ## What a student can do

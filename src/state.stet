@@ -60,6 +60,7 @@ pub State is saved_state.Stored {
     guards.open_days(before, after, edit tx)
     guards.coats(before, after, edit tx)
     guards.endings(before, after, edit tx)
+    guards.changes_of_finish(before, after, edit tx)
     guards.matches(before, after, edit tx)
 
     // No mutation breaks the invariants.

@@ -261,6 +261,100 @@ test "what was ordered, and what has ended, never changes" {
   expect not rules.keeps_panel(panel([], :discarded), panel([]))
 }
 
+// The studio, with two finishes in its catalog. No panel is of the size that Di waits for.
+fn with_finishes() -> State {
+  var db = studio()
+  db.finishes.put("g", Finish { name: "Glued", description: "", recipe: ["glue", "glue"] })
+  db.finishes.put("c", Finish { name: "Chalked", description: "", recipe: ["chalk"] })
+  db.orders.put("d", Order { ..gesso_for("di", :waiting), size: PanelSize(1, 1) })
+  db
+}
+
+fn State.set_finish(
+  edit self,
+  id: Str,
+  name: recipes.Name = "Glued",
+  recipe: recipes.Recipe = ["glue", "glue"],
+) {
+  _ = @orders.update(id, it => {
+    it.finish_name = name
+    it.recipe = recipe
+  })
+}
+
+test "only its student or an assistant changes an order's finish" {
+  expect broken_rule(by: each("ann", "ada"), before: with_finishes(), db => db.set_finish("a"))
+    == ""
+  expect broken_rule(by: "bo", before: with_finishes(), db => db.set_finish("a"))
+    == "a student only places and cancels their own orders"
+
+  // A student's change may match someone else's order, but not for another finish.
+  var queue = with_finishes()
+  queue.orders.put("d", Order { ..gesso_for("di", :waiting), recipe: ["linen"] })
+  for (by, broken) in [
+    ("di", ""),
+    ("bo", "only its student or an assistant changes an order's finish"),
+  ] {
+    expect broken_rule(by: by, before: queue, db => {
+      db.place("di", 4, id: "d")
+      db.set_finish("d")
+    }) == broken
+  }
+}
+
+test "an order only changes to a finish in the catalog, and only while it's open" {
+  rule = "an order only changes to a finish in the catalog, and stays open"
+  expect broken_rule(before: with_finishes(), db => db.set_finish("d")) == ""
+  expect broken_rule(before: with_finishes(), db => db.set_finish("d", name: "Gesso")) == rule
+  expect broken_rule(before: with_finishes(), db => db.set_finish("d", recipe: ["chalk"])) == rule
+  expect broken_rule(before: with_finishes(), db => db.set_finish("d", recipe: ["glue", "chalk"]))
+    == rule
+  expect broken_rule(before: with_finishes(), db => {
+    db.set_finish("a")
+    db.cancel_anns()
+  }) == rule
+
+  expect broken_rule(before: with_finishes(), db => db.set_finish("c"))
+    == "what was ordered, and what has ended, never changes"
+}
+
+test "an order with a new finish is otherwise the same order" {
+  dis = with_finishes().orders.get("d") else panic("Di has an order")
+  changed = each(
+    Order { ..dis, student_id: "bo" },
+    Order { ..dis, size: PanelSize(2, 2) },
+    Order { ..dis, placed_on: march(10) },
+    Order { ..dis, needed_by: march(20) },
+  )
+  expect broken_rule(before: with_finishes(), db => {
+    db.orders.put("d", changed)
+    db.set_finish("d")
+  }) == "what was ordered, and what has ended, never changes"
+}
+
+test "a change of finish alters no coat, and costs no order its panel" {
+  rule = "a change of finish alters no coat, and costs no order its panel"
+  expect broken_rule(before: with_finishes(), db => {
+    db.set_finish("a")
+    db.take_back(4)
+  }) == rule
+
+  expect broken_rule(before: with_finishes(), db => {
+    db.set_finish("d")
+    db.cancel_anns()
+  }) == rule
+
+  // Ann's panel has glue, so it can neither serve this finish nor be left for the bare one.
+  expect broken_rule(before: with_finishes(), db => db.set_finish("a", name: "Chalked", recipe: [
+    "chalk",
+  ])) == "an order's panel has exactly the beginning of its finish"
+  expect broken_rule(before: with_finishes(), db => {
+    db.set_panel(1, :free)
+    db.place("ann", 3, id: "a")
+    db.set_finish("a", name: "Chalked", recipe: ["chalk"])
+  }) == rule
+}
+
 test "an order gets the soonest panel, and doesn't wait while there's one" {
   var gesso = gesso_for("ann", :waiting)
   expect broken_rule(db => db.orders.put("new", gesso))
