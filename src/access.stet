@@ -13,7 +13,7 @@ pub fn may_place_order(db: State, user: User) -> Bool {
   is_assistant(user) or db.orders.count_by(it => it.open_for, user.id) < max_open_orders
 }
 
-// Whoever may see an order may cancel it. Anyone else can't tell that it exists.
+// Whoever may see an order may change or cancel it. Anyone else can't tell that it exists.
 pub fn find_order(db: State, user: User, id: OrderId) -> Order {
   claim succeeds
     == (db.orders.row(id) is some(saved)

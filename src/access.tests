@@ -7,7 +7,7 @@ import ./coats { add_panel, kind_named, seen_panel, small }
 import ./finishes { finish_named, open_studio }
 import ./kinds { KindDetails }
 import ./main { play }
-import ./orders { order }
+import ./orders { change_to, order }
 import ./panels { SeenPanel, add_coated }
 import ./people { invited }
 
@@ -75,7 +75,7 @@ test "a student can't tell who took a panel" with scenarios {
 // Shows `two_worlds` the calls whose arguments it can't make up.
 fn try_the_writes(student: TestClient, admin: TestClient) {
   number = add_panel(admin)
-  _ = order(student, "Silverpoint")
+  change_to(student, order(student, "White gesso"), "Silverpoint")
   recording = Server.coats.record(seen_panel(admin, number), kind_named(admin, "Glue size"), none)
   expect student.send(recording) fails e and e.kind is :forbidden
   batch = Seen<List<SeenPanel>>.of([copy seen_panel(admin, number).value])
@@ -87,6 +87,7 @@ const only_for_assistants = """
   /_calls/* except /_calls/account/* /_calls/reset/* /_calls/sign_out /_calls/session
   /_calls/sizes/list /_calls/finishes/list /_calls/quotes/list /_calls/open_days/list
   /_calls/orders/place /_calls/orders/cancel /_calls/orders/one /_calls/orders/list
+  /_calls/orders/change_finish
   """
 
 const only_for_admins = """
@@ -108,7 +109,8 @@ fn set_up_users(name: Str) -> Customer {
   expect signed_out.post("/_calls/sign_out", "").status() == 204
   ((clerk, _), (leaver, leaver_id)) =
     (invited("clerk-{name}", :assistant), invited("left-{name}", :assistant))
-  _ = order(user, "Verdaccio", needed_by: "2027-04-01", note: "{name}'s note")
+  id = order(user, "White gesso", needed_by: "2027-04-01", note: "{name}'s note")
+  change_to(user, id, "Verdaccio")
   user.send(Server.orders.cancel(order(user, "Silverpoint")))
   _ = order(leaver, "Verdaccio")
   number = add_coated(clerk, [("Red bole", "2027-02-01")])[0]

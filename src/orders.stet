@@ -1,4 +1,4 @@
-// Placing orders, following them and canceling them.
+// Placing orders, following them, changing their finishes and canceling them.
 import calls { Seen }
 import time { Date }
 import server/backend { Now, Staff, Tx, User }
@@ -8,6 +8,7 @@ import ./access
 import ./calendar
 import ./finishes { FinishChoice }
 import ./ledger { Note, Order, OrderId, max_open_orders }
+import ./matching
 import ./progress { OrderSummary }
 import ./reservations
 import ./roles { Role }
@@ -66,6 +67,53 @@ export mutation place(
   id
 }
 
+// What someone goes by when they change an order's finish. Its work may move on meanwhile.
+pub data OrderedFinish { order_id: OrderId, name: Text, recipe: List<Text> }
+
+fn finish_of(id: OrderId, order: Order) -> OrderedFinish {
+  OrderedFinish { order_id: id, name: order.finish_name, recipe: order.recipe }
+}
+
+// The order keeps its id, which is its place in line, and any panel that it has.
+export mutation change_finish(
+  user: User,
+  edit db: State,
+  edit tx: Tx,
+  seen: Seen<OrderedFinish>,
+  choice: Seen<FinishChoice>,
+) {
+  id = seen.value.order_id
+  var order = access.find_order(db, user, id)
+  check_open(order)
+  seen.check_unchanged(
+    finish_of(id, order),
+    message: "This order's finish has changed since you saw it. Check it, and try again.",
+  )
+
+  finish = finishes.chosen(db, choice)
+  if order.status is :matched(number) {
+    panel = db.panels.get(number) else panic("panels are never removed")
+    if not matching.fits(panel, order.size, finish.recipe) {
+      fail calls.invalid(
+        "{finish.name} doesn't begin with the coats that are already on panel {number}."
+      )
+    }
+  }
+
+  order.finish_name = finish.name
+  order.recipe = finish.recipe
+  db.orders.put(id, order)
+  reservations.match_waiting(edit db, calendar.today(tx.now))
+}
+
+fn check_open(order: Order) {
+  match order.status {
+    :waiting | :matched(_) => {}
+    :collected(_, _) => fail calls.invalid("That panel has already been collected.")
+    :canceled(_) => fail calls.invalid("That order has already been canceled.")
+  }
+}
+
 // An order can be canceled at any stage, so it doesn't matter if it has moved on since it was seen.
 export mutation cancel(user: User, edit db: State, edit tx: Tx, id: OrderId) {
   claim succeeds
@@ -76,13 +124,8 @@ export mutation cancel(user: User, edit db: State, edit tx: Tx, id: OrderId) {
 
   today = calendar.today(tx.now)
   var order = access.find_order(db, user, id)
-  match order.status {
-    :waiting => {}
-    :matched(number) => reservations.release(edit db, number)
-    :collected(_, _) => fail calls.invalid("That panel has already been collected.")
-    :canceled(_) => fail calls.invalid("That order has already been canceled.")
-  }
-
+  check_open(order)
+  if order.status is :matched(number) { reservations.release(edit db, number) }
   order.status = :canceled(today)
   db.orders.put(id, order)
   reservations.match_waiting(edit db, today)
@@ -123,13 +166,20 @@ export mutation hand_over(_: Staff, edit db: State, edit tx: Tx, id: OrderId, nu
   db.orders.put(id, order)
 }
 
-pub data OrderDetails { summary: OrderSummary, note: Text, stages: List<Stage>, today: Date }
+pub data OrderDetails {
+  summary: OrderSummary,
+  finish: OrderedFinish,
+  note: Text,
+  stages: List<Stage>,
+  today: Date,
+}
 
 export query one(user: User, db: State, now: Now, id: OrderId) -> OrderDetails {
   today = calendar.today(now)
   order = access.find_order(db, user, id)
   OrderDetails {
     summary: progress.summary(db, id, order, today),
+    finish: finish_of(id, order),
     note: access.read_note(db, user, id) else "",
     stages: progress.stages_of(db, order, today),
     today,

@@ -1,12 +1,18 @@
+import calls { Edit }
 import server/scenarios { TestClient, day, move_clock }
 import ./account { joined }
 import ./coats {
   add_panel, coat_names, date, kind_named, put_coat, seen_panel, small, take_back_coat,
 }
-import ./finishes { finish_named, open_studio }
+import ./finishes { FinishDetails, finish_named, open_studio }
 import ./main { play }
+import ./open_days { weekday_studio }
 import ./sizes
-import ./panels
+import ./panels { add_coated }
+import ./bench
+import ./inventory
+import ./plan
+import ./quotes
 
 pub fn order(
   student: TestClient,
@@ -184,5 +190,268 @@ test "a student can't pile up open orders, though an assistant can order for a c
     ann.send(Server.orders.cancel(anns[1]))
     for _ in 0..2 { _ = order(ann, "Silverpoint") }
     expect order(ann, "Silverpoint") fails e and e.message == refusal
+  })
+}
+
+// ## Changing an order's finish
+
+pub fn seen_finish(client: TestClient, id: OrderId) -> Seen<OrderedFinish> {
+  Seen.of(client.send(Server.orders.one(id)).finish)
+}
+
+pub fn change_to(client: TestClient, id: OrderId, finish: Str) {
+  choice = Seen.of(finish_named(client, finish))
+  client.send(Server.orders.change_finish(seen_finish(client, id), choice))
+}
+
+// The order's finish and standing, with any panel and ready date.
+pub fn gist(client: TestClient, id: OrderId) -> Text {
+  summary = client.send(Server.orders.one(id)).summary
+  var parts: List<Text> = [copy summary.finish_name, Text(summary.standing.name)]
+  if (summary.panel, summary.ready_on) is (some(number), some(ready_on)) {
+    parts.push("panel {number} for {ready_on}")
+  }
+
+  if summary.is_late { parts.push("late") }
+  parts.join(", ")
+}
+
+pub fn edit_finish(staff: TestClient, name: Str, make_edit: fn(edit FinishDetails)) {
+  id = finish_named(staff, name).id
+  was = staff.send(Server.finishes.details(id))
+  var now = copy was
+  make_edit(edit now)
+  _ = staff.send(Server.finishes.update(id, Edit.of(was, now)))
+}
+
+pub const finished_gesso: List<(Str, Str)> = [
+  ("Glue size", "2027-02-22"), ("Chalk ground", "2027-02-23"), ("Chalk ground", "2027-02-25"),
+]
+
+const twice_glued: List<(Str, Str)> = [("Glue size", "2027-02-22"), ("Glue size", "2027-02-23")]
+
+test "a new finish brings its own dates, and it's still the same order" with scenarios {
+  play(() => {
+    (admin, ann) = (weekday_studio(), joined("ann"))
+    _ = add_panel(admin)
+    id = order(ann, "White gesso", needed_by: "2027-03-10", note: "For my exam")
+    expect gist(ann, id) == "White gesso, in_progress, panel 1 for 2027-03-08"
+
+    change_to(ann, id, "Verdaccio")
+    expect gist(ann, id) == "Verdaccio, in_progress, panel 1 for 2027-03-11, late"
+    expect ann.send(Server.orders.one(id)).stages.filter_map(it => it.on)
+      == ["2027-03-01", "2027-03-02", "2027-03-04", "2027-03-08"].map(date)
+
+    change_to(ann, id, "Silverpoint")
+    expect gist(ann, id) == "Silverpoint, in_progress, panel 1 for 2027-03-05"
+    expect admin.send(Server.bench.today()).batches[0].jobs[0].last_day == date("2027-03-04")
+
+    details = ann.send(Server.orders.one(id))
+    expect details.note == "For my exam" and details.summary.needed_by == date("2027-03-10")
+    expect ann.send(Server.orders.list(true)).orders.map(it => copy it.id) == [id]
+    expect ann.send(Server.orders.list(false)).orders.is_empty()
+  })
+}
+
+test "a ready order goes back to work for a longer finish, and can be changed back" with scenarios {
+  play(() => {
+    (admin, ann) = (weekday_studio(), joined("ann"))
+    _ = add_coated(admin, finished_gesso)
+    id = order(ann, "White gesso")
+    expect gist(ann, id) == "White gesso, ready, panel 1 for 2027-03-01"
+
+    change_to(admin, id, "Verdaccio")
+    expect gist(ann, id) == "Verdaccio, in_progress, panel 1 for 2027-03-04"
+    expect admin.send(Server.orders.one(id)).summary.student == "ann"
+    work = admin.send(Server.bench.today())
+    expect work.ready.is_empty()
+    expect work.batches.map(it => (Text(it.kind.name), it.jobs.map(job => job.panel.number)))
+      == [("Verdaccio tint", [1])]
+    planned = admin.send(Server.plan.ahead()).days[0].coats
+    expect planned.map(it => (Text(it.kind.name), it.panels.map(panel => panel.number)))
+      == [("Verdaccio tint", [1])]
+    expect admin.send(Server.orders.hand_over(id, 1)) fails e
+      and e.message == "Panel 1 isn't ready yet."
+
+    change_to(admin, id, "White gesso")
+    expect gist(ann, id) == "White gesso, ready, panel 1 for 2027-03-01"
+  })
+}
+
+test "a changed order keeps its panel, though a free one would be sooner" with scenarios {
+  play(() => {
+    (admin, ann) = (weekday_studio(), joined("ann"))
+    _ = add_panel(admin)
+    id = order(ann, "Silverpoint")
+    _ = add_coated(admin, twice_glued)
+    change_to(ann, id, "Oil primed")
+    expect gist(ann, id) == "Oil primed, in_progress, panel 1 for 2027-03-15"
+    expect admin.send(Server.inventory.one(2)).summary.use is :free
+
+    oil = finish_named(ann, "Oil primed").id
+    expect ann.send(Server.quotes.list()).quotes.first_where(it => it.finish_id == oil)?.ready_on
+      == date("2027-03-11")
+  })
+}
+
+test "a changed order keeps its place in line" with scenarios {
+  play(() => {
+    (admin, ann, bo) = (weekday_studio(), joined("ann"), joined("bo"))
+    (anns, bos) = (order(ann, "White gesso"), order(bo, "Silverpoint"))
+    change_to(ann, anns, "Verdaccio")
+    _ = add_panel(admin)
+    expect gist(ann, anns) == "Verdaccio, in_progress, panel 1 for 2027-03-11"
+    expect gist(bo, bos) == "Silverpoint, waiting"
+  })
+}
+
+test "a waiting order is matched at once for its new finish" with scenarios {
+  play(() => {
+    (admin, ann) = (weekday_studio(), joined("ann"))
+    _ = add_coated(admin, twice_glued)
+    id = order(ann, "White gesso")
+    expect gist(ann, id) == "White gesso, waiting"
+    change_to(ann, id, "Oil primed")
+    expect gist(ann, id) == "Oil primed, in_progress, panel 1 for 2027-03-11"
+  })
+}
+
+test "a change takes the recipe as it is then, even in a size that's no longer offered"
+    with scenarios {
+  play(() => {
+    (admin, ann) = (weekday_studio(), joined("ann"))
+    _ = add_panel(admin)
+    id = order(ann, "White gesso")
+    admin.send(Server.sizes.remove(small))
+    change_to(ann, id, "Silverpoint")
+    expect gist(ann, id) == "Silverpoint, in_progress, panel 1 for 2027-03-05"
+
+    recipe =
+      ["Glue size", "Chalk ground", "Chalk ground", "Bone ash"].map(it => kind_named(admin, it))
+    edit_finish(admin, "Silverpoint", it => { it.recipe = recipe })
+    expect gist(ann, id) == "Silverpoint, in_progress, panel 1 for 2027-03-05"
+    change_to(ann, id, "Silverpoint")
+    expect gist(ann, id) == "Silverpoint, in_progress, panel 1 for 2027-03-09"
+    expect ann.send(Server.orders.one(id)).stages.size == 4
+  })
+}
+
+test "a change is stopped once by someone else's, and not by the limit on orders" with scenarios {
+  set_time_limit(2m)
+  play(() => {
+    (admin, ann) = (weekday_studio(), joined("ann"))
+    id = List.filled_by(100, _ => order(ann, "White gesso"))[0]
+    changing =
+      Server.orders.change_finish(seen_finish(ann, id), Seen.of(finish_named(ann, "Verdaccio")))
+    change_to(admin, id, "Silverpoint")
+    expect ann.send(changing) fails e
+      and e.message == "This order's finish has changed since you saw it. Check it, and try again."
+    expect gist(ann, id) == "Silverpoint, waiting"
+    change_to(ann, id, "Verdaccio")
+    expect gist(ann, id) == "Verdaccio, waiting"
+  })
+}
+
+test "a change is stopped by a new name or recipe, but not by a description or a coat"
+    with scenarios {
+  play(() => {
+    (admin, ann) = (weekday_studio(), joined("ann"))
+    id = order(ann, "White gesso")
+    (glue, verdaccio) = (kind_named(admin, "Glue size"), Seen.of(finish_named(ann, "Verdaccio")))
+    for (name, is_renamed) in [("Silverpoint", true), ("Oil primed", false)] {
+      changing = Server.orders.change_finish(seen_finish(ann, id), Seen.of(finish_named(ann, name)))
+      edit_finish(admin, name, it => {
+        if is_renamed { it.name = "Metalpoint" } else { it.recipe = [copy glue] }
+      })
+
+      expect ann.send(changing) fails e and e.code == "changed_elsewhere"
+    }
+
+    // The order is given a new recipe under the same name.
+    changing = Server.orders.change_finish(seen_finish(ann, id), verdaccio)
+    edit_finish(admin, "White gesso", it => { it.recipe = [copy glue] })
+    change_to(admin, id, "White gesso")
+    expect ann.send(changing) fails e and e.code == "changed_elsewhere"
+    expect gist(ann, id) == "White gesso, waiting"
+
+    again = Server.orders.change_finish(seen_finish(ann, id), verdaccio)
+    edit_finish(admin, "Verdaccio", it => { it.description = "Green." })
+    put_coat(admin, add_panel(admin), "Glue size")
+    ann.send(again)
+    expect gist(ann, id) == "Verdaccio, in_progress, panel 1 for 2027-03-11"
+  })
+}
+
+fn all_orders(staff: TestClient) -> List<OrderSummary> {
+  staff.send(Server.orders.list(true)).orders + staff.send(Server.orders.list(false)).orders
+}
+
+// Returns the refusal, having checked that every order is just as it was.
+fn refusal_of(
+  client: TestClient,
+  staff: TestClient,
+  seen: Seen<OrderedFinish>,
+  choice: FinishChoice,
+) -> calls.CallError {
+  before = all_orders(staff)
+  client.send(Server.orders.change_finish(seen, Seen.of(choice))) catch refusal {
+    expect all_orders(staff) == before
+    return refusal
+  }
+
+  panic("the change was accepted")
+}
+
+test "a closed order, a removed finish and someone else's order are refused" with scenarios {
+  play(() => {
+    (admin, ann, bo) = (weekday_studio(), joined("ann"), joined("bo"))
+    _ = add_coated(admin, finished_gesso)
+    [collected, canceled, open] =
+      [1, 2, 3].map(_ => seen_finish(ann, order(ann, "White gesso"))) else panic("three")
+    admin.send(Server.orders.hand_over(collected.value.order_id, 1))
+    ann.send(Server.orders.cancel(canceled.value.order_id))
+    verdaccio = finish_named(ann, "Verdaccio")
+    for client in [copy ann, copy admin] {
+      expect refusal_of(client, admin, collected, verdaccio).message
+        == "That panel has already been collected."
+      expect refusal_of(client, admin, canceled, verdaccio).message
+        == "That order has already been canceled."
+    }
+
+    // Nor can a stranger tell from the answer whether their guess at its finish is right.
+    unknown = Seen.of(OrderedFinish { ..open.value, order_id: "no-such-order" })
+    missing = refusal_of(bo, admin, unknown, verdaccio)
+    expect missing.message == "There's no such order."
+    for seen in [
+      copy open,
+      collected,
+      canceled,
+      Seen.of(OrderedFinish { ..open.value, name: "Verdaccio" }),
+    ] {
+      expect refusal_of(bo, admin, seen, verdaccio) == missing
+    }
+
+    admin.send(Server.finishes.remove(Seen.of(verdaccio)))
+    expect refusal_of(ann, admin, open, verdaccio).message
+      == "The studio no longer offers that finish."
+  })
+}
+
+test "a finish that doesn't begin with the panel's coats is refused, though a free panel fits it"
+    with scenarios {
+  play(() => {
+    (admin, ann) = (weekday_studio(), joined("ann"))
+    _ = add_coated(admin, finished_gesso)
+    id = order(ann, "Verdaccio")
+    put_coat(admin, 1, "Verdaccio tint")
+    _ = add_panel(admin)
+
+    // The first takes another second coat, and the panel has gone past the end of the other.
+    for name in ["Oil primed", "White gesso"] {
+      expect refusal_of(ann, admin, seen_finish(ann, id), finish_named(ann, name)).message
+        == "{name} doesn't begin with the coats that are already on panel 1."
+    }
+
+    expect gist(ann, id) == "Verdaccio, in_progress, panel 1 for 2027-03-04"
   })
 }
