@@ -9,7 +9,7 @@ import ./finishes { FinishDetails, finish_named }
 import ./kinds { KindDetails }
 import ./main { play }
 import ./open_days { close, open_on, reopen }
-import ./orders { order }
+import ./orders { change_to, order }
 import ./panels { SeenPanel, add_coated }
 import ./quotes
 import ./recipes { Recipe }
@@ -48,6 +48,7 @@ fn ModelPanel.is_dry(self, on: Date) -> Bool { @coats.all(coat => coat.dry_on <=
 data ModelOrder {
   id: Text,
   size: PanelSize,
+  finish_name: Text,
   coats: List<Text>,
   needed_by: Date?,
   panel: Int? = none,
@@ -286,7 +287,30 @@ fn Model.place(edit self, student: TestClient, size: PanelSize, finish: ModelFin
   needed_by = if days < 18 { @in_days(days) } else { none }
   written = needed_by.map(it => "{it}")
   id = order(student, finish.name, size, needed_by: written.map(it => it[..]))
-  @orders.push(ModelOrder { id, size, coats: finish.coats, needed_by })
+  @orders.push(ModelOrder { id, size, finish_name: finish.name, coats: finish.coats, needed_by })
+}
+
+fn Model.try_change_finish(edit self, client: TestClient, at: Int, finish: ModelFinish) {
+  was = copy @orders[at]
+  is_refused = change_to(client, was.id, finish.name) fails _
+  coats_on = was.panel.map(number => @panels[number - 1].names()) else []
+  expect is_refused == not finish.coats.starts_with(coats_on)
+  if is_refused { return @seen_cases.add("a finish that the panel can't take") }
+
+  @orders[at].finish_name = finish.name
+  @orders[at].coats = finish.coats
+  if was.coats == finish.coats { return }
+  if was.finish_name == finish.name { @seen_cases.add("the same finish with a new recipe") }
+  if not coats_on.is_empty() { @seen_cases.add("a new finish for a coated panel") }
+  if @panels.any(it => it.coats.last()?.victim == was.id) {
+    @seen_cases.add("a new finish for a displaced order")
+  }
+
+  (days, _, _) = @best(was.size, finish.coats) else return
+  number = was.panel else return @seen_cases.add("a new finish that ends a wait")
+  if days < @days_to_finish(@panels[number - 1], finish.coats) {
+    @seen_cases.add("a new finish that a free panel is nearer to")
+  }
 }
 
 fn Model.pass_day(edit self) {
@@ -502,6 +526,7 @@ fn Model.compare(self, admin: TestClient) {
     days = it.panel.map(number => @days_to_finish(@panels[number - 1], it.coats))
     expect listed[i].ready_on == days.map(count => @in_days(count))
     expect listed[i].is_late == @is_late(it)
+    expect listed[i].finish_name == it.finish_name and listed[i].needed_by == it.needed_by
   }
 
   @compare_timeline(admin)
@@ -661,7 +686,13 @@ fn Model.compare_plan(self, admin: TestClient) {
   }
 }
 
-fn play_weeks(seed: Int, steps: Int, is_careless: Bool = false, closes: Bool = false) -> Set<Text> {
+fn play_weeks(
+  seed: Int,
+  steps: Int,
+  is_careless: Bool = false,
+  closes: Bool = false,
+  changes_finishes: Bool = false,
+) -> Set<Text> {
   var rng = random.new(seed), seen_cases = Set<Text>()
   play(() => {
     var admin = signed_in("admin"), ann = joined("ann"), model = start_studio(admin)
@@ -674,6 +705,9 @@ fn play_weeks(seed: Int, steps: Int, is_careless: Bool = false, closes: Bool = f
 
       if closes and step % 6 == 1 {
         model.change_calendar(admin, edit rng)
+      } else if changes_finishes and step % 4 == 0 and not model.orders.is_empty() {
+        (at, finish) = (rng.below(model.orders.size), copy model.finishes[rng.below(3)])
+        model.try_change_finish(if rng.below(2) == 0 { ann } else { admin }, at, finish)
       } else if is_careless {
         model.take_careless_step(admin, ann, edit rng)
       } else {
@@ -755,7 +789,35 @@ test "so do weeks in which the calendar keeps changing" with scenarios {
   ]) == []
 }
 
+test "so do weeks in which orders keep changing their finishes" with scenarios {
+  set_time_limit(2m)
+  var seen_cases = Set<Text>()
+  for seed in 1..=6 {
+    cases =
+      play_weeks(seed, 250, is_careless: seed > 4, closes: seed % 2 == 0, changes_finishes: true)
+    for case in cases { seen_cases.add(case) }
+  }
+
+  expect missing(seen_cases, [
+    "a finish that the panel can't take",
+    "a hand-over",
+    "a new finish for a coated panel",
+    "a new finish for a displaced order",
+    "a new finish that a free panel is nearer to",
+    "a new finish that ends a wait",
+    "an order that moves",
+    "the same finish with a new recipe",
+    "two orders for one panel",
+  ]) == []
+}
+
 test "so do the first days of any other studio" (seed: u32) with scenarios {
   set_time_limit(2m)
-  _ = play_weeks(seed, 60, is_careless: each(false, true), closes: each(false, true))
+  _ = play_weeks(
+    seed,
+    60,
+    is_careless: each(false, true),
+    closes: each(false, true),
+    changes_finishes: each(false, true),
+  )
 }

@@ -5,10 +5,12 @@ import tasks
 import test_tabs { css }
 import server/scenarios { power_loss, start, wait }
 import ./account { joined }
-import ./coats { add_panel, coat_names, kind_named, put_coat, put_wrong_coat, seen_panel, small }
+import ./coats {
+  add_panel, coat_names, kind_named, put_coat, put_wrong_coat, seen_panel, small, take_back_coat,
+}
 import ./finishes { finish_named, open_studio }
 import ./main { play }
-import ./orders { order, panel_of, stock_panel }
+import ./orders { change_to, gist, order, panel_of, seen_finish, stock_panel }
 import ./people { invited }
 
 test "of three students who order at once, two get a panel each and one waits" with scenarios {
@@ -167,5 +169,79 @@ test "a panel that's ordered as its wrong coat is taken back goes to the displac
 
     expect panel_of(ann, anns) == 1
     expect bo.send(Server.orders.list(true)).orders.map(it => it.panel) == [some(2)]
+  })
+}
+
+test "if two people change an order's finish at once, one is stopped" with scenarios {
+  play(() => {
+    (admin, ann) = (open_studio(), joined("ann"))
+    id = order(ann, "White gesso")
+    changes = ["Verdaccio", "Silverpoint"].map(
+      name => Server.orders.change_finish(seen_finish(ann, id), Seen.of(finish_named(ann, name)))
+    )
+    simulate(only: [], () => {
+      (anns, admins) = tasks.all(() => ann.post_call(changes[0]), () => admin.post_call(changes[1]))
+      (is_ann_stopped, is_admin_stopped) =
+        (anns.contains("has changed"), admins.contains("has changed"))
+      expect is_ann_stopped != is_admin_stopped
+      expect gist(ann, id)
+        == if is_ann_stopped { "Silverpoint, waiting" } else { "Verdaccio, waiting" }
+    })
+  })
+}
+
+test "of a coat and a change of finish that rule each other out, only one is saved" with scenarios {
+  play(() => {
+    (admin, ann) = (open_studio(), joined("ann"))
+    number = stock_panel(admin, ["Glue size"])
+    id = order(ann, "White gesso")
+    changing =
+      Server.orders.change_finish(seen_finish(ann, id), Seen.of(finish_named(ann, "Oil primed")))
+    recording =
+      Server.coats.record(seen_panel(admin, number), kind_named(admin, "Chalk ground"), none)
+    simulate(only: [], () => {
+      _ = tasks.all(() => ann.post_call(changing), () => admin.post_call(recording))
+    })
+
+    expect (gist(ann, id)[..], coat_names(admin, number).size) is (
+      "White gesso, in_progress, panel 1 for 2027-03-05",
+      2,
+    ) | ("Oil primed, in_progress, panel 1 for 2027-03-12", 1)
+  })
+}
+
+test "an order that's changed as it's handed over doesn't leave unfinished" with scenarios {
+  play(() => {
+    (admin, ann) = (open_studio(), joined("ann"))
+    number = stock_panel(admin, ["Glue size", "Chalk ground", "Chalk ground"])
+    id = order(ann, "White gesso")
+    changing =
+      Server.orders.change_finish(seen_finish(ann, id), Seen.of(finish_named(ann, "Verdaccio")))
+    simulate(only: [], () => {
+      _ = tasks.all(
+        () => ann.post_call(changing),
+        () => admin.post_call(Server.orders.hand_over(id, number)),
+      )
+    })
+
+    expect gist(ann, id) is "White gesso, collected"
+      | "Verdaccio, in_progress, panel 1 for 2027-03-04"
+  })
+}
+
+test "a displaced order chooses again for its new finish, which outlasts a power failure"
+    with scenarios {
+  play(() => {
+    (admin, ann) = (open_studio(), joined("ann"))
+    _ = (stock_panel(admin, ["Glue size", "Chalk ground"]), add_panel(admin))
+    id = order(ann, "Verdaccio")
+    put_wrong_coat(admin, 1, "Red bole")
+    (finish, expected) =
+      each(("Silverpoint", "panel 1 for 2027-03-02"), ("Oil primed", "panel 2 for 2027-03-13"))
+    change_to(ann, id, finish)
+    power_loss()
+    start([])
+    take_back_coat(admin, 1)
+    expect gist(ann, id) == "{finish}, in_progress, {expected}"
   })
 }
