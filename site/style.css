@@ -87,6 +87,15 @@ td .strip span { max-width: 1.1rem }
 .finish-option > .about { display: grid; gap: 0.2rem; flex: 1; min-width: 0; overflow-wrap: anywhere }
 .finish-option strong { font-family: var(--font-heading); font-size: 1.1rem }
 .quote { font-size: 0.875rem; font-weight: 500 }
+.change-finish { overflow-wrap: anywhere }
+.change-finish :is(h2, p) { margin-block: 0 }
+.change-finish fieldset { display: grid; grid-template-columns: minmax(0, 1fr); gap: 0.5rem }
+.change-finish .alert { position: sticky; bottom: 0 }
+.new-finish { display: block; padding: 0 }
+.new-finish label { --picture: 3rem; display: flex; margin: 0; padding: 0.75rem; cursor: inherit }
+.new-finish:has(input:disabled) { background: var(--muted); cursor: default }
+.new-finish form { max-width: none; margin: 0; padding: 0 0.75rem 0.75rem }
+.new-finish button { width: 100%; height: auto; padding-block: 0.5rem; white-space: normal }
 .order-extras { display: grid; grid-template-columns: minmax(0, 1fr); gap: 1rem }
 @media (width > 48rem) { .order-extras { grid-template-columns: 14rem minmax(0, 1fr) } }
 .overview { --picture: 9rem }

@@ -1,8 +1,10 @@
 import calls { Edit }
-import server/scenarios { TestClient, day, move_clock }
+import test_tabs { BrowserTab, css }
+import server/scenarios { TestClient, day, move_clock, wait }
 import ./account { joined }
 import ./coats {
-  add_panel, coat_names, date, kind_named, put_coat, seen_panel, small, take_back_coat,
+  add_panel, coat_names, date, kind_named, put_coat, put_wrong_coat, seen_panel, small,
+  take_back_coat,
 }
 import ./finishes { FinishDetails, finish_named, open_studio }
 import ./main { play }
@@ -453,5 +455,151 @@ test "a finish that doesn't begin with the panel's coats is refused, though a fr
     }
 
     expect gist(ann, id) == "Verdaccio, in_progress, panel 1 for 2027-03-04"
+  })
+}
+
+// ## The dialog
+
+fn choose_finish(tab: BrowserTab, name: Str) {
+  tab.click("Change finish")
+  tab.click(name)
+}
+
+fn heading(tab: BrowserTab) -> Text { tab.texts(css("h1")).join("") }
+
+test "a student changes their order's finish, and every screen follows" with scenarios, test_tabs {
+  play(() => {
+    (admin, ann) = (weekday_studio(), joined("ann"))
+    _ = add_panel(admin)
+    tab = ann.open_tab("/orders/{order(ann, "White gesso", needed_by: "2027-03-10")}")
+    (today, panel) = (admin.open_tab("/today"), admin.open_tab("/panels/1"))
+    choose_finish(tab, "Oil primed")
+    expect tab.is_visible(
+      "This order is for White gesso. It keeps panel 1, and the work carries on from there."
+    )
+    tab.click("Cancel")
+    expect heading(tab) == "White gesso, 18 × 24 cm"
+
+    choose_finish(tab, "Verdaccio")
+    tab.click("Change to Verdaccio")
+    expect heading(tab) == "Verdaccio, 18 × 24 cm" and tab.count(css("dialog .new-finish")) == 0
+    expect tab.is_visible("Can be ready Thu, Mar 11")
+      and tab.is_visible("Running late: needed by Wed, Mar 10")
+    expect tab.texts(css(".timeline small")).last() == "Planned for Mon, Mar 8, dry Thu, Mar 11"
+
+    // Neither their own change nor a look at another finish stops them.
+    choose_finish(tab, "Oil primed")
+    tab.click("Silverpoint")
+    tab.click("Change to Silverpoint")
+    expect tab.is_visible("Can be ready Fri, Mar 5") and tab.is_visible("Needed by Wed, Mar 10")
+
+    wait(5s)
+    expect today.is_visible("Coat 1 of 3 · Silverpoint for ann")
+      and today.is_visible("Last day: Thu, Mar 4")
+    expect panel.texts(css(".timeline strong")) == ["Glue size", "Chalk ground", "Bone ash"]
+  })
+}
+
+test "the dialog says which finishes the panel can still take" with scenarios, test_tabs {
+  play(() => {
+    (admin, ann) = (weekday_studio(), joined("ann"))
+    _ = add_coated(admin, finished_gesso)
+    tab = admin.open_tab("/orders/{order(ann, "White gesso")}")
+    choose_finish(tab, "Warm imprimatura")
+    misfit = "Doesn't begin with the coats on this panel"
+    expect tab.texts(css(".new-finish .quote")) == [
+      "3 of 3 coats already on",
+      "3 of 4 coats already on",
+      "3 of 5 coats already on",
+      misfit,
+      misfit,
+      misfit,
+    ]
+    expect tab.texts(css(".new-finish small")).last() == "Glue size, Glue size, Oil ground"
+    expect tab.is_disabled("Silverpoint") and not tab.is_disabled("White gesso")
+
+    // The work moves on while the dialog is open.
+    put_wrong_coat(admin, 1, "Linen")
+    put_coat(admin, add_panel(admin), "Glue size", on: "2027-02-22")
+    put_coat(admin, 2, "Chalk ground")
+    wait(5s)
+    tab.click("Silverpoint")
+    tab.click("Change to Silverpoint")
+    expect heading(tab) == "Silverpoint, 18 × 24 cm" and tab.is_visible("Panel 2")
+  })
+}
+
+type Meanwhile = before_opening | before_choosing | before_saving
+
+test "the dialog is stopped just once by someone else's changes" with scenarios, test_tabs {
+  set_time_limit(2m)
+  when = each(Meanwhile.before_opening, :before_choosing, :before_saving)
+  (changes_order, changes_catalog) = each((true, false), (false, true), (true, true))
+  delay = each(0s, 5s)  // With none, the page may not have heard yet.
+  play(() => {
+    (admin, ann) = (weekday_studio(), joined("ann"))
+    id = order(ann, "White gesso")
+    tab = ann.open_tab("/orders/{id}")
+    if when is not :before_opening { tab.click("Change finish") }
+    if when is :before_saving { tab.click("Verdaccio") }
+    if changes_order { change_to(admin, id, "Silverpoint") }
+    if changes_catalog {
+      edit_finish(admin, "Verdaccio", it => { _ = it.recipe.pop() })
+    }
+
+    wait(delay)
+    if when is :before_opening { tab.click("Change finish") }
+    if when is not :before_saving { tab.click("Verdaccio") }
+
+    // The catalog isn't shown until the dialog opens.
+    if changes_order or when is not :before_opening {
+      was = gist(ann, id)
+      tab.click("Change to Verdaccio")
+      expect gist(ann, id) == was and tab.screen().contains("changed since you")
+    }
+
+    tab.click("Change to Verdaccio")
+    expect heading(tab) == "Verdaccio, 18 × 24 cm"
+    expect tab.count(css(".timeline li")) == if changes_catalog { 3 } else { 4 }
+  })
+}
+
+test "the dialog says why if the finish goes, the panel moves on or the order closes"
+    with scenarios, test_tabs {
+  play(() => {
+    (admin, ann) = (weekday_studio(), joined("ann"))
+    _ = stock_panel(admin, ["Glue size"])
+    id = order(ann, "White gesso")
+    tab = ann.open_tab("/orders/{id}")
+    choose_finish(tab, "Verdaccio")
+    admin.send(Server.finishes.remove(Seen.of(finish_named(admin, "Verdaccio"))))
+    wait(5s)
+    expect tab.is_visible("The studio no longer offers Verdaccio.")
+      and not tab.is_visible("Change to Verdaccio")
+
+    tab.click("Oil primed")
+    put_coat(admin, 1, "Chalk ground")
+    tab.click("Change to Oil primed")
+    expect tab.is_visible("Oil primed doesn't begin with the coats that are already on panel 1.")
+
+    tab.click("Silverpoint")
+    admin.send(Server.orders.cancel(id))
+    tab.click("Change to Silverpoint")
+    expect tab.is_visible("That order has already been canceled.")
+    tab.click("Cancel")
+    expect heading(tab) == "White gesso, 18 × 24 cm" and not tab.is_visible("Change finish")
+  })
+}
+
+test "a change whose reply is lost isn't stopped by itself" with scenarios, test_tabs {
+  play(() => {
+    (_, ann) = (weekday_studio(), joined("ann"))
+    tab = ann.open_tab("/orders/{order(ann, "White gesso")}")
+    choose_finish(tab, "Verdaccio")
+    expect tab.is_visible("This order is for White gesso. It keeps its place in line.")
+    tab.set_network(:lost_reply(1), only: "/_calls/orders/change_finish")
+    tab.click("Change to Verdaccio")
+    wait(20s)
+    expect heading(tab) == "Verdaccio, 18 × 24 cm" and tab.count(css("dialog .new-finish")) == 0
   })
 }

@@ -1,9 +1,11 @@
 // One order, with the day of each of its coats.
+import calls
 import widgets/dialog
 import ../../share/layer
 import ../../src/account
 import ../../src/orders { OrderDetails }
 import ../../src/progress { OrderSummary }
+import ./change_finish_dialog { ChangeFinishDialog }
 import ./drawings { CoatStrip, PanelPicture }
 import ./layout { Shell }
 import ./order_parts { NeededBy, StandingBadge, outlook }
@@ -14,6 +16,10 @@ view OrderScreen(id: Text) at "/orders/{id}" in Shell {
   live details = await Server.orders.one(id)
   live is_assistant = await Server.account.is_assistant()
   live order = @details.summary
+  var is_changing = false
+
+  // The dialog couldn't notice a change from before it opened.
+  live decision = calls.deciding_on(@details.finish)
 
   <title>"{@order.finish_name}, {@order.size.label()}"</title>
   <header>
@@ -21,6 +27,9 @@ view OrderScreen(id: Text) at "/orders/{id}" in Shell {
       <h1>"{@order.finish_name}, {@order.size.label()}"</h1>
       <p>"Ordered by {@order.student}, {words.day(@order.placed_on, @details.today)}"</p>
     </hgroup>
+    if @order.closed_on is none {
+      <button on.click={@is_changing = true}>"Change finish"</button>
+    }
   </header>
   <div class="columns">
     <Overview details={@details} is_assistant={@is_assistant}/>
@@ -30,6 +39,9 @@ view OrderScreen(id: Text) at "/orders/{id}" in Shell {
     </div>
   </div>
   if @order.closed_on is none { <div><CancelButton order={@order}/></div> }
+  if @is_changing {
+    <ChangeFinishDialog details={@details} seen={@decision.seen} on.close={@is_changing = false}/>
+  }
 }
 
 view Overview(details: OrderDetails, is_assistant: Bool) {
