@@ -16,6 +16,7 @@ import ./stages { Stage }
 import ./state { State }
 import ./stock { PanelNumber }
 import ./terms
+import ./turns
 
 // allow(mass-assignment): The size has to be one of those that are offered.
 export mutation place(
@@ -82,6 +83,32 @@ export mutation change_finish(
   seen: Seen<OrderedFinish>,
   choice: Seen<FinishChoice>,
 ) {
+  claim if (old db).is_valid() {
+    succeeds == may_change(old db, user, seen.value, choice.value)
+  }
+
+  // It's the same order, with the finish that was asked for, and with any panel that it had.
+  claim if succeeds {
+    (old db).orders.row(seen.value.order_id) is some(was)
+      and db.orders.row(seen.value.order_id) is some(now)
+      and now.finish_name == choice.value.name
+      and now.recipe == choice.value.recipe
+      and identical(now, Order {
+        ..was,
+        finish_name: now.finish_name,
+        recipe: now.recipe,
+        status: now.status,
+      })
+      and (now.status == was.status or (was.status is :waiting and now.status is :matched(_)))
+  }
+
+  // Nobody else's order is any different for it.
+  claim if succeeds and turns.nobody_waits_needlessly(old db) {
+    every other: OrderId {
+      other == seen.value.order_id or identical(db.orders.row(other), (old db).orders.row(other))
+    }
+  }
+
   id = seen.value.order_id
   var order = access.find_order(db, user, id)
   check_open(order)
@@ -104,6 +131,24 @@ export mutation change_finish(
   order.recipe = finish.recipe
   db.orders.put(id, order)
   reservations.match_waiting(edit db, calendar.today(tx.now))
+}
+
+// The order is theirs to change, both finishes are as they saw them, and any panel can go on.
+spec fn may_change(db: State, user: User, seen: OrderedFinish, choice: FinishChoice) -> Bool {
+  (some(order), some(finish)) =
+    (db.orders.row(seen.order_id), db.finishes.row(choice.id)) else return false
+  can_go_on = match order.status {
+    :waiting => true
+    :matched(number) => db.panels.row(number) is some(panel) and terms.begins(panel, finish.recipe)
+    :collected(_, _) | :canceled(_) => false
+  }
+
+  can_go_on
+    and (order.student_id == user.id or user.role >= Role.assistant.rank())
+    and seen.name == order.finish_name
+    and seen.recipe == order.recipe
+    and choice.name == finish.name
+    and choice.recipe == finish.recipe
 }
 
 fn check_open(order: Order) {
