@@ -86,7 +86,9 @@
   one that it has, which gives it that finish's current recipe. Neither a size that's no longer
   offered nor the limit of 100 open orders stands in the way.
 - A change of finish is stopped once if someone else has changed the order's finish, or the chosen
-  finish's name or recipe, since they were shown. One that's refused says why, and alters nothing.
+  finish's name or recipe, since they were shown. The server goes by name and recipe, so it doesn't
+  stop one for a finish that was changed and then changed back. A refusal says why, and alters nothing.
+- The Change finish dialog lists every finish, and grays out those that the order's panel can't take.
 - If an order's finish is changed after a coat displaced it, and that coat is taken back, it chooses
   again for its new finish.
 - Panels are added with the coats that they already have, up to 60 of any kinds, and only then are

@@ -1,9 +1,10 @@
 # Bottega
 
 A web app for an atelier that prepares wooden painting panels. Students order a panel by size and
-finish, and get the free one that can be ready soonest. The studio assistant records every coat, and
-sees each day which panels can take their next, and which are urgent. Dates follow the studio's
-calendar of open days, and a plan shows the next two weeks. NOTES.md has the rules.
+finish, and get the free one that can be ready soonest. They can change the finish while the order is
+open. The studio assistant records every coat, and sees each day which panels can take their next,
+and which are urgent. Dates follow the studio's calendar of open days, and a plan shows the next two
+weeks. NOTES.md has the rules.
 
 ## Starting it
 
@@ -37,7 +38,12 @@ is saved.
 - A recorded coat never changes, except that the latest can be taken back on the day it was recorded.
 - A canceled order's panel stays in the studio with its coats intact, and no longer serves that order.
 - A panel is only handed over with all of its coats, and dry.
-- What was ordered never changes, nor does a closed order or a panel that has left the studio.
+- What was ordered never changes, apart from its finish. Nor does a closed order, or a panel that has
+  left the studio.
+- Only an order's student or an assistant changes its finish, only while it's open, and only to the
+  name and recipe of a finish in the catalog.
+- A change of finish alters no coat, and takes no panel from any order, including the changed one.
+  That keeps its id, which is its place in line.
 - Changing the calendar changes no order, panel or coat.
 - A student can't change the catalog or the calendar, add a panel, record a coat or hand a panel
   over, and can't place or cancel an order for someone else.
@@ -73,6 +79,10 @@ is saved.
   take-back removes just the last coat of each panel. Those panels had exactly the coats that the call
   said it had seen. A new order has the caller, the size and the finish's recipe, and a hand-over or a
   cancellation closes its order.
+- **A change of finish** is accepted just if the order is open and the caller's to change, its finish
+  and the chosen one are as the call said it had seen them, and any panel that it has begins the new
+  recipe. The order then has that name and recipe. Nothing else in it changes, except that a waiting
+  one may get a panel, and no other order changes at all. What a refusal says is only tested.
 - **Privacy.** What a student gets from looking up an order, listing orders or asking for quotes
   doesn't depend on anyone else's note, even in a refusal. A look-up or a quote doesn't depend on
   anyone else's order either, apart from its having taken a panel, and the list has only their own.
@@ -94,17 +104,18 @@ is saved.
 ## What's only tested
 
 - Random weeks of work are compared with a plain model. They add and discard panels, place, cancel
-  and hand over orders, record coats late, wrongly and in batches, take them back, and change drying
-  days, recipes, weekdays and closures. New panels come with any coats, and some days are full of
-  wrong ones. That's what tests when a batch or a take-back is accepted, which moves a take-back
-  reports, the day that each coat dries, what the plan lists under each day, and the rest of the
-  bench: when the studio next opens, its ready and waiting lists, its grouping and order of urgency,
-  the finishes that it names, and that nothing is listed twice.
+  and hand over orders, change their finishes, record coats late, wrongly and in batches, take them
+  back, and change drying days, recipes, weekdays and closures. New panels come with any coats, and
+  some days are full of wrong ones. That's what tests when a batch or a take-back is accepted, which
+  moves a take-back reports, the day that each coat dries, what the plan lists under each day, and
+  the rest of the bench: when the studio next opens, its ready and waiting lists, its grouping and
+  order of urgency, the finishes that it names, and that nothing is listed twice.
 - Scenes test what each screen shows, which coat a refusal of new panels names, when an order is
   accepted, the order form's warning that it would be late, the catalog, the calendar, accounts and
   roles, people acting at once, screens that are out of date, a lost reply and a power failure.
 - Open forms are tried against each change that someone else can make to the sizes or to a panel's
-  coats, and the catalog against names that only look different.
+  coats, and the catalog against names that only look different. The Change finish dialog is tried
+  against someone else's change to the order or to the chosen finish, at each of its steps.
 - Two tests look for any reply, to any call, that tells a student who else ordered, or what they
   wrote. A student can tell that someone has taken a panel, since the quoted dates change.
 
@@ -126,9 +137,9 @@ Past orders and panels are never removed, and their lists are sent whole, at abo
 | share/ | What both the server and the page use |
 
 The page uses Stet's data tables, sortable list, tree view, dialogs, toasts, tabs and icons. It
-leaves out the combobox and menus, since a studio has few enough coats and sizes to show them all,
-and tooltips, which an assistant with a tablet couldn't see. The plan and the closures are plain
-lists, since they have one order and no columns.
+leaves out the combobox and menus, since a studio has few enough coats, sizes and finishes to show
+them all, and tooltips, which an assistant with a tablet couldn't see. The plan and the closures are
+plain lists, since they have one order and no columns.
 
 ## Putting it online
 Stet's pages are experimental.
