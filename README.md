@@ -43,7 +43,7 @@ is saved.
 - Only an order's student or an assistant changes its finish, only while it's open, and only to the
   name and recipe of a finish in the catalog.
 - A change of finish alters no coat, and takes no panel from any order, including the changed one.
-  That keeps its id, which is its place in line.
+  The order keeps its place in line, which goes by its id.
 - Changing the calendar changes no order, panel or coat.
 - A student can't change the catalog or the calendar, add a panel, record a coat or hand a panel
   over, and can't place or cancel an order for someone else.
@@ -80,9 +80,10 @@ is saved.
   said it had seen. A new order has the caller, the size and the finish's recipe, and a hand-over or a
   cancellation closes its order.
 - **A change of finish** is accepted just if the order is open and the caller's to change, its finish
-  and the chosen one are as the call said it had seen them, and any panel that it has begins the new
-  recipe. The order then has that name and recipe. Nothing else in it changes, except that a waiting
-  one may get a panel, and no other order changes at all. What a refusal says is only tested.
+  and the chosen one are as the call said it had seen them, and the new recipe begins with the coats
+  on any panel that it has. The order then has that name and recipe. Nothing else in it changes,
+  except that a waiting one may get a panel, and no other order changes at all. What a refusal says
+  is only tested.
 - **Privacy.** What a student gets from looking up an order, listing orders or asking for quotes
   doesn't depend on anyone else's note, even in a refusal. A look-up or a quote doesn't depend on
   anyone else's order either, apart from its having taken a panel, and the list has only their own.
