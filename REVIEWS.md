@@ -1,0 +1,59 @@
+# Reviews
+
+## January 9, 2027, at d628d02
+
+Two small bugs, both on the assistants' screens. I found no lost data, wrong match, wrong date or leak.
+
+### What I tried
+- **The built server:** a visitor, a student asking for someone else's order, a repeated call, five
+  changes of one order's finish at once, a kill and a restart, and data saved by an early version.
+  With 1,200 open orders and 750 panels, every call that I timed took under 0.1 s.
+- **The page, in scenes:** double presses, Undo, lost and late replies, Back and reload, a demoted
+  assistant, and forms left open while the order, panel, finish or sizes changed. Also dates in the
+  years 1 and 9999, invitations to addresses that are taken, the tables' sorting and search, and a
+  phone's width.
+
+### Bugs
+Each starts on Monday, March 1, 2027, with the classic catalog and Monday to Friday open.
+
+**1. "Record all" is refused because of the assistant's own work.**
+- Input: three bare panels each have an order, so Today lists them under Glue size. With nobody else
+  doing anything, press Record on panel 1, and then "Record all 2".
+- Right answer: Glue size is recorded on panels 2 and 3. NOTES.md stops a recording if *someone else*
+  has changed the panel. Nobody has, and these two panels haven't changed at all.
+- What it did: it saved nothing, and said "That wasn't saved, because this has changed since you
+  opened it. Please check it and try again." A second press works. It's the same two hours after the
+  first Record, and for Record, Undo and then "Record all 3". So everyday work raises the warning that
+  should mean that someone else has been at the panels.
+
+**2. The tables' search misses rows that show the very words that were typed.**
+- Input: add four panels, open Panels and search for `Panel 3`. Or give a Silverpoint order a panel
+  that can't be ready until tomorrow and a "needed by" date of today, open Orders as an assistant, and
+  search for `late` or `today`.
+- Right answer: the row that reads "Panel 3", or the one that reads "today (late)". Anyone would take
+  an empty result to mean that there's no such panel, or that no order is late.
+- What it did: it listed no rows, each time. Searching for `3` does find the panel.
+
+### For the owner to decide
+The program does all of these as NOTES.md or README.md says, or they don't say. Each could hurt someone.
+
+1. **A student can now change which coat Today's Record button records.** Panel 1 has Glue size and
+   one Chalk ground, for White gesso, and Today lists it under Chalk ground. While the assistant
+   brushes that on, the student changes to Silverpoint. The heading becomes Bone ash, and the Record
+   button stays in exactly the same place. One press, with no stop, records Bone ash, and only the
+   heading and a passing notice say so. The next day the order is Ready and can be handed over, with
+   the wrong top coat. The same press records Bone ash if the student cancels and a waiting
+   Silverpoint order gets the panel. The panel's own screen does stop the assistant. Should Today stop
+   once too?
+2. **Longer drying days make orders late, and nobody is told.** Changing Chalk ground from 2 days to 4
+   moved a Verdaccio order that's needed on March 11 from that day to March 15. A change to the
+   calendar names the orders that it makes late, and this doesn't.
+3. **Longer drying days also stop a panel from being added with its true history.** After that change,
+   a panel with Chalk ground from February 23 and 25 is refused, though it had dried by the rule of the
+   time. Discarding and adding again is the only way to mend a wrong coat after its day.
+4. **Renaming a coat rewrites the past.** After Chalk ground was renamed Marble dust, a panel that had
+   already been collected showed Marble dust, and so did an order that was placed for chalk.
+5. **Nothing limits a student's past orders.** A script that placed and canceled orders made 20,000 in
+   40 seconds. The assistants' Past list was then 6.4 MB, and those orders can't be removed.
+6. **"Record all" has a largest batch.** With 59 coats already on each panel, 100 panels were accepted,
+   and 200 got "the request is too large". A real studio is unlikely to meet this.
