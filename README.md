@@ -20,17 +20,20 @@ Chromium.
 
 ## What's proved
 
-### Of every mutation
-No mutation can break these rules, even one that's added later. Each is also checked before a change
-is saved.
-- An order's panel is of its size, and its coats are exactly the beginning of the ordered finish.
+A panel *fits* an order if it's that size, and its coats are exactly the beginning of the ordered
+finish. A *wrong coat* is one that the panel's order doesn't call for. It *displaces* that order, which
+then needs another panel.
+
+### Of every change to the data
+No change can break these rules, even through a feature that's added later. Each is also checked
+before a change is saved.
+- An order's panel always fits it.
 - An order gets the free panel with the earliest ready date, going by the open days. Ties go to the
   fewest coats left, and then to the lowest number.
 - No order waits while a free panel fits it, and older orders choose first.
-- An open order keeps its panel, unless that's discarded, is given a coat that it doesn't call for,
-  or is left for a strictly sooner one as a coat that displaced this order is taken back.
-- When such a coat is taken back, the order isn't left on a later panel than one that's free, or that
-  has just gone to a later order.
+- An open order keeps its panel unless that's discarded or given a wrong coat, with one exception.
+  When a coat that displaced the order is taken back, it chooses again, in its turn by age. It moves
+  just if a free panel can be ready on an earlier day than its own.
 - A panel serves one order at a time, and an order has one panel at a time.
 - A coat is saved with the drying days that its kind had then, who recorded it and when, and any
   order that it displaced. That includes the coats that a panel is added with.
@@ -49,58 +52,60 @@ is saved.
   over, and can't place or cancel an order for someone else.
 - A student can't take themselves past 100 open orders.
 
-### Of single calls
+### Of particular answers and actions
 - **Ready dates.** Each coat to come is planned for the first open day, from today on, when the one
   beneath is dry, and the ready date is the first such day when the last is dry. So none is on a
-  closed day, and no other way of working on open days is quicker. While the calendar and the catalog
-  stay the same, that date holds if each coat goes on as planned. In a studio that never closes, it
-  slips a day for each day that a coat is late.
+  closed day, and no other way of working on open days is quicker. That date holds if each coat goes
+  on as planned, while the calendar, the catalog and the order's finish and panel stay the same. In a
+  studio that never closes, it slips a day for each day that a coat is late.
 - **Quotes.** Each offered size and finish is quoted just if a free panel fits, with the soonest date.
-- **An order's summary** has that date for its panel, and says "ready" just when the panel has all of
-  its coats and is dry. It says "late" just when an open order isn't ready and that date is after it's
-  needed, going by a bare panel if it's waiting. That each screen is sent the right orders' summaries
-  is only tested.
-- **Last days.** A job on today's bench has one just if its order has a date and isn't late. It's an
-  open day on which the next coat may go on. That coat keeps the ready date in time if it goes on
-  then or on an earlier open day, and doesn't on any later one.
+- **Ready and late.** An order has its panel's ready date, and is "ready" just when that panel has all
+  of its coats and is dry. Any other open order is "late" just when its ready date is after its
+  "needed by" date. A waiting order goes by the date that a bare panel would have.
+- **Last days.** A coat that's due today has a last day just if its order has a "needed by" date and
+  isn't late. It's the latest open day on which that coat can go on and still keep the order in time.
 - **The calendar.** A closure with a valid name is refused just for the reasons in NOTES.md. From
   today on, it closes exactly its own days. The weekdays are saved as they were chosen. Both changes
-  report exactly the orders that they've made late. Removing a closure is only tested.
+  report exactly the orders that they've made late.
 - **Today's bench** lists an ordered panel just if it's dry and lacks a coat, under the coat that
   comes next. It lists a free panel just if it's dry and a coat would take it further toward a
   finish, with exactly those coats. The drying rack has exactly the studio's wet panels.
-- **Good requests are accepted.** Adding panels, recording one coat, canceling an order and handing
-  one over are refused just for the reasons in NOTES.md, or if they name something that's missing or
-  has changed.
+- **Good requests are accepted.** Adding panels, recording a coat from a panel's own screen, canceling
+  an order and handing one over are refused just for the reasons in NOTES.md, or if they name
+  something that's missing or has changed. That a good coat is accepted from Today's buttons, even
+  for a single panel, is only tested.
 - **New panels** have the size, the first day and exactly the coats that were given, so those are the
   coats that orders are matched by.
-- **A take-back** leaves no order without the panel that it had, unless it has a sooner one.
-- **What's saved.** A coat has the kind and day that were asked for, on each panel of a batch too. A
-  take-back removes just the last coat of each panel. Those panels had exactly the coats that the call
-  said it had seen. A new order has the caller, the size and the finish's recipe, and a hand-over or a
-  cancellation closes its order.
-- **A change of finish** is accepted just if the order is open and the caller's to change, its finish
-  and the chosen one are as the call said it had seen them, and the new recipe begins with the coats
-  on any panel that it has. The order then has that name and recipe. Nothing else in it changes,
-  except that a waiting one may get a panel, and no other order changes at all. What a refusal says
-  is only tested.
+- **Recording a coat** saves the kind and day that were asked for, on each panel of a batch too.
+  **Taking one back** removes just the last coat of each panel, and leaves every order on the panel
+  that it had or a sooner one. Both are refused if a panel's coats aren't those that the page sent.
+- **A new order** belongs to whoever placed it, and has the chosen size and the finish's recipe. That
+  it keeps its finish's name, its "needed by" date and its note as they were given is only tested. A
+  hand-over or a cancellation closes it.
+- **A change of finish** is accepted just if all of these hold: the order is open, its student or an
+  assistant asks, neither finish differs from what the page sent, and any panel that the order has
+  fits the new one. The order then has that name and recipe. Nothing else in it changes, except that
+  a waiting one may get a panel, and no other order changes at all.
 - **Privacy.** What a student gets from looking up an order, listing orders or asking for quotes
   doesn't depend on anyone else's note, even in a refusal. A look-up or a quote doesn't depend on
   anyone else's order either, apart from its having taken a panel, and the list has only their own.
-  No code but `access.read_note` can read a saved note.
+  The only code that can read a saved note gives it just to its student or an assistant.
 
 ### Where the proofs stop
+- Nothing about the page is proved, so a screen could still show or send the wrong thing, or stop a
+  good request. That each screen is sent the right orders, with their planned coats, is only tested.
+- Signing in, roles and the wording of refusals are only tested. So is that discarding a panel or
+  removing a closure takes effect, though neither can break the rules above.
 - They trust Stet's store, and say nothing of a call that panics, which saves nothing.
 - They take today's date from `calendar.today`, and "older" from the order of the store's ids. Both
   are only tested.
-- They don't show that matching ends. It starts over whenever an order leaves a panel, and each move
-  is to a better one. Nor do they show that the code's search for an open day ends.
+- They don't show that matching, or the search for an open day, ever finishes.
 - They know a coat by its kind's id, so renaming a kind changes what its panels and orders show. And
   "dry" goes by calendar days, from the day that the assistant gave.
 - A release tests the rows that it starts with for three rules: the panel fits, one order to a
   panel, and no needless wait. The other rules are about changes, so they don't cover older rows.
-- The privacy proofs cover the three queries in src/privacy.stet, and not mutations or timing.
-- Nothing about the page is proved.
+- The privacy proofs cover just look-ups, lists and quotes, and not how long those take. That no other
+  reply gives anything away, and that students can't open the assistants' screens, is only tested.
 
 ## What's only tested
 
