@@ -57,3 +57,56 @@ The program does all of these as NOTES.md or README.md says, or they don't say. 
    40 seconds. The assistants' Past list was then 6.4 MB, and those orders can't be removed.
 6. **"Record all" has a largest batch.** With 59 coats already on each panel, 100 panels were accepted,
    and 200 got "the request is too large". A real studio is unlikely to meet this.
+
+## January 9, 2027, a second review, at 6a7c3a2
+
+One small bug, on the order form. I found no lost data, wrong match, wrong date or leak. The code is
+the same as in the review above, so its bugs and gaps still stand.
+
+### What I tried
+- **The page, in scenes:** other time zones and languages, two students sharing a browser, a tab left
+  overnight or through a restart, half-filled forms after Back and reload, two assistants editing one
+  finish or coat, a panel changing under a confirmation, double taps, bad addresses, over 80 kinds of
+  coat, and random presses on six screens.
+- **The server, in scenes:** invitations that are withdrawn, disabled, expired or sent again by a lower
+  rank, a full or failing disk, and a clock that's set back.
+- **The built server:** a second server on the same data waits, and a data file that's cut short or
+  overwritten is refused. With about 1,000 waiting orders, 1,000 free panels that fit none of them,
+  100 closures and 100 finishes of 60 coats, the slowest call that I timed took 0.7 s.
+
+### Bugs
+This and the gaps below start on Monday, March 1, 2027, with the classic catalog and Monday to Friday
+open.
+
+**1. The order form comes back with a size that the student never chose.**
+- Input: on Order a panel, press 50 × 70 cm, Verdaccio, and then 30 × 40 cm. Open Calendar and go Back,
+  or reload. Press "Place order".
+- Right answer: an order for Verdaccio, 30 × 40 cm, or else a form that says that it has lost the size
+  or asks for it again. The form does keep the size if only one was pressed, so a student has no reason
+  to check it. And an order's size can't be changed: they have to cancel, and lose their place in line.
+- What it did: it came back with Verdaccio still chosen and 18 × 24 cm selected, gave no notice, and
+  placed an order for 18 × 24 cm. The form's heading did show that size. It's the same if both sizes
+  are pressed before the finish. It also happens after just one size, if an assistant has added
+  10 × 15 cm meanwhile, and the form then has that.
+
+### For the owner to decide
+The program does all of these as NOTES.md or README.md says. Each could hurt someone.
+
+1. **A finished panel can be locked in past its "needed by" date, with no warning.** A Ready order is
+   needed on March 5, and the studio is then closed from March 1 to 21. The order can't be collected
+   until March 22, but it isn't late, and the assistant who adds the closure is told of no order. If
+   the closure comes first, the order form doesn't warn either. Should a Ready order be late when the
+   studio is closed until after it's needed?
+2. **A slip in a coat's drying days can't be mended the next day.** Glue size was saved with 111 days
+   in place of 1, and recorded on a White gesso order's panel. The catalog was corrected the next day,
+   and a bare panel was added, but the order stayed on its panel, for June 25. The assistant's only
+   way out is to discard a good panel.
+3. **Midnight counts as a whole day.** Glue size, which takes a day, was recorded at 23:50, and Chalk
+   ground was accepted on it at 00:05. And a wrong coat from 23:50 could no longer be taken back at
+   00:05.
+4. **An order stays on a panel that it only got through a mistaken record.** Panel 1 has Glue size, and
+   panel 2 has Glue size and Chalk ground, all dry. Two Chalk grounds from February are recorded on
+   panel 1 by mistake, so a White gesso order gets it. Both are taken back that day. The order stays on
+   panel 1, for March 5, while panel 2 is free and is quoted for March 3.
+5. **Nothing on Today shows that an order's student has been disabled.** Their order kept the only
+   panel and was listed for its next coat as usual, while another student's order waited.
