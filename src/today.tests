@@ -81,6 +81,48 @@ test "a Today that's opened after the panel moved isn't stopped" with scenarios,
   })
 }
 
+// ## The assistant's own presses
+
+// Ann has ordered White gesso on the first three of these bare panels.
+fn bare_studio(panel_count: Int) -> (TestClient, TestClient) {
+  (admin, ann) = (weekday_studio(), joined("ann"))
+  for _ in 0..panel_count { _ = add_panel(admin) }
+  for _ in 0..3 { _ = order(ann, "White gesso") }
+  (admin, ann)
+}
+
+fn coat_counts(admin: TestClient) -> List<Int> {
+  admin.send(Server.inventory.list(true)).panels.map(it => Int(it.seen.coats.size))
+}
+
+test "Record all isn't stopped by the assistant's own Record, or Undo" with scenarios, test_tabs {
+  undoes = each(false, true)
+  play(() => {
+    (admin, _) = bare_studio(3)
+    tab = admin.open_tab("/today")
+    tab.click("Record Glue size on panel 1")
+    if undoes { tab.click("Undo") }
+    tab.click("Record Glue size on all {if undoes { 3 } else { 2 }}")
+    expect coat_counts(admin) == [1, 1, 1]
+  })
+}
+
+test "someone else's change stops Record all once, though a panel has been recorded since"
+    with scenarios, test_tabs {
+  play(() => {
+    (admin, ann) = bare_studio(4)
+    tab = admin.open_tab("/today")
+    _ = order(ann, "White gesso")
+    wait(each(5s, 1h))
+    tab.click("Record Glue size on panel 1")
+    expect coat_counts(admin) == [1, 0, 0, 0]
+    tab.click("Record Glue size on all 3")
+    expect coat_counts(admin) == [1, 0, 0, 0] and notice(tab).contains("has changed since you")
+    tab.click("Record Glue size on all 3")
+    expect coat_counts(admin) == [1, 1, 1, 1]
+  })
+}
+
 // ## Any mix of presses and other people's work
 
 // Wash and Glaze need no drying, so a panel goes straight from one list to the next.
