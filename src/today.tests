@@ -10,7 +10,8 @@ import ./ledger { OrderId }
 import ./main { play }
 import ./open_days { weekday_studio }
 import ./orders { change_to, order }
-import ./panels { add_coated }
+import ./panels { SeenPanel, add_coated }
+import ./bench
 import ./inventory
 import ./sizes
 
@@ -143,10 +144,8 @@ fn quick_studio() -> TestClient {
     admin.send(Server.finishes.add(FinishDetails { name, description: "", recipe }))
   }
 
-  for _ in 0..4 {
-    _ = add_panel(admin)
-    _ = order(admin, "Washed")
-  }
+  for _ in 0..4 { _ = add_panel(admin) }
+  for _ in 0..5 { _ = order(admin, "Washed") }
 
   admin
 }
@@ -171,6 +170,10 @@ data Shift {
   tab: BrowserTab,
   brushing: Map<Int, Text> = Map(),  // the coat that each panel was last listed under
   moved: Set<Int> = Set(),
+  touched: Set<Int> = Set(),  // the panels that were changed elsewhere
+  touched_lists: Set<Text> = Set(),
+  // each panel that was put on a list elsewhere, or taken off
+  came_or_went: List<(Int, Text)> = [],
   seen_cases: Set<Text> = Set(),  // so that the test can tell if a kind of step never came up
 }
 
@@ -181,52 +184,98 @@ fn Shift.look(edit self) {
   }
 }
 
-fn Shift.all_coats(self) -> List<(Int, List<Text>)> {
-  @admin.send(Server.inventory.list(true)).panels
-    .map(it => (it.seen.number, coat_names(@admin, it.seen.number)))
+fn Shift.panels(self) -> List<SeenPanel> {
+  @admin.send(Server.inventory.list(true)).panels.map(it => copy it.seen)
 }
 
 // Presses the button, and once more if that saved nothing.
-fn Shift.press(edit self, button: Str, numbers: [Int], coat: Str) {
-  before = @all_coats()
-  moved = numbers.filter(it => @moved.has(it))
+fn Shift.press(edit self, numbers: [Int], coat: Str) {
+  is_batch = numbers.size > 1
+  button = "Record {coat} on {if is_batch { "all {numbers.size}" } else { "panel {numbers[0]}" }}"
+  before = @panels()
   @tab.click(button)
+  is_stopped = @panels() == before
+
+  moved = numbers.filter(it => @moved.has(it) and @brushing.get(it) == coat)
   if not moved.is_empty() {
-    expect @all_coats() == before
-    expect notice(@tab).contains("now need") and notice(@tab).contains(coat)
+    expect is_stopped and notice(@tab).contains("now need") and notice(@tab).contains(coat)
     expect moved.all(it => notice(@tab).contains(" {it}"))
-    @seen_cases.add(if numbers.size > 1 { "a batch with a moved panel" } else { "a moved panel" })
+    @seen_cases.add(if is_batch { "a batch with a moved panel" } else { "a moved panel" })
+  } else if is_batch and @came_or_went.any(it => it.1 == coat) {
+    expect is_stopped
+    @seen_cases.add("a changed list")
+  } else if not numbers.any(it => @touched.has(it))
+      and not (is_batch and @touched_lists.has(coat)) {
+    expect not is_stopped
+    if is_batch { @seen_cases.add("a batch of their own") }
   }
 
-  if @all_coats() == before { @tab.click(button) }
-  expect @all_coats() == before.map(((number, coats)) => {
-    (number, if numbers.has(number) { coats + [Text(coat)] } else { copy coats })
-  })
+  if is_stopped { @tab.click(button) }
+  kind_id = kind_named(@admin, coat)
+  for i, panel in @panels() {
+    added = panel.coats[before[i].coats.size..].map(it => copy it.kind_id)
+    expect added == List.filled(if numbers.has(panel.number) { 1 } else { 0 }, kind_id)
+  }
 
   for number in numbers {
-    _ = @moved.swap_remove(number)
-    _ = @brushing.swap_remove(number)
+    _ = (@brushing.swap_remove(number), @moved.swap_remove(number), @touched.swap_remove(number))
   }
+
+  @came_or_went.retain(it => it.1 != coat or not (is_batch or numbers.has(it.0)))
+  if is_batch { _ = @touched_lists.swap_remove(coat) }
 }
 
 fn Shift.work_at_today(edit self, edit rng: random.Rng) {
-  listed = listed_on(@tab)
-  if listed.is_empty() { return }
-  (number, coat) = listed[rng.below(listed.size)]
-  batch = listed.filter(it => it.1 == coat).map(it => it.0)
-  if batch.size > 1 and rng.below(2) == 0 {
-    @press("Record {coat} on all {batch.size}", batch, coat)
+  (listed, work) = (listed_on(@tab), @admin.send(Server.bench.today()))
+  if not work.waiting.is_empty() and rng.below(2) == 0 {
+    @tab.click("Add a bare panel of 18 × 24 cm")
+    @seen_cases.add("a bare panel")
+    return
+  }
+
+  if work.spares.first() is some(spare) and rng.below(4) == 0 {
+    @press([spare.panel.seen.number], spare.branches[rng.below(spare.branches.size)].kind.name)
+    @seen_cases.add("a free panel")
+  } else if not listed.is_empty() {
+    (number, coat) = listed[rng.below(listed.size)]
+    batch = listed.filter(it => it.1 == coat).map(it => it.0)
+    @press(if rng.below(2) == 0 { batch } else { [number] }, coat)
   } else {
-    @press("Record {coat} on panel {number}", [number], coat)
+    return
+  }
+
+  if rng.below(3) == 0 {
+    @tab.click("Undo")
+    @seen_cases.add("an Undo")
+  }
+}
+
+fn Shift.hear_of(edit self, work: fn()) {
+  (panels_before, listed_before) = (@panels(), listed_on(@tab))
+  work()
+  wait(3s)
+  listed = listed_on(@tab)
+  for panel in @panels() {
+    if not panels_before.has(panel) { @touched.add(panel.number) }
+  }
+
+  for entry in listed_before + listed {
+    (number, coat) = entry
+    if listed_before.has(entry) != listed.has(entry) {
+      @came_or_went.push(entry)
+      @touched.add(number)
+    }
+
+    if @touched.has(number) { @touched_lists.add(coat) }
   }
 }
 
 // The assistant's account serves for everyone else too, since only where it's done matters.
-fn Shift.work_elsewhere(edit self, edit rng: random.Rng) {
-  orders = @admin.send(Server.orders.list(true)).orders
+fn meddle(admin: TestClient, edit rng: random.Rng) {
+  orders = admin.send(Server.orders.list(true)).orders
   (finish, _) = quick_finishes[rng.below(3)]
   if orders.size < 4 {
-    _ = order(@admin, finish)
+    _ = order(admin, finish)
     return
   }
 
@@ -234,32 +283,33 @@ fn Shift.work_elsewhere(edit self, edit rng: random.Rng) {
   number = chosen.panel else 1
   {
     match rng.below(10) {
-      0 => _ = add_panel(@admin)
-      1 => _ = order(@admin, finish)
-      2 => @admin.send(Server.orders.cancel(chosen.id))
-      3 => put_wrong_coat(@admin, number, ["Wash", "Glaze", "Tint"][rng.below(3)])
-      4..=5 => take_back_coat(@admin, number)
-      else => change_to(@admin, chosen.id, finish)
+      0 => _ = add_panel(admin)
+      1 => _ = order(admin, finish)
+      2 => admin.send(Server.orders.cancel(chosen.id))
+      3 => put_wrong_coat(admin, number, ["Wash", "Glaze", "Tint"][rng.below(3)])
+      4..=5 => take_back_coat(admin, number)
+      else => change_to(admin, chosen.id, finish)
     }
   } catch refusal {
     expect refusal.kind is :invalid
   }
 }
 
-fn play_shift(seed: Int, steps: Int) -> Set<Text> {
+fn play_shift(seed: Int, steps: Int, is_alone: Bool) -> Set<Text> {
   var rng = random.new(seed), seen_cases = Set<Text>()
   play(() => {
     admin = quick_studio()
-    var shift = Shift { tab: admin.open_tab("/today"), admin }
+    var shift = Shift { admin, tab: admin.open_tab("/today") }
     for _ in 0..steps {
       shift.look()
       match rng.below(16) {
         0 => move_clock(day)
         1..=6 => shift.work_at_today(edit rng)
-        else => shift.work_elsewhere(edit rng)
+        _ if is_alone => shift.work_at_today(edit rng)
+        else => shift.hear_of(() => meddle(admin, edit rng))
       }
 
-      wait(3s)
+      wait(20s)  // for the notices to go
     }
 
     seen_cases = shift.seen_cases
@@ -268,18 +318,31 @@ fn play_shift(seed: Int, steps: Int) -> Set<Text> {
   seen_cases
 }
 
-test "whatever moves a panel, Today stops before it records another coat"
+test "whatever is done elsewhere, Today stops once for it, and for nothing else"
     with scenarios, test_tabs {
   set_time_limit(3m)
   var seen_cases = Set<Text>()
   for seed in 1..=6 {
-    for case in play_shift(seed, 30) { seen_cases.add(case) }
+    for case in play_shift(seed, 40, is_alone: false) { seen_cases.add(case) }
   }
 
-  expect ["a batch with a moved panel", "a moved panel"].all(it => seen_cases.has(it))
+  expect seen_cases.map(it => copy it).sorted() == [
+    "a bare panel",
+    "a batch of their own",
+    "a batch with a moved panel",
+    "a changed list",
+    "a free panel",
+    "a moved panel",
+    "an Undo",
+  ]
 }
 
-test "so it does on any other shift" (seed: u32) with scenarios, test_tabs {
+test "an assistant who works alone is never stopped" (seed: u32) with scenarios, test_tabs {
   set_time_limit(3m)
-  _ = play_shift(seed, 15)
+  _ = play_shift(seed, 12, is_alone: true)
+}
+
+test "on any other shift, Today stops just when it should" (seed: u32) with scenarios, test_tabs {
+  set_time_limit(3m)
+  _ = play_shift(seed, 15, is_alone: false)
 }
