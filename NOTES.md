@@ -66,6 +66,10 @@
 21. The order keeps its panel, even if a free one would be sooner. So a finish that doesn't begin with
     that panel's coats is refused. A waiting order is matched at once, for its new finish.
 
+### What's on the screen
+22. Today never records a coat that changed under the assistant without stopping them first, and never
+    stops them for their own presses there.
+
 ## Other rules that a user would notice
 - A size has no direction, so 30 × 40 cm and 40 × 30 cm are the same.
 - Drying days belong to the kind of coat, and are calendar days in Florence. A coat with two that
@@ -110,9 +114,17 @@
 - Changing a coat's drying days affects only the coats that are recorded afterward. Changing or
   removing a finish or a size doesn't affect the orders that have been placed.
 - Recording a coat, taking one back or discarding a panel is stopped once if someone else has changed
-  the panel's coats, or which order it serves, since it was shown. But Today's lists move a panel to
-  its next coat as soon as it can take one, and the button there records the coat that it's listed
-  under.
+  the panel's coats, or which order it serves, since it was shown.
+- If anything done elsewhere moves a panel to another coat's list while Today is open, the next press
+  that would record on it saves nothing, and names the panel and the coat that it now needs. That goes
+  for "Record all" too, and even if the panel has moved back, or went by way of the drying rack or the
+  free panels. "Elsewhere" includes the assistant's other tabs.
+- On Today, a free panel that gets an order is stopped once only if it had a button for another coat.
+  One that loses its order isn't stopped for that, since its buttons name their coats.
+- Someone else's change to a coat's list stops "Record all" once, however long ago it was. So does a
+  panel that dries onto a list of two or more overnight, unless its coat was recorded on this Today.
+  A change to one panel no longer counts once the assistant has pressed that panel's Record there.
+- A double click or tap counts as one press, so it doesn't get past a stop.
 - If an order's finish changes as a coat is being recorded, the coat is judged by the new finish.
 - A form keeps its selected size when the catalog's sizes change.
 - Two coats can't share a name, and nor can two finishes. Capitals, extra spaces and invisible

@@ -15,6 +15,10 @@ and the catalog offers six classic finishes to start from. People join by an inv
 mailed from the People screen, and `stet run` prints the mail. Admins give roles, and can demote or
 disable each other. The server also starts with no settings, but then nobody can sign in.
 
+If a panel moves to another coat's list while Today is open, the next press that would record on it is
+stopped. The app can't know what was brushed on, so a Today that's opened or reloaded after the change
+isn't stopped, and Record saves the coat that the panel is listed under.
+
 `stet test` runs the tests and `stet prove` the proofs. The tests need Node 22.15 or later, and
 Chromium.
 
@@ -122,6 +126,8 @@ before a change is saved.
 - Open forms are tried against each change that someone else can make to the sizes or to a panel's
   coats, and the catalog against names that only look different. The Change finish dialog is tried
   against someone else's change to the order or to the chosen finish, at each of its steps.
+- Random shifts at Today mix its presses with changes that are made elsewhere. That's what tests that
+  a panel that has moved stops a press, and that the assistant's own presses don't.
 - Two tests look for any reply, to any call, that tells a student who else ordered, or what they
   wrote. A student can tell that someone has taken a panel, since the quoted dates change.
 

@@ -3,7 +3,9 @@ import random
 import test_tabs { BrowserTab, css }
 import server/scenarios { TestClient, day, move_clock, wait }
 import ./account { joined, signed_in }
-import ./coats { add_panel, coat_names, kind_named, promise, put_wrong_coat, take_back_coat }
+import ./coats {
+  add_panel, coat_names, kind_named, promise, put_coat, put_wrong_coat, take_back_coat,
+}
 import ./finishes { FinishDetails }
 import ./kinds { KindDetails }
 import ./ledger { OrderId }
@@ -82,6 +84,100 @@ test "a Today that's opened after the panel moved isn't stopped" with scenarios,
   })
 }
 
+test "a double press doesn't get past the stop" with scenarios, test_tabs {
+  play(() => {
+    (admin, ann, id) = chalked_studio()
+    tab = admin.open_tab("/today")
+    change_to(ann, id, "Silverpoint")
+    wait(5s)
+    button = "Record Bone ash on panel 1"
+    match each("click", "tap", "enter") {
+      "click" => tab.double_click(button)
+      "tap" => for _ in 0..2 { tab.tap(button) }
+      else => for _ in 0..2 { tab.press_in(button, "enter") }
+    }
+
+    expect coat_names(admin, 1).size == 2 and notice(tab).contains("now needs Bone ash")
+    wait(1s)
+    tab.tap(button)
+    expect coat_names(admin, 1).size == 3
+  })
+}
+
+type Route = there_and_back | by_the_free_list | from_the_free_list
+
+test "Record stops once however the panel came to be under its coat" with scenarios, test_tabs {
+  route = each(Route.all)
+  play(() => {
+    (admin, ann, id) = chalked_studio()
+    if route is :from_the_free_list { ann.send(Server.orders.cancel(id)) }
+    tab = admin.open_tab("/today")
+    if route is :by_the_free_list { ann.send(Server.orders.cancel(id)) }
+    if route is :there_and_back { change_to(ann, id, "Silverpoint") }
+    wait(5s)
+    if route is :there_and_back {
+      change_to(ann, id, "Verdaccio")
+    } else {
+      _ = order(ann, "Silverpoint")
+    }
+
+    wait(5s)
+
+    coat = if route is :there_and_back { "Chalk ground" } else { "Bone ash" }
+    for coat_count in [2, 3] {
+      tab.click("Record {coat} on panel 1")
+      expect coat_names(admin, 1).size == coat_count
+    }
+  })
+}
+
+test "Record all stops once on the list that panels join, and on the one that they leave"
+    with scenarios, test_tabs {
+  play(() => {
+    (admin, ann) = (weekday_studio(), joined("ann"))
+    _ = add_coated(admin, chalked, count: 5)
+    ids = [1, 2, 3, 4].map(_ => order(ann, "White gesso"))
+    _ = order(ann, "Silverpoint")
+    tab = admin.open_tab("/today")
+    for id in ids[..2] { change_to(ann, id, "Silverpoint") }
+    wait(5s)
+
+    tab.click("Record Bone ash on all 3")
+    expect coat_counts(admin) == [2, 2, 2, 2, 2]
+    expect notice(tab)
+      .contains("Panels 1 and 2 have changed since you saw them, and now need Bone ash.")
+    tab.click("Record Bone ash on all 3")
+    tab.click("Record Chalk ground on all 2")
+    expect coat_counts(admin) == [3, 3, 2, 2, 3]
+    expect notice(tab).contains("The list for Chalk ground has changed since you saw it.")
+    tab.click("Record Chalk ground on all 2")
+    expect coat_counts(admin) == [3, 3, 3, 3, 3]
+  })
+}
+
+test "a change that only the server has heard of stops Record all just once"
+    with scenarios, test_tabs {
+  is_canceled = each(false, true)
+  play(() => {
+    (admin, ann) = (weekday_studio(), joined("ann"))
+    _ = add_coated(admin, chalked, count: 3)
+    ids = [1, 2, 3].map(_ => order(ann, "White gesso"))
+    tab = admin.open_tab("/today")
+    if is_canceled {
+      ann.send(Server.orders.cancel(ids[0]))
+    } else {
+      change_to(ann, ids[0], "Silverpoint")
+    }
+
+    tab.click("Record Chalk ground on all 3")
+    expect coat_counts(admin) == [2, 2, 2] and notice(tab).contains("Panel 1 has changed")
+    expect notice(tab).contains("now needs Bone ash") != is_canceled
+    tab.click("Record Chalk ground on all 2")
+    tab.click("Record Bone ash on panel 1")
+    expect coat_counts(admin) == [3, 3, 3]
+  })
+}
+
 // ## The assistant's own presses
 
 // Ann has ordered White gesso on the first three of these bare panels.
@@ -121,6 +217,62 @@ test "someone else's change stops Record all once, though a panel has been recor
     expect coat_counts(admin) == [1, 0, 0, 0] and notice(tab).contains("has changed since you")
     tab.click("Record Glue size on all 3")
     expect coat_counts(admin) == [1, 1, 1, 1]
+  })
+}
+
+test "a press that's slow to be answered doesn't stop the next" with scenarios, test_tabs {
+  play(() => {
+    (admin, _) = bare_studio(3)
+    tab = admin.open_tab("/today")
+    tab.set_network(each(:late_request(1500ms), :late_reply(1500ms), :lost_reply(1)))
+    tab.click("Record Glue size on panel 1")
+    wait(each(700ms, 10s))
+    tab.click(css(".batch .end"))
+    wait(10s)
+    expect coat_counts(admin) == [1, 1, 1] and notice(tab) == ""
+  })
+}
+
+test "a bare panel that's added from Today doesn't stop Record all" with scenarios, test_tabs {
+  play(() => {
+    (admin, _) = bare_studio(2)
+    tab = admin.open_tab("/today")
+    tab.set_network(each(:ok, :late_reply(1900ms)))
+    tab.click("Add a bare panel of 18 × 24 cm")
+    wait(1500ms)
+    count = listed_on(tab).size
+    tab.click("Record Glue size on all {count}")
+    wait(10s)
+    expect coat_counts(admin).sum() == count and notice(tab) == ""
+  })
+}
+
+test "an Undo from before Today was opened again stops nothing" with scenarios, test_tabs {
+  play(() => {
+    (admin, _) = bare_studio(3)
+    tab = admin.open_tab("/today")
+    for control in ["Record Glue size on panel 1", "Plan", "Today", "Undo"] { tab.click(control) }
+    tab.click("Record Glue size on all 3")
+    expect coat_counts(admin) == [1, 1, 1]
+  })
+}
+
+test "a panel that dries onto a list overnight stops Record all, unless it has their own coat"
+    with scenarios, test_tabs {
+  (is_own, already_due) = (each(true, false), each(1, 2))
+  play(() => {
+    (admin, ann) = (weekday_studio(), joined("ann"))
+    _ = (add_panel(admin), add_coated(admin, chalked, count: already_due))
+    for _ in 0..=already_due { _ = order(ann, "White gesso") }
+    if not is_own { put_coat(admin, 1, "Glue size") }
+    tab = admin.open_tab("/today")
+    if is_own { tab.click("Record Glue size on panel 1") }
+    move_clock(day)
+    wait(5s)
+
+    // With just one panel, the list had no Record all for the new one to change.
+    tab.click("Record Chalk ground on all {already_due + 1}")
+    expect coat_counts(admin)[0] == if is_own or already_due == 1 { 2 } else { 1 }
   })
 }
 
@@ -321,12 +473,7 @@ fn play_shift(seed: Int, steps: Int, is_alone: Bool) -> Set<Text> {
 test "whatever is done elsewhere, Today stops once for it, and for nothing else"
     with scenarios, test_tabs {
   set_time_limit(3m)
-  var seen_cases = Set<Text>()
-  for seed in 1..=6 {
-    for case in play_shift(seed, 40, is_alone: false) { seen_cases.add(case) }
-  }
-
-  expect seen_cases.map(it => copy it).sorted() == [
+  expect play_shift(each(1, 2), 150, is_alone: false).map(it => copy it).sorted() == [
     "a bare panel",
     "a batch of their own",
     "a batch with a moved panel",

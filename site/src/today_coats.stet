@@ -1,45 +1,15 @@
 // The panels that can take a coat today, each with a button that records it.
-import calls { Seen }
 import icons { Icon }
-import locale
 import time { Date }
-import widgets/toasts
 import ../../share/layer
 import ../../src/bench { Batch, Job, Spare }
-import ../../src/coats
 import ../../src/kinds { Kind }
-import ../../src/panels { SeenPanel }
 import ./drawings { CoatName, PanelPicture }
 import ./order_parts { NeededBy }
+import ./today_presses { record_batch, record_one }
 import ./words
 
-// The row leaves the list once its coat is recorded, so the notice offers the way back.
-fn record(seen: Seen<List<SeenPanel>>, kind: Kind) {
-  recorded = await Server.coats.record_all(seen, kind.id)
-  offer_undo(recorded, kind)
-}
-
-action offer_undo(recorded: List<SeenPanel>, kind: Kind) {
-  overlap if running
-
-  noun = if recorded.size == 1 { "panel" } else { "panels" }
-  numbers = locale.list(recorded.map(panel => "{panel.number}"))
-  if await toasts.show_with_button(
-    "Recorded {kind.name} on {noun} {numbers}.",
-    "Undo",
-    kind: :success,
-  ) {
-    // These buttons can't record a coat that displaces an order, so Undo has no move to report.
-    // allow(unchecked-edit): These are the panels as the save left them, and no refresh changes that.
-    _ = await Server.coats.take_back(Seen.of(recorded))
-  }
-}
-
 pub view BatchCard(batch: Batch, today: Date) {
-  // A change in what's urgent reorders the jobs, which is no reason to stop the press.
-  live decision =
-    calls.deciding_on(batch.jobs.sorted_by(job => job.order.id[..]).map(job => job.panel))
-
   <div class="card batch">
     <div class="row">
       <h3><CoatName name={batch.kind.name} tone={batch.kind.tone}/></h3>
@@ -48,7 +18,7 @@ pub view BatchCard(batch: Batch, today: Date) {
         <button
           class="small end"
           aria-label="Record {batch.kind.name} on all {batch.jobs.size}"
-          on.click={await record(@decision.seen, batch.kind)}
+          on.click={await record_batch(event, batch)}
         >
           "Record all {batch.jobs.size}"
         </button>
@@ -63,7 +33,6 @@ pub view BatchCard(batch: Batch, today: Date) {
 }
 
 view JobRow(job: Job, kind: Kind, today: Date) {
-  live decision = calls.deciding_on<List<SeenPanel>>([job.panel])
   live order = job.order
 
   <li class="job">
@@ -87,7 +56,7 @@ view JobRow(job: Job, kind: Kind, today: Date) {
     <button
       class="primary small"
       aria-label="Record {kind.name} on panel {job.panel.number}"
-      on.click={await record(@decision.seen, kind)}
+      on.click={await record_one(event, job.panel, kind)}
     >
       <Icon name={icons.paintbrush}/>"Record"
     </button>
@@ -95,7 +64,6 @@ view JobRow(job: Job, kind: Kind, today: Date) {
 }
 
 pub view SpareRow(spare: Spare) {
-  live decision = calls.deciding_on<List<SeenPanel>>([spare.panel.seen])
   live number = spare.panel.seen.number
 
   <li class="job">
@@ -114,7 +82,7 @@ pub view SpareRow(spare: Spare) {
           <button
             class="small"
             aria-label="Record {branch.kind.name} on panel {@number}"
-            on.click={await record(@decision.seen, branch.kind)}
+            on.click={await record_one(event, spare.panel.seen, branch.kind)}
           >
             <CoatName name={branch.kind.name} tone={branch.kind.tone}/>
             <span class="muted">"for {destination(branch.finish_names)}"</span>

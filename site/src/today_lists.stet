@@ -3,11 +3,10 @@ import time { Date }
 import widgets/dialog
 import ../../src/inventory { PanelSummary }
 import ../../src/orders
-import ../../src/panels
 import ../../src/progress { OrderSummary }
-import ./new_panels_dialog { announce }
 import ./order_parts { NeededBy }
 import ./panel_parts { purpose }
+import ./today_presses { add_bare_panel }
 import ./words
 
 pub view ReadyList(orders: [OrderSummary]) {
@@ -63,7 +62,7 @@ pub view WaitingList(orders: [OrderSummary], today: Date) {
             <button
               class="small"
               aria-label="Add a bare panel of {order.size.label()}"
-              on.click={announce(await Server.panels.add(order.size, 1, none))}
+              on.click={await add_bare_panel(order.size)}
             >
               "Add a bare panel"
             </button>

@@ -6,6 +6,7 @@ import ../../src/bench { Bench }
 import ./layout { Shell }
 import ./today_coats { BatchCard, SpareRow }
 import ./today_lists { DryingList, ReadyList, WaitingList }
+import ./today_presses { Watcher }
 import ./words
 
 view Home() at "/" in Shell {
@@ -20,6 +21,7 @@ view TodayScreen() at "/today" in Shell {
   live work = await Server.bench.today()
 
   <title>"Today"</title>
+  <Watcher work={@work}/>
   <hgroup><h1>"Today at the bench"</h1><p>{locale.date(@work.today, :full)}</p></hgroup>
   if @work.opens_on != @work.today {
     <p class="alert warning">
