@@ -57,6 +57,17 @@ test "however the sizes change, an order is for the one that was selected, or is
   })
 }
 
+test "a reloaded order form has the last of the sizes that were pressed" with scenarios, test_tabs {
+  play(() => {
+    (_, ann) = (open_studio(), joined("ann"))
+    tab = ann.open_tab("/orders/new")
+    for choice in ["50 × 70 cm", "Verdaccio", "30 × 40 cm"] { tab.click(choice) }
+    tab.reload()
+    tab.click("Place order")
+    expect tab.texts(css("h1")) == ["Verdaccio, 30 × 40 cm"]
+  })
+}
+
 test "however the sizes change, new panels are of the one that was selected"
     with scenarios, test_tabs {
   play(() => {
