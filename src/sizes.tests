@@ -1,4 +1,4 @@
-import test_tabs { css }
+import test_tabs { BrowserTab, css }
 import server/scenarios { TestClient, wait }
 import ./account { joined, signed_in }
 import ./finishes { open_studio }
@@ -46,14 +46,57 @@ test "however the sizes change, an order is for the one that was selected, or is
     if size != small { tab.click(size.label()) }
     tab.click("Verdaccio")
     change_the_sizes(admin)
-    tab.click("Place order")
+    place_order_for(size, tab, ann)
+  })
+}
 
-    ordered = ann.send(Server.orders.list(true)).orders.map(it => it.size)
-    if admin.send(Server.sizes.list()).has(size) {
-      expect ordered == [size]
-    } else {
-      expect ordered.is_empty() and tab.is_visible("The studio no longer offers {size.label()}.")
-    }
+fn place_order_for(size: PanelSize, tab: BrowserTab, student: TestClient) {
+  tab.click("Place order")
+  ordered = student.send(Server.orders.list(true)).orders.map(it => (copy it.finish_name, it.size))
+  if student.send(Server.sizes.list()).has(size) {
+    expect ordered == [("Verdaccio", size)]
+  } else {
+    expect ordered.is_empty() and tab.is_visible("The studio no longer offers {size.label()}.")
+  }
+}
+
+// With no presses, the finish comes from a link on Finishes.
+const ways_to_choose: List<(List<Str>, PanelSize)> = [
+  ([], small),
+  (["Verdaccio"], small),
+  (["30 × 40 cm", "Verdaccio"], medium),
+  (["50 × 70 cm", "Verdaccio", "30 × 40 cm"], medium),
+  (["50 × 70 cm", "Silverpoint", "18 × 24 cm", "Verdaccio"], small),
+]
+
+type Return = reload | back | back_and_reload | link | new_tab
+
+test "however a form comes back with its finish, it has the size that was selected"
+    with scenarios, test_tabs {
+  set_time_limit(3m)
+
+  (presses, size) = each(ways_to_choose)
+  (way, meanwhile) = (each(Return.all), each("nothing", "add", "remove"))
+  play(() => {
+    (admin, ann) = (open_studio(), joined("ann"))
+    var tab = ann.open_tab(if presses.is_empty() { "/finishes" } else { "/orders/new" })
+    if presses.is_empty() { tab.click("Order Verdaccio") }
+    for choice in presses { tab.click(choice) }
+    tab.type("Note for the assistant (optional)", "For my exam")
+    if way is :back | :back_and_reload | :link { tab.click("My orders") }
+    if way is :new_tab { tab.close() }
+    if meanwhile == "add" { admin.send(Server.sizes.add(10, 15)) }
+    if meanwhile == "remove" { admin.send(Server.sizes.remove(size)) }
+
+    if way is :back | :back_and_reload { tab.back() }
+    if way is :reload | :back_and_reload { tab.reload() }
+    if way is :link { tab.click("Order a panel") }
+    if way is :new_tab { tab = ann.open_tab("/orders/new") }
+    wait(3s)
+
+    // A form that's opened afresh needn't have a finish.
+    if way is :link | :new_tab and not tab.is_visible("Place order") { return }
+    place_order_for(size, tab, ann)
   })
 }
 
