@@ -69,6 +69,7 @@
 ### What's on the screen
 22. Today never records a coat that changed under the assistant without stopping them first, and never
     stops them for their own presses there.
+23. An order is for the size that its student last had selected, or is refused.
 
 ## Other rules that a user would notice
 - A size has no direction, so 30 × 40 cm and 40 × 30 cm are the same.
@@ -126,7 +127,9 @@
   A change to one panel no longer counts once the assistant has pressed that panel's Record there.
 - A double click or tap counts as one press, so it doesn't get past a stop.
 - If an order's finish changes as a coat is being recorded, the coat is judged by the new finish.
-- A form keeps its selected size when the catalog's sizes change.
+- A form keeps its selected size when the catalog's sizes change. An order form that comes back with
+  its finish, as after a reload or Back, has that size too. If it's no longer offered, the order is
+  refused. A link to the form, such as Order on Finishes, opens a fresh one with the first size.
 - Two coats can't share a name, and nor can two finishes. Capitals, extra spaces and invisible
   characters don't make a name different.
 - A kind of coat can be changed but not removed, since panels carry it. If it's renamed, every panel

@@ -1,7 +1,7 @@
 import test_tabs { BrowserTab, css }
 import server/scenarios { TestClient, wait }
 import ./account { joined, signed_in }
-import ./finishes { open_studio }
+import ./finishes { finish_named, open_studio }
 import ./inventory
 import ./main { play }
 import ./orders
@@ -76,27 +76,29 @@ test "however a form comes back with its finish, it has the size that was select
   set_time_limit(3m)
 
   (presses, size) = each(ways_to_choose)
-  (way, meanwhile) = (each(Return.all), each("nothing", "add", "remove"))
+  (way, meanwhile) = (each(Return.all), each("nothing", "add", "swap", "remove"))
   play(() => {
     (admin, ann) = (open_studio(), joined("ann"))
-    var tab = ann.open_tab(if presses.is_empty() { "/finishes" } else { "/orders/new" })
-    if presses.is_empty() { tab.click("Order Verdaccio") }
+    query = if presses.is_empty() { "?finish={finish_named(ann, "Verdaccio").id}" } else { "" }
+    var tab = ann.open_tab("/orders/new{query}")
     for choice in presses { tab.click(choice) }
     tab.type("Note for the assistant (optional)", "For my exam")
-    if way is :back | :back_and_reload | :link { tab.click("My orders") }
+    if way is :back | :back_and_reload | :link { tab.click("Calendar") }
     if way is :new_tab { tab.close() }
-    if meanwhile == "add" { admin.send(Server.sizes.add(10, 15)) }
+    if meanwhile is "add" | "swap" { admin.send(Server.sizes.add(10, 15)) }
+    if meanwhile == "swap" { admin.send(Server.sizes.remove(PanelSize(50, 70))) }
     if meanwhile == "remove" { admin.send(Server.sizes.remove(size)) }
 
     if way is :back | :back_and_reload { tab.back() }
     if way is :reload | :back_and_reload { tab.reload() }
-    if way is :link { tab.click("Order a panel") }
+    if way is :link { tab.visit("/orders/new") }
     if way is :new_tab { tab = ann.open_tab("/orders/new") }
     wait(3s)
 
     // A form that's opened afresh needn't have a finish.
     if way is :link | :new_tab and not tab.is_visible("Place order") { return }
     place_order_for(size, tab, ann)
+    if meanwhile == "nothing" { expect tab.is_visible("For my exam") }
   })
 }
 

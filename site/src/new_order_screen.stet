@@ -12,14 +12,21 @@ import ./layout { Field, FormButtons, Shell }
 import ./size_picker { SizePicker }
 import ./words
 
-view NewOrderScreen(edit finish: Text = "") at "/orders/new" in Shell {
+// The size and the finish are both in the address, so that neither comes back without the other.
+view NewOrderScreen(edit finish: Text = "", edit size: Text = "") at "/orders/new" in Shell {
   live offered = await Server.sizes.list()
   live all_finishes = await Server.finishes.list()
   live quoted = await Server.quotes.list()
   var default_size: PanelSize? = @offered.first()
-  var picked_size: PanelSize? = none
-  live chosen_size = @picked_size else @default_size
+  live chosen_size = PanelSize.from_plain(@size) else @default_size
   live chosen = @all_finishes.first_where(it => it.choice.id == @finish)
+
+  // The default may be another size by the time that the form comes back.
+  task keep_the_default {
+    restart on @size
+
+    if @chosen_size is some(selected) { @size = selected.plain() }
+  }
 
   // On a phone, the form that this brings up would be out of sight.
   fn pick_finish(id: Text) {
@@ -36,15 +43,15 @@ view NewOrderScreen(edit finish: Text = "") at "/orders/new" in Shell {
     <p class="empty">"The studio isn't offering any panels yet."</p>
     return
   }
-  <SizePicker offered={@offered} chosen={@chosen_size} on.pick={@picked_size = value}/>
-  if @chosen_size is some(size) {
+  <SizePicker offered={@offered} chosen={@chosen_size} on.pick={@size = value.plain()}/>
+  if @chosen_size is some(selected) {
     <fieldset class="cards finish-options">
       <legend>"Finish"</legend>
       for listed in @all_finishes key listed.choice.id {
         <FinishOption
           finish={listed}
-          size={size}
-          quote={quote_for(@quoted, size, listed.choice.id)}
+          size={selected}
+          quote={quote_for(@quoted, selected, listed.choice.id)}
           today={@quoted.today}
           is_chosen={listed.choice.id == @finish}
           on.pick={pick_finish(listed.choice.id)}
@@ -52,7 +59,7 @@ view NewOrderScreen(edit finish: Text = "") at "/orders/new" in Shell {
       }
     </fieldset>
     if @chosen is some(listed) {
-      <OrderForm size={size} choice={listed.choice} quoted={@quoted}/>
+      <OrderForm size={selected} choice={listed.choice} quoted={@quoted}/>
     }
   }
 }
