@@ -5,7 +5,8 @@ import ./account { joined }
 import ./coats { add_panel, date }
 import ./finishes { open_studio }
 import ./main { play }
-import ./orders { order }
+import ./orders { finished_gesso, gist, order }
+import ./panels { add_coated }
 import ./people { invited }
 import ./schedule { march }
 
@@ -152,6 +153,37 @@ test "a closure moves dates at once, and names just the orders that it makes lat
   })
 }
 
+test "a Ready order is late while the studio is closed until after it's needed" with scenarios {
+  days_later = each(0, 4, 5)
+  play(() => {
+    (admin, ann) = (weekday_studio(), joined("ann"))
+    _ = add_coated(admin, finished_gesso)
+    id = order(ann, "White gesso", needed_by: "2027-03-05")
+    expect close(admin, "2027-03-01", "2027-03-04") == []
+    expect gist(ann, id) == "White gesso, ready, panel 1 for 2027-03-05"
+    expect close(admin, "2027-03-05", "2027-03-21") == [copy id]
+
+    move_clock(day * days_later)
+    expect gist(ann, id)
+      == "White gesso, ready, panel 1 for 2027-03-22{if days_later < 5 { ", late" } else { "" }}"
+    admin.send(Server.orders.hand_over(id, 1))
+    expect gist(ann, id) == "White gesso, collected"
+  })
+}
+
+test "on a Saturday, a Ready order is late just if it's needed that weekend" with scenarios {
+  play(() => {
+    (admin, ann) = (weekday_studio(), joined("ann"))
+    _ = add_coated(admin, finished_gesso, count: 4)
+    for needed_by in 5..=8 {
+      _ = order(ann, "White gesso", needed_by: "2027-03-0{needed_by}")
+    }
+
+    move_clock(day * 5)
+    expect lateness(ann) == [false, true, true, false]
+  })
+}
+
 fn enter_closure(tab: BrowserTab, name: Str, first: Str, last: Str) {
   tab.type("Name, which students can see", name)
   tab.type("First day", first)
@@ -188,6 +220,29 @@ test "an assistant changes the calendar, and is told who's late, and a student r
 
     for control in ["Remove Trip", "Remove closure"] { tab.click(control) }
     expect closure_names(ann) == ["Feast"] and tab.count(css("#made-late")) == 0
+  })
+}
+
+test "each screen shows that a Ready order is late" with scenarios, test_tabs {
+  play(() => {
+    (admin, ann) = (weekday_studio(), joined("ann"))
+    _ = add_coated(admin, finished_gesso)
+    id = order(ann, "White gesso", needed_by: "2027-03-05")
+    tab = admin.open_tab("/calendar")
+    enter_closure(tab, "Trip", "2027-03-01", "2027-03-07")
+    expect tab.texts(css("#made-late a")) == ["White gesso for ann"]
+
+    running_late = "Running late: needed by Fri, Mar 5"
+    tab.click("Today")
+    expect tab.texts(css(".ready .danger, .ready button")) == [running_late, "Hand over"]
+    tab.click("Plan")
+    expect tab.texts(css(".planned-ready li")) == ["White gesso for ann · Panel 1 (late)"]
+    tab.click("Orders")
+    expect tab.texts(css("tbody :is(.badge, .danger)")) == ["Ready", "Fri, Mar 5 (late)"]
+    for address in ["/orders", "/orders/{id}"] {
+      student = ann.open_tab(address)
+      expect student.is_visible(running_late) and student.is_visible("Can be collected Mon, Mar 8")
+    }
   })
 }
 

@@ -6,7 +6,8 @@ import ./coats { add_panel }
 import ./finishes { open_studio }
 import ./main { play }
 import ./open_days { close, weekday_studio }
-import ./orders { order, stock_panel }
+import ./orders { finished_gesso, order, stock_panel }
+import ./panels { add_coated }
 import ./sizes
 
 test "a student sees how soon each finish can be ready, and gets just that"
@@ -133,5 +134,24 @@ test "the order form warns just if the order would be late" with scenarios, test
     tab.type("Needed by (optional)", "2027-03-07")
     tab.reload()
     expect tab.count(css("form .alert")) == 1
+  })
+}
+
+test "the order form warns if a finished panel would be locked in, and still takes the order"
+    with scenarios, test_tabs {
+  play(() => {
+    (admin, ann) = (weekday_studio(), joined("ann"))
+    _ = add_coated(admin, finished_gesso)
+    _ = close(admin, "2027-03-01", "2027-03-21")
+    tab = ann.open_tab("/orders/new")
+    tab.click("White gesso")
+    tab.type("Needed by (optional)", "2027-03-22")
+    expect tab.count(css("form .alert")) == 0
+    tab.type("Needed by (optional)", "2027-03-05")
+    expect tab.texts(css("form .alert")) == [
+      "This order would be late, since the earliest it can be ready is Mon, Mar 22. You can still place it.",
+    ]
+    tab.click("Place order")
+    expect tab.is_visible("Running late: needed by Fri, Mar 5")
   })
 }
