@@ -56,6 +56,11 @@ pub fn summary(db: State, id: OrderId, order: Order, today: Date) -> OrderSummar
 
   claim result.is_late == is_late(db, order, today)
 
+  // Nobody is left to think that they can collect their panel in time, when they can't.
+  claim if (result.ready_on, order.needed_by) is (some(ready_on), some(needed_by)) {
+    result.is_late or needed_by < today or ready_on <= needed_by
+  }
+
   left = reservations.work_left(db, order, today)
   standing = standing_of(db, order, left, today)
   OrderSummary {
@@ -132,10 +137,15 @@ pub spec fn is_late(db: State, order: Order, today: Date) -> Bool {
 
   :matched(number) = order.status else return false
   panel = db.panels.row(number) else return false
-  terms.begins(panel, order.recipe)
-    and (panel.coats.size < order.recipe.size or terms.wet_days(panel, today) > 0)
-    and today.day_number() + terms.days_left(db.kinds, db.calendar, panel, order.recipe, today)
-      > needed_by.day_number()
+  if not terms.begins(panel, order.recipe) { return false }
+  if panel.coats.size == order.recipe.size and terms.wet_days(panel, today) == 0 {
+    return needed_by >= today and every day in today.day_number()..=needed_by.day_number() {
+      not terms.is_open(db.calendar, day)
+    }
+  }
+
+  today.day_number() + terms.days_left(db.kinds, db.calendar, panel, order.recipe, today)
+    > needed_by.day_number()
 }
 
 // There's a last day just if the order has a date and a coat to come, and isn't late. The next coat

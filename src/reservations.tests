@@ -97,8 +97,11 @@ fn Model.is_late(self, wanted: ModelOrder) -> Bool {
   needed_by = wanted.needed_by else return false
   panel = wanted.panel.map(number => copy @panels[number - 1])
     else ModelPanel { size: wanted.size, added_on: @today }
-  is_done = panel.names() == wanted.coats and panel.is_dry(@today)
-  not is_done and @in_days(@days_to_finish(panel, wanted.coats)) > needed_by
+  if panel.names() == wanted.coats and panel.is_dry(@today) {
+    return needed_by >= @today and not @today.through(needed_by).any(it => @is_open(it))
+  }
+
+  @in_days(@days_to_finish(panel, wanted.coats)) > needed_by
 }
 
 // Tries the next coat of a dry panel on each open day until the order is needed.
