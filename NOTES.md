@@ -66,10 +66,11 @@
 21. The order keeps its panel, even if a free one would be sooner. So a finish that doesn't begin with
     that panel's coats is refused. A waiting order is matched at once, for its new finish.
 
-### What's on the screen
+### What the screens promise
 22. Today never records a coat that changed under the assistant without stopping them first, and never
     stops them for their own presses there.
 23. An order is for the size that its student last had selected, or is refused.
+24. An order whose panel can't be collected by a "needed by" date that hasn't passed is late.
 
 ## Other rules that a user would notice
 - A size has no direction, so 30 × 40 cm and 40 × 30 cm are the same.
@@ -80,12 +81,14 @@
 - An order that no free panel fits waits, and gets the first one that does.
 - Within their 100 open orders, one student may reserve every free panel.
 - A disabled student's orders keep their places, until an assistant cancels them.
-- A panel is Ready when its last coat has dried, and is then never late. On a closed day, its ready
-  date is the next open one, and its student is told that it can be collected then.
+- A panel is Ready when its last coat has dried. On a closed day, its ready date is the next open one,
+  and its student is told that it can be collected then.
+- A Ready order is late just if its "needed by" date is today or later, and the studio is closed on
+  every day from today through that date. It's still Ready, and can be handed over.
 - A ready date moves if the studio falls behind, and at once if the calendar changes.
 - A coat with no drying days can take the next on the same day.
-- A "needed by" date can't be in the past, and only warns. An order is late if its ready date is
-  after it. A waiting order goes by the ready date that a bare panel would have.
+- A "needed by" date can't be in the past, and only warns. An order that isn't Ready is late if its
+  ready date is after it. A waiting order goes by the ready date that a bare panel would have.
 - The order form warns if the order would be late as soon as it was placed, and still accepts it.
 - A Waiting, In progress or Ready order can have its finish changed any number of times, even to the
   one that it has, which gives it that finish's current recipe. Neither a size that's no longer

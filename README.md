@@ -64,8 +64,10 @@ before a change is saved.
   studio that never closes, it slips a day for each day that a coat is late.
 - **Quotes.** Each offered size and finish is quoted just if a free panel fits, with the soonest date.
 - **Ready and late.** An order has its panel's ready date, and is "ready" just when that panel has all
-  of its coats and is dry. Any other open order is "late" just when its ready date is after its
-  "needed by" date. A waiting order goes by the date that a bare panel would have.
+  of its coats and is dry. It's then "late" just when its "needed by" date hasn't passed, and the
+  studio is closed on every day from today through that date. Any other open order is late just when
+  its ready date is after its "needed by" date. A waiting order goes by the date that a bare panel
+  would have. So an order whose panel can't be collected by a date that hasn't passed is always late.
 - **Last days.** A coat that's due today has a last day just if its order has a "needed by" date and
   isn't late. It's the latest open day on which that coat can go on and still keep the order in time.
 - **The calendar.** A closure with a valid name is refused just for the reasons in NOTES.md. From

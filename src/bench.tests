@@ -147,7 +147,7 @@ test "a closed day says when the studio opens, and refuses no work" with scenari
     expect student.texts(css(".badge")) == ["Ready", "In progress"]
     student.visit("/orders/{white}")
     expect student.is_visible("Can be collected Mon, Mar 8")
-      and student.is_visible("Needed by today")
+      and student.is_visible("Running late: needed by today")
     expect student.is_visible("The panel is finished and dry, but the studio is closed today.")
 
     tab.reload()

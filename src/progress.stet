@@ -75,7 +75,7 @@ pub fn summary(db: State, id: OrderId, order: Order, today: Date) -> OrderSummar
     layers: stages.layers(stages_of(db, order, today)),
     ready_on: left.map(it => calendar.after(today, it.days_left)),
     closed_on: order.closed_on(),
-    is_late: standing is :waiting | :in_progress and would_be_late(db, order, left, today),
+    is_late: order.is_open() and would_be_late(db, order, standing, left, today),
   }
 }
 
@@ -95,9 +95,11 @@ fn standing_of(db: State, order: Order, left: Match?, today: Date) -> Standing {
   }
 }
 
-// An order that's waiting is judged as if it got a bare panel today.
-fn would_be_late(db: State, order: Order, left: Match?, today: Date) -> Bool {
+// An order that's waiting is judged as if it got a bare panel today. One that's ready only waits
+// for the studio to open, and stops being late once its date has passed.
+fn would_be_late(db: State, order: Order, standing: Standing, left: Match?, today: Date) -> Bool {
   needed_by = order.needed_by else return false
+  if standing is :ready and needed_by < today { return false }
   days_left = left?.days_left else reservations.days_from_bare(db, order.recipe, today)
   calendar.after(today, days_left) > needed_by
 }

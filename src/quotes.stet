@@ -8,8 +8,7 @@ import ./state { State }
 import ./stock { PanelNumber }
 import ./terms
 
-// A panel that `is_done` has all of its coats and is dry, though the studio may be closed today.
-pub data Quote { size: PanelSize, finish_id: Text, ready_on: Date, coats_left: Int, is_done: Bool }
+pub data Quote { size: PanelSize, finish_id: Text, ready_on: Date, coats_left: Int }
 
 // An order that has to wait is late if it's needed before a bare panel would be ready.
 pub data FromBare { finish_id: Text, ready_on: Date }
@@ -59,8 +58,7 @@ fn of_size(db: State, size: PanelSize, today: Date) -> List<Quote> {
 
     best = reservations.best_free_panel(db, size, finish.recipe, today) else continue
     ready_on = calendar.after(today, best.days_left)
-    is_done = reservations.is_done(db, best, today)
-    quotes.push(Quote { size, finish_id, ready_on, coats_left: best.coats_left, is_done })
+    quotes.push(Quote { size, finish_id, ready_on, coats_left: best.coats_left })
   }
 
   quotes

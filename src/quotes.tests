@@ -112,7 +112,8 @@ test "the order form warns just if the order would be late" with scenarios, test
 
     // The panel is done for White gesso, needs a tint for Verdaccio, and doesn't fit Silverpoint.
     for (finish, needed_by, earliest) in [
-      ("White gesso", "2027-03-01", ""),
+      ("White gesso", "2027-03-01", "Wed, Mar 3"),
+      ("White gesso", "2027-03-03", ""),
       ("Verdaccio", "2027-03-08", ""),
       ("Verdaccio", "2027-03-07", "Mon, Mar 8"),
       ("Silverpoint", "2027-03-09", ""),

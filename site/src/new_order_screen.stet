@@ -68,12 +68,9 @@ fn quote_for(quoted: Quotes, size: PanelSize, finish_id: Str) -> Quote? {
   quoted.quotes.first_where(it => it.size == size and it.finish_id == finish_id)
 }
 
-// An order that's needed before this day would be late. One whose panel is done never is.
+// An order that's needed before this day would be late.
 fn in_time_from(quoted: Quotes, size: PanelSize, finish_id: Str) -> Date? {
-  if quote_for(quoted, size, finish_id) is some(quote) {
-    return if quote.is_done { none } else { quote.ready_on }
-  }
-
+  if quote_for(quoted, size, finish_id) is some(quote) { return quote.ready_on }
   quoted.from_bare.first_where(it => it.finish_id == finish_id)?.ready_on
 }
 

@@ -9,7 +9,7 @@ import ./panel_parts { purpose }
 import ./today_presses { add_bare_panel }
 import ./words
 
-pub view ReadyList(orders: [OrderSummary]) {
+pub view ReadyList(orders: [OrderSummary], today: Date) {
   <section class="ready">
     <h2>"Ready to hand over"</h2>
     <ul class="list card">
@@ -19,6 +19,7 @@ pub view ReadyList(orders: [OrderSummary]) {
           <div>
             <a href="/orders/{order.id}">{order.student}</a>
             <small>"Panel {number} · {order.finish_name}, {order.size.label()}"</small>
+            if order.is_late { <small><NeededBy order={order} today={today}/></small> }
           </div>
           <button
             class="small"

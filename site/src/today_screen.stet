@@ -38,7 +38,7 @@ view TodayScreen() at "/today" in Shell {
   <div class="bench">
     <div class="stack"><Coats work={@work}/></div>
     <div class="stack">
-      if not @work.ready.is_empty() { <ReadyList orders={@work.ready}/> }
+      if not @work.ready.is_empty() { <ReadyList orders={@work.ready} today={@work.today}/> }
       if not @work.waiting.is_empty() {
         <WaitingList orders={@work.waiting} today={@work.today}/>
       }
