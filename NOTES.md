@@ -148,6 +148,9 @@
 - On a closed day, Today says so and when the studio next opens, above its usual lists.
 - Under each coat, Today lists late orders, then those with a last day, earliest first, and then the
   rest. Ties go to the older order. A last day stands out if it's today.
+- A search in Panels or Orders finds each row that shows all of the words typed, even inside longer
+  ones. A size can be typed with x for ×, with or without spaces. A column's heading isn't searched,
+  apart from Panel.
 - The plan covers today and the next 13 days. An open day has the coats planned on ordered panels, by
   kind, and the orders with that ready date, so one that's already Ready is under the first open day.
   A panel that's due two coats in a day is listed and counted for both. A closed day names each

@@ -128,7 +128,8 @@ before a change is saved.
 - Open forms are tried against each change that someone else can make to the sizes or to a panel's
   coats, and the catalog against names that only look different. The Change finish dialog is tried
   against someone else's change to the order or to the chosen finish, at each of its steps.
-- The order form's size is tried against each way of coming back to the form.
+- The order form's size is tried against each way of coming back to the form, and the tables' search
+  against all that each row shows.
 - Random shifts at Today mix its presses with changes that are made elsewhere. That's what tests that
   a panel that has moved stops a press, and that the assistant's own presses don't.
 - Two tests look for any reply, to any call, that tells a student who else ordered, or what they

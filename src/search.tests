@@ -33,6 +33,7 @@ test "a search finds a panel by its name or size, and an order by its days"
     tab.click("Orders")
     for word in ["late", "today"] { expect found(tab, word, 2) == ["Silverpoint"] }
     expect found(tab, "Thu, Mar 11", 2) == ["Verdaccio"]
+    expect found(tab, "Panel 2", 2).has("Verdaccio")
 
     // By their words, these would come in another order.
     _ = order(ann, "White gesso", needed_by: "2027-03-08")

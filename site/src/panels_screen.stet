@@ -11,6 +11,7 @@ import ./drawings { CoatStrip }
 import ./layout { Shell }
 import ./new_panels_dialog { NewPanelsDialog }
 import ./panel_parts { UseBadge, purpose, surface, use_label }
+import ./words
 
 view PanelsScreen(edit gone: Bool = false) at "/panels" in Shell {
   live list = await Server.inventory.list(is_in_studio: not @gone)
@@ -48,23 +49,33 @@ view PanelsScreen(edit gone: Bool = false) at "/panels" in Shell {
   }
 }
 
-// The table searches and filters by the words that it shows.
-data Row { panel: PanelSummary, size: Text, surface: Text, status: Text, purpose: Text }
+// The table only searches a row's fields, so each word that a cell shows has to be in one.
+data Row {
+  panel: PanelSummary,
+  name: Text,
+  size: Text,
+  typed_size: Text,
+  surface: Text,
+  status: Text,
+  purpose: Text,
+}
 
 Row is fields.Fields
 
 view PanelsTable(panels: [PanelSummary], today: Date) {
   live rows = panels.map(panel => Row {
     panel,
+    name: "Panel {panel.seen.number}",
     size: panel.size.label(),
+    typed_size: words.typed_size(panel.size),
     surface: surface(panel, today),
     status: use_label(panel.use),
     purpose: purpose(panel),
   })
 
   live columns = [
-    data_table.column("panel.seen.number", "Panel"),
-    data_table.column("size", "Size", filter: true),
+    data_table.column("panel.seen.number", "Panel", also_shows: ["name"]),
+    data_table.column("size", "Size", filter: true, also_shows: ["typed_size"]),
     data_table.column("coats", "Coats", cell_class: "wide-only", has_data: false),
     data_table.column("surface", "Surface"),
     data_table.column("status", "Status", filter: true, cell_class: "card-top"),
@@ -76,7 +87,7 @@ view PanelsTable(panels: [PanelSummary], today: Date) {
     view cell(row, field) {
       number = row.panel.seen.number
       match field {
-        "panel.seen.number" => <a class="row-link" href="/panels/{number}">"Panel {number}"</a>
+        "panel.seen.number" => <a class="row-link" href="/panels/{number}">{row.name}</a>
         "coats" => <CoatStrip layers={row.panel.layers}/>
         "status" => <UseBadge use={row.panel.use}/>
         else => "{@table.cell_text(row, field)}"

@@ -1,6 +1,7 @@
 // Phrases that several screens use.
 import locale
 import time { Date }
+import ../../share/panel_size { PanelSize }
 
 pub fn days(count: Int) -> Text { count.with_noun("day", "days") }
 
@@ -9,6 +10,9 @@ pub fn drying_time(count: Int) -> Text {
 }
 
 pub fn coats(count: Int) -> Text { count.with_noun("coat", "coats") }
+
+// The other ways that people write a size, for a search to find it by.
+pub fn typed_size(size: PanelSize) -> Text { "{size.plain()}cm {size.short}×{size.long}cm" }
 
 // `today` is the studio's, which may not be the reader's.
 pub fn day(date: Date, today: Date) -> Text {
