@@ -1,12 +1,5 @@
 # Notes
 
-## Open questions about the spec
-- **What if an order's panel can't take the new finish?** The ticket on changing a finish says that
-  the order keeps its panel. But a panel with Chalk ground on it can't become Oil primed, and by rule 1
-  an order's panel always has exactly the beginning of its finish. So that change is refused, and says
-  why. The order could instead give up its panel and be matched afresh from its place in line, but
-  that would need a new exception to rule 2, and the student could lose a nearly finished panel.
-
 ## Rules that must always hold
 
 ### Who may see and do what

@@ -150,6 +150,7 @@ Past orders and panels are never removed, and their lists are sent whole, at abo
 | src/access and privacy.stet | Who may see an order, and the proof that others learn nothing of it |
 | The rest of src/ | What the page calls, with each file's tests beside it |
 | site/src/ | The screens, starting from app.stet |
+| site/src/today_watch and today_presses.stet | When a press on Today is stopped |
 | share/ | What both the server and the page use |
 
 The page uses Stet's data tables, sortable list, tree view, dialogs, toasts, tabs and icons. It

@@ -1,5 +1,8 @@
 # Reviews
 
+Each review describes the program as it was then. The three bugs below have since been fixed, and so
+has the first gap of each review. The owner has left the other gaps as they are.
+
 ## January 9, 2027, at d628d02
 
 Two small bugs, both on the assistants' screens. I found no lost data, wrong match, wrong date or leak.
