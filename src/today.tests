@@ -302,6 +302,15 @@ fn quick_studio() -> TestClient {
   admin
 }
 
+test "a double click records one coat, though the panel can take the next at once"
+    with scenarios, test_tabs {
+  play(() => {
+    admin = quick_studio()
+    admin.open_tab("/today").double_click(each("Record Wash on panel 1", "Record Wash on all 4"))
+    expect coat_names(admin, 1) == ["Wash"]
+  })
+}
+
 // Each ordered panel on the screen, and the coat that it's listed under.
 fn listed_on(tab: BrowserTab) -> List<(Int, Text)> {
   var listed = List<(Int, Text)>(), coat = ""

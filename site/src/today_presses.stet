@@ -17,6 +17,7 @@ var watch = Watch()
 
 var recent_stop: calls.CallError? = none
 
+// Draws nothing, and shows the watch each state of the screen.
 pub view Watcher(work: Bench) {
   task start { @watch = Watch.starting_from(work) }
 

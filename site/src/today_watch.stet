@@ -52,7 +52,9 @@ data WatchedPanel {
   own_coats: List<Coat>? = none,  // as their last press left them, until it's seen dry
 }
 
-fn WatchedPanel.see(edit self, now: Sighting?, is_list_new: Bool) {
+// A short list has no Record all, so a panel that dries onto one overnight changes no button's
+// work.
+fn WatchedPanel.see(edit self, now: Sighting?, joins_short_list: Bool) {
   // Whose work a change is can't be told until the press has been answered.
   if @is_saving or now == @sighting { return }
 
@@ -60,7 +62,7 @@ fn WatchedPanel.see(edit self, now: Sighting?, is_list_new: Bool) {
   if is_own {
     @last_listed = none
     @offered.clear()
-  } else if not (is_list_new and @has_only_dried(now)) {
+  } else if not (joins_short_list and @has_only_dried(now)) {
     for kind_id in [@sighting?.list(), now?.list()].filter_map(it => copy it) {
       @changed_lists.add(kind_id)
     }
@@ -132,7 +134,7 @@ pub fn Watch.see(edit self, work: Bench) {
   for number, _ in @shown { _ = @panels.get_or_insert(number, WatchedPanel {}) }
   for number, edit panel in @panels {
     now = copy @shown.get(number)
-    panel.see(now, is_list_new: now?.list() is some(kind_id) and not @long_lists.has(kind_id))
+    panel.see(now, joins_short_list: now?.list() is some(kind_id) and not @long_lists.has(kind_id))
   }
 
   @coat_names = Map.of(work.batches, it => (copy it.kind.id, Text(it.kind.name)))
@@ -156,7 +158,7 @@ pub fn Watch.end_saving(edit self, number: PanelNumber, coats: List<Coat>?) {
     panel.own_coats = if panel.sighting?.panel.coats == coats { none } else { coats }
   }
 
-  panel.see(copy @shown.get(number), is_list_new: false)
+  panel.see(copy @shown.get(number), joins_short_list: false)
 }
 
 // Says what has happened to these panels, and to those on `list`, if that should stop a press.
