@@ -311,6 +311,23 @@ test "a double click records one coat, though the panel can take the next at onc
   })
 }
 
+test "Undo doesn't wipe out someone else's change to the list that it takes a panel off"
+    with scenarios, test_tabs {
+  play(() => {
+    admin = quick_studio()
+    tab = admin.open_tab("/today")
+    change_to(admin, admin.send(Server.orders.list(true)).orders[0].id, "Glazed")
+    wait(5s)
+    for _ in 0..2 { tab.click("Record Glaze on panel 1") }
+    expect listed_on(tab).has((1, "Wash"))
+    tab.click("Undo")
+    for counts in [[0, 0, 0, 0], [0, 1, 1, 1]] {
+      tab.click("Record Wash on all 3")
+      expect coat_counts(admin) == counts
+    }
+  })
+}
+
 // Each ordered panel on the screen, and the coat that it's listed under.
 fn listed_on(tab: BrowserTab) -> List<(Int, Text)> {
   var listed = List<(Int, Text)>(), coat = ""

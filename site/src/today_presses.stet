@@ -54,6 +54,7 @@ fn record(press: PointerEvent, shown: [SeenPanel], kind: Kind, list: KindId?) {
     fail stop("The list for {kind.name} has changed since you saw it.")
   }
 
+  @watch.take_as_noticed(numbers)
   @watch.start_saving(numbers)
 
   // allow(unchecked-edit): The watch has just checked for what a refresh has changed.
@@ -117,6 +118,7 @@ fn undo(recorded: List<SeenPanel>) {
 
 pub fn add_bare_panel(size: PanelSize) {
   numbers = await Server.panels.add(size, 1, none)
+  @watch.take_as_noticed(numbers)
   for number in numbers { @watch.end_saving(number, some([])) }
   announce(numbers)
 }

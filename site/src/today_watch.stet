@@ -141,6 +141,13 @@ pub fn Watch.see(edit self, work: Bench) {
   @long_lists = Set.of(work.batches.filter(it => it.jobs.size > 1).map(it => copy it.kind.id))
 }
 
+// The assistant knows that these panels are on their lists, so that needn't stop Record all.
+pub fn Watch.take_as_noticed(edit self, numbers: [PanelNumber]) {
+  for number in numbers {
+    if edit @panels.get(number) is some(panel) { panel.forget_change_to_its_list() }
+  }
+}
+
 pub fn Watch.is_saving(self, number: PanelNumber) -> Bool { @panels.get(number)?.is_saving == true }
 
 pub fn Watch.start_saving(edit self, numbers: [PanelNumber]) {
@@ -154,7 +161,6 @@ pub fn Watch.end_saving(edit self, number: PanelNumber, coats: List<Coat>?) {
   edit panel = @panels.get_or_insert(number, WatchedPanel {})
   panel.is_saving = false
   if coats is not none {
-    panel.forget_change_to_its_list()
     panel.own_coats = if panel.sighting?.panel.coats == coats { none } else { coats }
   }
 
