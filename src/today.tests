@@ -131,6 +131,23 @@ test "Record stops once however the panel came to be under its coat" with scenar
   })
 }
 
+test "a panel that has moved is still stopped once after it comes free" with scenarios, test_tabs {
+  play(() => {
+    (admin, ann, id) = chalked_studio()
+    tab = admin.open_tab("/today")
+    ann.send(Server.orders.cancel(id))
+    wait(5s)
+    other = order(ann, "Silverpoint")
+    wait(5s)
+    ann.send(Server.orders.cancel(other))
+    wait(5s)
+    for coat_count in [2, 3] {
+      tab.click("Record Bone ash on panel 1")
+      expect coat_names(admin, 1).size == coat_count
+    }
+  })
+}
+
 test "Record all stops once on the list that panels join, and on the one that they leave"
     with scenarios, test_tabs {
   play(() => {
@@ -374,10 +391,13 @@ fn Shift.press(edit self, numbers: [Int], coat: Str) {
   @tab.click(button)
   is_stopped = @panels() == before
 
-  moved = numbers.filter(it => @moved.has(it) and @brushing.get(it) == coat)
+  moved = numbers.filter(it => @moved.has(it))
   if not moved.is_empty() {
-    expect is_stopped and notice(@tab).contains("now need") and notice(@tab).contains(coat)
-    expect moved.all(it => notice(@tab).contains(" {it}"))
+    expect is_stopped and moved.all(it => notice(@tab).contains(" {it}"))
+
+    // A panel that has since come free needs no coat.
+    is_ordered = listed_on(@tab).any(it => it.0 == moved[0])
+    expect (notice(@tab).contains("now need") and notice(@tab).contains(coat)) == is_ordered
     @seen_cases.add(if is_batch { "a batch with a moved panel" } else { "a moved panel" })
   } else if is_batch and @came_or_went.any(it => it.1 == coat) {
     expect is_stopped

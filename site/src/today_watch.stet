@@ -85,6 +85,8 @@ fn WatchedPanel.see_listed(edit self, now: Sighting) {
     }
   }
 
+  // A free panel's buttons name their coats, but Record doesn't.
+  if now.list() is some(kind_id) and @offered.any(it => it != kind_id) { @has_changed = true }
   @last_listed = now
   for kind_id in now.buttons() { @offered.add(kind_id) }
 }
@@ -92,13 +94,7 @@ fn WatchedPanel.see_listed(edit self, now: Sighting) {
 // Returns whether a press has to be stopped, and if so takes the assistant to have been told.
 fn WatchedPanel.tell(edit self) -> Bool {
   now = copy @sighting else return false
-  is_news = match now.place {
-    :due(kind_id) => @has_changed or @offered.any(it => it != kind_id)
-    :free(_) => @has_changed  // Its buttons name their coats.
-    :drying => false
-  }
-
-  if not is_news { return false }
+  if not @has_changed or now.place is :drying { return false }
 
   @has_changed = false
   @offered = Set.of(now.buttons())
