@@ -15,12 +15,39 @@ and the catalog offers six classic finishes to start from. People join by an inv
 mailed from the People screen, and `stet run` prints the mail. Admins give roles, and can demote or
 disable each other. The server also starts with no settings, but then nobody can sign in.
 
-If a panel moves to another coat's list while Today is open, the next press that would record on it is
-stopped. The app can't know what was brushed on, so a Today that's opened or reloaded after the change
-isn't stopped, and Record saves the coat that the panel is listed under.
-
 `stet test` runs the tests and `stet prove` the proofs. The tests need Node 22.15 or later, and
 Chromium.
+
+## Known limits
+
+**Drying days**
+- Giving a coat longer drying days can make orders late, and nobody is told. It can also refuse a new
+  panel's true history, since those coats are judged by the drying days that the catalog has now.
+- Drying counts days and not hours, so a one-day coat from 23:50 is dry at 00:05. It can no longer be
+  taken back by then, either.
+
+**Mistakes**
+- A wrong coat can only be taken back on the day that it was recorded. After that, its panel has to be
+  discarded and added again. The same goes for a coat that was saved with the wrong drying days, since
+  correcting the catalog doesn't change it.
+- An order stays on a panel that it got through a mistaken record, even once the mistake has been taken
+  back and a free panel would be sooner.
+- Renaming a kind of coat renames it on every panel and order, including past ones.
+- The app can't know what was brushed on. If a panel moves to another coat's list, a Today that's
+  already open stops the next press, but one that's opened or reloaded afterward doesn't. Record then
+  saves the coat that the panel is listed under.
+
+**Students**
+- A disabled student's orders keep their panels and their places until an assistant cancels them, and
+  Today doesn't mark them.
+- Within their 100 open orders, one student can reserve every free panel.
+- A student can tell that someone has taken a panel, since the quoted dates change.
+
+**Size**
+- "Record all" has a largest batch, since it sends every coat of every panel. With 59 coats on each,
+  100 panels are accepted, and 200 are refused as too large a request.
+- Past orders and panels are never removed, and their lists are sent whole, at about 300 bytes an
+  order. Nothing limits how many orders a student can place and cancel.
 
 ## What's proved
 
@@ -133,9 +160,7 @@ before a change is saved.
 - Random shifts at Today mix its presses with changes that are made elsewhere. That's what tests that
   a panel that has moved stops a press, and that the assistant's own presses don't.
 - Two tests look for any reply, to any call, that tells a student who else ordered, or what they
-  wrote. A student can tell that someone has taken a panel, since the quoted dates change.
-
-Past orders and panels are never removed, and their lists are sent whole, at about 300 bytes an order.
+  wrote.
 
 ## Finding your way
 
