@@ -159,6 +159,19 @@ test "a panel is handed over once its last coat has dried, and then it's gone" w
   })
 }
 
+test "a canceled order can't be handed over, or canceled again" with scenarios {
+  play(() => {
+    (admin, ann) = (weekday_studio(), joined("ann"))
+    number = add_panel(admin)
+    id = order(ann, "White gesso")
+    ann.send(Server.orders.cancel(id))
+    expect admin.send(Server.orders.hand_over(id, number)) fails e
+      and e.message == "That order has been canceled."
+    expect ann.send(Server.orders.cancel(id)) fails e
+      and e.message == "That order has already been canceled."
+  })
+}
+
 test "the order of a discarded panel gets another, or waits for one" with scenarios {
   play(() => {
     (admin, ann) = (open_studio(), joined("ann"))
@@ -588,6 +601,20 @@ test "the dialog says why if the finish goes, the panel moves on or the order cl
     expect tab.is_visible("That order has already been canceled.")
     tab.click("Cancel")
     expect heading(tab) == "White gesso, 18 × 24 cm" and not tab.is_visible("Change finish")
+  })
+}
+
+test "an open dialog says so when its order is canceled" with scenarios, test_tabs {
+  play(() => {
+    (admin, ann) = (weekday_studio(), joined("ann"))
+    id = order(ann, "White gesso")
+    tab = ann.open_tab("/orders/{id}")
+    tab.click("Change finish")
+    admin.send(Server.orders.cancel(id))
+    wait(5s)
+    expect tab.is_visible(
+      "This order is for White gesso. It's no longer open, so it can't be changed."
+    )
   })
 }
 

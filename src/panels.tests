@@ -2,7 +2,8 @@ import test_tabs { BrowserTab, css }
 import server/scenarios { TestClient, move_clock }
 import ./account { joined }
 import ./bench
-import ./coats { coat_names, date, is_free, kind_named, promise, small, take_back_coat }
+import ./coats { coat_names, date, is_free, kind_named, promise, put_coat, small, take_back_coat }
+import ./open_days { weekday_studio }
 import ./finishes { finish_named, open_studio }
 import ./inventory
 import ./main { play }
@@ -101,6 +102,18 @@ test "coats that are out of order are blamed on each other, if no day was given 
   play(() => {
     expect add_coated(open_studio(), [("Linen", "2027-02-25"), ("Linen", "2027-02-20")]) fails e
       and e.message == "Coat 2 (Linen): Coat 1 isn't dry until February 27, 2027."
+  })
+}
+
+test "a day that's too early on both counts is blamed differently on a panel that's already in"
+    with scenarios {
+  play(() => {
+    admin = weekday_studio()
+    _ = add_coated(admin, [("Linen", "2027-02-25")])
+    expect put_coat(admin, 1, "Chalk ground", on: "2027-02-20") fails e
+      and e.message == "The panel only came to the studio on February 25, 2027."
+    expect add_coated(admin, [("Linen", "2027-02-25"), ("Chalk ground", "2027-02-20")]) fails e
+      and e.message == "Coat 2 (Chalk ground): Coat 1 isn't dry until February 27, 2027."
   })
 }
 

@@ -4,6 +4,7 @@ import ./account { joined, signed_in }
 import ./finishes { finish_named, open_studio }
 import ./inventory
 import ./main { play }
+import ./open_days { weekday_studio }
 import ./orders
 
 test "sizes are listed smallest first, and each only once" with scenarios, test_tabs {
@@ -48,6 +49,10 @@ test "however the sizes change, an order is for the one that was selected, or is
     change_the_sizes(admin)
     place_order_for(size, tab, ann)
   })
+}
+
+fn selected_size(tab: BrowserTab) -> Text {
+  tab.texts(css(".size-picker label:has(:checked)")).join(", ")
 }
 
 fn place_order_for(size: PanelSize, tab: BrowserTab, student: TestClient) {
@@ -110,6 +115,35 @@ test "a reloaded order form has the last of the sizes that were pressed" with sc
     tab.reload()
     tab.click("Place order")
     expect tab.texts(css("h1")) == ["Verdaccio, 30 × 40 cm"]
+  })
+}
+
+test "an order is for the size in the address, or for the first if that isn't a size"
+    with scenarios, test_tabs {
+  (written, size, label) = each(
+    ("40x30", medium, "30 × 40 cm"),
+    ("junk", small, "18 × 24 cm"),
+    ("0x40", small, "18 × 24 cm"),
+    ("9x9", PanelSize(9, 9), "9 × 9 cm (no longer offered)"),
+  )
+  play(() => {
+    (_, ann) = (weekday_studio(), joined("ann"))
+    tab = ann.open_tab("/orders/new?size={written}")
+    expect selected_size(tab) == label and tab.address() == "/orders/new?size={size.plain()}"
+    tab.click("Verdaccio")
+    place_order_for(size, tab, ann)
+  })
+}
+
+test "Order on Finishes opens a form with the first size" with scenarios, test_tabs {
+  play(() => {
+    _ = weekday_studio()
+    tab = joined("ann").open_tab("/orders/new")
+    for control in ["30 × 40 cm", "Verdaccio", "Finishes", "Order Silverpoint"] {
+      tab.click(control)
+    }
+
+    expect tab.texts(css("form h2")) == ["Silverpoint, 18 × 24 cm"]
   })
 }
 

@@ -31,6 +31,10 @@ fn lists(tab: BrowserTab) -> List<Text> { tab.texts(css(".batch h3, .batch a")) 
 
 fn notice(tab: BrowserTab) -> Text { tab.texts(css("#notices")).join(" ") }
 
+fn is_stopped_with(tab: BrowserTab, news: Str) -> Bool {
+  tab.is_visible("{news} Nothing was recorded. Check what you put on, and try again.")
+}
+
 // ## A panel that moves to another coat's list
 
 test "Record stops once if the panel has moved to another coat's list" with scenarios, test_tabs {
@@ -148,6 +152,60 @@ test "a panel that has moved is still stopped once after it comes free" with sce
   })
 }
 
+test "Record stops once the next day for a coat from elsewhere, but not for its own"
+    with scenarios, test_tabs {
+  is_own = each(false, true)
+  play(() => {
+    admin = weekday_studio()
+    _ = (add_panel(admin), order(joined("ann"), "White gesso"))
+    tab = admin.open_tab("/today")
+    if is_own { tab.click("Record Glue size on panel 1") } else { put_coat(admin, 1, "Glue size") }
+    wait(5s)
+    move_clock(day)
+    wait(5s)
+
+    if not is_own {
+      tab.click("Record Chalk ground on panel 1")
+      expect coat_names(admin, 1) == ["Glue size"]
+      expect is_stopped_with(
+        tab,
+        "Panel 1 has changed since you saw it, and now needs Chalk ground.",
+      )
+    }
+
+    tab.click("Record Chalk ground on panel 1")
+    expect coat_names(admin, 1) == ["Glue size", "Chalk ground"]
+  })
+}
+
+test "a free panel isn't stopped by an order for its only coat" with scenarios, test_tabs {
+  play(() => {
+    admin = weekday_studio()
+    _ = add_panel(admin)
+    tab = admin.open_tab("/today")
+    _ = order(joined("ann"), "White gesso")
+    wait(5s)
+    expect lists(tab) == ["Glue size", "Panel 1"]
+    tab.click("Record Glue size on panel 1")
+    expect coat_names(admin, 1) == ["Glue size"]
+  })
+}
+
+test "a free panel is stopped once by a coat from elsewhere" with scenarios, test_tabs {
+  play(() => {
+    admin = weekday_studio()
+    _ = add_panel(admin)
+    tab = admin.open_tab("/today")
+    put_coat(admin, 1, "Glue size", on: "2027-02-20")
+    wait(5s)
+    tab.click("Record Glue size on panel 1")
+    expect coat_names(admin, 1) == ["Glue size"]
+    expect is_stopped_with(tab, "Panel 1 has changed since you saw it.")
+    tab.click("Record Glue size on panel 1")
+    expect coat_names(admin, 1) == ["Glue size", "Glue size"]
+  })
+}
+
 test "Record all stops once on the list that panels join, and on the one that they leave"
     with scenarios, test_tabs {
   play(() => {
@@ -234,6 +292,34 @@ test "someone else's change stops Record all once, though a panel has been recor
     expect coat_counts(admin) == [1, 0, 0, 0] and notice(tab).contains("has changed since you")
     tab.click("Record Glue size on all 3")
     expect coat_counts(admin) == [1, 1, 1, 1]
+  })
+}
+
+test "a press in the assistant's other tab stops Record all once" with scenarios, test_tabs {
+  play(() => {
+    (admin, _) = bare_studio(3)
+    (first, second) = (admin.open_tab("/today"), admin.open_tab("/today"))
+    second.click("Record Glue size on panel 1")
+    wait(5s)
+    first.click("Record Glue size on all 2")
+    expect coat_counts(admin) == [1, 0, 0]
+    expect is_stopped_with(first, "The list for Glue size has changed since you saw it.")
+    first.click("Record Glue size on all 2")
+    expect coat_counts(admin) == [1, 1, 1]
+  })
+}
+
+test "Undo is refused once the panel's order has been canceled" with scenarios, test_tabs {
+  play(() => {
+    (admin, ann) = (weekday_studio(), joined("ann"))
+    _ = add_panel(admin)
+    id = order(ann, "White gesso")
+    tab = admin.open_tab("/today")
+    tab.click("Record Glue size on panel 1")
+    ann.send(Server.orders.cancel(id))
+    tab.click("Undo")
+    expect tab.is_visible("Panel 1 has changed since you saw it. Check it, and try again.")
+    expect coat_names(admin, 1) == ["Glue size"]
   })
 }
 
