@@ -175,7 +175,9 @@ before a change is saved.
 | src/access and privacy.stet | Who may see an order, and the proof that others learn nothing of it |
 | The rest of src/ | What the page calls, with each file's tests beside it |
 | site/src/ | The screens, starting from app.stet |
-| site/src/today_watch and today_presses.stet | When a press on Today is stopped |
+| site/src/today_changes.stet | What has changed on Today, and whether that was the assistant's own work |
+| site/src/today_watch.stet | Which of those changes stop a press |
+| site/src/today_presses.stet | What a press on Today does, from the stop to the save and its Undo |
 | share/ | What both the server and the page use |
 
 The page uses Stet's data tables, sortable list, tree view, dialogs, toasts, tabs and icons. It

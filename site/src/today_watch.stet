@@ -1,185 +1,139 @@
-// What has changed on Today since it was opened, apart from the assistant's own work there.
+// When a press on Today is stopped. There are two reasons, and each stops just one press.
+// - One of its panels has changed: `changes_the_offer` says what counts.
+// - It's Record all, and its list has changed: `note_for_lists` says what counts.
 //
 // `calls.deciding_on` can't do this. It starts over when a panel's row moves to another list, and
 // it takes a press on any other button for someone else's change.
 import locale
 import ../../src/bench { Bench }
+import ../../src/kinds { Kind }
 import ../../src/panels { SeenPanel }
 import ../../src/recipes { KindId }
-import ../../src/stock { Coat, PanelNumber }
+import ../../src/stock { PanelNumber }
+import ./today_changes { Change, Sighting, Tracker }
 
-// An ordered panel is on one coat's list, and a free one has a button for each that it can take.
-type Place = due(KindId) | free(List<KindId>) | drying
+pub data Press { panels: List<SeenPanel>, kind: Kind, is_record_all: Bool }
 
-data Sighting { panel: SeenPanel, place: Place }
+pub fn Press.numbers(self) -> List<PanelNumber> { @panels.map(it => it.number) }
 
-fn Sighting.list(self) -> KindId? {
-  if @place is :due(kind_id) { copy kind_id } else { none }
+// What Today has offered for a panel since the assistant's own last press on it. `latest` is from
+// when it last had a button, and they may have brushed on any of `coats`.
+data Offer { latest: Sighting, coats: Set<KindId> }
+
+fn Offer.new(listed: Sighting) -> Offer {
+  Offer { latest: listed, coats: Set.of(listed.buttons()) }
 }
-
-fn Sighting.buttons(self) -> List<KindId> {
-  match @place {
-    :due(kind_id) => [copy kind_id]
-    :free(kind_ids) => copy kind_ids
-    :drying => []
-  }
-}
-
-fn sightings(work: Bench) -> Map<PanelNumber, Sighting> {
-  due = work.batches.flat_map(batch => batch.jobs.map(job => Sighting {
-    panel: job.panel,
-    place: :due(batch.kind.id),
-  }))
-
-  free = work.spares.map(it => Sighting {
-    panel: it.panel.seen,
-    place: :free(it.branches.map(branch => copy branch.kind.id)),
-  })
-
-  drying = work.drying.map(it => Sighting { panel: it.seen, place: :drying })
-  Map.of(due + free + drying, it => (it.panel.number, copy it))
-}
-
-// ## One panel
-
-data WatchedPanel {
-  sighting: Sighting? = none,
-  last_listed: Sighting? = none,  // when it last had a button, unless they've pressed one since
-  offered: Set<KindId> = Set(),   // each coat that they may therefore have brushed on
-  has_changed: Bool = false,
-  changed_lists: Set<KindId> = Set(),  // those that it has joined or left, or has changed on
-  is_saving: Bool = false,
-  own_coats: List<Coat>? = none,  // as their last press left them, until it's seen dry
-}
-
-// A short list has no Record all, so a panel that dries onto one overnight changes no button's
-// work.
-fn WatchedPanel.see(edit self, now: Sighting?, joins_short_list: Bool) {
-  // Whose work a change is can't be told until the press has been answered.
-  if @is_saving or now == @sighting { return }
-
-  is_own = @own_coats is some(coats) and (now is none or now?.panel.coats == coats)
-  if is_own {
-    @last_listed = none
-    @offered.clear()
-  } else if not (joins_short_list and @has_only_dried(now)) {
-    for kind_id in [@sighting?.list(), now?.list()].filter_map(it => copy it) {
-      @changed_lists.add(kind_id)
-    }
-  }
-
-  if not is_own or now?.place != :drying { @own_coats = none }
-  if now is some(listed) and listed.place is not :drying { @see_listed(listed) }
-  @sighting = now
-}
-
-fn WatchedPanel.has_only_dried(self, now: Sighting?) -> Bool {
-  @sighting is some(was) and was.place is :drying and now?.panel == was.panel
-}
-
-fn WatchedPanel.see_listed(edit self, now: Sighting) {
-  if @last_listed is some(was) {
-    is_still_ordered = was.place is :due(_) and now.place is :due(_)
-    if was.panel.coats != now.panel.coats or (is_still_ordered and was != now) {
-      @has_changed = true
-    }
-  }
-
-  // A free panel's buttons name their coats, but Record doesn't.
-  if now.list() is some(kind_id) and @offered.any(it => it != kind_id) { @has_changed = true }
-  @last_listed = now
-  for kind_id in now.buttons() { @offered.add(kind_id) }
-}
-
-// Returns whether a press has to be stopped, and if so takes the assistant to have been told.
-fn WatchedPanel.tell(edit self) -> Bool {
-  now = copy @sighting else return false
-  if not @has_changed or now.place is :drying { return false }
-
-  @has_changed = false
-  @offered = Set.of(now.buttons())
-  @forget_change_to_its_list()
-  true
-}
-
-fn WatchedPanel.forget_change_to_its_list(edit self) {
-  if @sighting?.list() is some(kind_id) { _ = @changed_lists.swap_remove(kind_id) }
-}
-
-// ## All of them
 
 pub type Watch {
-  shown: Map<PanelNumber, Sighting> = Map(),
-  coat_names: Map<KindId, Text> = Map(),
-  long_lists: Set<KindId> = Set(),  // those that have a Record all button
-  panels: Map<PanelNumber, WatchedPanel> = Map(),
+  tracker: Tracker = Tracker(),
+  batches: Map<KindId, ShownBatch> = Map(),
+  offers: Map<PanelNumber, Offer> = Map(),
+
+  // What the assistant hasn't been told. A coat's list has the panels that have changed it.
+  changed_panels: Set<PanelNumber> = Set(),
+  changed_lists: Map<KindId, Set<PanelNumber>> = Map(),
 }
 
+data ShownBatch { coat_name: Text, has_record_all: Bool }
+
 pub fn Watch.new() -> Watch { Watch {} }
+
+// ## What counts as a change
 
 // Nothing on a screen that has just been opened is a change.
 pub fn Watch.starting_from(work: Bench) -> Watch {
   var watch = Watch()
   watch.see(work)
-  for _, edit panel in watch.panels { panel.changed_lists.clear() }
+  watch.changed_lists.clear()
   watch
 }
 
 pub fn Watch.see(edit self, work: Bench) {
-  @shown = sightings(work)
-  for number, _ in @shown { _ = @panels.get_or_insert(number, WatchedPanel {}) }
-  for number, edit panel in @panels {
-    now = copy @shown.get(number)
-    panel.see(now, joins_short_list: now?.list() is some(kind_id) and not @long_lists.has(kind_id))
+  for change in @tracker.see(work) {
+    @note_for_panel(change)
+    if not @has_dried_onto_short_list(change) { @note_for_lists(change) }
   }
 
-  @coat_names = Map.of(work.batches, it => (copy it.kind.id, Text(it.kind.name)))
-  @long_lists = Set.of(work.batches.filter(it => it.jobs.size > 1).map(it => copy it.kind.id))
+  @batches = Map.of(
+    work.batches,
+    it => (
+      copy it.kind.id,
+      ShownBatch { coat_name: it.kind.name, has_record_all: it.jobs.size > 1 },
+    ),
+  )
 }
 
-// The assistant knows that these panels are on their lists, so that needn't stop Record all.
-pub fn Watch.take_as_noticed(edit self, numbers: [PanelNumber]) {
-  for number in numbers {
-    if edit @panels.get(number) is some(panel) { panel.forget_change_to_its_list() }
+fn Watch.note_for_panel(edit self, change: Change) {
+  if change.is_own { _ = @offers.swap_remove(change.number) }
+  now = change.now else return
+  if now.place is :drying { return }
+
+  edit offer = @offers.get_or_insert(change.number, Offer(now))
+  if changes_the_offer(now, offer) { @changed_panels.add(change.number) }
+  offer.latest = now
+  for kind_id in now.buttons() { offer.coats.add(kind_id) }
+}
+
+fn changes_the_offer(now: Sighting, offer: Offer) -> Bool {
+  was = offer.latest
+  if now.panel.coats != was.panel.coats { return true }
+
+  // A free panel's buttons name their coats, but Record doesn't.
+  due = now.due_coat() else return false
+  has_new_order = was.place is :due(_) and now.panel.order_id != was.panel.order_id
+  has_new_order or offer.coats.any(it => it != due)
+}
+
+// Anything but the assistant's own work changes the list that a panel was on, and the one it's on.
+fn Watch.note_for_lists(edit self, change: Change) {
+  if change.is_own { return }
+  for kind_id in [change.was?.due_coat(), change.now?.due_coat()].filter_map(it => copy it) {
+    @changed_lists.get_or_insert(kind_id, Set()).add(change.number)
   }
 }
 
-pub fn Watch.is_saving(self, number: PanelNumber) -> Bool { @panels.get(number)?.is_saving == true }
-
-pub fn Watch.start_saving(edit self, numbers: [PanelNumber]) {
-  for number in numbers {
-    @panels.get_or_insert(number, WatchedPanel {}).is_saving = true
-  }
+// The list had no Record all, so a panel that has dried onto it overnight changes no button's work.
+fn Watch.has_dried_onto_short_list(self, change: Change) -> Bool {
+  (some(was), some(now)) = (change.was, change.now) else return false
+  kind_id = now.due_coat() else return false
+  was.place is :drying and now.panel == was.panel and @batches.get(kind_id)?.has_record_all != true
 }
 
-// `coats` is what the assistant's press left on the panel, or none if it wasn't saved.
-pub fn Watch.end_saving(edit self, number: PanelNumber, coats: List<Coat>?) {
-  edit panel = @panels.get_or_insert(number, WatchedPanel {})
-  panel.is_saving = false
-  if coats is not none {
-    panel.own_coats = if panel.sighting?.panel.coats == coats { none } else { coats }
+// ## Stopping a press
+
+// `changed_list` is the coat whose Record all was pressed, if its list has changed.
+pub data Stop { changed_panels: List<PanelNumber>, changed_list: KindId?, news: Text }
+
+// Returns none if the press may go ahead.
+pub fn Watch.stop_for(self, press: Press) -> Stop? {
+  pressed = Set.of(press.numbers())
+  changed_panels = @tracker.numbers().filter(number => {
+    if not @changed_panels.has(number) { return false }
+    now = @tracker.sighting(number) else return false
+    is_on_the_list = press.is_record_all and now.due_coat() == press.kind.id
+    now.place is not :drying and (pressed.has(number) or is_on_the_list)
+  })
+
+  has_list_changed = press.is_record_all and @changed_lists.get(press.kind.id)?.is_empty() == false
+  news = if not changed_panels.is_empty() {
+    @news_of(changed_panels)
+  } else if has_list_changed {
+    "The list for {press.kind.name} has changed since you saw it."
+  } else {
+    return none
   }
 
-  panel.see(copy @shown.get(number), joins_short_list: false)
+  Stop { changed_panels, changed_list: if has_list_changed { press.kind.id } else { none }, news }
 }
 
-// Says what has happened to these panels, and to those on `list`, if that should stop a press.
-// Each change is only told once.
-pub fn Watch.tell_of_panels(edit self, numbers: [PanelNumber], list: KindId?) -> Text? {
-  pressed = Set.of(numbers)
+// Has a sentence for each coat that these panels now need, and one for any that are free.
+fn Watch.news_of(self, numbers: [PanelNumber]) -> Text {
   var by_coat = Map<KindId?, List<PanelNumber>>()
-  for number, edit panel in @panels {
-    its_list = panel.sighting?.list()
-    if (pressed.has(number) or (list is not none and its_list == list)) and panel.tell() {
-      by_coat.get_or_insert(its_list, []).push(number)
-    }
-  }
-
-  if by_coat.is_empty() { return none }
-  by_coat.map((kind_id, changed) => @news_of(changed.sorted(), kind_id)).join(" ")
+  for number in numbers { by_coat.get_or_insert(@due_coat_of(number), []).push(number) }
+  by_coat.map((due_coat, changed) => @sentence_on(changed.sorted(), due_coat)).join(" ")
 }
 
-fn Watch.news_of(self, numbers: [PanelNumber], list: KindId?) -> Text {
+fn Watch.sentence_on(self, numbers: [PanelNumber], due_coat: KindId?) -> Text {
   listed = locale.list(numbers.map(it => "{it}"))
   (news, verb) = if numbers.size == 1 {
     ("Panel {listed} has changed since you saw it", "needs")
@@ -187,16 +141,52 @@ fn Watch.news_of(self, numbers: [PanelNumber], list: KindId?) -> Text {
     ("Panels {listed} have changed since you saw them", "need")
   }
 
-  kind_id = list else return "{news}."
-  "{news}, and now {verb} {@coat_names.get(kind_id) else panic("each list is on the screen")}."
+  kind_id = due_coat else return "{news}."
+  batch = @batches.get(kind_id) else panic("each list is on the screen")
+  "{news}, and now {verb} {batch.coat_name}."
 }
 
-// Returns whether this coat's list has changed, which is also only told once.
-pub fn Watch.tell_of_list(edit self, kind_id: KindId) -> Bool {
-  var has_changed = false
-  for _, edit panel in @panels {
-    if panel.changed_lists.swap_remove(kind_id) { has_changed = true }
+fn Watch.due_coat_of(self, number: PanelNumber) -> KindId? { @tracker.sighting(number)?.due_coat() }
+
+// These changes stop no further press.
+pub fn Watch.take_as_told(edit self, stop: Stop) {
+  if stop.changed_list is some(kind_id) { _ = @changed_lists.swap_remove(kind_id) }
+  for number in stop.changed_panels {
+    _ = @changed_panels.swap_remove(number)
+    @offers[number] = Offer(@tracker.sighting(number) else panic("it has a button"))
   }
 
-  has_changed
+  @take_as_noticed(stop.changed_panels)
+}
+
+// The assistant knows that these panels are on their lists, so that needn't stop Record all.
+pub fn Watch.take_as_noticed(edit self, numbers: [PanelNumber]) {
+  for number in numbers {
+    kind_id = @due_coat_of(number) else continue
+    if edit @changed_lists.get(kind_id) is some(changed) { _ = changed.swap_remove(number) }
+  }
+}
+
+// ## The assistant's own work
+
+pub fn Watch.is_saving(self, number: PanelNumber) -> Bool { @tracker.is_saving(number) }
+
+pub fn Watch.start_saving(edit self, numbers: [PanelNumber]) {
+  for number in numbers { @tracker.start_saving(number) }
+}
+
+// `saved` has the panels as the save left them, and is empty if it was refused.
+pub fn Watch.end_saving(edit self, numbers: [PanelNumber], saved: [SeenPanel]) {
+  for panel in saved { @tracker.expect_own(panel.number, copy panel.coats) }
+  for number in numbers {
+    change = @tracker.end_saving(number) else continue
+    @note_for_panel(change)
+    @note_for_lists(change)
+  }
+}
+
+// The screen may show the new panels before this, or after.
+pub fn Watch.added_bare(edit self, numbers: [PanelNumber]) {
+  @take_as_noticed(numbers)
+  for number in numbers { @tracker.expect_own(number, []) }
 }
