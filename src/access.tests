@@ -2,14 +2,17 @@ import calls { Edit, Seen }
 import server/access_test { Customer }
 import server/scenarios { TestClient, anonymous }
 import server/two_worlds
-import ./account { joined, signed_in }
-import ./coats { add_panel, kind_named, seen_panel, small }
-import ./finishes { finish_named, open_studio }
+import ./coats
+import ./helpers/samples { small }
+import ./helpers/studio {
+  add_coated, add_panel, change_to, finish_named, kind_named, open_studio, order, seen_panel,
+}
+import ./helpers/users { invited, joined, signed_in }
 import ./kinds { KindDetails }
 import ./main { play }
-import ./orders { change_to, order }
-import ./panels { SeenPanel, add_coated }
-import ./people { invited }
+import ./orders
+import ./panels { SeenPanel }
+import ./people
 
 // This fails if a user can see or change what's another's, or use what's only for staff. It finds
 // each export by itself. If the app is meant to share something, list that here.

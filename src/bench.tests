@@ -1,13 +1,14 @@
 import test_tabs { css }
 import server/scenarios { TestClient, day, move_clock, wait }
-import ./account { joined }
-import ./coats { add_panel, coat_names, date, promise, put_coat }
-import ./finishes { open_studio }
-import ./main { play }
-import ./open_days { close, weekday_studio }
-import ./panels { add_coated }
-import ./orders { order, stock_panel }
 import ../share/panel_size { PanelSize }
+import ./helpers/samples { date }
+import ./helpers/studio {
+  add_coated, add_panel, close, coat_names, open_studio, order, promise, put_coat, stock_panel,
+  studio_with_dates, weekday_studio,
+}
+import ./helpers/users { joined }
+import ./main { play }
+import ./orders
 
 // Panels 1 and 2 are due chalk, 3 is due a tint, 4 is ready, and 5 and 6 are wet. Panel 7 is free
 // and glued, 8 is free and finished, and one order is waiting.
@@ -162,17 +163,6 @@ test "a closed day says when the studio opens, and refuses no work" with scenari
     tab.reload()
     expect tab.is_visible("The studio is closed today, and next opens tomorrow.")
   })
-}
-
-// Panels 1 to 4 are bare, and go to these orders in turn.
-pub fn studio_with_dates() -> TestClient {
-  (admin, ann) = (weekday_studio(), joined("ann"))
-  for _ in 0..4 { _ = add_panel(admin) }
-  _ = order(ann, "Silverpoint")
-  _ = order(ann, "Silverpoint", needed_by: "2027-03-14")
-  _ = order(ann, "Verdaccio", needed_by: "2027-03-11")
-  _ = order(ann, "White gesso", needed_by: "2027-03-06")
-  admin
 }
 
 test "late jobs come first, and then those with the earliest last day" with scenarios, test_tabs {

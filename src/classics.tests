@@ -1,6 +1,6 @@
 import test_tabs { css }
 import server/scenarios
-import ./account { joined, signed_in }
+import ./helpers/users { joined, signed_in }
 import ./main { play }
 
 test "a new studio starts from the classic recipes, but only once" with scenarios, test_tabs {

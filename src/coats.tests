@@ -1,47 +1,15 @@
 import calls { Seen }
 import test_tabs
-import time
-import server/scenarios { TestClient, day, move_clock }
-import ../share/panel_size { PanelSize }
-import ./account { joined }
-import ./finishes { open_studio }
+import server/scenarios { day, move_clock }
+import ./helpers/studio {
+  add_panel, coat_names, is_free, kind_named, open_studio, order, promise, put_coat, put_wrong_coat,
+  seen_panel, stock_panel, take_back_coat,
+}
+import ./helpers/users { joined }
+import ./kinds
 import ./main { play }
-import ./orders { order, stock_panel }
-import ./inventory
-
-pub const small = PanelSize(18, 24)
-
-pub fn date(text: Str) -> Date { time.Date.parse(text) else panic("not a date") }
-
-pub fn kind_named(staff: TestClient, name: Str) -> KindId {
-  all_kinds = staff.send(Server.kinds.list())
-  copy (all_kinds.first_where(kind => kind.name == name) else panic("not listed")).id
-}
-
-pub fn seen_panel(staff: TestClient, number: Int) -> Seen<SeenPanel> {
-  Seen.of(staff.send(Server.inventory.one(number)).summary.seen)
-}
-
-// Each scene starts on March 1.
-pub fn add_panel(staff: TestClient, size: PanelSize = small) -> Int {
-  staff.send(Server.panels.add(size, 1, date("2027-02-01")))[0]
-}
-
-pub fn put_coat(staff: TestClient, number: Int, name: Str, on: Str? = none) {
-  kind_id = kind_named(staff, name)
-  staff.send(Server.coats.record(seen_panel(staff, number), kind_id, on.map(date)))
-}
-
-pub fn take_back_coat(staff: TestClient, number: Int) {
-  _ = staff.send(Server.coats.take_back(Seen<List<SeenPanel>>.of([
-    copy seen_panel(staff, number).value,
-  ])))
-}
-
-pub fn coat_names(staff: TestClient, number: Int) -> List<Text> {
-  stages = staff.send(Server.inventory.one(number)).stages
-  stages.filter(stage => stage.state is not :to_come).map(stage => Text(stage.kind.name))
-}
+import ./orders
+import ./panels
 
 test "a coat is refused until midnight in Florence on the day the last is dry" with scenarios {
   play(() => {
@@ -123,22 +91,6 @@ test "a late Undo doesn't take back a coat that has been corrected since" with s
 }
 
 // ## Taking back a coat that cost an order its panel
-
-// Records a coat that the panel's order doesn't call for, and confirms it.
-pub fn put_wrong_coat(staff: TestClient, number: Int, name: Str) {
-  staff.send(Server.coats.record(seen_panel(staff, number), kind_named(staff, name), none, true))
-}
-
-// What the student is told of their order.
-pub fn promise(student: TestClient, id: Str) -> Text {
-  summary = student.send(Server.orders.one(id)).summary
-  (some(number), some(ready_on)) = (summary.panel, summary.ready_on) else return "no panel"
-  "panel {number} for {ready_on}"
-}
-
-pub fn is_free(staff: TestClient, number: Int) -> Bool {
-  staff.send(Server.inventory.one(number)).summary.use is :free
-}
 
 const gesso: List<Str> = ["Glue size", "Chalk ground", "Chalk ground"]
 

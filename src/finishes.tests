@@ -1,21 +1,8 @@
 import calls { Edit, Seen }
 import test_tabs { css }
-import server/scenarios { TestClient }
-import ./account { signed_in }
-import ./classics
+import server/scenarios
+import ./helpers/studio { finish_named, open_studio }
 import ./main { play }
-
-// Returns the admin of a studio that has the classic recipes.
-pub fn open_studio() -> TestClient {
-  admin = signed_in("admin")
-  admin.send(Server.classics.load())
-  admin
-}
-
-pub fn finish_named(client: TestClient, name: Str) -> FinishChoice {
-  all_finishes = client.send(Server.finishes.list())
-  copy (all_finishes.first_where(it => it.choice.name == name) else panic("not listed")).choice
-}
 
 test "an assistant writes a finish, reorders its coats and removes it" with scenarios, test_tabs {
   play(() => {

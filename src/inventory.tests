@@ -1,10 +1,12 @@
 import test_tabs { css }
 import server/scenarios { TestClient }
-import ./account { joined }
-import ./coats { add_panel, coat_names, put_coat, seen_panel, take_back_coat }
-import ./finishes { open_studio }
+import ./helpers/studio {
+  add_panel, coat_names, open_studio, order, put_coat, seen_panel, stock_panel, take_back_coat,
+}
+import ./helpers/users { joined }
 import ./main { play }
-import ./orders { order, stock_panel }
+import ./orders
+import ./panels
 
 test "the table says what's on each panel, and whom it's for" with scenarios, test_tabs {
   play(() => {

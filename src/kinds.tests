@@ -1,8 +1,8 @@
 import calls { Edit }
 import test_tabs { css }
 import server/scenarios
-import ./account { signed_in }
-import ./finishes { open_studio }
+import ./helpers/studio { open_studio }
+import ./helpers/users { signed_in }
 import ./main { play }
 
 test "an assistant adds a coat, and then changes its drying days" with scenarios, test_tabs {

@@ -1,8 +1,5 @@
+import ./helpers/samples { march, small }
 import ./stock { Coat }
-
-const small = PanelSize(18, 24)
-
-fn march(day: Int) -> Date { Date.of(2027, 3, day) else panic("not in March") }
 
 // Glue dries for a day, chalk for two and a tint for three. A wash needs no wait.
 const tinted = Wanted {

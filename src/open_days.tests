@@ -1,37 +1,13 @@
 import tasks
 import test_tabs { BrowserTab, css }
 import server/scenarios { TestClient, day, move_clock, power_loss, start, wait }
-import ./account { joined }
-import ./coats { add_panel, date }
-import ./finishes { open_studio }
+import ./helpers/samples { date, finished_gesso, march }
+import ./helpers/studio {
+  add_coated, add_panel, close, gist, open_on, open_studio, order, reopen, weekday_studio,
+}
+import ./helpers/users { invited, joined }
 import ./main { play }
-import ./orders { finished_gesso, gist, order }
-import ./panels { add_coated }
-import ./people { invited }
-import ./schedule { march }
-
-// This and `close` return the orders that they've made late.
-pub fn open_on(staff: TestClient, weekdays: Weekdays) -> List<OrderId> {
-  seen = Seen.of(staff.send(Server.open_days.list()).weekdays)
-  staff.send(Server.open_days.set_weekdays(seen, weekdays)).map(it => copy it.id)
-}
-
-// Has the classic catalog, and is open from Monday to Friday.
-pub fn weekday_studio() -> TestClient {
-  admin = open_studio()
-  _ = open_on(admin, [1, 2, 3, 4, 5])
-  admin
-}
-
-pub fn close(staff: TestClient, first: Str, last: Str, name: Name = "Holiday") -> List<OrderId> {
-  staff.send(Server.open_days.add_closure(name, date(first), date(last))).map(it => copy it.id)
-}
-
-pub fn reopen(staff: TestClient, name: Str) {
-  listed = staff.send(Server.open_days.list()).closures
-  closure = listed.first_where(it => it.name == name) else panic("not listed")
-  staff.send(Server.open_days.remove_closure(closure.id))
-}
+import ./orders
 
 fn closure_names(client: TestClient) -> List<Text> {
   client.send(Server.open_days.list()).closures.map(it => copy it.name)

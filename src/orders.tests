@@ -1,45 +1,22 @@
-import calls { Edit }
+import calls
 import test_tabs { BrowserTab, css }
 import server/scenarios { TestClient, day, move_clock, wait }
-import ./account { joined }
-import ./coats {
-  add_panel, coat_names, date, kind_named, put_coat, put_wrong_coat, seen_panel, small,
-  take_back_coat,
-}
-import ./finishes { FinishDetails, finish_named, open_studio }
-import ./main { play }
-import ./open_days { weekday_studio }
-import ./sizes
-import ./panels { add_coated }
 import ./bench
+import ./coats
+import ./finishes
+import ./helpers/samples { date, finished_gesso, small, twice_glued }
+import ./helpers/studio {
+  add_coated, add_panel, change_to, coat_names, edit_finish, finish_named, gist, kind_named,
+  open_studio, order, panel_of, put_coat, put_wrong_coat, seen_finish, seen_panel, stock_panel,
+  take_back_coat, weekday_studio,
+}
+import ./helpers/users { joined }
 import ./inventory
+import ./main { play }
+import ./panels
 import ./plan
 import ./quotes
-
-pub fn order(
-  student: TestClient,
-  finish: Str,
-  size: PanelSize = small,
-  needed_by: Str? = none,
-  note: Note = "",
-) -> OrderId {
-  choice = Seen.of(finish_named(student, finish))
-  student.send(Server.orders.place(size, choice, needed_by.map(date), note))
-}
-
-pub fn panel_of(student: TestClient, id: OrderId) -> Int? {
-  student.send(Server.orders.one(id)).summary.panel
-}
-
-// Adds a small panel whose coats have all dried.
-pub fn stock_panel(staff: TestClient, coats: [Str]) -> Int {
-  number = add_panel(staff)
-  for i, name in coats {
-    put_coat(staff, number, name, on: "2027-02-{(1 + 4 * i).zero_pad(2)}")
-  }
-
-  number
-}
+import ./sizes
 
 test "each order gets the soonest panel that's still free, and then they wait" with scenarios {
   play(() => {
@@ -209,41 +186,6 @@ test "a student can't pile up open orders, though an assistant can order for a c
 }
 
 // ## Changing an order's finish
-
-pub fn seen_finish(client: TestClient, id: OrderId) -> Seen<OrderedFinish> {
-  Seen.of(client.send(Server.orders.one(id)).finish)
-}
-
-pub fn change_to(client: TestClient, id: OrderId, finish: Str) {
-  choice = Seen.of(finish_named(client, finish))
-  client.send(Server.orders.change_finish(seen_finish(client, id), choice))
-}
-
-// The order's finish and standing, with any panel and ready date.
-pub fn gist(client: TestClient, id: OrderId) -> Text {
-  summary = client.send(Server.orders.one(id)).summary
-  var parts: List<Text> = [copy summary.finish_name, Text(summary.standing.name)]
-  if (summary.panel, summary.ready_on) is (some(number), some(ready_on)) {
-    parts.push("panel {number} for {ready_on}")
-  }
-
-  if summary.is_late { parts.push("late") }
-  parts.join(", ")
-}
-
-pub fn edit_finish(staff: TestClient, name: Str, make_edit: fn(edit FinishDetails)) {
-  id = finish_named(staff, name).id
-  was = staff.send(Server.finishes.details(id))
-  var now = copy was
-  make_edit(edit now)
-  _ = staff.send(Server.finishes.update(id, Edit.of(was, now)))
-}
-
-pub const finished_gesso: List<(Str, Str)> = [
-  ("Glue size", "2027-02-22"), ("Chalk ground", "2027-02-23"), ("Chalk ground", "2027-02-25"),
-]
-
-const twice_glued: List<(Str, Str)> = [("Glue size", "2027-02-22"), ("Glue size", "2027-02-23")]
 
 test "a new finish brings its own dates, and it's still the same order" with scenarios {
   play(() => {

@@ -1,14 +1,14 @@
 import test_tabs { BrowserTab, css }
-import server/scenarios { TestClient, move_clock }
-import ./account { joined }
+import server/scenarios { move_clock }
 import ./bench
-import ./coats { coat_names, date, is_free, kind_named, promise, put_coat, small, take_back_coat }
-import ./open_days { weekday_studio }
-import ./finishes { finish_named, open_studio }
+import ./helpers/samples { date }
+import ./helpers/studio {
+  add_coated, coat_names, finish_named, is_free, open_studio, order, promise, put_coat,
+  take_back_coat, weekday_studio,
+}
+import ./helpers/users { invited, joined }
 import ./inventory
 import ./main { play }
-import ./orders { order }
-import ./people { invited }
 import ./quotes
 
 test "new panels are numbered in turn, and can't come from the future" with scenarios, test_tabs {
@@ -33,22 +33,6 @@ test "new panels are numbered in turn, and can't come from the future" with scen
 }
 
 // ## Panels that already have coats
-
-// Each coat is a name and a day.
-pub fn add_coated(
-  staff: TestClient,
-  history: [(Str, Str)],
-  count: BatchSize = 1,
-  size: PanelSize = small,
-  since: Date? = none,
-) -> List<PanelNumber> {
-  prior = history.map(((name, day)) => PriorCoat {
-    kind_id: kind_named(staff, name),
-    applied_on: date(day),
-  })
-
-  staff.send(Server.panels.add(size, count, since, prior))
-}
 
 test "a waiting order doesn't take a new panel whose coats don't suit it" with scenarios {
   play(() => {

@@ -1,13 +1,12 @@
 import test_tabs { BrowserTab, css }
 import server/scenarios
-import ./account { joined }
-import ./bench { studio_with_dates }
-import ./coats { add_panel, kind_named }
 import ./finishes { FinishDetails }
+import ./helpers/studio {
+  add_panel, close, kind_named, order, stock_panel, studio_with_dates, weekday_studio,
+}
+import ./helpers/users { joined }
 import ./kinds { KindDetails }
 import ./main { play }
-import ./open_days { close, weekday_studio }
-import ./orders { order, stock_panel }
 
 // What each day shows, with a bar between its lines.
 fn days_on(tab: BrowserTab) -> List<Text> {

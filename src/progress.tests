@@ -1,10 +1,9 @@
 import test_tabs { BrowserTab, css }
 import server/scenarios { day, move_clock }
-import ./account { joined }
-import ./coats { coat_names, put_coat }
-import ./finishes { open_studio }
+import ./helpers/studio { coat_names, open_studio, order, put_coat, stock_panel }
+import ./helpers/users { joined }
 import ./main { play }
-import ./orders { order, stock_panel }
+import ./orders
 
 test "an order shows the day of each coat, which slips if the studio does"
     with scenarios, test_tabs {

@@ -1,13 +1,14 @@
 import calls
 import test_tabs { css }
 import server/scenarios
-import ./account { joined }
-import ./coats { add_panel }
-import ./finishes { open_studio }
+import ./finishes
+import ./helpers/samples { finished_gesso }
+import ./helpers/studio {
+  add_coated, add_panel, close, finish_named, open_studio, order, stock_panel, weekday_studio,
+}
+import ./helpers/users { joined }
 import ./main { play }
-import ./open_days { close, weekday_studio }
-import ./orders { finished_gesso, order, stock_panel }
-import ./panels { add_coated }
+import ./orders
 import ./sizes
 
 test "a student sees how soon each finish can be ready, and gets just that"
@@ -63,7 +64,7 @@ test "a student is stopped once if the finish changes while they're ordering"
     with scenarios, test_tabs {
   play(() => {
     (admin, ann) = (open_studio(), joined("ann"))
-    id = finishes.finish_named(admin, "Verdaccio").id
+    id = finish_named(admin, "Verdaccio").id
     tab = ann.open_tab("/orders/new?finish={id}")
     was = admin.send(Server.finishes.details(id))
     shorter = finishes.FinishDetails { ..was, recipe: [copy was.recipe[0]] }

@@ -1,5 +1,6 @@
 import server/scenarios
-import ./finishes { FinishDetails, finish_named, open_studio }
+import ./finishes { FinishDetails }
+import ./helpers/studio { finish_named, open_studio }
 import ./kinds { KindDetails }
 import ./main { play }
 

@@ -2,21 +2,24 @@
 import calls { Edit, Seen }
 import random
 import server/scenarios { TestClient, day, move_clock }
-import ./account { joined, signed_in }
 import ./bench { Bench }
-import ./coats { date, kind_named, seen_panel }
-import ./finishes { FinishDetails, finish_named }
+import ./coats
+import ./finishes { FinishDetails }
+import ./helpers/samples { date }
+import ./helpers/studio {
+  add_coated, change_to, close, finish_named, kind_named, open_on, order, reopen, seen_panel,
+}
+import ./helpers/users { joined, signed_in }
+import ./inventory
 import ./kinds { KindDetails }
 import ./main { play }
-import ./open_days { close, open_on, reopen }
-import ./orders { change_to, order }
-import ./panels { SeenPanel, add_coated }
+import ./orders
+import ./panels { SeenPanel }
+import ./plan
 import ./quotes
 import ./recipes { Recipe }
 import ./schedule { Weekdays }
 import ./sizes
-import ./inventory
-import ./plan
 
 // ## The model
 

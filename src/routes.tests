@@ -4,14 +4,17 @@ import calls { Seen }
 import tasks
 import test_tabs { css }
 import server/scenarios { power_loss, start, wait }
-import ./account { joined }
-import ./coats {
-  add_panel, coat_names, kind_named, put_coat, put_wrong_coat, seen_panel, small, take_back_coat,
+import ./bench
+import ./coats
+import ./helpers/samples { small }
+import ./helpers/studio {
+  add_panel, change_to, coat_names, finish_named, gist, kind_named, open_studio, order, panel_of,
+  put_coat, put_wrong_coat, seen_finish, seen_panel, stock_panel, take_back_coat,
 }
-import ./finishes { finish_named, open_studio }
+import ./helpers/users { invited, joined }
+import ./kinds
 import ./main { play }
-import ./orders { change_to, gist, order, panel_of, seen_finish, stock_panel }
-import ./people { invited }
+import ./orders
 
 test "of three students who order at once, two get a panel each and one waits" with scenarios {
   play(() => {

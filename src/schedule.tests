@@ -1,20 +1,19 @@
 import server/scenarios { TestClient }
-import ./account { joined }
-import ./coats { add_panel, date, promise, put_coat, put_wrong_coat, take_back_coat }
-import ./main { play }
-import ./open_days { close, open_on, weekday_studio }
-import ./orders { order, stock_panel }
-import ./panels { add_coated }
-import ./quotes
+import ./helpers/samples { date, march }
+import ./helpers/studio {
+  add_coated, add_panel, close, open_on, order, promise, put_wrong_coat, stock_panel,
+  take_back_coat, weekday_studio,
+}
+import ./helpers/users { joined }
 import ./inventory
+import ./main { play }
+import ./quotes
 
 // In the catalog's order: White gesso, Verdaccio, Warm imprimatura, Silverpoint, Gilder's bole and
 // Oil primed.
 fn quoted(client: TestClient) -> List<Date> {
   client.send(Server.quotes.list()).quotes.map(it => it.ready_on)
 }
-
-pub fn march(day: Int) -> Date { Date.of(2027, 3, day) else panic("not in March") }
 
 test "quotes count only the open days for work, and every day for drying" with scenarios {
   play(() => {

@@ -2,12 +2,12 @@
 import test_tabs { BrowserTab, css }
 import server/scenarios { day, move_clock }
 import ../share/panel_size { PanelSize }
-import ./account { joined }
-import ./coats { add_panel, put_coat, seen_panel }
+import ./helpers/samples { finished_gesso }
+import ./helpers/studio { add_coated, add_panel, order, put_coat, seen_panel, weekday_studio }
+import ./helpers/users { joined }
 import ./main { play }
-import ./open_days { weekday_studio }
-import ./orders { finished_gesso, order }
-import ./panels { add_coated }
+import ./orders
+import ./panels
 
 // What's in this column of each row that the search finds.
 fn found(tab: BrowserTab, words: Str, column: Int) -> List<Text> {

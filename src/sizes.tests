@@ -1,10 +1,10 @@
 import test_tabs { BrowserTab, css }
 import server/scenarios { TestClient, wait }
-import ./account { joined, signed_in }
-import ./finishes { finish_named, open_studio }
+import ./helpers/samples { medium, small }
+import ./helpers/studio { finish_named, open_studio, weekday_studio }
+import ./helpers/users { joined, signed_in }
 import ./inventory
 import ./main { play }
-import ./open_days { weekday_studio }
 import ./orders
 
 test "sizes are listed smallest first, and each only once" with scenarios, test_tabs {
@@ -22,10 +22,6 @@ test "sizes are listed smallest first, and each only once" with scenarios, test_
     expect joined("ann").send(Server.sizes.list()) == [PanelSize(30, 40)]
   })
 }
-
-// The classic catalog offers these, and a form starts with the first selected.
-const small = PanelSize(18, 24)
-const medium = PanelSize(30, 40)
 
 // Adds a size that would come first or last, or removes one that's offered.
 fn change_the_sizes(admin: TestClient) {

@@ -1,14 +1,9 @@
 // These tests break each rule on purpose. The mutations never do, so nothing else would notice if a
 // rule were weakened or removed.
-import time { Date }
+import ./helpers/samples { march, small }
 import ./ledger { OrderStatus }
 import ./schedule
 import ./stock { Coat, PanelStatus }
-
-const small = PanelSize(18, 24)
-
-// Each change is made on March 10.
-fn march(day: Int) -> Date { Date.of(2027, 3, day) else panic("not in March") }
 
 fn coat(kind_id: Str, day: Int) -> Coat {
   Coat {
@@ -53,7 +48,7 @@ fn studio() -> State {
   db
 }
 
-// Returns the name of the rule that this edit breaks, or "" if it breaks none.
+// Returns the name of the rule that this edit breaks on March 10, or "" if it breaks none.
 fn broken_rule(by: Str = "ada", before: State = studio(), make_edit: fn(edit State)) -> Text {
   role = if by == "ada" { Role.assistant } else { Role.student }
   var after = copy before, tx = saved_state.fake_tx(by, march(10).start_of_day(), role.rank())

@@ -2,22 +2,21 @@
 import random
 import test_tabs { BrowserTab, css }
 import server/scenarios { TestClient, day, move_clock, wait }
-import ./account { joined, signed_in }
-import ./coats {
-  add_panel, coat_names, kind_named, promise, put_coat, put_wrong_coat, take_back_coat,
-}
+import ./bench
 import ./finishes { FinishDetails }
+import ./helpers/samples { chalked }
+import ./helpers/studio {
+  add_coated, add_panel, change_to, coat_names, kind_named, order, promise, put_coat,
+  put_wrong_coat, take_back_coat, weekday_studio,
+}
+import ./helpers/users { joined, signed_in }
+import ./inventory
 import ./kinds { KindDetails }
 import ./ledger { OrderId }
 import ./main { play }
-import ./open_days { weekday_studio }
-import ./orders { change_to, order }
-import ./panels { SeenPanel, add_coated }
-import ./bench
-import ./inventory
+import ./orders
+import ./panels { SeenPanel }
 import ./sizes
-
-const chalked: List<(Str, Str)> = [("Glue size", "2027-02-22"), ("Chalk ground", "2027-02-23")]
 
 // Panel 1 is due its second Chalk ground, for ann's White gesso.
 fn chalked_studio() -> (TestClient, TestClient, OrderId) {
