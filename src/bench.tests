@@ -3,7 +3,7 @@ import server/scenarios { TestClient, day, move_clock, wait }
 import ../share/panel_size { PanelSize }
 import ./helpers/samples { date }
 import ./helpers/studio {
-  add_coated, add_panel, close, coat_names, open_studio, order, promise, put_coat, stock_panel,
+  add_coated, add_panel, close, coat_names, gist, open_studio, order, put_coat, stock_panel,
   studio_with_dates, weekday_studio,
 }
 import ./helpers/users { joined }
@@ -139,8 +139,8 @@ test "a closed day says when the studio opens, and refuses no work" with scenari
       count: 2,
     )
     (white, toned) = (order(ann, "White gesso", needed_by: "2027-03-06"), order(ann, "Verdaccio"))
-    expect promise(ann, white) == "panel 1 for 2027-03-08"
-    expect promise(ann, toned) == "panel 2 for 2027-03-11"
+    expect gist(ann, white) == "White gesso, ready, panel 1 for 2027-03-08, late"
+    expect gist(ann, toned) == "Verdaccio, in_progress, panel 2 for 2027-03-11"
 
     student = ann.open_tab("/orders")
     expect student.texts(css(".outlook"))
@@ -155,7 +155,7 @@ test "a closed day says when the studio opens, and refuses no work" with scenari
     expect tab.texts(css(".alert, .batch h3, .batch a"))
       == ["The studio is closed today, and next opens on Mon, Mar 8.", "Verdaccio tint", "Panel 2"]
     tab.click("Record Verdaccio tint on panel 2")
-    expect promise(ann, toned) == "panel 2 for 2027-03-09"
+    expect gist(ann, toned) == "Verdaccio, in_progress, panel 2 for 2027-03-09"
     for control in ["Hand over panel 1", "Hand it over"] { tab.click(control) }
     expect ann.send(Server.orders.one(white)).summary.standing is :collected
 

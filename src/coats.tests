@@ -2,7 +2,7 @@ import calls { Seen }
 import test_tabs
 import server/scenarios { day, move_clock }
 import ./helpers/studio {
-  add_panel, coat_names, is_free, kind_named, open_studio, order, promise, put_coat, put_wrong_coat,
+  add_panel, coat_names, gist, is_free, kind_named, open_studio, order, put_coat, put_wrong_coat,
   seen_panel, stock_panel, take_back_coat,
 }
 import ./helpers/users { joined }
@@ -99,12 +99,12 @@ test "an order gets its panel back when the wrong coat is taken back" with scena
     (admin, ann) = (open_studio(), joined("ann"))
     _ = (stock_panel(admin, gesso), add_panel(admin))
     id = order(ann, "Verdaccio")
-    expect promise(ann, id) == "panel 1 for 2027-03-04"
+    expect gist(ann, id) == "Verdaccio, in_progress, panel 1 for 2027-03-04"
     put_wrong_coat(admin, 1, "Umber tint")
-    expect promise(ann, id) == "panel 2 for 2027-03-09"
+    expect gist(ann, id) == "Verdaccio, in_progress, panel 2 for 2027-03-09"
 
     take_back_coat(admin, 1)
-    expect promise(ann, id) == "panel 1 for 2027-03-04"
+    expect gist(ann, id) == "Verdaccio, in_progress, panel 1 for 2027-03-04"
     expect is_free(admin, 2)
   })
 }
@@ -117,11 +117,12 @@ test "the panel that it leaves goes to a waiting order, coats and all" with scen
     put_wrong_coat(admin, 1, "Umber tint")
     put_coat(admin, 2, "Glue size")
     bos = order(bo, "White gesso")
-    expect promise(bo, bos) == "no panel"
+    expect gist(bo, bos) == "White gesso, waiting"
 
     take_back_coat(admin, 1)
-    expect promise(ann, anns) == "panel 1 for 2027-03-04"
-    expect promise(bo, bos) == "panel 2 for 2027-03-06" and coat_names(admin, 2) == ["Glue size"]
+    expect gist(ann, anns) == "Verdaccio, in_progress, panel 1 for 2027-03-04"
+    expect gist(bo, bos) == "White gesso, in_progress, panel 2 for 2027-03-06"
+      and coat_names(admin, 2) == ["Glue size"]
   })
 }
 
@@ -130,10 +131,10 @@ test "it stays if its old panel would be no sooner" with scenarios {
     (admin, ann) = (open_studio(), joined("ann"))
     _ = (add_panel(admin), add_panel(admin))
     id = order(ann, "Silverpoint")
-    expect promise(ann, id) == "panel 1 for 2027-03-05"
+    expect gist(ann, id) == "Silverpoint, in_progress, panel 1 for 2027-03-05"
     put_wrong_coat(admin, 1, "Linen")
     take_back_coat(admin, 1)
-    expect promise(ann, id) == "panel 2 for 2027-03-05" and is_free(admin, 1)
+    expect gist(ann, id) == "Silverpoint, in_progress, panel 2 for 2027-03-05" and is_free(admin, 1)
   })
 }
 
@@ -143,12 +144,12 @@ test "it never takes its old panel from another order" with scenarios {
     _ = (stock_panel(admin, ["Glue size"]), add_panel(admin))
     anns = order(ann, "White gesso")
     put_wrong_coat(admin, 1, "Linen")
-    expect promise(ann, anns) == "panel 2 for 2027-03-06"
+    expect gist(ann, anns) == "White gesso, in_progress, panel 2 for 2027-03-06"
     bos = order(bo, "Gilder's bole")
 
     take_back_coat(admin, 1)
-    expect promise(ann, anns) == "panel 2 for 2027-03-06"
-    expect promise(bo, bos) == "panel 1 for 2027-03-09"
+    expect gist(ann, anns) == "White gesso, in_progress, panel 2 for 2027-03-06"
+    expect gist(bo, bos) == "Gilder's bole, in_progress, panel 1 for 2027-03-09"
   })
 }
 
@@ -163,8 +164,8 @@ test "it takes the best free panel, and an order that wasn't displaced doesn't" 
     _ = stock_panel(admin, gesso)
 
     take_back_coat(admin, 2)
-    expect promise(ann, anns) == "panel 4 for 2027-03-04"
-    expect promise(bo, bos) == "panel 1 for 2027-03-09"
+    expect gist(ann, anns) == "Verdaccio, in_progress, panel 4 for 2027-03-04"
+    expect gist(bo, bos) == "Verdaccio, in_progress, panel 1 for 2027-03-09"
   })
 }
 
@@ -176,7 +177,7 @@ test "a canceled order doesn't choose again" with scenarios {
     put_wrong_coat(admin, 1, "Umber tint")
     ann.send(Server.orders.cancel(id))
     take_back_coat(admin, 1)
-    expect promise(ann, id) == "no panel" and is_free(admin, 1) and is_free(admin, 2)
+    expect gist(ann, id) == "Verdaccio, canceled" and is_free(admin, 1) and is_free(admin, 2)
   })
 }
 
@@ -193,9 +194,9 @@ test "an older waiting order gets the better of the panels that a move frees" wi
 
     // Bo chooses first, but Ann then leaves panel 3, which is a day ahead of panel 2.
     take_back_coat(admin, 2)
-    expect promise(ann, anns) == "panel 4 for 2027-03-04"
-    expect promise(bo, bos) == "panel 3 for 2027-03-12"
-    expect promise(cy, cys) == "panel 2 for 2027-03-13"
+    expect gist(ann, anns) == "Verdaccio, in_progress, panel 4 for 2027-03-04"
+    expect gist(bo, bos) == "Oil primed, in_progress, panel 3 for 2027-03-12"
+    expect gist(cy, cys) == "Oil primed, in_progress, panel 2 for 2027-03-13"
   })
 }
 

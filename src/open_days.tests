@@ -143,7 +143,7 @@ test "a Ready order is late while the studio is closed until after it's needed" 
     expect gist(ann, id)
       == "White gesso, ready, panel 1 for 2027-03-22{if days_later < 5 { ", late" } else { "" }}"
     admin.send(Server.orders.hand_over(id, 1))
-    expect gist(ann, id) == "White gesso, collected"
+    expect gist(ann, id) == "White gesso, collected, panel 1"
   })
 }
 

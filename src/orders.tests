@@ -7,7 +7,7 @@ import ./finishes
 import ./helpers/samples { date, finished_gesso, small, twice_glued }
 import ./helpers/studio {
   add_coated, add_panel, change_to, coat_names, edit_finish, finish_named, gist, kind_named,
-  open_studio, order, panel_of, put_coat, put_wrong_coat, seen_finish, seen_panel, stock_panel,
+  open_studio, order, put_coat, put_wrong_coat, seen_finish, seen_panel, stock_panel,
   take_back_coat, weekday_studio,
 }
 import ./helpers/users { joined }
@@ -44,13 +44,14 @@ test "canceling passes the panel, coats and all, to the oldest order that it fit
     put_coat(admin, number, "Chalk ground")
 
     ann.send(Server.orders.cancel(anns))
-    expect waiting.map(id => panel_of(bo, id)) == [none, some(number), none]
+    passed_on = "Silverpoint, in_progress, panel 1 for 2027-03-04"
+    expect waiting.map(id => gist(bo, id))
+      == ["Gilder's bole, waiting", passed_on, "White gesso, waiting"]
     expect coat_names(admin, number) == ["Glue size", "Chalk ground"]
-    expect bo.send(Server.orders.one(waiting[1])).summary.ready_on == date("2027-03-04")
 
     expect ann.send(Server.orders.cancel(anns)) fails e
       and e.message == "That order has already been canceled."
-    expect panel_of(ann, anns) is none and panel_of(bo, waiting[1]) == number
+    expect gist(ann, anns) == "Verdaccio, canceled" and gist(bo, waiting[1]) == passed_on
   })
 }
 
@@ -59,10 +60,11 @@ test "a waiting order gets a new panel, or one whose wrong coat is taken back" w
     (admin, ann) = (open_studio(), joined("ann"))
     mistaken = stock_panel(admin, ["Red bole"])
     (first, second) = (order(ann, "Verdaccio"), order(ann, "Verdaccio"))
-    added = add_panel(admin)
-    expect panel_of(ann, first) == added and panel_of(ann, second) is none
+    _ = add_panel(admin)
+    expect gist(ann, first) == "Verdaccio, in_progress, panel 2 for 2027-03-09"
+    expect gist(ann, second) == "Verdaccio, waiting"
     take_back_coat(admin, mistaken)
-    expect panel_of(ann, second) == mistaken
+    expect gist(ann, second) == "Verdaccio, in_progress, panel 1 for 2027-03-09"
   })
 }
 
@@ -70,14 +72,14 @@ test "a coat that an order doesn't call for has to be confirmed, and moves the o
     with scenarios {
   play(() => {
     (admin, ann) = (open_studio(), joined("ann"))
-    (first, spare) = (stock_panel(admin, ["Glue size"]), add_panel(admin))
+    (first, _) = (stock_panel(admin, ["Glue size"]), add_panel(admin))
     id = order(ann, "Verdaccio")
     expect put_coat(admin, first, "Linen") fails e
       and e.message == "The order for panel 1 doesn't call for that coat."
 
     linen = kind_named(admin, "Linen")
     admin.send(Server.coats.record(seen_panel(admin, first), linen, none, releases_order: true))
-    expect panel_of(ann, id) == spare
+    expect gist(ann, id) == "Verdaccio, in_progress, panel 2 for 2027-03-09"
     expect coat_names(admin, first) == ["Glue size", "Linen"]
   })
 }
@@ -132,7 +134,7 @@ test "a panel is handed over once its last coat has dried, and then it's gone" w
     }
 
     expect put_coat(admin, number, "Linen") fails e and e.message == "Panel 1 has left the studio."
-    expect panel_of(ann, order(ann, "Silverpoint")) is none
+    expect gist(ann, order(ann, "Silverpoint")) == "Silverpoint, waiting"
   })
 }
 
@@ -156,7 +158,7 @@ test "the order of a discarded panel gets another, or waits for one" with scenar
       (stock_panel(admin, ["Glue size", "Chalk ground", "Bone ash"]), add_panel(admin))
     id = order(ann, "Silverpoint")
     admin.send(Server.panels.discard(seen_panel(admin, cracked)))
-    expect panel_of(ann, id) == spare
+    expect gist(ann, id) == "Silverpoint, in_progress, panel 2 for 2027-03-05"
     expect admin.send(Server.orders.hand_over(id, cracked)) fails e
       and e.message == "That order no longer has panel 1."
 

@@ -3,8 +3,8 @@ import server/scenarios { move_clock }
 import ./bench
 import ./helpers/samples { date }
 import ./helpers/studio {
-  add_coated, coat_names, finish_named, is_free, open_studio, order, promise, put_coat,
-  take_back_coat, weekday_studio,
+  add_coated, coat_names, finish_named, gist, is_free, open_studio, order, put_coat, take_back_coat,
+  weekday_studio,
 }
 import ./helpers/users { invited, joined }
 import ./inventory
@@ -45,7 +45,7 @@ test "a waiting order doesn't take a new panel whose coats don't suit it" with s
     ])
 
     expect is_free(admin, 1) and admin.send(Server.inventory.one(1)).added_on == date("2027-02-01")
-    expect promise(ann, id) == "no panel"
+    expect gist(ann, id) == "Silverpoint, waiting"
     expect ann.send(Server.quotes.list()).quotes.map(it => (copy it.finish_id, it.ready_on))
       == [(copy finish_named(ann, "Oil primed").id, date("2027-03-01"))]
   })
@@ -56,8 +56,8 @@ test "waiting orders are matched by the coats that a batch comes with" with scen
     (admin, ann, bo) = (open_studio(), joined("ann"), joined("bo"))
     (anns, bos) = (order(ann, "Verdaccio"), order(bo, "Silverpoint"))
     _ = add_coated(admin, [("Glue size", "2027-02-25"), ("Chalk ground", "2027-02-28")], count: 2)
-    expect promise(ann, anns) == "panel 1 for 2027-03-07"
-    expect promise(bo, bos) == "panel 2 for 2027-03-03"
+    expect gist(ann, anns) == "Verdaccio, in_progress, panel 1 for 2027-03-07"
+    expect gist(bo, bos) == "Silverpoint, in_progress, panel 2 for 2027-03-03"
     expect admin.send(Server.bench.today()).drying.map(it => (it.seen.number, it.wet_until))
       == [(1, some(date("2027-03-02"))), (2, some(date("2027-03-02")))]
   })

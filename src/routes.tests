@@ -8,8 +8,8 @@ import ./bench
 import ./coats
 import ./helpers/samples { small }
 import ./helpers/studio {
-  add_panel, change_to, coat_names, finish_named, gist, kind_named, open_studio, order, panel_of,
-  put_coat, put_wrong_coat, seen_finish, seen_panel, stock_panel, take_back_coat,
+  add_panel, change_to, coat_names, finish_named, gist, kind_named, open_studio, order, put_coat,
+  put_wrong_coat, seen_finish, seen_panel, stock_panel, take_back_coat,
 }
 import ./helpers/users { invited, joined }
 import ./kinds
@@ -151,7 +151,8 @@ test "orders, their places in line and wet coats outlast a power failure" with s
     third = order(ann, "Verdaccio")
     expect put_coat(admin, number, "Chalk ground") fails e and e.message.contains("isn't dry")
     ann.send(Server.orders.cancel(first))
-    expect panel_of(ann, second) == number and panel_of(ann, third) is none
+    expect gist(ann, second) == "Verdaccio, in_progress, panel 1 for 2027-03-09"
+    expect gist(ann, third) == "Verdaccio, waiting"
   })
 }
 
@@ -170,7 +171,7 @@ test "a panel that's ordered as its wrong coat is taken back goes to the displac
       _ = tasks.all(() => admin.post_call(taking_back), () => bo.post_call(placing))
     })
 
-    expect panel_of(ann, anns) == 1
+    expect gist(ann, anns) == "Verdaccio, in_progress, panel 1 for 2027-03-08"
     expect bo.send(Server.orders.list(true)).orders.map(it => it.panel) == [some(2)]
   })
 }
@@ -227,7 +228,7 @@ test "an order that's changed as it's handed over doesn't leave unfinished" with
       )
     })
 
-    expect gist(ann, id) is "White gesso, collected"
+    expect gist(ann, id) is "White gesso, collected, panel 1"
       | "Verdaccio, in_progress, panel 1 for 2027-03-04"
   })
 }

@@ -1,8 +1,8 @@
 import server/scenarios { TestClient }
 import ./helpers/samples { date, march }
 import ./helpers/studio {
-  add_coated, add_panel, close, open_on, order, promise, put_wrong_coat, stock_panel,
-  take_back_coat, weekday_studio,
+  add_coated, add_panel, close, gist, open_on, order, put_wrong_coat, stock_panel, take_back_coat,
+  weekday_studio,
 }
 import ./helpers/users { joined }
 import ./inventory
@@ -38,9 +38,10 @@ test "a weekend can make two panels tie, and opening it moves no order" with sce
     }
 
     id = order(ann, "Oil primed")
-    expect promise(ann, id) == "panel 1 for 2027-03-08"
+    expect gist(ann, id) == "Oil primed, in_progress, panel 1 for 2027-03-08"
     _ = open_on(admin, [1, 2, 3, 4, 5, 6, 7])
-    expect promise(ann, id) == "panel 1 for 2027-03-07" and quoted(ann) == [march(6)]
+    expect gist(ann, id) == "Oil primed, in_progress, panel 1 for 2027-03-07"
+      and quoted(ann) == [march(6)]
   })
 }
 
@@ -51,11 +52,12 @@ test "after a take-back, an order only moves for an earlier open day" with scena
     if is_closed { _ = close(admin, "2027-03-05", "2027-03-05") }
     _ = (stock_panel(admin, ["Glue size"]), add_panel(admin))
     id = order(ann, "White gesso")
-    expect promise(ann, id) == "panel 1 for {march(if is_closed { 8 } else { 5 })}"
+    expect gist(ann, id)
+      == "White gesso, in_progress, panel 1 for {march(if is_closed { 8 } else { 5 })}"
     put_wrong_coat(admin, 1, "Linen")
     take_back_coat(admin, 1)
-    expect promise(ann, id)
-      == if is_closed { "panel 2 for 2027-03-08" } else { "panel 1 for 2027-03-05" }
+    kept = if is_closed { "panel 2 for 2027-03-08" } else { "panel 1 for 2027-03-05" }
+    expect gist(ann, id) == "White gesso, in_progress, {kept}"
   })
 }
 

@@ -6,8 +6,8 @@ import ./bench
 import ./finishes { FinishDetails }
 import ./helpers/samples { chalked }
 import ./helpers/studio {
-  add_coated, add_panel, change_to, coat_names, kind_named, order, promise, put_coat,
-  put_wrong_coat, take_back_coat, weekday_studio,
+  add_coated, add_panel, change_to, coat_names, gist, kind_named, order, put_coat, put_wrong_coat,
+  take_back_coat, weekday_studio,
 }
 import ./helpers/users { joined, signed_in }
 import ./inventory
@@ -57,7 +57,7 @@ test "Record stops once if the panel has moved to another coat's list" with scen
     expect notice(tab).contains("Panel 1 has changed since you saw it, and now needs Bone ash.")
     tab.click(css(".batch .primary"))
     expect coat_names(admin, 1).last() == "Bone ash" and notice(tab) == ""
-    expect promise(ann, id) == "panel 1 for 2027-03-02"
+    expect gist(ann, id) == "Silverpoint, in_progress, panel 1 for 2027-03-02"
   })
 }
 
@@ -68,7 +68,8 @@ test "Record isn't stopped by a new finish with the same next coat" with scenari
     change_to(ann, id, "Verdaccio")
     wait(5s)
     tab.click("Record Chalk ground on panel 1")
-    expect coat_names(admin, 1).size == 3 and promise(ann, id) == "panel 1 for 2027-03-08"
+    expect coat_names(admin, 1).size == 3
+      and gist(ann, id) == "Verdaccio, in_progress, panel 1 for 2027-03-08"
   })
 }
 

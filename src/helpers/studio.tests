@@ -171,21 +171,10 @@ pub fn change_to(client: TestClient, id: OrderId, finish: Str) {
 pub fn gist(client: TestClient, id: OrderId) -> Text {
   summary = client.send(Server.orders.one(id)).summary
   var parts: List<Text> = [copy summary.finish_name, Text(summary.standing.name)]
-  if (summary.panel, summary.ready_on) is (some(number), some(ready_on)) {
-    parts.push("panel {number} for {ready_on}")
+  if summary.panel is some(number) {
+    parts.push("panel {number}{summary.ready_on.map(it => " for {it}") else ""}")
   }
 
   if summary.is_late { parts.push("late") }
   parts.join(", ")
-}
-
-pub fn panel_of(student: TestClient, id: OrderId) -> Int? {
-  student.send(Server.orders.one(id)).summary.panel
-}
-
-// What the student is told of their order.
-pub fn promise(student: TestClient, id: Str) -> Text {
-  summary = student.send(Server.orders.one(id)).summary
-  (some(number), some(ready_on)) = (summary.panel, summary.ready_on) else return "no panel"
-  "panel {number} for {ready_on}"
 }
