@@ -1,10 +1,10 @@
 import test_tabs { css }
 import server/scenarios { TestClient, day, move_clock, wait }
 import ../share/panel_size { PanelSize }
-import ./helpers/samples { date }
+import ./helpers/samples { date, finished_gesso, finished_silverpoint, glued }
 import ./helpers/studio {
-  add_coated, add_panel, close, coat_names, gist, open_studio, order, put_coat, stock_panel,
-  studio_with_dates, weekday_studio,
+  add_coated, add_panel, close, coat_names, gist, open_studio, order, put_coat, studio_with_dates,
+  weekday_studio,
 }
 import ./helpers/users { joined }
 import ./main { play }
@@ -15,20 +15,20 @@ import ./orders
 fn busy_studio() -> TestClient {
   (admin, ann) = (open_studio(), joined("ann"))
   for (finish, coats) in [
-    ("White gesso", ["Glue size"][..]),
-    ("Silverpoint", ["Glue size"][..]),
-    ("Verdaccio", ["Glue size", "Chalk ground", "Chalk ground"][..]),
-    ("Silverpoint", ["Glue size", "Chalk ground", "Bone ash"][..]),
-    ("Gilder's bole", ["Glue size"][..]),
+    ("White gesso", glued[..]),
+    ("Silverpoint", glued[..]),
+    ("Verdaccio", finished_gesso[..]),
+    ("Silverpoint", finished_silverpoint[..]),
+    ("Gilder's bole", glued[..]),
   ] {
-    _ = stock_panel(admin, coats)
+    _ = add_coated(admin, coats)
     _ = order(ann, finish)
   }
 
   put_coat(admin, 5, "Linen")
   put_coat(admin, add_panel(admin), "Glue size")
-  _ = stock_panel(admin, ["Glue size"])
-  _ = stock_panel(admin, ["Glue size", "Chalk ground", "Bone ash"])
+  _ = add_coated(admin, glued)
+  _ = add_coated(admin, finished_silverpoint)
   _ = order(ann, "Oil primed", PanelSize(30, 40))
   admin
 }

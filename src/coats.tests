@@ -1,9 +1,10 @@
 import calls { Seen }
 import test_tabs
 import server/scenarios { day, move_clock }
+import ./helpers/samples { finished_gesso, glued }
 import ./helpers/studio {
-  add_panel, coat_names, gist, is_free, kind_named, open_studio, order, put_coat, put_wrong_coat,
-  seen_panel, stock_panel, take_back_coat,
+  add_coated, add_panel, coat_names, gist, is_free, kind_named, open_studio, order, put_coat,
+  put_wrong_coat, seen_panel, take_back_coat,
 }
 import ./helpers/users { joined }
 import ./kinds
@@ -92,12 +93,10 @@ test "a late Undo doesn't take back a coat that has been corrected since" with s
 
 // ## Taking back a coat that cost an order its panel
 
-const gesso: List<Str> = ["Glue size", "Chalk ground", "Chalk ground"]
-
 test "an order gets its panel back when the wrong coat is taken back" with scenarios {
   play(() => {
     (admin, ann) = (open_studio(), joined("ann"))
-    _ = (stock_panel(admin, gesso), add_panel(admin))
+    _ = (add_coated(admin, finished_gesso), add_panel(admin))
     id = order(ann, "Verdaccio")
     expect gist(ann, id) == "Verdaccio, in_progress, panel 1 for 2027-03-04"
     put_wrong_coat(admin, 1, "Umber tint")
@@ -112,7 +111,7 @@ test "an order gets its panel back when the wrong coat is taken back" with scena
 test "the panel that it leaves goes to a waiting order, coats and all" with scenarios {
   play(() => {
     (admin, ann, bo) = (open_studio(), joined("ann"), joined("bo"))
-    _ = (stock_panel(admin, gesso), add_panel(admin))
+    _ = (add_coated(admin, finished_gesso), add_panel(admin))
     anns = order(ann, "Verdaccio")
     put_wrong_coat(admin, 1, "Umber tint")
     put_coat(admin, 2, "Glue size")
@@ -141,7 +140,7 @@ test "it stays if its old panel would be no sooner" with scenarios {
 test "it never takes its old panel from another order" with scenarios {
   play(() => {
     (admin, ann, bo) = (open_studio(), joined("ann"), joined("bo"))
-    _ = (stock_panel(admin, ["Glue size"]), add_panel(admin))
+    _ = (add_coated(admin, glued), add_panel(admin))
     anns = order(ann, "White gesso")
     put_wrong_coat(admin, 1, "Linen")
     expect gist(ann, anns) == "White gesso, in_progress, panel 2 for 2027-03-06"
@@ -158,10 +157,10 @@ test "it takes the best free panel, and an order that wasn't displaced doesn't" 
     (admin, ann, bo) = (open_studio(), joined("ann"), joined("bo"))
     _ = add_panel(admin)
     bos = order(bo, "Verdaccio")
-    _ = (stock_panel(admin, ["Glue size"]), add_panel(admin))
+    _ = (add_coated(admin, glued), add_panel(admin))
     anns = order(ann, "Verdaccio")
     put_wrong_coat(admin, 2, "Red bole")
-    _ = stock_panel(admin, gesso)
+    _ = add_coated(admin, finished_gesso)
 
     take_back_coat(admin, 2)
     expect gist(ann, anns) == "Verdaccio, in_progress, panel 4 for 2027-03-04"
@@ -172,7 +171,7 @@ test "it takes the best free panel, and an order that wasn't displaced doesn't" 
 test "a canceled order doesn't choose again" with scenarios {
   play(() => {
     (admin, ann) = (open_studio(), joined("ann"))
-    _ = (stock_panel(admin, gesso), add_panel(admin))
+    _ = (add_coated(admin, finished_gesso), add_panel(admin))
     id = order(ann, "Verdaccio")
     put_wrong_coat(admin, 1, "Umber tint")
     ann.send(Server.orders.cancel(id))
@@ -188,7 +187,7 @@ test "an older waiting order gets the better of the panels that a move frees" wi
     (bos, anns) = (order(bo, "Oil primed"), order(ann, "Verdaccio"))
     put_wrong_coat(admin, 2, "Linen")
     put_coat(admin, 3, "Glue size", on: "2027-02-01")
-    _ = stock_panel(admin, gesso)
+    _ = add_coated(admin, finished_gesso)
     admin.send(Server.panels.discard(seen_panel(admin, 1)))
     cys = order(cy, "Oil primed")
 
@@ -204,14 +203,14 @@ test "the assistant is told just when the order has moved, and to which panel"
     with scenarios, test_tabs {
   play(() => {
     (admin, ann) = (open_studio(), joined("ann"))
-    _ = stock_panel(admin, ["Glue size"])
+    _ = add_coated(admin, glued)
     _ = order(ann, "Verdaccio")
     move_clock(day)  // so that the button goes away with the wrong coat
     put_wrong_coat(admin, 1, "Umber tint")
 
     // The order is waiting, or has a worse panel, or has one that's as good.
     spare = each(0, 1, 2)
-    if spare > 0 { _ = stock_panel(admin, gesso[..spare - 1]) }
+    if spare > 0 { _ = add_coated(admin, finished_gesso[..spare - 1]) }
 
     tab = admin.open_tab("/panels/1")
     tab.click("Take back the last coat")

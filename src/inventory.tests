@@ -1,7 +1,8 @@
 import test_tabs { css }
 import server/scenarios { TestClient }
+import ./helpers/samples { chalked, glued }
 import ./helpers/studio {
-  add_panel, coat_names, open_studio, order, put_coat, seen_panel, stock_panel, take_back_coat,
+  add_coated, add_panel, coat_names, open_studio, order, put_coat, seen_panel, take_back_coat,
 }
 import ./helpers/users { joined }
 import ./main { play }
@@ -11,8 +12,8 @@ import ./panels
 test "the table says what's on each panel, and whom it's for" with scenarios, test_tabs {
   play(() => {
     (admin, ann) = (open_studio(), joined("ann"))
-    _ = stock_panel(admin, ["Glue size", "Chalk ground"])
-    put_coat(admin, stock_panel(admin, ["Glue size"]), "Linen")
+    _ = add_coated(admin, chalked)
+    put_coat(admin, add_coated(admin, glued)[0], "Linen")
     admin.send(Server.panels.discard(seen_panel(admin, add_panel(admin))))
     _ = order(ann, "Verdaccio")
 
@@ -59,7 +60,7 @@ test "an assistant records a free panel's coats, and takes one back" with scenar
 test "a wrong coat takes the order off a panel, which is then discarded" with scenarios, test_tabs {
   play(() => {
     (admin, ann) = (open_studio(), joined("ann"))
-    tab = admin.open_tab("/panels/{stock_panel(admin, ["Glue size"])}")
+    tab = admin.open_tab("/panels/{add_coated(admin, glued)[0]}")
     id = order(ann, "Verdaccio")
     tab.reload()
     tab.type("Coat", "Red bole")
@@ -111,7 +112,7 @@ test "whatever happens to a panel, a press records the coat that was chosen, or 
     with scenarios, test_tabs {
   play(() => {
     (admin, chosen) = (open_studio(), each("Chalk ground", "Linen"))
-    tab = admin.open_tab("/panels/{stock_panel(admin, ["Glue size"])}")
+    tab = admin.open_tab("/panels/{add_coated(admin, glued)[0]}")
     tab.type("Coat", chosen)
     meddle(admin, each(Meddling.all))
 

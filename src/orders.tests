@@ -4,11 +4,13 @@ import server/scenarios { TestClient, day, move_clock, wait }
 import ./bench
 import ./coats
 import ./finishes
-import ./helpers/samples { date, finished_gesso, small, twice_glued }
+import ./helpers/samples {
+  chalked, date, finished_gesso, finished_silverpoint, glued, small, twice_glued,
+}
 import ./helpers/studio {
   add_coated, add_panel, change_to, coat_names, edit_finish, finish_named, gist, kind_named,
-  open_studio, order, put_coat, put_wrong_coat, seen_finish, seen_panel, stock_panel,
-  take_back_coat, weekday_studio,
+  open_studio, order, put_coat, put_wrong_coat, seen_finish, seen_panel, take_back_coat,
+  weekday_studio,
 }
 import ./helpers/users { joined }
 import ./inventory
@@ -23,9 +25,8 @@ test "each order gets the soonest panel that's still free, and then they wait" w
     (admin, ann) = (open_studio(), joined("ann"))
     bare = add_panel(admin)
     _ = add_panel(admin, PanelSize(30, 40))
-    _ = stock_panel(admin, ["Glue size", "Chalk ground", "Bone ash"])
-    (wet, dry) =
-      (stock_panel(admin, ["Glue size"]), stock_panel(admin, ["Glue size", "Chalk ground"]))
+    _ = add_coated(admin, finished_silverpoint)
+    (wet, dry) = (add_coated(admin, glued)[0], add_coated(admin, chalked)[0])
     put_coat(admin, wet, "Chalk ground", on: "2027-02-28")
 
     placed = [1, 2, 3, 4].map(_ => ann.send(Server.orders.one(order(ann, "Verdaccio"))).summary)
@@ -38,7 +39,7 @@ test "each order gets the soonest panel that's still free, and then they wait" w
 test "canceling passes the panel, coats and all, to the oldest order that it fits" with scenarios {
   play(() => {
     (admin, ann, bo) = (open_studio(), joined("ann"), joined("bo"))
-    number = stock_panel(admin, ["Glue size"])
+    number = add_coated(admin, glued)[0]
     anns = order(ann, "Verdaccio")
     waiting = ["Gilder's bole", "Silverpoint", "White gesso"].map(finish => order(bo, finish))
     put_coat(admin, number, "Chalk ground")
@@ -58,7 +59,7 @@ test "canceling passes the panel, coats and all, to the oldest order that it fit
 test "a waiting order gets a new panel, or one whose wrong coat is taken back" with scenarios {
   play(() => {
     (admin, ann) = (open_studio(), joined("ann"))
-    mistaken = stock_panel(admin, ["Red bole"])
+    mistaken = add_coated(admin, [("Red bole", "2027-02-01")])[0]
     (first, second) = (order(ann, "Verdaccio"), order(ann, "Verdaccio"))
     _ = add_panel(admin)
     expect gist(ann, first) == "Verdaccio, in_progress, panel 2 for 2027-03-09"
@@ -72,7 +73,7 @@ test "a coat that an order doesn't call for has to be confirmed, and moves the o
     with scenarios {
   play(() => {
     (admin, ann) = (open_studio(), joined("ann"))
-    (first, _) = (stock_panel(admin, ["Glue size"]), add_panel(admin))
+    (first, _) = (add_coated(admin, glued)[0], add_panel(admin))
     id = order(ann, "Verdaccio")
     expect put_coat(admin, first, "Linen") fails e
       and e.message == "The order for panel 1 doesn't call for that coat."
@@ -118,7 +119,7 @@ test "only its student and the assistants can see an order or cancel it" with sc
 test "a panel is handed over once its last coat has dried, and then it's gone" with scenarios {
   play(() => {
     (admin, ann) = (open_studio(), joined("ann"))
-    number = stock_panel(admin, ["Glue size", "Chalk ground"])
+    number = add_coated(admin, chalked)[0]
     id = order(ann, "Silverpoint")
     handing_over = Server.orders.hand_over(id, number)
     expect admin.send(handing_over) fails e and e.message == "Panel 1 isn't ready yet."
@@ -154,8 +155,7 @@ test "a canceled order can't be handed over, or canceled again" with scenarios {
 test "the order of a discarded panel gets another, or waits for one" with scenarios {
   play(() => {
     (admin, ann) = (open_studio(), joined("ann"))
-    (cracked, spare) =
-      (stock_panel(admin, ["Glue size", "Chalk ground", "Bone ash"]), add_panel(admin))
+    (cracked, spare) = (add_coated(admin, finished_silverpoint)[0], add_panel(admin))
     id = order(ann, "Silverpoint")
     admin.send(Server.panels.discard(seen_panel(admin, cracked)))
     expect gist(ann, id) == "Silverpoint, in_progress, panel 2 for 2027-03-05"
@@ -172,7 +172,7 @@ test "a student can't pile up open orders, though an assistant can order for a c
   set_time_limit(2m)
   play(() => {
     (admin, ann, bo) = (open_studio(), joined("ann"), joined("bo"))
-    number = stock_panel(admin, ["Glue size", "Chalk ground", "Bone ash"])
+    number = add_coated(admin, finished_silverpoint)[0]
     anns = List.filled_by(100, _ => order(ann, "Silverpoint"))
     refusal = "You already have 100 open orders. Collect or cancel one first."
     expect order(ann, "Silverpoint") fails e and e.message == refusal
@@ -525,7 +525,7 @@ test "the dialog says why if the finish goes, the panel moves on or the order cl
     with scenarios, test_tabs {
   play(() => {
     (admin, ann) = (weekday_studio(), joined("ann"))
-    _ = stock_panel(admin, ["Glue size"])
+    _ = add_coated(admin, glued)
     id = order(ann, "White gesso")
     tab = ann.open_tab("/orders/{id}")
     choose_finish(tab, "Verdaccio")

@@ -1,8 +1,9 @@
 import test_tabs { BrowserTab, css }
 import server/scenarios
 import ./finishes { FinishDetails }
+import ./helpers/samples { finished_silverpoint }
 import ./helpers/studio {
-  add_panel, close, kind_named, order, stock_panel, studio_with_dates, weekday_studio,
+  add_coated, add_panel, close, kind_named, order, studio_with_dates, weekday_studio,
 }
 import ./helpers/users { joined }
 import ./kinds { KindDetails }
@@ -53,8 +54,8 @@ test "the plan names closures, and lists a panel for each of its coats in a day"
     _ = close(admin, "2027-03-02", "2027-03-02", name: "Feast")
 
     // Panel 2 is already finished, panel 3 stays free, and the last order waits.
-    _ = (add_panel(admin), stock_panel(admin, ["Glue size", "Chalk ground", "Bone ash"]))
-    _ = stock_panel(admin, ["Linen"])
+    _ = (add_panel(admin), add_coated(admin, finished_silverpoint))
+    _ = add_coated(admin, [("Linen", "2027-02-01")])
     for finish in ["Washed", "Silverpoint", "Verdaccio"] { _ = order(ann, finish) }
     expect days_on(admin.open_tab("/plan")).filter(it => not it.ends_with("Nothing planned"))[..5]
       == [

@@ -1,6 +1,7 @@
 import test_tabs { BrowserTab, css }
 import server/scenarios { day, move_clock }
-import ./helpers/studio { coat_names, open_studio, order, put_coat, stock_panel }
+import ./helpers/samples { finished_silverpoint, glued }
+import ./helpers/studio { add_coated, coat_names, open_studio, order, put_coat }
 import ./helpers/users { joined }
 import ./main { play }
 import ./orders
@@ -9,7 +10,7 @@ test "an order shows the day of each coat, which slips if the studio does"
     with scenarios, test_tabs {
   play(() => {
     (admin, ann) = (open_studio(), joined("ann"))
-    number = stock_panel(admin, ["Glue size"])
+    number = add_coated(admin, glued)[0]
     put_coat(admin, number, "Chalk ground", on: "2027-02-28")
     tab = ann.open_tab("/orders/{order(ann, "Verdaccio", needed_by: "2027-03-07")}")
     expect tab.texts(css(".timeline small")) == [
@@ -34,7 +35,7 @@ test "a student is asked before canceling, and the panel keeps its coats"
     with scenarios, test_tabs {
   play(() => {
     (admin, ann) = (open_studio(), joined("ann"))
-    number = stock_panel(admin, ["Glue size"])
+    number = add_coated(admin, glued)[0]
     tab = ann.open_tab("/orders/{order(ann, "Verdaccio")}")
     tab.click("Cancel order")
     tab.click("Keep it")
@@ -63,8 +64,8 @@ test "a student's list has just their own orders, and an assistant's has all"
     (admin, ann, bo) = (open_studio(), joined("ann"), joined("bo"))
     tab = ann.open_tab("/orders")
     expect tab.is_visible("There are no open orders.")
-    _ = stock_panel(admin, ["Glue size", "Chalk ground", "Bone ash"])
-    for _ in 0..2 { _ = stock_panel(admin, ["Glue size"]) }
+    _ = add_coated(admin, finished_silverpoint)
+    for _ in 0..2 { _ = add_coated(admin, glued) }
     _ = order(bo, "Oil primed", needed_by: "2027-03-05")
     for finish in ["Silverpoint", "Verdaccio", "White gesso"] { _ = order(ann, finish) }
     ann.send(Server.orders.cancel(order(ann, "Oil primed")))
@@ -88,7 +89,7 @@ test "past orders come newest first, with the day each closed, and aren't late"
     with scenarios, test_tabs {
   play(() => {
     (admin, ann) = (open_studio(), joined("ann"))
-    number = stock_panel(admin, ["Glue size", "Chalk ground", "Bone ash"])
+    number = add_coated(admin, finished_silverpoint)[0]
     admin.send(Server.orders.hand_over(order(ann, "Silverpoint", needed_by: "2027-03-01"), number))
     unwanted = order(ann, "Verdaccio", needed_by: "2027-03-01")
     move_clock(day)
@@ -108,7 +109,7 @@ fn strip_counts(tab: BrowserTab) -> List<Int> {
 test "the pictures show the coats that are on, and which are still wet" with scenarios, test_tabs {
   play(() => {
     (admin, ann) = (open_studio(), joined("ann"))
-    put_coat(admin, stock_panel(admin, ["Glue size"]), "Linen")
+    put_coat(admin, add_coated(admin, glued)[0], "Linen")
     tab = ann.open_tab("/orders/{order(ann, "Gilder's bole")}")
     expect strip_counts(tab) == [1, 1, 4]
     expect tab.count(css(".wood span")) == 2

@@ -4,7 +4,7 @@ import server/scenarios
 import ./finishes
 import ./helpers/samples { finished_gesso }
 import ./helpers/studio {
-  add_coated, add_panel, close, finish_named, open_studio, order, stock_panel, weekday_studio,
+  add_coated, add_panel, close, finish_named, open_studio, order, weekday_studio,
 }
 import ./helpers/users { joined }
 import ./main { play }
@@ -15,7 +15,7 @@ test "a student sees how soon each finish can be ready, and gets just that"
     with scenarios, test_tabs {
   play(() => {
     (admin, ann) = (open_studio(), joined("ann"))
-    _ = stock_panel(admin, ["Glue size", "Chalk ground", "Chalk ground"])
+    _ = add_coated(admin, finished_gesso)
     _ = add_panel(admin, PanelSize(30, 40))
     tab = ann.open_tab("/orders/new")
     none_free = "No panel is free, so you'd wait for one"
@@ -106,7 +106,7 @@ test "a reload brings back the size, the finish and the note" with scenarios, te
 test "the order form warns just if the order would be late" with scenarios, test_tabs {
   play(() => {
     (admin, ann) = (weekday_studio(), joined("ann"))
-    _ = stock_panel(admin, ["Glue size", "Chalk ground", "Chalk ground"])
+    _ = add_coated(admin, finished_gesso)
     _ = close(admin, "2027-03-01", "2027-03-02")
     tab = ann.open_tab("/orders/new")
     expect tab.texts(css(".quote"))[..2] == ["Ready Wed, Mar 3", "Ready Mon, Mar 8"]

@@ -6,10 +6,10 @@ import test_tabs { css }
 import server/scenarios { power_loss, start, wait }
 import ./bench
 import ./coats
-import ./helpers/samples { small }
+import ./helpers/samples { chalked, finished_gesso, finished_silverpoint, glued, small }
 import ./helpers/studio {
-  add_panel, change_to, coat_names, finish_named, gist, kind_named, open_studio, order, put_coat,
-  put_wrong_coat, seen_finish, seen_panel, stock_panel, take_back_coat,
+  add_coated, add_panel, change_to, coat_names, finish_named, gist, kind_named, open_studio, order,
+  put_coat, put_wrong_coat, seen_finish, seen_panel, take_back_coat,
 }
 import ./helpers/users { invited, joined }
 import ./kinds
@@ -20,7 +20,7 @@ test "of three students who order at once, two get a panel each and one waits" w
   play(() => {
     admin = open_studio()
     students = ["ann", "bo", "cy"].map(name => joined(name))
-    _ = (add_panel(admin), stock_panel(admin, ["Glue size"]))
+    _ = (add_panel(admin), add_coated(admin, glued))
     placing = Server.orders.place(small, Seen.of(finish_named(admin, "Verdaccio")), none, "")
     simulate(only: [], () => {
       _ = tasks.map(students, student => student.post_call(placing))
@@ -67,7 +67,7 @@ test "if two assistants record a coat at once, it's only saved once" with scenar
 test "a panel that's canceled as it's handed over goes to just one student" with scenarios {
   play(() => {
     (admin, ann, bo) = (open_studio(), joined("ann"), joined("bo"))
-    number = stock_panel(admin, ["Glue size", "Chalk ground", "Bone ash"])
+    number = add_coated(admin, finished_silverpoint)[0]
     (anns, bos) = (order(ann, "Silverpoint"), order(bo, "Silverpoint"))
     simulate(only: [], () => {
       _ = tasks.all(
@@ -160,7 +160,7 @@ test "a panel that's ordered as its wrong coat is taken back goes to the displac
     with scenarios {
   play(() => {
     (admin, ann, bo) = (open_studio(), joined("ann"), joined("bo"))
-    _ = (stock_panel(admin, ["Glue size"]), add_panel(admin))
+    _ = (add_coated(admin, glued), add_panel(admin))
     anns = order(ann, "Verdaccio")
     put_wrong_coat(admin, 1, "Red bole")
     taking_back = Server.coats.take_back(Seen.of([copy seen_panel(admin, 1).value]))
@@ -197,7 +197,7 @@ test "if two people change an order's finish at once, one is stopped" with scena
 test "of a coat and a change of finish that rule each other out, only one is saved" with scenarios {
   play(() => {
     (admin, ann) = (open_studio(), joined("ann"))
-    number = stock_panel(admin, ["Glue size"])
+    number = add_coated(admin, glued)[0]
     id = order(ann, "White gesso")
     changing =
       Server.orders.change_finish(seen_finish(ann, id), Seen.of(finish_named(ann, "Oil primed")))
@@ -217,7 +217,7 @@ test "of a coat and a change of finish that rule each other out, only one is sav
 test "an order that's changed as it's handed over doesn't leave unfinished" with scenarios {
   play(() => {
     (admin, ann) = (open_studio(), joined("ann"))
-    number = stock_panel(admin, ["Glue size", "Chalk ground", "Chalk ground"])
+    number = add_coated(admin, finished_gesso)[0]
     id = order(ann, "White gesso")
     changing =
       Server.orders.change_finish(seen_finish(ann, id), Seen.of(finish_named(ann, "Verdaccio")))
@@ -237,7 +237,7 @@ test "a displaced order chooses again for its new finish, which outlasts a power
     with scenarios {
   play(() => {
     (admin, ann) = (open_studio(), joined("ann"))
-    _ = (stock_panel(admin, ["Glue size", "Chalk ground"]), add_panel(admin))
+    _ = (add_coated(admin, chalked), add_panel(admin))
     id = order(ann, "Verdaccio")
     put_wrong_coat(admin, 1, "Red bole")
     (finish, expected) =

@@ -1,7 +1,7 @@
 import server/scenarios { TestClient }
-import ./helpers/samples { date, march }
+import ./helpers/samples { date, glued, march }
 import ./helpers/studio {
-  add_coated, add_panel, close, gist, open_on, order, put_wrong_coat, stock_panel, take_back_coat,
+  add_coated, add_panel, close, gist, open_on, order, put_wrong_coat, take_back_coat,
   weekday_studio,
 }
 import ./helpers/users { joined }
@@ -50,7 +50,7 @@ test "after a take-back, an order only moves for an earlier open day" with scena
   play(() => {
     (admin, ann) = (weekday_studio(), joined("ann"))
     if is_closed { _ = close(admin, "2027-03-05", "2027-03-05") }
-    _ = (stock_panel(admin, ["Glue size"]), add_panel(admin))
+    _ = (add_coated(admin, glued), add_panel(admin))
     id = order(ann, "White gesso")
     expect gist(ann, id)
       == "White gesso, in_progress, panel 1 for {march(if is_closed { 8 } else { 5 })}"

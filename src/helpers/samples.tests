@@ -10,10 +10,12 @@ pub fn date(text: Str) -> Date { Date.parse(text) else panic("not a date") }
 
 pub fn march(day: Int) -> Date { Date.of(2027, 3, day) else panic("not in March") }
 
-pub const finished_gesso: List<(Str, Str)> = [
-  ("Glue size", "2027-02-22"), ("Chalk ground", "2027-02-23"), ("Chalk ground", "2027-02-25"),
-]
+// A panel's coats, each with its name and the day that it went on.
+pub type History = List<(Str, Str)>
 
-pub const chalked: List<(Str, Str)> = [("Glue size", "2027-02-22"), ("Chalk ground", "2027-02-23")]
-
-pub const twice_glued: List<(Str, Str)> = [("Glue size", "2027-02-22"), ("Glue size", "2027-02-23")]
+// All of these dried long ago.
+pub const glued: History = [("Glue size", "2027-02-01")]
+pub const twice_glued: History = glued + [("Glue size", "2027-02-05")]
+pub const chalked: History = glued + [("Chalk ground", "2027-02-05")]
+pub const finished_gesso: History = chalked + [("Chalk ground", "2027-02-09")]
+pub const finished_silverpoint: History = chalked + [("Bone ash", "2027-02-09")]

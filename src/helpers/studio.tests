@@ -106,16 +106,6 @@ pub fn add_coated(
   staff.send(Server.panels.add(size, count, since, prior))
 }
 
-// Adds a small panel whose coats have all dried.
-pub fn stock_panel(staff: TestClient, coats: [Str]) -> Int {
-  number = add_panel(staff)
-  for i, name in coats {
-    put_coat(staff, number, name, on: "2027-02-{(1 + 4 * i).zero_pad(2)}")
-  }
-
-  number
-}
-
 pub fn seen_panel(staff: TestClient, number: Int) -> Seen<SeenPanel> {
   Seen.of(staff.send(Server.inventory.one(number)).summary.seen)
 }
