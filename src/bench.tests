@@ -2,10 +2,7 @@ import test_tabs { css }
 import server/scenarios { TestClient, day, move_clock, wait }
 import ../share/panel_size { PanelSize }
 import ./helpers/samples { date, finished_gesso, finished_silverpoint, glued }
-import ./helpers/studio {
-  add_coated, add_panel, close, coat_names, gist, open_studio, order, put_coat, studio_with_dates,
-  weekday_studio,
-}
+import ./helpers/studio { add_coated, add_panel, close, coat_names, gist, open_studio, order, put_coat, studio_with_dates, weekday_studio }
 import ./helpers/users { joined }
 import ./main { play }
 import ./orders

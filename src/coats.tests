@@ -2,10 +2,7 @@ import calls { Seen }
 import test_tabs
 import server/scenarios { day, move_clock }
 import ./helpers/samples { finished_gesso, glued }
-import ./helpers/studio {
-  add_coated, add_panel, coat_names, gist, is_free, kind_named, open_studio, order, put_coat,
-  put_wrong_coat, seen_panel, take_back_coat,
-}
+import ./helpers/studio { add_coated, add_panel, coat_names, gist, is_free, kind_named, open_studio, order, put_coat, put_wrong_coat, seen_panel, take_back_coat }
 import ./helpers/users { joined }
 import ./kinds
 import ./main { play }

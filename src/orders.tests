@@ -4,14 +4,8 @@ import server/scenarios { TestClient, day, move_clock, wait }
 import ./bench
 import ./coats
 import ./finishes
-import ./helpers/samples {
-  chalked, date, finished_gesso, finished_silverpoint, glued, small, twice_glued,
-}
-import ./helpers/studio {
-  add_coated, add_panel, change_to, coat_names, edit_finish, finish_named, gist, kind_named,
-  open_studio, order, put_coat, put_wrong_coat, seen_finish, seen_panel, take_back_coat,
-  weekday_studio,
-}
+import ./helpers/samples { chalked, date, finished_gesso, finished_silverpoint, glued, small, twice_glued }
+import ./helpers/studio { add_coated, add_panel, change_to, coat_names, edit_finish, finish_named, gist, kind_named, open_studio, order, put_coat, put_wrong_coat, seen_finish, seen_panel, take_back_coat, weekday_studio }
 import ./helpers/users { joined }
 import ./inventory
 import ./main { play }

@@ -1,10 +1,10 @@
 import test_tabs { BrowserTab, css }
 import server/scenarios { move_clock }
 import ./bench
-import ./helpers/samples { date }
+import ./helpers/samples { date, medium, small }
 import ./helpers/studio {
-  add_coated, coat_names, finish_named, gist, is_free, open_studio, order, put_coat, take_back_coat,
-  weekday_studio,
+  add_coated, change_the_sizes, coat_names, finish_named, gist, is_free, open_studio, order,
+  put_coat, take_back_coat, weekday_studio,
 }
 import ./helpers/users { invited, joined }
 import ./inventory
@@ -29,6 +29,22 @@ test "new panels are numbered in turn, and can't come from the future" with scen
     tab.click("Add")
     expect tab.is_visible("Added panels 2 to 3. Write their numbers on the back.")
     expect tab.texts(css("tbody td:nth-child(2)")) == ["18 × 24 cm", "30 × 40 cm", "30 × 40 cm"]
+  })
+}
+
+test "however the sizes change, new panels are of the one that was selected"
+    with scenarios, test_tabs {
+  play(() => {
+    (admin, size) = (open_studio(), each(small, medium))
+    tab = admin.open_tab("/panels")
+    tab.click("Add panels")
+    if size != small { tab.click(size.label()) }
+    change_the_sizes(admin)
+    expect tab.texts(css(".size-picker label:has(:checked)")) is [label]
+      and label.starts_with(size.label())
+
+    tab.click("Add")
+    expect admin.send(Server.inventory.one(1)).summary.size == size
   })
 }
 

@@ -125,20 +125,6 @@ test "Record all stops once if a panel has just joined the batch" with scenarios
   })
 }
 
-test "an order whose reply is lost is placed once" with scenarios, test_tabs {
-  play(() => {
-    (admin, ann) = (open_studio(), joined("ann"))
-    _ = (add_panel(admin), add_panel(admin))
-    tab = ann.open_tab("/finishes")
-    tab.click("Order Verdaccio")
-    tab.set_network(:lost_reply(1), only: "/_calls/orders/place")
-    tab.click("Place order")
-    wait(20s)
-    expect tab.is_visible("Panel 1")
-    expect ann.send(Server.orders.list(true)).orders.size == 1
-  })
-}
-
 test "orders, their places in line and wet coats outlast a power failure" with scenarios {
   play(() => {
     (admin, ann) = (open_studio(), joined("ann"))

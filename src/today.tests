@@ -5,10 +5,7 @@ import server/scenarios { TestClient, day, move_clock, wait }
 import ./bench
 import ./finishes { FinishDetails }
 import ./helpers/samples { chalked }
-import ./helpers/studio {
-  add_coated, add_panel, change_to, coat_names, gist, kind_named, order, put_coat, put_wrong_coat,
-  take_back_coat, weekday_studio,
-}
+import ./helpers/studio { add_coated, add_panel, change_to, coat_names, gist, kind_named, order, put_coat, put_wrong_coat, take_back_coat, weekday_studio }
 import ./helpers/users { joined, signed_in }
 import ./inventory
 import ./kinds { KindDetails }

@@ -1,7 +1,7 @@
 // Setting up a studio in a scene, working in it, and reading back what has happened.
 import calls { Edit, Seen }
 import time { Date }
-import server/scenarios { TestClient }
+import server/scenarios { TestClient, wait }
 import ../../share/panel_size { PanelSize }
 import ../classics
 import ../coats
@@ -14,8 +14,9 @@ import ../orders { OrderedFinish }
 import ../panels { BatchSize, PriorCoat, SeenPanel }
 import ../recipes { KindId, Name }
 import ../schedule { Weekdays }
+import ../sizes
 import ../stock { PanelNumber }
-import ./samples { date, small }
+import ./samples { date, medium, small }
 import ./users { joined, signed_in }
 
 // ## Studios to start from
@@ -63,6 +64,18 @@ pub fn edit_finish(staff: TestClient, name: Str, make_edit: fn(edit FinishDetail
   var now = copy was
   make_edit(edit now)
   _ = staff.send(Server.finishes.update(id, Edit.of(was, now)))
+}
+
+// Adds a size that would come first or last, or removes one that's offered. The test is run for each.
+pub fn change_the_sizes(admin: TestClient) {
+  size = each(PanelSize(9, 12), PanelSize(90, 120), small, medium)
+  if admin.send(Server.sizes.list()).has(size) {
+    admin.send(Server.sizes.remove(size))
+  } else {
+    admin.send(Server.sizes.add(size.short, size.long))
+  }
+
+  wait(3s)
 }
 
 // ## The calendar
