@@ -4,7 +4,9 @@ import server/scenarios { TestClient, anonymous }
 import server/two_worlds
 import ./coats
 import ./helpers/samples { small }
-import ./helpers/studio { add_coated, add_panel, change_to, finish_named, kind_named, open_studio, order, seen_panel }
+import ./helpers/studio {
+  add_coated, add_panel, change_to, finish_named, kind_named, open_studio, order, seen_panel,
+}
 import ./helpers/users { invited, joined, signed_in }
 import ./kinds { KindDetails }
 import ./main { play }

@@ -1,8 +1,12 @@
+// What Today lists. today.tests has when its presses are stopped.
 import test_tabs { css }
 import server/scenarios { TestClient, day, move_clock, wait }
 import ../share/panel_size { PanelSize }
 import ./helpers/samples { date, finished_gesso, finished_silverpoint, glued }
-import ./helpers/studio { add_coated, add_panel, close, coat_names, gist, open_studio, order, put_coat, studio_with_dates, weekday_studio }
+import ./helpers/studio {
+  add_coated, add_panel, coat_names, gist, open_studio, order, put_coat, studio_with_dates,
+  weekday_studio,
+}
 import ./helpers/users { joined }
 import ./main { play }
 import ./orders
@@ -180,18 +184,6 @@ test "late jobs come first, and then those with the earliest last day" with scen
     tab.reload()
     expect tab.texts(css(".batch a, .last-day"))
       == ["Panel 3", "Panel 4", "Panel 2", "Last day: Mon, Mar 8", "Panel 1"]
-  })
-}
-
-test "Record all isn't stopped by a closure that only reorders its jobs" with scenarios, test_tabs {
-  play(() => {
-    admin = studio_with_dates()
-    tab = admin.open_tab("/today")
-    _ = close(admin, "2027-03-02", "2027-03-19")
-    wait(5s)
-    expect tab.texts(css(".batch a")) == ["Panel 2", "Panel 3", "Panel 4", "Panel 1"]
-    tab.click("Record Glue size on all 4")
-    expect tab.is_visible("Recorded Glue size on panels 1, 2, 3, and 4.")
   })
 }
 

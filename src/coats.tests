@@ -1,8 +1,12 @@
 import calls { Seen }
 import test_tabs
 import server/scenarios { day, move_clock }
+import ./bench
 import ./helpers/samples { finished_gesso, glued }
-import ./helpers/studio { add_coated, add_panel, coat_names, gist, is_free, kind_named, open_studio, order, put_coat, put_wrong_coat, seen_panel, take_back_coat }
+import ./helpers/studio {
+  add_coated, add_panel, coat_names, gist, is_free, kind_named, open_studio, order, put_coat,
+  put_wrong_coat, seen_panel, take_back_coat,
+}
 import ./helpers/users { joined }
 import ./kinds
 import ./main { play }
@@ -85,6 +89,34 @@ test "a late Undo doesn't take back a coat that has been corrected since" with s
     expect admin.send(Server.coats.take_back(Seen.of(recorded))) fails e
       and e.message.starts_with("Panel 1 has changed")
     expect coat_names(admin, 1) == ["Glue size"]
+  })
+}
+
+test "a batch is refused whole if one of its panels has changed hands" with scenarios {
+  play(() => {
+    (admin, ann) = (open_studio(), joined("ann"))
+    _ = (add_panel(admin), add_panel(admin))
+    (_, second) = (order(ann, "Verdaccio"), order(ann, "Verdaccio"))
+    batch = copy admin.send(Server.bench.today()).batches[0]
+    ann.send(Server.orders.cancel(second))
+
+    recording =
+      Server.coats.record_all(Seen.of(batch.jobs.map(job => copy job.panel)), batch.kind.id)
+    expect admin.send(recording) fails e and e.message.starts_with("Panel 2 has changed")
+    expect coat_names(admin, 1).is_empty()
+  })
+}
+
+test "a batch can't coat a panel twice, or give an order the wrong coat" with scenarios {
+  play(() => {
+    (admin, ann) = (open_studio(), joined("ann"))
+    number = add_panel(admin)
+    _ = order(ann, "Verdaccio")
+    twice = Seen.of(List.filled(2, copy seen_panel(admin, number).value))
+    expect admin.send(Server.coats.record_all(twice, kind_named(admin, "Linen"))) fails e
+      and e.message == "The order for panel 1 doesn't call for that coat."
+    _ = admin.send(Server.coats.record_all(twice, kind_named(admin, "Glue size")))
+    expect coat_names(admin, number) == ["Glue size"]
   })
 }
 

@@ -1,7 +1,9 @@
 import test_tabs { css }
 import server/scenarios { TestClient }
 import ./helpers/samples { chalked, glued }
-import ./helpers/studio { add_coated, add_panel, coat_names, open_studio, order, put_coat, seen_panel, take_back_coat }
+import ./helpers/studio {
+  add_coated, add_panel, coat_names, open_studio, order, put_coat, seen_panel, take_back_coat,
+}
 import ./helpers/users { joined }
 import ./main { play }
 import ./orders

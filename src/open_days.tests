@@ -2,7 +2,9 @@ import tasks
 import test_tabs { BrowserTab, css }
 import server/scenarios { TestClient, day, move_clock, power_loss, start, wait }
 import ./helpers/samples { date, finished_gesso, march }
-import ./helpers/studio { add_coated, add_panel, close, gist, open_on, open_studio, order, reopen, weekday_studio }
+import ./helpers/studio {
+  add_coated, add_panel, close, gist, open_on, open_studio, order, reopen, weekday_studio,
+}
 import ./helpers/users { invited, joined }
 import ./main { play }
 import ./orders

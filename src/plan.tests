@@ -2,7 +2,9 @@ import test_tabs { BrowserTab, css }
 import server/scenarios
 import ./finishes { FinishDetails }
 import ./helpers/samples { finished_silverpoint }
-import ./helpers/studio { add_coated, add_panel, close, kind_named, order, studio_with_dates, weekday_studio }
+import ./helpers/studio {
+  add_coated, add_panel, close, kind_named, order, studio_with_dates, weekday_studio,
+}
 import ./helpers/users { joined }
 import ./kinds { KindDetails }
 import ./main { play }

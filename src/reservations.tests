@@ -6,7 +6,9 @@ import ./bench { Bench }
 import ./coats
 import ./finishes { FinishDetails }
 import ./helpers/samples { date }
-import ./helpers/studio { add_coated, change_to, close, finish_named, kind_named, open_on, order, reopen, seen_panel }
+import ./helpers/studio {
+  add_coated, change_to, close, finish_named, kind_named, open_on, order, reopen, seen_panel,
+}
 import ./helpers/users { joined, signed_in }
 import ./inventory
 import ./kinds { KindDetails }

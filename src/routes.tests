@@ -1,10 +1,7 @@
-// What happens between people: acting at once, screens that are out of date, lost replies and
-// restarts.
+// What happens when people act at once, or the power fails.
 import calls { Seen }
 import tasks
-import test_tabs { css }
-import server/scenarios { power_loss, start, wait }
-import ./bench
+import server/scenarios { power_loss, start }
 import ./coats
 import ./helpers/samples { chalked, finished_gesso, finished_silverpoint, glued, small }
 import ./helpers/studio {
@@ -78,50 +75,6 @@ test "a panel that's canceled as it's handed over goes to just one student" with
 
     standings = [anns, bos].map(id => admin.send(Server.orders.one(id)).summary.standing)
     expect standings is [:canceled, :ready] | [:collected, :waiting]
-  })
-}
-
-test "a batch is refused whole if one of its panels has changed hands" with scenarios {
-  play(() => {
-    (admin, ann) = (open_studio(), joined("ann"))
-    _ = (add_panel(admin), add_panel(admin))
-    (_, second) = (order(ann, "Verdaccio"), order(ann, "Verdaccio"))
-    batch = copy admin.send(Server.bench.today()).batches[0]
-    ann.send(Server.orders.cancel(second))
-
-    recording =
-      Server.coats.record_all(Seen.of(batch.jobs.map(job => copy job.panel)), batch.kind.id)
-    expect admin.send(recording) fails e and e.message.starts_with("Panel 2 has changed")
-    expect coat_names(admin, 1).is_empty()
-  })
-}
-
-test "a batch can't coat a panel twice, or give an order the wrong coat" with scenarios {
-  play(() => {
-    (admin, ann) = (open_studio(), joined("ann"))
-    number = add_panel(admin)
-    _ = order(ann, "Verdaccio")
-    twice = Seen.of(List.filled(2, copy seen_panel(admin, number).value))
-    expect admin.send(Server.coats.record_all(twice, kind_named(admin, "Linen"))) fails e
-      and e.message == "The order for panel 1 doesn't call for that coat."
-    _ = admin.send(Server.coats.record_all(twice, kind_named(admin, "Glue size")))
-    expect coat_names(admin, number) == ["Glue size"]
-  })
-}
-
-test "Record all stops once if a panel has just joined the batch" with scenarios, test_tabs {
-  play(() => {
-    (admin, ann) = (open_studio(), joined("ann"))
-    for _ in 0..3 { _ = add_panel(admin) }
-    for _ in 0..2 { _ = order(ann, "Verdaccio") }
-    tab = admin.open_tab("/today")
-    _ = order(ann, "Verdaccio")
-    wait(5s)
-
-    tab.click(css(".batch .end"))
-    expect coat_names(admin, 3).is_empty()
-    tab.click(css(".batch .end"))
-    expect coat_names(admin, 3) == ["Glue size"]
   })
 }
 

@@ -1,6 +1,9 @@
 import server/scenarios { TestClient }
 import ./helpers/samples { date, glued, march }
-import ./helpers/studio { add_coated, add_panel, close, gist, open_on, order, put_wrong_coat, take_back_coat, weekday_studio }
+import ./helpers/studio {
+  add_coated, add_panel, close, gist, open_on, order, put_wrong_coat, take_back_coat,
+  weekday_studio,
+}
 import ./helpers/users { joined }
 import ./inventory
 import ./main { play }

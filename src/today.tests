@@ -1,19 +1,17 @@
 // When a press on Today is stopped, and when it isn't.
-import random
 import test_tabs { BrowserTab, css }
 import server/scenarios { TestClient, day, move_clock, wait }
-import ./bench
-import ./finishes { FinishDetails }
 import ./helpers/samples { chalked }
-import ./helpers/studio { add_coated, add_panel, change_to, coat_names, gist, kind_named, order, put_coat, put_wrong_coat, take_back_coat, weekday_studio }
-import ./helpers/users { joined, signed_in }
+import ./helpers/studio {
+  add_coated, add_panel, change_to, close, coat_names, gist, open_studio, order, put_coat,
+  studio_with_dates, weekday_studio,
+}
+import ./helpers/today { listed_on, lists, notice, quick_studio }
+import ./helpers/users { joined }
 import ./inventory
-import ./kinds { KindDetails }
 import ./ledger { OrderId }
 import ./main { play }
 import ./orders
-import ./panels { SeenPanel }
-import ./sizes
 
 // Panel 1 is due its second Chalk ground, for ann's White gesso.
 fn chalked_studio() -> (TestClient, TestClient, OrderId) {
@@ -23,15 +21,23 @@ fn chalked_studio() -> (TestClient, TestClient, OrderId) {
   (admin, ann, id)
 }
 
-fn lists(tab: BrowserTab) -> List<Text> { tab.texts(css(".batch h3, .batch a")) }
+// Ann has ordered White gesso on the first three of these bare panels.
+fn bare_studio(panel_count: Int) -> (TestClient, TestClient) {
+  (admin, ann) = (weekday_studio(), joined("ann"))
+  for _ in 0..panel_count { _ = add_panel(admin) }
+  for _ in 0..3 { _ = order(ann, "White gesso") }
+  (admin, ann)
+}
 
-fn notice(tab: BrowserTab) -> Text { tab.texts(css("#notices")).join(" ") }
+fn coat_counts(admin: TestClient) -> List<Int> {
+  admin.send(Server.inventory.list(true)).panels.map(it => Int(it.seen.coats.size))
+}
 
 fn is_stopped_with(tab: BrowserTab, news: Str) -> Bool {
   tab.is_visible("{news} Nothing was recorded. Check what you put on, and try again.")
 }
 
-// ## A panel that moves to another coat's list
+// ## A panel that changes
 
 test "Record stops once if the panel has moved to another coat's list" with scenarios, test_tabs {
   is_canceled = each(false, true)
@@ -203,6 +209,36 @@ test "a free panel is stopped once by a coat from elsewhere" with scenarios, tes
   })
 }
 
+// ## Record all
+
+test "Record all stops once if a panel has just joined the batch" with scenarios, test_tabs {
+  play(() => {
+    (admin, ann) = (open_studio(), joined("ann"))
+    for _ in 0..3 { _ = add_panel(admin) }
+    for _ in 0..2 { _ = order(ann, "Verdaccio") }
+    tab = admin.open_tab("/today")
+    _ = order(ann, "Verdaccio")
+    wait(5s)
+
+    tab.click(css(".batch .end"))
+    expect coat_names(admin, 3).is_empty()
+    tab.click(css(".batch .end"))
+    expect coat_names(admin, 3) == ["Glue size"]
+  })
+}
+
+test "Record all isn't stopped by a closure that only reorders its jobs" with scenarios, test_tabs {
+  play(() => {
+    admin = studio_with_dates()
+    tab = admin.open_tab("/today")
+    _ = close(admin, "2027-03-02", "2027-03-19")
+    wait(5s)
+    expect tab.texts(css(".batch a")) == ["Panel 2", "Panel 3", "Panel 4", "Panel 1"]
+    tab.click("Record Glue size on all 4")
+    expect tab.is_visible("Recorded Glue size on panels 1, 2, 3, and 4.")
+  })
+}
+
 test "Record all stops once on the list that panels join, and on the one that they leave"
     with scenarios, test_tabs {
   play(() => {
@@ -250,32 +286,6 @@ test "a change that only the server has heard of stops Record all just once"
   })
 }
 
-// ## The assistant's own presses
-
-// Ann has ordered White gesso on the first three of these bare panels.
-fn bare_studio(panel_count: Int) -> (TestClient, TestClient) {
-  (admin, ann) = (weekday_studio(), joined("ann"))
-  for _ in 0..panel_count { _ = add_panel(admin) }
-  for _ in 0..3 { _ = order(ann, "White gesso") }
-  (admin, ann)
-}
-
-fn coat_counts(admin: TestClient) -> List<Int> {
-  admin.send(Server.inventory.list(true)).panels.map(it => Int(it.seen.coats.size))
-}
-
-test "Record all isn't stopped by the assistant's own Record, or Undo" with scenarios, test_tabs {
-  undoes = each(false, true)
-  play(() => {
-    (admin, _) = bare_studio(3)
-    tab = admin.open_tab("/today")
-    tab.click("Record Glue size on panel 1")
-    if undoes { tab.click("Undo") }
-    tab.click("Record Glue size on all {if undoes { 3 } else { 2 }}")
-    expect coat_counts(admin) == [1, 1, 1]
-  })
-}
-
 test "someone else's change stops Record all once, though a panel has been recorded since"
     with scenarios, test_tabs {
   play(() => {
@@ -306,17 +316,36 @@ test "a press in the assistant's other tab stops Record all once" with scenarios
   })
 }
 
-test "Undo is refused once the panel's order has been canceled" with scenarios, test_tabs {
+test "a panel that dries onto a list overnight stops Record all, unless it has their own coat"
+    with scenarios, test_tabs {
+  (is_own, already_due) = (each(true, false), each(1, 2))
   play(() => {
     (admin, ann) = (weekday_studio(), joined("ann"))
-    _ = add_panel(admin)
-    id = order(ann, "White gesso")
+    _ = (add_panel(admin), add_coated(admin, chalked, count: already_due))
+    for _ in 0..=already_due { _ = order(ann, "White gesso") }
+    if not is_own { put_coat(admin, 1, "Glue size") }
+    tab = admin.open_tab("/today")
+    if is_own { tab.click("Record Glue size on panel 1") }
+    move_clock(day)
+    wait(5s)
+
+    // With just one panel, the list had no Record all for the new one to change.
+    tab.click("Record Chalk ground on all {already_due + 1}")
+    expect coat_counts(admin)[0] == if is_own or already_due == 1 { 2 } else { 1 }
+  })
+}
+
+// ## The assistant's own presses
+
+test "Record all isn't stopped by the assistant's own Record, or Undo" with scenarios, test_tabs {
+  undoes = each(false, true)
+  play(() => {
+    (admin, _) = bare_studio(3)
     tab = admin.open_tab("/today")
     tab.click("Record Glue size on panel 1")
-    ann.send(Server.orders.cancel(id))
-    tab.click("Undo")
-    expect tab.is_visible("Panel 1 has changed since you saw it. Check it, and try again.")
-    expect coat_names(admin, 1) == ["Glue size"]
+    if undoes { tab.click("Undo") }
+    tab.click("Record Glue size on all {if undoes { 3 } else { 2 }}")
+    expect coat_counts(admin) == [1, 1, 1]
   })
 }
 
@@ -347,6 +376,17 @@ test "a bare panel that's added from Today doesn't stop Record all" with scenari
   })
 }
 
+test "a double click records one coat, though the panel can take the next at once"
+    with scenarios, test_tabs {
+  play(() => {
+    admin = quick_studio()
+    admin.open_tab("/today").double_click(each("Record Wash on panel 1", "Record Wash on all 4"))
+    expect coat_names(admin, 1) == ["Wash"]
+  })
+}
+
+// ## Undo
+
 test "an Undo from before Today was opened again stops nothing" with scenarios, test_tabs {
   play(() => {
     (admin, _) = bare_studio(3)
@@ -357,57 +397,17 @@ test "an Undo from before Today was opened again stops nothing" with scenarios, 
   })
 }
 
-test "a panel that dries onto a list overnight stops Record all, unless it has their own coat"
-    with scenarios, test_tabs {
-  (is_own, already_due) = (each(true, false), each(1, 2))
+test "Undo is refused once the panel's order has been canceled" with scenarios, test_tabs {
   play(() => {
     (admin, ann) = (weekday_studio(), joined("ann"))
-    _ = (add_panel(admin), add_coated(admin, chalked, count: already_due))
-    for _ in 0..=already_due { _ = order(ann, "White gesso") }
-    if not is_own { put_coat(admin, 1, "Glue size") }
+    _ = add_panel(admin)
+    id = order(ann, "White gesso")
     tab = admin.open_tab("/today")
-    if is_own { tab.click("Record Glue size on panel 1") }
-    move_clock(day)
-    wait(5s)
-
-    // With just one panel, the list had no Record all for the new one to change.
-    tab.click("Record Chalk ground on all {already_due + 1}")
-    expect coat_counts(admin)[0] == if is_own or already_due == 1 { 2 } else { 1 }
-  })
-}
-
-// ## Any mix of presses and other people's work
-
-// Wash and Glaze need no drying, so a panel goes straight from one list to the next.
-const quick_finishes: List<(Str, List<Str>)> = [
-  ("Washed", ["Wash", "Wash", "Glaze", "Tint", "Wash"]),
-  ("Tinted", ["Wash", "Tint", "Glaze", "Wash"]),
-  ("Glazed", ["Glaze", "Wash", "Tint", "Glaze"]),
-]
-
-fn quick_studio() -> TestClient {
-  admin = signed_in("admin")
-  admin.send(Server.sizes.add(18, 24))
-  admin.send(Server.kinds.add(KindDetails { name: "Wash", drying_days: 0, tone: :gray }))
-  admin.send(Server.kinds.add(KindDetails { name: "Glaze", drying_days: 0, tone: :blue }))
-  admin.send(Server.kinds.add(KindDetails { name: "Tint", drying_days: 1, tone: :rose }))
-  for (name, coats) in quick_finishes {
-    recipe = coats.map(it => kind_named(admin, it))
-    admin.send(Server.finishes.add(FinishDetails { name, description: "", recipe }))
-  }
-
-  for _ in 0..4 { _ = add_panel(admin) }
-  for _ in 0..5 { _ = order(admin, "Washed") }
-
-  admin
-}
-
-test "a double click records one coat, though the panel can take the next at once"
-    with scenarios, test_tabs {
-  play(() => {
-    admin = quick_studio()
-    admin.open_tab("/today").double_click(each("Record Wash on panel 1", "Record Wash on all 4"))
-    expect coat_names(admin, 1) == ["Wash"]
+    tab.click("Record Glue size on panel 1")
+    ann.send(Server.orders.cancel(id))
+    tab.click("Undo")
+    expect tab.is_visible("Panel 1 has changed since you saw it. Check it, and try again.")
+    expect coat_names(admin, 1) == ["Glue size"]
   })
 }
 
@@ -426,199 +426,4 @@ test "Undo doesn't wipe out someone else's change to the list that it takes a pa
       expect coat_counts(admin) == counts
     }
   })
-}
-
-// Each ordered panel on the screen, and the coat that it's listed under.
-fn listed_on(tab: BrowserTab) -> List<(Int, Text)> {
-  var listed = List<(Int, Text)>(), coat = ""
-  for text in lists(tab) {
-    if text.strip_prefix("Panel ")?.to_int() is some(number) {
-      listed.push((number, coat))
-    } else {
-      coat = text
-    }
-  }
-
-  listed
-}
-
-// An assistant at Today. What they expect goes only by what the screen has shown, and who acted.
-data Shift {
-  admin: TestClient,
-  tab: BrowserTab,
-  brushing: Map<Int, Text> = Map(),  // the coat that each panel was last listed under
-  moved: Set<Int> = Set(),
-  touched: Set<Int> = Set(),  // the panels that were changed elsewhere
-  touched_lists: Set<Text> = Set(),
-  // each panel that was put on a list elsewhere, or taken off
-  came_or_went: List<(Int, Text)> = [],
-  seen_cases: Set<Text> = Set(),  // so that the test can tell if a kind of step never came up
-}
-
-fn Shift.look(edit self) {
-  for (number, coat) in listed_on(@tab) {
-    if @brushing.get(number) is some(was) and was != coat { @moved.add(number) }
-    @brushing[number] = coat
-  }
-}
-
-fn Shift.panels(self) -> List<SeenPanel> {
-  @admin.send(Server.inventory.list(true)).panels.map(it => copy it.seen)
-}
-
-// Presses the button, and once more if that saved nothing.
-fn Shift.press(edit self, numbers: [Int], coat: Str) {
-  is_batch = numbers.size > 1
-  button = "Record {coat} on {if is_batch { "all {numbers.size}" } else { "panel {numbers[0]}" }}"
-  before = @panels()
-  @tab.click(button)
-  is_stopped = @panels() == before
-
-  moved = numbers.filter(it => @moved.has(it))
-  if not moved.is_empty() {
-    expect is_stopped and moved.all(it => notice(@tab).contains(" {it}"))
-
-    // A panel that has since come free needs no coat.
-    is_ordered = listed_on(@tab).any(it => it.0 == moved[0])
-    expect (notice(@tab).contains("now need") and notice(@tab).contains(coat)) == is_ordered
-    @seen_cases.add(if is_batch { "a batch with a moved panel" } else { "a moved panel" })
-  } else if is_batch and @came_or_went.any(it => it.1 == coat) {
-    expect is_stopped
-    @seen_cases.add("a changed list")
-  } else if not numbers.any(it => @touched.has(it))
-      and not (is_batch and @touched_lists.has(coat)) {
-    expect not is_stopped
-    if is_batch { @seen_cases.add("a batch of their own") }
-  }
-
-  if is_stopped { @tab.click(button) }
-  kind_id = kind_named(@admin, coat)
-  for i, panel in @panels() {
-    added = panel.coats[before[i].coats.size..].map(it => copy it.kind_id)
-    expect added == List.filled(if numbers.has(panel.number) { 1 } else { 0 }, kind_id)
-  }
-
-  for number in numbers {
-    _ = (@brushing.swap_remove(number), @moved.swap_remove(number), @touched.swap_remove(number))
-  }
-
-  @came_or_went.retain(it => it.1 != coat or not (is_batch or numbers.has(it.0)))
-  if is_batch { _ = @touched_lists.swap_remove(coat) }
-}
-
-fn Shift.work_at_today(edit self, edit rng: random.Rng) {
-  (listed, work) = (listed_on(@tab), @admin.send(Server.bench.today()))
-  if not work.waiting.is_empty() and rng.below(2) == 0 {
-    @tab.click("Add a bare panel of 18 × 24 cm")
-    @seen_cases.add("a bare panel")
-    return
-  }
-
-  if work.spares.first() is some(spare) and rng.below(4) == 0 {
-    @press([spare.panel.seen.number], spare.branches[rng.below(spare.branches.size)].kind.name)
-    @seen_cases.add("a free panel")
-  } else if not listed.is_empty() {
-    (number, coat) = listed[rng.below(listed.size)]
-    batch = listed.filter(it => it.1 == coat).map(it => it.0)
-    @press(if rng.below(2) == 0 { batch } else { [number] }, coat)
-  } else {
-    return
-  }
-
-  if rng.below(3) == 0 {
-    @tab.click("Undo")
-    @seen_cases.add("an Undo")
-  }
-}
-
-fn Shift.hear_of(edit self, work: fn()) {
-  (panels_before, listed_before) = (@panels(), listed_on(@tab))
-  work()
-  wait(3s)
-  listed = listed_on(@tab)
-  for panel in @panels() {
-    if not panels_before.has(panel) { @touched.add(panel.number) }
-  }
-
-  for entry in listed_before + listed {
-    (number, coat) = entry
-    if listed_before.has(entry) != listed.has(entry) {
-      @came_or_went.push(entry)
-      @touched.add(number)
-    }
-
-    if @touched.has(number) { @touched_lists.add(coat) }
-  }
-}
-
-// The assistant's account serves for everyone else too, since only where it's done matters.
-fn meddle(admin: TestClient, edit rng: random.Rng) {
-  orders = admin.send(Server.orders.list(true)).orders
-  (finish, _) = quick_finishes[rng.below(3)]
-  if orders.size < 4 {
-    _ = order(admin, finish)
-    return
-  }
-
-  chosen = orders[rng.below(orders.size)]
-  number = chosen.panel else 1
-  {
-    match rng.below(10) {
-      0 => _ = add_panel(admin)
-      1 => _ = order(admin, finish)
-      2 => admin.send(Server.orders.cancel(chosen.id))
-      3 => put_wrong_coat(admin, number, ["Wash", "Glaze", "Tint"][rng.below(3)])
-      4..=5 => take_back_coat(admin, number)
-      else => change_to(admin, chosen.id, finish)
-    }
-  } catch refusal {
-    expect refusal.kind is :invalid
-  }
-}
-
-fn play_shift(seed: Int, steps: Int, is_alone: Bool) -> Set<Text> {
-  var rng = random.new(seed), seen_cases = Set<Text>()
-  play(() => {
-    admin = quick_studio()
-    var shift = Shift { admin, tab: admin.open_tab("/today") }
-    for _ in 0..steps {
-      shift.look()
-      match rng.below(16) {
-        0 => move_clock(day)
-        1..=6 => shift.work_at_today(edit rng)
-        _ if is_alone => shift.work_at_today(edit rng)
-        else => shift.hear_of(() => meddle(admin, edit rng))
-      }
-
-      wait(20s)  // for the notices to go
-    }
-
-    seen_cases = shift.seen_cases
-  })
-
-  seen_cases
-}
-
-test "whatever is done elsewhere, Today stops once for it, and for nothing else"
-    with scenarios, test_tabs {
-  set_time_limit(3m)
-  expect play_shift(each(1, 2), 150, is_alone: false).map(it => copy it).sorted() == [
-    "a bare panel",
-    "a batch of their own",
-    "a batch with a moved panel",
-    "a changed list",
-    "a free panel",
-    "a moved panel",
-    "an Undo",
-  ]
-}
-
-test "an assistant who works alone is never stopped" (seed: u32) with scenarios, test_tabs {
-  set_time_limit(3m)
-  _ = play_shift(seed, 12, is_alone: true)
-}
-
-test "on any other shift, Today stops just when it should" (seed: u32) with scenarios, test_tabs {
-  set_time_limit(3m)
-  _ = play_shift(seed, 15, is_alone: false)
 }

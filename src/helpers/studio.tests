@@ -66,7 +66,8 @@ pub fn edit_finish(staff: TestClient, name: Str, make_edit: fn(edit FinishDetail
   _ = staff.send(Server.finishes.update(id, Edit.of(was, now)))
 }
 
-// Adds a size that would come first or last, or removes one that's offered. The test is run for each.
+// Adds a size that would come first or last, or removes one that's offered. The test is run for
+// each.
 pub fn change_the_sizes(admin: TestClient) {
   size = each(PanelSize(9, 12), PanelSize(90, 120), small, medium)
   if admin.send(Server.sizes.list()).has(size) {
