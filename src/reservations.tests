@@ -296,6 +296,10 @@ fn Model.place(edit self, student: TestClient, size: PanelSize, finish: ModelFin
   @orders.push(ModelOrder { id, size, finish_name: finish.name, coats: finish.coats, needed_by })
 }
 
+fn Model.cancel(edit self, student: TestClient, at: Int) {
+  student.send(Server.orders.cancel(@orders.remove(at).id))
+}
+
 fn Model.try_change_finish(edit self, client: TestClient, at: Int, finish: ModelFinish) {
   was = copy @orders[at]
   is_refused = change_to(client, was.id, finish.name) fails _
@@ -447,7 +451,49 @@ fn Model.change_calendar(edit self, admin: TestClient, edit rng: random.Rng) {
   if not reported.is_empty() { @seen_cases.add("an order that's made late") }
 }
 
-fn Model.take_random_step(edit self, admin: TestClient, student: TestClient, edit rng: random.Rng) {
+// ## Choosing a step
+// One that there's nothing to do with, such as a cancellation with no orders, is a next coat.
+
+// Returns a position in `odds`, each as often as its odds say.
+fn draw(odds: [Int], edit rng: random.Rng) -> Int {
+  var ticket = rng.below(odds.sum())
+  for at, share in odds {
+    if ticket < share { return at }
+    ticket -= share
+  }
+
+  panic("the ticket is below the sum")
+}
+
+// In a crowded studio, orders are canceled and not placed.
+table OrdinaryStep    | odds: Int | crowded_odds: Int {
+  add_bare            | 1         | 1
+  add_begun           | 1         | 1
+  add_astray          | 1         | 1
+  discard             | 1         | 1
+  place               | 6         | 0
+  cancel              | 2         | 8
+  hand_over_any       | 1         | 1
+  hand_over_furthest  | 3         | 3
+  next_coat           | 4         | 4
+  next_coat_other_day | 4         | 4
+  next_coat_furthest  | 2         | 2
+  any_coat            | 4         | 4
+  due_batch           | 3         | 3
+  any_batch           | 1         | 1
+  take_back           | 2         | 2
+  take_back_batch     | 1         | 1
+  new_drying_days     | 2         | 2
+  new_recipe          | 2         | 2
+  pass_day            | 5         | 5
+}
+
+fn Model.take_ordinary_step(
+  edit self,
+  admin: TestClient,
+  student: TestClient,
+  edit rng: random.Rng,
+) {
   (size, finish) = (both_sizes[rng.below(2)], copy @finishes[rng.below(3)])
   (any_coat, some_day) = (coat_names[rng.below(4)], @in_days(1 - rng.below(6)))
   if @panels.count(it => not it.is_gone) < 2 { return @add_panels(admin, size, 2, @in_days(-3)) }
@@ -469,29 +515,42 @@ fn Model.take_random_step(edit self, admin: TestClient, student: TestClient, edi
   // Orders outnumber panels in one week, and panels outnumber orders in the next.
   surplus = if @today.day_number() / 7 % 2 == 0 { 4 } else { -4 }
   is_crowded = @orders.size > @panels.count(it => not it.is_gone) + surplus
-  match rng.below(46) {
-    0 => @add_panels(admin, size, 1 + rng.below(3), @in_days(-rng.below(5)))
-    1..=6 if not is_crowded => @place(student, size, finish)
-    1..=8 if not @orders.is_empty() =>
-      student.send(Server.orders.cancel(@orders.remove(rng.below(@orders.size)).id))
-    9..=13 => @pass_day()
-    14 => @try_hand_over(admin, number)
-    15..=17 => @try_hand_over(admin, furthest)
-    18 => @discard(admin, number)
-    19..=20 => @set_drying_days(admin, top_coat, rng.below(4))
-    21..=24 => @try_coat(admin, number, next, some_day, rng.below(2) == 0)
-    25 => @try_batch(admin, due, next)
-    26 => @try_batch(admin, numbers[..2], next)
-    27..=28 => @try_take_back(admin, [number])
-    29 => @try_take_back(admin, fresh)
-    30..=31 => @change_recipe(admin, rng.below(3), rng.below(4), any_coat)
-    32..=35 => @try_coat(admin, number, any_coat, @today, rng.below(4) > 0)
-    36..=37 => @try_batch(admin, due, next)
-    38..=39 => @try_coat(admin, furthest, @next_coat(furthest, finish) else next, @today, false)
-    44 => @try_add_coated(admin, size, finish.coats[..rng.below(finish.coats.size + 1)], edit rng)
-    45 => @try_add_coated(admin, size, [any_coat, top_coat], edit rng)
-    else => @try_coat(admin, number, next, @today, false)
+  odds = OrdinaryStep.all.map(it => if is_crowded { it.crowded_odds } else { it.odds })
+  match OrdinaryStep.all[draw(odds, edit rng)] {
+    :add_bare => @add_panels(admin, size, 1 + rng.below(3), @in_days(-rng.below(5)))
+    :add_begun =>
+      @try_add_coated(admin, size, finish.coats[..rng.below(finish.coats.size + 1)], edit rng)
+    :add_astray => @try_add_coated(admin, size, [any_coat, top_coat], edit rng)
+    :discard => @discard(admin, number)
+    :place => @place(student, size, finish)
+    :cancel if not @orders.is_empty() => @cancel(student, rng.below(@orders.size))
+    :hand_over_any => @try_hand_over(admin, number)
+    :hand_over_furthest => @try_hand_over(admin, furthest)
+    :next_coat | :cancel => @try_coat(admin, number, next, @today, false)
+    :next_coat_other_day => @try_coat(admin, number, next, some_day, rng.below(2) == 0)
+    :next_coat_furthest =>
+      @try_coat(admin, furthest, @next_coat(furthest, finish) else next, @today, false)
+    :any_coat => @try_coat(admin, number, any_coat, @today, rng.below(4) > 0)
+    :due_batch => @try_batch(admin, due, next)
+    :any_batch => @try_batch(admin, numbers[..2], next)
+    :take_back => @try_take_back(admin, [number])
+    :take_back_batch => @try_take_back(admin, fresh)
+    :new_drying_days => @set_drying_days(admin, top_coat, rng.below(4))
+    :new_recipe => @change_recipe(admin, rng.below(3), rng.below(4), any_coat)
+    :pass_day => @pass_day()
   }
+}
+
+// A studio is crowded here once it has five orders.
+table CarelessStep      | odds: Int | crowded_odds: Int {
+  place                 | 3         | 0
+  cancel                | 0         | 1
+  discard               | 0         | 1
+  any_coat              | 5         | 6
+  take_back_wrong_coat  | 1         | 1
+  take_back_wrong_coats | 2         | 2
+  take_back             | 1         | 1
+  next_coat             | 8         | 8
 }
 
 // One day's work on a few panels of one size, with many wrong coats, so that orders are often
@@ -511,16 +570,39 @@ fn Model.take_careless_step(
   dry_on = @panels[number - 1].coats.last()?.dry_on else @in_days(-20)
   spoiled = numbers.filter(it => @panels[it - 1].coats.last()?.victim is not none)
   furthest = numbers.min_by(it => @coats_left(it)) else number
-  match rng.below(20) {
-    0..=2 if @orders.size < 5 => @place(student, size, finish)
-    0 => student.send(Server.orders.cancel(@orders.remove(rng.below(@orders.size)).id))
-    1 => @discard(admin, number)
-    2..=7 => @try_coat(admin, furthest, coat_names[rng.below(4)], @today, true)
-    8 if not spoiled.is_empty() => @try_take_back(admin, spoiled[..1])
-    9..=10 if spoiled.size > 1 => @try_take_back(admin, spoiled)
-    11 => @try_take_back(admin, [number])
-    else => @try_coat(admin, number, @next_coat(number, finish) else "Wash", dry_on, false)
+  odds = CarelessStep.all.map(it => if @orders.size >= 5 { it.crowded_odds } else { it.odds })
+  match CarelessStep.all[draw(odds, edit rng)] {
+    :place => @place(student, size, finish)
+    :cancel => @cancel(student, rng.below(@orders.size))
+    :discard => @discard(admin, number)
+    :any_coat => @try_coat(admin, furthest, coat_names[rng.below(4)], @today, true)
+    :take_back_wrong_coat if not spoiled.is_empty() => @try_take_back(admin, spoiled[..1])
+    :take_back_wrong_coats if spoiled.size > 1 => @try_take_back(admin, spoiled)
+    :take_back => @try_take_back(admin, [number])
+    :next_coat | :take_back_wrong_coat | :take_back_wrong_coats =>
+      @try_coat(admin, number, @next_coat(number, finish) else "Wash", dry_on, false)
   }
+}
+
+fn Model.take_step(
+  edit self,
+  work: Work,
+  interruption: Interruption?,
+  admin: TestClient,
+  student: TestClient,
+  edit rng: random.Rng,
+) {
+  match (interruption, work) {
+    (some(:new_calendar), _) => @change_calendar(admin, edit rng)
+    (some(:new_finish), _) if not @orders.is_empty() => {
+      (at, finish) = (rng.below(@orders.size), copy @finishes[rng.below(3)])
+      @try_change_finish(if rng.below(2) == 0 { student } else { admin }, at, finish)
+    }
+    (_, :ordinary) => @take_ordinary_step(admin, student, edit rng)
+    (_, :careless) => @take_careless_step(admin, student, edit rng)
+  }
+
+  @match_all()
 }
 
 // ## Comparing
@@ -692,35 +774,35 @@ fn Model.compare_plan(self, admin: TestClient) {
   }
 }
 
-fn play_weeks(
-  seed: Int,
-  steps: Int,
-  is_careless: Bool = false,
-  closes: Bool = false,
-  changes_finishes: Bool = false,
-) -> Set<Text> {
+// ## Playing
+
+type Work = ordinary | careless
+
+// Each takes the place of a step of work, whenever the step's number leaves this remainder.
+table Interruption | period: Int | remainder: Int {
+  new_calendar     | 6           | 1
+  new_finish       | 4           | 0
+}
+
+data Weeks { steps: Int, work: Work, interruptions: List<Interruption> = [] }
+
+fn Weeks.interruption_at(self, step: Int) -> Interruption? {
+  @interruptions.first_where(it => step % it.period == it.remainder)
+}
+
+// Returns the kinds of case that came up.
+fn play_weeks(seed: Int, weeks: Weeks) -> Set<Text> {
   var rng = random.new(seed), seen_cases = Set<Text>()
   play(() => {
     var admin = signed_in("admin"), ann = joined("ann"), model = start_studio(admin)
-    for step in 1..=steps {
+    for step in 1..=weeks.steps {
       // A session only lasts for 30 days.
       if step % 100 == 0 {
         admin = signed_in("admin")
         ann = signed_in("ann")
       }
 
-      if closes and step % 6 == 1 {
-        model.change_calendar(admin, edit rng)
-      } else if changes_finishes and step % 4 == 0 and not model.orders.is_empty() {
-        (at, finish) = (rng.below(model.orders.size), copy model.finishes[rng.below(3)])
-        model.try_change_finish(if rng.below(2) == 0 { ann } else { admin }, at, finish)
-      } else if is_careless {
-        model.take_careless_step(admin, ann, edit rng)
-      } else {
-        model.take_random_step(admin, ann, edit rng)
-      }
-
-      model.match_all()
+      model.take_step(weeks.work, weeks.interruption_at(step), admin, ann, edit rng)
       model.compare(admin)
     }
 
@@ -731,15 +813,24 @@ fn play_weeks(
   seen_cases
 }
 
-test "matches, quotes, ready days and the day's bench agree with a plain model" with scenarios {
-  set_time_limit(2m)
+// Plays six studios. Between them they have to meet all of these, or they show less than they seem
+// to.
+fn expect_to_meet(weeks_for: fn(Int) -> Weeks, cases: [Str]) {
   var seen_cases = Set<Text>()
   for seed in 1..=6 {
-    for case in play_weeks(seed, 300) { seen_cases.add(case) }
+    for case in play_weeks(seed, weeks_for(seed)) { seen_cases.add(case) }
   }
 
-  // The weeks have to meet all of these, or they show less than they seem to.
-  expect missing(seen_cases, [
+  expect cases.filter(it => not seen_cases.has(it)) == []
+}
+
+fn mostly_ordinary(seed: Int) -> Work {
+  if seed > 4 { :careless } else { :ordinary }
+}
+
+test "matches, quotes, ready days and the day's bench agree with a plain model" with scenarios {
+  set_time_limit(2m)
+  expect_to_meet(_ => Weeks { steps: 300, work: :ordinary }, [
     "a batch",
     "a batch taken back",
     "a hand-over",
@@ -755,75 +846,59 @@ test "matches, quotes, ready days and the day's bench agree with a plain model" 
     "refused panels",
     "two coats in a day",
     "two orders for one panel",
-  ]) == []
-}
-
-fn missing(seen_cases: Set<Text>, cases: List<Text>) -> List<Text> {
-  cases.filter(it => not seen_cases.has(it))
+  ])
 }
 
 test "so do days on which many wrong coats are recorded and taken back" with scenarios {
   set_time_limit(2m)
-  var seen_cases = Set<Text>()
-  for seed in 1..=6 {
-    for case in play_weeks(seed, 250, is_careless: true) { seen_cases.add(case) }
-  }
-
-  expect missing(seen_cases, [
+  expect_to_meet(_ => Weeks { steps: 250, work: :careless }, [
     "a panel that's passed on",
     "an order that moves",
     "an order that stays",
     "two orders that move at once",
-  ]) == []
+  ])
 }
 
 test "so do weeks in which the calendar keeps changing" with scenarios {
   set_time_limit(2m)
-  var seen_cases = Set<Text>()
-  for seed in 1..=6 {
-    for case in play_weeks(seed, 250, is_careless: seed > 4, closes: true) { seen_cases.add(case) }
-  }
-
-  expect missing(seen_cases, [
-    "a closure inside another",
-    "a coat on a closed day",
-    "a hand-over",
-    "a tie in days",
-    "an order that moves",
-    "an order that stays",
-    "an order that's made late",
-  ]) == []
+  expect_to_meet(
+    seed => Weeks { steps: 250, work: mostly_ordinary(seed), interruptions: [:new_calendar] },
+    [
+      "a closure inside another",
+      "a coat on a closed day",
+      "a hand-over",
+      "a tie in days",
+      "an order that moves",
+      "an order that stays",
+      "an order that's made late",
+    ],
+  )
 }
 
 test "so do weeks in which orders keep changing their finishes" with scenarios {
   set_time_limit(2m)
-  var seen_cases = Set<Text>()
-  for seed in 1..=6 {
-    cases =
-      play_weeks(seed, 250, is_careless: seed > 4, closes: seed % 2 == 0, changes_finishes: true)
-    for case in cases { seen_cases.add(case) }
-  }
-
-  expect missing(seen_cases, [
-    "a finish that the panel can't take",
-    "a hand-over",
-    "a new finish for a coated panel",
-    "a new finish for a displaced order",
-    "a new finish that a free panel is nearer to",
-    "a new finish that ends a wait",
-    "an order that moves",
-    "the same finish with a new recipe",
-    "two orders for one panel",
-  ]) == []
+  expect_to_meet(
+    seed => Weeks {
+      steps: 250,
+      work: mostly_ordinary(seed),
+      interruptions: if seed % 2 == 0 { [:new_calendar, :new_finish] } else { [:new_finish] },
+    },
+    [
+      "a finish that the panel can't take",
+      "a hand-over",
+      "a new finish for a coated panel",
+      "a new finish for a displaced order",
+      "a new finish that a free panel is nearer to",
+      "a new finish that ends a wait",
+      "an order that moves",
+      "the same finish with a new recipe",
+      "two orders for one panel",
+    ],
+  )
 }
 
 test "so do the first days of any other studio" (seed: u32) with scenarios {
   set_time_limit(2m)
-  _ = play_weeks(
-    seed,
-    60,
-    is_careless: each(false, true),
-    closes: each(false, true),
-    changes_finishes: each(false, true),
-  )
+  interruptions = Interruption.all.filter(_ => each(false, true))
+  _ = play_weeks(seed, Weeks { steps: 60, work: each(Work.all), interruptions })
 }
