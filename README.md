@@ -173,6 +173,8 @@ before a change is saved.
 | src/terms and turns.stet | What the claims mean by "fits", "open", "soonest" and "in turn" |
 | src/proofs/ | The lemmas that show that the queue is fair |
 | src/access and privacy.stet | Who may see an order, and the proof that others learn nothing of it |
+| src/helpers/ | What the tests share: people, sample data, and ways to work in a studio |
+| src/model/ | The plain model of the studio, and the random weeks that compare the server with it |
 | The rest of src/ | What the page calls, with each file's tests beside it |
 | site/src/ | The screens, starting from app.stet |
 | site/src/today_changes.stet | What has changed on Today, and whether that was the assistant's own work |
