@@ -130,7 +130,7 @@ before a change is saved.
 - Signing in, roles and the wording of refusals are only tested. So is that discarding a panel or
   removing a closure takes effect, though neither can break the rules above.
 - They trust Stet's store, and say nothing of a call that panics, which saves nothing.
-- They take today's date from `calendar.today`, and "older" from the order of the store's ids. Both
+- They take today's date from `dates.today`, and "older" from the order of the store's ids. Both
   are only tested.
 - They don't show that matching, or the search for an open day, ever finishes.
 - They know a coat by its kind's id, so renaming a kind changes what its panels and orders show. And
@@ -167,7 +167,9 @@ before a change is saved.
 | Where | What |
 |-|-|
 | src/recipes, stock and ledger.stet | The saved catalog, panels and orders |
-| src/schedule.stet | The saved calendar, and how work fits into its open days |
+| src/schedule.stet | The saved calendar of open days, and how work fits into them |
+| src/open_days.stet | The calls that read and change that calendar |
+| src/dates.stet | Today's date in Florence |
 | src/state, guards and rules.stet | The tables, and the rules that every change has to pass |
 | src/matching and reservations.stet | Choosing a panel, and tying it to an order |
 | src/terms and turns.stet | What the claims mean by "fits", "open", "soonest" and "in turn" |

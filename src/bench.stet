@@ -2,7 +2,7 @@
 import time { Date }
 import server/backend { Now, Staff, User }
 import ./access
-import ./calendar
+import ./dates
 import ./inventory { PanelSummary, Prospect }
 import ./kinds { Kind }
 import ./ledger { OrderId }
@@ -36,13 +36,13 @@ pub data Bench {
 }
 
 export query today(staff: Staff, db: State, now: Now) -> Bench {
-  claim succeeds and result.today == calendar.today(now)
+  claim succeeds and result.today == dates.today(now)
   claim if succeeds and db.is_valid() { has_right_jobs(db, result.batches, result.today) }
   claim if succeeds { has_right_last_days(db, result.batches, result.today) }
   claim if succeeds { has_right_spares(db, result.spares, result.today) }
   claim if succeeds { has_right_rack(db, result.drying, result.today) }
 
-  day = calendar.today(now)
+  day = dates.today(now)
   orders = open_orders(db, day)
   Bench {
     today: day,

@@ -3,7 +3,7 @@ import calls { Seen }
 import time { Date }
 import server/backend { Staff, Tx }
 import ./account
-import ./calendar
+import ./dates
 import ./kinds
 import ./ledger { OrderId }
 import ./matching
@@ -29,7 +29,7 @@ export mutation record(
 ) {
   claim if (old db).is_valid() {
     succeeds
-      == may_record(old db, seen.value, kind_id, applied_on, releases_order, calendar.today(tx.now))
+      == may_record(old db, seen.value, kind_id, applied_on, releases_order, dates.today(tx.now))
   }
 
   // The coat that's saved is the one that was asked for.
@@ -38,7 +38,7 @@ export mutation record(
       and db.panels.row(seen.value.number) is some(now)
       and now.coats.size == was.coats.size + 1
       and now.coats[was.coats.size].kind_id == kind_id
-      and now.coats[was.coats.size].applied_on == (applied_on else calendar.today(tx.now))
+      and now.coats[was.coats.size].applied_on == (applied_on else dates.today(tx.now))
   }
 
   // No order loses its panel without the assistant's say-so.
@@ -54,12 +54,10 @@ export mutation record(
   }
 
   claim if was_accepted {
-    every id: OrderId {
-      rules.keeps_its_panel(old db, db, id, calendar.today(tx.now))
-    }
+    every id: OrderId { rules.keeps_its_panel(old db, db, id, dates.today(tx.now)) }
   }
 
-  today = calendar.today(tx.now)
+  today = dates.today(tx.now)
   number = seen.value.number
   var panel = with_coat(db, seen.value, new_coat(db, tx, kind_id, applied_on else today))
   if fits_its_order(db, panel) { return db.panels.put(number, panel) }
@@ -104,12 +102,10 @@ export mutation record_all(
   kind_id: KindId,
 ) -> List<SeenPanel> {
   claim if succeeds {
-    every it in seen.value {
-      gained_a_coat(old db, db, it, kind_id, calendar.today(tx.now))
-    }
+    every it in seen.value { gained_a_coat(old db, db, it, kind_id, dates.today(tx.now)) }
   }
 
-  coat = new_coat(db, tx, kind_id, calendar.today(tx.now))
+  coat = new_coat(db, tx, kind_id, dates.today(tx.now))
   before = copy db
   var recorded = List<SeenPanel>()
   for done, as_seen in seen.value {
@@ -170,7 +166,7 @@ export mutation take_back(
   // No order is left without a panel, or with a later one.
   claim if succeeds {
     every id: OrderId {
-      turns.stayed_or_moved_up(old db, db, id, calendar.today(tx.now))
+      turns.stayed_or_moved_up(old db, db, id, dates.today(tx.now))
     }
   }
 
@@ -179,13 +175,13 @@ export mutation take_back(
     every number: PanelNumber {
       every id: OrderId {
         if turns.gave_back(old db, db, number, id) {
-          turns.missed_nothing_sooner(old db, db, id, calendar.today(tx.now))
+          turns.missed_nothing_sooner(old db, db, id, dates.today(tx.now))
         }
       }
     }
   }
 
-  today = calendar.today(tx.now)
+  today = dates.today(tx.now)
   before = copy db
   var displaced = List<OrderId>()
   for done, as_seen in seen.value {
@@ -255,7 +251,7 @@ pub fn new_coat(db: State, tx: Tx, kind_id: KindId, applied_on: Date) -> Coat {
     kind_id,
     applied_on,
     drying_days: kinds.find(db, kind_id).drying_days,
-    recorded_on: calendar.today(tx.now),
+    recorded_on: dates.today(tx.now),
     recorded_by: tx.user_id,
   }
 }
@@ -284,12 +280,12 @@ fn check_day(panel: Panel, day: Date, today: Date) {
 
   if day > today { fail refusal("That day hasn't come yet.") }
   if day < panel.added_on {
-    fail refusal("The panel only came to the studio on {calendar.in_words(panel.added_on)}.")
+    fail refusal("The panel only came to the studio on {dates.in_words(panel.added_on)}.")
   }
 
   wait = panel.days_until_dry(day)
   if wait > 0 {
-    fail refusal("The last coat isn't dry until {calendar.in_words(calendar.after(day, wait))}.")
+    fail refusal("The last coat isn't dry until {dates.in_words(dates.after(day, wait))}.")
   }
 }
 

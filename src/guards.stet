@@ -1,7 +1,7 @@
 // The rules that every change to the saved data has to pass. rules.stet has their tests.
 // A `proved require` shows that no mutation can break its rule, even one that's added later.
 import server/saved_state { Tx }
-import ./calendar
+import ./dates
 import ./roles { Role }
 import ./rules
 import ./state { State }
@@ -67,7 +67,7 @@ pub fn open_days(before: State, after: State, edit tx: Tx) {
 }
 
 pub fn coats(before: State, after: State, edit tx: Tx) {
-  today = calendar.today(tx.now)
+  today = dates.today(tx.now)
 
   kinds_stay = after.kinds.all_changes(before.kinds, (_, _, now) => now is not none)
   kept_kinds = tx.keeps_rule("a kind of coat is never removed", kinds_stay)
@@ -107,7 +107,7 @@ pub fn coats(before: State, after: State, edit tx: Tx) {
 
 pub fn endings(before: State, after: State, edit tx: Tx) {
   State { panels, orders, .. } = after
-  today = calendar.today(tx.now)
+  today = dates.today(tx.now)
 
   coats_intact = orders.all_changes(
     before.orders,
@@ -161,7 +161,7 @@ pub fn changes_of_finish(before: State, after: State, edit tx: Tx) {
 }
 
 pub fn matches(before: State, after: State, edit tx: Tx) {
-  today = calendar.today(tx.now)
+  today = dates.today(tx.now)
 
   soonest = after.orders.all_changes(
     before.orders,

@@ -5,7 +5,7 @@ import server/backend { Now, Staff }
 import ../share/layer { Layer }
 import ../share/panel_size { PanelSize }
 import ./account
-import ./calendar
+import ./dates
 import ./kinds { Kind }
 import ./ledger { Order }
 import ./matching
@@ -48,13 +48,13 @@ pub data PanelDetails {
 pub data PanelList { panels: List<PanelSummary>, today: Date }
 
 export query list(_: Staff, db: State, now: Now, is_in_studio: Bool) -> PanelList {
-  today = calendar.today(now)
+  today = dates.today(now)
   rows = db.panels.all_with_key(it => it.is_in_studio, is_in_studio).to_list()
   PanelList { panels: rows.map(((number, panel)) => summary(db, number, panel, today)), today }
 }
 
 export query one(_: Staff, db: State, now: Now, number: PanelNumber) -> PanelDetails {
-  today = calendar.today(now)
+  today = dates.today(now)
   panel = panels.find(db, number)
   PanelDetails {
     summary: summary(db, number, panel, today),
@@ -81,7 +81,7 @@ pub fn summary(db: State, number: PanelNumber, panel: Panel, today: Date) -> Pan
     holder: holder_of(db, panel),
     layers: stages.layers(stages_of(db, panel, today)),
     top_coat: panel.coats.last().map(coat => Text(kinds.shown(db, coat.kind_id).name)) else "",
-    wet_until: if wait > 0 { calendar.after(today, wait) } else { none },
+    wet_until: if wait > 0 { dates.after(today, wait) } else { none },
   }
 }
 
@@ -115,7 +115,7 @@ fn prospect(
   Prospect {
     finish_name: finish.name,
     next: finish.recipe.get(panel.coats.size).map(id => kinds.shown(db, id)),
-    ready_on: calendar.after(today, left.days_left),
+    ready_on: dates.after(today, left.days_left),
   }
 }
 

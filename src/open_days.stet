@@ -1,9 +1,9 @@
-// Reading and changing the studio's calendar.
+// The calls that read and change the studio's calendar, which is schedule.stet's `Calendar`.
 import calls { Seen }
 import time { Date }
 import server/backend { Now, Staff, Tx, User }
 import ../share/panel_size { PanelSize }
-import ./calendar
+import ./dates
 import ./ledger { OrderId }
 import ./progress
 import ./recipes { Name }
@@ -18,7 +18,7 @@ pub data ListedClosure { key id: Text, name: Text, first: Date, last: Date }
 pub data OpenDays { weekdays: Weekdays, closures: List<ListedClosure>, today: Date }
 
 export query list(_user: User, db: State, now: Now) -> OpenDays {
-  today = calendar.today(now)
+  today = dates.today(now)
   closures = db.calendar.closures_from(today)
     .map(it => ListedClosure { id: it.id, name: it.name, first: it.first, last: it.last })
   OpenDays { weekdays: db.calendar.weekdays, closures, today }
@@ -35,7 +35,7 @@ export mutation set_weekdays(
 ) -> List<LateOrder> {
   claim succeeds == (seen.value == (old db).calendar.weekdays)
   claim if succeeds {
-    names_the_newly_late(old db, db, result, calendar.today(tx.now))
+    names_the_newly_late(old db, db, result, dates.today(tx.now))
   }
 
   claim if succeeds {
@@ -47,7 +47,7 @@ export mutation set_weekdays(
     db.calendar.weekdays,
     message: "The open weekdays have changed since you saw them. Check them, and try again.",
   )
-  save(edit db, Calendar { ..db.calendar, weekdays: weekdays.sorted() }, calendar.today(tx.now))
+  save(edit db, Calendar { ..db.calendar, weekdays: weekdays.sorted() }, dates.today(tx.now))
 }
 
 export mutation add_closure(
@@ -58,7 +58,7 @@ export mutation add_closure(
   first: Date,
   last: Date,
 ) -> List<LateOrder> {
-  spec now = calendar.today((old tx).now)
+  spec now = dates.today((old tx).now)
   claim succeeds == may_close((old db).calendar, first, last, now)
   claim if succeeds { names_the_newly_late(old db, db, result, now) }
 
@@ -73,7 +73,7 @@ export mutation add_closure(
     }
   }
 
-  today = calendar.today(tx.now)
+  today = dates.today(tx.now)
   if last < first { fail bad_last_day("The last day can't be before the first.") }
   if last < today { fail bad_last_day("That day has already passed.") }
   if time.days_between(today, last) > max_days_ahead {
@@ -92,6 +92,7 @@ export mutation add_closure(
     it.last.day_number() < today.day_number() or any kept in closures { identical(kept, it) }
   }
 
+  // allow(slow-guard): Checking the closures' order is one pass over at most 100.
   save(edit db, Calendar { ..db.calendar, closures }, today)
 }
 
@@ -100,6 +101,7 @@ fn bad_last_day(why: Str) -> calls.CallError { calls.invalid(why, field: "last")
 // A closure never changes, so its id says all that the assistant saw. Opening a day makes no order
 // late.
 export mutation remove_closure(_: Staff, edit db: State, id: Text) {
+  // allow(slow-guard): Checking the closures' order is one pass over at most 100, as the filter is.
   db.calendar = Calendar { ..db.calendar, closures: db.calendar.closures.filter(it => it.id != id) }
 }
 

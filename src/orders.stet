@@ -5,7 +5,7 @@ import server/backend { Now, Staff, Tx, User }
 import server/private_rows { Private }
 import ../share/panel_size { PanelSize }
 import ./access
-import ./calendar
+import ./dates
 import ./finishes { FinishChoice }
 import ./ledger { Note, Order, OrderId, max_open_orders }
 import ./matching
@@ -37,7 +37,7 @@ export mutation place(
       and order.is_open()
   }
 
-  today = calendar.today(tx.now)
+  today = dates.today(tx.now)
   finish = finishes.chosen(db, seen)
   if not db.sizes.has(size) {
     fail calls.invalid("The studio no longer offers {size.label()}.")
@@ -130,7 +130,7 @@ export mutation change_finish(
   order.finish_name = finish.name
   order.recipe = finish.recipe
   db.orders.put(id, order)
-  reservations.match_waiting(edit db, calendar.today(tx.now))
+  reservations.match_waiting(edit db, dates.today(tx.now))
 }
 
 // The order is theirs to change, both finishes are as they saw them, and any panel can go on.
@@ -167,7 +167,7 @@ export mutation cancel(user: User, edit db: State, edit tx: Tx, id: OrderId) {
       and (was.student_id == user.id or user.role >= Role.assistant.rank()))
   claim if succeeds { db.orders.row(id)?.status is some(:canceled(_)) }
 
-  today = calendar.today(tx.now)
+  today = dates.today(tx.now)
   var order = access.find_order(db, user, id)
   check_open(order)
   if order.status is :matched(number) { reservations.release(edit db, number) }
@@ -184,14 +184,14 @@ export mutation hand_over(_: Staff, edit db: State, edit tx: Tx, id: OrderId, nu
         and was.status == :matched(number)
         and (old db).panels.row(number) is some(its_panel)
         and its_panel.coats.size == was.recipe.size
-        and terms.wet_days(its_panel, calendar.today(tx.now)) == 0)
+        and terms.wet_days(its_panel, dates.today(tx.now)) == 0)
   }
 
   claim if succeeds {
-    db.orders.row(id)?.status == :collected(number, calendar.today(tx.now))
+    db.orders.row(id)?.status == :collected(number, dates.today(tx.now))
   }
 
-  today = calendar.today(tx.now)
+  today = dates.today(tx.now)
   var order = db.orders.get(id) else fail calls.not_found("There's no such order.")
   match order.status {
     :matched(its_panel) if its_panel == number => {}
@@ -220,7 +220,7 @@ pub data OrderDetails {
 }
 
 export query one(user: User, db: State, now: Now, id: OrderId) -> OrderDetails {
-  today = calendar.today(now)
+  today = dates.today(now)
   order = access.find_order(db, user, id)
   OrderDetails {
     summary: progress.summary(db, id, order, today),
@@ -241,7 +241,7 @@ export query list(user: User, db: State, now: Now, is_open: Bool) -> OrderList {
     }
   }
 
-  today = calendar.today(now)
+  today = dates.today(now)
   var orders = access.list_orders(db, user, is_open)
     .map(((id, order)) => progress.summary(db, id, order, today))
   if not is_open { orders.reverse() }

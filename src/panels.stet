@@ -4,7 +4,7 @@ import time { Date }
 import server/backend { Staff, Tx }
 import ../share/panel_size { PanelSize }
 import ../share/prior_coats { max_prior_coats }
-import ./calendar
+import ./dates
 import ./coats
 import ./kinds
 import ./ledger { OrderId }
@@ -62,7 +62,7 @@ export mutation add(
   added_on: Date?,
   prior_coats: PriorCoats = [],
 ) -> List<PanelNumber> {
-  spec now = calendar.today((old tx).now)
+  spec now = dates.today((old tx).now)
   spec first = first_day(added_on, prior_coats, now)
   claim succeeds == (first <= now and could_have_had((old db).kinds, prior_coats, first, now))
 
@@ -77,7 +77,7 @@ export mutation add(
     }
   }
 
-  today = calendar.today(tx.now)
+  today = dates.today(tx.now)
   if added_on is some(day) and day > today {
     fail calls.invalid("That day hasn't come yet.", field: "added_on")
   }
@@ -147,7 +147,7 @@ fn new_panel(
   added_on: Date,
   prior_coats: [PriorCoat],
 ) -> Panel {
-  spec today = calendar.today(tx.now)
+  spec today = dates.today(tx.now)
   claim succeeds == could_have_had(db.kinds, prior_coats, added_on, today)
   claim if succeeds {
     identical(result, Panel { size, added_on, coats: result.coats })
@@ -189,11 +189,11 @@ fn objection(panel: Panel, day: Date, today: Date) -> Text? {
   if day > today { return "That day hasn't come yet." }
   wait = panel.days_until_dry(day)
   if wait > 0 {
-    return "Coat {panel.coats.size} isn't dry until {calendar.in_words(calendar.after(day, wait))}."
+    return "Coat {panel.coats.size} isn't dry until {dates.in_words(dates.after(day, wait))}."
   }
 
   if day < panel.added_on {
-    return "The panel only came to the studio on {calendar.in_words(panel.added_on)}."
+    return "The panel only came to the studio on {dates.in_words(panel.added_on)}."
   }
 
   none
@@ -206,5 +206,5 @@ export mutation discard(_: Staff, edit db: State, edit tx: Tx, seen: Seen<SeenPa
   reservations.release(edit db, number)
   panel.status = :discarded
   db.panels.put(number, panel)
-  reservations.match_waiting(edit db, calendar.today(tx.now))
+  reservations.match_waiting(edit db, dates.today(tx.now))
 }

@@ -203,7 +203,7 @@ test "a panel can come with 60 coats, and no more" with scenarios, test_tabs {
   set_time_limit(2m)
   play(() => {
     admin = open_studio()
-    days = List.filled_by(60, i => "{calendar.after(date("2026-12-01"), i)}")
+    days = List.filled_by(60, i => "{dates.after(date("2026-12-01"), i)}")
     expect add_coated(admin, days.map(day => ("Glue size", day[..])), count: 50).size == 50
     expect coat_names(admin, 50).size == 60
     expect PriorCoats.of(List.filled(61, PriorCoat { kind_id: "", applied_on: date(days[0]) }))

@@ -2,7 +2,7 @@
 import time { Date }
 import server/backend { Now, Staff }
 import ../share/panel_size { PanelSize }
-import ./calendar
+import ./dates
 import ./kinds { Kind }
 import ./progress { OrderSummary }
 import ./state { State }
@@ -26,8 +26,8 @@ pub data PlanDay {
 pub data Plan { today: Date, days: List<PlanDay> }
 
 export query ahead(_: Staff, db: State, now: Now) -> Plan {
-  today = calendar.today(now)
-  var days = List.filled_by(days_shown, i => empty_day(db, calendar.after(today, i)))
+  today = dates.today(now)
+  var days = List.filled_by(days_shown, i => empty_day(db, dates.after(today, i)))
   for (id, order) in db.orders.all_with_key(it => it.is_open, true).to_list() {
     number = order.panel_number() else continue
     for stage in progress.stages_of(db, order, today) {

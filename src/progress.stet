@@ -4,7 +4,7 @@ import time { Date }
 import ../share/layer { Layer }
 import ../share/panel_size { PanelSize }
 import ./account
-import ./calendar
+import ./dates
 import ./ledger { Order, OrderId }
 import ./matching { Match }
 import ./reservations
@@ -73,7 +73,7 @@ pub fn summary(db: State, id: OrderId, order: Order, today: Date) -> OrderSummar
     standing,
     panel: order.panel_number(),
     layers: stages.layers(stages_of(db, order, today)),
-    ready_on: left.map(it => calendar.after(today, it.days_left)),
+    ready_on: left.map(it => dates.after(today, it.days_left)),
     closed_on: order.closed_on(),
     is_late: order.is_open() and would_be_late(db, order, standing, left, today),
   }
@@ -101,7 +101,7 @@ fn would_be_late(db: State, order: Order, standing: Standing, left: Match?, toda
   needed_by = order.needed_by else return false
   if standing is :ready and needed_by < today { return false }
   days_left = left?.days_left else reservations.days_from_bare(db, order.recipe, today)
-  calendar.after(today, days_left) > needed_by
+  dates.after(today, days_left) > needed_by
 }
 
 // The latest open day on which the next coat keeps the order in time. Returns none if the order has

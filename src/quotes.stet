@@ -2,7 +2,7 @@
 import time { Date }
 import server/backend { Now, User }
 import ../share/panel_size { PanelSize }
-import ./calendar
+import ./dates
 import ./reservations
 import ./state { State }
 import ./stock { PanelNumber }
@@ -17,7 +17,7 @@ pub data Quotes { quotes: List<Quote>, from_bare: List<FromBare>, today: Date }
 
 // Leaves out each size and finish that no free panel fits.
 export query list(_user: User, db: State, now: Now) -> Quotes {
-  claim succeeds and result.today == calendar.today(now)
+  claim succeeds and result.today == dates.today(now)
   claim succeeds and every quote in result.quotes { is_right(db, quote, result.today) }
 
   claim succeeds and every size: PanelSize {
@@ -26,7 +26,7 @@ export query list(_user: User, db: State, now: Now) -> Quotes {
     }
   }
 
-  today = calendar.today(now)
+  today = dates.today(now)
   var quotes = List<Quote>()
   sizes = db.sizes.all().keys()
   for done, size in sizes {
@@ -43,7 +43,7 @@ export query list(_user: User, db: State, now: Now) -> Quotes {
 fn from_bare(db: State, today: Date) -> List<FromBare> {
   db.finishes.all().to_list().map(((finish_id, finish)) => FromBare {
     finish_id,
-    ready_on: calendar.after(today, reservations.days_from_bare(db, finish.recipe, today)),
+    ready_on: dates.after(today, reservations.days_from_bare(db, finish.recipe, today)),
   })
 }
 
@@ -57,7 +57,7 @@ fn of_size(db: State, size: PanelSize, today: Date) -> List<Quote> {
     invariant every i in 0..done { is_covered(db, quotes, size, finishes[i].0) }
 
     best = reservations.best_free_panel(db, size, finish.recipe, today) else continue
-    ready_on = calendar.after(today, best.days_left)
+    ready_on = dates.after(today, best.days_left)
     quotes.push(Quote { size, finish_id, ready_on, coats_left: best.coats_left })
   }
 

@@ -2,7 +2,7 @@
 import time { Date }
 import ../share/layer { CoatState, Layer }
 import ./account
-import ./calendar
+import ./dates
 import ./kinds { Kind }
 import ./recipes { KindId }
 import ./state { State }
@@ -57,7 +57,7 @@ pub fn of_panel(db: State, panel: Panel, recipe: [KindId], today: Date) -> List<
     }
 
     on = Date.from_day_number(days[i])
-    stages.push(Stage { kind, state: :to_come, on, dry_on: calendar.after(on, kind.drying_days) })
+    stages.push(Stage { kind, state: :to_come, on, dry_on: dates.after(on, kind.drying_days) })
   }
 
   stages
@@ -68,7 +68,7 @@ pub fn without_panel(db: State, recipe: [KindId]) -> List<Stage> {
 }
 
 fn recorded(db: State, coat: Coat, today: Date) -> Stage {
-  dry_on = calendar.after(coat.applied_on, coat.drying_days)
+  dry_on = dates.after(coat.applied_on, coat.drying_days)
   Stage {
     kind: kinds.shown(db, coat.kind_id),
     state: if dry_on <= today { :dry } else { :drying },

@@ -1,4 +1,5 @@
-// The studio's days, which begin at midnight in Florence wherever the server or the reader is.
+// Today's date, and sums and words for dates. A day begins at midnight in Florence, wherever the
+// server or the reader is.
 import time { Date }
 import tzdata
 import zone
