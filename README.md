@@ -171,6 +171,7 @@ before a change is saved.
 | src/open_days.stet | The calls that read and change that calendar |
 | src/dates.stet | Today's date in Florence |
 | src/state, guards and rules.stet | The tables, and the rules that every change has to pass |
+| src/new_coats.stet | The check of a coat's day, for recording one and for adding a panel that has it |
 | src/matching and reservations.stet | Choosing a panel, and tying it to an order |
 | src/terms and turns.stet | What the claims mean by "fits", "open", "soonest" and "in turn" |
 | src/proofs/ | The lemmas that show that the queue is fair |

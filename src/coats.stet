@@ -4,9 +4,9 @@ import time { Date }
 import server/backend { Staff, Tx }
 import ./account
 import ./dates
-import ./kinds
 import ./ledger { OrderId }
 import ./matching
+import ./new_coats
 import ./panels { SeenPanel }
 import ./recipes { KindId }
 import ./reservations
@@ -59,7 +59,7 @@ export mutation record(
 
   today = dates.today(tx.now)
   number = seen.value.number
-  var panel = with_coat(db, seen.value, new_coat(db, tx, kind_id, applied_on else today))
+  var panel = with_coat(db, seen.value, new_coats.make(db, tx, kind_id, applied_on else today))
   if fits_its_order(db, panel) { return db.panels.put(number, panel) }
   if not releases_order { fail not_called_for(number) }
 
@@ -105,7 +105,7 @@ export mutation record_all(
     every it in seen.value { gained_a_coat(old db, db, it, kind_id, dates.today(tx.now)) }
   }
 
-  coat = new_coat(db, tx, kind_id, dates.today(tx.now))
+  coat = new_coats.make(db, tx, kind_id, dates.today(tx.now))
   before = copy db
   var recorded = List<SeenPanel>()
   for done, as_seen in seen.value {
@@ -246,19 +246,13 @@ spec fn lost_its_top_coat(before: State, after: State, seen: SeenPanel) -> Bool 
     and after.panels.row(seen.number)?.coats == was.coats[..was.coats.size - 1]
 }
 
-pub fn new_coat(db: State, tx: Tx, kind_id: KindId, applied_on: Date) -> Coat {
-  Coat {
-    kind_id,
-    applied_on,
-    drying_days: kinds.find(db, kind_id).drying_days,
-    recorded_on: dates.today(tx.now),
-    recorded_by: tx.user_id,
-  }
-}
-
 fn with_coat(db: State, seen: SeenPanel, coat: Coat) -> Panel {
   var panel = panels.to_work_on(db, seen)
-  check_day(panel, coat.applied_on, coat.recorded_on)
+  if new_coats.objection(panel, coat.applied_on, coat.recorded_on, is_new_panel: false)
+      is some(why) {
+    fail calls.invalid(why, field: "applied_on")
+  }
+
   panel.coats.push(coat)
   panel
 }
@@ -273,20 +267,3 @@ fn fits_its_order(db: State, panel: Panel) -> Bool {
   order = db.orders.get(id) else panic("orders are never removed")
   matching.fits(panel, order.size, order.recipe)
 }
-
-fn check_day(panel: Panel, day: Date, today: Date) {
-  // The rules would all hold if every coat were refused, so this says just when one is accepted.
-  claim succeeds == (panel.added_on <= day <= today and panel.days_until_dry(day) == 0)
-
-  if day > today { fail refusal("That day hasn't come yet.") }
-  if day < panel.added_on {
-    fail refusal("The panel only came to the studio on {dates.in_words(panel.added_on)}.")
-  }
-
-  wait = panel.days_until_dry(day)
-  if wait > 0 {
-    fail refusal("The last coat isn't dry until {dates.in_words(dates.after(day, wait))}.")
-  }
-}
-
-fn refusal(why: Str) -> calls.CallError { calls.invalid(why, field: "applied_on") }

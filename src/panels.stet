@@ -5,9 +5,9 @@ import server/backend { Staff, Tx }
 import ../share/panel_size { PanelSize }
 import ../share/prior_coats { max_prior_coats }
 import ./dates
-import ./coats
 import ./kinds
 import ./ledger { OrderId }
+import ./new_coats
 import ./recipes { KindId }
 import ./reservations
 import ./state { State }
@@ -160,8 +160,9 @@ fn new_panel(
     invariant has_just(panel, prior_coats[..i]) and are_ordinary(db, panel.coats, tx.user_id, today)
     invariant could_have_had(db.kinds, prior_coats[..i], added_on, today)
 
-    coat = coats.new_coat(db, tx, prior.kind_id, prior.applied_on)
-    if objection(panel, coat.applied_on, coat.recorded_on) is some(why) {
+    coat = new_coats.make(db, tx, prior.kind_id, prior.applied_on)
+    if new_coats.objection(panel, coat.applied_on, coat.recorded_on, is_new_panel: true)
+        is some(why) {
       fail calls.invalid(
         "Coat {i + 1} ({kinds.shown(db, coat.kind_id).name}): {why}",
         field: "prior_coats[{i}].applied_on",
@@ -181,22 +182,6 @@ spec fn are_ordinary(db: State, recorded: [Coat], user_id: Str, today: Date) -> 
       and coat.recorded_by == user_id
       and coat.displaced is none
   }
-}
-
-// Says why the next of a new panel's coats can't have gone on that day. Drying comes before
-// `added_on`, which the assistant may have left blank.
-fn objection(panel: Panel, day: Date, today: Date) -> Text? {
-  if day > today { return "That day hasn't come yet." }
-  wait = panel.days_until_dry(day)
-  if wait > 0 {
-    return "Coat {panel.coats.size} isn't dry until {dates.in_words(dates.after(day, wait))}."
-  }
-
-  if day < panel.added_on {
-    return "The panel only came to the studio on {dates.in_words(panel.added_on)}."
-  }
-
-  none
 }
 
 // For a panel that has cracked, warped or been lost.
