@@ -151,11 +151,11 @@ spec fn may_change(db: State, user: User, seen: OrderedFinish, choice: FinishCho
     and choice.recipe == finish.recipe
 }
 
-fn check_open(order: Order) {
+fn check_open(order: Order, if_canceled: Str = "That order has already been canceled.") {
   match order.status {
     :waiting | :matched(_) => {}
     :collected(_, _) => fail calls.invalid("That panel has already been collected.")
-    :canceled(_) => fail calls.invalid("That order has already been canceled.")
+    :canceled(_) => fail calls.invalid(if_canceled)
   }
 }
 
@@ -193,18 +193,17 @@ export mutation hand_over(_: Staff, edit db: State, edit tx: Tx, id: OrderId, nu
 
   today = dates.today(tx.now)
   var order = db.orders.get(id) else fail calls.not_found("There's no such order.")
-  match order.status {
-    :matched(its_panel) if its_panel == number => {}
-    :matched(_) | :waiting => fail calls.invalid("That order no longer has panel {number}.")
-    :collected(_, _) => fail calls.invalid("That panel has already been collected.")
-    :canceled(_) => fail calls.invalid("That order has been canceled.")
+  check_open(order, if_canceled: "That order has been canceled.")
+  if order.status != :matched(number) {
+    fail calls.invalid("That order no longer has panel {number}.")
   }
 
-  var panel = db.panels.get(number) else panic("panels are never removed")
-  if panel.coats.size < order.recipe.size or panel.days_until_dry(today) > 0 {
+  left = reservations.work_left(db, order, today) else panic("the order has a panel")
+  if not reservations.is_done(db, left, today) {
     fail calls.invalid("Panel {number} isn't ready yet.")
   }
 
+  var panel = db.panels.get(number) else panic("panels are never removed")
   panel.status = :collected(id)
   order.status = :collected(number, today)
   db.panels.put(number, panel)
