@@ -5,7 +5,7 @@ import widgets/toasts
 import ../../src/finishes { FinishChoice, ListedFinish }
 import ../../src/orders { OrderDetails, OrderedFinish }
 import ../../src/progress { OrderSummary }
-import ./drawings { PanelPicture }
+import ./finish_option { FinishOption }
 import ./words
 
 pub view ChangeFinishDialog(details: OrderDetails, seen: Seen<OrderedFinish>, on.close) {
@@ -35,7 +35,7 @@ pub view ChangeFinishDialog(details: OrderDetails, seen: Seen<OrderedFinish>, on
         }
         <fieldset aria-label="New finish">
           for listed in offered key listed.choice.id {
-            <NewFinish
+            <Replacement
               finish={listed}
               details={details}
               seen={seen}
@@ -60,7 +60,7 @@ fn what_it_keeps(order: OrderSummary) -> Text {
 }
 
 // Each finish has its own button, so that it's watched for changes from when it's first shown.
-view NewFinish(
+view Replacement(
   finish: ListedFinish,
   details: OrderDetails,
   seen: Seen<OrderedFinish>,
@@ -73,28 +73,20 @@ view NewFinish(
   live fits = finish.choice.recipe.starts_with(@coats_on)
 
   <div class="choice new-finish">
-    <label class="finish-option">
-      <PanelPicture tones={finish.coats.map(kind => kind.tone)} size={details.summary.size}/>
-      <span class="about">
-        <strong>{finish.choice.name}</strong>
-        <small class="muted">{finish.coats.map(kind => Text(kind.name)).join(", ")}</small>
-        if not @fits {
-          <span class="quote warning">"Doesn't begin with the coats on this panel"</span>
-        } else if not @coats_on.is_empty() {
-          <span class="quote success">
-            "{@coats_on.size} of {words.coats(finish.coats.size)} already on"
-          </span>
-        }
-      </span>
-      <input
-        type="radio"
-        name="finish_choice"
-        aria-label={finish.choice.name}
-        checked={is_chosen}
-        disabled={not @fits}
-        on.change={on.pick()}
-      />
-    </label>
+    <FinishOption
+      finish={finish}
+      size={details.summary.size}
+      detail={finish.coats.map(kind => Text(kind.name)).join(", ")}
+      is_chosen={is_chosen}
+      is_disabled={not @fits}
+      on.pick={on.pick()}
+    >
+      if not @fits {
+        <span class="quote warning">"Doesn't begin with the coats on this panel"</span>
+      } else if not @coats_on.is_empty() {
+        <span class="quote success">{words.already_on(@coats_on.size, finish.coats.size)}</span>
+      }
+    </FinishOption>
     if is_chosen {
       <form
         id="save-finish"

@@ -3,11 +3,11 @@ import calls
 import router
 import time { Date }
 import ../../share/panel_size { PanelSize }
-import ../../src/finishes { FinishChoice, ListedFinish }
+import ../../src/finishes { FinishChoice }
 import ../../src/orders
 import ../../src/quotes { Quote, Quotes }
 import ../../src/sizes
-import ./drawings { PanelPicture }
+import ./finish_option { FinishOption }
 import ./layout { Field, FormButtons, Shell }
 import ./size_picker { SizePicker }
 import ./words
@@ -49,13 +49,19 @@ view NewOrderScreen(edit finish: Text = "", edit size: Text = "") at "/orders/ne
       <legend>"Finish"</legend>
       for listed in @all_finishes key listed.choice.id {
         <FinishOption
+          class="choice"
           finish={listed}
           size={selected}
-          quote={quote_for(@quoted, selected, listed.choice.id)}
-          today={@quoted.today}
+          detail={listed.description}
           is_chosen={listed.choice.id == @finish}
           on.pick={pick_finish(listed.choice.id)}
-        />
+        >
+          <HowSoon
+            quote={quote_for(@quoted, selected, listed.choice.id)}
+            coat_count={listed.coats.size}
+            today={@quoted.today}
+          />
+        </FinishOption>
       }
     </fieldset>
     if @chosen is some(listed) {
@@ -106,34 +112,13 @@ view OrderForm(size: PanelSize, choice: FinishChoice, quoted: Quotes) {
   </form>
 }
 
-view FinishOption(
-  finish: ListedFinish,
-  size: PanelSize,
-  quote: Quote?,
-  today: Date,
-  is_chosen: Bool,
-  on.pick,
-) {
-  <label class="choice finish-option">
-    <PanelPicture tones={finish.coats.map(kind => kind.tone)} size={size}/>
-    <span class="about">
-      <strong>{finish.choice.name}</strong>
-      <small class="muted">{finish.description}</small>
-      if quote is some(it) {
-        <span class="quote success">{promise(it, today)}</span>
-        <small class="head-start muted">{head_start(it, finish.coats.size)}</small>
-      } else {
-        <span class="quote warning">"No panel is free, so you'd wait for one"</span>
-      }
-    </span>
-    <input
-      type="radio"
-      name="finish_choice"
-      aria-label={finish.choice.name}
-      checked={is_chosen}
-      on.change={on.pick()}
-    />
-  </label>
+view HowSoon(quote: Quote?, coat_count: Int, today: Date) {
+  if quote is some(it) {
+    <span class="quote success">{promise(it, today)}</span>
+    <small class="head-start muted">{head_start(it, coat_count)}</small>
+  } else {
+    <span class="quote warning">"No panel is free, so you'd wait for one"</span>
+  }
 }
 
 fn promise(quote: Quote, today: Date) -> Text {
@@ -143,5 +128,5 @@ fn promise(quote: Quote, today: Date) -> Text {
 
 fn head_start(quote: Quote, coat_count: Int) -> Text {
   if quote.coats_left == coat_count { return "From bare wood" }
-  "{coat_count - quote.coats_left} of {words.coats(coat_count)} already on"
+  words.already_on(coat_count - quote.coats_left, coat_count)
 }

@@ -11,6 +11,8 @@ pub fn drying_time(count: Int) -> Text {
 
 pub fn coats(count: Int) -> Text { count.with_noun("coat", "coats") }
 
+pub fn already_on(count: Int, total: Int) -> Text { "{count} of {coats(total)} already on" }
+
 // The other ways that people write a size, for a search to find it by.
 pub fn typed_size(size: PanelSize) -> Text { "{size.plain()}cm {size.short}×{size.long}cm" }
 
