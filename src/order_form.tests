@@ -195,6 +195,15 @@ test "Order on Finishes opens a form with the first size" with scenarios, test_t
   })
 }
 
+test "a form that opened before there were any sizes has none selected" with scenarios, test_tabs {
+  play(() => {
+    tab = joined("ann").open_tab("/orders/new")
+    _ = open_studio()
+    wait(3s)
+    expect tab.is_visible("18 × 24 cm") and selected_size(tab) == ""
+  })
+}
+
 test "a new size in the catalog doesn't change the one that's being ordered"
     with scenarios, test_tabs {
   play(() => {

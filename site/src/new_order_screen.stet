@@ -17,15 +17,14 @@ view NewOrderScreen(edit finish: Text = "", edit size: Text = "") at "/orders/ne
   live offered = await Server.sizes.list()
   live all_finishes = await Server.finishes.list()
   live quoted = await Server.quotes.list()
-  var default_size: PanelSize? = @offered.first()
-  live chosen_size = PanelSize.from_plain(@size) else @default_size
+  live chosen_size = PanelSize.from_plain(@size)
   live chosen = @all_finishes.first_where(it => it.choice.id == @finish)
 
-  // The default may be another size by the time that the form comes back.
-  task keep_the_default {
+  // An address with no size is given the first, so that a change to the catalog can't move it.
+  task fill_in_size {
     restart on @size
 
-    if @chosen_size is some(selected) { @size = selected.plain() }
+    if (@chosen_size else @offered.first()) is some(selected) { @size = selected.plain() }
   }
 
   // On a phone, the form that this brings up would be out of sight.
