@@ -1,32 +1,48 @@
 # Bottega
 
-A web app for an atelier that prepares wooden painting panels. Students order a panel by size and
-finish, and get the free one that can be ready soonest. They can change the finish while the order is
-open. The studio assistant records every coat, and sees each day which panels can take their next,
-and which are urgent. Dates follow the studio's calendar of open days, and a plan shows the next two
-weeks. NOTES.md has the rules.
+Bottega is a web app for an atelier that prepares wooden painting panels. A panel's *finish* is a
+sequence of coats, such as glue, chalk ground and a tint, and each coat has to dry before the next goes
+on. Many finishes begin the same way, so a panel that's partway prepared can still become any of
+several.
 
-## Starting it
+A student orders a panel by size and finish, and gets the free one that can be ready soonest. They can
+change the finish while the order is open. The studio assistant records every coat, and sees each day
+which panels can take their next, and which are urgent. Dates follow the studio's calendar of open
+days, and a plan shows the next two weeks. NOTES.md has the rules.
+
+## From an empty studio to a first coat
+
+Start the app from this folder. It saves what you do in data/.
 
     ADMIN_EMAIL=you@example.com ADMIN_PASSWORD=a-long-password stet run --watch
 
-Open http://127.0.0.1:8081 and sign in. The first screen lists the steps for setting up a studio,
-and the catalog offers six classic finishes to start from. People join by an invitation that's
-mailed from the People screen, and `stet run` prints the mail. Admins give roles, and can demote or
-disable each other. The server also starts with no settings, but then nobody can sign in.
+1. Open http://127.0.0.1:8081, and sign in with that email address and password. You're the studio's
+   admin, so you can do all that an assistant or a student can.
+2. Open **Catalog**, and press **Start with the classic recipes**. The studio now offers six finishes
+   in three sizes.
+3. Open **Panels**, press **Add panels**, and then press **Add**. That adds panel 1, which is bare wood
+   and measures 18 × 24 cm.
+4. Open **Finishes**, press **Order** under White gesso, and then press **Place order**. The order gets
+   panel 1, and its screen shows the day that's planned for each of its three coats.
+5. Open **Today**, which lists panel 1 under Glue size, and press **Record**. The app says "Recorded
+   Glue size on panel 1.", and the panel moves to the drying rack, marked "Dry tomorrow".
 
-`stet test` runs the tests and `stet prove` the proofs. The tests need Node 22.15 or later, and
-Chromium.
+Tomorrow, Today will list the panel under Chalk ground. Once its last coat has dried, Today will offer
+to hand it over.
+
+To bring in students and assistants, invite them from **People**. The invitation goes by mail, which
+`stet run` prints. Admins give roles, and can demote or disable each other. The server also starts with
+no settings, but then nobody can sign in.
 
 ## Known limits
 
-**Drying days**
+### Drying days
 - Giving a coat longer drying days can make orders late, and nobody is told. It can also refuse a new
   panel's true history, since those coats are judged by the drying days that the catalog has now.
 - Drying counts days and not hours, so a one-day coat from 23:50 is dry at 00:05. It can no longer be
   taken back by then, either.
 
-**Mistakes**
+### Mistakes
 - A wrong coat can only be taken back on the day that it was recorded. After that, its panel has to be
   discarded and added again. The same goes for a coat that was saved with the wrong drying days, since
   correcting the catalog doesn't change it.
@@ -37,25 +53,37 @@ Chromium.
   already open stops the next press, but one that's opened or reloaded afterward doesn't. Record then
   saves the coat that the panel is listed under.
 
-**Students**
+### Students
 - A disabled student's orders keep their panels and their places until an assistant cancels them, and
   Today doesn't mark them.
 - Within their 100 open orders, one student can reserve every free panel.
 - A student can tell that someone has taken a panel, since the quoted dates change.
 
-**Size**
+### Large studios
 - "Record all" has a largest batch, since it sends every coat of every panel. With 59 coats on each,
   100 panels are accepted, and 200 are refused as too large a request.
 - Past orders and panels are never removed, and their lists are sent whole, at about 300 bytes an
   order. Nothing limits how many orders a student can place and cancel.
 
-## What's proved
+## What's proved, and what's only tested
+
+The server's main rules are proved, which means that they hold for every input. An order gets the
+soonest free panel that fits it, in its turn. No coat is recorded over a wet one, a panel serves one
+order at a time, and canceling frees it with its coats intact. Ready dates, lateness and which panels
+can take a coat today are proved too, and so is that only its student and the assistants can read an
+order's note.
+
+The page is only tested, including when a press on Today is stopped. So are signing in, roles and the
+wording of refusals. The rest of this section gives the details.
+
+`stet prove` checks the proofs, and `stet test` runs the tests. The tests need Node 22.15 or later, and
+Chromium.
 
 A panel *fits* an order if it's that size, and its coats are exactly the beginning of the ordered
 finish. A *wrong coat* is one that the panel's order doesn't call for. It *displaces* that order, which
 then needs another panel.
 
-### Of every change to the data
+### Proved of every change to the data
 No change can break these rules, even through a feature that's added later. Each is also checked
 before a change is saved.
 - An order's panel always fits it.
@@ -83,7 +111,7 @@ before a change is saved.
   over, and can't place or cancel an order for someone else.
 - A student can't take themselves past 100 open orders.
 
-### Of particular answers and actions
+### Proved of particular answers and actions
 - **Ready dates.** Each coat to come is planned for the first open day, from today on, when the one
   beneath is dry, and the ready date is the first such day when the last is dry. So none is on a
   closed day, and no other way of working on open days is quicker. That date holds if each coat goes
@@ -140,8 +168,7 @@ before a change is saved.
 - The privacy proofs cover just look-ups, lists and quotes, and not how long those take. That no other
   reply gives anything away, and that students can't open the assistants' screens, is only tested.
 
-## What's only tested
-
+### Only tested
 - Random weeks of work are compared with a plain model. They add and discard panels, place, cancel
   and hand over orders, change their finishes, record coats late, wrongly and in batches, take them
   back, and change drying days, recipes, weekdays and closures. New panels come with any coats, and
@@ -161,6 +188,7 @@ before a change is saved.
   a panel that has moved stops a press, and that the assistant's own presses don't.
 - Two tests look for any reply, to any call, that tells a student who else ordered, or what they
   wrote.
+- The example at the top of this page is played as it's written.
 
 ## Finding your way
 
@@ -178,6 +206,7 @@ before a change is saved.
 | src/access and privacy.stet | Who may see an order, and the proof that others learn nothing of it |
 | src/helpers/ | What the tests share: people, sample data, and ways to work in a studio |
 | src/model/ | The plain model of the studio, and the random weeks that compare the server with it |
+| src/today, today_shifts, order_form, change_finish and search.tests | Tests that are about a screen or a feature, and not one file |
 | The rest of src/ | What the page calls, with each file's tests beside it |
 | site/src/ | The screens, starting from app.stet |
 | site/src/today_changes.stet | What has changed on Today, and whether that was the assistant's own work |

@@ -1,7 +1,7 @@
 import ../../share/panel_size { PanelSize }
 
-// Keep the default for `chosen` in a var. If it followed `offered`, someone else's change to the
-// catalog would change what a form is about to save.
+// Keep the default for `chosen` in a var or the address. If it followed `offered`, someone else's
+// change to the catalog would change what a form is about to save.
 pub view SizePicker(offered: [PanelSize], chosen: PanelSize?, on.pick: PanelSize) {
   <fieldset class="size-picker">
     <legend>"Size"</legend>
